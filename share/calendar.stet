@@ -1,0 +1,21 @@
+// Weeks, which run from Monday to Sunday, and the days in them.
+import time { Date }
+
+// A day's place in its week, from 0 for Monday to 6 for Sunday.
+pub type Day = Int where 0 <= it <= 6
+
+// A week is known by its Monday. The limits keep its neighbors within the range of a Date.
+pub type Monday = Date
+  where it.weekday() == 1 and 2000 <= it.year <= 2999, "A week has to start on a Monday."
+
+pub fn monday_of(date: Date) -> Monday? { Monday.of(date.monday()) }
+
+pub fn weeks_after(monday: Monday, count: Int) -> Monday? {
+  Monday.of(try monday.plus_days(7 * count))
+}
+
+pub fn day_of(date: Date) -> Day { date.weekday() - 1 }
+
+pub fn date_of(monday: Monday, day: Day) -> Date {
+  monday.plus_days(day) else panic("a Monday is far from the last Date")
+}

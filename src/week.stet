@@ -1,0 +1,15 @@
+// One runner's week, as it's saved. Which day an unfinished workout falls on isn't saved, but is
+// worked out from this whenever someone looks.
+import ../share/calendar { Day }
+import ../share/training { Report, Workout }
+
+// Whether the runner is free on each day, from Monday on.
+pub type FreeDays = [Bool; 7]
+
+pub data Finish { day: Day, report: Report, logged_at: Moment }
+
+pub data Week {
+  workouts: List<Workout> = [],  // The most important comes first.
+  free_days: FreeDays = [false; 7],
+  finished: Map<Text, Finish> = Map(),  // by workout id
+}
