@@ -1,0 +1,142 @@
+// Decides which day each of a week's workouts falls on.
+import ../share/calendar { Day }
+import ../share/training { Workout }
+import ./week { Week }
+
+pub type Place = done(Day) | planned(Day) | dropped
+
+pub data Slot { workout: Workout, place: Place }
+
+// What a plan depends on, apart from the week itself.
+pub data Setting {
+  days_gone: Int,  // This is 0 until Monday is over, and 7 once Sunday is.
+  is_day_before_hard: Bool = false,
+  is_day_after_hard: Bool = false,
+}
+
+pub fn Slot.day(self) -> Day? {
+  match @place {
+    :done(day) | :planned(day) => day
+    :dropped => none
+  }
+}
+
+pub fn Slot.is_on(self, day: Int) -> Bool { @day() is some(own) and own == day }
+
+// Returns a slot for each workout, in the coach's order.
+pub fn plan(week: Week, setting: Setting) -> List<Slot> {
+  // No workout is lost, added or reordered.
+  claim result.size == week.workouts.size
+  claim every i, slot in result { slot.workout == week.workouts[i] }
+
+  // A finished workout stays on its day, and no other counts as done.
+  claim every slot in result { is_as_logged(week, slot) }
+
+  // A suggestion is for a free day that hasn't passed, and has that day to itself.
+  claim every i, slot in result {
+    if slot.place is :planned(day) {
+      week.free_days[day]
+        and day >= setting.days_gone
+        and every j, other in result { i == j or not falls_on(other, day) }
+    }
+  }
+
+  // A hard workout is never suggested next to a hard day, in this week or either side of it.
+  claim every slot in result {
+    if slot.place is :planned(day) and slot.workout.details.effort == :hard {
+      not (day == 0 and setting.is_day_before_hard)
+        and not (day == 6 and setting.is_day_after_hard)
+        and every other in result {
+          other.workout.details.effort == :easy
+            or not (falls_on(other, day - 1) or falls_on(other, day + 1))
+        }
+    }
+  }
+
+  // No earlier day would have done, and for a dropped workout no day at all.
+  claim every i in 0..result.size { has_no_earlier_day(week, setting, result, i) }
+
+  var slots = week.workouts.map(workout => Slot { workout, place: logged_place(week, workout) })
+  for i in 0..slots.size {
+    invariant every j in 0..i { has_no_earlier_day(week, setting, slots, j) }
+    invariant every j in i..slots.size { slots[j].place is not :planned(_) }
+
+    if slots[i].place is :done(_) { continue }
+    if earliest_day(week, setting, slots, slots[i].workout) is some(day) {
+      slots[i].place = :planned(day)
+    }
+  }
+
+  slots
+}
+
+fn logged_place(week: Week, workout: Workout) -> Place {
+  if week.finished.get(workout.id) is some(finish) { :done(finish.day) } else { :dropped }
+}
+
+fn earliest_day(week: Week, setting: Setting, slots: [Slot], workout: Workout) -> Day? {
+  for day in 0..7 {
+    is_beside_hard = is_hard_day(setting, slots, day - 1) or is_hard_day(setting, slots, day + 1)
+    if is_open(week, setting, slots, day) and not (workout.is_hard() and is_beside_hard) {
+      return day
+    }
+  }
+
+  none
+}
+
+// Whether the runner could still run on this day, and has nothing on it.
+pub fn is_open(week: Week, setting: Setting, slots: [Slot], day: Day) -> Bool {
+  day >= setting.days_gone and week.free_days[day] and not slots.any(slot => slot.is_on(day))
+}
+
+pub fn is_hard_day(setting: Setting, slots: [Slot], day: Int) -> Bool {
+  match day {
+    -1 => setting.is_day_before_hard
+    7 => setting.is_day_after_hard
+    else => slots.any(slot => slot.is_on(day) and slot.workout.is_hard())
+  }
+}
+
+// ## What the claims mean
+// These share no code with the planner, so that one slip can't change both.
+
+spec fn falls_on(slot: Slot, day: Int) -> Bool {
+  match slot.place {
+    :done(own) | :planned(own) => own == day
+    :dropped => false
+  }
+}
+
+spec fn is_as_logged(week: Week, slot: Slot) -> Bool {
+  match week.finished.get(slot.workout.id) {
+    some(finish) => slot.place == :done(finish.day)
+    none => slot.place is not :done(_)
+  }
+}
+
+spec fn has_no_earlier_day(week: Week, setting: Setting, slots: [Slot], i: Size) -> Bool {
+  require i < slots.size
+
+  match slots[i].place {
+    :done(_) => true
+    :planned(own) => every day in 0..own { is_ruled_out(week, setting, slots, i, day) }
+    :dropped => every day in 0..7 { is_ruled_out(week, setting, slots, i, day) }
+  }
+}
+
+// Only a workout that's finished or more important can keep another off a day.
+spec fn is_ruled_out(week: Week, setting: Setting, slots: [Slot], i: Size, day: Day) -> Bool {
+  require i < slots.size
+
+  is_hard = slots[i].workout.details.effort == :hard
+  day < setting.days_gone
+    or not week.free_days[day]
+    or (is_hard and day == 0 and setting.is_day_before_hard)
+    or (is_hard and day == 6 and setting.is_day_after_hard)
+    or any j, other in slots {
+      are_both_hard = is_hard and other.workout.details.effort == :hard
+      is_beside = falls_on(other, day - 1) or falls_on(other, day + 1)
+      (j < i or other.place is :done(_)) and (falls_on(other, day) or (are_both_hard and is_beside))
+    }
+}

@@ -1,0 +1,57 @@
+import ./week { finish_on, week_of }
+
+// Writes a plan as what's on each day, with a dot for nothing, and then what's dropped.
+fn sketch(week: Week, setting: Setting = Setting { days_gone: 0 }) -> Text {
+  slots = plan(week, setting)
+  var text = ""
+  for day in 0..7 {
+    ids = slots.filter(slot => slot.is_on(day)).map(slot => slot.workout.id)
+    text.add(if ids.is_empty() { "." } else { ids.join("+") })
+  }
+
+  for slot in slots {
+    if slot.place is :dropped { text.add(" -{slot.workout.id}") }
+  }
+
+  text
+}
+
+test "hard workouts are spaced out, and easy ones fill the gaps" {
+  expect sketch(week_of("ABCde")) == "AdBeC.."
+  expect sketch(week_of("ABCDE")) == "A.B.C.D -E"
+  expect sketch(week_of("ABc", free: ".TW..S.")) == ".Ac..B."
+}
+
+test "as days are missed, the week slides and the least important workouts fall out" {
+  week = week_of("ABcde")
+  expect sketch(week, Setting { days_gone: 2 }) == "..AcBde"
+  expect sketch(week, Setting { days_gone: 3 }) == "...AcBd -e"
+  expect sketch(week, Setting { days_gone: 4 }) == "....AcB -d -e"
+  expect sketch(week, Setting { days_gone: 7 }) == "....... -A -B -c -d -e"
+}
+
+test "an easy workout takes a day that a more important hard one can't use" {
+  expect sketch(week_of("ABc", free: ".....SS")) == ".....Ac -B"
+}
+
+test "a finished workout keeps its day, and counts before a more important one" {
+  var week = week_of("AbC", free: "M.WTFSS")
+  week.finished["C"] = finish_on(1)
+  expect sketch(week, Setting { days_gone: 1 }) == ".CbA..."
+}
+
+test "two workouts that were really run on one day both stay there" {
+  var week = week_of("ABc")
+  for id in ["A", "B"] { week.finished[id] = finish_on(0) }
+  expect sketch(week) == "A+Bc....."
+}
+
+test "a hard day just outside the week keeps hard workouts off its edge" {
+  expect sketch(week_of("Ab"), Setting { days_gone: 0, is_day_before_hard: true }) == "bA....."
+  expect sketch(week_of("Ab"), Setting { days_gone: 6, is_day_after_hard: true }) == "......b -A"
+}
+
+test "a week may have no workouts, or no free days" {
+  expect sketch(week_of("")) == "......."
+  expect sketch(week_of("Ab", free: ".......")) == "....... -A -b"
+}
