@@ -10,3 +10,5 @@
 .sign-in-again > .row { order: -1 }
 .sign-in-again::backdrop { background: var(--background) }
 fieldset[name=code] { display: contents }
+
+.zone-notice { justify-content: center; padding: 0.5rem 1rem; background: var(--muted); font-size: 0.875rem }

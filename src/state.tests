@@ -15,3 +15,8 @@ test "only a coach can set someone else's name" {
   expect not is_allowed("bo", current => current.names.put("ann", "Ann"))
   expect is_allowed("bo", Role.coach.rank(), current => current.names.put("ann", "Ann"))
 }
+
+test "nobody sets someone else's time zone" {
+  expect is_allowed("ann", current => current.time_zones.put("ann", "UTC"))
+  expect not is_allowed("bo", Role.coach.rank(), current => current.time_zones.put("ann", "UTC"))
+}

@@ -9,7 +9,7 @@ import ./state { State }
 
 // Gives the week that `date` is in, or else this week.
 export query mine(user: User, db: State, now: Now, date: Date?) -> List<Workout> {
-  monday =
-    calendar.monday_of(date else time.date(now)) else fail calls.not_found("There's no such week.")
+  monday = calendar.monday_of(date else db.today_for(user.id, now))
+    else fail calls.not_found("There's no such week.")
   access.own_diary(user).saved_week(db, monday)?.workouts else []
 }

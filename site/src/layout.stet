@@ -5,6 +5,7 @@ import router
 import widgets/menus
 import ../../src/account
 import ./sign_in { SignInAgain }
+import ./time_zone { TimeZoneNotice }
 
 // Goes around every screen, including the sign-in form.
 pub view Layout(children: view()) {
@@ -27,6 +28,7 @@ pub view Shell(children: view()) in Layout {
 
   task live { await Server.follow_changes() }
 
+  <TimeZoneNotice me={@me}/>
   <div class="shell">
     <header>
       <a class="brand" href="/"><Icon name={icons.footprints}/>"The Week That's Left"</a>

@@ -1,0 +1,35 @@
+import test_tabs { BrowserTab, open_blank_tab }
+import server/scenarios
+import ../share/calendar { date, march }
+import ./account { joined, sign_in_by_form }
+import ./main { play }
+
+with scenarios
+
+fn open_tab_in(zone: Str) -> BrowserTab {
+  tab = open_blank_tab()
+  tab.set_time_zone(zone)
+  tab.visit("/")
+  tab
+}
+
+test "the first visit sets the time zone, and a later change is only offered" with test_tabs {
+  play(() => {
+    ann = joined("ann")
+    sign_in_by_form(open_tab_in("Pacific/Honolulu"), "ann", "a-password")
+    expect ann.send(Server.account.me()).today == date("2027-02-28")
+
+    tab = open_tab_in("Asia/Tokyo")
+    expect ann.send(Server.account.me()).time_zone == "Pacific/Honolulu"
+    tab.click("Use Asia/Tokyo")
+    expect ann.send(Server.account.me()).today == march(1)
+    expect not tab.is_visible("Use Asia/Tokyo")
+  })
+}
+
+test "a time zone that doesn't exist is refused" {
+  play(() => {
+    expect joined("ann").send(Server.profile.set_time_zone("Mars/Olympus")) fails e
+      and e.message == "We don't know that time zone."
+  })
+}
