@@ -17,8 +17,8 @@ import ./people
 import ./routes
 import ./state { database }
 
-// A saved week can only be opened with a Diary from access.diary.
-claim never uses private_rows.read_as except [access.diary]
+// Apart from the rules, code can only open a saved week with a Diary from access.diary.
+claim never uses private_rows.read_as except [access.diary, state.State.rules]
 
 fn main() {
   system.private_file_modes()  // so that this machine's other users can't read what it saves

@@ -8,6 +8,7 @@ import server/saved_state
 import server/store
 import ./roles { Role }
 import ./week { Week }
+import ./week_rules { WeekChange }
 
 // A form shows the message that follows each `where`.
 pub type UserName = Text
@@ -51,7 +52,7 @@ pub State is saved_state.Stored {
   // nothing is saved. To add a rule, copy one of these, and test it in state.tests.
   fn rules(before: State, after: State, edit tx: saved_state.Tx) {
     // A new table won't compile until it's listed here. Give it a rule, or write `name: _`.
-    State { names, time_zones, weeks: _ } = after
+    State { names, time_zones, weeks } = after
 
     only_own_name = names.all_changes(before.names, (member_id, _, _) => member_id == tx.user_id)
     tx.guard_rule(
@@ -62,5 +63,65 @@ pub State is saved_state.Stored {
     only_own_zone = time_zones.all_changes(before.time_zones, (id, _, _) => id == tx.user_id)
     kept_only_own_zone = tx.keeps_rule("nobody sets someone else's time zone", only_own_zone)
     proved require kept_only_own_zone
+
+    owners = weeks.all_changes(before.weeks, (key, _, row) => (row?.owner else key.0) == key.0)
+    kept_owners = tx.keeps_rule("a week is private to its runner", owners)
+    proved require kept_owners
+
+    order = all_week_changes(before, after, tx.now, change => {
+      change.keeps_workouts() or (roles.is_coach(tx.role) and change.runner_id != tx.user_id)
+    })
+
+    kept_order =
+      tx.keeps_rule("only a coach sets workouts and their order, and never their own", order)
+    proved require kept_order
+
+    runners_part = all_week_changes(before, after, tx.now, change => {
+      change.keeps_runners_part() or change.runner_id == tx.user_id
+    })
+
+    kept_runners_part = tx.keeps_rule("only the runner ticks days and logs workouts", runners_part)
+    proved require kept_runners_part
+
+    finished = all_week_changes(before, after, tx.now, change => {
+      change.keeps_finished_days(tx.now) and change.keeps_finished_workouts()
+    })
+
+    kept_finished = tx.keeps_rule("a finished workout never moves or changes", finished)
+    proved require kept_finished
+
+    no_early_logs = all_week_changes(before, after, tx.now, change => change.logs_nothing_ahead())
+    kept_no_early_logs = tx.keeps_rule("nobody logs a day that hasn't come", no_early_logs)
+    proved require kept_no_early_logs
+
+    past_weeks = all_week_changes(before, after, tx.now, change => {
+      change.keeps_workouts() or change.days_gone < 7
+    })
+
+    kept_past_weeks = tx.keeps_rule("a week that's over keeps its workouts", past_weeks)
+    proved require kept_past_weeks
   }
+}
+
+// This opens every runner's weeks, so the claim in main.stet lets only the rules call it.
+fn all_week_changes(
+  before: State,
+  after: State,
+  now: Moment,
+  rule: fn(WeekChange) -> Bool,
+) -> Bool {
+  after.weeks.all_changes(before.weeks, (key, old_row, new_row) => {
+    (runner_id, monday) = key
+    rule(WeekChange {
+      runner_id,
+      before: opened(old_row) else Week {},
+      after: opened(new_row) else Week {},
+      days_gone: time.days_between(monday, before.today_for(runner_id, now)),
+    })
+  })
+}
+
+fn opened(row: Private<Week>?) -> Week? {
+  stored = try row
+  stored.read(private_rows.read_as(stored.owner))
 }

@@ -1,22 +1,93 @@
 // These tests break each rule in `State.rules` on purpose. The mutations never do, so nothing else
-// would notice if a rule were weakened or removed. The same works for a rule that you add.
+// would notice if a rule were weakened or removed.
+import ../share/calendar { march }
+import ./week { Finish, finish_on, week_of, workout }
 
-// Returns whether the rules let `user_id` make this edit.
-fn is_allowed(user_id: Str, role: Int = 0, make_edit: fn(edit State)) -> Bool {
-  before = State {}
-  var after = copy before, tx = saved_state.fake_tx(user_id, Moment.epoch(), role)
+data Caller { id: Text, role: Role = :runner }
+
+const ann = Caller { id: "ann" }
+const bo = Caller { id: "bo" }
+const coach = Caller { id: "cy", role: :coach }
+
+// Ann has three workouts in the week of March 1. She ran A on Tuesday, and logged it as Wednesday
+// began. The edit is made `later` than that.
+fn is_allowed(caller: Caller, later: Duration = 1h, make_edit: fn(edit State)) -> Bool {
+  logged_at = march(3).start_of_day()
+  var before = State {}, anns_week = week_of("Abc")
+  anns_week.finished["A"] = Finish { ..finish_on(1), logged_at }
+  before.weeks.put(("ann", march(1)), Private("ann", anns_week))
+
+  var after = copy before
+  var tx = saved_state.fake_tx(caller.id, logged_at + later, caller.role.rank())
   make_edit(edit after)
   saved_state.run_rules(before, after, edit tx)
-  tx.broken_rule is none  // It's an Error, whose text() is the rule's message, or else its name.
+  tx.broken_rule is none
+}
+
+fn may_edit(caller: Caller, later: Duration = 1h, make_edit: fn(edit Week)) -> Bool {
+  is_allowed(caller, later, db => {
+    var anns_week = opened(db.weeks.get(("ann", march(1)))) else panic("it was just saved")
+    make_edit(edit anns_week)
+    db.weeks.put(("ann", march(1)), Private("ann", anns_week))
+  })
 }
 
 test "only a coach can set someone else's name" {
-  expect is_allowed("ann", current => current.names.put("ann", "Ann"))
-  expect not is_allowed("bo", current => current.names.put("ann", "Ann"))
-  expect is_allowed("bo", Role.coach.rank(), current => current.names.put("ann", "Ann"))
+  expect is_allowed(each(ann, coach), db => db.names.put("ann", "Ann"))
+  expect not is_allowed(bo, db => db.names.put("ann", "Ann"))
 }
 
 test "nobody sets someone else's time zone" {
-  expect is_allowed("ann", current => current.time_zones.put("ann", "UTC"))
-  expect not is_allowed("bo", Role.coach.rank(), current => current.time_zones.put("ann", "UTC"))
+  expect is_allowed(ann, db => db.time_zones.put("ann", "UTC"))
+  expect not is_allowed(each(bo, coach), db => db.time_zones.put("ann", "UTC"))
+}
+
+test "a week is private to its runner" {
+  expect is_allowed(
+    coach,
+    db => db.weeks.put(("bo", march(1)), Private("bo", week_of("A", "......."))),
+  )
+  expect not is_allowed(coach, db => db.weeks.put(("bo", march(1)), Private("ann", Week {})))
+}
+
+test "only a coach sets workouts and their order, and never their own" {
+  caller = each(ann, bo, coach, Caller { id: "ann", role: :head_coach })
+  expect may_edit(caller, it => it.workouts.swap(1, 2)) == (caller == coach)
+  expect may_edit(caller, it => it.workouts.push(workout("d"))) == (caller == coach)
+  expect may_edit(caller, it => it.workouts.truncate(2)) == (caller == coach)
+  expect may_edit(caller, it => { it.workouts[1].details.effort = :hard }) == (caller == coach)
+}
+
+test "only the runner ticks days and logs workouts" {
+  caller = each(ann, bo, coach)
+  expect may_edit(caller, it => { it.free_days[5] = false }) == (caller == ann)
+  expect may_edit(caller, it => { it.finished["b"] = finish_on(2) }) == (caller == ann)
+}
+
+test "a finished workout never moves or changes" {
+  expect not may_edit(ann, each(1m, 1h), it => {
+    if edit it.finished.get("A") is some(finish) { finish.day = 0 }
+  })
+
+  expect not may_edit(coach, it => { it.workouts[0].details.effort = :easy })
+  expect not may_edit(coach, it => it.workouts.remove_range(0, 1))
+  expect not is_allowed(each(ann, coach), db => db.weeks.remove(("ann", march(1))))
+}
+
+test "a log can be taken back for ten minutes, which can't be stretched" {
+  expect may_edit(ann, 10m, it => it.finished.clear())
+  expect not may_edit(ann, 10m + 1ms, it => it.finished.clear())
+  expect not may_edit(ann, 1m, it => {
+    if edit it.finished.get("A") is some(finish) { finish.logged_at += 1h }
+  })
+}
+
+test "nobody logs a day that hasn't come" {
+  expect not may_edit(ann, 23h, it => { it.finished["b"] = finish_on(3) })
+  expect may_edit(ann, 24h, it => { it.finished["b"] = finish_on(3) })
+}
+
+test "a week that's over keeps its workouts" {
+  expect may_edit(coach, 119h, it => it.workouts.swap(1, 2))
+  expect not may_edit(coach, 120h, it => it.workouts.swap(1, 2))
 }

@@ -6,6 +6,9 @@ import ../share/training { Report, Workout }
 // Whether the runner is free on each day, from Monday on.
 pub type FreeDays = [Bool; 7]
 
+// How long a runner has to take back a log that was a slip.
+pub const undo_time = 10m
+
 pub data Finish { day: Day, report: Report, logged_at: Moment }
 
 pub data Week {
