@@ -15,4 +15,11 @@ pub data Week {
   workouts: List<Workout> = [],  // The most important comes first.
   free_days: FreeDays = [false; 7],
   finished: Map<Text, Finish> = Map(),  // by workout id
+
+  // For each day that has ended, the id of the workout that was still suggested for it, if any.
+  missed: List<Text?> = [],
+}
+
+pub fn Week.ran_hard_on(self, day: Day) -> Bool {
+  @workouts.any(workout => workout.is_hard() and @finished.get(workout.id)?.day == day)
 }
