@@ -1,10 +1,13 @@
 // Who may see and do what. Queries and mutations get their weeks through a Diary from this file,
 // and don't test the user themselves.
 import calls
-import server/backend { User }
+import time
+import server/backend { Tx, User }
+import server/members
 import server/private_rows { Reader }
 import ../share/calendar { Monday }
 import ./roles { Role }
+import ./schedule { Schedule }
 import ./state { State }
 import ./week { Week }
 
@@ -27,7 +30,40 @@ pub fn own_diary(user: User) -> Diary { diary(user, user.id) }
 
 pub fn Diary.runner_id(self) -> Str { @reader.owner }
 
-pub fn Diary.saved_week(self, db: State, monday: Monday) -> Week? {
-  stored = try db.weeks.get((@runner_id(), monday))
-  stored.read(@reader)
+fn Diary.saved_week(self, db: State, monday: Monday) -> Week {
+  stored = db.weeks.get((@runner_id(), monday)) else return Week {}
+  stored.read(@reader) else panic("a week's owner is the runner in its key")
+}
+
+pub fn Diary.schedule(self, db: State, monday: Monday, now: Moment) -> Schedule {
+  schedule.make(monday, db.today_for(@runner_id(), now), other => @saved_week(db, other))
+}
+
+const max_weeks_ahead = 26
+
+// Returns a runner's week, if the caller may change its workouts.
+pub fn week_to_plan(db: State, user: User, tx: Tx, runner_id: Str, monday: Monday) -> Week {
+  if not roles.is_coach(tx.role) {
+    fail calls.forbidden("Only a coach can change the workouts or their order.")
+  }
+
+  if runner_id == tx.user_id { fail calls.forbidden("You can't set your own workouts.") }
+  if not (tx.members.get(runner_id) is some(member) and is_active_runner(member)) {
+    fail calls.not_found("That person isn't one of your runners.")
+  }
+
+  days_gone = time.days_between(monday, db.today_for(runner_id, tx.now))
+  if days_gone >= 7 {
+    fail calls.invalid("That week is over, so its workouts can't be changed.")
+  }
+
+  if days_gone < -7 * max_weeks_ahead {
+    fail calls.invalid("You can plan up to {max_weeks_ahead} weeks ahead.")
+  }
+
+  diary(user, runner_id).schedule(db, monday, tx.now).week
+}
+
+pub fn is_active_runner(member: members.Member) -> Bool {
+  not roles.is_coach(member.role) and not member.disabled
 }

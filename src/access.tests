@@ -1,9 +1,14 @@
 import server/access_test { Customer }
 import server/scenarios { anonymous }
 import server/two_worlds
+import ../share/calendar { march }
+import ../share/training { Details, Kind }
 import ./account { joined, signed_in }
+import ./coaching { details_of }
 import ./main { play }
 import ./people { invited }
+import ./profile
+import ./weeks
 
 // This fails if a runner can see or change what's another's, or use what's only for coaches. It
 // finds each export by itself.
@@ -43,10 +48,16 @@ fn set_up_users(name: Str) -> Customer {
   expect signed_out.post("/_calls/sign_out", "").status() == 204
   ((clerk, _), (leaver, leaver_id)) =
     (invited("clerk-{name}", :coach), invited("left-{name}", :coach))
+  user.send(Server.profile.set_time_zone("Europe/Oslo"))
+  id = user.send(Server.weeks.mine(none)).runner_id
+  for kind in [Kind.tempo, Kind.hills, Kind.recovery] {
+    admin.send(Server.coaching.add(id, march(1), Details { ..details_of(kind), notes: name }))
+  }
+
   Customer {
     people: [user],
     staff: [copy admin, copy clerk],  // They may see every user's data.
-    staff_only: ["/_calls/people/*"],
+    staff_only: ["/_calls/people/*", "/_calls/coaching/*"],
     refused: [(signed_out, "/_calls/account/me"), (clerk, only_for_head_coaches)],
     leavers: [(leaver, admin.new_call(Server.people.set_disabled(leaver_id, true)))],
   }

@@ -86,8 +86,14 @@ fn earliest_day(week: Week, setting: Setting, slots: [Slot], workout: Workout) -
 }
 
 // Whether the runner could still run on this day, and has nothing on it.
-pub fn is_open(week: Week, setting: Setting, slots: [Slot], day: Day) -> Bool {
+fn is_open(week: Week, setting: Setting, slots: [Slot], day: Day) -> Bool {
   day >= setting.days_gone and week.free_days[day] and not slots.any(slot => slot.is_on(day))
+}
+
+// Whether any day was still open when this workout's turn came.
+pub fn had_open_day(week: Week, setting: Setting, slots: [Slot], index: Size) -> Bool {
+  settled = slots[..index] + slots[index..].filter(slot => slot.place is :done(_))
+  any day in 0..7 { is_open(week, setting, settled, day) }
 }
 
 pub fn is_hard_day(setting: Setting, slots: [Slot], day: Int) -> Bool {

@@ -8,27 +8,42 @@ pub data Schedule { week: Week, setting: Setting, slots: List<Slot> }
 
 // `week_at` gives any of the runner's weeks, which is blank if nothing has been saved for it.
 pub fn make(monday: Monday, today: Date, week_at: fn(Monday) -> Week) -> Schedule {
-  setting = Setting {
-    days_gone: time.days_between(monday, today),
-    is_day_before_hard: calendar.weeks_after(monday, -1) is some(last)
-      and ends_hard(last, today, week_at),
-    is_day_after_hard: calendar.weeks_after(monday, 1) is some(next)
-      and week_at(next).ran_hard_on(0),
-  }
-
+  setting = setting_for(monday, today, follows_hard_day(monday, today, week_at), week_at)
   week = with_misses_recorded(week_at(monday), setting)
   Schedule { slots: planner.plan(week, setting), week, setting }
 }
 
+fn setting_for(
+  monday: Monday,
+  today: Date,
+  is_day_before_hard: Bool,
+  week_at: fn(Monday) -> Week,
+) -> Setting {
+  is_day_after_hard = calendar.weeks_after(monday, 1) is some(next) and week_at(next).ran_hard_on(0)
+  Setting { days_gone: time.days_between(monday, today), is_day_before_hard, is_day_after_hard }
+}
+
 // A Sunday is planned before the Monday after it, so a suggestion there counts as a hard day too.
-fn ends_hard(monday: Monday, today: Date, week_at: fn(Monday) -> Week) -> Bool {
-  week = week_at(monday)
-  if week.workouts.is_empty() or time.days_between(monday, today) >= 7 {
-    return week.ran_hard_on(6)
+fn follows_hard_day(monday: Monday, today: Date, week_at: fn(Monday) -> Week) -> Bool {
+  var is_sunday_hard = false
+  for earlier in weeks_leading_to(monday, today, week_at) {
+    setting = setting_for(earlier, today, is_sunday_hard, week_at)
+    is_sunday_hard = planner.is_hard_day(setting, planner.plan(week_at(earlier), setting), 6)
   }
 
-  schedule = make(monday, today, week_at)
-  planner.is_hard_day(schedule.setting, schedule.slots, 6)
+  is_sunday_hard
+}
+
+// The weeks that this one's plan depends on, oldest first. Nothing reaches it through a week that's
+// empty or over, since such a week has no suggestions.
+fn weeks_leading_to(monday: Monday, today: Date, week_at: fn(Monday) -> Week) -> List<Monday> {
+  var mondays = List<Monday>()
+  while calendar.weeks_after(monday, -1 - mondays.size) is some(earlier) {
+    mondays.insert(0, earlier)
+    if week_at(earlier).workouts.is_empty() or time.days_between(earlier, today) >= 7 { break }
+  }
+
+  mondays
 }
 
 // Works out what was suggested on each day that has ended since the week was last saved. Every

@@ -31,6 +31,10 @@ pub fn State.today_for(self, user_id: Str, now: Moment) -> Date {
   tzdata.load(name)?.to_local(now).date else time.date(now)
 }
 
+pub fn State.save_week(edit self, runner_id: Str, monday: Date, take changed: Week) {
+  @weeks.put((runner_id, monday), Private(runner_id, changed))
+}
+
 pub const database = saved_state.Database<State>.new()
 
 // Users sign in with an email address that they've shown is theirs. Their session is in a cookie.

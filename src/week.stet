@@ -14,6 +14,7 @@ pub data Finish { day: Day, report: Report, logged_at: Moment }
 pub data Week {
   workouts: List<Workout> = [],  // The most important comes first.
   free_days: FreeDays = [false; 7],
+  has_own_days: Bool = false,           // whether the runner has ticked or unticked any of them
   finished: Map<Text, Finish> = Map(),  // by workout id
 
   // For each day that has ended, the id of the workout that was still suggested for it, if any.
@@ -23,3 +24,5 @@ pub data Week {
 pub fn Week.ran_hard_on(self, day: Day) -> Bool {
   @workouts.any(workout => workout.is_hard() and @finished.get(workout.id)?.day == day)
 }
+
+pub fn Week.is_unticked(self) -> Bool { not @has_own_days and not @free_days.has(true) }

@@ -23,7 +23,9 @@ pub fn WeekChange.keeps_finished_days(self, now: Moment) -> Bool {
 }
 
 pub fn WeekChange.keeps_finished_workouts(self) -> Bool {
-  @before.workouts.all(workout => not @before.finished.has(workout.id) or @after.workouts.has(workout))
+  @before.workouts.all(
+    workout => not @before.finished.has(workout.id) or @after.workouts.has(workout)
+  )
 }
 
 pub fn WeekChange.logs_nothing_ahead(self) -> Bool {

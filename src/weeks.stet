@@ -2,14 +2,83 @@
 import calls
 import time { Date }
 import server/backend { Now, User }
-import ../share/calendar
-import ../share/training { Workout }
-import ./access
+import ../share/calendar { Day, Monday, date_of }
+import ../share/shown_week { Entry, Logged, ShownDay, ShownWeek, Status }
+import ./access { Diary }
+import ./planner
+import ./schedule { Schedule }
 import ./state { State }
+import ./week { Finish, undo_time }
 
-// Gives the week that `date` is in, or else this week.
-export query mine(user: User, db: State, now: Now, date: Date?) -> List<Workout> {
-  monday = calendar.monday_of(date else db.today_for(user.id, now))
-    else fail calls.not_found("There's no such week.")
-  access.own_diary(user).saved_week(db, monday)?.workouts else []
+export query mine(user: User, db: State, now: Now, date: Date?) -> ShownWeek {
+  show(db, access.own_diary(user), monday_of(date else db.today_for(user.id, now)), now)
+}
+
+export query of_runner(user: User, db: State, now: Now, runner_id: Text, date: Date?) -> ShownWeek {
+  diary = access.diary(user, runner_id)
+  show(db, diary, monday_of(date else db.today_for(runner_id, now)), now)
+}
+
+pub fn monday_of(date: Date) -> Monday {
+  calendar.monday_of(date) else fail calls.not_found("There's no such week.")
+}
+
+pub fn show(db: State, diary: Diary, monday: Monday, now: Moment) -> ShownWeek {
+  runner_id = diary.runner_id()
+  planned = diary.schedule(db, monday, now)
+  entries = List.filled_by(planned.slots.size, i => Entry {
+    workout: planned.slots[i].workout,
+    rank: i + 1,
+    status: status_of(planned, i, monday, now),
+  })
+
+  ShownWeek {
+    runner_id,
+    runner_name: db.names.get(runner_id) else fail calls.not_found("There's no such runner."),
+    monday,
+    today: db.today_for(runner_id, now),
+    days: List.filled_by(7, day => show_day(planned, entries, monday, day)),
+    entries,
+  }
+}
+
+fn status_of(planned: Schedule, index: Size, monday: Monday, now: Moment) -> Status {
+  Schedule { week, setting, slots } = planned
+  slot = slots[index]
+  if week.finished.get(slot.workout.id) is some(finish) {
+    return :done(logged(finish, monday, now))
+  }
+
+  if slot.place is :planned(day) { return :planned(date_of(monday, day)) }
+  if setting.days_gone >= 7 { return :dropped(:week_over) }
+  if week.is_unticked() { return :waiting }
+  if planner.had_open_day(week, setting, slots, index) { return :dropped(:beside_hard_day) }
+  :dropped(:no_free_day)
+}
+
+fn logged(finish: Finish, monday: Monday, now: Moment) -> Logged {
+  deadline = finish.logged_at + undo_time
+  Logged {
+    date: date_of(monday, finish.day),
+    report: finish.report,
+    undo_until: if now <= deadline { deadline } else { none },
+  }
+}
+
+fn show_day(planned: Schedule, entries: [Entry], monday: Monday, day: Day) -> ShownDay {
+  date = date_of(monday, day)
+  on_day = entries.filter(entry => entry.date() == date)
+  ShownDay {
+    date,
+    is_free: planned.week.free_days[day],
+    missed: if on_day.is_empty() { missed_on(planned, entries, day, date) } else { none },
+    entries: on_day,
+  }
+}
+
+// A late log can show that a workout had been run by then after all.
+fn missed_on(planned: Schedule, entries: [Entry], day: Day, date: Date) -> Entry? {
+  some(some(id)) = planned.week.missed.get(day) else return none
+  entry = try entries.first_where(it => it.workout.id == id)
+  if entry.status is :done(log) and log.date <= date { none } else { entry }
 }

@@ -1,0 +1,81 @@
+import time { Date }
+import server/scenarios { TestClient, kill, start }
+import ../share/calendar { date, march }
+import ../share/shown_week { ShownWeek }
+import ../share/training { Kind }
+import ./account { signed_in }
+import ./main { play }
+import ./people { invited }
+import ./weeks
+
+with scenarios
+
+// A runner, and the head coach who plans for them.
+pub data Pair { coach: TestClient, runner: TestClient, id: Text }
+
+// Invites a runner, and gives them a workout of each of these kinds in the week of March 1.
+pub fn coached(name: Str, kinds: [Kind] = []) -> Pair {
+  (runner, id) = invited(name)
+  pair = Pair { coach: signed_in("admin"), runner, id }
+  pair.give(march(1), kinds)
+  pair
+}
+
+// A workout's title is its kind's label.
+pub fn details_of(kind: Kind) -> Details {
+  Details { kind, effort: kind.usual_effort, title: kind.label, minutes: 40 }
+}
+
+pub fn Pair.give(self, monday: Monday, kinds: [Kind]) {
+  for kind in kinds {
+    @coach.send(Server.coaching.add(@id, monday, details_of(kind)))
+  }
+}
+
+pub fn Pair.week(self, monday: Date = march(1)) -> ShownWeek {
+  @runner.send(Server.weeks.mine(monday))
+}
+
+pub fn Pair.kinds(self, monday: Date = march(1)) -> List<Kind> {
+  @week(monday).entries.map(entry => entry.workout.details.kind)
+}
+
+test "a workout is added once, even if it's sent again after the server is killed" {
+  play(() => {
+    ann = coached("ann", [:long_run])
+    same_call = ann.coach.with_header("idempotency-key", "k1")
+    adding = Server.coaching.add(ann.id, march(1), details_of(:tempo))
+    same_call.send(adding)
+    kill()
+    start([])
+    same_call.send(adding)
+    expect ann.kinds() == [:long_run, :tempo]
+    expect ann.week().entries.all(entry => entry.status is :waiting)
+  })
+}
+
+test "a week can't be planned if it's over, too far ahead or full" {
+  play(() => {
+    ann = coached("ann", List.filled(14, Kind.easy_run))
+    expect ann.give(march(1), [:tempo]) fails e
+      and e.message == "A week can have at most 14 workouts."
+    expect ann.give(date("2027-02-22"), [:tempo]) fails e
+      and e.message.contains("That week is over")
+    ann.give(date("2027-08-30"), [:tempo])
+    expect ann.give(date("2027-09-06"), [:tempo]) fails e and e.message.contains("26 weeks ahead")
+  })
+}
+
+test "workouts are only for runners who can sign in" {
+  play(() => {
+    (ann, (cy, cy_id)) = (coached("ann"), invited("cy", :coach))
+    ann.coach.send(Server.people.set_disabled(ann.id, true))
+    for id in [copy ann.id, copy cy_id, "nobody"] {
+      expect ann.coach.send(Server.coaching.add(id, march(1), details_of(:tempo))) fails e
+        and e.message == "That person isn't one of your runners."
+    }
+
+    expect cy.send(Server.coaching.add(cy_id, march(1), details_of(:tempo))) fails e
+      and e.kind is :forbidden
+  })
+}
