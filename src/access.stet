@@ -39,6 +39,11 @@ pub fn Diary.schedule(self, db: State, monday: Monday, now: Moment) -> Schedule 
   schedule.make(monday, db.today_for(@runner_id(), now), other => @saved_week(db, other))
 }
 
+// What has been missed so far is saved along with the change, which then can't alter it.
+fn Diary.week_to_change(self, db: State, monday: Monday, now: Moment) -> Week {
+  Week { ..@saved_week(db, monday), missed: @schedule(db, monday, now).week.missed }
+}
+
 const max_weeks_ahead = 26
 
 // Returns a runner's week, if the caller may change its workouts.
@@ -61,7 +66,7 @@ pub fn week_to_plan(db: State, user: User, tx: Tx, runner_id: Str, monday: Monda
     fail calls.invalid("You can plan up to {max_weeks_ahead} weeks ahead.")
   }
 
-  diary(user, runner_id).schedule(db, monday, tx.now).week
+  diary(user, runner_id).week_to_change(db, monday, tx.now)
 }
 
 pub fn is_active_runner(member: members.Member) -> Bool {

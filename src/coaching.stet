@@ -1,10 +1,11 @@
 // What a coach does to a runner's week.
-import calls
+import calls { Edit, Seen }
 import server/backend { Tx, User }
 import ../share/calendar { Monday }
 import ../share/training { Details, Workout }
 import ./access
 import ./state { State }
+import ./week { Week }
 
 // This leaves room for spares, though at most seven can be suggested.
 const max_workouts = 14
@@ -25,4 +26,67 @@ export mutation add(
 
   week.workouts.push(Workout { id: tx.new_id(), details })
   db.save_week(runner_id, monday, week)
+}
+
+export mutation update(
+  user: User,
+  edit db: State,
+  edit tx: Tx,
+  runner_id: Text,
+  monday: Monday,
+  id: Text,
+  change: Edit<Details>,
+) -> Details {
+  var week = access.week_to_plan(db, user, tx, runner_id, monday)
+  index = find_unfinished(week, id)
+  details = change.over(week.workouts[index].details)
+  week.workouts[index].details = details
+  db.save_week(runner_id, monday, week)
+  details
+}
+
+export mutation remove(
+  user: User,
+  edit db: State,
+  edit tx: Tx,
+  runner_id: Text,
+  monday: Monday,
+  seen: Seen<Workout>,
+) {
+  var week = access.week_to_plan(db, user, tx, runner_id, monday)
+  index = find_unfinished(week, seen.value.id)
+  seen.check_unchanged(week.workouts[index])
+  _ = week.workouts.remove(index)
+  db.save_week(runner_id, monday, week)
+}
+
+// Makes a workout just more important than `above`, or else the least important.
+export mutation move(
+  user: User,
+  edit db: State,
+  edit tx: Tx,
+  runner_id: Text,
+  monday: Monday,
+  id: Text,
+  above: Text?,
+) {
+  var week = access.week_to_plan(db, user, tx, runner_id, monday)
+  if above == id { return }
+  workout = week.workouts.remove(find(week, id))
+  index = if above is some(other) { find(week, other) } else { week.workouts.size }
+  week.workouts.insert(index, workout)
+  db.save_week(runner_id, monday, week)
+}
+
+fn find(week: Week, id: Str) -> Size {
+  week.workouts.find_where(workout => workout.id == id)
+    else fail calls.not_found("That workout has been removed.")
+}
+
+fn find_unfinished(week: Week, id: Str) -> Size {
+  if week.finished.has(id) {
+    fail calls.invalid("The runner has finished that workout, so it can't be changed or removed.")
+  }
+
+  find(week, id)
 }

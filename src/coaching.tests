@@ -40,6 +40,11 @@ pub fn Pair.kinds(self, monday: Date = march(1)) -> List<Kind> {
   @week(monday).entries.map(entry => entry.workout.details.kind)
 }
 
+pub fn Pair.workout(self, kind: Kind, monday: Date = march(1)) -> Workout {
+  entry = @week(monday).entries.first_where(it => it.workout.details.kind == kind)
+  copy (entry else panic("they have none of that kind")).workout
+}
+
 test "a workout is added once, even if it's sent again after the server is killed" {
   play(() => {
     ann = coached("ann", [:long_run])
@@ -77,5 +82,61 @@ test "workouts are only for runners who can sign in" {
 
     expect cy.send(Server.coaching.add(cy_id, march(1), details_of(:tempo))) fails e
       and e.kind is :forbidden
+  })
+}
+
+test "a coach moves a workout up, down and to the end" {
+  play(() => {
+    ann = coached("ann", [:long_run, :tempo, :hills])
+    (long_run, tempo, hills) =
+      (ann.workout(:long_run).id, ann.workout(:tempo).id, ann.workout(:hills).id)
+    ann.coach.send(Server.coaching.move(ann.id, march(1), hills, long_run))
+    expect ann.kinds() == [:hills, :long_run, :tempo]
+    ann.coach.send(Server.coaching.move(ann.id, march(1), hills, tempo))
+    expect ann.kinds() == [:long_run, :hills, :tempo]
+    ann.coach.send(Server.coaching.move(ann.id, march(1), long_run, none))
+    expect ann.kinds() == [:hills, :tempo, :long_run]
+  })
+}
+
+test "a runner can't add, change, remove or reorder workouts, whoever's they are" {
+  play(() => {
+    ann = coached("ann", [:long_run, :tempo])
+    (as_it_was, long_run) = (ann.week(), ann.workout(:long_run))
+    change = Edit.of(long_run.details, details_of(:recovery))
+    for caller in [copy ann.runner, invited("bo").0] {
+      replies = [
+        caller.post_call(Server.coaching.add(ann.id, march(1), details_of(:recovery))),
+        caller.post_call(Server.coaching.update(ann.id, march(1), long_run.id, change)),
+        caller.post_call(Server.coaching.remove(ann.id, march(1), Seen.of(long_run))),
+        caller.post_call(Server.coaching.move(ann.id, march(1), long_run.id, none)),
+      ]
+
+      for reply in replies {
+        expect reply.status() == 403 and reply.contains("Only a coach can")
+      }
+    }
+
+    expect ann.week() == as_it_was
+  })
+}
+
+test "a screen that's behind can't edit, remove or move past someone else's change" {
+  play(() => {
+    ann = coached("ann", [:long_run, :tempo])
+    (coach, long_run, tempo) = (ann.coach, ann.workout(:long_run), ann.workout(:tempo))
+    _ = coach.send(
+      Server.coaching.update(ann.id, march(1), tempo.id, Edit.of(tempo.details, details_of(:hills)))
+    )
+    late_change = Edit.of(tempo.details, details_of(:recovery))
+    expect coach.send(Server.coaching.update(ann.id, march(1), tempo.id, late_change)) fails e
+      and e.code == "changed_elsewhere"
+    expect coach.send(Server.coaching.remove(ann.id, march(1), Seen.of(tempo))) fails e
+      and e.code == "changed_elsewhere"
+
+    coach.send(Server.coaching.remove(ann.id, march(1), Seen.of(long_run)))
+    expect coach.send(Server.coaching.move(ann.id, march(1), tempo.id, long_run.id)) fails e
+      and e.message == "That workout has been removed."
+    expect ann.kinds() == [:hills]
   })
 }

@@ -46,8 +46,7 @@ fn weeks_leading_to(monday: Monday, today: Date, week_at: fn(Monday) -> Week) ->
   mondays
 }
 
-// Works out what was suggested on each day that has ended since the week was last saved. Every
-// change to a week starts from this, so a later change can't alter what was missed.
+// Works out what was suggested on each day that has ended since the week was last saved.
 fn with_misses_recorded(week: Week, setting: Setting) -> Week {
   days_gone = setting.days_gone.clamp(0, 7)
   var missed = copy week.missed
