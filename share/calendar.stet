@@ -4,6 +4,9 @@ import time { Date }
 // A day's place in its week, from 0 for Monday to 6 for Sunday.
 pub type Day = Int where 0 <= it <= 6
 
+// Whether a runner is free on each day, from Monday on.
+pub type FreeDays = [Bool; 7]
+
 // A week is known by its Monday. The limits keep its neighbors within the range of a Date.
 pub type Monday = Date
   where it.weekday() == 1 and 2000 <= it.year <= 2999, "A week has to start on a Monday."
@@ -18,4 +21,12 @@ pub fn day_of(date: Date) -> Day { date.weekday() - 1 }
 
 pub fn date_of(monday: Monday, day: Day) -> Date {
   monday.plus_days(day) else panic("a Monday is far from the last Date")
+}
+
+pub const max_weeks_ahead = 26
+
+pub fn is_over(monday: Monday, today: Date) -> Bool { time.days_between(monday, today) >= 7 }
+
+pub fn is_too_far_ahead(monday: Monday, today: Date) -> Bool {
+  time.days_between(today, monday) > 7 * max_weeks_ahead
 }

@@ -1,6 +1,6 @@
 // A planned week, as the server sends it to the page.
 import time { Date }
-import ./calendar { Monday }
+import ./calendar { FreeDays, Monday }
 import ./training { Report, Workout }
 
 pub table DropReason | text: Str {
@@ -29,6 +29,7 @@ pub data ShownWeek {
   today: Date,           // where the runner is
   entries: List<Entry>,  // in order of importance
   days: List<ShownDay>,
+  usual_days: FreeDays?,
 }
 
 pub fn Entry.date(self) -> Date? {

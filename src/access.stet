@@ -1,11 +1,11 @@
 // Who may see and do what. Queries and mutations get their weeks through a Diary from this file,
 // and don't test the user themselves.
 import calls
-import time
+import time { Date }
 import server/backend { Tx, User }
 import server/members
 import server/private_rows { Reader }
-import ../share/calendar { Monday }
+import ../share/calendar { FreeDays, Monday }
 import ./roles { Role }
 import ./schedule { Schedule }
 import ./state { State }
@@ -30,8 +30,13 @@ pub fn own_diary(user: User) -> Diary { diary(user, user.id) }
 
 pub fn Diary.runner_id(self) -> Str { @reader.owner }
 
+pub fn Diary.usual_days(self, db: State) -> FreeDays? {
+  stored = try db.usual_days.get(@runner_id())
+  stored.read(@reader)
+}
+
 fn Diary.saved_week(self, db: State, monday: Monday) -> Week {
-  stored = db.weeks.get((@runner_id(), monday)) else return Week {}
+  stored = db.weeks.get((@runner_id(), monday)) else return Week.blank(@usual_days(db))
   stored.read(@reader) else panic("a week's owner is the runner in its key")
 }
 
@@ -44,7 +49,17 @@ fn Diary.week_to_change(self, db: State, monday: Monday, now: Moment) -> Week {
   Week { ..@saved_week(db, monday), missed: @schedule(db, monday, now).week.missed }
 }
 
-const max_weeks_ahead = 26
+pub fn check_is_runner(tx: Tx) {
+  if roles.is_coach(tx.role) {
+    fail calls.forbidden("Only runners tick days and log workouts.")
+  }
+}
+
+// Returns the caller's own week, for them to tick or log.
+pub fn own_week(db: State, user: User, tx: Tx, monday: Monday) -> Week {
+  check_is_runner(tx)
+  diary(user, tx.user_id).week_to_change(db, monday, tx.now)
+}
 
 // Returns a runner's week, if the caller may change its workouts.
 pub fn week_to_plan(db: State, user: User, tx: Tx, runner_id: Str, monday: Monday) -> Week {
@@ -57,16 +72,19 @@ pub fn week_to_plan(db: State, user: User, tx: Tx, runner_id: Str, monday: Monda
     fail calls.not_found("That person isn't one of your runners.")
   }
 
-  days_gone = time.days_between(monday, db.today_for(runner_id, tx.now))
-  if days_gone >= 7 {
+  today = db.today_for(runner_id, tx.now)
+  if calendar.is_over(monday, today) {
     fail calls.invalid("That week is over, so its workouts can't be changed.")
   }
 
-  if days_gone < -7 * max_weeks_ahead {
-    fail calls.invalid("You can plan up to {max_weeks_ahead} weeks ahead.")
-  }
-
+  check_is_in_reach(monday, today)
   diary(user, runner_id).week_to_change(db, monday, tx.now)
+}
+
+pub fn check_is_in_reach(monday: Monday, today: Date) {
+  if calendar.is_too_far_ahead(monday, today) {
+    fail calls.invalid("You can plan up to {calendar.max_weeks_ahead} weeks ahead.")
+  }
 }
 
 pub fn is_active_runner(member: members.Member) -> Bool {

@@ -4,6 +4,7 @@ import server/http
 import ./account
 import ./account_mail
 import ./coaching
+import ./free_days
 import ./people
 import ./profile
 import ./reset
@@ -21,6 +22,7 @@ pub fn config() -> http.Config {
 pub fn add(edit router: backend.Router) {
   account.add_routes(edit router)
   coaching.add_routes(edit router)
+  free_days.add_routes(edit router)
   people.add_routes(edit router)
   profile.add_routes(edit router)
   reset.add_routes(edit router)

@@ -40,7 +40,7 @@ fn weeks_leading_to(monday: Monday, today: Date, week_at: fn(Monday) -> Week) ->
   var mondays = List<Monday>()
   while calendar.weeks_after(monday, -1 - mondays.size) is some(earlier) {
     mondays.insert(0, earlier)
-    if week_at(earlier).workouts.is_empty() or time.days_between(earlier, today) >= 7 { break }
+    if week_at(earlier).workouts.is_empty() or calendar.is_over(earlier, today) { break }
   }
 
   mondays

@@ -1,5 +1,5 @@
-import ../share/calendar { Day, march }
-import ./week { FreeDays, finish_on, week_of, workout }
+import ../share/calendar { Day, FreeDays, march }
+import ./week { finish_on, week_of, workout }
 
 // The weeks are those of March 1, March 8 and so on.
 fn schedule_of(weeks: [Week], index: Int, today: Date) -> Schedule {

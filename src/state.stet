@@ -6,6 +6,7 @@ import server/members
 import server/private_rows { Private }
 import server/saved_state
 import server/store
+import ../share/calendar { FreeDays }
 import ./roles { Role }
 import ./week { Week }
 import ./week_rules { WeekChange }
@@ -21,6 +22,7 @@ pub type State {
 
   // By runner id and Monday. Each row's owner is its runner.
   pub weeks: store.Table<(Text, Date), Private<Week>> = store.Table(),
+  pub usual_days: store.Table<Text, Private<FreeDays>> = store.Table(),  // by runner id
 }
 
 pub State is store.Tables
@@ -56,7 +58,7 @@ pub State is saved_state.Stored {
   // nothing is saved. To add a rule, copy one of these, and test it in state.tests.
   fn rules(before: State, after: State, edit tx: saved_state.Tx) {
     // A new table won't compile until it's listed here. Give it a rule, or write `name: _`.
-    State { names, time_zones, weeks } = after
+    State { names, time_zones, weeks, usual_days } = after
 
     only_own_name = names.all_changes(before.names, (member_id, _, _) => member_id == tx.user_id)
     tx.guard_rule(
@@ -67,6 +69,13 @@ pub State is saved_state.Stored {
     only_own_zone = time_zones.all_changes(before.time_zones, (id, _, _) => id == tx.user_id)
     kept_only_own_zone = tx.keeps_rule("nobody sets someone else's time zone", only_own_zone)
     proved require kept_only_own_zone
+
+    only_own_days = usual_days.all_changes(
+      before.usual_days,
+      (id, _, row) => id == tx.user_id and (row?.owner else id) == id,
+    )
+    kept_only_own_days = tx.keeps_rule("nobody sets someone else's usual days", only_own_days)
+    proved require kept_only_own_days
 
     owners = weeks.all_changes(before.weeks, (key, _, row) => (row?.owner else key.0) == key.0)
     kept_owners = tx.keeps_rule("a week is private to its runner", owners)
@@ -118,14 +127,14 @@ fn all_week_changes(
     (runner_id, monday) = key
     rule(WeekChange {
       runner_id,
-      before: opened(old_row) else Week {},
+      before: opened(old_row) else Week.blank(opened(before.usual_days.get(runner_id))),
       after: opened(new_row) else Week {},
       days_gone: time.days_between(monday, before.today_for(runner_id, now)),
     })
   })
 }
 
-fn opened(row: Private<Week>?) -> Week? {
+fn opened<T: Copy + Owned>(row: Private<T>?) -> T? {
   stored = try row
   stored.read(private_rows.read_as(stored.owner))
 }

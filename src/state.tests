@@ -42,6 +42,12 @@ test "nobody sets someone else's time zone" {
   expect not is_allowed(each(bo, coach), db => db.time_zones.put("ann", "UTC"))
 }
 
+test "nobody sets someone else's usual days" {
+  caller = each(ann, bo, coach)
+  expect is_allowed(caller, db => db.usual_days.put("ann", Private("ann", [true; 7])))
+    == (caller == ann)
+}
+
 test "a week is private to its runner" {
   expect is_allowed(
     coach,

@@ -1,10 +1,7 @@
 // One runner's week, as it's saved. Which day an unfinished workout falls on isn't saved, but is
 // worked out from this whenever someone looks.
-import ../share/calendar { Day }
+import ../share/calendar { Day, FreeDays }
 import ../share/training { Report, Workout }
-
-// Whether the runner is free on each day, from Monday on.
-pub type FreeDays = [Bool; 7]
 
 // How long a runner has to take back a log that was a slip.
 pub const undo_time = 10m
@@ -26,3 +23,5 @@ pub fn Week.ran_hard_on(self, day: Day) -> Bool {
 }
 
 pub fn Week.is_unticked(self) -> Bool { not @has_own_days and not @free_days.has(true) }
+
+pub fn Week.blank(usual_days: FreeDays?) -> Week { Week { free_days: usual_days else [false; 7] } }

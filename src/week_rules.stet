@@ -12,7 +12,9 @@ pub data WeekChange {
 pub fn WeekChange.keeps_workouts(self) -> Bool { @after.workouts == @before.workouts }
 
 pub fn WeekChange.keeps_runners_part(self) -> Bool {
-  @after.free_days == @before.free_days and @after.finished == @before.finished
+  @after.free_days == @before.free_days
+    and @after.has_own_days == @before.has_own_days
+    and @after.finished == @before.finished
 }
 
 pub fn WeekChange.keeps_finished_days(self, now: Moment) -> Bool {

@@ -39,6 +39,7 @@ pub fn show(db: State, diary: Diary, monday: Monday, now: Moment) -> ShownWeek {
     today: db.today_for(runner_id, now),
     days: List.filled_by(7, day => show_day(planned, entries, monday, day)),
     entries,
+    usual_days: diary.usual_days(db),
   }
 }
 

@@ -1,0 +1,36 @@
+// A runner says when they can run.
+import calls
+import time { Date }
+import server/backend { Tx, User }
+import server/private_rows { Private }
+import ../share/calendar { FreeDays }
+import ./access
+import ./state { State }
+import ./weeks
+
+export mutation set(user: User, edit db: State, edit tx: Tx, date: Date, is_free: Bool) {
+  monday = weeks.monday_of(date)
+  var week = access.own_week(db, user, tx, monday)
+  today = db.today_for(tx.user_id, tx.now)
+  if date < today { fail calls.invalid("That day has already passed.") }
+  access.check_is_in_reach(monday, today)
+
+  week.free_days[calendar.day_of(date)] = is_free
+  week.has_own_days = true
+  db.save_week(tx.user_id, monday, week)
+}
+
+// Sets the days of each week that hasn't begun, unless the runner has ticked that one by hand.
+export mutation set_usual(user: User, edit db: State, edit tx: Tx, days: FreeDays) {
+  access.check_is_runner(tx)
+  today = db.today_for(tx.user_id, tx.now)
+  for key in db.weeks.all().under(tx.user_id).after((tx.user_id, today)).keys() {
+    monday = weeks.monday_of(key.1)
+    var week = access.own_week(db, user, tx, monday)
+    if week.has_own_days { continue }
+    week.free_days = days
+    db.save_week(tx.user_id, monday, week)
+  }
+
+  db.usual_days.put(tx.user_id, Private(tx.user_id, days))
+}
