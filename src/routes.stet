@@ -5,6 +5,7 @@ import ./account
 import ./account_mail
 import ./coaching
 import ./free_days
+import ./logbook
 import ./people
 import ./profile
 import ./reset
@@ -23,6 +24,7 @@ pub fn add(edit router: backend.Router) {
   account.add_routes(edit router)
   coaching.add_routes(edit router)
   free_days.add_routes(edit router)
+  logbook.add_routes(edit router)
   people.add_routes(edit router)
   profile.add_routes(edit router)
   reset.add_routes(edit router)

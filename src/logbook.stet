@@ -1,0 +1,69 @@
+// A runner logs what they've finished. A log is a record of what happened, so it may break the
+// plan's advice: it can be on a busy day, on the same day as another, or next to a hard one.
+import calls { Edit, Seen }
+import time { Date }
+import server/backend { Tx, User }
+import ../share/calendar { Monday }
+import ../share/training { Report, Workout }
+import ./access
+import ./state { State }
+import ./week { Finish, undo_time }
+import ./weeks
+
+export mutation finish(
+  user: User,
+  edit db: State,
+  edit tx: Tx,
+  seen: Seen<Workout>,
+  date: Date,
+  report: Report,
+) {
+  (monday, id) = (weeks.monday_of(date), seen.value.id)
+  var week = access.own_week(db, user, tx, monday)
+  workout = week.workouts.first_where(it => it.id == id)
+    else fail calls.not_found("That workout isn't in that week. Your coach may have removed it.")
+  if week.finished.has(id) { fail calls.invalid("You've already logged that workout.") }
+  seen.check_unchanged(
+    workout,
+    "Your coach has just changed that workout. Check it, and try again.",
+  )
+
+  day = calendar.day_of(date)
+  if day > time.days_between(monday, db.today_for(tx.user_id, tx.now)) {
+    fail calls.invalid("That day hasn't come yet.", field: "date")
+  }
+
+  week.finished[id] = Finish { day, report, logged_at: tx.now }
+  db.save_week(tx.user_id, monday, week)
+}
+
+// Changes what the runner said about a workout. Its day stays as it is.
+export mutation revise(
+  user: User,
+  edit db: State,
+  edit tx: Tx,
+  monday: Monday,
+  id: Text,
+  change: Edit<Report>,
+) -> Report {
+  var week = access.own_week(db, user, tx, monday)
+  saved = copy (week.finished.get(id) else fail calls.not_found("That log has been undone."))
+  report = change.over(saved.report)
+  week.finished[id] = Finish { ..saved, report }
+  db.save_week(tx.user_id, monday, week)
+  report
+}
+
+// `date` is the day that the runner saw, so that a late undo can't take back a corrected log.
+export mutation undo(user: User, edit db: State, edit tx: Tx, id: Text, date: Date) {
+  monday = weeks.monday_of(date)
+  var week = access.own_week(db, user, tx, monday)
+  saved = week.finished.get(id) else fail calls.not_found("That log has been undone.")
+  if saved.day != calendar.day_of(date) { fail calls.not_found("That log has been undone.") }
+  if tx.now > saved.logged_at + undo_time {
+    fail calls.invalid("A log can only be undone for ten minutes. After that it never moves.")
+  }
+
+  _ = week.finished.swap_remove(id)
+  db.save_week(tx.user_id, monday, week)
+}

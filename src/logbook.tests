@@ -1,0 +1,132 @@
+import calls { ExportCall }
+import tasks
+import server/scenarios { kill, start, wait }
+import ../share/calendar { march }
+import ../share/training { Kind }
+import ./coaching { Pair, coached, details_of }
+import ./free_days { tick }
+import ./main { play }
+
+with scenarios
+
+const usual_report = Report { minutes: 45, feeling: :fine }
+
+pub fn finishing(workout: Workout, day: time.Day) -> ExportCall<()> {
+  Server.logbook.finish(Seen.of(workout), march(day), usual_report)
+}
+
+// Logs their workout of this kind on a day of March.
+pub fn log(pair: Pair, kind: Kind, day: time.Day) {
+  pair.runner.send(finishing(pair.workout(kind, march(day)), day))
+}
+
+fn days_of(pair: Pair) -> List<Int?> {
+  pair.week().entries.map(entry => entry.date().map(date => Int(date.day)))
+}
+
+test "a finished workout stays put through new ticks, a new order, a missed day and a restart" {
+  play(() => {
+    ann = coached("ann", [:tempo, :long_run])
+    tick(ann, [1, 2, 3, 4])
+    log(ann, :tempo, 1)
+    ann.runner.send(Server.free_days.set(march(1), false))
+    ann.coach.send(Server.coaching.move(ann.id, march(1), ann.workout(:tempo).id, none))
+    expect days_of(ann) == [3, 1]
+    kill()
+    wait(72h)
+    start([])
+    expect days_of(ann) == [4, 1]
+  })
+}
+
+test "a coach can't change or remove a finished workout" {
+  play(() => {
+    ann = coached("ann", [:tempo])
+    tempo = ann.workout(:tempo)
+    log(ann, :tempo, 1)
+    change = Edit.of(tempo.details, details_of(:recovery))
+    expect ann.coach.send(Server.coaching.update(ann.id, march(1), tempo.id, change)) fails e
+      and e.message.contains("has finished that workout")
+    expect ann.coach.send(Server.coaching.remove(ann.id, march(1), Seen.of(tempo))) fails e
+      and e.message.contains("has finished that workout")
+  })
+}
+
+test "a workout can't be logged early, twice, in another week or by anyone else" {
+  play(() => {
+    (ann, bo) = (coached("ann", [:tempo]), coached("bo"))
+    tempo = ann.workout(:tempo)
+    expect ann.runner.send(finishing(tempo, 2)) fails e and e.message == "That day hasn't come yet."
+    expect ann.runner.send(finishing(tempo, 8)) fails e and e.kind is :not_found
+    expect bo.runner.send(finishing(tempo, 1)) fails e and e.kind is :not_found
+    expect ann.coach.send(finishing(tempo, 1)) fails e and e.kind is :forbidden
+    log(ann, :tempo, 1)
+    wait(24h)
+    expect log(ann, :tempo, 2) fails e and e.message == "You've already logged that workout."
+  })
+}
+
+test "a workout isn't logged if the coach has changed it since the runner saw it" {
+  play(() => {
+    ann = coached("ann", [:recovery])
+    seen = ann.workout(:recovery)
+    change = Edit.of(seen.details, details_of(:hills))
+    _ = ann.coach.send(Server.coaching.update(ann.id, march(1), seen.id, change))
+    expect ann.runner.send(finishing(seen, 1)) fails e and e.message.contains("has just changed")
+  })
+}
+
+test "a slip can be undone for ten minutes, and a late undo spares the corrected log" {
+  play(() => {
+    ann = coached("ann", [:tempo])
+    id = ann.workout(:tempo).id
+    wait(24h)
+    log(ann, :tempo, 2)
+    wait(9m)
+    ann.runner.send(Server.logbook.undo(id, march(2)))
+    log(ann, :tempo, 1)
+    expect ann.runner.send(Server.logbook.undo(id, march(2))) fails e and e.kind is :not_found
+    wait(11m)
+    expect ann.runner.send(Server.logbook.undo(id, march(1))) fails e
+      and e.message.contains("ten minutes")
+    expect days_of(ann) == [1]
+  })
+}
+
+test "a late log clears the misses that it explains" {
+  play(() => {
+    ann = coached("ann", [:tempo])
+    tick(ann, [1, 2, 3, 4])
+    wait(72h)
+    expect ann.week().days.count(day => day.missed is not none) == 3
+    log(ann, :tempo, 2)
+    expect ann.week().days.filter(day => day.missed is not none).map(day => day.date) == [march(1)]
+  })
+}
+
+test "if a runner logs a workout just as the coach removes it, exactly one of them succeeds" {
+  play(() => {
+    simulate(only: [], () => {
+      ann = coached("ann", [:tempo])
+      tempo = ann.workout(:tempo)
+      racers = [
+        ann.runner.new_call(finishing(tempo, 1)),
+        ann.coach.new_call(Server.coaching.remove(ann.id, march(1), Seen.of(tempo))),
+      ]
+      succeeded = tasks.map_index(2, i => racers[i].send().status() == 200)
+      expect succeeded[0] != succeeded[1]
+      expect days_of(ann) == if succeeded[0] { [1] } else { [] }
+    })
+  })
+}
+
+test "a log is saved once, even if the server crashes or its disk fails" {
+  play(() => {
+    ann = coached("ann", [:tempo])
+    (same_call, logging) =
+      (ann.runner.with_header("idempotency-key", "k1"), finishing(ann.workout(:tempo), 1))
+    _ = simulate(() => same_call.post_call(logging))
+    same_call.send(logging)
+    expect days_of(ann) == [1]
+  })
+}
