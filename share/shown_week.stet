@@ -39,3 +39,18 @@ pub fn Entry.date(self) -> Date? {
     :dropped(_) | :waiting => none
   }
 }
+
+pub fn Entry.is_done(self) -> Bool { @status is :done(_) }
+
+pub fn Entry.is_dropped(self) -> Bool { @status is :dropped(_) }
+
+// How long it took, or else how long it should take.
+pub fn Entry.minutes(self) -> Int {
+  if @status is :done(log) { log.report.minutes } else { @workout.details.minutes }
+}
+
+pub fn ShownWeek.dropped(self) -> List<Entry> { @entries.filter(entry => entry.is_dropped()) }
+
+pub fn ShownWeek.can_be_planned(self) -> Bool {
+  not calendar.is_over(@monday, @today) and not calendar.is_too_far_ahead(@monday, @today)
+}

@@ -1,7 +1,18 @@
 @import "stet/look";
 
-/* The build works out the page's colors from this one. `stet doc PAGE-PARTS.look` has the other settings, and the classes. */
-@palette { color: #c2410c; gray: warm }
+@palette { color: #1f4aa8 }
+
+:root {
+  --font-size: 15px;
+  --busy-stripes: repeating-linear-gradient(135deg, var(--muted) 0 5px, transparent 5px 10px);
+}
+
+/* Hard is always warm and easy is always green. A finished workout is filled in. */
+.effort-hard { --effort-tint: light-dark(#ffe6d5, #47200e); --effort-text: light-dark(#8f2f08, #ffc9a6); --effort-solid: #c2410c }
+.effort-easy { --effort-tint: light-dark(#d6f3e8, #0e382e); --effort-text: light-dark(#0a5743, #a3e8d0); --effort-solid: #0f7a5f }
+
+h1 { font-size: 1.875rem; font-weight: 750; letter-spacing: -0.02em; overflow-wrap: anywhere }
+.prompt { justify-content: space-between; min-height: 2rem; color: var(--muted-foreground) }
 
 .sign-in { width: 100%; max-width: 24rem; margin-inline: auto }
 .signed-out { visibility: hidden }

@@ -1,8 +1,10 @@
-import test_tabs { open_tab }
-import server/scenarios { anonymous }
-import ../share/calendar { date }
+import test_tabs { BrowserTab, css, open_tab }
+import server/scenarios { anonymous, move_clock, wait }
+import ../share/calendar { date, march }
 import ./account { join_by_form, joined }
 import ./coaching { coached }
+import ./free_days { tick }
+import ./logbook { log }
 import ./main { play }
 
 with scenarios
@@ -11,11 +13,12 @@ test "a new runner has an empty week, and a sign-out clears every tab" with test
   play(() => {
     tab = open_tab("/")
     join_by_form(tab, "ann")
-    expect tab.is_visible("No workouts this week")
+    expect tab.is_visible("Your coach hasn't set any workouts for this week.")
     other_tab = open_tab("/")
     other_tab.click("Account menu")
     other_tab.click("Sign out")
-    expect tab.is_visible("Sign in") and not tab.is_visible("No workouts this week")
+    expect tab.is_visible("Sign in")
+      and not tab.is_visible("Your coach hasn't set any workouts for this week.")
   })
 }
 
@@ -36,5 +39,96 @@ test "a coach sees a runner's week, and another runner doesn't" {
       expect bo.send(Server.weeks.of_runner(id, none)) fails e
         and e.message == "You can only see your own weeks."
     }
+  })
+}
+
+// ## What the runner's screen shows
+
+// What's on each of the seven days, as "Tempo", "missed Tempo", "Rest" or "" for a busy day.
+pub fn board(tab: BrowserTab) -> List<Text> {
+  List.filled_by(7, day => {
+    titles = tab.texts(css(".day:nth-child({day + 1}) :is(strong, .rest)"))
+    missed = tab.texts(css(".day:nth-child({day + 1}) s")).map(title => "missed {title}")
+    (titles + missed).join(", ")
+  })
+}
+
+test "ticking days places the workouts, and lists those that don't fit" with test_tabs {
+  play(() => {
+    tab = coached("ann", [:long_run, :tempo, :hills, :easy_run, :recovery]).runner.open_tab("/")
+    expect tab.texts(css(".workout .badge")) == List.filled(5, "No day yet")
+    for day in ["Tuesday", "Wednesday", "Saturday"] { tab.click("Free on {day}") }
+
+    expect board(tab) == ["", "Long run", "Easy run", "", "", "Tempo", ""]
+    expect tab.texts(css(".tile small")) == ["Hard", "Easy", "Hard"]
+    expect tab.texts(css(".workout .rank")) == ["1", "2", "3", "4", "5"]
+    expect tab.texts(css(".workout .badge"))
+      == ["Tuesday", "Saturday", "Dropped", "Wednesday", "Dropped"]
+    expect tab.texts(css(".dropped li > *")) == [
+      "Hills",
+      "Each day that it could have had is next to a hard day.",
+      "Recovery",
+      "No free day is left for it.",
+    ]
+    expect tab.texts(css(".totals dd")) == ["0", "0 min", "3", "2 h", "2", "1 h 20 min"]
+
+    tab.click("Free on Thursday")
+    expect board(tab) == ["", "Long run", "Easy run", "Tempo", "", "Hills", ""]
+  })
+}
+
+test "a screen that's left open reshapes the week when a workout is missed" with test_tabs {
+  play(() => {
+    ann = coached("ann", [:tempo, :easy_run, :recovery])
+    tick(ann, [1, 3, 4])
+    tab = ann.runner.open_tab("/")
+    expect board(tab) == ["Tempo", "", "Easy run", "Recovery", "", "", ""]
+    move_clock(15h)
+    wait(2m)
+
+    expect board(tab) == ["missed Tempo", "", "Tempo", "Easy run", "", "", ""]
+    expect tab.texts(css(".miss")) == ["Tempo was missed on Monday, and has moved to Wednesday."]
+    expect tab.texts(css(".dropped strong")) == ["Recovery"]
+    expect tab.texts(css(".day[aria-current] h3")) == ["Tue 2"]
+    expect tab.is_disabled("Free on Monday") and not tab.is_disabled("Free on Tuesday")
+  })
+}
+
+test "a day only counts as missed for the workout that it had at the time" with test_tabs {
+  play(() => {
+    ann = coached("ann")
+    tick(ann, [1, 2, 3, 4, 5])
+    wait(24h)
+    ann.give(march(1), [:tempo, :easy_run])
+    wait(24h)
+    ann.coach.send(Server.coaching.move(ann.id, march(1), ann.workout(:tempo).id, none))
+    expect board(ann.runner.open_tab("/"))
+      == ["Rest", "missed Tempo", "Easy run", "Tempo", "Rest", "", ""]
+  })
+}
+
+test "next week starts from the usual days, and keeps clear of a hard Sunday" with test_tabs {
+  play(() => {
+    ann = coached("ann", [:easy_run, :recovery, :long_run])
+    ann.give(march(8), [:tempo, :strength])
+    tick(ann, [1, 2, 7])
+    tab = ann.runner.open_tab("/")
+    tab.click("Make Mon, Tue, Sun my usual days")
+    tab.click("Following week")
+    expect tab.texts(css("hgroup > *")) == ["Next week", "Mar 8 – Mar 14, 2027"]
+    expect board(tab) == ["Strength", "Tempo", "", "", "", "", "Rest"]
+    expect tab.is_visible("These are your usual days.")
+  })
+}
+
+test "a tick shows at once, and goes back if it can't be saved" with test_tabs {
+  play(() => {
+    tab = coached("ann", [:tempo]).runner.open_tab("/")
+    tab.set_network(:offline)
+    tab.click("Free on Friday")
+    expect tab.is_checked("Free on Friday")
+    wait(1m)
+    expect not tab.is_checked("Free on Friday")
+    expect tab.has_text(css("body"), "The server can't be reached")
   })
 }

@@ -1,16 +1,59 @@
 // A runner's own week.
 import time { Date }
+import ../../share/shown_week { ShownWeek }
 import ../../src/weeks
+import ./free_day_controls { FreeDayBox, UsualDays }
 import ./layout { Shell }
+import ./week_board { Misses, WeekBoard }
+import ./week_nav { WeekNav }
+import ./words
+import ./workout_list { DroppedList, Progress, WorkoutRow }
 
 view MyWeekScreen(week: Date? = none) at "/" in Shell {
   live shown = await Server.weeks.mine(week)
 
+  <MyWeek week={@shown} key={@shown.monday}/>
+}
+
+view MyWeek(week: ShownWeek) {
   <main class="flow">
-    <h1>"Your week"</h1>
-    if @shown.entries.is_empty() { <p class="empty">"No workouts this week"</p> }
-    <ol>
-      for entry in @shown.entries key entry.workout.id { <li>{entry.workout.details.title}</li> }
-    </ol>
+    <header>
+      <hgroup>
+        <h1>{words.week_name(week.monday, week.today)}</h1>
+        <p>{words.week_dates(week.monday)}</p>
+      </hgroup>
+      <WeekNav path="/" monday={week.monday} today={week.today}/>
+    </header>
+    <div class="stack">
+      if week.can_be_planned() {
+        <div class="row prompt">
+          <p>"Tick the days you're free, and your workouts find their places."</p>
+          <UsualDays week={week}/>
+        </div>
+      }
+      <WeekBoard week={week}>
+        view availability(day) { <FreeDayBox week={week} day={day}/> }
+      </WeekBoard>
+      <Misses week={week}/>
+    </div>
+    if week.entries.is_empty() {
+      <p class="empty">"Your coach hasn't set any workouts for this week."</p>
+    } else {
+      <div class="columns">
+        <section class="wide">
+          <h2>"In your coach's order of importance"</h2>
+          <ol class="list">
+            for entry in week.entries key entry.workout.id {
+              <li><WorkoutRow entry={entry}/></li>
+            }
+          </ol>
+        </section>
+        <section>
+          <h2>"How the week stands"</h2>
+          <Progress week={week}/>
+          <DroppedList week={week}/>
+        </section>
+      </div>
+    }
   </main>
 }

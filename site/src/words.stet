@@ -1,0 +1,41 @@
+// How the screens word dates, times and what has become of a workout.
+import locale
+import time { Date }
+import ../../share/calendar { Monday, date_of }
+import ../../share/shown_week { Entry }
+
+pub fn weekday(date: Date) -> Text { locale.weekday_name(date.weekday()) }
+
+pub fn short_weekday(date: Date) -> Text { locale.weekday_name(date.weekday(), short: true) }
+
+pub fn week_name(monday: Monday, today: Date) -> Text {
+  match time.days_between(today.monday(), monday) {
+    -7 => "Last week"
+    0 => "This week"
+    7 => "Next week"
+    else => "Week of {locale.date(monday, :month_and_day)}"
+  }
+}
+
+pub fn week_dates(monday: Monday) -> Text {
+  "{locale.date(monday, :month_and_day)} – {locale.date(date_of(monday, 6))}"
+}
+
+pub fn duration(minutes: Int) -> Text {
+  match (minutes / 60, minutes % 60) {
+    (0, rest) => "{rest} min"
+    (hours, 0) => "{hours} h"
+    (hours, rest) => "{hours} h {rest} min"
+  }
+}
+
+expect [0, 59, 60, 95].map(duration) == ["0 min", "59 min", "1 h", "1 h 35 min"]
+
+pub fn status(entry: Entry) -> Text {
+  match entry.status {
+    :done(log) => "Done {weekday(log.date)}"
+    :planned(date) => weekday(date)
+    :dropped(_) => "Dropped"
+    :waiting => "No day yet"
+  }
+}
