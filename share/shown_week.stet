@@ -9,7 +9,7 @@ pub table DropReason | text: Str {
   week_over          | "The week ended without it."
 }
 
-pub data Logged { date: Date, report: Report, undo_until: Moment? }
+pub data Logged { date: Date, report: Report, undo_time_left: time.Milliseconds? }
 
 // A workout is `waiting`, and not dropped, while the runner hasn't said when they're free.
 pub type Status = done(Logged) | planned(Date) | dropped(DropReason) | waiting
@@ -54,3 +54,5 @@ pub fn ShownWeek.dropped(self) -> List<Entry> { @entries.filter(entry => entry.i
 pub fn ShownWeek.can_be_planned(self) -> Bool {
   not calendar.is_over(@monday, @today) and not calendar.is_too_far_ahead(@monday, @today)
 }
+
+pub fn ShownWeek.is_waiting(self) -> Bool { @entries.any(entry => entry.status is :waiting) }

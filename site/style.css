@@ -4,6 +4,10 @@
 
 :root {
   --font-size: 15px;
+  --track: #17387f;
+  --track-lanes:
+    radial-gradient(circle at 100% 130%, transparent min(21rem, 45vw), var(--track) 0),
+    repeating-radial-gradient(circle at 100% 130%, transparent 0 2.125rem, #ffffff38 2.1875rem 2.25rem, transparent 2.3125rem);
   --busy-stripes: repeating-linear-gradient(135deg, var(--muted) 0 5px, transparent 5px 10px);
 }
 
@@ -13,6 +17,15 @@
 
 h1 { font-size: 1.875rem; font-weight: 750; letter-spacing: -0.02em; overflow-wrap: anywhere }
 .prompt { justify-content: space-between; min-height: 2rem; color: var(--muted-foreground) }
+
+dialog:has(> form) { width: 30rem }
+dialog h2 { overflow-wrap: anywhere }
+.field-pair { display: grid; grid-template-columns: 3fr 2fr; gap: 0.75rem }
+
+/* Radio buttons that look like a row of tiles. */
+.choices { display: flex; flex-flow: row; gap: 0.5rem }
+.choices label { flex: 1; padding: 0.5rem 0.75rem; border: 1px solid var(--input); border-radius: var(--radius); cursor: pointer }
+.choices label:has(:checked) { border-color: var(--effort-text, var(--primary-text)); background: var(--effort-tint, var(--accent)) }
 
 .sign-in { width: 100%; max-width: 24rem; margin-inline: auto }
 .signed-out { visibility: hidden }

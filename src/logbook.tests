@@ -1,11 +1,13 @@
 import calls { ExportCall }
 import tasks
+import test_tabs { css }
 import server/scenarios { kill, start, wait }
 import ../share/calendar { march }
 import ../share/training { Kind }
 import ./coaching { Pair, coached, details_of }
 import ./free_days { tick }
 import ./main { play }
+import ./weeks { board }
 
 with scenarios
 
@@ -128,5 +130,79 @@ test "a log is saved once, even if the server crashes or its disk fails" {
     _ = simulate(() => same_call.post_call(logging))
     same_call.send(logging)
     expect days_of(ann) == [1]
+  })
+}
+
+// ## Through the page
+
+test "a runner logs today's workout after a mistake, and then adds a comment" with test_tabs {
+  play(() => {
+    ann = coached("ann", [:tempo, :long_run])
+    tick(ann, [1, 2, 3])
+    tab = ann.runner.open_tab("/")
+    expect tab.texts(css(".today > :is(p, h2)"))
+      == ["Today · Monday", "Tempo", "Hard · Tempo · 40 min"]
+    tab.click("I've done it")
+    tab.type("Minutes", "0")
+    tab.click("Log workout")
+    expect tab.is_visible("Enter from 1 to 1,440 minutes.")
+    tab.type("Minutes", "65")
+    tab.click("Tough")
+    tab.set_network(each(:ok, :lost_reply(1)))
+    tab.click("Log workout")
+    wait(45s)
+
+    expect tab.is_visible("Done for today") and tab.is_visible("Next up: Long run on Wednesday.")
+    expect tab.texts(css(".tile.done > *")) == ["Hard · done", "Tempo", "1 h 5 min"]
+    expect tab.texts(css(".totals dd")) == ["1", "1 h 5 min", "1", "40 min", "0", "0 min"]
+    tab.click("Edit your log of Tempo")
+    tab.type("Comment for your coach", "Windy")
+    tab.click("Save")
+    expect tab.texts(css(".report")) == ["Took 1 h 5 min and felt tough. “Windy”"]
+  })
+}
+
+test "a runner who can't run today sees the rest of the week move" with test_tabs {
+  play(() => {
+    ann = coached("ann", [:tempo, :long_run])
+    tick(ann, [1, 2, 3])
+    tab = ann.runner.open_tab("/")
+    tab.click("I can't run today")
+    expect board(tab) == ["", "Tempo", "Rest", "", "", "", ""]
+    expect tab.is_visible("Rest day") and tab.texts(css(".dropped strong")) == ["Long run"]
+  })
+}
+
+test "Undo puts a workout back in the plan, and is only offered for ten minutes" with test_tabs {
+  play(() => {
+    ann = coached("ann", [:tempo, :recovery])
+    tick(ann, [1, 2])
+    for kind in [Kind.tempo, Kind.recovery] { log(ann, kind, 1) }
+    tab = ann.runner.open_tab("/")
+    expect board(tab)[0] == "Tempo, Recovery" and tab.is_visible("Week complete")
+    tab.click("Undo Tempo")
+    expect board(tab)[..2] == ["Recovery", "Tempo"] and tab.is_visible("Undo Recovery")
+    wait(10m)
+    expect not tab.is_visible("Undo Recovery")
+  })
+}
+
+test "the weekend's run is logged on Monday, and a hard Sunday clears the new week's first day"
+    with test_tabs {
+  play(() => {
+    ann = coached("ann", [:long_run])
+    ann.give(march(8), [:tempo])
+    tick(ann, [7, 8, 9])
+    wait(168h)
+    tab = ann.runner.open_tab("/")
+    tab.click("Previous week")
+    expect tab.texts(css(".miss")) == ["Long run was missed on Sunday, and has been dropped."]
+    expect tab.is_visible("The week ended without it.")
+    tab.click("Log Long run")
+    (day, first_days) = each((6, "Tempo Rest"), (7, "Rest Tempo"))
+    tab.type("Day", "{march(day)}")
+    tab.click("Log workout")
+    tab.click("Back to this week")
+    expect board(tab)[..2].join(" ") == first_days
   })
 }

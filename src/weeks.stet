@@ -62,7 +62,7 @@ fn logged(finish: Finish, monday: Monday, now: Moment) -> Logged {
   Logged {
     date: date_of(monday, finish.day),
     report: finish.report,
-    undo_until: if now <= deadline { deadline } else { none },
+    undo_time_left: if now <= deadline { Duration.from_ms((deadline - now).ms()) } else { none },
   }
 }
 

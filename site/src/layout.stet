@@ -3,6 +3,8 @@ import avatar { Avatar }
 import icons { Icon }
 import router
 import widgets/menus
+import widgets/toasts
+import widgets/tooltips
 import ../../src/account
 import ./sign_in { SignInAgain }
 import ./time_zone { TimeZoneNotice }
@@ -37,6 +39,8 @@ pub view Shell(children: view()) in Layout {
     </header>
     children()
   </div>
+  <toasts.ToastList/>
+  <tooltips.Tooltips/>
 }
 
 view CoachNav() {

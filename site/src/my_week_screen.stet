@@ -4,6 +4,9 @@ import ../../share/shown_week { ShownWeek }
 import ../../src/weeks
 import ./free_day_controls { FreeDayBox, UsualDays }
 import ./layout { Shell }
+import ./log_buttons { LogButtons }
+import ./log_dialogs { LogDialog }
+import ./today_card { TodayCard }
 import ./week_board { Misses, WeekBoard }
 import ./week_nav { WeekNav }
 import ./words
@@ -16,6 +19,8 @@ view MyWeekScreen(week: Date? = none) at "/" in Shell {
 }
 
 view MyWeek(week: ShownWeek) {
+  var logging_id: Text? = none
+
   <main class="flow">
     <header>
       <hgroup>
@@ -24,6 +29,9 @@ view MyWeek(week: ShownWeek) {
       </hgroup>
       <WeekNav path="/" monday={week.monday} today={week.today}/>
     </header>
+    if week.monday == week.today.monday() and not week.entries.is_empty() {
+      <TodayCard week={week} on.log={@logging_id = value}/>
+    }
     <div class="stack">
       if week.can_be_planned() {
         <div class="row prompt">
@@ -44,7 +52,11 @@ view MyWeek(week: ShownWeek) {
           <h2>"In your coach's order of importance"</h2>
           <ol class="list">
             for entry in week.entries key entry.workout.id {
-              <li><WorkoutRow entry={entry}/></li>
+              <li>
+                <WorkoutRow entry={entry}>
+                  <LogButtons week={week} entry={entry} on.log={@logging_id = entry.workout.id}/>
+                </WorkoutRow>
+              </li>
             }
           </ol>
         </section>
@@ -56,4 +68,7 @@ view MyWeek(week: ShownWeek) {
       </div>
     }
   </main>
+  if week.entries.first_where(entry => entry.workout.id == @logging_id) is some(entry) {
+    <LogDialog week={week} workout={entry.workout} on.close={@logging_id = none}/>
+  }
 }

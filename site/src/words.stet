@@ -3,6 +3,7 @@ import locale
 import time { Date }
 import ../../share/calendar { Monday, date_of }
 import ../../share/shown_week { Entry }
+import ../../share/training { Details }
 
 pub fn weekday(date: Date) -> Text { locale.weekday_name(date.weekday()) }
 
@@ -30,6 +31,10 @@ pub fn duration(minutes: Int) -> Text {
 }
 
 expect [0, 59, 60, 95].map(duration) == ["0 min", "59 min", "1 h", "1 h 35 min"]
+
+pub fn summary(details: Details) -> Text {
+  "{details.effort.label} · {details.kind.label} · {duration(details.minutes)}"
+}
 
 pub fn status(entry: Entry) -> Text {
   match entry.status {

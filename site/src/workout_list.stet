@@ -10,7 +10,7 @@ pub view WorkoutRow(entry: Entry, children: view()) {
     <span class="rank">"{entry.rank}"</span>
     <div class="about">
       <strong>{@details.title}</strong>
-      <small>"{@details.effort.label} · {@details.kind.label} · {words.duration(@details.minutes)}"</small>
+      <small>{words.summary(@details)}</small>
       if not @details.notes.is_blank() { <p class="notes">{@details.notes}</p> }
       if entry.status is :done(log) {
         <p class="report">

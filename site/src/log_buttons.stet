@@ -1,0 +1,40 @@
+// What a runner can do to one workout in their list.
+import icons { Icon }
+import ../../share/shown_week { Entry, Logged, ShownWeek }
+import ../../share/training { Workout }
+import ../../src/logbook
+import ./log_dialogs { ReportDialog }
+
+pub view LogButtons(week: ShownWeek, entry: Entry, on.log) {
+  live title = entry.workout.details.title
+  var is_editing = false
+
+  if entry.status is :done(log) {
+    if log.undo_time_left is some(time_left) {
+      <UndoButton workout={entry.workout} log={log} time_left={time_left}/>
+    }
+    <button class="ghost icon small" aria-label="Edit your log of {@title}" data-tip="Edit your log" on.click={@is_editing = true}>
+      <Icon name={icons.pencil}/>
+    </button>
+    if @is_editing {
+      <ReportDialog monday={week.monday} workout={entry.workout} log={log} on.close={@is_editing = false}/>
+    }
+  } else if week.monday <= week.today {
+    <button class="small" aria-label="Log {@title}" on.click={on.log()}>"Log"</button>
+  }
+}
+
+view UndoButton(workout: Workout, log: Logged, time_left: Duration) {
+  var is_too_late = false
+
+  task expire {
+    await sleep(time_left)
+    @is_too_late = true
+  }
+
+  if not @is_too_late {
+    <button class="ghost small" aria-label="Undo {workout.details.title}" on.click={await Server.logbook.undo(workout.id, log.date)}>
+      "Undo"
+    </button>
+  }
+}

@@ -1,0 +1,93 @@
+// The forms in which a runner logs a workout, and changes what they said about it.
+import calls
+import editing { Draft }
+import locale
+import widgets/dialog
+import widgets/toasts
+import ../../share/calendar { Monday }
+import ../../share/shown_week { Logged, ShownWeek }
+import ../../share/training { Feeling, Workout }
+import ../../src/logbook
+import ./layout { Field }
+import ./words
+
+pub view LogDialog(week: ShownWeek, workout: Workout, on.close) {
+  live decision = calls.deciding_on(workout)
+  live dates = week.days.map(day => day.date).filter(date => date <= week.today).reversed()
+
+  <dialog.Dialog aria-label="Log a workout" on.close={on.close()}>
+    <form
+      key={workout.id}
+      on.submit={
+        await Server.logbook.finish(@decision.seen, form)
+        toasts.show("{workout.details.title} is logged.", kind: :success)
+        on.close()
+      }
+    >
+      <h2>"Log {workout.details.title}"</h2>
+      <div class="field-pair">
+        <div>
+          <label>
+            "Day"
+            <select name="date">
+              for date in @dates key date {
+                <option value="{date}">
+                  if date == week.today { "Today" } else { {words.weekday(date)} }
+                  ", {locale.date(date, :month_and_day)}"
+                </option>
+              }
+            </select>
+          </label>
+        </div>
+        <Field label="Minutes" name="minutes" inputmode="numeric" value="{workout.details.minutes}" required/>
+      </div>
+      <fieldset class="choices">
+        <legend>"How did it feel?"</legend>
+        for feeling in Feeling.all {
+          <label>
+            <input type="radio" name="feeling" value={feeling.name} checked={feeling is :fine}/>
+            {feeling.label}
+          </label>
+        }
+      </fieldset>
+      <label>"Comment for your coach" <textarea name="comment"></textarea></label>
+      <small class="muted">"You can undo this for ten minutes. After that, its day is fixed."</small>
+      <footer>
+        <button type="button" on.click={on.close()}>"Cancel"</button>
+        <button class="primary">"Log workout"</button>
+      </footer>
+    </form>
+  </dialog.Dialog>
+}
+
+pub view ReportDialog(monday: Monday, workout: Workout, log: Logged, on.close) {
+  var draft = Draft.of(log.report)
+
+  <dialog.Dialog aria-label="Edit a log" on.close={on.close()}>
+    <form
+      edits={edit @draft}
+      key={workout.id}
+      on.submit={
+        await Server.logbook.revise(monday, workout.id, form)
+        on.close()
+      }
+    >
+      <h2>"{workout.details.title} on {words.weekday(log.date)}"</h2>
+      <Field label="Minutes" inputmode="numeric" value={edit @draft.minutes} required/>
+      <fieldset class="choices">
+        <legend>"How did it feel?"</legend>
+        for feeling in Feeling.all {
+          <label>
+            <input type="radio" name="feeling" value={feeling.name} checked={edit @draft.feeling}/>
+            {feeling.label}
+          </label>
+        }
+      </fieldset>
+      <label>"Comment for your coach" <textarea value={edit @draft.comment}></textarea></label>
+      <footer>
+        <button type="button" on.click={on.close()}>"Cancel"</button>
+        <button class="primary">"Save"</button>
+      </footer>
+    </form>
+  </dialog.Dialog>
+}
