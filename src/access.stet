@@ -19,11 +19,12 @@ pub fn diary(user: User, runner_id: Str) -> Diary {
   claim if succeeds { result.reader.owner == runner_id }
 
   // The refusal is the same whether or not there's such a runner.
-  if user.id != runner_id and not roles.is_coach(user.role) {
-    fail calls.forbidden("You can only see your own weeks.")
-  }
-
+  if user.id != runner_id { check_is_coach(user) }
   Diary { reader: private_rows.read_as(runner_id) }
+}
+
+pub fn check_is_coach(user: User) {
+  if not roles.is_coach(user.role) { fail calls.forbidden("That's only for coaches. You can only see your own weeks.") }
 }
 
 pub fn own_diary(user: User) -> Diary { diary(user, user.id) }

@@ -1,12 +1,15 @@
+import test_tabs { BrowserTab, css }
 import time { Date }
-import server/scenarios { TestClient, kill, start }
+import server/scenarios { TestClient, becomes_true, kill, start }
 import ../share/calendar { date, march }
 import ../share/shown_week { ShownWeek }
 import ../share/training { Kind }
 import ./account { signed_in }
+import ./free_days { tick }
+import ./logbook { log }
 import ./main { play }
 import ./people { invited }
-import ./weeks
+import ./weeks { board }
 
 with scenarios
 
@@ -138,5 +141,70 @@ test "a screen that's behind can't edit, remove or move past someone else's chan
     expect coach.send(Server.coaching.move(ann.id, march(1), tempo.id, long_run.id)) fails e
       and e.message == "That workout has been removed."
     expect ann.kinds() == [:hills]
+  })
+}
+
+// ## Through the page
+
+fn add_by_form(tab: BrowserTab, kind: Kind) {
+  tab.click("Add a workout")
+  tab.type("Kind", kind.name)
+  tab.type("Minutes", "50")
+  tab.click("Add to the week")
+}
+
+test "the runner's screen follows as the coach adds, reorders, edits and removes" with test_tabs {
+  play(() => {
+    ann = coached("ann")
+    tick(ann, [1, 2])
+    (desk, phone) = (ann.coach.open_tab("/runners/{ann.id}"), ann.runner.open_tab("/"))
+    for kind in [Kind.long_run, Kind.hills] { add_by_form(desk, kind) }
+    expect desk.texts(css(".about small")) == ["Hard · Long run · 50 min", "Hard · Hills · 50 min"]
+    expect becomes_true(5s, () => phone.texts(css(".dropped strong")) == ["Hills"])
+
+    desk.click("Move Hills")
+    desk.press("up")
+    desk.press("enter")
+    expect desk.texts(css(".about strong")) == ["Hills", "Long run"]
+    expect becomes_true(5s, () => phone.texts(css(".dropped strong")) == ["Long run"])
+
+    desk.click("Edit Long run")
+    desk.type("Title", "Slow 10")
+    desk.click("Easy")
+    desk.click("Save")
+    expect board(desk) == ["Hills", "Slow 10", "", "", "", "", ""]
+    expect desk.texts(css(".availability"))[1..3] == ["Free", "Not free"]
+
+    desk.click("Remove Hills")
+    desk.click("Remove")
+    expect becomes_true(5s, () => board(phone) == ["Slow 10", "Rest", "", "", "", "", ""])
+  })
+}
+
+test "a coach who is editing a workout when it's logged is told why it can't be saved"
+    with test_tabs {
+  play(() => {
+    ann = coached("ann", [:tempo])
+    tab = ann.coach.open_tab("/runners/{ann.id}")
+    tab.click("Edit Tempo")
+    tab.type("Title", " ")
+    tab.click("Save")
+    expect tab.is_visible("Enter a title of up to 60 characters.")
+    tab.type("Title", "Faster")
+    log(ann, :tempo, 1)
+    tab.click("Save")
+    expect tab.has_text(css("dialog"), "The runner has finished that workout")
+  })
+}
+
+test "the coach's screen is closed to runners, and has no buttons once its week is over"
+    with test_tabs {
+  play(() => {
+    ann = coached("ann", [:tempo])
+    address = "/runners/{ann.id}?week=2027-03-01"
+    expect ann.runner.open_tab(address).has_text(css("h1"), "That's only for coaches.")
+    scenarios.move_clock(168h)
+    tab = ann.coach.open_tab(address)
+    expect tab.texts(css(".workout .badge")) == ["Dropped"] and tab.count(css("main button")) == 0
   })
 }

@@ -15,6 +15,7 @@ export query mine(user: User, db: State, now: Now, date: Date?) -> ShownWeek {
 }
 
 export query of_runner(user: User, db: State, now: Now, runner_id: Text, date: Date?) -> ShownWeek {
+  access.check_is_coach(user)
   diary = access.diary(user, runner_id)
   show(db, diary, monday_of(date else db.today_for(runner_id, now)), now)
 }

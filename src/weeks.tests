@@ -37,7 +37,7 @@ test "a coach sees a runner's week, and another runner doesn't" {
     expect bo.send(Server.weeks.mine(none)).entries.is_empty()
     for id in [copy ann.id, "nobody"] {
       expect bo.send(Server.weeks.of_runner(id, none)) fails e
-        and e.message == "You can only see your own weeks."
+        and e.message == "That's only for coaches. You can only see your own weeks."
     }
   })
 }

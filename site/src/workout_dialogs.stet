@@ -1,0 +1,90 @@
+// The forms in which a coach adds a workout or edits one.
+import editing { Draft }
+import widgets/dialog
+import ../../share/shown_week { ShownWeek }
+import ../../share/training { Details, Effort, Kind, Workout }
+import ../../src/coaching
+import ./layout { Field }
+
+pub view NewWorkoutDialog(week: ShownWeek, on.close) {
+  var draft = Draft<Details>.blank().preset((edit new) => {
+    new.kind.set(:easy_run)
+    follow_kind(edit new)
+  })
+
+  <dialog.Dialog aria-label="New workout" on.close={on.close()}>
+    <form
+      edits={edit @draft}
+      key={week.monday}
+      on.submit={
+        await Server.coaching.add(week.runner_id, week.monday, form)
+        on.close()
+      }
+    >
+      <h2>"A workout for {week.runner_name}"</h2>
+      <WorkoutFields draft={edit @draft}/>
+      <footer>
+        <button type="button" on.click={on.close()}>"Cancel"</button>
+        <button class="primary">"Add to the week"</button>
+      </footer>
+    </form>
+  </dialog.Dialog>
+}
+
+pub view EditWorkoutDialog(week: ShownWeek, workout: Workout, on.close) {
+  var draft = Draft.of(workout.details)
+
+  <dialog.Dialog aria-label="Edit a workout" on.close={on.close()}>
+    <form
+      edits={edit @draft}
+      key={workout.id}
+      on.submit={
+        await Server.coaching.update(week.runner_id, week.monday, workout.id, form)
+        on.close()
+      }
+    >
+      <h2>"Edit workout"</h2>
+      <WorkoutFields draft={edit @draft}/>
+      <footer>
+        <button type="button" on.click={on.close()}>"Cancel"</button>
+        <button class="primary">"Save"</button>
+      </footer>
+    </form>
+  </dialog.Dialog>
+}
+
+view WorkoutFields(edit draft: Draft<Details>) {
+  <div class="field-pair">
+    <div>
+      <label>
+        "Kind"
+        <select value={edit @draft.kind} on.change={follow_kind(edit @draft)}>
+          for kind in Kind.all { <option value={kind.name}>{kind.label}</option> }
+        </select>
+      </label>
+    </div>
+    <Field label="Minutes" inputmode="numeric" value={edit @draft.minutes} required/>
+  </div>
+  <Field label="Title" value={edit @draft.title} required/>
+  <fieldset class="choices">
+    <legend>"Effort"</legend>
+    for effort in Effort.all {
+      <label class="effort-{effort.name}">
+        <input type="radio" name="effort" value={effort.name} checked={edit @draft.effort}/>
+        {effort.label}
+      </label>
+    }
+  </fieldset>
+  <label>
+    "Notes"
+    <textarea value={edit @draft.notes} placeholder="Distance, paces, recoveries…"></textarea>
+  </label>
+}
+
+// Fills in what's usual for the chosen kind, but keeps a title that the coach has written.
+fn follow_kind(edit draft: Draft<Details>) {
+  kind = draft.kind.value() else return
+  draft.effort.set(kind.usual_effort)
+  title = Text(draft.title.text())
+  if title.is_blank() or Kind.all.any(it => it.label == title) { draft.title.set(kind.label) }
+}
