@@ -3,7 +3,6 @@
 import calls
 import time { Date }
 import server/backend { Tx, User }
-import server/members
 import server/private_rows { Reader }
 import ../share/calendar { FreeDays, Monday }
 import ./roles { Role }
@@ -24,10 +23,17 @@ pub fn diary(user: User, runner_id: Str) -> Diary {
 }
 
 pub fn check_is_coach(user: User) {
-  if not roles.is_coach(user.role) { fail calls.forbidden("That's only for coaches. You can only see your own weeks.") }
+  if not roles.is_coach(user.role) {
+    fail calls.forbidden("That's only for coaches. You can only see your own weeks.")
+  }
 }
 
 pub fn own_diary(user: User) -> Diary { diary(user, user.id) }
+
+pub fn squad_diaries(db: State, user: User) -> List<Diary> {
+  check_is_coach(user)
+  db.squad.all().keys().map(runner_id => diary(user, runner_id))
+}
 
 pub fn Diary.runner_id(self) -> Str { @reader.owner }
 
@@ -69,7 +75,7 @@ pub fn week_to_plan(db: State, user: User, tx: Tx, runner_id: Str, monday: Monda
   }
 
   if runner_id == tx.user_id { fail calls.forbidden("You can't set your own workouts.") }
-  if not (tx.members.get(runner_id) is some(member) and is_active_runner(member)) {
+  if not db.squad.has(runner_id) {
     fail calls.not_found("That person isn't one of your runners.")
   }
 
@@ -86,8 +92,4 @@ pub fn check_is_in_reach(monday: Monday, today: Date) {
   if calendar.is_too_far_ahead(monday, today) {
     fail calls.invalid("You can plan up to {calendar.max_weeks_ahead} weeks ahead.")
   }
-}
-
-pub fn is_active_runner(member: members.Member) -> Bool {
-  not roles.is_coach(member.role) and not member.disabled
 }

@@ -67,6 +67,7 @@ Invitation is backend.Change {
     member = password_reset.invite(edit tx, @email, members.as_staff(staff), database)
     members.set_role(edit tx, member.id, @role.rank(), members.as_staff(staff), database)
     db.names.put(member.id, @name)
+    update_squad(edit db, tx, member.id)
   }
 }
 
@@ -74,17 +75,19 @@ Invitation is backend.Change {
 export mutation withdraw(staff: Staff, edit db: State, edit tx: Tx, id: Text) {
   members.withdraw_invitation(edit tx, id, members.as_staff(staff), database)
   db.names.remove(id)
+  update_squad(edit db, tx, id)
 }
 
-export mutation set_role(staff: Staff, edit _db: State, edit tx: Tx, id: Text, role: Role) {
+export mutation set_role(staff: Staff, edit db: State, edit tx: Tx, id: Text, role: Role) {
   roles.check_may_give_roles(staff.role)
   members.set_role(edit tx, id, role.rank(), members.as_staff(staff), database)
+  update_squad(edit db, tx, id)
 }
 
 // For someone who has left. They're signed out and can't sign in, and their rows stay.
 export mutation set_disabled(
   staff: Staff,
-  edit _db: State,
+  edit db: State,
   edit tx: Tx,
   id: Text,
   is_disabled: Bool,
@@ -93,5 +96,18 @@ export mutation set_disabled(
     members.disable(edit tx, id, members.as_staff(staff), database)
   } else {
     members.enable(edit tx, id, members.as_staff(staff), database)
+  }
+
+  update_squad(edit db, tx, id)
+}
+
+// Call this after any change to someone's account.
+fn update_squad(edit db: State, tx: Tx, id: Str) {
+  if tx.members.get(id) is some(member)
+      and not member.disabled
+      and not roles.is_coach(member.role) {
+    db.squad.put(id, ())
+  } else {
+    db.squad.remove(id)
   }
 }

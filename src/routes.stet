@@ -9,6 +9,7 @@ import ./logbook
 import ./people
 import ./profile
 import ./reset
+import ./squad
 import ./state { database }
 import ./weeks
 
@@ -28,6 +29,7 @@ pub fn add(edit router: backend.Router) {
   people.add_routes(edit router)
   profile.add_routes(edit router)
   reset.add_routes(edit router)
+  squad.add_routes(edit router)
   weeks.add_routes(edit router)
   backend.add_sign_out(edit router, database)
   router.background(() => account_mail.send_codes(database))

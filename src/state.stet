@@ -20,6 +20,10 @@ pub type State {
   pub names: store.Table<Text, UserName> = store.Table(),
   pub time_zones: store.Table<Text, Text> = store.Table(),  // by user id
 
+  // The ids of the runners who aren't disabled. Their accounts say that too, but a query that reads
+  // those can't follow changes without polling.
+  pub squad: store.Table<Text, ()> = store.Table(),
+
   // By runner id and Monday. Each row's owner is its runner.
   pub weeks: store.Table<(Text, Date), Private<Week>> = store.Table(),
   pub usual_days: store.Table<Text, Private<FreeDays>> = store.Table(),  // by runner id
@@ -58,12 +62,18 @@ pub State is saved_state.Stored {
   // nothing is saved. To add a rule, copy one of these, and test it in state.tests.
   fn rules(before: State, after: State, edit tx: saved_state.Tx) {
     // A new table won't compile until it's listed here. Give it a rule, or write `name: _`.
-    State { names, time_zones, weeks, usual_days } = after
+    State { names, time_zones, squad, weeks, usual_days } = after
 
     only_own_name = names.all_changes(before.names, (member_id, _, _) => member_id == tx.user_id)
     tx.guard_rule(
       "only a coach can set someone else's name",
       only_own_name or roles.is_coach(tx.role),
+    )
+
+    only_joins = squad.all_changes(before.squad, (member_id, _, _) => member_id == tx.user_id)
+    tx.guard_rule(
+      "only a coach moves others in or out of the squad",
+      only_joins or roles.is_coach(tx.role),
     )
 
     only_own_zone = time_zones.all_changes(before.time_zones, (id, _, _) => id == tx.user_id)

@@ -37,6 +37,11 @@ test "only a coach can set someone else's name" {
   expect not is_allowed(bo, db => db.names.put("ann", "Ann"))
 }
 
+test "only a coach moves others in or out of the squad" {
+  expect is_allowed(each(ann, coach), db => db.squad.put("ann", ()))
+  expect not is_allowed(bo, db => db.squad.put("ann", ()))
+}
+
 test "nobody sets someone else's time zone" {
   expect is_allowed(ann, db => db.time_zones.put("ann", "UTC"))
   expect not is_allowed(each(bo, coach), db => db.time_zones.put("ann", "UTC"))

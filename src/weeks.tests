@@ -4,7 +4,6 @@ import ../share/calendar { date, march }
 import ./account { join_by_form, joined }
 import ./coaching { coached }
 import ./free_days { tick }
-import ./logbook { log }
 import ./main { play }
 
 with scenarios

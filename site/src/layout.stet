@@ -46,13 +46,16 @@ pub view Shell(children: view()) in Layout {
 }
 
 view CoachNav() {
-  live section = Text(router.segments().first() else "")
-
   <nav>
-    <a href="/people" aria-current={if @section == "people" { "page" }}>
-      <Icon name={icons.users}/>"People"
-    </a>
+    <NavLink section="runners"><Icon name={icons.calendar_days}/>"Runners"</NavLink>
+    <NavLink section="people"><Icon name={icons.users}/>"People"</NavLink>
   </nav>
+}
+
+view NavLink(section: Str, children: view()) {
+  <a href="/{section}" aria-current={if router.segments().first() == section { "page" }}>
+    children()
+  </a>
 }
 
 view AccountMenu(name: Str) {

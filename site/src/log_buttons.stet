@@ -13,11 +13,21 @@ pub view LogButtons(week: ShownWeek, entry: Entry, on.log) {
     if log.undo_time_left is some(time_left) {
       <UndoButton workout={entry.workout} log={log} time_left={time_left}/>
     }
-    <button class="ghost icon small" aria-label="Edit your log of {@title}" data-tip="Edit your log" on.click={@is_editing = true}>
+    <button
+      class="ghost icon small"
+      aria-label="Edit your log of {@title}"
+      data-tip="Edit your log"
+      on.click={@is_editing = true}
+    >
       <Icon name={icons.pencil}/>
     </button>
     if @is_editing {
-      <ReportDialog monday={week.monday} workout={entry.workout} log={log} on.close={@is_editing = false}/>
+      <ReportDialog
+        monday={week.monday}
+        workout={entry.workout}
+        log={log}
+        on.close={@is_editing = false}
+      />
     }
   } else if week.monday <= week.today {
     <button class="small" aria-label="Log {@title}" on.click={on.log()}>"Log"</button>
@@ -33,7 +43,11 @@ view UndoButton(workout: Workout, log: Logged, time_left: Duration) {
   }
 
   if not @is_too_late {
-    <button class="ghost small" aria-label="Undo {workout.details.title}" on.click={await Server.logbook.undo(workout.id, log.date)}>
+    <button
+      class="ghost small"
+      aria-label="Undo {workout.details.title}"
+      on.click={await Server.logbook.undo(workout.id, log.date)}
+    >
       "Undo"
     </button>
   }

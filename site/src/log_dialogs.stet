@@ -39,7 +39,13 @@ pub view LogDialog(week: ShownWeek, workout: Workout, on.close) {
             </select>
           </label>
         </div>
-        <Field label="Minutes" name="minutes" inputmode="numeric" value="{workout.details.minutes}" required/>
+        <Field
+          label="Minutes"
+          name="minutes"
+          inputmode="numeric"
+          value="{workout.details.minutes}"
+          required
+        />
       </div>
       <fieldset class="choices">
         <legend>"How did it feel?"</legend>
@@ -51,7 +57,9 @@ pub view LogDialog(week: ShownWeek, workout: Workout, on.close) {
         }
       </fieldset>
       <label>"Comment for your coach" <textarea name="comment"></textarea></label>
-      <small class="muted">"You can undo this for ten minutes. After that, its day is fixed."</small>
+      <small class="muted">
+        "You can undo this for ten minutes. After that, its day is fixed."
+      </small>
       <footer>
         <button type="button" on.click={on.close()}>"Cancel"</button>
         <button class="primary">"Log workout"</button>

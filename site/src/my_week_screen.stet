@@ -1,6 +1,8 @@
 // A runner's own week.
+import router
 import time { Date }
 import ../../share/shown_week { ShownWeek }
+import ../../src/account
 import ../../src/weeks
 import ./free_day_controls { FreeDayBox, UsualDays }
 import ./layout { Shell }
@@ -14,8 +16,16 @@ import ./workout_list { DroppedList, Progress, WorkoutRow }
 
 view MyWeekScreen(week: Date? = none) at "/" in Shell {
   live shown = await Server.weeks.mine(week)
+  live me = await Server.account.me()
 
-  <MyWeek week={@shown} key={@shown.monday}/>
+  // A coach has no week of their own.
+  task go_to_runners {
+    run while @me.role is not :runner
+
+    router.replace("/runners")
+  }
+
+  if @me.role is :runner { <MyWeek week={@shown} key={@shown.monday}/> }
 }
 
 view MyWeek(week: ShownWeek) {

@@ -25,10 +25,14 @@ view RunnerScreen(id: Text, week: Date? = none) at "/runners/{id}" in Shell {
     </header>
     <div class="stack">
       if @shown.is_waiting() {
-        <p class="alert">"{@shown.runner_name} hasn't ticked any free days yet, so nothing has been placed."</p>
+        <p class="alert">
+          "{@shown.runner_name} hasn't ticked any free days yet, so nothing has been placed."
+        </p>
       }
       <WeekBoard week={@shown}>
-        view availability(day) { if day.is_free { "Free" } else { "Not free" } }
+        view availability(day) {
+          if day.is_free { "Free" } else { "Not free" }
+        }
       </WeekBoard>
       <Misses week={@shown}/>
     </div>
@@ -51,21 +55,27 @@ view Workouts(week: ShownWeek) {
     <header>
       <h2>"In order of importance"</h2>
       if week.can_be_planned() {
-        <button class="primary" on.click={@is_adding = true}><Icon name={icons.plus}/>"Add a workout"</button>
+        <button class="primary" on.click={@is_adding = true}>
+          <Icon name={icons.plus}/>"Add a workout"
+        </button>
       }
     </header>
     if week.entries.is_empty() {
       <p class="empty">"This week has no workouts."</p>
     } else if week.can_be_planned() {
       <WorkoutOrder week={week} on.change_workout={@editing_id = value}/>
-      <small class="muted">"Drag to reorder. Those at the top get the first pick of the free days."</small>
+      <small class="muted">
+        "Drag to reorder. Those at the top get the first pick of the free days."
+      </small>
     } else {
       <ol class="list">
         for entry in week.entries key entry.workout.id { <li><WorkoutRow entry={entry}/></li> }
       </ol>
     }
   </section>
-  if @is_adding { <NewWorkoutDialog week={week} on.close={@is_adding = false}/> }
+  if @is_adding {
+    <NewWorkoutDialog week={week} on.close={@is_adding = false}/>
+  }
   if week.entries.first_where(entry => entry.workout.id == @editing_id) is some(entry) {
     <EditWorkoutDialog week={week} workout={entry.workout} on.close={@editing_id = none}/>
   }

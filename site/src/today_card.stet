@@ -14,8 +14,12 @@ pub view TodayCard(week: ShownWeek, on.log: Text) {
     if @suggested is some(entry) {
       <Suggestion workout={entry.workout}/>
       <div class="row">
-        <button class="go" on.click={on.log(entry.workout.id)}><Icon name={icons.check}/>"I've done it"</button>
-        <button on.click={await Server.free_days.set(week.today, false)}>"I can't run today"</button>
+        <button class="go" on.click={on.log(entry.workout.id)}>
+          <Icon name={icons.check}/>"I've done it"
+        </button>
+        <button on.click={await Server.free_days.set(week.today, false)}>
+          "I can't run today"
+        </button>
       </div>
     } else {
       <h2>{headline(week)}</h2>
@@ -39,7 +43,10 @@ fn headline(week: ShownWeek) -> Text {
 }
 
 fn what_is_next(week: ShownWeek) -> Text {
-  if week.is_waiting() { return "Your workouts are ready. Tick your free days below to place them." }
+  if week.is_waiting() {
+    return "Your workouts are ready. Tick your free days below to place them."
+  }
+
   for day in week.days {
     if day.date > week.today and day.entries.first() is some(entry) {
       return "Next up: {entry.workout.details.title} on {words.weekday(day.date)}."

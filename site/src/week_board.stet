@@ -56,7 +56,9 @@ pub view Misses(week: ShownWeek) {
     when = locale.list(days.map(day => words.weekday(day.date)))
     <p class="miss">
       <Icon name={icons.shuffle}/>
-      <span><b>{entry.workout.details.title}</b> " was missed on {when}, {outcome(entry, week.today)}."</span>
+      <span>
+        <b>{entry.workout.details.title}</b> " was missed on {when}, {outcome(entry, week.today)}."
+      </span>
     </p>
   }
 }

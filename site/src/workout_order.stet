@@ -1,7 +1,7 @@
 // A week's workouts, as the coach puts them in order and edits them.
 import calls
-import extra/sortable { Sortable }
 import icons { Icon }
+import extra/sortable { Sortable }
 import widgets/dialog
 import ../../share/shown_week { Entry, ShownWeek }
 import ../../share/training { Workout }
@@ -24,7 +24,11 @@ pub view WorkoutOrder(week: ShownWeek, on.change_workout: Text) {
     view row(entry) {
       <WorkoutRow entry={entry}>
         if not entry.is_done() {
-          <WorkoutButtons week={week} workout={entry.workout} on.change_workout={on.change_workout(entry.workout.id)}/>
+          <WorkoutButtons
+            week={week}
+            workout={entry.workout}
+            on.change_workout={on.change_workout(entry.workout.id)}
+          />
         }
       </WorkoutRow>
     }
@@ -45,7 +49,12 @@ view WorkoutButtons(week: ShownWeek, workout: Workout, on.change_workout) {
   live title = workout.details.title
   live decision = calls.deciding_on(workout)
 
-  <button class="ghost icon small" aria-label="Edit {@title}" data-tip="Edit" on.click={on.change_workout()}>
+  <button
+    class="ghost icon small"
+    aria-label="Edit {@title}"
+    data-tip="Edit"
+    on.click={on.change_workout()}
+  >
     <Icon name={icons.pencil}/>
   </button>
   <button

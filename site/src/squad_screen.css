@@ -1,0 +1,18 @@
+.runner { display: flex; align-items: center; gap: 0.625rem; min-width: 10rem; overflow-wrap: anywhere }
+.runner a { font-weight: 600 }
+.runner small { display: block; font-weight: 400 }
+
+.pill { display: flex; align-items: center; gap: 0.25rem; padding: 0.375rem 0.5rem; border-radius: 0.375rem; font-size: 0.8125rem; line-height: 1.25; white-space: nowrap }
+.pill:is(.effort-hard, .effort-easy) { background: var(--effort-tint); color: var(--effort-text); font-weight: 600 }
+.pill :global(svg) { width: 0.75rem; height: 0.75rem }
+.pill.done { background: var(--effort-solid); color: white }
+.pill.missed { outline: 1px dashed var(--input); outline-offset: -1px; color: var(--muted-foreground) }
+.squad .pill + .pill { margin-top: 0.125rem }
+.legend .pill { padding-block: 0.1875rem }
+
+.lost { display: block; color: var(--destructive); font-size: 0.8125rem; font-weight: 600; white-space: nowrap }
+
+@media (width >= 40rem) {
+  .squad :global(.day-cell) { width: 10%; padding-inline: 0.1875rem }
+  .squad :global(.today-cell) { background: color-mix(in srgb, var(--primary) 6%, transparent) }
+}

@@ -1,0 +1,161 @@
+// Every runner's week, side by side.
+import avatar { Avatar }
+import fields
+import icons { Icon }
+import time { Date }
+import extra/data_table
+import ../../share/calendar { date_of }
+import ../../share/shown_week { ShownDay, ShownWeek }
+import ../../src/squad { SquadWeek }
+import ./layout { Shell }
+import ./week_nav { WeekNav }
+import ./words
+
+view SquadScreen(week: Date? = none) at "/runners" in Shell {
+  live everyone = await Server.squad.week(week)
+
+  <title>"Runners"</title>
+  <main class="flow">
+    <header>
+      <hgroup>
+        <h1>{words.week_name(@everyone.monday, @everyone.today)}</h1>
+        <p>
+          "{words.week_dates(@everyone.monday)} · {@everyone.runners.size.with_noun("runner", "runners")}"
+        </p>
+      </hgroup>
+      <WeekNav path="/runners" monday={@everyone.monday} today={@everyone.today}/>
+    </header>
+    if @everyone.runners.is_empty() {
+      <div class="empty">
+        <p>"You have no runners yet. Send them this site's address, or invite them by email."</p>
+        <a class="button primary" href="/people">"Invite a runner"</a>
+      </div>
+    } else {
+      <Totals runners={@everyone.runners}/>
+      <SquadTable everyone={@everyone} key={@everyone.monday}/>
+    }
+  </main>
+}
+
+view Totals(runners: [ShownWeek]) {
+  live entries = runners.flat_map(week => week.entries)
+
+  <dl class="stats">
+    <div><dt>"Workouts done"</dt><dd>"{@entries.count(entry => entry.is_done())}"</dd></div>
+    <div>
+      <dt>"Still to come"</dt><dd>"{@entries.count(entry => entry.status is :planned(_))}"</dd>
+    </div>
+    <div><dt>"Dropped"</dt><dd>"{@entries.count(entry => entry.is_dropped())}"</dd></div>
+    <div>
+      <dt>"Runners with no plan"</dt><dd>"{runners.count(week => week.entries.is_empty())}"</dd>
+    </div>
+  </dl>
+}
+
+const usual_page_size = data_table.Query {}.page_size
+
+// What the table sorts and searches by.
+data Row { id: Text, name: Text, dropped: Int }
+
+Row is fields.Fields
+
+view SquadTable(everyone: SquadWeek) {
+  live weeks = Map.of(everyone.runners, week => (week.runner_id, week))
+  live rows = everyone.runners.map(week => Row {
+    id: week.runner_id,
+    name: week.runner_name,
+    dropped: week.dropped().size,
+  })
+
+  live table = data_table.table(@rows, row => row.id, columns(everyone), default_sort: "name")
+
+  <div class="stack">
+    <div class="row prompt"><data_table.Search table={@table} label="Find a runner"/><Legend/></div>
+    <data_table.Table table={@table} label="Runners" class="squad">
+      view cell(row, field) {
+        if @weeks.get(row.id) is some(week) { <Cell week={week} field={field}/> }
+      }
+    </data_table.Table>
+    if @rows.size > usual_page_size { <data_table.Footer table={@table}/> }
+  </div>
+}
+
+// A day's field is its date.
+fn columns(everyone: SquadWeek) -> List<data_table.Column> {
+  var all: List<data_table.Column> = [data_table.column("name", "Runner", cell_class: "wrap")]
+  for day in 0..7 {
+    date = date_of(everyone.monday, day)
+    label = if date == everyone.today { "Today" } else { "{words.short_weekday(date)} {date.day}" }
+    cell_class: HtmlName = if date == everyone.today {
+      "wrap day-cell today-cell"
+    } else {
+      "wrap day-cell"
+    }
+
+    all.push(data_table.column("{date}", label, cell_class: cell_class, has_data: false))
+  }
+
+  all.push(data_table.column("dropped", "Dropped", cell_class: "wrap", searchable: false))
+  all
+}
+
+view Cell(week: ShownWeek, field: Str) {
+  match field {
+    "name" => <RunnerLink week={week}/>
+    "dropped" => {
+      for entry in week.dropped() key entry.workout.id {
+        <span class="lost">{entry.workout.details.kind.label}</span>
+      }
+    }
+    else => {
+      if week.days.first_where(day => day.date == Date.parse(field)) is some(day) {
+        <DayCell day={day}/>
+      }
+    }
+  }
+}
+
+view RunnerLink(week: ShownWeek) {
+  <div class="runner">
+    <Avatar name={week.runner_name}/>
+    <div>
+      <a class="row-link" href="/runners/{week.runner_id}?week={week.monday}">{week.runner_name}</a>
+      if week.entries.is_empty() {
+        <small class="warning">"No workouts"</small>
+      } else if week.is_waiting() {
+        <small class="warning">"No days ticked"</small>
+      } else {
+        <small class="muted">
+          "{week.entries.count(entry => entry.is_done())} of {week.entries.size} done"
+        </small>
+      }
+    </div>
+  </div>
+}
+
+view DayCell(day: ShownDay) {
+  for entry in day.entries key entry.workout.id {
+    details = entry.workout.details
+    <span class="pill effort-{details.effort.name}" class.done={entry.is_done()}>
+      if entry.workout.is_hard() { <Icon name={icons.zap}/> }
+      {details.kind.label}
+      <span class="sr-only">
+        " ({details.effort.name}{if entry.is_done() { ", done" } else { "" }})"
+      </span>
+    </span>
+  }
+  if day.missed is not none {
+    <span class="pill missed">"Missed"</span>
+  } else if day.entries.is_empty() and day.is_free {
+    <span class="pill muted">"Rest"</span>
+  }
+}
+
+view Legend() {
+  <div class="row legend" aria-hidden="true">
+    <span class="pill effort-hard"><Icon name={icons.zap}/>"Hard"</span>
+    <span class="pill effort-easy">"Easy"</span>
+    <span class="pill effort-hard done"><Icon name={icons.zap}/>"Hard, done"</span>
+    <span class="pill effort-easy done">"Easy, done"</span>
+  </div>
+}

@@ -1,0 +1,71 @@
+import test_tabs { css }
+import server/scenarios { becomes_true, wait }
+import ../share/calendar { march }
+import ./account { joined, signed_in }
+import ./coaching { coached }
+import ./free_days { tick }
+import ./logbook { log }
+import ./main { play }
+import ./people { invited }
+
+with scenarios
+
+test "a coach lands on every runner's reshaped week, which follows their changes" with test_tabs {
+  play(() => {
+    (bo, ann) = (
+      coached("bo", [:hills]),
+      coached("ann", [:tempo, :easy_run, :long_run, :recovery, :strength]),
+    )
+    _ = (joined("cy"), invited("di", :coach))
+    tick(ann, [1, 2, 4])
+    log(ann, :tempo, 1)
+    wait(48h)
+
+    tab = ann.coach.open_tab("/")
+    expect tab.texts(css("tbody :is(a, small)"))
+      == ["ann", "1 of 5 done", "bo", "No days ticked", "cy", "No workouts"]
+    expect tab.texts(css("th"))[1..5] == ["Mon 1", "Tue 2", "Today", "Thu 4"]
+    expect tab.texts(css("td.day-cell"))[..7]
+      == ["Tempo (hard, done)", "Missed", "", "Easy run (easy)", "", "", ""]
+    expect tab.texts(css(".lost")) == ["Long run", "Recovery", "Strength"]
+    expect tab.texts(css(".stats dd")) == ["1", "1", "3", "1"]
+
+    tick(ann, [6])
+    tick(bo, [3])
+    expect becomes_true(5s, () => tab.texts(css(".stats dd")) == ["1", "3", "2", "1"])
+    tab.click("Following week")
+    expect tab.texts(css(".stats dd")) == ["0", "0", "0", "3"]
+    tab.click("bo")
+    expect tab.texts(css("hgroup > *")) == ["bo", "Next week · Mar 8 – Mar 14, 2027"]
+  })
+}
+
+test "a coach with no runners is told how to get some, and a runner is turned away" with test_tabs {
+  play(() => {
+    expect signed_in("admin").open_tab("/runners").is_visible("Invite a runner")
+    expect joined("ann").open_tab("/runners").has_text(css("h1"), "That's only for coaches.")
+  })
+}
+
+test "a runner leaves the squad while they're disabled or a coach, and comes back with their week" {
+  play(() => {
+    ann = coached("ann", [:tempo])
+    (leaving, returning) = each(
+      (Server.people.set_disabled(ann.id, true), Server.people.set_disabled(ann.id, false)),
+      (Server.people.set_role(ann.id, :coach), Server.people.set_role(ann.id, :runner)),
+    )
+    ann.coach.send(leaving)
+    expect ann.coach.send(Server.squad.week(none)).runners.is_empty()
+    ann.coach.send(returning)
+    expect ann.coach.send(Server.squad.week(none)).runners.map(it => it.entries.size) == [1]
+  })
+}
+
+test "an invited runner is in the squad until the invitation is withdrawn" {
+  play(() => {
+    coach = signed_in("admin")
+    coach.send(Server.people.invite("ann", "ann@example.com", :runner))
+    coach.send(Server.people.withdraw(coach.send(Server.squad.week(march(1))).runners[0].runner_id))
+    expect coach.send(Server.squad.week(none)).runners.is_empty()
+  })
+}
