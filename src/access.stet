@@ -3,7 +3,7 @@
 import calls
 import time { Date }
 import server/backend { Tx, User }
-import server/private_rows { Reader }
+import server/private_rows { Private, Reader }
 import ../share/calendar { FreeDays, Monday }
 import ./roles { Role }
 import ./schedule { Schedule }
@@ -37,14 +37,19 @@ pub fn squad_diaries(db: State, user: User) -> List<Diary> {
 
 pub fn Diary.runner_id(self) -> Str { @reader.owner }
 
+fn Diary.open<T: Copy + Owned>(self, stored: Private<T>) -> T {
+  stored.read(@reader) else panic("a row's owner is the runner in its key")
+}
+
 pub fn Diary.usual_days(self, db: State) -> FreeDays? {
-  stored = try db.usual_days.get(@runner_id())
-  stored.read(@reader)
+  @open(try db.usual_days.get(@runner_id()))
 }
 
 fn Diary.saved_week(self, db: State, monday: Monday) -> Week {
+  claim db.has_week(@runner_id(), monday, result)
+
   stored = db.weeks.get((@runner_id(), monday)) else return Week.blank(@usual_days(db))
-  stored.read(@reader) else panic("a week's owner is the runner in its key")
+  @open(stored)
 }
 
 pub fn Diary.schedule(self, db: State, monday: Monday, now: Moment) -> Schedule {
@@ -53,6 +58,8 @@ pub fn Diary.schedule(self, db: State, monday: Monday, now: Moment) -> Schedule 
 
 // What has been missed so far is saved along with the change, which then can't alter it.
 fn Diary.week_to_change(self, db: State, monday: Monday, now: Moment) -> Week {
+  claim db.has_week(@runner_id(), monday, result)
+
   Week { ..@saved_week(db, monday), missed: @schedule(db, monday, now).week.missed }
 }
 
@@ -64,12 +71,16 @@ pub fn check_is_runner(tx: Tx) {
 
 // Returns the caller's own week, for them to tick or log.
 pub fn own_week(db: State, user: User, tx: Tx, monday: Monday) -> Week {
+  claim if succeeds { db.has_week(tx.user_id, monday, result) }
+
   check_is_runner(tx)
   diary(user, tx.user_id).week_to_change(db, monday, tx.now)
 }
 
 // Returns a runner's week, if the caller may change its workouts.
 pub fn week_to_plan(db: State, user: User, tx: Tx, runner_id: Str, monday: Monday) -> Week {
+  claim if succeeds { db.has_week(runner_id, monday, result) }
+
   if not roles.is_coach(tx.role) {
     fail calls.forbidden("Only a coach can change the workouts or their order.")
   }

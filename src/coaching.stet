@@ -25,7 +25,7 @@ export mutation add(
   }
 
   week.workouts.push(Workout { id: tx.new_id(), details })
-  db.save_week(runner_id, monday, week)
+  db.save_week(tx, runner_id, monday, week)
 }
 
 export mutation update(
@@ -41,7 +41,7 @@ export mutation update(
   index = find_unfinished(week, id)
   details = change.over(week.workouts[index].details)
   week.workouts[index].details = details
-  db.save_week(runner_id, monday, week)
+  db.save_week(tx, runner_id, monday, week)
   details
 }
 
@@ -57,7 +57,7 @@ export mutation remove(
   index = find_unfinished(week, seen.value.id)
   seen.check_unchanged(week.workouts[index])
   _ = week.workouts.remove(index)
-  db.save_week(runner_id, monday, week)
+  db.save_week(tx, runner_id, monday, week)
 }
 
 // Makes a workout just more important than `above`, or else the least important.
@@ -75,7 +75,7 @@ export mutation move(
   workout = week.workouts.remove(find(week, id))
   index = if above is some(other) { find(week, other) } else { week.workouts.size }
   week.workouts.insert(index, workout)
-  db.save_week(runner_id, monday, week)
+  db.save_week(tx, runner_id, monday, week)
 }
 
 fn find(week: Week, id: Str) -> Size {

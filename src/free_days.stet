@@ -17,7 +17,7 @@ export mutation set(user: User, edit db: State, edit tx: Tx, date: Date, is_free
 
   week.free_days[calendar.day_of(date)] = is_free
   week.has_own_days = true
-  db.save_week(tx.user_id, monday, week)
+  db.save_week(tx, tx.user_id, monday, week)
 }
 
 // Sets the days of each week that hasn't begun, unless the runner has ticked that one by hand.
@@ -29,7 +29,7 @@ export mutation set_usual(user: User, edit db: State, edit tx: Tx, days: FreeDay
     var week = access.own_week(db, user, tx, monday)
     if week.has_own_days { continue }
     week.free_days = days
-    db.save_week(tx.user_id, monday, week)
+    db.save_week(tx, tx.user_id, monday, week)
   }
 
   db.usual_days.put(tx.user_id, Private(tx.user_id, days))

@@ -34,7 +34,7 @@ export mutation finish(
   }
 
   week.finished[id] = Finish { day, report, logged_at: tx.now }
-  db.save_week(tx.user_id, monday, week)
+  db.save_week(tx, tx.user_id, monday, week)
 }
 
 // Changes what the runner said about a workout. Its day stays as it is.
@@ -50,7 +50,7 @@ export mutation revise(
   saved = copy (week.finished.get(id) else fail calls.not_found("That log has been undone."))
   report = change.over(saved.report)
   week.finished[id] = Finish { ..saved, report }
-  db.save_week(tx.user_id, monday, week)
+  db.save_week(tx, tx.user_id, monday, week)
   report
 }
 
@@ -65,5 +65,5 @@ export mutation undo(user: User, edit db: State, edit tx: Tx, id: Text, date: Da
   }
 
   _ = week.finished.swap_remove(id)
-  db.save_week(tx.user_id, monday, week)
+  db.save_week(tx, tx.user_id, monday, week)
 }

@@ -4,7 +4,7 @@ import time { Date }
 import tzdata
 import server/members
 import server/private_rows { Private }
-import server/saved_state
+import server/saved_state { Tx }
 import server/store
 import ../share/calendar { FreeDays }
 import ./roles { Role }
@@ -25,7 +25,7 @@ pub type State {
   pub squad: store.Table<Text, ()> = store.Table(),
 
   // By runner id and Monday. Each row's owner is its runner.
-  pub weeks: store.Table<(Text, Date), Private<Week>> = store.Table(),
+  pub readonly weeks: store.Table<(Text, Date), Private<Week>> = store.Table(),
   pub usual_days: store.Table<Text, Private<FreeDays>> = store.Table(),  // by runner id
 }
 
@@ -37,7 +37,17 @@ pub fn State.today_for(self, user_id: Str, now: Moment) -> Date {
   tzdata.load(name)?.to_local(now).date else time.date(now)
 }
 
-pub fn State.save_week(edit self, runner_id: Str, monday: Date, take changed: Week) {
+// This is the only way to change a week. Each caller has to prove that it keeps the rules, so the
+// tests in `rules` are a second line of defense.
+pub fn State.save_week(edit self, tx: Tx, runner_id: Str, monday: Date, changed: Week) {
+  spec change = (old self).change_to(tx, runner_id, monday, changed)
+  proved require change.leaves_workouts_to_coach()
+  proved require change.leaves_days_to_runner()
+  proved require change.keeps_finished_days()
+  proved require change.keeps_finished_workouts()
+  proved require change.logs_nothing_ahead()
+  proved require change.keeps_past_workouts()
+
   @weeks.put((runner_id, monday), Private(runner_id, changed))
 }
 
@@ -59,8 +69,8 @@ pub State is saved_state.Stored {
   staff_role = Role.coach.rank()  // The lowest rank for an export that takes `Staff`.
 
   // This runs after every change, whichever mutation, job or sign-up made it. If a rule is broken,
-  // nothing is saved. To add a rule, copy one of these, and test it in state.tests.
-  fn rules(before: State, after: State, edit tx: saved_state.Tx) {
+  // nothing is saved.
+  fn rules(before: State, after: State, edit tx: Tx) {
     // A new table won't compile until it's listed here. Give it a rule, or write `name: _`.
     State { names, time_zones, squad, weeks, usual_days } = after
 
@@ -87,61 +97,45 @@ pub State is saved_state.Stored {
     kept_only_own_days = tx.keeps_rule("nobody sets someone else's usual days", only_own_days)
     proved require kept_only_own_days
 
-    owners = weeks.all_changes(before.weeks, (key, _, row) => (row?.owner else key.0) == key.0)
-    kept_owners = tx.keeps_rule("a week is private to its runner", owners)
-    proved require kept_owners
-
-    order = all_week_changes(before, after, tx.now, change => {
-      change.keeps_workouts() or (roles.is_coach(tx.role) and change.runner_id != tx.user_id)
+    var changes = List<WeekChange>()
+    owners_match = weeks.all_changes(before.weeks, (key, _, row) => {
+      (runner_id, monday) = key
+      changes.push(before.change_to(tx, runner_id, monday, opened(row) else Week {}))
+      (row?.owner else runner_id) == runner_id
     })
 
-    kept_order =
-      tx.keeps_rule("only a coach sets workouts and their order, and never their own", order)
-    proved require kept_order
-
-    runners_part = all_week_changes(before, after, tx.now, change => {
-      change.keeps_runners_part() or change.runner_id == tx.user_id
-    })
-
-    kept_runners_part = tx.keeps_rule("only the runner ticks days and logs workouts", runners_part)
-    proved require kept_runners_part
-
-    finished = all_week_changes(before, after, tx.now, change => {
-      change.keeps_finished_days(tx.now) and change.keeps_finished_workouts()
-    })
-
-    kept_finished = tx.keeps_rule("a finished workout never moves or changes", finished)
-    proved require kept_finished
-
-    no_early_logs = all_week_changes(before, after, tx.now, change => change.logs_nothing_ahead())
-    kept_no_early_logs = tx.keeps_rule("nobody logs a day that hasn't come", no_early_logs)
-    proved require kept_no_early_logs
-
-    past_weeks = all_week_changes(before, after, tx.now, change => {
-      change.keeps_workouts() or change.days_gone < 7
-    })
-
-    kept_past_weeks = tx.keeps_rule("a week that's over keeps its workouts", past_weeks)
-    proved require kept_past_weeks
+    tx.guard_rule("a week is private to its runner", owners_match)
+    tx.guard_rule("only a coach sets workouts", changes.all(it => it.leaves_workouts_to_coach()))
+    tx.guard_rule("only the runner ticks and logs", changes.all(it => it.leaves_days_to_runner()))
+    tx.guard_rule("a finished workout never moves", changes.all(it => it.keeps_finished_days()))
+    tx.guard_rule("a finished workout is kept", changes.all(it => it.keeps_finished_workouts()))
+    tx.guard_rule("nobody logs a day that hasn't come", changes.all(it => it.logs_nothing_ahead()))
+    tx.guard_rule("a past week keeps its workouts", changes.all(it => it.keeps_past_workouts()))
   }
 }
 
-// This opens every runner's weeks, so the claim in main.stet lets only the rules call it.
-fn all_week_changes(
-  before: State,
-  after: State,
-  now: Moment,
-  rule: fn(WeekChange) -> Bool,
-) -> Bool {
-  after.weeks.all_changes(before.weeks, (key, old_row, new_row) => {
-    (runner_id, monday) = key
-    rule(WeekChange {
-      runner_id,
-      before: opened(old_row) else Week.blank(opened(before.usual_days.get(runner_id))),
-      after: opened(new_row) else Week {},
-      days_gone: time.days_between(monday, before.today_for(runner_id, now)),
-    })
-  })
+// ## For the rules and their proofs
+// These open anyone's rows, so the claim in main.stet keeps all other code from running them.
+
+fn State.change_to(self, tx: Tx, runner_id: Str, monday: Date, changed: Week) -> WeekChange {
+  WeekChange {
+    runner_id,
+    before: @saved_week(runner_id, monday),
+    after: changed,
+    caller_id: tx.user_id,
+    caller_role: tx.role,
+    now: tx.now,
+    days_gone: time.days_between(monday, @today_for(runner_id, tx.now)),
+  }
+}
+
+fn State.saved_week(self, runner_id: Str, monday: Date) -> Week {
+  opened(@weeks.get((runner_id, monday))) else Week.blank(opened(@usual_days.get(runner_id)))
+}
+
+// Whether this is the runner's week as it's saved, apart from the record of what they've missed.
+pub spec fn State.has_week(self, runner_id: Str, monday: Date, given: Week) -> Bool {
+  identical(given, Week { ..@saved_week(runner_id, monday), missed: given.missed })
 }
 
 fn opened<T: Copy + Owned>(row: Private<T>?) -> T? {

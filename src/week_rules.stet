@@ -1,35 +1,42 @@
-// How a saved week may change. `State.rules` asks these of every change, whoever makes it.
+// How a saved week may change, whoever changes it.
+import ./roles
 import ./week { Week, undo_time }
 
-// A week that's added starts out blank, and one that's removed ends up blank.
 pub data WeekChange {
   runner_id: Text,
   before: Week,
   after: Week,
+  caller_id: Text,
+  caller_role: Int,
+  now: Moment,
   days_gone: Int,  // since the week began, where its runner is
 }
 
-pub fn WeekChange.keeps_workouts(self) -> Bool { @after.workouts == @before.workouts }
-
-pub fn WeekChange.keeps_runners_part(self) -> Bool {
-  @after.free_days == @before.free_days
-    and @after.has_own_days == @before.has_own_days
-    and @after.finished == @before.finished
+pub fn WeekChange.leaves_workouts_to_coach(self) -> Bool {
+  @after.workouts == @before.workouts or (roles.is_coach(@caller_role) and @caller_id != @runner_id)
 }
 
-pub fn WeekChange.keeps_finished_days(self, now: Moment) -> Bool {
-  @before.finished.all((id, was) => match @after.finished.get(id) {
-    some(finish) => finish.day == was.day and finish.logged_at == was.logged_at
-    none => now <= was.logged_at + undo_time
-  })
+pub fn WeekChange.leaves_days_to_runner(self) -> Bool {
+  @caller_id == @runner_id or (@after.free_days == @before.free_days
+    and @after.has_own_days == @before.has_own_days
+    and @after.finished == @before.finished)
+}
+
+pub fn WeekChange.keeps_finished_days(self) -> Bool {
+  every id, was in @before.finished {
+    match @after.finished.get(id) {
+      some(finish) => finish.day == was.day and finish.logged_at == was.logged_at
+      none => @now <= was.logged_at + undo_time
+    }
+  }
 }
 
 pub fn WeekChange.keeps_finished_workouts(self) -> Bool {
-  @before.workouts.all(
-    workout => not @before.finished.has(workout.id) or @after.workouts.has(workout)
-  )
+  @before.workouts.all(workout => not @before.finished.has(workout.id) or @after.workouts.has(workout))
 }
 
 pub fn WeekChange.logs_nothing_ahead(self) -> Bool {
-  @after.finished.all((id, finish) => @before.finished.has(id) or finish.day <= @days_gone)
+  every id, finish in @after.finished { @before.finished.has(id) or finish.day <= @days_gone }
 }
+
+pub fn WeekChange.keeps_past_workouts(self) -> Bool { @days_gone < 7 or @after.workouts == @before.workouts }
