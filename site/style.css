@@ -18,6 +18,16 @@
 h1 { font-size: 1.875rem; font-weight: 750; letter-spacing: -0.02em; overflow-wrap: anywhere }
 .prompt { justify-content: space-between; min-height: 2rem; color: var(--muted-foreground) }
 
+/* The one thing that a screen has to say, on the bend of a running track. */
+.banner { display: grid; gap: 0.25rem; padding: 1.5rem 1.75rem; border-radius: 1rem; background: var(--track-lanes), var(--track); color: white; overflow-wrap: anywhere }
+.banner .eyebrow { color: #c5d6fb; font-size: 0.75rem; font-weight: 700; letter-spacing: 0.08em; text-transform: uppercase }
+.banner :is(h1, h2) { color: inherit; font-size: clamp(1.5rem, 5vw, 2.125rem); font-weight: 750; letter-spacing: -0.02em; line-height: 1.15 }
+.banner .notes { max-width: 38rem; color: #dbe6fd; white-space: pre-line }
+.banner .row { margin-top: 0.75rem }
+.banner button { border-color: #ffffff70; background: var(--track); color: white; outline-color: white }
+.banner button:hover { border-color: white }
+.banner button.primary { background: white; color: var(--track) }
+
 dialog:has(> form) { width: 30rem }
 dialog h2 { overflow-wrap: anywhere }
 .field-pair { display: grid; grid-template-columns: 3fr 2fr; gap: 0.75rem }

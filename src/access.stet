@@ -41,9 +41,7 @@ fn Diary.open<T: Copy + Owned>(self, stored: Private<T>) -> T {
   stored.read(@reader) else panic("a row's owner is the runner in its key")
 }
 
-pub fn Diary.usual_days(self, db: State) -> FreeDays? {
-  @open(try db.usual_days.get(@runner_id()))
-}
+pub fn Diary.usual_days(self, db: State) -> FreeDays? { @open(try db.usual_days.get(@runner_id())) }
 
 fn Diary.saved_week(self, db: State, monday: Monday) -> Week {
   claim db.has_week(@runner_id(), monday, result)

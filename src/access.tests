@@ -58,7 +58,8 @@ fn set_up_users(name: Str) -> Customer {
     people: [user],
     staff: [copy admin, copy clerk],  // They may see every user's data.
     staff_only: [
-      "/_calls/people/*", "/_calls/coaching/*", "/_calls/squad/*", "/_calls/weeks/of_runner",
+      "/_calls/people/*", "/_calls/coaching/*", "/_calls/squad/*", "/_calls/trends/*",
+      "/_calls/weeks/of_runner",
     ],
     refused: [(signed_out, "/_calls/account/me"), (clerk, only_for_head_coaches)],
     leavers: [(leaver, admin.new_call(Server.people.set_disabled(leaver_id, true)))],

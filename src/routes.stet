@@ -11,6 +11,7 @@ import ./profile
 import ./reset
 import ./squad
 import ./state { database }
+import ./trends
 import ./weeks
 
 // To keep one user from filling the server, add `calls_per_tenant` (`stet doc OVERLOAD`).
@@ -30,6 +31,7 @@ pub fn add(edit router: backend.Router) {
   profile.add_routes(edit router)
   reset.add_routes(edit router)
   squad.add_routes(edit router)
+  trends.add_routes(edit router)
   weeks.add_routes(edit router)
   backend.add_sign_out(edit router, database)
   router.background(() => account_mail.send_codes(database))

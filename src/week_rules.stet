@@ -17,9 +17,10 @@ pub fn WeekChange.leaves_workouts_to_coach(self) -> Bool {
 }
 
 pub fn WeekChange.leaves_days_to_runner(self) -> Bool {
-  @caller_id == @runner_id or (@after.free_days == @before.free_days
-    and @after.has_own_days == @before.has_own_days
-    and @after.finished == @before.finished)
+  @caller_id == @runner_id
+    or (@after.free_days == @before.free_days
+      and @after.has_own_days == @before.has_own_days
+      and @after.finished == @before.finished)
 }
 
 pub fn WeekChange.keeps_finished_days(self) -> Bool {
@@ -32,11 +33,15 @@ pub fn WeekChange.keeps_finished_days(self) -> Bool {
 }
 
 pub fn WeekChange.keeps_finished_workouts(self) -> Bool {
-  @before.workouts.all(workout => not @before.finished.has(workout.id) or @after.workouts.has(workout))
+  @before.workouts.all(
+    workout => not @before.finished.has(workout.id) or @after.workouts.has(workout)
+  )
 }
 
 pub fn WeekChange.logs_nothing_ahead(self) -> Bool {
   every id, finish in @after.finished { @before.finished.has(id) or finish.day <= @days_gone }
 }
 
-pub fn WeekChange.keeps_past_workouts(self) -> Bool { @days_gone < 7 or @after.workouts == @before.workouts }
+pub fn WeekChange.keeps_past_workouts(self) -> Bool {
+  @days_gone < 7 or @after.workouts == @before.workouts
+}

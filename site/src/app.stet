@@ -10,6 +10,7 @@ import ./reset_screens
 import ./runner_screen
 import ./sign_in { SignInForm }
 import ./squad_screen
+import ./trends_screen
 
 // The page's settings, which an ordinary app leaves as they are.
 const config = site.Config {}

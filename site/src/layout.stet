@@ -48,6 +48,7 @@ pub view Shell(children: view()) in Layout {
 view CoachNav() {
   <nav>
     <NavLink section="runners"><Icon name={icons.calendar_days}/>"Runners"</NavLink>
+    <NavLink section="falling-out"><Icon name={icons.trending_down}/>"Falling out"</NavLink>
     <NavLink section="people"><Icon name={icons.users}/>"People"</NavLink>
   </nav>
 }

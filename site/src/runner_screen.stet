@@ -4,6 +4,7 @@ import time { Date }
 import ../../share/shown_week { ShownWeek }
 import ../../src/weeks
 import ./layout { Shell }
+import ./trend_parts { RunnerTrend }
 import ./week_board { Misses, WeekBoard }
 import ./week_nav { WeekNav }
 import ./words
@@ -42,6 +43,7 @@ view RunnerScreen(id: Text, week: Date? = none) at "/runners/{id}" in Shell {
         <h2>"How the week stands"</h2>
         <Progress week={@shown}/>
         <DroppedList week={@shown}/>
+        <RunnerTrend runner_id={id}/>
       </section>
     </div>
   </main>

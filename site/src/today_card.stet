@@ -9,12 +9,12 @@ import ./words
 pub view TodayCard(week: ShownWeek, on.log: Text) {
   live suggested = week.entries.first_where(entry => entry.status == :planned(week.today))
 
-  <div class="today">
+  <div class="banner">
     <p class="eyebrow">"Today · {words.weekday(week.today)}"</p>
     if @suggested is some(entry) {
       <Suggestion workout={entry.workout}/>
       <div class="row">
-        <button class="go" on.click={on.log(entry.workout.id)}>
+        <button class="primary" on.click={on.log(entry.workout.id)}>
           <Icon name={icons.check}/>"I've done it"
         </button>
         <button on.click={await Server.free_days.set(week.today, false)}>

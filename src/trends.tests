@@ -1,0 +1,60 @@
+import test_tabs { css }
+import server/scenarios { move_clock }
+import ../share/calendar { march }
+import ./coaching { Pair, coached }
+import ./free_days { tick }
+import ./logbook { log }
+import ./main { play }
+
+with scenarios
+
+// In the first week, Ann only ran her long run and Bo only his tempo. In the second, which has just
+// begun, Bo has room for one of two workouts, and Ann hasn't ticked any days.
+fn two_weeks() -> (Pair, Pair) {
+  (ann, bo) =
+    (coached("ann", [:long_run, :tempo, :hills]), coached("bo", [:tempo, :hills, :strength]))
+  log(ann, :long_run, 1)
+  log(bo, :tempo, 1)
+  ann.give(march(8), [:hills])
+  bo.give(march(8), [:tempo, :hills])
+  tick(bo, [9])
+  move_clock(168h)
+  (ann, bo)
+}
+
+test "each kind shows how often it fell out, in which weeks and for whom" with test_tabs {
+  play(() => {
+    tab = two_weeks().0.coach.open_tab("/falling-out")
+    expect tab.texts(css(".banner > *"))
+      == ["Dropped most often", "Hills", "3 of 3 fell out, for 2 runners."]
+    expect tab.texts(css("tbody strong")) == ["Hills", "Strength", "Tempo", "Long run"]
+    expect tab.texts(css(".share")) == ["3 of 3", "1 of 1", "1 of 3", "0 of 1"]
+    expect tab.texts(css(".percent")) == ["100%", "100%", "33%", "0%"]
+    expect tab.texts(css(".whose a")) == ["bo × 2", "ann × 1", "bo × 1", "ann × 1"]
+    expect tab.count(css(".week-bars .track")) == 4 * 8
+    expect tab.count(css(`.share [style*="33%"]`)) == 1
+    expect tab.count(css(`[aria-label="Week of Mar 1: 1 of 2 dropped"] > [style*="50%"]`)) == 1
+
+    tab.click("This week")
+    expect tab.texts(css("tbody :is(strong, .share)")) == ["Hills", "1 of 1", "Tempo", "0 of 1"]
+  })
+}
+
+test "one runner's screen counts only what fell out of their own weeks" with test_tabs {
+  play(() => {
+    (ann, _) = two_weeks()
+    tab = ann.coach.open_tab("/runners/{ann.id}")
+    expect tab.texts(css(".runner-trend > *")) == ["Tempo", "1 of 1", "Hills", "1 of 1"]
+  })
+}
+
+test "the screen says when there's nothing to count or nothing dropped, and is only for coaches"
+    with test_tabs {
+  play(() => {
+    ann = coached("ann", [:tempo])
+    expect ann.coach.open_tab("/falling-out").has_text(css(".empty"), "There's nothing to count")
+    tick(ann, [1])
+    expect ann.coach.open_tab("/falling-out").is_visible("Nothing has fallen out")
+    expect ann.runner.send(Server.trends.by_kind(8, none)) fails e and e.kind is :forbidden
+  })
+}
