@@ -30,3 +30,8 @@ pub fn is_over(monday: Monday, today: Date) -> Bool { time.days_between(monday, 
 pub fn is_too_far_ahead(monday: Monday, today: Date) -> Bool {
   time.days_between(today, monday) > 7 * max_weeks_ahead
 }
+
+pub fn plannable_weeks(today: Date) -> List<Monday> {
+  first = monday_of(today) else return []
+  List.filled_by(max_weeks_ahead + 1, count => weeks_after(first, count)).filter_map(monday => monday)
+}

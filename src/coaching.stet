@@ -4,6 +4,7 @@ import server/backend { Tx, User }
 import ../share/calendar { Monday }
 import ../share/training { Details, Workout }
 import ./access
+import ./account
 import ./state { State }
 import ./week { Week }
 
@@ -76,6 +77,38 @@ export mutation move(
   index = if above is some(other) { find(week, other) } else { week.workouts.size }
   week.workouts.insert(index, workout)
   db.save_week(tx, runner_id, monday, week)
+}
+
+// Gives each runner the same workouts in the same order. If one of them already has any, it's all
+// refused, so nothing is overwritten or doubled.
+export mutation copy_week(
+  user: User,
+  edit db: State,
+  edit tx: Tx,
+  runner_id: Text,
+  monday: Monday,
+  to_runners: List<Text>,
+  to_monday: Monday,
+) {
+  access.check_is_coach(user)
+  originals = copy access.diary(user, runner_id).schedule(db, monday, tx.now).week.workouts
+  if originals.is_empty() { fail calls.invalid("That week has no workouts to copy.") }
+  if to_runners.is_empty() { fail calls.invalid("Choose at least one runner.") }
+
+  for id in to_runners {
+    var week = access.week_to_plan(db, user, tx, id, to_monday)
+    if not week.workouts.is_empty() {
+      fail calls.invalid(
+        "{account.name_of(db, id)} already has workouts that week, so nothing was copied."
+      )
+    }
+
+    for original in originals {
+      week.workouts.push(Workout { id: tx.new_id(), details: original.details })
+    }
+
+    db.save_week(tx, id, to_monday, week)
+  }
 }
 
 fn find(week: Week, id: Str) -> Size {

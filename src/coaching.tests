@@ -144,6 +144,19 @@ test "a screen that's behind can't edit, remove or move past someone else's chan
   })
 }
 
+test "a copy is all or nothing, and a runner can't make one" {
+  play(() => {
+    (ann, bo) = (coached("ann", [:tempo]), coached("bo"))
+    bo.give(march(8), [:hills])
+    expect ann.coach.send(
+      Server.coaching.copy_week(ann.id, march(1), [ann.id, bo.id], march(8))
+    ) fails e and e.message == "bo already has workouts that week, so nothing was copied."
+    expect ann.runner.send(Server.coaching.copy_week(ann.id, march(1), [ann.id], march(8))) fails e
+      and e.kind is :forbidden
+    expect ann.kinds(march(8)).is_empty() and bo.kinds(march(8)) == [:hills]
+  })
+}
+
 // ## Through the page
 
 fn add_by_form(tab: BrowserTab, kind: Kind) {
@@ -197,7 +210,7 @@ test "a coach who is editing a workout when it's logged is told why it can't be 
   })
 }
 
-test "the coach's screen is closed to runners, and has no buttons once its week is over"
+test "the coach's screen is closed to runners, and a week that's over can only be copied"
     with test_tabs {
   play(() => {
     ann = coached("ann", [:tempo])
@@ -205,6 +218,27 @@ test "the coach's screen is closed to runners, and has no buttons once its week 
     expect ann.runner.open_tab(address).has_text(css("h1"), "That's only for coaches.")
     scenarios.move_clock(168h)
     tab = ann.coach.open_tab(address)
-    expect tab.texts(css(".workout .badge")) == ["Dropped"] and tab.count(css("main button")) == 0
+    expect tab.texts(css(".workout .badge")) == ["Dropped"]
+    expect tab.texts(css("main button")) == ["Copy to…"]
+  })
+}
+
+test "a coach copies a week to two runners, and then on to the week after, without its logs"
+    with test_tabs {
+  play(() => {
+    (ann, bo) = (coached("ann", [:long_run, :tempo]), coached("bo"))
+    log(ann, :tempo, 1)
+    tab = ann.coach.open_tab("/runners/{ann.id}")
+    tab.click("Copy to…")
+    tab.type("To whom", "b")
+    tab.click(css("[role=option]"))
+    tab.click("Copy")
+    expect tab.is_visible("Copied to 2 runners.")
+    expect ann.kinds(march(8)) == [:long_run, :tempo]
+    expect ann.week(march(8)).entries.all(entry => entry.status is :waiting)
+
+    tab.visit("/runners/{bo.id}?week=2027-03-15")
+    tab.click("Copy 2 workouts from the week before")
+    expect bo.kinds(march(15)) == [:long_run, :tempo]
   })
 }

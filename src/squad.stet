@@ -1,9 +1,11 @@
 // What a coach sees of all the runners at once.
 import time { Date }
+import unicode
 import server/backend { Now, User }
 import ../share/calendar { Monday }
 import ../share/shown_week { ShownWeek }
 import ./access
+import ./account
 import ./state { State }
 import ./weeks
 
@@ -15,4 +17,11 @@ export query week(user: User, db: State, now: Now, date: Date?) -> SquadWeek {
   today = db.today_for(user.id, now)
   monday = weeks.monday_of(date else today)
   SquadWeek { monday, today, runners: diaries.map(diary => weeks.show(db, diary, monday, now)) }
+}
+
+pub data Runner { key id: Text, name: Text }
+
+export query runners(user: User, db: State) -> List<Runner> {
+  ids = access.squad_diaries(db, user).map(diary => Text(diary.runner_id()))
+  ids.map(id => Runner { id, name: account.name_of(db, id) }).sorted_by(it => unicode.name_key(it.name))
 }

@@ -1,8 +1,10 @@
 // One runner's week, as their coach sees and plans it.
 import icons { Icon }
 import time { Date }
+import ../../share/calendar
 import ../../share/shown_week { ShownWeek }
 import ../../src/weeks
+import ./copy_week { CopyDialog, CopyFromWeekBefore }
 import ./layout { Shell }
 import ./trend_parts { RunnerTrend }
 import ./week_board { Misses, WeekBoard }
@@ -51,11 +53,15 @@ view RunnerScreen(id: Text, week: Date? = none) at "/runners/{id}" in Shell {
 
 view Workouts(week: ShownWeek) {
   var is_adding = false
+  var is_copying = false
   var editing_id: Text? = none
 
   <section class="wide">
     <header>
       <h2>"In order of importance"</h2>
+      if not week.entries.is_empty() {
+        <button class="ghost" on.click={@is_copying = true}><Icon name={icons.copy_icon}/>"Copy to…"</button>
+      }
       if week.can_be_planned() {
         <button class="primary" on.click={@is_adding = true}>
           <Icon name={icons.plus}/>"Add a workout"
@@ -63,7 +69,12 @@ view Workouts(week: ShownWeek) {
       }
     </header>
     if week.entries.is_empty() {
-      <p class="empty">"This week has no workouts."</p>
+      <div class="empty">
+        <p>"This week has no workouts."</p>
+        if week.can_be_planned() and calendar.weeks_after(week.monday, -1) is some(previous) {
+          <CopyFromWeekBefore week={week} previous={previous}/>
+        }
+      </div>
     } else if week.can_be_planned() {
       <WorkoutOrder week={week} on.change_workout={@editing_id = value}/>
       <small class="muted">
@@ -75,6 +86,7 @@ view Workouts(week: ShownWeek) {
       </ol>
     }
   </section>
+  if @is_copying { <CopyDialog week={week} on.close={@is_copying = false}/> }
   if @is_adding {
     <NewWorkoutDialog week={week} on.close={@is_adding = false}/>
   }

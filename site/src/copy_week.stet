@@ -1,0 +1,73 @@
+// Copying a week's workouts to a week that has none, so that a coach needn't type them again.
+import icons { Icon }
+import text_search
+import widgets/combobox
+import widgets/dialog
+import widgets/toasts
+import ../../share/calendar { Monday }
+import ../../share/shown_week { ShownWeek }
+import ../../src/coaching
+import ../../src/squad
+import ../../src/weeks
+import ./words
+
+pub view CopyFromWeekBefore(week: ShownWeek, previous: Monday) {
+  live source = Server.weeks.of_runner(week.runner_id, previous)
+
+  if @source is some(earlier) and not earlier.entries.is_empty() {
+    <button on.click={await Server.coaching.copy_week(week.runner_id, previous, [week.runner_id], week.monday)}>
+      <Icon name={icons.copy_icon}/>
+      "Copy {earlier.entries.size.with_noun("workout", "workouts")} from the week before"
+    </button>
+  }
+}
+
+pub view CopyDialog(week: ShownWeek, on.close) {
+  var chosen: List<combobox.Option> = [combobox.Option { value: week.runner_id, label: week.runner_name }]
+  var search = ""
+  live runners = Server.squad.runners()
+  live options = @runners.map(all => {
+    matching = all.filter(runner => text_search.contains(runner.name, @search))
+    matching.map(runner => combobox.Option { value: runner.id, label: runner.name })
+  })
+
+  <dialog.Dialog aria-label="Copy these workouts" on.close={on.close()}>
+    <form
+      on.submit={
+        await Server.coaching.copy_week(week.runner_id, week.monday, form)
+        toasts.show("Copied to {@chosen.size.with_noun("runner", "runners")}.", kind: :success)
+        on.close()
+      }
+    >
+      <h2>"Copy these workouts"</h2>
+      <div class="stack" style.gap="0.375rem">
+        <label for="copy-to">"To whom"</label>
+        <combobox.MultiSelect
+          id="copy-to"
+          name="to_runners"
+          chosen={@chosen}
+          options={@options}
+          on.search={@search = value}
+          on.change={@chosen = value}
+        />
+      </div>
+      <div><label>"For which week" <WeekSelect week={week}/></label></div>
+      <footer>
+        <button type="button" on.click={on.close()}>"Cancel"</button>
+        <button class="primary">"Copy"</button>
+      </footer>
+    </form>
+  </dialog.Dialog>
+}
+
+// Starts at the week after this one, unless that's over.
+view WeekSelect(week: ShownWeek) {
+  live mondays = calendar.plannable_weeks(week.today)
+  live usual = @mondays.first_where(monday => monday > week.monday) else week.monday
+
+  <select name="to_monday" value="{@usual}">
+    for monday in @mondays key monday {
+      <option value="{monday}">{words.week_name(monday, week.today)}</option>
+    }
+  </select>
+}
