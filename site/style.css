@@ -8,7 +8,7 @@
   --track-lanes:
     radial-gradient(circle at 100% 130%, transparent min(21rem, 45vw), var(--track) 0),
     repeating-radial-gradient(circle at 100% 130%, transparent 0 2.125rem, #ffffff38 2.1875rem 2.25rem, transparent 2.3125rem);
-  --busy-stripes: repeating-linear-gradient(135deg, var(--muted) 0 5px, transparent 5px 10px);
+  --busy-stripes: repeating-linear-gradient(135deg, color-mix(in srgb, var(--foreground) 4%, transparent) 0 5px, transparent 5px 10px);
 }
 
 /* Hard is always warm and easy is always green. A finished workout is filled in. */
@@ -16,16 +16,27 @@
 .effort-easy { --effort-tint: light-dark(#d6f3e8, #0e382e); --effort-text: light-dark(#0a5743, #a3e8d0); --effort-solid: #0f7a5f }
 
 h1 { font-size: 1.875rem; font-weight: 750; letter-spacing: -0.02em; overflow-wrap: anywhere }
+main > header > hgroup { flex: 1 1 12rem }
+.week-details { display: grid; gap: 2.5rem; margin-top: 2rem }
+.week-details > section { display: flex; flex-direction: column; gap: 0.75rem; min-width: 0; margin: 0 }
+.week-details > section > * { margin-block: 0 }
+.week-details > section > :first-child { align-content: center; min-height: 2rem }
+@media (width >= 56rem) { .week-details { grid-template-columns: 1fr 21rem } }
+.workouts { padding: 0; list-style: none }
+.workouts > li { margin: 0; padding-block: 0.25rem }
+.workouts > li + li { border-top: 1px solid var(--border) }
+.prompt > * { margin-block: 0 }
 .prompt { justify-content: space-between; min-height: 2rem; color: var(--muted-foreground) }
 
 /* The one thing that a screen has to say, on the bend of a running track. */
 .banner { display: grid; gap: 0.25rem; padding: 1.5rem 1.75rem; border-radius: 1rem; background: var(--track-lanes), var(--track); color: white; overflow-wrap: anywhere }
+.banner > * { margin: 0 }
 .banner .eyebrow { color: #c5d6fb; font-size: 0.75rem; font-weight: 700; letter-spacing: 0.08em; text-transform: uppercase }
 .banner :is(h1, h2) { color: inherit; font-size: clamp(1.5rem, 5vw, 2.125rem); font-weight: 750; letter-spacing: -0.02em; line-height: 1.15 }
 .banner .notes { max-width: 38rem; color: #dbe6fd; white-space: pre-line }
 .banner .row { margin-top: 0.75rem }
-.banner button { border-color: #ffffff70; background: var(--track); color: white; outline-color: white }
-.banner button:hover { border-color: white }
+.banner button { background: #36539a; color: white; outline-color: white }
+.banner button:hover { box-shadow: 0 0 0 2px #ffffff70 }
 .banner button.primary { background: white; color: var(--track) }
 
 dialog:has(> form) { width: 30rem }

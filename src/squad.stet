@@ -23,5 +23,7 @@ pub data Runner { key id: Text, name: Text }
 
 export query runners(user: User, db: State) -> List<Runner> {
   ids = access.squad_diaries(db, user).map(diary => Text(diary.runner_id()))
-  ids.map(id => Runner { id, name: account.name_of(db, id) }).sorted_by(it => unicode.name_key(it.name))
+  ids
+    .map(id => Runner { id, name: account.name_of(db, id) })
+    .sorted_by(it => unicode.name_key(it.name))
 }

@@ -1,9 +1,11 @@
 import test_tabs { BrowserTab, css, open_tab }
 import server/scenarios { anonymous, move_clock, wait }
 import ../share/calendar { date, march }
+import ../share/training { Details }
 import ./account { join_by_form, joined }
-import ./coaching { coached }
+import ./coaching { coached, details_of }
 import ./free_days { tick }
+import ./logbook { log }
 import ./main { play }
 
 with scenarios
@@ -129,5 +131,27 @@ test "a tick shows at once, and goes back if it can't be saved" with test_tabs {
     wait(1m)
     expect not tab.is_checked("Free on Friday")
     expect tab.has_text(css("body"), "The server can't be reached")
+  })
+}
+
+test "each screen fits a phone, even with a title that's one long word" with test_tabs {
+  set_time_limit(2m)
+  play(() => {
+    ann = coached("ann", [:tempo])
+    ann.coach.send(Server.coaching.add(ann.id, march(1), Details {
+      ..details_of(:hills),
+      title: "W".repeat(60),
+    }))
+
+    tick(ann, [1, 3])
+    log(ann, :tempo, 1)
+    (phone, coach_phone) = (ann.runner.open_tab("/"), ann.coach.open_tab("/"))
+    phone.resize(360, 800)
+    expect not phone.overflows_horizontally(css("html"))
+    coach_phone.resize(360, 800)
+    for path in ["/runners/{ann.id}", "/runners", "/falling-out", "/people"] {
+      coach_phone.visit(path)
+      expect not coach_phone.overflows_horizontally(css("html"))
+    }
   })
 }

@@ -57,10 +57,10 @@ view MyWeek(week: ShownWeek) {
     if week.entries.is_empty() {
       <p class="empty">"Your coach hasn't set any workouts for this week."</p>
     } else {
-      <div class="columns">
-        <section class="wide">
+      <div class="week-details">
+        <section>
           <h2>"In your coach's order of importance"</h2>
-          <ol class="list">
+          <ol class="workouts">
             for entry in week.entries key entry.workout.id {
               <li>
                 <WorkoutRow entry={entry}>

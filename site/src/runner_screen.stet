@@ -39,7 +39,7 @@ view RunnerScreen(id: Text, week: Date? = none) at "/runners/{id}" in Shell {
       </WeekBoard>
       <Misses week={@shown}/>
     </div>
-    <div class="columns">
+    <div class="week-details">
       <Workouts week={@shown} key={@shown.monday}/>
       <section>
         <h2>"How the week stands"</h2>
@@ -56,7 +56,7 @@ view Workouts(week: ShownWeek) {
   var is_copying = false
   var editing_id: Text? = none
 
-  <section class="wide">
+  <section>
     <header>
       <h2>"In order of importance"</h2>
       if not week.entries.is_empty() {
@@ -81,7 +81,7 @@ view Workouts(week: ShownWeek) {
         "Drag to reorder. Those at the top get the first pick of the free days."
       </small>
     } else {
-      <ol class="list">
+      <ol class="workouts">
         for entry in week.entries key entry.workout.id { <li><WorkoutRow entry={entry}/></li> }
       </ol>
     }

@@ -1,3 +1,5 @@
+.prompt { margin-top: 1rem }
+
 .runner { display: flex; align-items: center; gap: 0.625rem; min-width: 10rem; overflow-wrap: anywhere }
 .runner a { font-weight: 600 }
 .runner small { display: block; font-weight: 400 }
@@ -13,6 +15,6 @@
 .lost { display: block; color: var(--destructive); font-size: 0.8125rem; font-weight: 600; white-space: nowrap }
 
 @media (width >= 40rem) {
-  .squad :global(.day-cell) { width: 10%; padding-inline: 0.1875rem }
+  .squad :global(.day-cell) { width: 10.5%; padding-inline: 0.1875rem }
   .squad :global(.today-cell) { background: color-mix(in srgb, var(--primary) 6%, transparent) }
 }

@@ -87,15 +87,15 @@ fn columns(everyone: SquadWeek) -> List<data_table.Column> {
     date = date_of(everyone.monday, day)
     label = if date == everyone.today { "Today" } else { "{words.short_weekday(date)} {date.day}" }
     cell_class: HtmlName = if date == everyone.today {
-      "wrap day-cell today-cell"
+      "day-cell today-cell"
     } else {
-      "wrap day-cell"
+      "day-cell"
     }
 
     all.push(data_table.column("{date}", label, cell_class: cell_class, has_data: false))
   }
 
-  all.push(data_table.column("dropped", "Dropped", cell_class: "wrap", searchable: false))
+  all.push(data_table.column("dropped", "Dropped", searchable: false))
   all
 }
 

@@ -86,7 +86,7 @@ view TrendTable(kinds: [KindTrend]) {
         "dropped" => <ShareBar tally={trend.tally}/>
         "percent" => <span class="percent">"{row.percent}%"</span>
         "weeks" => <WeekBars weeks={trend.weeks}/>
-        else => <RunnerLinks runners={trend.runners}/>
+        else => if row.dropped > 0 { <RunnerLinks runners={trend.runners}/> }
       }
     }
   </data_table.Table>

@@ -3,12 +3,12 @@
 .day { display: grid; grid-template: auto 1fr auto / minmax(0, 1fr); gap: 0.5rem; min-height: 11.5rem; margin: 0; padding: 0.5rem; border: 1px solid var(--border); border-radius: 0.75rem; background: var(--card) }
 .day.busy { background: var(--busy-stripes) }
 .day[aria-current] { border-color: var(--primary-text); box-shadow: 0 0 0 1px var(--primary-text) }
-.day h3 { padding-inline: 0.25rem; font-size: 0.875rem }
+.day h3 { margin: 0; padding-inline: 0.25rem; font-size: 0.875rem }
 .day h3 span, .day.past h3 { color: var(--muted-foreground); font-weight: 400 }
 .day[aria-current] :is(h3, h3 span) { color: var(--primary-text) }
 
 .contents { display: grid; gap: 0.375rem }
-.rest { place-self: center; color: var(--muted-foreground) }
+.rest { margin: 0; place-self: center; color: var(--muted-foreground) }
 .availability { padding-inline: 0.25rem; color: var(--muted-foreground); font-size: 0.8125rem }
 
 .tile { display: flex; flex-direction: column; gap: 0.125rem; padding: 0.5rem 0.625rem; border-radius: 0.5rem; background: var(--effort-tint); color: var(--effort-text); line-height: 1.25; overflow-wrap: anywhere }
@@ -17,7 +17,7 @@
 .tile.done { background: var(--effort-solid); color: white }
 .tile.missed { border: 1px dashed var(--input); background: none; color: var(--muted-foreground) }
 
-.miss { display: flex; align-items: center; gap: 0.5rem; color: var(--muted-foreground) }
+.miss { display: flex; margin: 0; align-items: center; gap: 0.5rem; color: var(--muted-foreground) }
 .miss b { color: var(--foreground) }
 
 /* On a narrow screen, each day is a row. */
