@@ -33,5 +33,7 @@ pub fn is_too_far_ahead(monday: Monday, today: Date) -> Bool {
 
 pub fn plannable_weeks(today: Date) -> List<Monday> {
   first = monday_of(today) else return []
-  List.filled_by(max_weeks_ahead + 1, count => weeks_after(first, count)).filter_map(monday => monday)
+  List
+    .filled_by(max_weeks_ahead + 1, count => weeks_after(first, count))
+    .filter_map(monday => monday)
 }

@@ -6,8 +6,8 @@
   --font-size: 15px;
   --track: #17387f;
   --track-lanes:
-    radial-gradient(circle at 100% 130%, transparent min(21rem, 45vw), var(--track) 0),
-    repeating-radial-gradient(circle at 100% 130%, transparent 0 2.125rem, #ffffff38 2.1875rem 2.25rem, transparent 2.3125rem);
+    radial-gradient(circle at 100% calc(100% + 3rem), transparent min(21rem, 45vw), var(--track) 0),
+    repeating-radial-gradient(circle at 100% calc(100% + 3rem), transparent 0 2.125rem, #ffffff38 2.1875rem 2.25rem, transparent 2.3125rem);
   --busy-stripes: repeating-linear-gradient(135deg, color-mix(in srgb, var(--foreground) 4%, transparent) 0 5px, transparent 5px 10px);
 }
 
@@ -17,11 +17,11 @@
 
 h1 { font-size: 1.875rem; font-weight: 750; letter-spacing: -0.02em; overflow-wrap: anywhere }
 main > header > hgroup { flex: 1 1 12rem }
-.week-details { display: grid; gap: 2.5rem; margin-top: 2rem }
-.week-details > section { display: flex; flex-direction: column; gap: 0.75rem; min-width: 0; margin: 0 }
-.week-details > section > * { margin-block: 0 }
-.week-details > section > :first-child { align-content: center; min-height: 2rem }
-@media (width >= 56rem) { .week-details { grid-template-columns: 1fr 21rem } }
+.with-aside { display: grid; gap: 2.5rem; margin-top: 2rem }
+.with-aside > section { display: flex; flex-direction: column; gap: 0.75rem; min-width: 0; margin: 0 }
+.with-aside > section > * { margin-block: 0 }
+.with-aside > section > :first-child { align-content: center; min-height: 2rem }
+@media (width >= 56rem) { .with-aside { grid-template-columns: 1fr 21rem } }
 .workouts { padding: 0; list-style: none }
 .workouts > li { margin: 0; padding-block: 0.25rem }
 .workouts > li + li { border-top: 1px solid var(--border) }

@@ -9,9 +9,9 @@ import ./state { database, State }
 
 pub type UserName = state.UserName
 
-pub fn name_of(db: State, user_id: Str) -> Text { db.names.get(user_id) else "" }
+pub fn name_of(db: State, user_id: Str) -> UserName { db.names.get(user_id) else "Unknown" }
 
-pub data Me { name: Text, role: Role, time_zone: Text?, today: Date }
+pub data Me { name: UserName, role: Role, time_zone: Text?, today: Date }
 
 export query me(user: User, db: State, now: Now) -> Me {
   Me {

@@ -1,4 +1,4 @@
-import test_tabs { BrowserTab, open_blank_tab }
+import test_tabs { BrowserTab, css, open_blank_tab }
 import server/scenarios
 import ../share/calendar { date, march }
 import ./account { joined, sign_in_by_form }
@@ -31,5 +31,17 @@ test "a time zone that doesn't exist is refused" {
   play(() => {
     expect joined("ann").send(Server.profile.set_time_zone("Mars/Olympus")) fails e
       and e.message == "We don't know that time zone."
+  })
+}
+
+test "someone changes their name, but not to a blank" with test_tabs {
+  play(() => {
+    tab = joined("ann").open_tab("/account")
+    tab.type("Name", " ")
+    tab.click("Change name")
+    expect tab.is_visible("Enter a name of up to 100 characters.")
+    tab.type("Name", "Ann Lee")
+    tab.click("Change name")
+    expect tab.has_text(css(".shell > header"), "Ann Lee")
   })
 }

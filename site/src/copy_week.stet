@@ -15,7 +15,11 @@ pub view CopyFromWeekBefore(week: ShownWeek, previous: Monday) {
   live source = Server.weeks.of_runner(week.runner_id, previous)
 
   if @source is some(earlier) and not earlier.entries.is_empty() {
-    <button on.click={await Server.coaching.copy_week(week.runner_id, previous, [week.runner_id], week.monday)}>
+    <button
+      on.click={
+        await Server.coaching.copy_week(week.runner_id, previous, [week.runner_id], week.monday)
+      }
+    >
       <Icon name={icons.copy_icon}/>
       "Copy {earlier.entries.size.with_noun("workout", "workouts")} from the week before"
     </button>
@@ -23,7 +27,9 @@ pub view CopyFromWeekBefore(week: ShownWeek, previous: Monday) {
 }
 
 pub view CopyDialog(week: ShownWeek, on.close) {
-  var chosen: List<combobox.Option> = [combobox.Option { value: week.runner_id, label: week.runner_name }]
+  var chosen: List<combobox.Option> = [
+    combobox.Option { value: week.runner_id, label: week.runner_name },
+  ]
   var search = ""
   live runners = Server.squad.runners()
   live options = @runners.map(all => {

@@ -57,7 +57,7 @@ view MyWeek(week: ShownWeek) {
     if week.entries.is_empty() {
       <p class="empty">"Your coach hasn't set any workouts for this week."</p>
     } else {
-      <div class="week-details">
+      <div class="with-aside">
         <section>
           <h2>"In your coach's order of importance"</h2>
           <ol class="workouts">

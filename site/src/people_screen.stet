@@ -1,79 +1,100 @@
-// The staff's list of accounts. For anyone else the query is refused, and they get the error page.
+// The coaches' list of accounts. For anyone else the query is refused, and they get the error page.
+import avatar { Avatar }
+import icons { Icon }
+import widgets/menus
+import widgets/toasts
 import ../../src/account
 import ../../src/people { Person }
 import ../../src/roles { Role }
 import ./layout { Field, Shell }
 
+table role_name(role: Role) -> Str {
+  :runner     => "Runner"
+  :coach      => "Coach"
+  :head_coach => "Head coach"
+}
+
 view PeopleScreen() at "/people" in Shell {
   live everyone = await Server.people.list()
   live me = await Server.account.me()
-  live is_admin = @me.role is :head_coach
+  live gives_roles = @me.role is :head_coach
 
   <title>"People"</title>
-  <main class="flow narrow">
-    <h1>"People"</h1>
-    <ul class="list">
-      for person in @everyone { <PersonRow person={person} is_admin={@is_admin}/> }
-    </ul>
-    <h2>"Invite someone"</h2>
-    <form
-      class="card"
-      on.submit={
-        await Server.people.invite(form)
-        form.reset()
-      }
-    >
-      <Field label="Their name" name="name" required autocomplete="off"/>
-      <Field label="Their email" name="email" type="email" required autocomplete="off"/>
-      <label>
-        "Their role"
-        <select name="role">
-          for role in Role.all.filter(it => @is_admin or it is :runner) key role {
-            <option value={role}>{role.name}</option>
-          }
-        </select>
-      </label>
-      if @is_admin {
-        <p class="muted">"An admin can demote or disable any other admin, including you."</p>
-      }
-      <button class="primary">"Invite"</button>
-    </form>
+  <main class="flow">
+    <hgroup>
+      <h1>"People"</h1>
+      <p>"Runners can join by themselves. If you invite one, you can plan their week at once."</p>
+    </hgroup>
+    <div class="with-aside">
+      <section>
+        <h2>"Everyone"</h2>
+        <ul class="list">
+          for person in @everyone { <PersonRow person={person} gives_roles={@gives_roles}/> }
+        </ul>
+      </section>
+      <section>
+        <h2>"Invite someone"</h2>
+        <InviteForm gives_roles={@gives_roles}/>
+      </section>
+    </div>
   </main>
 }
 
-view PersonRow(person: Person, is_admin: Bool) {
-  <li tabindex="-1">
-    <div>
-      "{person.name} ({person.email})"
-      <small>
-        {person.role.name}
-        if person.is_invited { ", invited" }
-      </small>
-    </div>
-    if person.may_change {
-      for role in Role.all.filter(it => is_admin and it != person.role) key role {
-        <button
-          aria-label="Make {person.email} {role.name}"
-          on.click={await Server.people.set_role(person.id, role)}
-        >
-          "Make {role.name}"
-        </button>
-      }
-      verb = if person.is_disabled { "Enable" } else { "Disable" }
-      <button
-        aria-label="{verb} {person.email}"
-        on.click={await Server.people.set_disabled(person.id, not person.is_disabled)}
-      >
-        {verb}
-      </button>
-      if person.is_invited {
-        <button
-          aria-label="Delete {person.email}"
-          on.click={await Server.people.withdraw(person.id)}
-        >
-          "Delete"
-        </button>
-      }
+view InviteForm(gives_roles: Bool) {
+  <form
+    on.submit={
+      await Server.people.invite(form)
+      form.reset()
+      toasts.show("The invitation is on its way.", kind: :success)
     }
+  >
+    <Field label="Their name" name="name" required autocomplete="off"/>
+    <Field label="Their email" name="email" type="email" required autocomplete="off"/>
+    <label>
+      "Their role"
+      <select name="role">
+        for role in Role.all.filter(it => gives_roles or it is :runner) key role {
+          <option value={role}>{role_name(role)}</option>
+        }
+      </select>
+    </label>
+    if gives_roles {
+      <small class="muted">
+        "A coach sees every runner. A head coach can also demote or disable you."
+      </small>
+    }
+    <button class="primary">"Invite"</button>
+  </form>
+}
+
+view PersonRow(person: Person, gives_roles: Bool) {
+  <li tabindex="-1">
+    <Avatar name={person.name}/>
+    <div>
+      <strong>{person.name}</strong>
+      <small>"{role_name(person.role)} · {person.email}"</small>
+    </div>
+    if person.is_invited { <span class="badge">"Invited"</span> }
+    if person.is_disabled { <span class="badge danger">"Disabled"</span> }
+    if person.may_change { <PersonMenu person={person} gives_roles={gives_roles}/> }
   </li>
+}
+
+view PersonMenu(person: Person, gives_roles: Bool) {
+  <menus.Menu aria-label="Change {person.email}" class="ghost icon">
+    view label() { <Icon name={icons.ellipsis}/> }
+    for role in Role.all.filter(it => gives_roles and it != person.role) key role {
+      <menus.MenuItem on.click={await Server.people.set_role(person.id, role)}>
+        "Make a {role_name(role).lower_ascii()}"
+      </menus.MenuItem>
+    }
+    <menus.MenuItem on.click={await Server.people.set_disabled(person.id, not person.is_disabled)}>
+      if person.is_disabled { "Enable" } else { "Disable" }
+    </menus.MenuItem>
+    if person.is_invited {
+      <menus.MenuItem on.click={await Server.people.withdraw(person.id)}>
+        "Withdraw the invitation"
+      </menus.MenuItem>
+    }
+  </menus.Menu>
 }

@@ -39,7 +39,7 @@ view RunnerScreen(id: Text, week: Date? = none) at "/runners/{id}" in Shell {
       </WeekBoard>
       <Misses week={@shown}/>
     </div>
-    <div class="week-details">
+    <div class="with-aside">
       <Workouts week={@shown} key={@shown.monday}/>
       <section>
         <h2>"How the week stands"</h2>
@@ -60,7 +60,9 @@ view Workouts(week: ShownWeek) {
     <header>
       <h2>"In order of importance"</h2>
       if not week.entries.is_empty() {
-        <button class="ghost" on.click={@is_copying = true}><Icon name={icons.copy_icon}/>"Copy to…"</button>
+        <button class="ghost" on.click={@is_copying = true}>
+          <Icon name={icons.copy_icon}/>"Copy to…"
+        </button>
       }
       if week.can_be_planned() {
         <button class="primary" on.click={@is_adding = true}>

@@ -86,11 +86,7 @@ fn columns(everyone: SquadWeek) -> List<data_table.Column> {
   for day in 0..7 {
     date = date_of(everyone.monday, day)
     label = if date == everyone.today { "Today" } else { "{words.short_weekday(date)} {date.day}" }
-    cell_class: HtmlName = if date == everyone.today {
-      "day-cell today-cell"
-    } else {
-      "day-cell"
-    }
+    cell_class: HtmlName = if date == everyone.today { "day-cell today-cell" } else { "day-cell" }
 
     all.push(data_table.column("{date}", label, cell_class: cell_class, has_data: false))
   }
