@@ -1,5 +1,5 @@
 import test_tabs { css }
-import server/scenarios { becomes_true, wait }
+import server/scenarios { becomes_true, move_clock, wait }
 import ../share/calendar { march }
 import ./account { joined, signed_in }
 import ./coaching { coached }
@@ -7,6 +7,7 @@ import ./free_days { tick }
 import ./logbook { log }
 import ./main { play }
 import ./people { invited }
+import ./profile
 
 with scenarios
 
@@ -67,5 +68,18 @@ test "an invited runner is in the squad until the invitation is withdrawn" {
     coach.send(Server.people.invite("ann", "ann@example.com", :runner))
     coach.send(Server.people.withdraw(coach.send(Server.squad.week(march(1))).runners[0].runner_id))
     expect coach.send(Server.squad.week(none)).runners.is_empty()
+  })
+}
+
+test "a coach's open screen follows midnight where the runner is" with test_tabs {
+  play(() => {
+    ann = coached("ann", [:tempo])
+    ann.runner.send(Server.profile.set_time_zone("Asia/Tokyo"))
+    tick(ann, [1])
+    tab = ann.coach.open_tab("/runners")
+    expect tab.texts(css(".lost")).is_empty()
+    move_clock(6h)
+    wait(2m)
+    expect tab.texts(css(".lost")) == ["Tempo"]
   })
 }

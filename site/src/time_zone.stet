@@ -15,12 +15,12 @@ pub view TimeZoneNotice(me: Me) {
     }
   }
 
-  // A week is reshaped at midnight, though nobody has saved anything.
-  task refresh_at_midnight {
+  // A week is reshaped at its runner's midnight, though nobody has saved anything. On a coach's
+  // screen that can be at any hour.
+  task follow_the_clock {
     loop {
       await sleep(1m)
-      today = locale.local_date(Clock.now(), me.time_zone else "UTC") else continue
-      if today != me.today { Server.refresh() }
+      Server.refresh()
     }
   }
 
