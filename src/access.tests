@@ -1,10 +1,13 @@
+import calls { Edit }
 import server/access_test { Customer }
-import server/scenarios { anonymous }
+import server/scenarios { TestClient, anonymous }
 import server/two_worlds
 import ../share/calendar { march }
-import ../share/training { Details, Kind }
+import ../share/training { Details, Kind, Report }
 import ./account { joined, signed_in }
-import ./coaching { details_of }
+import ./coaching { Pair, coached, details_of }
+import ./free_days { tick }
+import ./logbook { log, usual_report }
 import ./main { play }
 import ./people { invited }
 import ./profile
@@ -32,6 +35,25 @@ test "only coaches can tell what a member's email address is" with scenarios {
       () => admin.post_call(Server.people.invite("Ann", "ann@example.com", :runner)),
       () => admin.post_call(Server.people.invite("Ann", "amy@example.com", :runner)),
     )
+    bo.send(Server.profile.set_time_zone("Europe/Oslo"))
+  })
+}
+
+test "a runner can tell nothing about another's workouts, free days or logs" with scenarios {
+  set_time_limit(5m)
+  two_worlds.run(play, worlds => {
+    (ann, bo) = (coached("ann"), coached("bo", [:tempo, :hills]))
+    _ = worlds.secretly(owner: ann.runner, outsiders: [bo.runner, anonymous()], () => {
+      ann.give(march(1), [:tempo, :hills])
+      log(ann, :tempo, 1)
+      tick(ann, [3])
+      ann.runner.post_call(Server.free_days.set_usual([true; 7]))
+    })
+
+    bo.runner.send(Server.profile.set_time_zone("Europe/Oslo"))
+    log(bo, :tempo, 1)
+    _ = bo.runner.post_call(Server.weeks.of_runner(ann.id, none))
+    _ = bo.runner.post_call(Server.coaching.copy_week(ann.id, march(1), [bo.id], march(8)))
   })
 }
 
@@ -48,12 +70,7 @@ fn set_up_users(name: Str) -> Customer {
   expect signed_out.post("/_calls/sign_out", "").status() == 204
   ((clerk, _), (leaver, leaver_id)) =
     (invited("clerk-{name}", :coach), invited("left-{name}", :coach))
-  user.send(Server.profile.set_time_zone("Europe/Oslo"))
-  id = user.send(Server.weeks.mine(none)).runner_id
-  for kind in [Kind.tempo, Kind.hills, Kind.recovery] {
-    admin.send(Server.coaching.add(id, march(1), Details { ..details_of(kind), notes: name }))
-  }
-
+  train(admin, user, name)
   Customer {
     people: [user],
     staff: [copy admin, copy clerk],  // They may see every user's data.
@@ -64,4 +81,26 @@ fn set_up_users(name: Str) -> Customer {
     refused: [(signed_out, "/_calls/account/me"), (clerk, only_for_head_coaches)],
     leavers: [(leaver, admin.new_call(Server.people.set_disabled(leaver_id, true)))],
   }
+}
+
+// Fills in a week, with `name` in its texts so that a leak of them is noticed.
+fn train(coach: TestClient, runner: TestClient, name: Str) {
+  runner.send(Server.profile.set_time_zone("Europe/Oslo"))
+  id = runner.send(Server.weeks.mine(none)).runner_id
+  for kind in [Kind.tempo, Kind.hills, Kind.recovery] {
+    coach.send(Server.coaching.add(id, march(1), Details { ..details_of(kind), notes: name }))
+  }
+
+  pair = Pair { coach, runner, id }
+  tick(pair, [1, 3])
+  runner.send(Server.free_days.set_usual([true; 7]))
+  for kind in [Kind.tempo, Kind.hills] { log(pair, kind, 1) }
+  runner.send(Server.logbook.undo(pair.workout(:hills).id, march(1)))
+  change = Edit.of(usual_report, Report { ..usual_report, comment: name })
+  _ = runner.send(Server.logbook.revise(march(1), pair.workout(:tempo).id, change))
+
+  recovery = pair.workout(:recovery)
+  longer = Edit.of(recovery.details, Details { ..recovery.details, minutes: 60 })
+  _ = coach.send(Server.coaching.update(id, march(1), recovery.id, longer))
+  coach.send(Server.coaching.copy_week(id, march(1), [id], march(8)))
 }

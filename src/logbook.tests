@@ -11,7 +11,7 @@ import ./weeks { board }
 
 with scenarios
 
-const usual_report = Report { minutes: 45, feeling: :fine }
+pub const usual_report = Report { minutes: 45, feeling: :fine }
 
 pub fn finishing(workout: Workout, day: time.Day) -> ExportCall<()> {
   Server.logbook.finish(Seen.of(workout), march(day), usual_report)

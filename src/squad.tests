@@ -83,3 +83,14 @@ test "a coach's open screen follows midnight where the runner is" with test_tabs
     expect tab.texts(css(".lost")) == ["Tempo"]
   })
 }
+
+test "the squad matches the accounts if an invitation is sent again, even after it has lapsed" {
+  play(() => {
+    signed_in("admin").send(Server.people.invite("ann", "ann@example.com", :runner))
+    wait(each(1h, 1000h))
+    _ = invited("ann")
+    coach = signed_in("admin")
+    accounts = coach.send(Server.people.list()).filter(person => person.role is :runner)
+    expect coach.send(Server.squad.runners()).map(it => it.id) == accounts.map(it => it.id)
+  })
+}
