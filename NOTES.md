@@ -34,4 +34,20 @@ What has happened stays as it happened:
 - The workouts of a week that's over can't be changed.
 
 ## Other rules
-- A week runs from Monday to Sunday, in the runner's own time zone.
+- A week runs from Monday to Sunday, in the runner's own time zone. That's UTC until their first
+  visit, when it's taken from their device. If the device later moves, the page offers to follow.
+- Weeks can be planned and ticked up to 26 weeks ahead. A week has at most 14 workouts, and a new one
+  goes last in the order.
+- A day that has passed can't be ticked or unticked.
+- A runner can save their usual days. Those fill each coming week that they haven't ticked by hand.
+- Until a runner has ticked anything in a week, its workouts wait, and don't count as dropped.
+- A workout is missed if its suggested day ends with nothing logged on it. A late log clears that.
+- A log says what happened, so it may be on a busy day, beside another, or next to a hard day. It can
+  be made at any later time, but only for a day in the workout's own week. Its minutes, feeling and
+  comment can always be changed.
+- When a week ends, everything unfinished in it is dropped, even if no day was ever ticked.
+- "Falling out" counts this week and up to eleven before it. It leaves out workouts that the coach
+  removed, and runners who are disabled or have become coaches.
+- Workouts are only copied to weeks that have none. If one chosen runner's has any, nothing is copied.
+- Someone who is disabled or made a coach keeps their weeks, and gets them back as a runner.
+  Withdrawing an invitation hides what was planned for that person, but doesn't erase it.

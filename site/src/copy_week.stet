@@ -40,6 +40,7 @@ pub view CopyDialog(week: ShownWeek, on.close) {
   <dialog.Dialog aria-label="Copy these workouts" on.close={on.close()}>
     <form
       on.submit={
+        // allow(unchecked-edit): A copy only fills an empty week, so it replaces nothing.
         await Server.coaching.copy_week(week.runner_id, week.monday, form)
         toasts.show("Copied to {@chosen.size.with_noun("runner", "runners")}.", kind: :success)
         on.close()
