@@ -95,6 +95,19 @@ test "a slip can be undone for ten minutes, and a late undo spares the corrected
   })
 }
 
+test "only its runner can undo a log, or change what it says" {
+  play(() => {
+    (ann, bo) = (coached("ann", [:tempo]), coached("bo"))
+    log(ann, :tempo, 1)
+    (id, change) =
+      (ann.workout(:tempo).id, Edit.of(usual_report, Report { minutes: 1, feeling: :tough }))
+    (caller, status) = each((copy bo.runner, 404), (copy ann.coach, 403))
+    expect caller.post_call(Server.logbook.undo(id, march(1))).status() == status
+    expect caller.post_call(Server.logbook.revise(march(1), id, change)).status() == status
+    expect ann.week().entries[0].status is :done(kept) and kept.report == usual_report
+  })
+}
+
 test "a late log clears the misses that it explains" {
   play(() => {
     ann = coached("ann", [:tempo])
@@ -204,5 +217,23 @@ test "the weekend's run is logged on Monday, and a hard Sunday clears the new we
     tab.click("Log workout")
     tab.click("Back to this week")
     expect board(tab)[..2].join(" ") == first_days
+  })
+}
+
+test "a workout that's made up is logged for today, and one in a later week can't be logged"
+    with test_tabs {
+  play(() => {
+    ann = coached("ann", [:tempo])
+    ann.give(march(8), [:tempo])
+    tick(ann, [1, 2, 3])
+    wait(48h)
+    tab = ann.runner.open_tab("/")
+    expect tab.texts(css(".miss"))
+      == ["Tempo was missed on Monday and Tuesday, and has moved to today."]
+    tab.click("Log Tempo")
+    tab.click("Log workout")
+    expect tab.texts(css(".workout .badge")) == ["Done Wednesday"] and tab.count(css(".miss")) == 0
+    tab.click("Following week")
+    expect tab.is_visible("No day yet") and not tab.is_visible("Log Tempo")
   })
 }

@@ -94,3 +94,17 @@ test "the squad matches the accounts if an invitation is sent again, even after 
     expect coach.send(Server.squad.runners()).map(it => it.id) == accounts.map(it => it.id)
   })
 }
+
+test "the table sorts by how many workouts were dropped, and finds a runner by name"
+    with test_tabs {
+  play(() => {
+    (ann, bo) = (coached("ann", [:tempo, :hills]), coached("bo", [:tempo, :easy_run, :recovery]))
+    tick(ann, [1])
+    tick(bo, [1, 2, 3])
+    tab = ann.coach.open_tab("/runners")
+    tab.click(css("th:last-child button"))
+    expect tab.texts(css("tbody a")) == ["bo", "ann"]
+    tab.type("Find a runner", "an")
+    expect becomes_true(2s, () => tab.texts(css("tbody a")) == ["ann"])
+  })
+}

@@ -7,6 +7,7 @@ import ./coaching { coached, details_of }
 import ./free_days { tick }
 import ./logbook { log }
 import ./main { play }
+import ./week { week_of }
 
 with scenarios
 
@@ -153,5 +154,15 @@ test "each screen fits a phone, even with a title that's one long word" with tes
       coach_phone.visit(path)
       expect not coach_phone.overflows_horizontally(css("html"))
     }
+  })
+}
+
+test "changing the usual days in midweek keeps those that have passed" with test_tabs {
+  play(() => {
+    ann = coached("ann", [:tempo])
+    ann.runner.send(Server.free_days.set_usual(week_of("", free: "M...F..").free_days))
+    wait(24h)
+    tick(ann, [6])
+    expect ann.runner.open_tab("/").is_visible("Make Mon, Sat my usual days")
   })
 }

@@ -6,6 +6,8 @@ pub fn percent(tally: Tally) -> Int {
   if tally.given == 0 { 0 } else { (100 * tally.dropped + tally.given / 2) / tally.given }
 }
 
+expect percent(Tally { dropped: 2, given: 3 }) == 67
+
 pub view ShareBar(tally: Tally) {
   <div class="share">
     <span class="track"><span style.width="{percent(tally)}%"></span></span>
