@@ -237,3 +237,15 @@ test "a workout that's made up is logged for today, and one in a later week can'
     expect tab.is_visible("No day yet") and not tab.is_visible("Log Tempo")
   })
 }
+
+test "a log for last week starts on the day that the workout was first suggested for"
+    with test_tabs {
+  play(() => {
+    ann = coached("ann", [:tempo])
+    tick(ann, [5, 6])
+    wait(168h)
+    tab = ann.runner.open_tab("/?week=2027-03-01")
+    tab.click("Log Tempo")
+    expect tab.value("Day") == "2027-03-05"
+  })
+}

@@ -2,6 +2,7 @@
 import calls
 import editing { Draft }
 import locale
+import time { Date }
 import widgets/dialog
 import widgets/toasts
 import ../../share/calendar { Monday }
@@ -29,7 +30,7 @@ pub view LogDialog(week: ShownWeek, workout: Workout, on.close) {
         <div>
           <label>
             "Day"
-            <select name="date">
+            <select name="date" value="{likeliest_date(week, workout)}">
               for date in @dates key date {
                 <option value="{date}">
                   if date == week.today { "Today" } else { {words.weekday(date)} }
@@ -66,6 +67,13 @@ pub view LogDialog(week: ShownWeek, workout: Workout, on.close) {
       </footer>
     </form>
   </dialog.Dialog>
+}
+
+// That's today, or in a week that's over, the day that the workout was first suggested for.
+fn likeliest_date(week: ShownWeek, workout: Workout) -> Date {
+  if not calendar.is_over(week.monday, week.today) { return week.today }
+  missed = week.days.first_where(day => day.missed?.workout.id == workout.id)
+  missed?.date else calendar.date_of(week.monday, 6)
 }
 
 pub view ReportDialog(monday: Monday, workout: Workout, log: Logged, on.close) {

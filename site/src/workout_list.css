@@ -1,6 +1,6 @@
 .workout { display: flex; flex: 1; flex-wrap: wrap; align-items: start; gap: 0.25rem 0.75rem; min-width: 0; padding-block: 0.375rem }
 .rank { display: grid; place-items: center; width: 1.75rem; height: 1.75rem; margin-top: 0.25rem; border-radius: 50%; background: var(--effort-tint); color: var(--effort-text); font-weight: 700 }
-.about { display: grid; flex: 1 1 12rem; overflow-wrap: anywhere }
+.about { display: grid; flex: 1 1 9rem; overflow-wrap: anywhere }
 .about small { color: var(--muted-foreground) }
 .notes, .report { margin: 0.25rem 0 0; font-size: 0.875rem; white-space: pre-line }
 .report { padding-inline-start: 0.625rem; border-inline-start: 2px solid var(--border); color: var(--muted-foreground) }
