@@ -72,7 +72,8 @@ pub view LogDialog(week: ShownWeek, workout: Workout, on.close) {
 // That's today, or in a week that's over, the day that the workout was first suggested for.
 fn likeliest_date(week: ShownWeek, workout: Workout) -> Date {
   if not calendar.is_over(week.monday, week.today) { return week.today }
-  week.days.first_where(day => day.missed?.workout.id == workout.id)?.date else calendar.date_of(week.monday, 6)
+  week.days.first_where(day => day.missed?.workout.id == workout.id)?.date
+    else calendar.date_of(week.monday, 6)
 }
 
 pub view ReportDialog(monday: Monday, workout: Workout, log: Logged, on.close) {
