@@ -17,6 +17,9 @@ pub fn with_rank(rank: Int) -> Role {
 
 pub fn is_coach(rank: Int) -> Bool { rank >= Role.coach.rank() }
 
+// The rules and the code both call is_coach, so the rules wouldn't notice a mistake in it.
+claim every role: Role { is_coach(role.rank()) == (role != :runner) }
+
 pub fn check_may_give_roles(rank: Int) {
   if rank < Role.head_coach.rank() {
     fail calls.forbidden("Only a head coach can give out roles.")

@@ -1,6 +1,6 @@
 // These tests break each rule in `State.rules` on purpose. The mutations never do, so nothing else
 // would notice if a rule were weakened or removed.
-import ../share/calendar { march }
+import ../share/calendar { Day, march }
 import ./week { Finish, finish_on, week_of, workout }
 
 data Caller { id: Text, role: Role = :runner }
@@ -9,12 +9,13 @@ const ann = Caller { id: "ann" }
 const bo = Caller { id: "bo" }
 const coach = Caller { id: "cy", role: :coach }
 
+const logged_at = march(3).start_of_day()
+
 // Ann has three workouts in the week of March 1. She ran A on Tuesday, and logged it as Wednesday
 // began. The edit is made `later` than that.
 fn is_allowed(caller: Caller, later: Duration = 1h, make_edit: fn(edit State)) -> Bool {
-  logged_at = march(3).start_of_day()
   var before = State {}, anns_week = week_of("Abc")
-  anns_week.finished["A"] = Finish { ..finish_on(1), logged_at }
+  anns_week.finished["A"] = new_log(1, 0s)
   before.weeks.put(("ann", march(1)), Private("ann", anns_week))
 
   var after = copy before
@@ -30,6 +31,10 @@ fn may_edit(caller: Caller, later: Duration = 1h, make_edit: fn(edit Week)) -> B
     make_edit(edit anns_week)
     db.weeks.put(("ann", march(1)), Private("ann", anns_week))
   })
+}
+
+fn new_log(day: Day, later: Duration = 1h) -> Finish {
+  Finish { ..finish_on(day), logged_at: logged_at + later }
 }
 
 test "only a coach can set someone else's name" {
@@ -72,7 +77,7 @@ test "only a coach sets workouts and their order, and never their own" {
 test "only the runner ticks days and logs workouts" {
   caller = each(ann, bo, coach)
   expect may_edit(caller, it => { it.free_days[5] = false }) == (caller == ann)
-  expect may_edit(caller, it => { it.finished["b"] = finish_on(2) }) == (caller == ann)
+  expect may_edit(caller, it => { it.finished["b"] = new_log(2) }) == (caller == ann)
 }
 
 test "a finished workout never moves or changes" {
@@ -93,9 +98,14 @@ test "a log can be taken back for ten minutes, which can't be stretched" {
   })
 }
 
+test "a log has the time that it was made" {
+  stamped = each(1h - 1ms, 1h, 1h + 1ms)
+  expect may_edit(ann, 1h, it => { it.finished["b"] = new_log(2, stamped) }) == (stamped == 1h)
+}
+
 test "nobody logs a day that hasn't come" {
-  expect not may_edit(ann, 23h, it => { it.finished["b"] = finish_on(3) })
-  expect may_edit(ann, 24h, it => { it.finished["b"] = finish_on(3) })
+  expect not may_edit(ann, 23h, it => { it.finished["b"] = new_log(3, 23h) })
+  expect may_edit(ann, 24h, it => { it.finished["b"] = new_log(3, 24h) })
 }
 
 test "a week that's over keeps its workouts" {

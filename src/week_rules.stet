@@ -1,6 +1,7 @@
-// How a saved week may change, whoever changes it.
+// How a saved week may change, whoever changes it. The limits are written out here, and not taken
+// from the code that these rules judge.
 import ./roles
-import ./week { Week, undo_time }
+import ./week { Week }
 
 pub data WeekChange {
   runner_id: Text,
@@ -27,9 +28,14 @@ pub fn WeekChange.keeps_finished_days(self) -> Bool {
   every id, was in @before.finished {
     match @after.finished.get(id) {
       some(finish) => finish.day == was.day and finish.logged_at == was.logged_at
-      none => @now <= was.logged_at + undo_time
+      none => @now <= was.logged_at + 10m
     }
   }
+}
+
+// Otherwise a log could be given a later time, and so be taken back after its ten minutes.
+pub fn WeekChange.stamps_new_logs(self) -> Bool {
+  every id, finish in @after.finished { @before.finished.has(id) or finish.logged_at == @now }
 }
 
 pub fn WeekChange.keeps_finished_workouts(self) -> Bool {
