@@ -7,6 +7,7 @@ import ./access
 import ./account
 import ./state { State }
 import ./week { Week }
+import ./week_rules
 
 // This leaves room for spares, though at most seven can be suggested.
 const max_workouts = 14
@@ -25,7 +26,7 @@ export mutation add(
     fail calls.invalid("A week can have at most {max_workouts} workouts.")
   }
 
-  week.workouts.push(Workout { id: tx.new_id(), details })
+  week.workouts.push(Workout { id: unused_id(edit tx, week.workouts), details })
   db.save_week(tx, runner_id, monday, week)
 }
 
@@ -96,19 +97,47 @@ export mutation copy_week(
   if to_runners.is_empty() { fail calls.invalid("Choose at least one runner.") }
 
   for id in to_runners {
-    var week = access.week_to_plan(db, user, tx, id, to_monday)
-    if not week.workouts.is_empty() {
-      fail calls.invalid(
-        "{account.name_of(db, id)} already has workouts that week, so nothing was copied."
-      )
-    }
-
-    for original in originals {
-      week.workouts.push(Workout { id: tx.new_id(), details: original.details })
-    }
-
-    db.save_week(tx, id, to_monday, week)
+    fill_empty_week(user, edit db, edit tx, id, to_monday, originals)
   }
+}
+
+fn fill_empty_week(
+  user: User,
+  edit db: State,
+  edit tx: Tx,
+  runner_id: Str,
+  monday: Monday,
+  originals: [Workout],
+) {
+  var week = access.week_to_plan(db, user, tx, runner_id, monday)
+  if not week.workouts.is_empty() {
+    fail calls.invalid(
+      "{account.name_of(db, runner_id)} already has workouts that week, so nothing was copied."
+    )
+  }
+
+  week.workouts = with_new_ids(edit tx, originals)
+  db.save_week(tx, runner_id, monday, week)
+}
+
+fn with_new_ids(edit tx: Tx, originals: [Workout]) -> List<Workout> {
+  claim week_rules.have_distinct_ids(result)
+
+  var copies = List<Workout>()
+  for original in originals {
+    invariant week_rules.have_distinct_ids(copies)
+
+    copies.push(Workout { id: unused_id(edit tx, copies), details: original.details })
+  }
+
+  copies
+}
+
+// A proof can't tell that `tx.new_id()` never repeats, so that's checked on every call.
+fn unused_id(edit tx: Tx, workouts: [Workout]) -> Text {
+  id = tx.new_id()
+  if workouts.any(workout => workout.id == id) { panic("the store never gives out an id twice") }
+  id
 }
 
 fn find(week: Week, id: Str) -> Size {

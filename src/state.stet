@@ -46,6 +46,8 @@ pub fn State.save_week(edit self, tx: Tx, runner_id: Str, monday: Date, changed:
   proved require change.keeps_finished_days()
   proved require change.stamps_new_logs()
   proved require change.keeps_finished_workouts()
+  proved require change.keeps_ids_distinct()
+  proved require change.leaves_no_stray_log()
   proved require change.logs_nothing_ahead()
   proved require change.keeps_past_workouts()
 
@@ -114,6 +116,15 @@ pub State is saved_state.Stored {
     tx.guard_rule("nobody logs a day that hasn't come", changes.all(it => it.logs_nothing_ahead()))
     tx.guard_rule("a past week keeps its workouts", changes.all(it => it.keeps_past_workouts()))
   }
+
+  // This runs after every change too, and on all the rows when a new release starts.
+  fn invariants(before: State, after: State, edit checks: saved_state.Checks) {
+    ids_differ = after.changed_weeks_pass(before, it => week_rules.have_distinct_ids(it.workouts))
+    checks.guard_rule("no two of a week's workouts share an id", ids_differ)
+
+    logs_belong = after.changed_weeks_pass(before, week_rules.has_no_stray_log)
+    checks.guard_rule("a log belongs to one of its week's workouts", logs_belong)
+  }
 }
 
 // ## For the rules and their proofs
@@ -129,6 +140,10 @@ fn State.change_to(self, tx: Tx, runner_id: Str, monday: Date, changed: Week) ->
     now: tx.now,
     days_gone: time.days_between(monday, @today_for(runner_id, tx.now)),
   }
+}
+
+fn State.changed_weeks_pass(self, before: State, passes: fn(Week) -> Bool) -> Bool {
+  @weeks.all_changes(before.weeks, (_, _, row) => passes(opened(row) else Week {}))
 }
 
 fn State.saved_week(self, runner_id: Str, monday: Date) -> Week {

@@ -103,6 +103,17 @@ test "a log has the time that it was made" {
   expect may_edit(ann, 1h, it => { it.finished["b"] = new_log(2, stamped) }) == (stamped == 1h)
 }
 
+test "no two of a week's workouts share an id" {
+  id = each("A", "b", "d")
+  expect may_edit(coach, it => it.workouts.push(workout(id))) == (id == "d")
+  expect may_edit(coach, it => { it.workouts[2].id = id }) == (id == "d")
+}
+
+test "a log belongs to one of its week's workouts" {
+  id = each("b", "d")
+  expect may_edit(ann, it => { it.finished[id] = new_log(2) }) == (id == "b")
+}
+
 test "nobody logs a day that hasn't come" {
   expect not may_edit(ann, 23h, it => { it.finished["b"] = new_log(3, 23h) })
   expect may_edit(ann, 24h, it => { it.finished["b"] = new_log(3, 24h) })

@@ -1,5 +1,6 @@
 // How a saved week may change, whoever changes it. The limits are written out here, and not taken
 // from the code that these rules judge.
+import ../share/training { Workout }
 import ./roles
 import ./week { Week }
 
@@ -42,6 +43,26 @@ pub fn WeekChange.keeps_finished_workouts(self) -> Bool {
   @before.workouts.all(
     workout => not @before.finished.has(workout.id) or @after.workouts.has(workout)
   )
+}
+
+// A log names its workout by id, so "a finished workout never moves" leans on the next two rules.
+// `State.invariants` tests that the weeks which a release starts with follow them too.
+pub fn WeekChange.keeps_ids_distinct(self) -> Bool {
+  have_distinct_ids(@after.workouts) or not have_distinct_ids(@before.workouts)
+}
+
+pub fn WeekChange.leaves_no_stray_log(self) -> Bool {
+  has_no_stray_log(@after) or not has_no_stray_log(@before)
+}
+
+pub fn have_distinct_ids(workouts: [Workout]) -> Bool {
+  every i, workout in workouts {
+    every j in 0..i { workouts[j].id != workout.id }
+  }
+}
+
+pub fn has_no_stray_log(week: Week) -> Bool {
+  every id, _ in week.finished { week.workouts.any(workout => workout.id == id) }
 }
 
 pub fn WeekChange.logs_nothing_ahead(self) -> Bool {
