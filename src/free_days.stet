@@ -3,7 +3,7 @@ import calls
 import time { Date }
 import server/backend { Tx, User }
 import server/private_rows { Private }
-import ../share/calendar { FreeDays }
+import ../share/calendar { FreeDays, Monday }
 import ./access
 import ./state { State }
 import ./weeks
@@ -25,12 +25,15 @@ export mutation set_usual(user: User, edit db: State, edit tx: Tx, days: FreeDay
   access.check_is_runner(tx)
   today = db.today_for(tx.user_id, tx.now)
   for key in db.weeks.all().under(tx.user_id).after((tx.user_id, today)).keys() {
-    monday = weeks.monday_of(key.1)
-    var week = access.own_week(db, user, tx, monday)
-    if week.has_own_days { continue }
-    week.free_days = days
-    db.save_week(tx, tx.user_id, monday, week)
+    fill_coming_week(user, edit db, tx, weeks.monday_of(key.1), days)
   }
 
   db.usual_days.put(tx.user_id, Private(tx.user_id, days))
+}
+
+fn fill_coming_week(user: User, edit db: State, tx: Tx, monday: Monday, days: FreeDays) {
+  var week = access.own_week(db, user, tx, monday)
+  if monday <= db.today_for(tx.user_id, tx.now) or week.has_own_days { return }
+  week.free_days = days
+  db.save_week(tx, tx.user_id, monday, week)
 }

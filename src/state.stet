@@ -50,6 +50,7 @@ pub fn State.save_week(edit self, tx: Tx, runner_id: Str, monday: Date, changed:
   proved require change.leaves_no_stray_log()
   proved require change.logs_nothing_ahead()
   proved require change.keeps_past_workouts()
+  proved require change.keeps_past_ticks()
 
   @weeks.put((runner_id, monday), Private(runner_id, changed))
 }
@@ -115,6 +116,7 @@ pub State is saved_state.Stored {
     tx.guard_rule("a finished workout is kept", changes.all(it => it.keeps_finished_workouts()))
     tx.guard_rule("nobody logs a day that hasn't come", changes.all(it => it.logs_nothing_ahead()))
     tx.guard_rule("a past week keeps its workouts", changes.all(it => it.keeps_past_workouts()))
+    tx.guard_rule("a past day keeps its tick", changes.all(it => it.keeps_past_ticks()))
   }
 
   // This runs after every change too, and on all the rows when a new release starts.

@@ -123,3 +123,9 @@ test "a week that's over keeps its workouts" {
   expect may_edit(coach, 119h, it => it.workouts.swap(1, 2))
   expect not may_edit(coach, 120h, it => it.workouts.swap(1, 2))
 }
+
+test "a day that has passed keeps its tick" {
+  day: Day = each(0, 1, 2, 6)
+  expect may_edit(ann, 23h, it => { it.free_days[day] = false }) == (day >= 2)
+  expect may_edit(ann, 24h, it => { it.free_days[day] = false }) == (day >= 3)
+}

@@ -72,3 +72,7 @@ pub fn WeekChange.logs_nothing_ahead(self) -> Bool {
 pub fn WeekChange.keeps_past_workouts(self) -> Bool {
   @days_gone < 7 or @after.workouts == @before.workouts
 }
+
+pub fn WeekChange.keeps_past_ticks(self) -> Bool {
+  every day in 0..7 { day >= @days_gone or @after.free_days[day] == @before.free_days[day] }
+}
