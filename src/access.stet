@@ -6,6 +6,7 @@ import server/backend { Tx, User }
 import server/private_rows { Private, Reader }
 import ../share/calendar { FreeDays, Monday }
 import ./roles { Role }
+import ./routine { Routine }
 import ./schedule { Schedule }
 import ./state { State }
 import ./week { Week }
@@ -43,10 +44,15 @@ fn Diary.open<T: Copy + Owned>(self, stored: Private<T>) -> T {
 
 pub fn Diary.usual_days(self, db: State) -> FreeDays? { @open(try db.usual_days.get(@runner_id())) }
 
+pub fn Diary.routine(self, db: State) -> Routine {
+  former = db.former_days.get(@runner_id()).map(stored => @open(stored))
+  Routine { usual: @usual_days(db), former: former else [] }
+}
+
 fn Diary.saved_week(self, db: State, monday: Monday) -> Week {
   claim db.has_week(@runner_id(), monday, result)
 
-  stored = db.weeks.get((@runner_id(), monday)) else return Week.blank(@usual_days(db))
+  stored = db.weeks.get((@runner_id(), monday)) else return Week.blank(@routine(db), monday)
   @open(stored)
 }
 

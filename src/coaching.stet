@@ -74,9 +74,12 @@ export mutation move(
 ) {
   var week = access.week_to_plan(db, user, tx, runner_id, monday)
   if above == id { return }
+  spec before = week.workouts
   workout = week.workouts.remove(find(week, id))
   index = if above is some(other) { find(week, other) } else { week.workouts.size }
   week.workouts.insert(index, workout)
+  prove is_permutation(week.workouts, before)
+  prove every kept in before { week.workouts.has(kept) }
   db.save_week(tx, runner_id, monday, week)
 }
 

@@ -2,7 +2,6 @@
 import calls
 import time { Date }
 import server/backend { Tx, User }
-import server/private_rows { Private }
 import ../share/calendar { FreeDays, Monday }
 import ./access
 import ./state { State }
@@ -28,7 +27,7 @@ export mutation set_usual(user: User, edit db: State, edit tx: Tx, days: FreeDay
     fill_coming_week(user, edit db, tx, weeks.monday_of(key.1), days)
   }
 
-  db.usual_days.put(tx.user_id, Private(tx.user_id, days))
+  db.save_routine(tx, access.diary(user, tx.user_id).routine(db).changed_to(days, today))
 }
 
 fn fill_coming_week(user: User, edit db: State, tx: Tx, monday: Monday, days: FreeDays) {

@@ -1,5 +1,5 @@
 import tasks
-import server/scenarios { wait }
+import server/scenarios { move_clock, wait }
 import ../share/calendar { date, march }
 import ./coaching { Pair, coached }
 import ./main { play }
@@ -64,6 +64,20 @@ test "usual days fill the runner's coming weeks, but not this one or one that th
     ann.give(march(22), [:tempo])
     expect [1, 8, 15, 22].map(monday => free_in(ann, monday)) == [[], [9, 13], [15], [23, 27]]
     expect free_in(bo, 8).is_empty()
+  })
+}
+
+test "new usual days leave alone the weeks that have begun, even those with nothing saved" {
+  play(() => {
+    ann = coached("ann")
+    ann.runner.send(Server.free_days.set_usual(week_of("", free: "M...F..").free_days))
+    move_clock(16 * 24h)
+    for free in ["..W....", ".T...S."] {
+      ann.runner.send(Server.free_days.set_usual(week_of("", free: free).free_days))
+    }
+
+    ann.give(march(15), [:tempo])
+    expect [1, 8, 15, 22].map(monday => free_in(ann, monday)) == [[], [8, 12], [15, 19], [23, 27]]
   })
 }
 

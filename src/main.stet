@@ -18,7 +18,11 @@ import ./routes
 import ./state { database }
 
 // Apart from the rules, code can only open a saved week with a Diary from access.diary.
-claim never uses private_rows.read_as except [access.diary, state.State.rules, state.State.invariants]
+claim never uses private_rows.read_as except [
+  access.diary,
+  state.State.rules,
+  state.State.invariants,
+]
 
 fn main() {
   system.private_file_modes()  // so that this machine's other users can't read what it saves

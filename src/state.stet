@@ -6,8 +6,9 @@ import server/members
 import server/private_rows { Private }
 import server/saved_state { Tx }
 import server/store
-import ../share/calendar { FreeDays }
+import ../share/calendar { FreeDays, Monday }
 import ./roles { Role }
+import ./routine { FormerDays, Routine }
 import ./week { Week }
 import ./week_rules { WeekChange }
 
@@ -26,7 +27,10 @@ pub type State {
 
   // By runner id and Monday. Each row's owner is its runner.
   pub readonly weeks: store.Table<(Text, Date), Private<Week>> = store.Table(),
-  pub usual_days: store.Table<Text, Private<FreeDays>> = store.Table(),  // by runner id
+
+  // The two parts of each runner's Routine, by their id.
+  pub readonly usual_days: store.Table<Text, Private<FreeDays>> = store.Table(),
+  pub readonly former_days: store.Table<Text, Private<List<FormerDays>>> = store.Table(),
 }
 
 pub State is store.Tables
@@ -55,6 +59,19 @@ pub fn State.save_week(edit self, tx: Tx, runner_id: Str, monday: Date, changed:
   @weeks.put((runner_id, monday), Private(runner_id, changed))
 }
 
+// This is the only way to change someone's usual days, and they're always the caller's.
+pub fn State.save_routine(edit self, tx: Tx, changed: Routine) {
+  // A week that has begun keeps its ticks, even if it has never been saved.
+  proved require every monday: Monday {
+    monday > @today_for(tx.user_id, tx.now)
+      or changed.days_in(monday) == @saved_routine(tx.user_id).days_in(monday)
+  }
+
+  usual = changed.usual else panic("usual days are changed, but never removed")
+  @usual_days.put(tx.user_id, Private(tx.user_id, usual))
+  @former_days.put(tx.user_id, Private(tx.user_id, changed.former))
+}
+
 pub const database = saved_state.Database<State>.new()
 
 // Users sign in with an email address that they've shown is theirs. Their session is in a cookie.
@@ -76,7 +93,7 @@ pub State is saved_state.Stored {
   // nothing is saved.
   fn rules(before: State, after: State, edit tx: Tx) {
     // A new table won't compile until it's listed here. Give it a rule, or write `name: _`.
-    State { names, time_zones, squad, weeks, usual_days } = after
+    State { names, time_zones, squad, weeks, usual_days, former_days } = after
 
     only_own_name = names.all_changes(before.names, (member_id, _, _) => member_id == tx.user_id)
     tx.guard_rule(
@@ -94,10 +111,8 @@ pub State is saved_state.Stored {
     kept_only_own_zone = tx.keeps_rule("nobody sets someone else's time zone", only_own_zone)
     proved require kept_only_own_zone
 
-    only_own_days = usual_days.all_changes(
-      before.usual_days,
-      (id, _, row) => id == tx.user_id and (row?.owner else id) == id,
-    )
+    only_own_days = usual_days.all_changes(before.usual_days, (id, _, row) => is_own(tx, id, row))
+      and former_days.all_changes(before.former_days, (id, _, row) => is_own(tx, id, row))
     kept_only_own_days = tx.keeps_rule("nobody sets someone else's usual days", only_own_days)
     proved require kept_only_own_days
 
@@ -129,6 +144,10 @@ pub State is saved_state.Stored {
   }
 }
 
+fn is_own<T>(tx: Tx, id: Str, row: Private<T>?) -> Bool {
+  id == tx.user_id and (row?.owner else id) == id
+}
+
 // ## For the rules and their proofs
 // These open anyone's rows, so the claim in main.stet keeps all other code from running them.
 
@@ -149,7 +168,14 @@ fn State.changed_weeks_pass(self, before: State, passes: fn(Week) -> Bool) -> Bo
 }
 
 fn State.saved_week(self, runner_id: Str, monday: Date) -> Week {
-  opened(@weeks.get((runner_id, monday))) else Week.blank(opened(@usual_days.get(runner_id)))
+  opened(@weeks.get((runner_id, monday))) else Week.blank(@saved_routine(runner_id), monday)
+}
+
+fn State.saved_routine(self, runner_id: Str) -> Routine {
+  Routine {
+    usual: opened(@usual_days.get(runner_id)),
+    former: opened(@former_days.get(runner_id)) else [],
+  }
 }
 
 // Whether this is the runner's week as it's saved, apart from the record of what they've missed.

@@ -56,6 +56,9 @@ test "nobody sets someone else's usual days" {
   caller = each(ann, bo, coach)
   expect is_allowed(caller, db => db.usual_days.put("ann", Private("ann", [true; 7])))
     == (caller == ann)
+  expect is_allowed(caller, db => db.former_days.put("ann", Private("ann", List<FormerDays>())))
+    == (caller == ann)
+  expect not is_allowed(ann, db => db.usual_days.put("ann", Private("bo", [true; 7])))
 }
 
 test "a week is private to its runner" {

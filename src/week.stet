@@ -1,7 +1,9 @@
 // One runner's week, as it's saved. Which day an unfinished workout falls on isn't saved, but is
 // worked out from this whenever someone looks.
+import time { Date }
 import ../share/calendar { Day, FreeDays }
 import ../share/training { Report, Workout }
+import ./routine { Routine }
 
 // How long a runner has to take back a log that was a slip.
 pub const undo_time = 10m
@@ -24,4 +26,6 @@ pub fn Week.ran_hard_on(self, day: Day) -> Bool {
 
 pub fn Week.is_unticked(self) -> Bool { not @has_own_days and not @free_days.has(true) }
 
-pub fn Week.blank(usual_days: FreeDays?) -> Week { Week { free_days: usual_days else [false; 7] } }
+pub fn Week.blank(routine: Routine, monday: Date) -> Week {
+  Week { free_days: routine.days_in(monday) }
+}
