@@ -11,15 +11,23 @@ pub type FreeDays = [Bool; 7]
 pub type Monday = Date
   where it.weekday() == 1 and 2000 <= it.year <= 2999, "A week has to start on a Monday."
 
-pub fn monday_of(date: Date) -> Monday? { Monday.of(date.monday()) }
+pub fn monday_of(date: Date) -> Monday? {
+  claim if result is some(monday) { time.days_between(monday, date) == day_of(date) }
+
+  Monday.of(date.monday())
+}
 
 pub fn weeks_after(monday: Monday, count: Int) -> Monday? {
+  claim every other: Monday { (result == other) == (time.days_between(monday, other) == 7 * count) }
+
   Monday.of(try monday.plus_days(7 * count))
 }
 
 pub fn day_of(date: Date) -> Day { date.weekday() - 1 }
 
 pub fn date_of(monday: Monday, day: Day) -> Date {
+  claim time.days_between(monday, result) == day
+
   monday.plus_days(day) else panic("a Monday is far from the last Date")
 }
 

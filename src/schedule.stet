@@ -1,6 +1,6 @@
 // Plans a week in its place on the calendar, where days pass and it has weeks on either side.
 import time { Date }
-import ../share/calendar { Monday }
+import ../share/calendar { Day, Monday }
 import ./planner { Setting, Slot }
 import ./week { Week }
 
@@ -8,42 +8,39 @@ pub data Schedule { week: Week, setting: Setting, slots: List<Slot> }
 
 // `week_at` gives any of the runner's weeks, which is blank if nothing has been saved for it.
 pub fn make(monday: Monday, today: Date, week_at: fn(Monday) -> Week) -> Schedule {
-  setting = setting_for(monday, today, follows_hard_day(monday, today, week_at), week_at)
-  week = with_misses_recorded(week_at(monday), setting)
-  Schedule { slots: planner.plan(week, setting), week, setting }
+  (week, setting) = (week_at(monday), setting_for(monday, today, week_at))
+  Schedule {
+    slots: planner.plan(week, setting),
+    week: with_misses_recorded(week, setting),
+    setting,
+  }
 }
 
-fn setting_for(
-  monday: Monday,
-  today: Date,
-  is_day_before_hard: Bool,
-  week_at: fn(Monday) -> Week,
-) -> Setting {
-  is_day_after_hard = calendar.weeks_after(monday, 1) is some(next) and week_at(next).ran_hard_on(0)
-  Setting { days_gone: time.days_between(monday, today), is_day_before_hard, is_day_after_hard }
+// A Sunday is planned before the Monday after it. So a suggestion counts as a hard day on the
+// Sunday before this week, but only a log does on the Monday after it.
+fn setting_for(monday: Monday, today: Date, week_at: fn(Monday) -> Week) -> Setting {
+  Setting {
+    days_gone: time.days_between(monday, today),
+    // allow(may-not-terminate): Each call goes back a week, and only 27 in a row can have plans.
+    is_day_before_hard: calendar.weeks_after(monday, -1) is some(previous)
+      and has_hard_sunday(previous, today, week_at),
+    is_day_after_hard: calendar.weeks_after(monday, 1) is some(next)
+      and week_at(next).ran_hard_on(0),
+  }
 }
 
-// A Sunday is planned before the Monday after it, so a suggestion there counts as a hard day too.
-fn follows_hard_day(monday: Monday, today: Date, week_at: fn(Monday) -> Week) -> Bool {
-  var is_sunday_hard = false
-  for earlier in weeks_leading_to(monday, today, week_at) {
-    setting = setting_for(earlier, today, is_sunday_hard, week_at)
-    is_sunday_hard = planner.is_hard_day(setting, planner.plan(week_at(earlier), setting), 6)
+// A week that's empty or over has no suggestions, so this looks back no further than one of those.
+fn has_hard_sunday(monday: Monday, today: Date, week_at: fn(Monday) -> Week) -> Bool {
+  claim if week_at(monday).workouts.is_empty() or time.days_between(monday, today) >= 7 {
+    result == week_at(monday).ran_hard_on(6)
+  } else {
+    result == is_hard_on(planner.plan(week_at(monday), setting_for(monday, today, week_at)), 6)
   }
 
-  is_sunday_hard
-}
-
-// The weeks that this one's plan depends on, oldest first. Nothing reaches it through a week that's
-// empty or over, since such a week has no suggestions.
-fn weeks_leading_to(monday: Monday, today: Date, week_at: fn(Monday) -> Week) -> List<Monday> {
-  var mondays = List<Monday>()
-  while calendar.weeks_after(monday, -1 - mondays.size) is some(earlier) {
-    mondays.insert(0, earlier)
-    if week_at(earlier).workouts.is_empty() or calendar.is_over(earlier, today) { break }
-  }
-
-  mondays
+  week = week_at(monday)
+  if week.workouts.is_empty() or calendar.is_over(monday, today) { return week.ran_hard_on(6) }
+  setting = setting_for(monday, today, week_at)
+  planner.is_hard_day(setting, planner.plan(week, setting), 6)
 }
 
 // Works out what was suggested on each day that has ended since the week was last saved.
@@ -57,4 +54,62 @@ fn with_misses_recorded(week: Week, setting: Setting) -> Week {
   }
 
   Week { ..week, missed }
+}
+
+// ## Across two weeks
+
+// Each week is planned by itself, so this shows that two in a row agree about where they meet.
+pub proof fn neighbors_agree(
+  monday: Monday,
+  next: Monday,
+  today: Date,
+  week_at: fn(Monday) -> Week,
+) {
+  require time.days_between(monday, next) == 7
+  claim if make(monday, today, week_at) returns first
+      and make(next, today, week_at) returns second {
+    first.agrees_with(second) and first.keeps_clear_of(second)
+  } by {
+    prove calendar.weeks_after(monday, 1) == next and calendar.weeks_after(next, -1) == monday
+    edges_of_a_plan(week_at(monday), setting_for(monday, today, week_at))
+    edges_of_a_plan(week_at(next), setting_for(next, today, week_at))
+  }
+}
+
+// Each plan was told the truth about the other, so no workout is kept off a day for nothing.
+pub spec fn Schedule.agrees_with(self, next: Schedule) -> Bool {
+  next.setting.is_day_before_hard == is_hard_on(@slots, 6)
+    and @setting.is_day_after_hard == has_done_hard_on(next.slots, 0)
+}
+
+// Neither the Sunday nor the Monday has a hard suggestion if the other is hard.
+pub spec fn Schedule.keeps_clear_of(self, next: Schedule) -> Bool {
+  not (is_hard_on(@slots, 6) and suggests_hard_on(next.slots, 0))
+    and not (suggests_hard_on(@slots, 6) and is_hard_on(next.slots, 0))
+}
+
+spec fn is_hard_on(slots: [Slot], day: Day) -> Bool {
+  suggests_hard_on(slots, day) or has_done_hard_on(slots, day)
+}
+
+spec fn suggests_hard_on(slots: [Slot], day: Day) -> Bool {
+  any slot in slots {
+    slot.workout.details.effort == :hard and slot.place == :planned(day)
+  }
+}
+
+spec fn has_done_hard_on(slots: [Slot], day: Day) -> Bool {
+  any slot in slots {
+    slot.workout.details.effort == :hard and slot.place == :done(day)
+  }
+}
+
+proof fn edges_of_a_plan(week: Week, setting: Setting) {
+  claim if planner.plan(week, setting) returns slots {
+    has_done_hard_on(slots, 0) == week.ran_hard_on(0)
+      and has_done_hard_on(slots, 6) == week.ran_hard_on(6)
+      and not (suggests_hard_on(slots, 0) and setting.is_day_before_hard)
+      and not (suggests_hard_on(slots, 6)
+        and (setting.is_day_after_hard or setting.days_gone >= 7 or week.workouts.is_empty()))
+  }
 }

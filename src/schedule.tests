@@ -1,4 +1,4 @@
-import ../share/calendar { Day, FreeDays, march }
+import ../share/calendar { Day, FreeDays, date, march }
 import ./week { finish_on, week_of, workout }
 
 // The weeks are those of March 1, March 8 and so on.
@@ -14,6 +14,15 @@ test "a hard Sunday keeps a hard workout off the next Monday, for as long as it'
   expect schedule_of(weeks, 1, march(8)).slots[0].place == :planned(0)
   weeks[0].finished["A"] = finish_on(6)
   expect schedule_of(weeks, 1, march(8)).slots[0].place == :planned(1)
+}
+
+test "a hard Sunday can push a workout from Monday to Sunday in every week after it" {
+  (first, last_day) = each(("A", 6), ("a", 0))
+  planned = make(date("2027-08-30"), march(1), monday => {
+    if monday == march(1) { week_of(first, free: "......S") } else { week_of("B", free: "M.....S") }
+  })
+
+  expect planned.slots[0].is_on(last_day)
 }
 
 test "an easy Sunday leaves the next Monday open" {
