@@ -7,7 +7,7 @@ import ./access
 import ./account
 import ./state { State }
 import ./week { Week }
-import ./week_rules
+import ./week_rules { have_distinct_ids }
 
 // This leaves room for spares, though at most seven can be suggested.
 const max_workouts = 14
@@ -74,13 +74,22 @@ export mutation move(
 ) {
   var week = access.week_to_plan(db, user, tx, runner_id, monday)
   if above == id { return }
-  spec before = week.workouts
-  workout = week.workouts.remove(find(week, id))
-  index = if above is some(other) { find(week, other) } else { week.workouts.size }
-  week.workouts.insert(index, workout)
-  prove is_permutation(week.workouts, before)
-  prove every kept in before { week.workouts.has(kept) }
+  reorder(edit week.workouts, id, above)
   db.save_week(tx, runner_id, monday, week)
+}
+
+fn reorder(edit workouts: List<Workout>, id: Str, above: Text?) {
+  // No workout is lost, changed or repeated.
+  claim if succeeds { is_permutation(workouts, old workouts) }
+  claim if succeeds {
+    every workout in old workouts { workouts.has(workout) }
+  }
+
+  claim if succeeds and have_distinct_ids(old workouts) { have_distinct_ids(workouts) }
+
+  workout = workouts.remove(find(workouts, id))
+  index = if above is some(other) { find(workouts, other) } else { workouts.size }
+  workouts.insert(index, workout)
 }
 
 // Gives each runner the same workouts in the same order. If one of them already has any, it's all
@@ -124,11 +133,11 @@ fn fill_empty_week(
 }
 
 fn with_new_ids(edit tx: Tx, originals: [Workout]) -> List<Workout> {
-  claim week_rules.have_distinct_ids(result)
+  claim have_distinct_ids(result)
 
   var copies = List<Workout>()
   for original in originals {
-    invariant week_rules.have_distinct_ids(copies)
+    invariant have_distinct_ids(copies)
 
     copies.push(Workout { id: unused_id(edit tx, copies), details: original.details })
   }
@@ -143,8 +152,8 @@ fn unused_id(edit tx: Tx, workouts: [Workout]) -> Text {
   id
 }
 
-fn find(week: Week, id: Str) -> Size {
-  week.workouts.find_where(workout => workout.id == id)
+fn find(workouts: [Workout], id: Str) -> Size {
+  workouts.find_where(workout => workout.id == id)
     else fail calls.not_found("That workout has been removed.")
 }
 
@@ -153,5 +162,5 @@ fn find_unfinished(week: Week, id: Str) -> Size {
     fail calls.invalid("The runner has finished that workout, so it can't be changed or removed.")
   }
 
-  find(week, id)
+  find(week.workouts, id)
 }
