@@ -18,7 +18,9 @@ pub fn monday_of(date: Date) -> Monday? {
 }
 
 pub fn weeks_after(monday: Monday, count: Int) -> Monday? {
-  claim every other: Monday { (result == other) == (time.days_between(monday, other) == 7 * count) }
+  claim every other: Monday {
+    (result == other) == (time.days_between(monday, other) == 7 * count)
+  }
 
   Monday.of(try monday.plus_days(7 * count))
 }

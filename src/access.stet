@@ -57,14 +57,14 @@ fn Diary.saved_week(self, db: State, monday: Monday) -> Week {
 }
 
 pub fn Diary.schedule(self, db: State, monday: Monday, now: Moment) -> Schedule {
+  claim db.has_week_at(now, @runner_id(), monday, result.week)
+
   schedule.make(monday, db.today_for(@runner_id(), now), other => @saved_week(db, other))
 }
 
 // What has been missed so far is saved along with the change, which then can't alter it.
 fn Diary.week_to_change(self, db: State, monday: Monday, now: Moment) -> Week {
-  claim db.has_week(@runner_id(), monday, result)
-
-  Week { ..@saved_week(db, monday), missed: @schedule(db, monday, now).week.missed }
+  @schedule(db, monday, now).week
 }
 
 pub fn check_is_runner(tx: Tx) {
@@ -75,7 +75,7 @@ pub fn check_is_runner(tx: Tx) {
 
 // Returns the caller's own week, for them to tick or log.
 pub fn own_week(db: State, user: User, tx: Tx, monday: Monday) -> Week {
-  claim if succeeds { db.has_week(tx.user_id, monday, result) }
+  claim if succeeds { db.has_week_at(tx.now, tx.user_id, monday, result) }
 
   check_is_runner(tx)
   diary(user, tx.user_id).week_to_change(db, monday, tx.now)
@@ -83,7 +83,7 @@ pub fn own_week(db: State, user: User, tx: Tx, monday: Monday) -> Week {
 
 // Returns a runner's week, if the caller may change its workouts.
 pub fn week_to_plan(db: State, user: User, tx: Tx, runner_id: Str, monday: Monday) -> Week {
-  claim if succeeds { db.has_week(runner_id, monday, result) }
+  claim if succeeds { db.has_week_at(tx.now, runner_id, monday, result) }
 
   if not roles.is_coach(tx.role) {
     fail calls.forbidden("Only a coach can change the workouts or their order.")

@@ -3,6 +3,7 @@ import time { Date }
 import ../share/calendar { Day, Monday }
 import ./planner { Setting, Slot }
 import ./week { Week }
+import ./week_rules { are_misses_of }
 
 pub data Schedule { week: Week, setting: Setting, slots: List<Slot> }
 
@@ -45,12 +46,14 @@ fn has_hard_sunday(monday: Monday, today: Date, week_at: fn(Monday) -> Week) -> 
 
 // Works out what was suggested on each day that has ended since the week was last saved.
 fn with_misses_recorded(week: Week, setting: Setting) -> Week {
+  claim identical(result, Week { ..week, missed: result.missed })
+  claim are_misses_of(week, setting.days_gone, setting.is_day_before_hard, result.missed)
+
   days_gone = setting.days_gone.clamp(0, 7)
   var missed = copy week.missed
   missed.truncate(days_gone)  // A flight west can bring a day back.
   for day in missed.size..days_gone {
-    slots = planner.plan(week, Setting { ..setting, days_gone: day, is_day_after_hard: false })
-    missed.push(slots.first_where(slot => slot.place == :planned(day))?.workout.id)
+    missed.push(planner.suggestion_on(week, day, setting.is_day_before_hard))
   }
 
   Week { ..week, missed }

@@ -43,7 +43,7 @@ pub fn State.today_for(self, user_id: Str, now: Moment) -> Date {
 
 // This is the only way to change a week. Each caller has to prove that it keeps the rules, so the
 // tests in `rules` are a second line of defense.
-pub fn State.save_week(edit self, tx: Tx, runner_id: Str, monday: Date, changed: Week) {
+pub fn State.save_week(edit self, tx: Tx, runner_id: Str, monday: Monday, changed: Week) {
   spec change = (old self).change_to(tx, runner_id, monday, changed)
   proved require change.leaves_workouts_to_coach()
   proved require change.leaves_days_to_runner()
@@ -55,6 +55,7 @@ pub fn State.save_week(edit self, tx: Tx, runner_id: Str, monday: Date, changed:
   proved require change.logs_nothing_ahead()
   proved require change.keeps_past_workouts()
   proved require change.keeps_past_ticks()
+  proved require change.records_misses()
 
   @weeks.put((runner_id, monday), Private(runner_id, changed))
 }
@@ -118,7 +119,8 @@ pub State is saved_state.Stored {
 
     var changes = List<WeekChange>()
     owners_match = weeks.all_changes(before.weeks, (key, _, row) => {
-      (runner_id, monday) = key
+      (runner_id, date) = key
+      monday = Monday.of(date) else panic("a week is saved under its Monday")
       changes.push(before.change_to(tx, runner_id, monday, opened(row) else Week {}))
       (row?.owner else runner_id) == runner_id
     })
@@ -132,6 +134,7 @@ pub State is saved_state.Stored {
     tx.guard_rule("nobody logs a day that hasn't come", changes.all(it => it.logs_nothing_ahead()))
     tx.guard_rule("a past week keeps its workouts", changes.all(it => it.keeps_past_workouts()))
     tx.guard_rule("a past day keeps its tick", changes.all(it => it.keeps_past_ticks()))
+    tx.guard_rule("a miss is recorded as it happened", changes.all(it => it.records_misses()))
   }
 
   // This runs after every change too, and on all the rows when a new release starts.
@@ -151,7 +154,7 @@ fn is_own<T>(tx: Tx, id: Str, row: Private<T>?) -> Bool {
 // ## For the rules and their proofs
 // These open anyone's rows, so the claim in main.stet keeps all other code from running them.
 
-fn State.change_to(self, tx: Tx, runner_id: Str, monday: Date, changed: Week) -> WeekChange {
+fn State.change_to(self, tx: Tx, runner_id: Str, monday: Monday, changed: Week) -> WeekChange {
   WeekChange {
     runner_id,
     before: @saved_week(runner_id, monday),
@@ -160,14 +163,20 @@ fn State.change_to(self, tx: Tx, runner_id: Str, monday: Date, changed: Week) ->
     caller_role: tx.role,
     now: tx.now,
     days_gone: time.days_between(monday, @today_for(runner_id, tx.now)),
+    ran_hard_day_before: @ran_hard_day_before(runner_id, monday),
   }
+}
+
+fn State.ran_hard_day_before(self, runner_id: Str, monday: Monday) -> Bool {
+  calendar.weeks_after(monday, -1) is some(previous)
+    and @saved_week(runner_id, previous).ran_hard_on(6)
 }
 
 fn State.changed_weeks_pass(self, before: State, passes: fn(Week) -> Bool) -> Bool {
   @weeks.all_changes(before.weeks, (_, _, row) => passes(opened(row) else Week {}))
 }
 
-fn State.saved_week(self, runner_id: Str, monday: Date) -> Week {
+fn State.saved_week(self, runner_id: Str, monday: Monday) -> Week {
   opened(@weeks.get((runner_id, monday))) else Week.blank(@saved_routine(runner_id), monday)
 }
 
@@ -179,8 +188,25 @@ fn State.saved_routine(self, runner_id: Str) -> Routine {
 }
 
 // Whether this is the runner's week as it's saved, apart from the record of what they've missed.
-pub spec fn State.has_week(self, runner_id: Str, monday: Date, given: Week) -> Bool {
+pub spec fn State.has_week(self, runner_id: Str, monday: Monday, given: Week) -> Bool {
   identical(given, Week { ..@saved_week(runner_id, monday), missed: given.missed })
+}
+
+// Whether this is the runner's week as it's saved, with what they've missed brought up to date.
+pub spec fn State.has_week_at(
+  self,
+  now: Moment,
+  runner_id: Str,
+  monday: Monday,
+  given: Week,
+) -> Bool {
+  @has_week(runner_id, monday, given)
+    and week_rules.are_misses_of(
+      @saved_week(runner_id, monday),
+      time.days_between(monday, @today_for(runner_id, now)),
+      @ran_hard_day_before(runner_id, monday),
+      given.missed,
+    )
 }
 
 fn opened<T: Copy + Owned>(row: Private<T>?) -> T? {

@@ -1,6 +1,7 @@
 // These tests break each rule in `State.rules` on purpose. The mutations never do, so nothing else
 // would notice if a rule were weakened or removed.
 import ../share/calendar { Day, march }
+import ./schedule
 import ./week { Finish, finish_on, week_of, workout }
 
 data Caller { id: Text, role: Role = :runner }
@@ -11,11 +12,12 @@ const coach = Caller { id: "cy", role: :coach }
 
 const logged_at = march(3).start_of_day()
 
-// Ann has three workouts in the week of March 1. She ran A on Tuesday, and logged it as Wednesday
-// began. The edit is made `later` than that.
+// Ann has three workouts in the week of March 1. She missed A on Monday, ran it on Tuesday, and
+// logged it as Wednesday began. The edit is made `later` than that.
 fn is_allowed(caller: Caller, later: Duration = 1h, make_edit: fn(edit State)) -> Bool {
   var before = State {}, anns_week = week_of("Abc")
   anns_week.finished["A"] = new_log(1, 0s)
+  anns_week.missed = [some("A"), none]
   before.weeks.put(("ann", march(1)), Private("ann", anns_week))
 
   var after = copy before
@@ -25,9 +27,11 @@ fn is_allowed(caller: Caller, later: Duration = 1h, make_edit: fn(edit State)) -
   tx.broken_rule is none
 }
 
+// As a mutation does, this brings the misses up to date first.
 fn may_edit(caller: Caller, later: Duration = 1h, make_edit: fn(edit Week)) -> Bool {
   is_allowed(caller, later, db => {
-    var anns_week = opened(db.weeks.get(("ann", march(1)))) else panic("it was just saved")
+    today = time.date(logged_at + later)
+    var anns_week = schedule.make(march(1), today, monday => db.saved_week("ann", monday)).week
     make_edit(edit anns_week)
     db.weeks.put(("ann", march(1)), Private("ann", anns_week))
   })
@@ -62,11 +66,9 @@ test "nobody sets someone else's usual days" {
 }
 
 test "a week is private to its runner" {
-  expect is_allowed(
-    coach,
-    db => db.weeks.put(("bo", march(1)), Private("bo", week_of("A", "......."))),
-  )
-  expect not is_allowed(coach, db => db.weeks.put(("bo", march(1)), Private("ann", Week {})))
+  (owner, bos_week) = (each("bo", "ann"), week_of("A", "......."))
+  expect is_allowed(coach, db => db.weeks.put(("bo", march(8)), Private(owner, bos_week)))
+    == (owner == "bo")
 }
 
 test "only a coach sets workouts and their order, and never their own" {
@@ -131,4 +133,26 @@ test "a day that has passed keeps its tick" {
   day: Day = each(0, 1, 2, 6)
   expect may_edit(ann, 23h, it => { it.free_days[day] = false }) == (day >= 2)
   expect may_edit(ann, 24h, it => { it.free_days[day] = false }) == (day >= 3)
+}
+
+test "nobody can make up, erase or alter a miss" {
+  caller = each(ann, coach)
+  expect may_edit(caller, 24h, it => { it.missed = [some("A"), none, some("b")] })
+  forged: List<Text?> = each(
+    [none, none, some("b")],
+    [some("b"), none, some("b")],
+    [some("A"), some("c"), some("b")],
+    [some("A"), none, some("c")],
+    [some("A"), none, none],
+    [some("A")],
+    [some("A"), none, some("b"), some("b")],
+  )
+  expect not may_edit(caller, 24h, it => { it.missed = forged })
+}
+
+test "a change can't leave a day that has ended out of the record" {
+  expect not may_edit(coach, 24h, it => {
+    it.workouts.swap(1, 2)
+    it.missed.truncate(2)
+  })
 }

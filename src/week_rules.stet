@@ -1,6 +1,7 @@
 // How a saved week may change, whoever changes it. The limits are written out here, and not taken
 // from the code that these rules judge.
 import ../share/training { Workout }
+import ./planner
 import ./roles
 import ./week { Week }
 
@@ -12,6 +13,7 @@ pub data WeekChange {
   caller_role: Int,
   now: Moment,
   days_gone: Int,  // since the week began, where its runner is
+  ran_hard_day_before: Bool,
 }
 
 pub fn WeekChange.leaves_workouts_to_coach(self) -> Bool {
@@ -76,5 +78,27 @@ pub fn WeekChange.keeps_past_workouts(self) -> Bool {
 pub fn WeekChange.keeps_past_ticks(self) -> Bool {
   every day in 0..7 {
     day >= @days_gone or @after.free_days[day] == @before.free_days[day]
+  }
+}
+
+// A change saves what had been missed before it was made, so it can't add, erase or alter a miss.
+pub fn WeekChange.records_misses(self) -> Bool {
+  are_misses_of(@before, @days_gone, @ran_hard_day_before, @after.missed)
+}
+
+// There's an item for each day that has ended. It's the one that was saved, or else the workout
+// that the plan had on that day.
+pub fn are_misses_of(
+  week: Week,
+  days_gone: Int,
+  ran_hard_day_before: Bool,
+  missed: [Text?],
+) -> Bool {
+  missed.size == days_gone.clamp(0, 7) and every day, id in missed {
+    if day < week.missed.size {
+      id == week.missed[day]
+    } else {
+      id == planner.suggestion_on(week, day, ran_hard_day_before)
+    }
   }
 }
