@@ -4,6 +4,8 @@ import time { Date }
 // A day's place in its week, from 0 for Monday to 6 for Sunday.
 pub type Day = Int where 0 <= it <= 6
 
+pub const sunday: Day = 6
+
 // Whether a runner is free on each day, from Monday on.
 pub type FreeDays = [Bool; 7]
 

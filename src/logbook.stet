@@ -3,7 +3,7 @@
 import calls { Edit, Seen }
 import time { Date }
 import server/backend { Tx, User }
-import ../share/calendar { Monday }
+import ../share/calendar { Monday, sunday }
 import ../share/training { Report, Workout }
 import ./access
 import ./state { State }
@@ -18,7 +18,8 @@ export mutation finish(
   date: Date,
   report: Report,
 ) {
-  (monday, id) = (weeks.monday_of(date), seen.value.id)
+  (monday, day, id) = (weeks.monday_of(date), calendar.day_of(date), seen.value.id)
+  if day == sunday { record_misses_after(user, edit db, tx, monday) }
   var week = access.own_week(db, user, tx, monday)
   workout = week.workouts.first_where(it => it.id == id)
     else fail calls.not_found("That workout isn't in that week. Your coach may have removed it.")
@@ -28,7 +29,6 @@ export mutation finish(
     "Your coach has just changed that workout. Check it, and try again.",
   )
 
-  day = calendar.day_of(date)
   if day > time.days_between(monday, db.today_for(tx.user_id, tx.now)) {
     fail calls.invalid("That day hasn't come yet.", field: "date")
   }
@@ -56,14 +56,28 @@ export mutation revise(
 
 // `date` is the day that the runner saw, so that a late undo can't take back a corrected log.
 export mutation undo(user: User, edit db: State, edit tx: Tx, id: Text, date: Date) {
-  monday = weeks.monday_of(date)
+  (monday, day) = (weeks.monday_of(date), calendar.day_of(date))
+  if day == sunday { record_misses_after(user, edit db, tx, monday) }
   var week = access.own_week(db, user, tx, monday)
   saved = week.finished.get(id) else fail calls.not_found("That log has been undone.")
-  if saved.day != calendar.day_of(date) { fail calls.not_found("That log has been undone.") }
+  if saved.day != day { fail calls.not_found("That log has been undone.") }
   if tx.now > saved.logged_at + undo_time {
     fail calls.invalid("A log can only be undone for ten minutes. After that it never moves.")
   }
 
   _ = week.finished.swap_remove(id)
   db.save_week(tx, tx.user_id, monday, week)
+}
+
+// A Sunday's log bears on the next week's plan, so that week first saves what it has missed.
+fn record_misses_after(user: User, edit db: State, tx: Tx, monday: Monday) {
+  claim if succeeds { db.is_settled_after(tx.now, tx.user_id, monday) }
+
+  next = calendar.weeks_after(monday, 1) else return
+  week = access.own_week(db, user, tx, next)
+  prove time.days_between(monday, next) == 7
+  spec today = db.today_for(tx.user_id, tx.now)
+  prove time.days_between(monday, today) < 8 or week.missed.size > 0
+  db.save_week(tx, tx.user_id, next, week)
+  prove db.today_for(tx.user_id, tx.now) == today
 }

@@ -1,7 +1,7 @@
 import calls { ExportCall }
 import tasks
 import test_tabs { css }
-import server/scenarios { kill, start, wait }
+import server/scenarios { kill, move_clock, start, wait }
 import ../share/calendar { march }
 import ../share/training { Kind }
 import ./coaching { Pair, coached, details_of }
@@ -116,6 +116,30 @@ test "a late log clears the misses that it explains" {
     expect ann.week().days.count(day => day.missed is not none) == 3
     log(ann, :tempo, 2)
     expect ann.week().days.filter(day => day.missed is not none).map(day => day.date) == [march(1)]
+  })
+}
+
+test "a late log of a hard Sunday doesn't change what was missed on the Monday after it" {
+  play(() => {
+    ann = coached("ann", [:long_run])
+    ann.give(march(8), [:tempo, :recovery])
+    tick(ann, [8])
+    move_clock(8 * 24h)
+    log(ann, :long_run, 7)
+    expect ann.week(march(8)).days[0].missed?.workout.details.kind == :tempo
+  })
+}
+
+test "nor does undoing that log just after the Monday has ended" {
+  play(() => {
+    ann = coached("ann", [:long_run])
+    ann.give(march(8), [:tempo, :recovery])
+    tick(ann, [8])
+    move_clock(7 * 24h + 14h + 55m)
+    log(ann, :long_run, 7)
+    wait(8m)
+    ann.runner.send(Server.logbook.undo(ann.workout(:long_run).id, march(7)))
+    expect ann.week(march(8)).days[0].missed?.workout.details.kind == :recovery
   })
 }
 

@@ -56,6 +56,8 @@ pub fn State.save_week(edit self, tx: Tx, runner_id: Str, monday: Monday, change
   proved require change.keeps_past_workouts()
   proved require change.keeps_past_ticks()
   proved require change.records_misses()
+  proved require change.keeps_next_weeks_misses()
+  claim identical(@saved_week(runner_id, monday), changed)
 
   @weeks.put((runner_id, monday), Private(runner_id, changed))
 }
@@ -121,7 +123,12 @@ pub State is saved_state.Stored {
     owners_match = weeks.all_changes(before.weeks, (key, _, row) => {
       (runner_id, date) = key
       monday = Monday.of(date) else panic("a week is saved under its Monday")
-      changes.push(before.change_to(tx, runner_id, monday, opened(row) else Week {}))
+      changes.push(WeekChange {
+        ..before.change_to(tx, runner_id, monday, opened(row) else Week {}),
+        // The same transaction may have recorded it.
+        is_day_after_recorded: after.is_day_after_recorded(runner_id, monday),
+      })
+
       (row?.owner else runner_id) == runner_id
     })
 
@@ -135,6 +142,7 @@ pub State is saved_state.Stored {
     tx.guard_rule("a past week keeps its workouts", changes.all(it => it.keeps_past_workouts()))
     tx.guard_rule("a past day keeps its tick", changes.all(it => it.keeps_past_ticks()))
     tx.guard_rule("a miss is recorded as it happened", changes.all(it => it.records_misses()))
+    tx.guard_rule("the next week keeps its misses", changes.all(it => it.keeps_next_weeks_misses()))
   }
 
   // This runs after every change too, and on all the rows when a new release starts.
@@ -164,7 +172,13 @@ fn State.change_to(self, tx: Tx, runner_id: Str, monday: Monday, changed: Week) 
     now: tx.now,
     days_gone: time.days_between(monday, @today_for(runner_id, tx.now)),
     ran_hard_day_before: @ran_hard_day_before(runner_id, monday),
+    is_day_after_recorded: @is_day_after_recorded(runner_id, monday),
   }
+}
+
+fn State.is_day_after_recorded(self, runner_id: Str, monday: Monday) -> Bool {
+  next = calendar.weeks_after(monday, 1) else return true
+  not @saved_week(runner_id, next).missed.is_empty()
 }
 
 fn State.ran_hard_day_before(self, runner_id: Str, monday: Monday) -> Bool {
@@ -207,6 +221,12 @@ pub spec fn State.has_week_at(
       @ran_hard_day_before(runner_id, monday),
       given.missed,
     )
+}
+
+// Whether the Monday after this week is either still to end, or has had its miss saved.
+pub spec fn State.is_settled_after(self, now: Moment, runner_id: Str, monday: Monday) -> Bool {
+  time.days_between(monday, @today_for(runner_id, now)) < 8
+    or @is_day_after_recorded(runner_id, monday)
 }
 
 fn opened<T: Copy + Owned>(row: Private<T>?) -> T? {

@@ -15,7 +15,7 @@ const logged_at = march(3).start_of_day()
 // Ann has three workouts in the week of March 1. She missed A on Monday, ran it on Tuesday, and
 // logged it as Wednesday began. The edit is made `later` than that.
 fn is_allowed(caller: Caller, later: Duration = 1h, make_edit: fn(edit State)) -> Bool {
-  var before = State {}, anns_week = week_of("Abc")
+  var before = State {}, anns_week = week_of("AbC")
   anns_week.finished["A"] = new_log(1, 0s)
   anns_week.missed = [some("A"), none]
   before.weeks.put(("ann", march(1)), Private("ann", anns_week))
@@ -27,14 +27,16 @@ fn is_allowed(caller: Caller, later: Duration = 1h, make_edit: fn(edit State)) -
   tx.broken_rule is none
 }
 
-// As a mutation does, this brings the misses up to date first.
 fn may_edit(caller: Caller, later: Duration = 1h, make_edit: fn(edit Week)) -> Bool {
-  is_allowed(caller, later, db => {
-    today = time.date(logged_at + later)
-    var anns_week = schedule.make(march(1), today, monday => db.saved_week("ann", monday)).week
-    make_edit(edit anns_week)
-    db.weeks.put(("ann", march(1)), Private("ann", anns_week))
-  })
+  is_allowed(caller, later, db => edit_week(edit db, march(1), later, make_edit))
+}
+
+// As a mutation does, this brings the misses up to date first.
+fn edit_week(edit db: State, monday: Monday, later: Duration, make_edit: fn(edit Week)) {
+  today = time.date(logged_at + later)
+  var anns_week = schedule.make(monday, today, other => db.saved_week("ann", other)).week
+  make_edit(edit anns_week)
+  db.weeks.put(("ann", monday), Private("ann", anns_week))
 }
 
 fn new_log(day: Day, later: Duration = 1h) -> Finish {
@@ -141,8 +143,8 @@ test "nobody can make up, erase or alter a miss" {
   forged: List<Text?> = each(
     [none, none, some("b")],
     [some("b"), none, some("b")],
-    [some("A"), some("c"), some("b")],
-    [some("A"), none, some("c")],
+    [some("A"), some("C"), some("b")],
+    [some("A"), none, some("C")],
     [some("A"), none, none],
     [some("A")],
     [some("A"), none, some("b"), some("b")],
@@ -155,4 +157,17 @@ test "a change can't leave a day that has ended out of the record" {
     it.workouts.swap(1, 2)
     it.missed.truncate(2)
   })
+}
+
+test "once the next Monday is over, a Sunday only becomes hard if that day's miss is saved" {
+  (later, saves_next_week) = (each(143h, 144h), each(true, false))
+  allowed = is_allowed(ann, later, db => {
+    if saves_next_week {
+      edit_week(edit db, march(8), later, _ => {})
+    }
+
+    edit_week(edit db, march(1), later, it => { it.finished["C"] = new_log(6, later) })
+  })
+
+  expect allowed == (later == 143h or saves_next_week)
 }

@@ -14,6 +14,7 @@ pub data WeekChange {
   now: Moment,
   days_gone: Int,  // since the week began, where its runner is
   ran_hard_day_before: Bool,
+  is_day_after_recorded: Bool,  // whether it's been saved what the next Monday missed, if anything
 }
 
 pub fn WeekChange.leaves_workouts_to_coach(self) -> Bool {
@@ -84,6 +85,11 @@ pub fn WeekChange.keeps_past_ticks(self) -> Bool {
 // A change saves what had been missed before it was made, so it can't add, erase or alter a miss.
 pub fn WeekChange.records_misses(self) -> Bool {
   are_misses_of(@before, @days_gone, @ran_hard_day_before, @after.missed)
+}
+
+// Until it's saved, what the next Monday missed is worked out from whether this Sunday was hard.
+pub fn WeekChange.keeps_next_weeks_misses(self) -> Bool {
+  @days_gone < 8 or @is_day_after_recorded or @after.ran_hard_on(6) == @before.ran_hard_on(6)
 }
 
 // There's an item for each day that has ended. It's the one that was saved, or else the workout
