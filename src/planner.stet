@@ -127,7 +127,7 @@ spec fn falls_on(slot: Slot, day: Int) -> Bool {
   }
 }
 
-spec fn is_as_logged(week: Week, slot: Slot) -> Bool {
+pub spec fn is_as_logged(week: Week, slot: Slot) -> Bool {
   match week.finished.get(slot.workout.id) {
     some(finish) => slot.place == :done(finish.day)
     none => slot.place is not :done(_)

@@ -5,7 +5,12 @@ import ./planner { Setting, Slot }
 import ./week { Week }
 import ./week_rules { are_misses_of }
 
-pub data Schedule { week: Week, setting: Setting, slots: List<Slot> }
+pub type Schedule {
+  pub readonly week: Week,
+  pub readonly setting: Setting,
+  pub readonly slots: List<Slot>,
+}
+  claim every slot in @slots { planner.is_as_logged(@week, slot) }
 
 // `week_at` gives any of the runner's weeks, which is blank if nothing has been saved for it.
 pub fn make(monday: Monday, today: Date, week_at: fn(Monday) -> Week) -> Schedule {

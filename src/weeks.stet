@@ -5,7 +5,7 @@ import server/backend { Now, User }
 import ../share/calendar { Day, Monday, date_of }
 import ../share/shown_week { Entry, Logged, ShownDay, ShownWeek, Status }
 import ./access { Diary }
-import ./planner
+import ./planner { Place }
 import ./schedule { Schedule }
 import ./state { State }
 import ./week { Finish, undo_time }
@@ -25,23 +25,43 @@ pub fn monday_of(date: Date) -> Monday {
 }
 
 pub fn show(db: State, diary: Diary, monday: Monday, now: Moment) -> ShownWeek {
+  spec the_plan = diary.schedule(db, monday, now)
+  claim if succeeds {
+    result.runner_id == diary.runner_id()
+      and result.monday == monday
+      and result.today == db.today_for(diary.runner_id(), now)
+      and are_entries_of(the_plan, monday, result.entries)
+      and are_days_of(the_plan, result.entries, monday, result.days)
+  }
+
   runner_id = diary.runner_id()
   planned = diary.schedule(db, monday, now)
-  entries = List.filled_by(planned.slots.size, i => Entry {
-    workout: planned.slots[i].workout,
-    rank: i + 1,
-    status: status_of(planned, i, monday, now),
-  })
-
+  entries = entries_of(planned, monday, now)
   ShownWeek {
     runner_id,
     runner_name: db.names.get(runner_id) else fail calls.not_found("There's no such runner."),
     monday,
     today: db.today_for(runner_id, now),
-    days: List.filled_by(7, day => show_day(planned, entries, monday, day)),
+    days: days_of(planned, entries, monday),
     entries,
     usual_days: diary.usual_days(db),
   }
+}
+
+fn entries_of(planned: Schedule, monday: Monday, now: Moment) -> List<Entry> {
+  claim are_entries_of(planned, monday, result)
+
+  List.filled_by(planned.slots.size, i => Entry {
+    workout: planned.slots[i].workout,
+    rank: i + 1,
+    status: status_of(planned, i, monday, now),
+  })
+}
+
+fn days_of(planned: Schedule, entries: [Entry], monday: Monday) -> List<ShownDay> {
+  claim are_days_of(planned, entries, monday, result)
+
+  List.filled_by(7, day => show_day(planned, entries, monday, day))
 }
 
 fn status_of(planned: Schedule, index: Size, monday: Monday, now: Moment) -> Status {
@@ -83,4 +103,45 @@ fn missed_on(planned: Schedule, entries: [Entry], day: Day, date: Date) -> Entry
   some(some(id)) = planned.week.missed.get(day) else return none
   entry = try entries.first_where(it => it.workout.id == id)
   if entry.status is :done(log) and log.date <= date { none } else { entry }
+}
+
+// ## What the claims mean
+
+// Each workout of the plan is listed, in order, with the date of the day that it was given.
+pub spec fn are_entries_of(planned: Schedule, monday: Monday, entries: [Entry]) -> Bool {
+  entries.size == planned.slots.size and every i, entry in entries {
+    entry.workout == planned.slots[i].workout
+      and entry.rank == i + 1
+      and is_status_of(planned, monday, planned.slots[i].place, entry.status)
+  }
+}
+
+spec fn is_status_of(planned: Schedule, monday: Monday, place: Place, status: Status) -> Bool {
+  may_wait = planned.setting.days_gone < 7
+    and not planned.week.has_own_days
+    and not planned.week.free_days.has(true)
+  match status {
+    :done(log) => place is :done(day) and day == time.days_between(monday, log.date)
+    :planned(date) => place is :planned(day) and day == time.days_between(monday, date)
+    :waiting => place is :dropped and may_wait
+    :dropped(_) => place is :dropped and not may_wait
+  }
+}
+
+// Each of the seven days has its date, its tick, and just the entries that fall on it.
+pub spec fn are_days_of(
+  planned: Schedule,
+  entries: [Entry],
+  monday: Monday,
+  days: [ShownDay],
+) -> Bool {
+  days.size == 7 and every i, day in days {
+    time.days_between(monday, day.date) == i
+      and day.is_free == planned.week.free_days[i]
+      and day.entries == entries.filter(entry => is_on(entry, day.date))
+  }
+}
+
+pub spec fn is_on(entry: Entry, date: Date) -> Bool {
+  entry.status == :planned(date) or (entry.status is :done(log) and log.date == date)
 }
