@@ -5,6 +5,7 @@ import time { Date }
 import server/backend { Tx, User }
 import server/private_rows { Private, Reader }
 import ../share/calendar { FreeDays, Monday }
+import ./planner
 import ./roles { Role }
 import ./routine { Routine }
 import ./schedule { Schedule }
@@ -50,7 +51,7 @@ pub fn Diary.routine(self, db: State) -> Routine {
 }
 
 fn Diary.saved_week(self, db: State, monday: Monday) -> Week {
-  claim db.has_week(@runner_id(), monday, result)
+  claim identical(result, db.week_of(@runner_id(), monday))
 
   stored = db.weeks.get((@runner_id(), monday)) else return Week.blank(@routine(db), monday)
   @open(stored)
@@ -58,6 +59,8 @@ fn Diary.saved_week(self, db: State, monday: Monday) -> Week {
 
 pub fn Diary.schedule(self, db: State, monday: Monday, now: Moment) -> Schedule {
   claim db.has_week_at(now, @runner_id(), monday, result.week)
+  claim result.setting.days_gone == time.days_between(monday, db.today_for(@runner_id(), now))
+  claim result.slots == planner.plan(db.week_of(@runner_id(), monday), result.setting)
 
   schedule.make(monday, db.today_for(@runner_id(), now), other => @saved_week(db, other))
 }

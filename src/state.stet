@@ -201,9 +201,8 @@ fn State.saved_routine(self, runner_id: Str) -> Routine {
   }
 }
 
-// Whether this is the runner's week as it's saved, apart from the record of what they've missed.
-pub spec fn State.has_week(self, runner_id: Str, monday: Monday, given: Week) -> Bool {
-  identical(given, Week { ..@saved_week(runner_id, monday), missed: given.missed })
+pub spec fn State.week_of(self, runner_id: Str, monday: Monday) -> Week {
+  @saved_week(runner_id, monday)
 }
 
 // Whether this is the runner's week as it's saved, with what they've missed brought up to date.
@@ -214,7 +213,7 @@ pub spec fn State.has_week_at(
   monday: Monday,
   given: Week,
 ) -> Bool {
-  @has_week(runner_id, monday, given)
+  identical(given, Week { ..@saved_week(runner_id, monday), missed: given.missed })
     and week_rules.are_misses_of(
       @saved_week(runner_id, monday),
       time.days_between(monday, @today_for(runner_id, now)),
