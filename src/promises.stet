@@ -3,10 +3,12 @@
 import time { Date }
 import server/backend { Now, User }
 import ../share/calendar { Monday }
-import ../share/shown_week { Entry }
-import ./access
+import ../share/shown_week { Entry, ShownWeek }
+import ./access { Diary }
 import ./planner
-import ./schedule { Schedule }
+import ./roles { Role }
+import ./schedule { Schedule, edges_of_a_plan }
+import ./squad
 import ./state { State }
 import ./week { Week }
 import ./weeks { are_entries_of, is_on }
@@ -38,6 +40,77 @@ pub proof fn a_runner_is_sent_the_plan(runner: User, db: State, now: Now, date: 
       and planned.setting.days_gone == time.days_between(shown.monday, shown.today)
       and are_entries_of(planned, shown.monday, shown.entries)
       and weeks.are_days_of(planned, shown.entries, shown.monday, shown.days)
+  }
+}
+
+// Each week is planned by itself, so this shows that two in a row agree about where they meet.
+pub proof fn neighbors_agree(diary: Diary, db: State, monday: Monday, next: Monday, now: Moment) {
+  require time.days_between(monday, next) == 7
+  claim if diary.schedule(db, monday, now) returns first
+      and diary.schedule(db, next, now) returns second {
+    first.agrees_with(second) and first.keeps_clear_of(second)
+  } by {
+    prove calendar.weeks_after(monday, 1) == next and calendar.weeks_after(next, -1) == monday
+    edges_of_a_plan(db.week_of(diary.runner_id(), monday), diary.schedule(db, monday, now).setting)
+    edges_of_a_plan(db.week_of(diary.runner_id(), next), diary.schedule(db, next, now).setting)
+  }
+}
+
+pub proof fn sunday_and_monday_are_kept_apart(
+  runner: User,
+  db: State,
+  now: Now,
+  date: Date?,
+  later_date: Date?,
+) {
+  claim if weeks.mine(runner, db, now, date) returns first
+      and weeks.mine(runner, db, now, later_date) returns second
+      and time.days_between(first.monday, second.monday) == 7 {
+    keeps_hard_days_apart(first.entries, second.entries)
+      and keeps_hard_days_apart(second.entries, first.entries)
+  }
+
+  if weeks.mine(runner, db, now, date) returns first
+      and weeks.mine(runner, db, now, later_date) returns second
+      and time.days_between(first.monday, second.monday) == 7 {
+    diary = access.own_diary(runner)
+    neighbors_agree(diary, db, first.monday, second.monday, now)
+    entries_keep_clear(
+      diary.schedule(db, first.monday, now),
+      first,
+      diary.schedule(db, second.monday, now),
+      second,
+    )
+  }
+}
+
+// Any coach who asks for a runner's week is sent just what that runner is.
+pub proof fn a_coach_sees_the_same_week(
+  runner: User,
+  coach: User,
+  db: State,
+  now: Now,
+  date: Date?,
+) {
+  require coach.role > Role.runner.rank()
+  claim if weeks.mine(runner, db, now, date) returns shown {
+    weeks.of_runner(coach, db, now, runner.id, date) == shown
+  }
+}
+
+// The coach's table has each runner in the squad, with just the week that the runner is sent.
+pub proof fn the_squad_has_the_same_weeks(
+  runner: User,
+  coach: User,
+  db: State,
+  now: Now,
+  date: Date?,
+) {
+  claim if squad.week(coach, db, now, date) returns table {
+    table.runners.any(shown => shown.runner_id == runner.id) == db.squad.has(runner.id)
+      and every shown in table.runners {
+        if shown.runner_id == runner.id { shown == weeks.mine(runner, db, now, table.monday) }
+      }
   }
 }
 
@@ -126,4 +199,17 @@ proof fn entries_are_sound(
   claim suggests_only_free_days(entries, saved, monday, today)
   claim suggests_one_a_day(entries)
   claim keeps_hard_days_apart(entries, entries)
+}
+
+proof fn entries_keep_clear(
+  planned: Schedule,
+  shown: ShownWeek,
+  next: Schedule,
+  next_shown: ShownWeek,
+) {
+  require time.days_between(shown.monday, next_shown.monday) == 7 and planned.keeps_clear_of(next)
+  require are_entries_of(planned, shown.monday, shown.entries)
+  require are_entries_of(next, next_shown.monday, next_shown.entries)
+  claim keeps_hard_days_apart(shown.entries, next_shown.entries)
+  claim keeps_hard_days_apart(next_shown.entries, shown.entries)
 }

@@ -66,24 +66,6 @@ fn with_misses_recorded(week: Week, setting: Setting) -> Week {
 
 // ## Across two weeks
 
-// Each week is planned by itself, so this shows that two in a row agree about where they meet.
-pub proof fn neighbors_agree(
-  monday: Monday,
-  next: Monday,
-  today: Date,
-  week_at: fn(Monday) -> Week,
-) {
-  require time.days_between(monday, next) == 7
-  claim if make(monday, today, week_at) returns first
-      and make(next, today, week_at) returns second {
-    first.agrees_with(second) and first.keeps_clear_of(second)
-  } by {
-    prove calendar.weeks_after(monday, 1) == next and calendar.weeks_after(next, -1) == monday
-    edges_of_a_plan(week_at(monday), setting_for(monday, today, week_at))
-    edges_of_a_plan(week_at(next), setting_for(next, today, week_at))
-  }
-}
-
 // Each plan was told the truth about the other, so no workout is kept off a day for nothing.
 pub spec fn Schedule.agrees_with(self, next: Schedule) -> Bool {
   next.setting.is_day_before_hard == is_hard_on(@slots, 6)
@@ -96,23 +78,23 @@ pub spec fn Schedule.keeps_clear_of(self, next: Schedule) -> Bool {
     and not (suggests_hard_on(@slots, 6) and is_hard_on(next.slots, 0))
 }
 
-spec fn is_hard_on(slots: [Slot], day: Day) -> Bool {
+pub spec fn is_hard_on(slots: [Slot], day: Day) -> Bool {
   suggests_hard_on(slots, day) or has_done_hard_on(slots, day)
 }
 
-spec fn suggests_hard_on(slots: [Slot], day: Day) -> Bool {
+pub spec fn suggests_hard_on(slots: [Slot], day: Day) -> Bool {
   any slot in slots {
     slot.workout.details.effort == :hard and slot.place == :planned(day)
   }
 }
 
-spec fn has_done_hard_on(slots: [Slot], day: Day) -> Bool {
+pub spec fn has_done_hard_on(slots: [Slot], day: Day) -> Bool {
   any slot in slots {
     slot.workout.details.effort == :hard and slot.place == :done(day)
   }
 }
 
-proof fn edges_of_a_plan(week: Week, setting: Setting) {
+pub proof fn edges_of_a_plan(week: Week, setting: Setting) {
   claim if planner.plan(week, setting) returns slots {
     has_done_hard_on(slots, 0) == week.ran_hard_on(0)
       and has_done_hard_on(slots, 6) == week.ran_hard_on(6)
