@@ -76,6 +76,15 @@ pub fn check_is_runner(tx: Tx) {
   }
 }
 
+// A mutation's `user` is always its transaction's, but a proof doesn't know that.
+pub spec fn is_runner(user: User, tx: Tx) -> Bool {
+  user.id == tx.user_id and tx.role == Role.runner.rank()
+}
+
+pub spec fn is_coach(user: User, tx: Tx) -> Bool {
+  user.id == tx.user_id and user.role == tx.role and tx.role > Role.runner.rank()
+}
+
 // Returns the caller's own week, for them to tick or log.
 pub fn own_week(db: State, user: User, tx: Tx, monday: Monday) -> Week {
   claim if succeeds { db.has_week_at(tx.now, tx.user_id, monday, result) }

@@ -1,5 +1,6 @@
 // What a coach does to a runner's week.
 import calls { Edit, Seen }
+import time
 import server/backend { Tx, User }
 import ../share/calendar { Monday }
 import ../share/training { Details, Workout }
@@ -21,6 +22,23 @@ export mutation add(
   monday: Monday,
   details: Details,
 ) {
+  claim if succeeds {
+    (was, saved) =
+      ((old db).week_of(runner_id, monday).workouts, db.week_of(runner_id, monday).workouts)
+    saved.size == was.size + 1 <= 14
+      and was.is_prefix_of(saved)
+      and saved[was.size].details == details
+  }
+
+  // A coach can add to any runner's week, unless it's over, full or too far ahead.
+  claim if fails
+      and access.is_coach(user, old tx)
+      and (old db).squad.has(runner_id)
+      and runner_id != user.id {
+    days_gone = time.days_between(monday, (old db).today_for(runner_id, old tx.now))
+    days_gone >= 7 or days_gone < -7 * 26 or (old db).week_of(runner_id, monday).workouts.size >= 14
+  }
+
   var week = access.week_to_plan(db, user, tx, runner_id, monday)
   if week.workouts.size >= max_workouts {
     fail calls.invalid("A week can have at most {max_workouts} workouts.")

@@ -8,6 +8,17 @@ import ./state { State }
 import ./weeks
 
 export mutation set(user: User, edit db: State, edit tx: Tx, date: Date, is_free: Bool) {
+  // A runner can tick any day from today to 26 weeks on, and just that day's tick changes.
+  spec days_ahead = time.days_between((old db).today_for(user.id, old tx.now), date)
+  claim if access.is_runner(user, old tx) and calendar.monday_of(date) is some(its_monday) {
+    was = (old db).week_of(user.id, its_monday).free_days
+    if succeeds {
+      db.week_of(user.id, its_monday).free_days == was.with_item_at(calendar.day_of(date), is_free)
+    } else {
+      days_ahead < 0 or days_ahead > 7 * 26
+    }
+  }
+
   monday = weeks.monday_of(date)
   var week = access.own_week(db, user, tx, monday)
   today = db.today_for(tx.user_id, tx.now)

@@ -18,6 +18,24 @@ export mutation finish(
   date: Date,
   report: Report,
 ) {
+  // The log is for the workout, the day and the report that the runner gave.
+  claim if succeeds {
+    calendar.monday_of(date) is some(its_monday)
+      and db.week_of(tx.user_id, its_monday).finished.get(seen.value.id) is some(log)
+      and log.day == time.days_between(its_monday, date)
+      and log.report == report
+  }
+
+  // A runner can log any unfinished workout of theirs, on any day of its week that has come.
+  claim if fails
+      and access.is_runner(user, old tx)
+      and calendar.monday_of(date) is some(its_monday) {
+    was = (old db).week_of(user.id, its_monday)
+    was.workouts.first_where(it => it.id == seen.value.id) != seen.value
+      or was.finished.has(seen.value.id)
+      or date > (old db).today_for(user.id, old tx.now)
+  }
+
   (monday, day, id) = (weeks.monday_of(date), calendar.day_of(date), seen.value.id)
   if day == sunday { record_misses_after(user, edit db, tx, monday) }
   var week = access.own_week(db, user, tx, monday)
@@ -71,6 +89,9 @@ export mutation undo(user: User, edit db: State, edit tx: Tx, id: Text, date: Da
 
 // A Sunday's log bears on the next week's plan, so that week first saves what it has missed.
 fn record_misses_after(user: User, edit db: State, tx: Tx, monday: Monday) {
+  claim if access.is_runner(user, tx) { never fails }
+  claim identical(db.week_of(tx.user_id, monday), (old db).week_of(tx.user_id, monday))
+  claim identical(db.time_zones, old db.time_zones)
   claim if succeeds { db.is_settled_after(tx.now, tx.user_id, monday) }
 
   next = calendar.weeks_after(monday, 1) else return
