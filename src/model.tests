@@ -1,0 +1,143 @@
+// A plain model of one runner's first three weeks, written from NOTES.md. It has one long calendar,
+// whose day 0 is March 1. Unlike the server, it writes down each miss as its day ends, and fills in
+// the usual days as they're saved.
+import ../share/calendar { FreeDays }
+import ../share/shown_week { DropReason }
+
+pub type WeekIndex = Int where 0 <= it <= 2
+pub type Outcome = done(Int) | planned(Int) | dropped(DropReason) | waiting
+
+pub data Run { title: Text, is_hard: Bool, done_on: Int? = none, logged_at: Int = 0 }
+pub data ModelWeek { runs: List<Run> = [], is_free: FreeDays = [false; 7], is_by_hand: Bool = false }
+
+pub data Model {
+  minute: Int,  // since March 1 began, where the runner is
+  weeks: List<ModelWeek> = List.filled(3, ModelWeek {}),
+  missed: Map<Int, Text> = Map(),  // a title, by day
+}
+
+pub fn Model.today(self) -> Int { @minute.floor_div(24 * 60) }
+
+pub fn Model.is_over(self, week: WeekIndex) -> Bool { @today() >= 7 * week + 7 }
+
+// What becomes of each workout, by its week and its title.
+pub fn Model.outcomes(self) -> Map<(Int, Text), Outcome> {
+  var taken = Set<Int>(), hard = Set<Int>(), outcomes = Map<(Int, Text), Outcome>()
+  for index, week in @weeks {
+    for run in week.runs {
+      day = run.done_on else continue
+      outcomes[(index, run.title)] = :done(day)
+      taken.add(day)
+      if run.is_hard { hard.add(day) }
+    }
+  }
+
+  for index, week in @weeks {
+    for run in week.runs.filter(it => it.done_on is none) {
+      days = List.filled_by(7, day => 7 * index + day)
+      open = days.filter(day => day >= @today() and week.is_free[day % 7] and not taken.has(day))
+      suitable = open.filter(day => not (run.is_hard and (hard.has(day - 1) or hard.has(day + 1))))
+      if suitable.first() is some(day) {
+        outcomes[(index, run.title)] = :planned(day)
+        taken.add(day)
+        if run.is_hard { hard.add(day) }
+      } else {
+        outcomes[(index, run.title)] = @left_out(index, not open.is_empty())
+      }
+    }
+  }
+
+  outcomes
+}
+
+fn Model.left_out(self, week: WeekIndex, had_open_day: Bool) -> Outcome {
+  if @is_over(week) { return :dropped(:week_over) }
+  if not @weeks[week].is_by_hand and not @weeks[week].is_free.has(true) { return :waiting }
+  :dropped(if had_open_day { :beside_hard_day } else { :no_free_day })
+}
+
+pub fn Model.pass(edit self, minutes: Int) {
+  end = @minute + minutes
+  for day in @today()..end.floor_div(24 * 60) {
+    for key, outcome in @outcomes() {
+      if outcome == :planned(day) { @missed[day] = key.1 }
+    }
+
+    @minute = (day + 1) * 24 * 60
+  }
+
+  @minute = end
+}
+
+pub fn Model.shown_miss(self, day: Int) -> Text? {
+  (title, runs) = (try @missed.get(day), @weeks[day / 7].runs)
+  run = try runs.first_where(it => it.title == title)
+  was_run_by_then = run.done_on is some(done) and done <= day
+  if was_run_by_then or runs.any(it => it.done_on == day) { none } else { title }
+}
+
+// ## Changes
+// Each returns whether it was allowed.
+
+pub fn Model.add(edit self, week: WeekIndex, take run: Run) -> Bool {
+  if @is_over(week) or @weeks[week].runs.size == 14 { return false }
+  @weeks[week].runs.push(run)
+  true
+}
+
+pub fn Model.flip_effort(edit self, week: WeekIndex, at: Size) -> Bool {
+  if @is_over(week) or @weeks[week].runs[at].done_on is not none { return false }
+  @weeks[week].runs[at].is_hard = not @weeks[week].runs[at].is_hard
+  true
+}
+
+pub fn Model.remove(edit self, week: WeekIndex, at: Size) -> Bool {
+  if @is_over(week) or @weeks[week].runs[at].done_on is not none { return false }
+  removed = @weeks[week].runs.remove(at)
+
+  // Its misses go with it, and don't pass to a later copy that has the same title.
+  @missed.retain((day, title) => day / 7 != week or title != removed.title)
+  true
+}
+
+pub fn Model.put_first(edit self, week: WeekIndex, at: Size) -> Bool {
+  if @is_over(week) { return false }
+  run = @weeks[week].runs.remove(at)
+  @weeks[week].runs.insert(0, run)
+  true
+}
+
+pub fn Model.copy_week(edit self, from: WeekIndex, to: WeekIndex) -> Bool {
+  if @is_over(to) or @weeks[from].runs.is_empty() or not @weeks[to].runs.is_empty() { return false }
+  @weeks[to].runs = @weeks[from].runs.map(run => Run { title: run.title, is_hard: run.is_hard })
+  true
+}
+
+pub fn Model.tick(edit self, day: Int, is_free: Bool) -> Bool {
+  if day < @today() { return false }
+  @weeks[day / 7].is_free[day % 7] = is_free
+  @weeks[day / 7].is_by_hand = true
+  true
+}
+
+pub fn Model.set_usual(edit self, days: FreeDays) -> Bool {
+  for week in 0..3 {
+    if 7 * week > @today() and not @weeks[week].is_by_hand { @weeks[week].is_free = days }
+  }
+
+  true
+}
+
+pub fn Model.log(edit self, at: Size, day: Int) -> Bool {
+  if day > @today() or @weeks[day / 7].runs[at].done_on is not none { return false }
+  @weeks[day / 7].runs[at].done_on = day
+  @weeks[day / 7].runs[at].logged_at = @minute
+  true
+}
+
+pub fn Model.undo(edit self, week: WeekIndex, at: Size) -> Bool {
+  edit run = @weeks[week].runs[at]
+  if run.done_on is none or @minute > run.logged_at + 10 { return false }
+  run.done_on = none
+  true
+}

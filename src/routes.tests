@@ -1,0 +1,172 @@
+// Plays generated histories on the real server and on the model, which have to agree on what's
+// allowed and on what's shown.
+import calls { Edit, ExportCall, Seen }
+import server/scenarios { TestClient, move_clock }
+import ../share/calendar { Day, FreeDays, march }
+import ../share/shown_week { Status }
+import ../share/training { Details, Kind, Workout }
+import ./account { signed_in }
+import ./coaching { Pair, coached, details_of }
+import ./logbook { finishing }
+import ./main { play }
+import ./model { Model, Outcome, Run, WeekIndex }
+
+type Pick = Int where 0 <= it <= 5
+type WorkoutStep = flip_effort | remove | put_first | undo | log(Day)
+
+table Pause   | minutes: Int {
+  a_while     | 6
+  to_midnight | 900
+  a_day       | 1_440
+  three_days  | 4_320
+}
+
+type Step =
+  | add(week: WeekIndex, is_hard: Bool)
+  | copy_week(from: WeekIndex, to: WeekIndex)
+  | tick(week: WeekIndex, day: Day, is_free: Bool)
+  | set_usual(FreeDays)
+  | on_workout(week: WeekIndex, pick: Pick, first: WorkoutStep, second: WorkoutStep)
+  | pause(Pause)
+
+test "the server agrees with a plain model of three weeks" (
+  rounds: [[Step; 10]; 8],
+  is_in_honolulu: Bool,
+) with scenarios {
+  set_time_limit(5m)
+  play(() => {
+    var ann = coached("ann")
+    if is_in_honolulu {
+      ann.runner.send(Server.profile.set_time_zone("Pacific/Honolulu"))
+    }
+
+    var model = Model { minute: if is_in_honolulu { -60 } else { 9 * 60 } }
+    for round, steps in rounds {
+      for i, step in steps { take_step(edit ann, edit model, step, "{round}.{i}") }
+      compare_weeks(ann, model)
+      take_step(edit ann, edit model, :pause(:a_day), "")
+    }
+
+    compare_trends(ann, model)
+  })
+}
+
+fn take_step(edit pair: Pair, edit model: Model, step: Step, new_title: Str) {
+  Pair { coach, runner, id } = copy pair
+  match step {
+    :add(week, is_hard) => {
+      call = Server.coaching.add(id, march(1 + 7 * week), details_for(new_title, is_hard))
+      expect is_accepted(coach, call) == model.add(week, Run { title: new_title, is_hard })
+    }
+    :copy_week(from, to) => {
+      call = Server.coaching.copy_week(id, march(1 + 7 * from), [id], march(1 + 7 * to))
+      expect is_accepted(coach, call) == model.copy_week(from, to)
+    }
+    :tick(week, day, is_free) => {
+      call = Server.free_days.set(march(1 + 7 * week + day), is_free)
+      expect is_accepted(runner, call) == model.tick(7 * week + day, is_free)
+    }
+    :set_usual(days) => {
+      expect is_accepted(runner, Server.free_days.set_usual(days)) == model.set_usual(days)
+    }
+    :on_workout(week, pick, first, second) => {
+      for it in [first, second] { take_workout_step(pair, edit model, week, pick, it) }
+    }
+    :pause(pause) => {
+      move_clock(pause.minutes * 1m)
+      model.pass(pause.minutes)
+      pair = Pair { coach: signed_in("admin"), runner: signed_in("ann"), id }  // Sessions expire.
+    }
+  }
+}
+
+fn take_workout_step(
+  pair: Pair,
+  edit model: Model,
+  week: WeekIndex,
+  pick: Pick,
+  step: WorkoutStep,
+) {
+  Pair { coach, runner, id } = pair
+  monday = march(1 + 7 * week)
+  entries = pair.week(monday).entries
+  if entries.is_empty() { return }
+  at = pick % entries.size
+  workout = entries[at].workout
+  match step {
+    :flip_effort => {
+      change = Edit.of(workout.details, details_for(workout.details.title, not workout.is_hard()))
+      call = Server.coaching.update(id, monday, workout.id, change)
+      expect is_accepted(coach, call) == model.flip_effort(week, at)
+    }
+    :remove => {
+      call = Server.coaching.remove(id, monday, Seen.of(workout))
+      expect is_accepted(coach, call) == model.remove(week, at)
+    }
+    :put_first => {
+      call = Server.coaching.move(id, monday, workout.id, entries[0].workout.id)
+      expect is_accepted(coach, call) == model.put_first(week, at)
+    }
+    :undo => {
+      call = Server.logbook.undo(workout.id, entries[at].date() else monday)
+      expect is_accepted(runner, call) == model.undo(week, at)
+    }
+    :log(day) => {
+      call = finishing(workout, 1 + 7 * week + day)
+      expect is_accepted(runner, call) == model.log(at, 7 * week + day)
+    }
+  }
+}
+
+fn is_accepted<T: Owned>(client: TestClient, call: ExportCall<T>) -> Bool {
+  status = client.post_call(call).status()
+  expect status < 500  // That's what a change gets if it breaks one of the store's rules.
+  status == 200
+}
+
+fn kind_for(is_hard: Bool) -> Kind {
+  if is_hard { :tempo } else { :recovery }
+}
+
+fn details_for(title: Str, is_hard: Bool) -> Details {
+  Details { ..details_of(kind_for(is_hard)), title }
+}
+
+fn compare_weeks(pair: Pair, model: Model) {
+  outcomes = model.outcomes()
+  for index, week in model.weeks {
+    shown = pair.week(march(1 + 7 * index))
+    expect shown.entries.map(entry => (entry.workout.details, outcome_of(entry.status)))
+      == week.runs.map(run => (details_for(run.title, run.is_hard), outcomes[(index, run.title)]))
+    for i, day in shown.days {
+      expect day.is_free == week.is_free[i]
+      expect day.missed?.workout.details.title == model.shown_miss(7 * index + i)
+    }
+  }
+}
+
+fn outcome_of(status: Status) -> Outcome {
+  match status {
+    :done(log) => :done(log.date.day - 1)
+    :planned(date) => :planned(date.day - 1)
+    :dropped(reason) => :dropped(reason)
+    :waiting => :waiting
+  }
+}
+
+fn compare_trends(pair: Pair, model: Model) {
+  (shown, outcomes) = (pair.coach.send(Server.trends.by_kind(12, pair.id)), model.outcomes())
+  for is_hard in [true, false] {
+    var counted = List<Outcome>()
+    for index, week in model.weeks {
+      if not 0 <= model.today() / 7 - index <= 11 { continue }
+      for run in week.runs {
+        if run.is_hard == is_hard { counted.push(outcomes[(index, run.title)]) }
+      }
+    }
+
+    tally = shown.first_where(trend => trend.kind == kind_for(is_hard))?.tally
+    expect (tally?.given else 0) == counted.count(it => it is not :waiting)
+    expect (tally?.dropped else 0) == counted.count(it => it is :dropped(_))
+  }
+}
