@@ -74,6 +74,14 @@ export mutation revise(
 
 // `date` is the day that the runner saw, so that a late undo can't take back a corrected log.
 export mutation undo(user: User, edit db: State, edit tx: Tx, id: Text, date: Date) {
+  // It takes back that log, and no other.
+  claim if succeeds and calendar.monday_of(date) is some(its_monday) {
+    (was, saved) = ((old db).week_of(tx.user_id, its_monday), db.week_of(tx.user_id, its_monday))
+    every other: Text {
+      saved.finished.has(other) == (other != id and was.finished.has(other))
+    }
+  }
+
   (monday, day) = (weeks.monday_of(date), calendar.day_of(date))
   if day == sunday { record_misses_after(user, edit db, tx, monday) }
   var week = access.own_week(db, user, tx, monday)

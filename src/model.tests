@@ -8,7 +8,12 @@ pub type WeekIndex = Int where 0 <= it <= 2
 pub type Outcome = done(Int) | planned(Int) | dropped(DropReason) | waiting
 
 pub data Run { title: Text, is_hard: Bool, done_on: Int? = none, logged_at: Int = 0 }
-pub data ModelWeek { runs: List<Run> = [], is_free: FreeDays = [false; 7], is_by_hand: Bool = false }
+
+pub data ModelWeek {
+  runs: List<Run> = [],
+  is_free: FreeDays = [false; 7],
+  is_by_hand: Bool = false,
+}
 
 pub data Model {
   minute: Int,  // since March 1 began, where the runner is
