@@ -8,6 +8,7 @@ import ./coaching { Pair, coached, details_of }
 import ./free_days { tick }
 import ./main { play }
 import ./weeks { board }
+import ./profile
 
 with scenarios
 
@@ -140,6 +141,21 @@ test "nor does undoing that log just after the Monday has ended" {
     wait(8m)
     ann.runner.send(Server.logbook.undo(ann.workout(:long_run).id, march(7)))
     expect ann.week(march(8)).days[0].missed?.workout.details.kind == :recovery
+  })
+}
+
+test "a flight west brings Sunday back, but not for a hard workout if Monday's has been run" {
+  play(() => {
+    ann = coached("ann", [:long_run, :recovery])
+    ann.runner.send(Server.profile.set_time_zone("Asia/Tokyo"))
+    ann.give(march(8), [:tempo])
+    tick(ann, [7])
+    move_clock(6 * 24h + 15h)
+    log(ann, :tempo, 8)
+    ann.runner.send(Server.profile.set_time_zone("Pacific/Honolulu"))
+    expect days_of(ann) == [none, 7]
+    log(ann, :recovery, 7)
+    expect ann.week(march(8)).entries[0].date() == march(8)
   })
 }
 

@@ -171,3 +171,14 @@ test "once the next Monday is over, a Sunday only becomes hard if that day's mis
 
   expect allowed == (later == 143h or saves_next_week)
 }
+
+// The rules and the code both ask `today_for`, so no proof would notice a mistake in it.
+test "the day changes at the runner's midnight, before and after the clocks go forward" {
+  var db = State {}
+  db.time_zones.put("ann", "Europe/Oslo")
+  (day, hours_ahead) = each((28, 1h), (29, 2h))
+  midnight = march(day).start_of_day() - hours_ahead
+  expect db.today_for("ann", midnight - 1ms) == march(day - 1)
+  expect db.today_for("ann", midnight) == march(day)
+  expect db.today_for("bo", midnight) == march(day - 1)
+}
