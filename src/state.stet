@@ -70,6 +70,8 @@ pub fn State.save_routine(edit self, tx: Tx, changed: Routine) {
       or changed.days_in(monday) == @saved_routine(tx.user_id).days_in(monday)
   }
 
+  claim @saved_routine(tx.user_id) == changed
+
   usual = changed.usual else panic("usual days are changed, but never removed")
   @usual_days.put(tx.user_id, Private(tx.user_id, usual))
   @former_days.put(tx.user_id, Private(tx.user_id, changed.former))
