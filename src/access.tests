@@ -1,4 +1,4 @@
-import calls { Edit }
+import calls { Edit, Seen }
 import server/access_test { Customer }
 import server/scenarios { TestClient, anonymous }
 import server/two_worlds
@@ -28,7 +28,7 @@ test "each route keeps users apart" with scenarios {
 test "only coaches can tell what a member's email address is" with scenarios {
   set_time_limit(5m)
   two_worlds.run(play, worlds => {
-    (admin, (bo, _)) = (signed_in("admin"), invited("bo"))
+    (admin, (bo, bo_id)) = (signed_in("admin"), invited("bo"))
     _ = worlds.secretly_either(
       owner: admin,
       outsiders: [bo, anonymous()],
@@ -36,6 +36,7 @@ test "only coaches can tell what a member's email address is" with scenarios {
       () => admin.post_call(Server.people.invite("Ann", "amy@example.com", :runner)),
     )
     bo.send(Server.profile.set_time_zone("Europe/Oslo"))
+    _ = bo.post_call(Server.coaching.copy_week(bo_id, march(1), [bo_id], march(8)))
   })
 }
 
@@ -96,7 +97,10 @@ fn train(coach: TestClient, runner: TestClient, name: Str) {
   runner.send(Server.free_days.set_usual([true; 7]))
   for kind in [Kind.tempo, Kind.hills] { log(pair, kind, 1) }
   runner.send(Server.logbook.undo(pair.workout(:hills).id, march(1)))
-  change = Edit.of(usual_report, Report { ..usual_report, comment: name })
+  tough = Report { ..usual_report, feeling: :tough, comment: name }
+  runner.send(Server.logbook.finish(Seen.of(pair.workout(:hills)), march(1), tough))
+  runner.send(Server.logbook.undo(pair.workout(:hills).id, march(1)))
+  change = Edit.of(usual_report, tough)
   _ = runner.send(Server.logbook.revise(march(1), pair.workout(:tempo).id, change))
 
   recovery = pair.workout(:recovery)
