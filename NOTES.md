@@ -27,21 +27,28 @@ The plan:
 - It never suggests a hard workout next to a hard day, even from a Sunday to the next Monday.
 - A workout is dropped only if the finished and more important ones leave it no suitable day, and
   every dropped workout is listed.
+- A runner and their coach are shown the same days.
 
 What has happened stays as it happened:
 - A finished workout never moves to another day, and a coach can't change or remove it.
 - Nobody logs a workout on a day that hasn't come yet.
+- A log has the time at which it was made, and belongs to exactly one of its week's workouts.
 - The workouts of a week that's over can't be changed.
+- A day that has passed can't be ticked or unticked, even by saving new usual days.
+- What was missed on a day that has ended isn't altered by a later change, to that week or another.
 
 ## Other rules
 - A week runs from Monday to Sunday, in the runner's own time zone. That's UTC until their first
   visit, when it's taken from their device. If the device later moves, the page offers to follow.
 - Weeks can be planned and ticked up to 26 weeks ahead. A week has at most 14 workouts, and a new one
   goes last in the order.
-- A day that has passed can't be ticked or unticked.
+- A move west can bring a day back. It can then be ticked again, and has no miss until it ends.
+  A Sunday's miss takes no account of a log on the Monday after it.
 - A runner can save their usual days. Those fill each coming week that they haven't ticked by hand.
+  A week that has begun keeps the days that it had.
 - Until a runner has ticked anything in a week, its workouts wait, and don't count as dropped.
-- A workout is missed if its suggested day ends with nothing logged on it. A late log clears that.
+- A workout is missed if its suggested day ends with nothing logged on it. The miss isn't shown
+  once a late log covers that day or puts the workout before it, or if the coach removes the workout.
 - A log says what happened, so it may be on a busy day, beside another, or next to a hard day. It can
   be made at any later time, but only for a day in the workout's own week. Its minutes, feeling and
   comment can always be changed.

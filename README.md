@@ -14,29 +14,45 @@ To check a change, run `stet prove --thorough` and `stet test --thorough --scrip
 
 ## What's proved, and what's only tested
 
-**Proved of the planner** (src/planner.stet), for any week:
-- It never suggests a workout on a day that has another, or a hard one next to a hard day.
-- It only suggests free days that haven't passed, and leaves a finished workout on its day.
-- Each other workout gets the earliest day that the finished and more important ones leave it, and is dropped only if there's none. No workout is lost.
+Every proof is about the server, and about calls that don't panic. They all take the runner's date from `State.today_for`, which is only tested, and trust Stet's libraries to sign people in and to store rows.
 
-The planner is told how many days have passed, and whether the days on either side of the week are hard. Working those out is only tested, and so is turning its answer into what the page shows.
+**Proved of the weeks that the server sends** (src/promises.stet, which rests on src/planner.stet):
+- No workout is suggested on a day that has another, and no hard one next to a hard day, even across a Sunday and the next Monday.
+- Only free days that haven't passed are suggested, and a finished workout is on the day that was logged.
+- Each other workout gets the earliest day that the finished and more important ones leave it, with a Sunday planned before the Monday after it. If there's none it's dropped, or it waits while nothing is ticked and the week isn't over.
+- Every workout is listed, in the coach's order, and each of the seven days has just those that fall on it.
+- A coach is sent the same week as its runner, both alone and in the table, which leaves out nobody in the squad.
+
+These stop at the reply. Drawing it is only tested, and so are the reason for a drop, which misses are shown, the report that's shown with a log, and who is in the squad.
 
 **Proved of every change to a week** (src/week_rules.stet), and checked again as it's saved:
 - Only a coach changes the workouts or their order, and never their own.
 - Only the runner changes their free days and logs.
-- A log keeps its day, and can only be taken back in its first ten minutes. A logged workout isn't changed or removed.
-- Nothing is logged for a day that hasn't come, and a week that's over keeps its workouts. What day it is for the runner is only tested.
+- A new log has the time at which it was made. It keeps that and its day, and can only be taken back in its first ten minutes. A logged workout isn't changed or removed.
+- No change gives two of a week's workouts one id, or leaves a log without its workout. That a new id is unused is checked on every call, and a new release checks the weeks that it starts with.
+- Nothing is logged for a day that hasn't come. A day that has passed keeps its tick, and a week that's over keeps its workouts.
+- No change makes up, erases or alters the miss of a day that has ended. A new miss is the workout that the plan had on that day, before the change. Once a Monday has ended, its miss is saved before any change to whether the Sunday before it was hard.
 
-These say what's refused. That an allowed change is saved as it was asked for is only tested.
+These are proved of each caller of `State.save_week`. Only src/state.stet could write a week in another way, and the checks would still cover that. It's also proved that new usual days leave alone every week that has begun, and that nobody sets another's usual days or time zone.
 
-**Proved of privacy** (src/access.stet and src/main.stet): a saved week can only be opened for its runner or a coach. That a runner can't learn anything in other ways, such as from a count or a refusal, is only tested.
+**Proved to work** (the claims on `free_days.set`, `logbook.finish`, `logbook.undo` and `coaching.add`): a fair tick, log or new workout is accepted and saved as it was asked for, and an undo that's accepted takes back just the log that it names. That the other changes do what was asked is only tested.
 
-**Only tested:** the record of missed workouts, the reasons for a drop, the coach's totals, accounts and roles, and all of the page. The tests include stale screens, races, lost replies and restarts.
+**Proved of privacy** (src/access.stet, src/main.stet and src/privacy.stet):
+- Outside the store's own checks, a saved week can only be opened for its runner or a coach.
+- Nobody else's data makes a difference to a runner's own week or account, or to a refusal of those.
+- The coach's four queries about runners refuse a runner in the same way, whatever has been saved.
+
+That covers only the queries that src/privacy.stet names, and says nothing of timing. That the mutations and the list of people give nothing away is only tested.
+
+**Only checked at run time:** that a week's row belongs to its runner, and that only a coach changes someone else's name or place in the squad.
+
+**Only tested:** the coach's totals, accounts and roles, and all of the page. The tests include stale screens, races, lost replies and restarts. src/routes.tests plays generated histories on the server, and compares what it allows and shows with the plain model in src/model.tests.
 
 ## Reading the code
 
-- src/week.stet is what's saved, src/planner.stet places the workouts, and src/schedule.stet puts a week on the calendar.
+- src/week.stet and src/routine.stet are what's saved, src/planner.stet places the workouts, and src/schedule.stet puts a week on the calendar.
 - src/state.stet has the tables and their rules, and src/access.stet says who may do what.
+- src/promises.stet and src/privacy.stet have only proofs, which never run.
 - The page calls weeks, free_days and logbook for a runner, and coaching, squad and trends for a coach.
 - site/src/ is the page, which starts in app.stet, and share/ has what both sides use.
 
