@@ -1,7 +1,9 @@
 import test_tabs { BrowserTab, css, open_blank_tab }
-import server/scenarios
+import server/scenarios { move_clock }
 import ../share/calendar { date, march }
 import ./account { joined, sign_in_by_form }
+import ./coaching { coached }
+import ./free_days { tick }
 import ./main { play }
 
 with scenarios
@@ -24,6 +26,19 @@ test "the first visit sets the time zone, and a later change is only offered" wi
     tab.click("Use Asia/Tokyo")
     expect ann.send(Server.account.me()).today == march(1)
     expect not tab.is_visible("Use Asia/Tokyo")
+  })
+}
+
+test "a runner can't erase yesterday's miss by way of a time zone where it's still yesterday" {
+  play(() => {
+    ann = coached("ann", [:tempo])
+    ann.runner.send(Server.profile.set_time_zone("Europe/London"))
+    tick(ann, [1, 3])
+    move_clock(23h)
+    ann.runner.send(Server.profile.set_time_zone("Pacific/Honolulu"))
+    _ = ann.runner.post_call(Server.free_days.set(march(1), false))
+    ann.runner.send(Server.profile.set_time_zone("Europe/London"))
+    expect ann.week().days[0].missed?.workout.details.kind == :tempo
   })
 }
 
