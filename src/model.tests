@@ -16,14 +16,14 @@ pub data ModelWeek {
 }
 
 pub data Model {
-  minute: Int,  // since March 1 began, where the runner is
+  minute: Int,       // since March 1 began in UTC
+  hours_ahead: Int,  // of UTC, where the runner is
+  today: Int,
   weeks: List<ModelWeek> = List.filled(3, ModelWeek {}),
   missed: Map<Int, Text> = Map(),  // a title, by day
 }
 
-pub fn Model.today(self) -> Int { @minute.floor_div(24 * 60) }
-
-pub fn Model.is_over(self, week: WeekIndex) -> Bool { @today() >= 7 * week + 7 }
+pub fn Model.is_over(self, week: WeekIndex) -> Bool { @today >= 7 * week + 7 }
 
 // What becomes of each workout, by its week and its title.
 pub fn Model.outcomes(self) -> Map<(Int, Text), Outcome> {
@@ -40,7 +40,7 @@ pub fn Model.outcomes(self) -> Map<(Int, Text), Outcome> {
   for index, week in @weeks {
     for run in week.runs.filter(it => it.done_on is none) {
       days = List.filled_by(7, day => 7 * index + day)
-      open = days.filter(day => day >= @today() and week.is_free[day % 7] and not taken.has(day))
+      open = days.filter(day => day >= @today and week.is_free[day % 7] and not taken.has(day))
       suitable = open.filter(day => not (run.is_hard and (hard.has(day - 1) or hard.has(day + 1))))
       if suitable.first() is some(day) {
         outcomes[(index, run.title)] = :planned(day)
@@ -62,16 +62,19 @@ fn Model.left_out(self, week: WeekIndex, had_open_day: Bool) -> Outcome {
 }
 
 pub fn Model.pass(edit self, minutes: Int) {
-  end = @minute + minutes
-  for day in @today()..end.floor_div(24 * 60) {
+  @minute += minutes
+  while @minute + 60 * @hours_ahead >= (@today + 1) * 24 * 60 {
     for key, outcome in @outcomes() {
-      if outcome == :planned(day) { @missed[day] = key.1 }
+      if outcome == :planned(@today) { @missed[@today] = key.1 }
     }
 
-    @minute = (day + 1) * 24 * 60
+    @today += 1
   }
+}
 
-  @minute = end
+pub fn Model.fly(edit self, hours_ahead: Int) {
+  @hours_ahead = hours_ahead
+  @pass(0)  // It may be tomorrow there.
 }
 
 pub fn Model.shown_miss(self, day: Int) -> Text? {
@@ -119,7 +122,7 @@ pub fn Model.copy_week(edit self, from: WeekIndex, to: WeekIndex) -> Bool {
 }
 
 pub fn Model.tick(edit self, day: Int, is_free: Bool) -> Bool {
-  if day < @today() { return false }
+  if day < @today { return false }
   @weeks[day / 7].is_free[day % 7] = is_free
   @weeks[day / 7].is_by_hand = true
   true
@@ -127,14 +130,14 @@ pub fn Model.tick(edit self, day: Int, is_free: Bool) -> Bool {
 
 pub fn Model.set_usual(edit self, days: FreeDays) -> Bool {
   for week in 0..3 {
-    if 7 * week > @today() and not @weeks[week].is_by_hand { @weeks[week].is_free = days }
+    if 7 * week > @today and not @weeks[week].is_by_hand { @weeks[week].is_free = days }
   }
 
   true
 }
 
 pub fn Model.log(edit self, at: Size, day: Int) -> Bool {
-  if day > @today() or @weeks[day / 7].runs[at].done_on is not none { return false }
+  if day > @today or @weeks[day / 7].runs[at].done_on is not none { return false }
   @weeks[day / 7].runs[at].done_on = day
   @weeks[day / 7].runs[at].logged_at = @minute
   true

@@ -21,6 +21,12 @@ table Pause   | minutes: Int {
   three_days  | 4_320
 }
 
+table Place | zone: Str            | hours_ahead: Int {
+  reykjavik | "Atlantic/Reykjavik" | 0
+  honolulu  | "Pacific/Honolulu"   | -10
+  tokyo     | "Asia/Tokyo"         | 9
+}
+
 type Step =
   | add(week: WeekIndex, is_hard: Bool)
   | copy_week(from: WeekIndex, to: WeekIndex)
@@ -28,19 +34,16 @@ type Step =
   | set_usual(FreeDays)
   | on_workout(week: WeekIndex, pick: Pick, first: WorkoutStep, second: WorkoutStep)
   | pause(Pause)
+  | fly(Place)
 
-test "the server agrees with a plain model of three weeks" (
-  rounds: [[Step; 10]; 8],
-  is_in_honolulu: Bool,
-) with scenarios {
+test "the server agrees with a plain model of three weeks" (rounds: [[Step; 10]; 8], home: Place)
+    with scenarios {
   set_time_limit(5m)
   play(() => {
     var ann = coached("ann")
-    if is_in_honolulu {
-      ann.runner.send(Server.profile.set_time_zone("Pacific/Honolulu"))
-    }
-
-    var model = Model { minute: if is_in_honolulu { -60 } else { 9 * 60 } }
+    ann.runner.send(Server.profile.set_time_zone(home.zone))
+    today = (9 + home.hours_ahead).floor_div(24)
+    var model = Model { minute: 9 * 60, hours_ahead: home.hours_ahead, today }
     for round, steps in rounds {
       for i, step in steps { take_step(edit ann, edit model, step, "{round}.{i}") }
       compare_weeks(ann, model)
@@ -71,6 +74,10 @@ fn take_step(edit pair: Pair, edit model: Model, step: Step, new_title: Str) {
     }
     :on_workout(week, pick, first, second) => {
       for it in [first, second] { take_workout_step(pair, edit model, week, pick, it) }
+    }
+    :fly(place) => {
+      runner.send(Server.profile.set_time_zone(place.zone))
+      model.fly(place.hours_ahead)
     }
     :pause(pause) => {
       move_clock(pause.minutes * 1m)
@@ -159,7 +166,7 @@ fn compare_trends(pair: Pair, model: Model) {
   for is_hard in [true, false] {
     var counted = List<Outcome>()
     for index, week in model.weeks {
-      if not 0 <= model.today() / 7 - index <= 11 { continue }
+      if not 0 <= model.today / 7 - index <= 11 { continue }
       for run in week.runs {
         if run.is_hard == is_hard { counted.push(outcomes[(index, run.title)]) }
       }

@@ -116,6 +116,12 @@ pub State is saved_state.Stored {
     kept_only_own_zone = tx.keeps_rule("nobody sets someone else's time zone", only_own_zone)
     proved require kept_only_own_zone
 
+    // Every rule about what has passed leans on this one.
+    dates_go_on =
+      time_zones.all_changes(before.time_zones, (id, _, _) => keeps_date(before, after, id, tx.now))
+    kept_dates_go_on = tx.keeps_rule("nobody's date goes back", dates_go_on)
+    proved require kept_dates_go_on
+
     only_own_days = usual_days.all_changes(before.usual_days, (id, _, row) => is_own(tx, id, row))
       and former_days.all_changes(before.former_days, (id, _, row) => is_own(tx, id, row))
     kept_only_own_days = tx.keeps_rule("nobody sets someone else's usual days", only_own_days)
@@ -155,6 +161,11 @@ pub State is saved_state.Stored {
     logs_belong = after.changed_weeks_pass(before, week_rules.has_no_stray_log)
     checks.guard_rule("a log belongs to one of its week's workouts", logs_belong)
   }
+}
+
+// Someone's first time zone may give them any date, since UTC was only a guess.
+fn keeps_date(before: State, after: State, id: Str, now: Moment) -> Bool {
+  not before.time_zones.has(id) or after.today_for(id, now) >= before.today_for(id, now)
 }
 
 fn is_own<T>(tx: Tx, id: Str, row: Private<T>?) -> Bool {

@@ -58,6 +58,17 @@ test "nobody sets someone else's time zone" {
   expect not is_allowed(each(bo, coach), db => db.time_zones.put("ann", "UTC"))
 }
 
+test "only someone's first time zone can take their date back" {
+  (had_zone, zone) = (each(true, false), each("Pacific/Honolulu", "Asia/Tokyo"))
+  var before = State {}
+  if had_zone { before.time_zones.put("ann", "UTC") }
+
+  var after = copy before, tx = saved_state.fake_tx("ann", logged_at, Role.runner.rank())
+  after.time_zones.put("ann", zone)
+  saved_state.run_rules(before, after, edit tx)
+  expect (tx.broken_rule is none) == (not had_zone or zone == "Asia/Tokyo")
+}
+
 test "nobody sets someone else's usual days" {
   caller = each(ann, bo, coach)
   expect is_allowed(caller, db => db.usual_days.put("ann", Private("ann", [true; 7])))
