@@ -1,6 +1,9 @@
 # Notes
 
 ## Open questions
+- **Should a flight west give a runner a day again?** We say no, since anyone could then erase
+  yesterday's miss by switching zones and back. So a real traveler's "Today" can be tomorrow until
+  their midnight, and a day that's lost by choosing the wrong zone stays lost. It can still be logged.
 - **May a runner take back a log that was a slip?** The spec says that finished workouts never move.
   We let the runner undo a log for ten minutes, since a wrong tap would otherwise spoil the week.
   After that it's there for good.
@@ -30,6 +33,7 @@ The plan:
 - A runner and their coach are shown the same days.
 
 What has happened stays as it happened:
+- Once a runner has a time zone, no change takes their date back.
 - A finished workout never moves to another day, and a coach can't change or remove it.
 - Nobody logs a workout on a day that hasn't come yet.
 - A log has the time at which it was made, and belongs to exactly one of its week's workouts.
@@ -42,8 +46,11 @@ What has happened stays as it happened:
   visit, when it's taken from their device. If the device later moves, the page offers to follow.
 - Weeks can be planned and ticked up to 26 weeks ahead. A week has at most 14 workouts, and a new one
   goes last in the order.
-- A move west can bring a day back. It can then be ticked again, and has no miss until it ends.
-  A Sunday's miss takes no account of a log on the Monday after it.
+- After a move west, a runner's date waits for the new zone to catch up. A move east can end a day
+  early, and moving back doesn't undo that.
+- A runner's first time zone can bring a day back, and so can setting back the server's clock. That
+  day can then be ticked again, and has no miss until it ends. If it's a Sunday, its miss takes no
+  account of a log on the Monday after it.
 - A runner can save their usual days. Those fill each coming week that they haven't ticked by hand.
   A week that has begun keeps the days that it had.
 - Until a runner has ticked anything in a week, its workouts wait, and don't count as dropped.

@@ -14,7 +14,7 @@ To check a change, run `stet prove --thorough` and `stet test --thorough --scrip
 
 ## What's proved, and what's only tested
 
-Every proof is about the server, and about calls that don't panic. They all take the runner's date from `State.today_for`, which is only tested, and trust Stet's libraries to sign people in and to store rows.
+Every proof is about the server, and about calls that don't panic. They all take the runner's date from `State.today_for`, and trust Stet's libraries to sign people in and to store rows. It's proved that no change to someone's time zone takes their date back, apart from their first. That the date is the right one, and goes forward with the clock, is only tested.
 
 **Proved of the weeks that the server sends** (src/promises.stet, which rests on src/planner.stet):
 - No workout is suggested on a day that has another, and no hard one next to a hard day, even across a Sunday and the next Monday.

@@ -144,10 +144,9 @@ test "nor does undoing that log just after the Monday has ended" {
   })
 }
 
-test "a flight west brings Sunday back, but not for a hard workout if Monday's has been run" {
+test "a first time zone brings Sunday back, but not for a hard workout if Monday's has been run" {
   play(() => {
     ann = coached("ann", [:long_run, :recovery])
-    ann.runner.send(Server.profile.set_time_zone("Asia/Tokyo"))
     ann.give(march(8), [:tempo])
     tick(ann, [7])
     move_clock(6 * 24h + 15h)

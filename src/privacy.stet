@@ -61,6 +61,7 @@ pub proof fn coaches_queries_tell_nothing(
 spec fn agree_about(id: Str, db: State, other: State) -> Bool {
   identical(db.names.row(id), other.names.row(id))
     and identical(db.time_zones.row(id), other.time_zones.row(id))
+    and identical(db.zone_changes.row(id), other.zone_changes.row(id))
     and identical(db.usual_days.row(id), other.usual_days.row(id))
     and identical(db.former_days.row(id), other.former_days.row(id))
     and every monday: Date {

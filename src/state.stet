@@ -16,10 +16,14 @@ import ./week_rules { WeekChange }
 pub type UserName = Text
   where not it.is_blank() and it.char_count() <= 100, "Enter a name of up to 100 characters."
 
+// When someone last changed their time zone, and the date that they had reached by then.
+pub data ZoneChange { at: Moment, date: Date }
+
 pub type State {
   // By user id. Show these to others, and not email addresses.
   pub names: store.Table<Text, UserName> = store.Table(),
-  pub time_zones: store.Table<Text, Text> = store.Table(),  // by user id
+  pub time_zones: store.Table<Text, Text> = store.Table(),          // by user id
+  pub zone_changes: store.Table<Text, ZoneChange> = store.Table(),  // by user id
 
   // The ids of the runners who aren't disabled. Their accounts say that too, but a query that reads
   // those can't follow changes without polling.
@@ -35,10 +39,15 @@ pub type State {
 
 pub State is store.Tables
 
-// The date where this person is. It's UTC's until their first visit.
+// The date where this person is. It's UTC's until their first visit. After a move west, it waits
+// for the new zone to catch up, so that a day that has ended never comes back.
 pub fn State.today_for(self, user_id: Str, now: Moment) -> Date {
   name = @time_zones.get(user_id) else return time.date(now)
-  tzdata.load(name)?.to_local(now).date else time.date(now)
+  local_date = tzdata.load(name)?.to_local(now).date else time.date(now)
+  change = @zone_changes.get(user_id) else return local_date
+
+  // A change from the future was made by a fast clock, which has since been put right.
+  if change.at <= now and local_date < change.date { change.date } else { local_date }
 }
 
 // This is the only way to change a week. Each caller has to prove that it keeps the rules, so the
@@ -98,7 +107,7 @@ pub State is saved_state.Stored {
   // nothing is saved.
   fn rules(before: State, after: State, edit tx: Tx) {
     // A new table won't compile until it's listed here. Give it a rule, or write `name: _`.
-    State { names, time_zones, squad, weeks, usual_days, former_days } = after
+    State { names, time_zones, zone_changes, squad, weeks, usual_days, former_days } = after
 
     only_own_name = names.all_changes(before.names, (member_id, _, _) => member_id == tx.user_id)
     tx.guard_rule(
@@ -113,12 +122,12 @@ pub State is saved_state.Stored {
     )
 
     only_own_zone = time_zones.all_changes(before.time_zones, (id, _, _) => id == tx.user_id)
+      and zone_changes.all_changes(before.zone_changes, (id, _, _) => id == tx.user_id)
     kept_only_own_zone = tx.keeps_rule("nobody sets someone else's time zone", only_own_zone)
     proved require kept_only_own_zone
 
     // Every rule about what has passed leans on this one.
-    dates_go_on =
-      time_zones.all_changes(before.time_zones, (id, _, _) => keeps_date(before, after, id, tx.now))
+    dates_go_on = keeps_dates(before, after, tx.now)
     kept_dates_go_on = tx.keeps_rule("nobody's date goes back", dates_go_on)
     proved require kept_dates_go_on
 
@@ -161,6 +170,14 @@ pub State is saved_state.Stored {
     logs_belong = after.changed_weeks_pass(before, week_rules.has_no_stray_log)
     checks.guard_rule("a log belongs to one of its week's workouts", logs_belong)
   }
+}
+
+fn keeps_dates(before: State, after: State, now: Moment) -> Bool {
+  after.time_zones.all_changes(before.time_zones, (id, _, _) => keeps_date(before, after, id, now))
+    and after.zone_changes.all_changes(
+      before.zone_changes,
+      (id, _, _) => keeps_date(before, after, id, now),
+    )
 }
 
 // Someone's first time zone may give them any date, since UTC was only a guess.

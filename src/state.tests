@@ -56,6 +56,8 @@ test "only a coach moves others in or out of the squad" {
 test "nobody sets someone else's time zone" {
   expect is_allowed(ann, db => db.time_zones.put("ann", "UTC"))
   expect not is_allowed(each(bo, coach), db => db.time_zones.put("ann", "UTC"))
+  (caller, change) = (each(ann, bo, coach), ZoneChange { at: logged_at, date: march(3) })
+  expect is_allowed(caller, db => db.zone_changes.put("ann", change)) == (caller == ann)
 }
 
 test "only someone's first time zone can take their date back" {
@@ -192,4 +194,26 @@ test "the day changes at the runner's midnight, before and after the clocks go f
   expect db.today_for("ann", midnight - 1ms) == march(day - 1)
   expect db.today_for("ann", midnight) == march(day)
   expect db.today_for("bo", midnight) == march(day - 1)
+}
+
+// Ann moved to Honolulu as March 3 began in UTC, ten hours before it began there.
+fn after_a_move_west() -> State {
+  var db = State {}
+  db.time_zones.put("ann", "Pacific/Honolulu")
+  db.zone_changes.put("ann", ZoneChange { at: logged_at, date: march(3) })
+  db
+}
+
+test "after a move west the date waits for the new zone, unless the server's clock was fast" {
+  (db, midnight) = (after_a_move_west(), logged_at + 34h)
+  expect db.today_for("ann", each(logged_at, logged_at + 9h, midnight - 1ms)) == march(3)
+  expect db.today_for("ann", midnight) == march(4)
+  expect db.today_for("ann", logged_at - 24h) == march(1)
+}
+
+test "nobody gets a day back by forgetting their move west" {
+  var after = after_a_move_west(), tx = saved_state.fake_tx("ann", logged_at, Role.runner.rank())
+  after.zone_changes.remove("ann")
+  saved_state.run_rules(after_a_move_west(), after, edit tx)
+  expect tx.broken_rule is not none
 }
