@@ -288,3 +288,16 @@ test "a log for last week starts on the day that the workout was first suggested
     expect tab.value("Day") == "2027-03-05"
   })
 }
+
+test "a log that's begun before midnight and sent after it is for the day that it began with"
+    with test_tabs {
+  play(() => {
+    ann = coached("ann", [:tempo])
+    move_clock(14h + 58m)
+    tab = ann.runner.open_tab("/")
+    tab.click("Log Tempo")
+    wait(4m)
+    tab.click("Log workout")
+    expect days_of(ann) == [1]
+  })
+}
