@@ -301,3 +301,20 @@ test "a log that's begun before midnight and sent after it is for the day that i
     expect days_of(ann) == [1]
   })
 }
+
+test "a log is for the day that its form had, however long that stays open" with test_tabs {
+  set_time_limit(2m)
+  play(() => {
+    ann = coached("ann", [:tempo])
+    tick(ann, [2])
+    move_clock(each(2, 6, 7) * 24h)  // in the week, on its last day, or after it
+    tab = ann.runner.open_tab("/?week=2027-03-01")
+    tab.click("Log Tempo")
+    if each(false, true) { tab.type("Day", "2027-03-01") }
+    shown = Date.parse(tab.value("Day")) else panic("the form has no day")
+    move_clock(each(1, 6) * 24h)
+    wait(2m)
+    tab.click("Log workout")
+    expect ann.week().entries[0].status is :done(saved) and saved.date == shown
+  })
+}
