@@ -16,6 +16,9 @@ pub view LogDialog(week: ShownWeek, workout: Workout, on.close) {
   live decision = calls.deciding_on(workout)
   live dates = week.days.map(day => day.date).filter(date => date <= week.today).reversed()
 
+  // This isn't live, or the day would change at midnight under someone who is still typing.
+  var first_date = likeliest_date(week, workout)
+
   <dialog.Dialog aria-label="Log a workout" on.close={on.close()}>
     <form
       key={workout.id}
@@ -30,7 +33,7 @@ pub view LogDialog(week: ShownWeek, workout: Workout, on.close) {
         <div>
           <label>
             "Day"
-            <select name="date" value="{likeliest_date(week, workout)}">
+            <select name="date" value="{@first_date}">
               for date in @dates key date {
                 <option value="{date}">
                   if date == week.today { "Today" } else { {words.weekday(date)} }

@@ -79,6 +79,11 @@ view MyWeek(week: ShownWeek) {
     }
   </main>
   if week.entries.first_where(entry => entry.workout.id == @logging_id) is some(entry) {
-    <LogDialog week={week} workout={entry.workout} on.close={@logging_id = none}/>
+    <LogDialog
+      week={week}
+      workout={entry.workout}
+      key={entry.workout.id}
+      on.close={@logging_id = none}
+    />
   }
 }
