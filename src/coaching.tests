@@ -242,3 +242,16 @@ test "a coach copies a week to two runners, and then on to the week after, witho
     expect bo.kinds(march(15)) == [:long_run, :tempo]
   })
 }
+
+test "a workout that's marked hard stays hard when its kind is chosen afterward" with test_tabs {
+  play(() => {
+    ann = coached("ann")
+    tab = ann.coach.open_tab("/runners/{ann.id}")
+    tab.click("Add a workout")
+    tab.click("Hard")
+    tab.type("Kind", "strength")
+    tab.type("Minutes", "50")
+    tab.click("Add to the week")
+    expect ann.workout(:strength).is_hard()
+  })
+}
