@@ -3,7 +3,7 @@ import time { Date }
 import server/scenarios { TestClient, becomes_true, kill, start }
 import ../share/calendar { date, march }
 import ../share/shown_week { ShownWeek }
-import ../share/training { Kind }
+import ../share/training { Effort, Kind }
 import ./account { signed_in }
 import ./free_days { tick }
 import ./logbook { log }
@@ -253,5 +253,43 @@ test "a workout that's marked hard stays hard when its kind is chosen afterward"
     tab.type("Minutes", "50")
     tab.click("Add to the week")
     expect ann.workout(:strength).is_hard()
+  })
+}
+
+test "no choice of kind replaces what the coach has chosen, in that form or an earlier one"
+    with test_tabs {
+  set_time_limit(2m)
+  play(() => {
+    ann = coached("ann")
+    (kind, effort) = each((Kind.strength, Effort.hard), (Kind.long_run, Effort.easy))
+    tab = ann.coach.open_tab("/runners/{ann.id}")
+    tab.click("Add a workout")
+    tab.click(effort.label)
+    for field in ["Title", "Minutes", "Notes"] { tab.type(field, "50") }
+    try_kinds_ending_with(tab, kind)
+    tab.click("Add to the week")
+    chosen = Details { kind, effort, title: "50", minutes: 50, notes: "50" }
+    expect ann.workout(kind).details == chosen
+
+    tab.click("Edit 50")
+    try_kinds_ending_with(tab, kind)
+    tab.click("Save")
+    expect ann.workout(kind).details == chosen
+  })
+}
+
+fn try_kinds_ending_with(tab: BrowserTab, last: Kind) {
+  for kind in Kind.all { tab.type("Kind", kind.name) }
+  tab.type("Kind", last.name)
+}
+
+test "an effort that's the usual one follows when a saved workout's kind changes" with test_tabs {
+  play(() => {
+    ann = coached("ann", [:recovery])
+    tab = ann.coach.open_tab("/runners/{ann.id}")
+    tab.click("Edit Recovery")
+    tab.type("Kind", "hills")
+    tab.click("Save")
+    expect ann.workout(:hills).details == details_of(:hills)
   })
 }
