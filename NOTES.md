@@ -46,6 +46,8 @@ What has happened stays as it happened:
   visit, when it's taken from their device. If the device later moves, the page offers to follow.
 - Weeks can be planned and ticked up to 26 weeks ahead. A week has at most 14 workouts, and a new one
   goes last in the order.
+- Choosing a workout's kind fills in its title and its usual effort, unless the coach has given their
+  own. A saved effort counts as their own if it isn't the usual one for its kind.
 - After a move west, a runner's date waits for the new zone to catch up. A move east can end a day
   early, and moving back doesn't undo that.
 - A runner's first time zone can bring a day back, and so can setting back the server's clock. That

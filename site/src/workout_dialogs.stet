@@ -54,11 +54,17 @@ pub view EditWorkoutDialog(week: ShownWeek, workout: Workout, on.close) {
 }
 
 view WorkoutFields(edit draft: Draft<Details>) {
+  // A saved effort was chosen if it isn't the usual one for its kind.
+  var is_effort_chosen = @draft.effort.value() != @draft.kind.value()?.usual_effort
+
   <div class="field-pair">
     <div>
       <label>
         "Kind"
-        <select value={edit @draft.kind} on.change={follow_kind(edit @draft)}>
+        <select
+          value={edit @draft.kind}
+          on.change={follow_kind(edit @draft, is_effort_chosen: @is_effort_chosen)}
+        >
           for kind in Kind.all { <option value={kind.name}>{kind.label}</option> }
         </select>
       </label>
@@ -70,7 +76,13 @@ view WorkoutFields(edit draft: Draft<Details>) {
     <legend>"Effort"</legend>
     for effort in Effort.all {
       <label class="effort-{effort.name}">
-        <input type="radio" name="effort" value={effort.name} checked={edit @draft.effort}/>
+        <input
+          type="radio"
+          name="effort"
+          value={effort.name}
+          checked={edit @draft.effort}
+          on.click={@is_effort_chosen = true}
+        />
         {effort.label}
       </label>
     }
@@ -81,10 +93,10 @@ view WorkoutFields(edit draft: Draft<Details>) {
   </label>
 }
 
-// Fills in what's usual for the chosen kind, but keeps a title that the coach has written.
-fn follow_kind(edit draft: Draft<Details>) {
+// Fills in what's usual for the chosen kind, but keeps the coach's own effort and title.
+fn follow_kind(edit draft: Draft<Details>, is_effort_chosen: Bool = false) {
   kind = draft.kind.value() else return
-  draft.effort.set(kind.usual_effort)
+  if not is_effort_chosen { draft.effort.set(kind.usual_effort) }
   title = Text(draft.title.text())
   if title.is_blank() or Kind.all.any(it => it.label == title) { draft.title.set(kind.label) }
 }
