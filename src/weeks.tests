@@ -166,3 +166,27 @@ test "changing the usual days in midweek keeps those that have passed" with test
     expect ann.runner.open_tab("/").is_visible("Make Mon, Sat my usual days")
   })
 }
+
+test "a click that misses a form doesn't throw away what's typed in it" with test_tabs {
+  set_time_limit(2m)
+  play(() => {
+    ann = coached("ann", [:tempo, :hills])
+    log(ann, :tempo, 1)
+    (client, path, button, field) = each(
+      (copy ann.runner, Text("/"), "Log Hills", "Comment for your coach"),
+      (copy ann.runner, Text("/"), "Edit your log of Tempo", "Comment for your coach"),
+      (copy ann.coach, "/runners/{ann.id}", "Add a workout", "Notes"),
+      (copy ann.coach, "/runners/{ann.id}", "Edit Hills", "Notes"),
+      (copy ann.coach, "/runners/{ann.id}", "Copy to…", "For which week"),
+    )
+    tab = client.open_tab(path)
+    tab.click(button)
+    tab.type(field, "2027-03-15")
+    tab.point_at(css("dialog"), -50.0, 10.0)
+    tab.pointer_down()
+    tab.pointer_up()
+    expect tab.is_visible(field) and tab.value(field) == "2027-03-15"
+    tab.press("escape")
+    expect not tab.is_visible(field)
+  })
+}
