@@ -48,6 +48,7 @@ What has happened stays as it happened:
   goes last in the order.
 - Choosing a workout's kind fills in its title and its usual effort, unless the coach has given their
   own. A saved effort counts as their own if it isn't the usual one for its kind.
+- Cancel and Escape close a form, and a click outside it doesn't.
 - After a move west, a runner's date waits for the new zone to catch up. A move east can end a day
   early, and moving back doesn't undo that.
 - A runner's first time zone can bring a day back, and so can setting back the server's clock. That

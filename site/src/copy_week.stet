@@ -37,7 +37,7 @@ pub view CopyDialog(week: ShownWeek, on.close) {
     matching.map(runner => combobox.Option { value: runner.id, label: runner.name })
   })
 
-  <dialog.Dialog aria-label="Copy these workouts" on.close={on.close()}>
+  <dialog.AlertDialog aria-label="Copy these workouts" on.close={on.close()}>
     <form
       on.submit={
         // allow(unchecked-edit): A copy only fills an empty week, so it replaces nothing.
@@ -64,7 +64,7 @@ pub view CopyDialog(week: ShownWeek, on.close) {
         <button class="primary">"Copy"</button>
       </footer>
     </form>
-  </dialog.Dialog>
+  </dialog.AlertDialog>
 }
 
 // Starts at the week after this one, unless that's over.

@@ -19,7 +19,7 @@ pub view LogDialog(week: ShownWeek, workout: Workout, on.close) {
   // This isn't live, or the day would change at midnight under someone who is still typing.
   var first_date = likeliest_date(week, workout)
 
-  <dialog.Dialog aria-label="Log a workout" on.close={on.close()}>
+  <dialog.AlertDialog aria-label="Log a workout" on.close={on.close()}>
     <form
       key={workout.id}
       on.submit={
@@ -69,7 +69,7 @@ pub view LogDialog(week: ShownWeek, workout: Workout, on.close) {
         <button class="primary">"Log workout"</button>
       </footer>
     </form>
-  </dialog.Dialog>
+  </dialog.AlertDialog>
 }
 
 // That's today, or in a week that's over, the day that the workout was first suggested for.
@@ -82,7 +82,7 @@ fn likeliest_date(week: ShownWeek, workout: Workout) -> Date {
 pub view ReportDialog(monday: Monday, workout: Workout, log: Logged, on.close) {
   var draft = Draft.of(log.report)
 
-  <dialog.Dialog aria-label="Edit a log" on.close={on.close()}>
+  <dialog.AlertDialog aria-label="Edit a log" on.close={on.close()}>
     <form
       edits={edit @draft}
       key={workout.id}
@@ -108,5 +108,5 @@ pub view ReportDialog(monday: Monday, workout: Workout, log: Logged, on.close) {
         <button class="primary">"Save"</button>
       </footer>
     </form>
-  </dialog.Dialog>
+  </dialog.AlertDialog>
 }

@@ -12,7 +12,7 @@ pub view NewWorkoutDialog(week: ShownWeek, on.close) {
     follow_kind(edit new)
   })
 
-  <dialog.Dialog aria-label="New workout" on.close={on.close()}>
+  <dialog.AlertDialog aria-label="New workout" on.close={on.close()}>
     <form
       edits={edit @draft}
       key={week.monday}
@@ -28,13 +28,13 @@ pub view NewWorkoutDialog(week: ShownWeek, on.close) {
         <button class="primary">"Add to the week"</button>
       </footer>
     </form>
-  </dialog.Dialog>
+  </dialog.AlertDialog>
 }
 
 pub view EditWorkoutDialog(week: ShownWeek, workout: Workout, on.close) {
   var draft = Draft.of(workout.details)
 
-  <dialog.Dialog aria-label="Edit a workout" on.close={on.close()}>
+  <dialog.AlertDialog aria-label="Edit a workout" on.close={on.close()}>
     <form
       edits={edit @draft}
       key={workout.id}
@@ -50,7 +50,7 @@ pub view EditWorkoutDialog(week: ShownWeek, workout: Workout, on.close) {
         <button class="primary">"Save"</button>
       </footer>
     </form>
-  </dialog.Dialog>
+  </dialog.AlertDialog>
 }
 
 view WorkoutFields(edit draft: Draft<Details>) {
