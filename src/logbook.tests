@@ -4,6 +4,7 @@ import test_tabs { css }
 import server/scenarios { kill, move_clock, start, wait }
 import ../share/calendar { march }
 import ../share/training { Kind }
+import ./account { signed_in }
 import ./coaching { Pair, coached, details_of }
 import ./free_days { tick }
 import ./main { play }
@@ -316,5 +317,22 @@ test "a log is for the day that its form had, however long that stays open" with
     wait(2m)
     tab.click("Log workout")
     expect ann.week().entries[0].status is :done(saved) and saved.date == shown
+  })
+}
+
+test "an Undo that arrives late spares a corrected log of the same day" with test_tabs {
+  play(() => {
+    ann = coached("ann", [:tempo])
+    log(ann, :tempo, 1)
+    (phone, laptop) = (ann.runner.open_tab("/"), signed_in("ann").open_tab("/"))
+    phone.set_network(:late_request(20s))
+    phone.click("Undo Tempo")
+    laptop.click("Undo Tempo")
+    laptop.click("Log Tempo")
+    laptop.type("Minutes", "65")
+    laptop.click("Log workout")
+    expect days_of(ann) == [1]
+    wait(1m)
+    expect ann.week().entries[0].status is :done(kept) and kept.report.minutes == 65
   })
 }
