@@ -9,7 +9,12 @@ pub table DropReason | text: Str {
   week_over          | "The week ended without it."
 }
 
-pub data Logged { date: Date, report: Report, undo_time_left: time.Milliseconds? }
+pub data Logged {
+  date: Date,
+  report: Report,
+  logged_at: Moment,
+  undo_time_left: time.Milliseconds?,
+}
 
 // A workout is `waiting`, and not dropped, while the runner hasn't said when they're free.
 pub type Status = done(Logged) | planned(Date) | dropped(DropReason) | waiting

@@ -7,7 +7,7 @@ import ../share/training { Details, Kind, Report }
 import ./account { joined, signed_in }
 import ./coaching { Pair, coached, details_of }
 import ./free_days { tick }
-import ./logbook { log, usual_report }
+import ./logbook { log, undoing, usual_report }
 import ./main { play }
 import ./people { invited }
 import ./profile
@@ -96,10 +96,10 @@ fn train(coach: TestClient, runner: TestClient, name: Str) {
   tick(pair, [1, 3])
   runner.send(Server.free_days.set_usual([true; 7]))
   for kind in [Kind.tempo, Kind.hills] { log(pair, kind, 1) }
-  runner.send(Server.logbook.undo(pair.workout(:hills).id, march(1)))
+  runner.send(undoing(pair.week().entries[1]))
   tough = Report { ..usual_report, feeling: :tough, comment: name }
   runner.send(Server.logbook.finish(Seen.of(pair.workout(:hills)), march(1), tough))
-  runner.send(Server.logbook.undo(pair.workout(:hills).id, march(1)))
+  runner.send(undoing(pair.week().entries[1]))
   change = Edit.of(usual_report, tough)
   _ = runner.send(Server.logbook.revise(march(1), pair.workout(:tempo).id, change))
 

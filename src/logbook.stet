@@ -72,16 +72,28 @@ export mutation revise(
   report
 }
 
-// `date` is the day that the runner saw, so that a late undo can't take back a corrected log.
-export mutation undo(user: User, edit db: State, edit tx: Tx, id: Text, date: Date) {
-  // It takes back that log, and no other.
-  claim if succeeds and calendar.monday_of(date) is some(its_monday) {
+// Its time tells a log from a later one of the same workout.
+pub data WorkoutLog { workout_id: Text, date: Date, report: Report, logged_at: Moment }
+
+export mutation undo(user: User, edit db: State, edit tx: Tx, seen: Seen<WorkoutLog>) {
+  // It takes back that workout's log, and no other.
+  claim if succeeds and calendar.monday_of(seen.value.date) is some(its_monday) {
     (was, saved) = ((old db).week_of(tx.user_id, its_monday), db.week_of(tx.user_id, its_monday))
     every other: Text {
-      saved.finished.has(other) == (other != id and was.finished.has(other))
+      saved.finished.has(other) == (other != seen.value.workout_id and was.finished.has(other))
     }
   }
 
+  // The runner loses nothing that they hadn't seen, however late this arrives.
+  claim if succeeds {
+    calendar.monday_of(seen.value.date) is some(its_monday)
+      and (old db).week_of(tx.user_id, its_monday).finished.get(seen.value.workout_id) is some(lost)
+      and lost.day == time.days_between(its_monday, seen.value.date)
+      and lost.report == seen.value.report
+      and lost.logged_at == seen.value.logged_at
+  }
+
+  (id, date) = (seen.value.workout_id, seen.value.date)
   (monday, day) = (weeks.monday_of(date), calendar.day_of(date))
   if day == sunday { record_misses_after(user, edit db, tx, monday) }
   var week = access.own_week(db, user, tx, monday)

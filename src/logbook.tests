@@ -3,6 +3,7 @@ import tasks
 import test_tabs { css }
 import server/scenarios { kill, move_clock, start, wait }
 import ../share/calendar { march }
+import ../share/shown_week { Entry }
 import ../share/training { Kind }
 import ./account { signed_in }
 import ./coaching { Pair, coached, details_of }
@@ -17,6 +18,16 @@ pub const usual_report = Report { minutes: 45, feeling: :fine }
 
 pub fn finishing(workout: Workout, day: time.Day) -> ExportCall<()> {
   Server.logbook.finish(Seen.of(workout), march(day), usual_report)
+}
+
+// If the workout isn't finished, this names a log that was never made.
+pub fn undoing(entry: Entry, monday: Monday = march(1)) -> ExportCall<()> {
+  (date, report, logged_at) = match entry.status {
+    :done(shown) => (shown.date, copy shown.report, shown.logged_at)
+    else => (monday, copy usual_report, Moment.epoch())
+  }
+
+  Server.logbook.undo(Seen.of(WorkoutLog { workout_id: entry.workout.id, date, report, logged_at }))
 }
 
 // Logs their workout of this kind on a day of March.
@@ -83,15 +94,15 @@ test "a workout isn't logged if the coach has changed it since the runner saw it
 test "a slip can be undone for ten minutes, and a late undo spares the corrected log" {
   play(() => {
     ann = coached("ann", [:tempo])
-    id = ann.workout(:tempo).id
     wait(24h)
     log(ann, :tempo, 2)
+    first_undo = undoing(ann.week().entries[0])
     wait(9m)
-    ann.runner.send(Server.logbook.undo(id, march(2)))
+    ann.runner.send(first_undo)
     log(ann, :tempo, 1)
-    expect ann.runner.send(Server.logbook.undo(id, march(2))) fails e and e.kind is :not_found
+    expect ann.runner.send(first_undo) fails e and e.kind is :not_found
     wait(11m)
-    expect ann.runner.send(Server.logbook.undo(id, march(1))) fails e
+    expect ann.runner.send(undoing(ann.week().entries[0])) fails e
       and e.message.contains("ten minutes")
     expect days_of(ann) == [1]
   })
@@ -104,7 +115,7 @@ test "only its runner can undo a log, or change what it says" {
     (id, change) =
       (ann.workout(:tempo).id, Edit.of(usual_report, Report { minutes: 1, feeling: :tough }))
     (caller, status) = each((copy bo.runner, 404), (copy ann.coach, 403))
-    expect caller.post_call(Server.logbook.undo(id, march(1))).status() == status
+    expect caller.post_call(undoing(ann.week().entries[0])).status() == status
     expect caller.post_call(Server.logbook.revise(march(1), id, change)).status() == status
     expect ann.week().entries[0].status is :done(kept) and kept.report == usual_report
   })
@@ -140,7 +151,7 @@ test "nor does undoing that log just after the Monday has ended" {
     move_clock(7 * 24h + 14h + 55m)
     log(ann, :long_run, 7)
     wait(8m)
-    ann.runner.send(Server.logbook.undo(ann.workout(:long_run).id, march(7)))
+    ann.runner.send(undoing(ann.week().entries[0]))
     expect ann.week(march(8)).days[0].missed?.workout.details.kind == :recovery
   })
 }

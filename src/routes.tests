@@ -7,7 +7,7 @@ import ../share/shown_week { Status }
 import ../share/training { Details, Kind, Workout }
 import ./account { signed_in }
 import ./coaching { Pair, coached, details_of }
-import ./logbook { finishing }
+import ./logbook { finishing, undoing }
 import ./main { play }
 import ./model { Model, Outcome, Run, WeekIndex }
 
@@ -115,7 +115,7 @@ fn take_workout_step(
       expect is_accepted(coach, call) == model.put_first(week, at)
     }
     :undo => {
-      call = Server.logbook.undo(workout.id, entries[at].date() else monday)
+      call = undoing(entries[at], monday)
       expect is_accepted(runner, call) == model.undo(week, at)
     }
     :log(day) => {

@@ -83,6 +83,7 @@ fn logged(finish: Finish, monday: Monday, now: Moment) -> Logged {
   Logged {
     date: date_of(monday, finish.day),
     report: finish.report,
+    logged_at: finish.logged_at,
     undo_time_left: if now <= deadline { Duration.from_ms((deadline - now).ms()) } else { none },
   }
 }

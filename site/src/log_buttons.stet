@@ -1,8 +1,9 @@
 // What a runner can do to one workout in their list.
+import calls
 import icons { Icon }
 import ../../share/shown_week { Entry, Logged, ShownWeek }
 import ../../share/training { Workout }
-import ../../src/logbook
+import ../../src/logbook { WorkoutLog }
 import ./log_dialogs { ReportDialog }
 
 pub view LogButtons(week: ShownWeek, entry: Entry, on.log) {
@@ -35,6 +36,13 @@ pub view LogButtons(week: ShownWeek, entry: Entry, on.log) {
 }
 
 view UndoButton(workout: Workout, log: Logged, time_left: Duration) {
+  live decision = calls.deciding_on(WorkoutLog {
+    workout_id: workout.id,
+    date: log.date,
+    report: log.report,
+    logged_at: log.logged_at,
+  })
+
   var is_too_late = false
 
   task expire {
@@ -46,7 +54,7 @@ view UndoButton(workout: Workout, log: Logged, time_left: Duration) {
     <button
       class="ghost small"
       aria-label="Undo {workout.details.title}"
-      on.click={await Server.logbook.undo(workout.id, log.date)}
+      on.click={await Server.logbook.undo(@decision.seen)}
     >
       "Undo"
     </button>
