@@ -35,7 +35,7 @@ These stop at the reply. Drawing it is only tested, and so are the reason for a 
 
 These are proved of each caller of `State.save_week`. Only src/state.stet could write a week in another way, and the checks would still cover that. It's also proved that new usual days leave alone every week that has begun, and that nobody sets another's usual days or time zone.
 
-**Proved to work** (the claims on `free_days.set`, `logbook.finish`, `logbook.undo` and `coaching.add`): a fair tick, log or new workout is accepted and saved as it was asked for, and an undo that's accepted takes back just the log that it names. That the other changes do what was asked is only tested.
+**Proved to work** (the claims on `free_days.set`, `logbook.finish`, `logbook.undo` and `coaching.add`): a fair tick, log or new workout is accepted and saved as it was asked for, and an undo that's accepted takes back just the log that it names, and only if that still has the day, time and report that the runner saw. That the other changes do what was asked is only tested.
 
 **Proved of privacy** (src/access.stet, src/main.stet and src/privacy.stet):
 - Outside the store's own checks, a saved week can only be opened for its runner or a coach.

@@ -99,6 +99,10 @@ export mutation undo(user: User, edit db: State, edit tx: Tx, seen: Seen<Workout
   var week = access.own_week(db, user, tx, monday)
   saved = week.finished.get(id) else fail calls.not_found("That log has been undone.")
   if saved.day != day { fail calls.not_found("That log has been undone.") }
+  seen.check_unchanged(
+    WorkoutLog { workout_id: id, date, report: saved.report, logged_at: saved.logged_at },
+    "That log has changed since you saw it, so it wasn't undone.",
+  )
   if tx.now > saved.logged_at + undo_time {
     fail calls.invalid("A log can only be undone for ten minutes. After that it never moves.")
   }
