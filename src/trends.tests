@@ -1,5 +1,5 @@
 import test_tabs { css }
-import server/scenarios { move_clock }
+import server/scenarios { move_clock, wait }
 import ../share/calendar { march }
 import ./coaching { Pair, coached }
 import ./free_days { tick }
@@ -37,6 +37,25 @@ test "each kind shows how often it fell out, in which weeks and for whom" with t
 
     tab.click("This week")
     expect tab.texts(css("tbody :is(strong, .share)")) == ["Hills", "1 of 1", "Tempo", "0 of 1"]
+  })
+}
+
+test "a coach can read each week's figures with only a keyboard" with test_tabs {
+  play(() => {
+    tab = two_weeks().0.coach.open_tab("/falling-out")
+    var popups = ""
+    for _ in 0..30 {
+      tab.press("tab")
+      wait(1s)
+      popups += tab.texts(css(".floating-panel")).join(" ")
+    }
+
+    for figures in [
+      "Mar 1: 2 of 2", "Mar 8: 1 of 1", "Mar 1: 1 of 1", "Mar 1: 1 of 2", "Mar 8: 0 of 1",
+      "Mar 1: 0 of 1",
+    ] {
+      expect popups.contains("Week of {figures} dropped")
+    }
   })
 }
 
