@@ -1,5 +1,6 @@
 // Small drawings of how often a kind of workout is dropped.
 import locale
+import widgets/tooltips
 import ../../src/trends { Tally, WeekTally }
 
 pub fn percent(tally: Tally) -> Int {
@@ -17,20 +18,28 @@ pub view ShareBar(tally: Tally) {
 
 // A column for each week, which is filled as far as that week's workouts were dropped.
 pub view WeekBars(weeks: [WeekTally]) {
-  <div class="week-bars">
-    for week in weeks {
-      label = "Week of {locale.date(week.monday, :month_and_day)}: {week.tally.dropped} of {week.tally.given} dropped"
-      <span
-        class="track"
-        class.unused={week.tally.given == 0}
-        role="img"
-        aria-label={label}
-        data-tip={label}
-      >
-        <span style.height="{percent(week.tally)}%"></span>
+  <tooltips.HoverCard popup_label="Week by week" delay={300ms}>
+    view label() {
+      <span class="week-bars" role="group" aria-label="Week by week" tabindex="0">
+        for week in weeks {
+          <span
+            class="track"
+            class.unused={week.tally.given == 0}
+            role="img"
+            aria-label={figures_of(week)}
+          >
+            <span style.height="{percent(week.tally)}%"></span>
+          </span>
+        }
       </span>
     }
-  </div>
+    for week in weeks { <div>{figures_of(week)}</div> }
+  </tooltips.HoverCard>
+}
+
+fn figures_of(week: WeekTally) -> Text {
+  monday = locale.date(week.monday, :month_and_day)
+  "Week of {monday}: {week.tally.dropped} of {week.tally.given} dropped"
 }
 
 pub view RunnerTrend(runner_id: Text) {
