@@ -1,15 +1,27 @@
 # Notes
 
 ## Open questions
+- **Should disabling a head coach end the invitations that they sent?** Today it doesn't, so one who
+  has invited a spare address of theirs as a head coach can come back through it for a week. Until
+  that's decided, withdraw any such invitation in People.
+- **May a coach rewrite a workout that was missed or dropped?** Today they can until its week ends.
+  If Monday's missed Tempo is edited into a Recovery, Monday shows a missed Recovery, and a dropped
+  workout that's removed leaves "Falling out". The alternative is to keep a copy of what it was.
+- **May two runners have the same name?** Today anyone can join and take a client's name, and only
+  People shows the addresses, so a coach could write that client's plan and notes for a stranger.
+  The alternatives are to join only by invitation, or to show the address beside each name.
 - **Should a flight west give a runner a day again?** We say no, since anyone could then erase
   yesterday's miss by switching zones and back. So a real traveler's "Today" can be tomorrow until
-  their midnight, and a day that's lost by choosing the wrong zone stays lost. It can still be logged.
+  their midnight, and a day that's lost by choosing the wrong zone stays lost. A run can still be
+  logged on it.
 - **May a runner take back a log that was a slip?** The spec says that finished workouts never move.
   We let the runner undo a log for ten minutes, since a wrong tap would otherwise spoil the week.
-  After that it's there for good.
+  After that it's there for good. Each new log has its own ten minutes, so a runner who keeps undoing
+  and logging can move a workout later still. The alternative is one undo for each workout.
 - **Should the plan look ahead?** It does just what the spec says, and gives each workout in turn the
   earliest suitable day. So an easy run can take the day that a less important hard one needed, and
-  an easy run can stay when a more important hard one has no day.
+  an easy run can stay when a more important hard one has no day. A week's least important
+  workout, if it's hard and on Sunday, can also cost the next week's most important its only day.
 - **Do coaches have their own runners?** We take one server to be one coaching practice, so each of
   its coaches sees and plans for every runner.
 
@@ -39,7 +51,7 @@ What has happened stays as it happened:
 - A log has the time at which it was made, and belongs to exactly one of its week's workouts.
 - The workouts of a week that's over can't be changed.
 - A day that has passed can't be ticked or unticked, even by saving new usual days.
-- What was missed on a day that has ended isn't altered by a later change, to that week or another.
+- Which workout was missed on a day that has ended isn't altered by a later change, to any week.
 
 ## Other rules
 - A week runs from Monday to Sunday, in the runner's own time zone. That's UTC until their first

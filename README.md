@@ -23,7 +23,7 @@ Every proof is about the server, and about calls that don't panic. They all take
 - Every workout is listed, in the coach's order, and each of the seven days has just those that fall on it.
 - A coach is sent the same week as its runner, both alone and in the table, which leaves out nobody in the squad.
 
-These stop at the reply. Drawing it is only tested, and so are the reason for a drop, which misses are shown, the report that's shown with a log, and who is in the squad.
+These stop at the reply, and don't say that a runner gets one. That's only tested, and so are drawing it, the reason for a drop, which misses are shown, the report that's shown with a log, and who is in the squad.
 
 **Proved of every change to a week** (src/week_rules.stet), and checked again as it's saved:
 - Only a coach changes the workouts or their order, and never their own.
@@ -31,11 +31,11 @@ These stop at the reply. Drawing it is only tested, and so are the reason for a 
 - A new log has the time at which it was made. It keeps that and its day, and can only be taken back in its first ten minutes. A logged workout isn't changed or removed.
 - No change gives two of a week's workouts one id, or leaves a log without its workout. That a new id is unused is checked on every call, and a new release checks the weeks that it starts with.
 - Nothing is logged for a day that hasn't come. A day that has passed keeps its tick, and a week that's over keeps its workouts.
-- No change makes up, erases or alters the miss of a day that has ended. A new miss is the workout that the plan had on that day, before the change. Once a Monday has ended, its miss is saved before any change to whether the Sunday before it was hard.
+- No change makes up, erases or alters the miss of a day that has ended. A miss is only a workout's id, so what it shows follows the coach's edits. A new miss is the workout that the plan had on that day before the change, leaving aside any log on the next Monday. Once a Monday has ended, its miss is saved before any change to whether the Sunday before it was hard.
 
 These are proved of each caller of `State.save_week`. Only src/state.stet could write a week in another way, and the checks would still cover that. It's also proved that new usual days leave alone every week that has begun, and that nobody sets another's usual days or time zone.
 
-**Proved to work** (the claims on `free_days.set`, `logbook.finish`, `logbook.undo` and `coaching.add`): a fair tick, log or new workout is accepted and saved as it was asked for, and an undo that's accepted takes back just the log that it names, and only if that still has the day, time and report that the runner saw. That the other changes do what was asked is only tested.
+**Proved to work** (the claims on `free_days.set`, `logbook.finish`, `logbook.undo` and `coaching.add`): a fair tick, log or new workout is accepted and saved as it was asked for, and an undo that's accepted takes back just the log that it names, and only if that still has the day, time and report that the runner saw. That the other changes do what was asked is only tested, which includes the order of importance that a move or a copy saves.
 
 **Proved of privacy** (src/access.stet, src/main.stet and src/privacy.stet):
 - Outside the store's own checks, a saved week can only be opened for its runner or a coach.
