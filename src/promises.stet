@@ -112,6 +112,14 @@ pub proof fn the_squad_has_the_same_weeks(
         if shown.runner_id == runner.id { shown == weeks.mine(runner, db, now, table.monday) }
       }
   }
+
+  // The table has a row for each id in the squad, in order.
+  if squad.week(coach, db, now, date) returns table {
+    ids = db.squad.all().keys()
+    prove ids.has(runner.id) == db.squad.has(runner.id)
+    prove table.runners.size == ids.size
+    prove every i, id in ids { table.runners[i].runner_id == id }
+  }
 }
 
 // ## What the claims mean
