@@ -10,33 +10,25 @@
 - **May two runners have the same name?** Today anyone can join and take a client's name, and only
   People shows the addresses, so a coach could write that client's plan and notes for a stranger.
   The alternatives are to join only by invitation, or to show the address beside each name.
-- **Should a flight west give a runner a day again?** We say no, since anyone could then erase
-  yesterday's miss by switching zones and back. So a real traveler's "Today" can be tomorrow until
-  their midnight, and a day that's lost by choosing the wrong zone stays lost. A run can still be
-  logged on it.
 - **May a runner take back a log that was a slip?** The spec says that finished workouts never move.
   We let the runner undo a log for ten minutes, since a wrong tap would otherwise spoil the week.
   After that it's there for good. Each new log has its own ten minutes, so a runner who keeps undoing
   and logging can move a workout later still. The alternative is one undo for each workout.
-- **Should the plan look ahead?** It does just what the spec says, and gives each workout in turn the
-  earliest suitable day. So an easy run can take the day that a less important hard one needed, and
-  an easy run can stay when a more important hard one has no day. A week's least important
-  workout, if it's hard and on Sunday, can also cost the next week's most important its only day.
-- **Do coaches have their own runners?** We take one server to be one coaching practice, so each of
-  its coaches sees and plans for every runner.
 
 ## Rules that always hold
 Who may see and do what:
 - A **runner** sees their own weeks, and nothing of anyone else's.
 - Only the runner ticks their free days, and only they log their workouts.
 - A runner can't add, change, remove or reorder workouts.
-- A **coach** sees every runner's weeks, sets their workouts and the order of importance, and invites
-  or disables runners. Nobody sets their own workouts.
+- Every **coach** sees every runner's weeks, sets their workouts and the order of importance, and
+  invites or disables runners. No coach has runners of their own, and nobody sets their own workouts.
 - A **head coach** is a coach who also gives out roles.
 - A visitor sees nothing but the forms for signing in and joining.
 
 The plan:
 - It takes the unfinished workouts in the coach's order, and puts each on the earliest suitable day.
+- It doesn't look ahead, even from a Sunday to the next week. So a minor hard workout on a Sunday can
+  cost the next week's most important its only day.
 - It only suggests a day that the runner has ticked, and that hasn't passed.
 - It never suggests a workout on a day that has another, whether that's finished or suggested.
 - It never suggests a hard workout next to a hard day, even from a Sunday to the next Monday.
@@ -45,7 +37,7 @@ The plan:
 - A runner and their coach are shown the same days.
 
 What has happened stays as it happened:
-- Once a runner has a time zone, no change takes their date back.
+- Once a runner has a time zone, no change takes their date back. A flight west gives no day back.
 - A finished workout never moves to another day, and a coach can't change or remove it.
 - Nobody logs a workout on a day that hasn't come yet.
 - A log has the time at which it was made, and belongs to exactly one of its week's workouts.
@@ -74,6 +66,7 @@ What has happened stays as it happened:
 - A log says what happened, so it may be on a busy day, beside another, or next to a hard day. It can
   be made at any later time, but only for a day in the workout's own week. Its minutes, feeling and
   comment can always be changed.
+- A coach may remove a missed or dropped workout until its week ends.
 - When a week ends, everything unfinished in it is dropped, even if no day was ever ticked.
 - "Falling out" counts this week and up to eleven before it. It leaves out workouts that the coach
   removed, and runners who are disabled or have become coaches.
