@@ -1,3 +1,4 @@
+import tasks
 import test_tabs { open_tab }
 import server/scenarios { TestClient, anonymous, checkpoint, wait }
 import ./account { mailed_code, signed_in }
@@ -111,5 +112,76 @@ test "disabling an ordinary coach withdraws nothing, and nor does a change that'
     _ = signed_in("admin").send(Server.people.set_disabled(bo_id, true))
     expect hal.send(Server.people.set_disabled(hal_id, true)) fails e and e.kind is :forbidden
     expect codes.all(code => lets_in(code))
+  })
+}
+
+// Returns the code that it was invited with.
+fn add_account(
+  admin: TestClient,
+  name: Str,
+  role: Role,
+  has_joined: Bool,
+  is_disabled: Bool,
+) -> Text {
+  code = send_invitation(admin, name, role)
+  if has_joined { expect lets_in(code) }
+  if is_disabled {
+    _ = admin.send(Server.people.set_disabled(id_of(admin, name), true))
+  }
+
+  code
+}
+
+// Every change is tried on every kind of account, with one of every kind looking on.
+test "only sending a head coach away touches other accounts, and just invitations to coach"
+    with scenarios {
+  set_time_limit(5m)
+  play(() => {
+    admin = signed_in("admin")
+    var codes = Map<Text, Text>()
+    for i in 0..4 * Role.all.size {
+      codes["p{i}@example.com"] = add_account(admin, "p{i}", Role.all[i / 4], i % 4 < 2, i % 2 == 0)
+    }
+
+    others = admin.send(Server.people.list())
+    (role, has_joined, was_disabled) = (Role.all[each(0..3)], each(true, false), each(false, true))
+    _ = add_account(admin, "hal", role, has_joined, was_disabled)
+    id = id_of(admin, "hal")
+    (change, takes_power) = each(
+      (Server.people.set_disabled(id, true), not was_disabled),
+      (Server.people.set_disabled(id, false), false),
+      (Server.people.set_role(id, :runner), true),
+      (Server.people.set_role(id, :coach), true),
+      (Server.people.set_role(id, :head_coach), false),
+    )
+    _ = admin.send(change)
+
+    is_sent_away = role is :head_coach and has_joined and takes_power
+    gone = others.filter(it => is_sent_away and it.is_invited and it.role is not :runner)
+    expect admin.send(Server.people.list()).filter(it => it.id != id)
+      == others.filter(it => not gone.has(it))
+    expect not gone.any(it => lets_in(codes[it.email]))
+  })
+}
+
+test "an invitation that's sent or accepted just as a head coach is sent away isn't left waiting"
+    with scenarios {
+  set_time_limit(2m)
+  play(() => {
+    ((hal, hal_id), admin) = (invited("hal", :head_coach), signed_in("admin"))
+    code = send_invitation(hal, "cy", :coach)
+    racers = [
+      admin.new_call(
+        each(Server.people.set_disabled(hal_id, true), Server.people.set_role(hal_id, :coach))
+      ),
+      hal.new_call(Server.people.invite("spare", "spare@example.com", :head_coach)),
+      anonymous().new_call(Server.reset.set_password(code, "a-password")),
+    ]
+    simulate(only: [], () => {
+      succeeded = tasks.map_index(3, i => racers[i].send().status() == 200)
+      everyone = admin.send(Server.people.list())
+      expect succeeded[0] and not everyone.any(it => it.is_invited)
+      expect everyone.any(it => it.name == "cy") == succeeded[2]
+    })
   })
 }
