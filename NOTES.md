@@ -1,9 +1,6 @@
 # Notes
 
 ## Open questions
-- **Should disabling a head coach end the invitations that they sent?** Today it doesn't, so one who
-  has invited a spare address of theirs as a head coach can come back through it for a week. Until
-  that's decided, withdraw any such invitation in People.
 - **May a coach rewrite a workout that was missed or dropped?** Today they can until its week ends.
   If Monday's missed Tempo is edited into a Recovery, Monday shows a missed Recovery, and a dropped
   workout that's removed leaves "Falling out". The alternative is to keep a copy of what it was.
@@ -23,6 +20,8 @@ Who may see and do what:
 - Every **coach** sees every runner's weeks, sets their workouts and the order of importance, and
   invites or disables runners. No coach has runners of their own, and nobody sets their own workouts.
 - A **head coach** is a coach who also gives out roles.
+- No coach's or head coach's invitation that was waiting when a head coach was sent away lets anyone
+  in, whoever sent it. "Sent away" means disabled or demoted, after they had joined.
 - A visitor sees nothing but the forms for signing in and joining.
 
 The plan:
@@ -73,3 +72,7 @@ What has happened stays as it happened:
 - Workouts are only copied to weeks that have none. If one chosen runner's has any, nothing is copied.
 - Someone who is disabled or made a coach keeps their weeks, and gets them back as a runner.
   Withdrawing an invitation hides what was planned for that person, but doesn't erase it.
+- Sending a head coach away withdraws each unaccepted invitation whose role is then coach or head
+  coach, even a lapsed or disabled one. People names the addresses until that notice is dismissed.
+  Runners' invitations and accepted accounts stay. A change that's refused, or that changes nothing,
+  withdraws nothing.

@@ -77,7 +77,7 @@ test "a week can't be planned if it's over, too far ahead or full" {
 test "workouts are only for runners who can sign in" {
   play(() => {
     (ann, (cy, cy_id)) = (coached("ann"), invited("cy", :coach))
-    ann.coach.send(Server.people.set_disabled(ann.id, true))
+    _ = ann.coach.send(Server.people.set_disabled(ann.id, true))
     for id in [copy ann.id, copy cy_id, "nobody"] {
       expect ann.coach.send(Server.coaching.add(id, march(1), details_of(:tempo))) fails e
         and e.message == "That person isn't one of your runners."

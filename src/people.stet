@@ -5,7 +5,7 @@
 // Nothing here sets a password or an address, since whoever can do that can sign in as anyone, and
 // read what's private to them. People choose their own passwords, by a link that's mailed to them.
 import server/backend { After, Staff, Tx }
-import server/members
+import server/members { Member }
 import server/password_reset
 import ./account
 import ./account { UserName }
@@ -73,15 +73,28 @@ Invitation is backend.Change {
 
 // Removes someone who hasn't accepted, which ends their link and frees their address.
 export mutation withdraw(staff: Staff, edit db: State, edit tx: Tx, id: Text) {
+  remove_invitee(staff, edit db, edit tx, id)
+}
+
+fn remove_invitee(staff: Staff, edit db: State, edit tx: Tx, id: Str) {
   members.withdraw_invitation(edit tx, id, members.as_staff(staff), database)
   db.names.remove(id)
   update_squad(edit db, tx, id)
 }
 
-export mutation set_role(staff: Staff, edit db: State, edit tx: Tx, id: Text, role: Role) {
+// Returns the addresses whose invitations this withdrew, and so does `set_disabled`.
+export mutation set_role(
+  staff: Staff,
+  edit db: State,
+  edit tx: Tx,
+  id: Text,
+  role: Role,
+) -> List<Text> {
   roles.check_may_give_roles(staff.role)
+  before = tx.members.get(id)
   members.set_role(edit tx, id, role.rank(), members.as_staff(staff), database)
   update_squad(edit db, tx, id)
+  withdraw_if_sent_away(staff, edit db, edit tx, before)
 }
 
 // For someone who has left. They're signed out and can't sign in, and their rows stay.
@@ -91,7 +104,8 @@ export mutation set_disabled(
   edit tx: Tx,
   id: Text,
   is_disabled: Bool,
-) {
+) -> List<Text> {
+  before = tx.members.get(id)
   if is_disabled {
     members.disable(edit tx, id, members.as_staff(staff), database)
   } else {
@@ -99,6 +113,24 @@ export mutation set_disabled(
   }
 
   update_squad(edit db, tx, id)
+  withdraw_if_sent_away(staff, edit db, edit tx, before)
+}
+
+// A head coach who is sent away could come back by any invitation to coach, whoever sent it, since
+// they may have raised its role. Returns the addresses of those that are withdrawn.
+fn withdraw_if_sent_away(staff: Staff, edit db: State, edit tx: Tx, before: Member?) -> List<Text> {
+  if not was_sent_away(tx, before) { return [] }
+  invitees = tx.members.list().items.filter(it => it.invited and roles.is_coach(it.role))
+  for invitee in invitees { remove_invitee(staff, edit db, edit tx, invitee.id) }
+  invitees.map(invitee => invitee.name)
+}
+
+fn was_sent_away(tx: Tx, before: Member?) -> Bool {
+  before is some(was)
+    and was.role >= Role.head_coach.rank()
+    and not was.invited
+    and tx.members.get(was.id) is some(member)
+    and (member.role < was.role or (member.disabled and not was.disabled))
 }
 
 // Call this after any change to someone's account.

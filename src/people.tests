@@ -56,7 +56,7 @@ test "a coach can't give a role, or change their equals or a head coach" with sc
 test "a head coach can disable another, even the first, but not themselves" with scenarios {
   play(() => {
     ((ann, ann_id), first) = (invited("ann", :head_coach), signed_in("admin"))
-    ann.send(Server.people.set_disabled(id_of(ann, "admin"), true))
+    _ = ann.send(Server.people.set_disabled(id_of(ann, "admin"), true))
     expect first.send(Server.people.list()) fails e and e.kind is :signed_out
     expect ann.send(Server.people.set_disabled(ann_id, true)) fails e and e.kind is :forbidden
   })
@@ -115,17 +115,20 @@ test "disabling an ordinary coach withdraws nothing, and nor does a change that'
   })
 }
 
+data Account { role: Role, has_joined: Bool, is_disabled: Bool }
+
+// Those who have joined come first, since disabling their head coach would withdraw the others.
+const every_account: List<Account> = List.filled_by(12, i => Account {
+  role: Role.all[i % 3],
+  has_joined: i < 6,
+  is_disabled: i % 2 == 1,
+})
+
 // Returns the code that it was invited with.
-fn add_account(
-  admin: TestClient,
-  name: Str,
-  role: Role,
-  has_joined: Bool,
-  is_disabled: Bool,
-) -> Text {
-  code = send_invitation(admin, name, role)
-  if has_joined { expect lets_in(code) }
-  if is_disabled {
+fn add_account(admin: TestClient, name: Str, account: Account) -> Text {
+  code = send_invitation(admin, name, account.role)
+  if account.has_joined { expect lets_in(code) }
+  if account.is_disabled {
     _ = admin.send(Server.people.set_disabled(id_of(admin, name), true))
   }
 
@@ -137,29 +140,30 @@ test "only sending a head coach away touches other accounts, and just invitation
     with scenarios {
   set_time_limit(5m)
   play(() => {
-    admin = signed_in("admin")
+    (admin, hal) = (signed_in("admin"), every_account[each(0..12)])
     var codes = Map<Text, Text>()
-    for i in 0..4 * Role.all.size {
-      codes["p{i}@example.com"] = add_account(admin, "p{i}", Role.all[i / 4], i % 4 < 2, i % 2 == 0)
+    for i, account in every_account {
+      codes["p{i}@example.com"] = add_account(admin, "p{i}", account)
+      if account == hal { _ = add_account(admin, "hal", hal) }
     }
 
-    others = admin.send(Server.people.list())
-    (role, has_joined, was_disabled) = (Role.all[each(0..3)], each(true, false), each(false, true))
-    _ = add_account(admin, "hal", role, has_joined, was_disabled)
     id = id_of(admin, "hal")
+    others = admin.send(Server.people.list()).filter(it => it.id != id)
+    expect others.size == 13
     (change, takes_power) = each(
-      (Server.people.set_disabled(id, true), not was_disabled),
+      (Server.people.set_disabled(id, true), not hal.is_disabled),
       (Server.people.set_disabled(id, false), false),
       (Server.people.set_role(id, :runner), true),
       (Server.people.set_role(id, :coach), true),
       (Server.people.set_role(id, :head_coach), false),
     )
-    _ = admin.send(change)
+    named = admin.send(change)
 
-    is_sent_away = role is :head_coach and has_joined and takes_power
+    is_sent_away = hal.role is :head_coach and hal.has_joined and takes_power
     gone = others.filter(it => is_sent_away and it.is_invited and it.role is not :runner)
     expect admin.send(Server.people.list()).filter(it => it.id != id)
       == others.filter(it => not gone.has(it))
+    expect named == gone.map(it => it.email)
     expect not gone.any(it => lets_in(codes[it.email]))
   })
 }

@@ -55,9 +55,9 @@ test "a runner leaves the squad while they're disabled or a coach, and comes bac
       (Server.people.set_disabled(ann.id, true), Server.people.set_disabled(ann.id, false)),
       (Server.people.set_role(ann.id, :coach), Server.people.set_role(ann.id, :runner)),
     )
-    ann.coach.send(leaving)
+    _ = ann.coach.send(leaving)
     expect ann.coach.send(Server.squad.week(none)).runners.is_empty()
-    ann.coach.send(returning)
+    _ = ann.coach.send(returning)
     expect ann.coach.send(Server.squad.week(none)).runners.map(it => it.entries.size) == [1]
   })
 }

@@ -1,6 +1,7 @@
 // The coaches' list of accounts. For anyone else the query is refused, and they get the error page.
 import avatar { Avatar }
 import icons { Icon }
+import locale
 import widgets/menus
 import widgets/toasts
 import ../../src/account
@@ -84,11 +85,13 @@ view PersonMenu(person: Person, gives_roles: Bool) {
   <menus.Menu aria-label="Change {person.email}" class="ghost icon">
     view label() { <Icon name={icons.ellipsis}/> }
     for role in Role.all.filter(it => gives_roles and it != person.role) key role {
-      <menus.MenuItem on.click={await Server.people.set_role(person.id, role)}>
+      <menus.MenuItem on.click={show_withdrawn(await Server.people.set_role(person.id, role))}>
         "Make a {role_name(role).lower_ascii()}"
       </menus.MenuItem>
     }
-    <menus.MenuItem on.click={await Server.people.set_disabled(person.id, not person.is_disabled)}>
+    <menus.MenuItem
+      on.click={show_withdrawn(await Server.people.set_disabled(person.id, not person.is_disabled))}
+    >
       if person.is_disabled { "Enable" } else { "Disable" }
     </menus.MenuItem>
     if person.is_invited {
@@ -97,4 +100,11 @@ view PersonMenu(person: Person, gives_roles: Bool) {
       </menus.MenuItem>
     }
   </menus.Menu>
+}
+
+// This stays until it's dismissed, since some of them may need inviting again.
+fn show_withdrawn(emails: [Text]) {
+  if emails.is_empty() { return }
+  count = emails.size.with_noun("invitation", "invitations")
+  toasts.show("Withdrew {count} to coach: {locale.list(emails)}.", duration: 0s)
 }
