@@ -347,3 +347,59 @@ test "an Undo that arrives late spares a corrected log of the same day" with tes
     expect ann.week().entries[0].status is :done(kept) and kept.report.minutes == 65
   })
 }
+
+// ## A workout's ten minutes
+
+test "logging again doesn't restart the ten minutes, and nor does restarting the server"
+    with test_tabs {
+  play(() => {
+    ann = coached("ann", [:tempo])
+    move_clock(49h)
+    log(ann, :tempo, 1)
+    move_clock(4m)
+    ann.runner.send(undoing(ann.week().entries[0]))
+    move_clock(1m)
+    log(ann, :tempo, 2)
+    (pause, is_in_time) = each((4m, true), (6m, false))
+    move_clock(pause)
+    kill()
+    start([])
+
+    tab = ann.runner.open_tab("/")
+    expect tab.is_visible("Undo Tempo") == is_in_time
+    tab.click("Edit your log of Tempo")
+    tab.type("Comment for your coach", "Windy")
+    tab.click("Save")
+    expect tab.has_text(css(".report"), "Windy")
+    reply = ann.runner.post_call(undoing(ann.week().entries[0]))
+    expect reply.status() == if is_in_time { 200 } else { 400 }
+    expect days_of(ann) == [if is_in_time { none } else { some(2) }]
+  })
+}
+
+test "a log that's made after its workout's ten minutes is final, as its form says" with test_tabs {
+  play(() => {
+    ann = coached("ann", [:tempo, :easy_run])
+    move_clock(49h)
+    log(ann, :tempo, 3)
+    move_clock(1m)
+    ann.runner.send(undoing(ann.week().entries[0]))
+    move_clock(24h)
+
+    tab = ann.runner.open_tab("/")
+    tab.click("Log Tempo")
+    expect tab.is_visible("This log can't be undone, so check its day.")
+    tab.click("Log workout")
+    wait(1s)
+    expect ann.runner.send(undoing(ann.week().entries[0])) fails e
+      and e.message.contains("ten minutes")
+    expect not tab.is_visible("Undo Tempo")
+
+    tab.click("Log Easy run")
+    expect tab.is_visible("You can undo this for ten minutes. After that, its day is fixed.")
+    tab.click("Log workout")
+    wait(1s)
+    tab.click("Undo Easy run")
+    expect days_of(ann) == [4, none]
+  })
+}
