@@ -7,7 +7,7 @@ import ../share/shown_week { DropReason }
 pub type WeekIndex = Int where 0 <= it <= 2
 pub type Outcome = done(Int) | planned(Int) | dropped(DropReason) | waiting
 
-pub data Run { title: Text, is_hard: Bool, done_on: Int? = none, logged_at: Int = 0 }
+pub data Run { title: Text, is_hard: Bool, done_on: Int? = none, first_logged_at: Int? = none }
 
 pub data ModelWeek {
   runs: List<Run> = [],
@@ -137,15 +137,17 @@ pub fn Model.set_usual(edit self, days: FreeDays) -> Bool {
 }
 
 pub fn Model.log(edit self, at: Size, day: Int) -> Bool {
-  if day > @today or @weeks[day / 7].runs[at].done_on is not none { return false }
-  @weeks[day / 7].runs[at].done_on = day
-  @weeks[day / 7].runs[at].logged_at = @minute
+  edit run = @weeks[day / 7].runs[at]
+  if day > @today or run.done_on is not none { return false }
+  run.done_on = day
+  if run.first_logged_at is none { run.first_logged_at = @minute }
   true
 }
 
 pub fn Model.undo(edit self, week: WeekIndex, at: Size) -> Bool {
   edit run = @weeks[week].runs[at]
-  if run.done_on is none or @minute > run.logged_at + 10 { return false }
+  first = run.first_logged_at else return false
+  if run.done_on is none or @minute > first + 10 { return false }
   run.done_on = none
   true
 }

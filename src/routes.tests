@@ -15,6 +15,7 @@ type Pick = Int where 0 <= it <= 5
 type WorkoutStep = flip_effort | remove | put_first | undo | log(Day)
 
 table Pause   | minutes: Int {
+  a_moment    | 3
   a_while     | 6
   to_midnight | 900
   a_day       | 1_440
@@ -51,6 +52,23 @@ test "the server agrees with a plain model of three weeks" (rounds: [[Step; 10];
     }
 
     compare_trends(ann, model)
+  })
+}
+
+// The histories above seldom come back to one workout within minutes.
+test "the server agrees with the model about each workout's ten minutes" (
+  rounds: [(Bool, Pick, WorkoutStep); 12],
+) with scenarios {
+  set_time_limit(5m)
+  play(() => {
+    var ann = coached("ann"), model = Model { minute: 9 * 60, hours_ahead: 0, today: 0 }
+    for title in ["A", "B"] { take_step(edit ann, edit model, :add(0, true), title) }
+    for (begins_with_log, pick, second) in rounds {
+      first: WorkoutStep = if begins_with_log { :log(0) } else { :undo }
+      take_step(edit ann, edit model, :on_workout(0, pick, first, second), "")
+      take_step(edit ann, edit model, :pause(:a_moment), "")
+      compare_weeks(ann, model)
+    }
   })
 }
 

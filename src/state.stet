@@ -57,6 +57,7 @@ pub fn State.save_week(edit self, tx: Tx, runner_id: Str, monday: Monday, change
   proved require change.leaves_workouts_to_coach()
   proved require change.leaves_days_to_runner()
   proved require change.keeps_finished_days()
+  proved require change.keeps_first_log_times()
   proved require change.stamps_new_logs()
   proved require change.keeps_finished_workouts()
   proved require change.keeps_ids_distinct()
@@ -153,6 +154,7 @@ pub State is saved_state.Stored {
     tx.guard_rule("only a coach sets workouts", changes.all(it => it.leaves_workouts_to_coach()))
     tx.guard_rule("only the runner ticks and logs", changes.all(it => it.leaves_days_to_runner()))
     tx.guard_rule("a finished workout never moves", changes.all(it => it.keeps_finished_days()))
+    tx.guard_rule("a first log's time is kept", changes.all(it => it.keeps_first_log_times()))
     tx.guard_rule("a log has the time that it was made", changes.all(it => it.stamps_new_logs()))
     tx.guard_rule("a finished workout is kept", changes.all(it => it.keeps_finished_workouts()))
     tx.guard_rule("nobody logs a day that hasn't come", changes.all(it => it.logs_nothing_ahead()))

@@ -110,12 +110,41 @@ test "a finished workout never moves or changes" {
   expect not is_allowed(each(ann, coach), db => db.weeks.remove(("ann", march(1))))
 }
 
+fn take_back_a(edit anns_week: Week) {
+  anns_week.finished.clear()
+  anns_week.undone["A"] = logged_at
+}
+
 test "a log can be taken back for ten minutes, which can't be stretched" {
-  expect may_edit(ann, 10m, it => it.finished.clear())
-  expect not may_edit(ann, 10m + 1ms, it => it.finished.clear())
+  expect may_edit(ann, 10m, it => take_back_a(edit it))
+  expect not may_edit(ann, 10m + 1ms, it => take_back_a(edit it))
   expect not may_edit(ann, 1m, it => {
     if edit it.finished.get("A") is some(finish) { finish.logged_at += 1h }
   })
+}
+
+test "the time of a workout's first log can't be forgotten, altered or made up" {
+  expect not may_edit(ann, 1m, it => it.finished.clear())
+  expect not may_edit(ann, 1m, it => { it.undone["A"] = logged_at + 1m })
+  expect not may_edit(ann, 1m, it => { it.undone["b"] = logged_at + 1m })
+}
+
+test "a second log has only what's left of the first one's ten minutes" {
+  var before = State {}
+  edit_week(edit before, march(1), 9m, it => {
+    it.workouts.push(workout("A"))
+    take_back_a(edit it)
+    it.finished["A"] = new_log(1, 9m)
+  })
+
+  (later, forgets) = (each(10m, 10m + 1ms), each(false, true))
+  var after = copy before, tx = saved_state.fake_tx("ann", logged_at + later, Role.runner.rank())
+  edit_week(edit after, march(1), later, it => {
+    if forgets { it.undone.clear() } else { take_back_a(edit it) }
+  })
+
+  saved_state.run_rules(before, after, edit tx)
+  expect (tx.broken_rule is none) == (later == 10m and not forgets)
 }
 
 test "a log has the time that it was made" {

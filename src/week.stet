@@ -5,7 +5,7 @@ import ../share/calendar { Day, FreeDays }
 import ../share/training { Report, Workout }
 import ./routine { Routine }
 
-// How long a runner has to take back a log that was a slip.
+// How long a runner has to take back a slip, from the time of the workout's first log.
 pub const undo_time = 10m
 
 pub data Finish { day: Day, report: Report, logged_at: Moment }
@@ -16,12 +16,19 @@ pub data Week {
   has_own_days: Bool = false,           // whether the runner has ticked or unticked any of them
   finished: Map<Text, Finish> = Map(),  // by workout id
 
+  // When each workout that has had a log undone was first logged, by its id.
+  undone: Map<Text, Moment> = Map(),
+
   // For each day that has ended, the id of the workout that was still suggested for it, if any.
   missed: List<Text?> = [],
 }
 
 pub fn Week.ran_hard_on(self, day: Day) -> Bool {
   @workouts.any(workout => workout.is_hard() and @finished.get(workout.id)?.day == day)
+}
+
+pub fn Week.first_logged_at(self, id: Str) -> Moment? {
+  @undone.get(id) else @finished.get(id)?.logged_at
 }
 
 pub fn Week.is_unticked(self) -> Bool { not @has_own_days and not @free_days.has(true) }

@@ -25,16 +25,28 @@ pub fn WeekChange.leaves_days_to_runner(self) -> Bool {
   @caller_id == @runner_id
     or (@after.free_days == @before.free_days
       and @after.has_own_days == @before.has_own_days
-      and @after.finished == @before.finished)
+      and @after.finished == @before.finished
+      and @after.undone == @before.undone)
 }
 
 pub fn WeekChange.keeps_finished_days(self) -> Bool {
   every id, was in @before.finished {
     match @after.finished.get(id) {
       some(finish) => finish.day == was.day and finish.logged_at == was.logged_at
-      none => @now <= was.logged_at + 10m
+      none => @before.first_logged_at(id) is some(first) and @now <= first + 10m
     }
   }
+}
+
+// Nothing forgets, alters or makes up the time of a first log, so its ten minutes never restart.
+pub fn WeekChange.keeps_first_log_times(self) -> Bool {
+  @before.finished.all((id, _) => @keeps_first_log_time(id))
+    and @before.undone.all((id, _) => @keeps_first_log_time(id))
+    and @after.undone.all((id, _) => @keeps_first_log_time(id))
+}
+
+fn WeekChange.keeps_first_log_time(self, id: Str) -> Bool {
+  @after.first_logged_at(id) == @before.first_logged_at(id)
 }
 
 // Otherwise a log could be given a later time, and so be taken back after its ten minutes.
