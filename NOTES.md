@@ -7,10 +7,6 @@
 - **May two runners have the same name?** Today anyone can join and take a client's name, and only
   People shows the addresses, so a coach could write that client's plan and notes for a stranger.
   The alternatives are to join only by invitation, or to show the address beside each name.
-- **May a runner take back a log that was a slip?** The spec says that finished workouts never move.
-  We let the runner undo a log for ten minutes, since a wrong tap would otherwise spoil the week.
-  After that it's there for good. Each new log has its own ten minutes, so a runner who keeps undoing
-  and logging can move a workout later still. The alternative is one undo for each workout.
 
 ## Rules that always hold
 Who may see and do what:
@@ -38,6 +34,7 @@ The plan:
 What has happened stays as it happened:
 - Once a runner has a time zone, no change takes their date back. A flight west gives no day back.
 - A finished workout never moves to another day, and a coach can't change or remove it.
+- Ten minutes after a workout's first log, no log of it can be taken back or moved.
 - Nobody logs a workout on a day that hasn't come yet.
 - A log has the time at which it was made, and belongs to exactly one of its week's workouts.
 - The workouts of a week that's over can't be changed.
@@ -65,7 +62,11 @@ What has happened stays as it happened:
 - A log says what happened, so it may be on a busy day, beside another, or next to a hard day. It can
   be made at any later time, but only for a day in the workout's own week. Its minutes, feeling and
   comment can always be changed.
-- A coach may remove a missed or dropped workout until its week ends.
+- Within a workout's ten minutes, its runner may undo and log it freely. If it's unlogged after them
+  it can still be logged, and that log is final at once. The log's form says which applies. A copy has
+  its own ten minutes, and a coach's edit gives no more. A log that an earlier release saved counts as
+  its workout's first.
+ or dropped workout until its week ends.
 - When a week ends, everything unfinished in it is dropped, even if no day was ever ticked.
 - "Falling out" counts this week and up to eleven before it. It leaves out workouts that the coach
   removed, and runners who are disabled or have become coaches.

@@ -9,12 +9,10 @@ pub table DropReason | text: Str {
   week_over          | "The week ended without it."
 }
 
-pub data Logged {
-  date: Date,
-  report: Report,
-  logged_at: Moment,
-  undo_time_left: time.Milliseconds?,
-}
+pub data Logged { date: Date, report: Report, logged_at: Moment }
+
+// The ten minutes in which a workout's logs can be undone. They begin with its first log.
+pub type UndoTime = not_begun | running(until: Moment, left: time.Milliseconds) | over
 
 // A workout is `waiting`, and not dropped, while the runner hasn't said when they're free.
 pub type Status = done(Logged) | planned(Date) | dropped(DropReason) | waiting
@@ -23,6 +21,7 @@ pub data Entry {
   workout: Workout,
   rank: Int,  // The most important is 1.
   status: Status,
+  undo_time: UndoTime,
 }
 
 pub data ShownDay { key date: Date, is_free: Bool, entries: List<Entry>, missed: Entry? }

@@ -93,6 +93,21 @@ export mutation undo(user: User, edit db: State, edit tx: Tx, seen: Seen<Workout
       and lost.logged_at == seen.value.logged_at
   }
 
+  // Within its workout's ten minutes, a runner can undo any log that's as they saw it.
+  claim if fails
+      and access.is_runner(user, old tx)
+      and calendar.monday_of(seen.value.date) is some(its_monday) {
+    was = (old db).week_of(user.id, its_monday)
+    as_seen = Finish {
+      day: calendar.day_of(seen.value.date),
+      report: seen.value.report,
+      logged_at: seen.value.logged_at,
+    }
+
+    was.finished.get(seen.value.workout_id) != as_seen
+      or (was.first_logged_at(seen.value.workout_id) is some(first) and old tx.now > first + 10m)
+  }
+
   (id, date) = (seen.value.workout_id, seen.value.date)
   (monday, day) = (weeks.monday_of(date), calendar.day_of(date))
   if day == sunday { record_misses_after(user, edit db, tx, monday) }
@@ -103,10 +118,14 @@ export mutation undo(user: User, edit db: State, edit tx: Tx, seen: Seen<Workout
     WorkoutLog { workout_id: id, date, report: saved.report, logged_at: saved.logged_at },
     "That log has changed since you saw it, so it wasn't undone.",
   )
-  if tx.now > saved.logged_at + undo_time {
-    fail calls.invalid("A log can only be undone for ten minutes. After that it never moves.")
+  first_logged_at = week.first_logged_at(id) else panic("it has a log")
+  if tx.now > first_logged_at + undo_time {
+    fail calls.invalid(
+      "It's over ten minutes since that workout was first logged, so this log is final."
+    )
   }
 
+  week.undone[id] = first_logged_at
   _ = week.finished.swap_remove(id)
   db.save_week(tx, tx.user_id, monday, week)
 }

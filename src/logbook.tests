@@ -403,3 +403,43 @@ test "a log that's made after its workout's ten minutes is final, as its form sa
     expect days_of(ann) == [4, none]
   })
 }
+
+test "the form's words and the Undo button keep to those minutes, even with no network"
+    with test_tabs {
+  play(() => {
+    ann = coached("ann", [:tempo, :hills])
+    for i, kind in [Kind.tempo, Kind.hills] {
+      log(ann, kind, 1)
+      ann.runner.send(undoing(ann.week().entries[i]))
+    }
+
+    move_clock(9m)
+    log(ann, :hills, 1)
+    (list, form) = (ann.runner.open_tab("/"), ann.runner.open_tab("/"))
+    form.click("Log Tempo")
+    form.set_network(each(:ok, :offline), optional: true)
+    wait(50s)
+    expect form.has_text(css("dialog"), "You can undo this until 9:10")
+    expect list.is_visible("Undo Hills")
+    wait(11s)
+    expect form.is_visible("This log can't be undone, so check its day.")
+    expect not list.is_visible("Undo Hills")
+  })
+}
+
+test "a copy has its own ten minutes, and a coach's edit gives no more" {
+  play(() => {
+    (ann, bo) = (coached("ann", [:tempo]), coached("bo"))
+    tempo = ann.workout(:tempo)
+    log(ann, :tempo, 1)
+    ann.runner.send(undoing(ann.week().entries[0]))
+    move_clock(11m)
+    change = Edit.of(tempo.details, details_of(:hills))
+    _ = ann.coach.send(Server.coaching.update(ann.id, march(1), tempo.id, change))
+    ann.coach.send(Server.coaching.copy_week(ann.id, march(1), [bo.id], march(1)))
+    log(ann, :hills, 1)
+    log(bo, :hills, 1)
+    expect ann.runner.post_call(undoing(ann.week().entries[0])).status() == 400
+    expect bo.runner.post_call(undoing(bo.week().entries[0])).status() == 200
+  })
+}

@@ -163,6 +163,15 @@ fn compare_weeks(pair: Pair, model: Model) {
     shown = pair.week(march(1 + 7 * index))
     expect shown.entries.map(entry => (entry.workout.details, outcome_of(entry.status)))
       == week.runs.map(run => (details_for(run.title, run.is_hard), outcomes[(index, run.title)]))
+    for i, run in week.runs {
+      age = run.first_logged_at.map(first => model.minute - first)
+      expect match shown.entries[i].undo_time {
+        :not_begun => age is none
+        :running(_, left) => age == 10 - left.ms().ceil_div(60_000)
+        :over => age is some(minutes) and minutes > 10
+      }
+    }
+
     for i, day in shown.days {
       expect day.is_free == week.is_free[i]
       expect day.missed?.workout.details.title == model.shown_miss(7 * index + i)

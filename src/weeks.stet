@@ -3,12 +3,12 @@ import calls
 import time { Date }
 import server/backend { Now, User }
 import ../share/calendar { Day, Monday, date_of }
-import ../share/shown_week { Entry, Logged, ShownDay, ShownWeek, Status }
+import ../share/shown_week { Entry, Logged, ShownDay, ShownWeek, Status, UndoTime }
 import ./access { Diary }
 import ./planner { Place }
 import ./schedule { Schedule }
 import ./state { State }
-import ./week { Finish, undo_time }
+import ./week { undo_time }
 
 export query mine(user: User, db: State, now: Now, date: Date?) -> ShownWeek {
   show(db, access.own_diary(user), monday_of(date else db.today_for(user.id, now)), now)
@@ -54,7 +54,8 @@ fn entries_of(planned: Schedule, monday: Monday, now: Moment) -> List<Entry> {
   List.filled_by(planned.slots.size, i => Entry {
     workout: planned.slots[i].workout,
     rank: i + 1,
-    status: status_of(planned, i, monday, now),
+    status: status_of(planned, i, monday),
+    undo_time: undo_time_at(now, planned.week.first_logged_at(planned.slots[i].workout.id)),
   })
 }
 
@@ -64,11 +65,15 @@ fn days_of(planned: Schedule, entries: [Entry], monday: Monday) -> List<ShownDay
   List.filled_by(7, day => show_day(planned, entries, monday, day))
 }
 
-fn status_of(planned: Schedule, index: Size, monday: Monday, now: Moment) -> Status {
+fn status_of(planned: Schedule, index: Size, monday: Monday) -> Status {
   Schedule { week, setting, slots } = planned
   slot = slots[index]
   if week.finished.get(slot.workout.id) is some(finish) {
-    return :done(logged(finish, monday, now))
+    return :done(Logged {
+      date: date_of(monday, finish.day),
+      report: finish.report,
+      logged_at: finish.logged_at,
+    })
   }
 
   if slot.place is :planned(day) { return :planned(date_of(monday, day)) }
@@ -78,14 +83,9 @@ fn status_of(planned: Schedule, index: Size, monday: Monday, now: Moment) -> Sta
   :dropped(:no_free_day)
 }
 
-fn logged(finish: Finish, monday: Monday, now: Moment) -> Logged {
-  deadline = finish.logged_at + undo_time
-  Logged {
-    date: date_of(monday, finish.day),
-    report: finish.report,
-    logged_at: finish.logged_at,
-    undo_time_left: if now <= deadline { Duration.from_ms((deadline - now).ms()) } else { none },
-  }
+fn undo_time_at(now: Moment, first_logged_at: Moment?) -> UndoTime {
+  until = (first_logged_at else return :not_begun) + undo_time
+  if now <= until { :running(until, Duration.from_ms((until - now).ms())) } else { :over }
 }
 
 fn show_day(planned: Schedule, entries: [Entry], monday: Monday, day: Day) -> ShownDay {

@@ -5,15 +5,15 @@ import ../../share/shown_week { Entry, Logged, ShownWeek }
 import ../../share/training { Workout }
 import ../../src/logbook { WorkoutLog }
 import ./log_dialogs { ReportDialog }
+import ./undo_clock { undo_clock }
 
 pub view LogButtons(week: ShownWeek, entry: Entry, on.log) {
   live title = entry.workout.details.title
+  live clock = undo_clock(entry.undo_time)
   var is_editing = false
 
   if entry.status is :done(log) {
-    if log.undo_time_left is some(time_left) {
-      <UndoButton workout={entry.workout} log={log} time_left={time_left}/>
-    }
+    if @clock.time is not :over { <UndoButton workout={entry.workout} log={log}/> }
     <button
       class="ghost icon small"
       aria-label="Edit your log of {@title}"
@@ -35,7 +35,7 @@ pub view LogButtons(week: ShownWeek, entry: Entry, on.log) {
   }
 }
 
-view UndoButton(workout: Workout, log: Logged, time_left: Duration) {
+view UndoButton(workout: Workout, log: Logged) {
   live decision = calls.deciding_on(WorkoutLog {
     workout_id: workout.id,
     date: log.date,
@@ -43,20 +43,11 @@ view UndoButton(workout: Workout, log: Logged, time_left: Duration) {
     logged_at: log.logged_at,
   })
 
-  var is_too_late = false
-
-  task expire {
-    await sleep(time_left)
-    @is_too_late = true
-  }
-
-  if not @is_too_late {
-    <button
-      class="ghost small"
-      aria-label="Undo {workout.details.title}"
-      on.click={await Server.logbook.undo(@decision.seen)}
-    >
-      "Undo"
-    </button>
-  }
+  <button
+    class="ghost small"
+    aria-label="Undo {workout.details.title}"
+    on.click={await Server.logbook.undo(@decision.seen)}
+  >
+    "Undo"
+  </button>
 }

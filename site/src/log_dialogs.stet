@@ -6,13 +6,15 @@ import time { Date }
 import widgets/dialog
 import widgets/toasts
 import ../../share/calendar { Monday }
-import ../../share/shown_week { Logged, ShownWeek }
+import ../../share/shown_week { Logged, ShownWeek, UndoTime }
 import ../../share/training { Feeling, Workout }
 import ../../src/logbook
 import ./layout { Field }
+import ./undo_clock { undo_clock }
 import ./words
 
-pub view LogDialog(week: ShownWeek, workout: Workout, on.close) {
+pub view LogDialog(week: ShownWeek, workout: Workout, undo_time: UndoTime, on.close) {
+  live clock = undo_clock(undo_time)
   live decision = calls.deciding_on(workout)
   live dates = week.days.map(day => day.date).filter(date => date <= week.today).reversed()
 
@@ -61,15 +63,22 @@ pub view LogDialog(week: ShownWeek, workout: Workout, on.close) {
         }
       </fieldset>
       <label>"Comment for your coach" <textarea name="comment"></textarea></label>
-      <small class="muted">
-        "You can undo this for ten minutes. After that, its day is fixed."
-      </small>
+      <small class="muted" aria-live="polite">{undo_terms(@clock.time)}</small>
       <footer>
         <button type="button" on.click={on.close()}>"Cancel"</button>
         <button class="primary">"Log workout"</button>
       </footer>
     </form>
   </dialog.AlertDialog>
+}
+
+fn undo_terms(undo_time: UndoTime) -> Text {
+  match undo_time {
+    :not_begun => "You can undo this for ten minutes. After that, its day is fixed."
+    :running(until, _) =>
+      "You can undo this until {locale.moment_time(until)}. After that, its day is fixed."
+    :over => "This log can't be undone, so check its day."
+  }
 }
 
 // That's today, or in a week that's over, the day that the workout was first suggested for.

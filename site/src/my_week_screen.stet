@@ -82,6 +82,7 @@ view MyWeek(week: ShownWeek) {
     <LogDialog
       week={week}
       workout={entry.workout}
+      undo_time={entry.undo_time}
       key={entry.workout.id}
       on.close={@logging_id = none}
     />
