@@ -430,12 +430,10 @@ test "the form's words and the Undo button keep to those minutes, even with no n
 test "a copy has its own ten minutes, and a coach's edit gives no more" {
   play(() => {
     (ann, bo) = (coached("ann", [:tempo]), coached("bo"))
-    tempo = ann.workout(:tempo)
     log(ann, :tempo, 1)
     ann.runner.send(undoing(ann.week().entries[0]))
     move_clock(11m)
-    change = Edit.of(tempo.details, details_of(:hills))
-    _ = ann.coach.send(Server.coaching.update(ann.id, march(1), tempo.id, change))
+    ann.rewrite(:tempo, details_of(:hills))
     ann.coach.send(Server.coaching.copy_week(ann.id, march(1), [bo.id], march(1)))
     log(ann, :hills, 1)
     log(bo, :hills, 1)

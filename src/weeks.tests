@@ -3,11 +3,12 @@ import server/scenarios { anonymous, move_clock, wait }
 import ../share/calendar { date, march }
 import ../share/training { Details }
 import ./account { join_by_form, joined }
-import ./coaching { coached, details_of }
+import ./coaching { Pair, coached, details_of }
 import ./free_days { tick }
 import ./logbook { log }
 import ./main { play }
 import ./week { week_of }
+import ./trends
 
 with scenarios
 
@@ -188,5 +189,54 @@ test "a click that misses a form doesn't throw away what's typed in it" with tes
     expect tab.is_visible(field) and tab.value(field) == "2027-03-15"
     tab.press("escape")
     expect not tab.is_visible(field)
+  })
+}
+
+// ## A miss stays as it was
+
+// It's Thursday. Ann missed Tempo on Monday, and the Recovery that it was eased into on Wednesday.
+fn with_an_eased_tempo() -> Pair {
+  ann = coached("ann", [:tempo])
+  tick(ann, [1, 3, 5])
+  move_clock(24h)
+  ann.rewrite(:tempo, details_of(:recovery))
+  move_clock(48h)
+  ann
+}
+
+test "a coach's edit changes the plan, and not what was missed" with test_tabs {
+  play(() => {
+    ann = with_an_eased_tempo()
+    is_renamed = each(false, true)
+    if is_renamed {
+      ann.rewrite(:recovery, Details { ..details_of(:recovery), title: "Jog" })
+    }
+
+    title = if is_renamed { "Jog" } else { "Recovery" }
+    for tab in [ann.runner.open_tab("/"), ann.coach.open_tab("/runners/{ann.id}")] {
+      expect board(tab) == ["missed Tempo", "", "missed Recovery", "", title, "", ""]
+      expect tab.texts(css(".miss")) == [
+        "Tempo was missed on Monday, is now {title}, and has moved to Friday.",
+        if is_renamed {
+          "Recovery was missed on Wednesday, is now Jog, and has moved to Friday."
+        } else {
+          "Recovery was missed on Wednesday, and has moved to Friday."
+        },
+      ]
+    }
+
+    expect ann.coach.open_tab("/runners").texts(css("td.day-cell"))
+      == ["Missed Tempo", "", "Missed Recovery", "", "Recovery (easy)", "", ""]
+    expect ann.coach.send(Server.trends.by_kind(1, none)).map(it => it.kind) == [:recovery]
+  })
+}
+
+test "a late log of an edited workout hides only that day's miss" with test_tabs {
+  play(() => {
+    ann = with_an_eased_tempo()
+    log(ann, :recovery, 3)
+    tab = ann.runner.open_tab("/")
+    expect board(tab) == ["missed Tempo", "", "Recovery", "", "Rest", "", ""]
+    expect tab.texts(css(".tile.done strong")) == ["Recovery"]
   })
 }
