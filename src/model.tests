@@ -7,7 +7,8 @@ import ../share/shown_week { DropReason }
 pub type WeekIndex = Int where 0 <= it <= 2
 pub type Outcome = done(Int) | planned(Int) | dropped(DropReason) | waiting
 
-pub data Run { title: Text, is_hard: Bool, done_on: Int? = none, first_logged_at: Int? = none }
+// `id` is the title that it was added with.
+pub data Run { id: Text, title: Text, is_hard: Bool, done_on: Int? = none, first_logged_at: Int? = none }
 
 pub data ModelWeek {
   runs: List<Run> = [],
@@ -20,18 +21,18 @@ pub data Model {
   hours_ahead: Int,  // of UTC, where the runner is
   today: Int,
   weeks: List<ModelWeek> = List.filled(3, ModelWeek {}),
-  missed: Map<Int, Text> = Map(),  // a title, by day
+  missed: Map<Int, Run> = Map(),  // as it was when the day ended, by day
 }
 
 pub fn Model.is_over(self, week: WeekIndex) -> Bool { @today >= 7 * week + 7 }
 
-// What becomes of each workout, by its week and its title.
+// What becomes of each workout, by its week and its id.
 pub fn Model.outcomes(self) -> Map<(Int, Text), Outcome> {
   var taken = Set<Int>(), hard = Set<Int>(), outcomes = Map<(Int, Text), Outcome>()
   for index, week in @weeks {
     for run in week.runs {
       day = run.done_on else continue
-      outcomes[(index, run.title)] = :done(day)
+      outcomes[(index, run.id)] = :done(day)
       taken.add(day)
       if run.is_hard { hard.add(day) }
     }
@@ -43,11 +44,11 @@ pub fn Model.outcomes(self) -> Map<(Int, Text), Outcome> {
       open = days.filter(day => day >= @today and week.is_free[day % 7] and not taken.has(day))
       suitable = open.filter(day => not (run.is_hard and (hard.has(day - 1) or hard.has(day + 1))))
       if suitable.first() is some(day) {
-        outcomes[(index, run.title)] = :planned(day)
+        outcomes[(index, run.id)] = :planned(day)
         taken.add(day)
         if run.is_hard { hard.add(day) }
       } else {
-        outcomes[(index, run.title)] = @left_out(index, not open.is_empty())
+        outcomes[(index, run.id)] = @left_out(index, not open.is_empty())
       }
     }
   }
@@ -64,8 +65,11 @@ fn Model.left_out(self, week: WeekIndex, had_open_day: Bool) -> Outcome {
 pub fn Model.pass(edit self, minutes: Int) {
   @minute += minutes
   while @minute + 60 * @hours_ahead >= (@today + 1) * 24 * 60 {
-    for key, outcome in @outcomes() {
-      if outcome == :planned(@today) { @missed[@today] = key.1 }
+    outcomes = @outcomes()
+    for index, week in @weeks {
+      for run in week.runs {
+        if outcomes[(index, run.id)] == :planned(@today) { @missed[@today] = run }
+      }
     }
 
     @today += 1
@@ -77,11 +81,11 @@ pub fn Model.fly(edit self, hours_ahead: Int) {
   @pass(0)  // It may be tomorrow there.
 }
 
-pub fn Model.shown_miss(self, day: Int) -> Text? {
-  (title, runs) = (try @missed.get(day), @weeks[day / 7].runs)
-  run = try runs.first_where(it => it.title == title)
+pub fn Model.shown_miss(self, day: Int) -> Run? {
+  (miss, runs) = (try @missed.get(day), @weeks[day / 7].runs)
+  run = try runs.first_where(it => it.id == miss.id)
   was_run_by_then = run.done_on is some(done) and done <= day
-  if was_run_by_then or runs.any(it => it.done_on == day) { none } else { title }
+  if was_run_by_then or runs.any(it => it.done_on == day) { none } else { miss }
 }
 
 // ## Changes
@@ -99,12 +103,18 @@ pub fn Model.flip_effort(edit self, week: WeekIndex, at: Size) -> Bool {
   true
 }
 
+pub fn Model.rename(edit self, week: WeekIndex, at: Size, title: Str) -> Bool {
+  if @is_over(week) or @weeks[week].runs[at].done_on is not none { return false }
+  @weeks[week].runs[at].title = title
+  true
+}
+
 pub fn Model.remove(edit self, week: WeekIndex, at: Size) -> Bool {
   if @is_over(week) or @weeks[week].runs[at].done_on is not none { return false }
   removed = @weeks[week].runs.remove(at)
 
-  // Its misses go with it, and don't pass to a later copy that has the same title.
-  @missed.retain((day, title) => day / 7 != week or title != removed.title)
+  // Its misses go with it, and don't pass to a later copy that has the same id.
+  @missed.retain((day, miss) => day / 7 != week or miss.id != removed.id)
   true
 }
 
@@ -117,7 +127,7 @@ pub fn Model.put_first(edit self, week: WeekIndex, at: Size) -> Bool {
 
 pub fn Model.copy_week(edit self, from: WeekIndex, to: WeekIndex) -> Bool {
   if @is_over(to) or @weeks[from].runs.is_empty() or not @weeks[to].runs.is_empty() { return false }
-  @weeks[to].runs = @weeks[from].runs.map(run => Run { title: run.title, is_hard: run.is_hard })
+  @weeks[to].runs = @weeks[from].runs.map(run => Run { id: run.id, title: run.title, is_hard: run.is_hard })
   true
 }
 

@@ -12,7 +12,7 @@ import ./main { play }
 import ./model { Model, Outcome, Run, WeekIndex }
 
 type Pick = Int where 0 <= it <= 5
-type WorkoutStep = flip_effort | remove | put_first | undo | log(Day)
+type WorkoutStep = flip_effort | rename | remove | put_first | undo | log(Day)
 
 table Pause   | minutes: Int {
   a_moment    | 3
@@ -77,7 +77,8 @@ fn take_step(edit pair: Pair, edit model: Model, step: Step, new_title: Str) {
   match step {
     :add(week, is_hard) => {
       call = Server.coaching.add(id, march(1 + 7 * week), details_for(new_title, is_hard))
-      expect is_accepted(coach, call) == model.add(week, Run { title: new_title, is_hard })
+      expect is_accepted(coach, call)
+        == model.add(week, Run { id: new_title, title: new_title, is_hard })
     }
     :copy_week(from, to) => {
       call = Server.coaching.copy_week(id, march(1 + 7 * from), [id], march(1 + 7 * to))
@@ -124,6 +125,12 @@ fn take_workout_step(
       call = Server.coaching.update(id, monday, workout.id, change)
       expect is_accepted(coach, call) == model.flip_effort(week, at)
     }
+    :rename => {
+      title = "Renamed at {model.minute}"
+      change = Edit.of(workout.details, details_for(title, workout.is_hard()))
+      call = Server.coaching.update(id, monday, workout.id, change)
+      expect is_accepted(coach, call) == model.rename(week, at, title)
+    }
     :remove => {
       call = Server.coaching.remove(id, monday, Seen.of(workout))
       expect is_accepted(coach, call) == model.remove(week, at)
@@ -162,7 +169,7 @@ fn compare_weeks(pair: Pair, model: Model) {
   for index, week in model.weeks {
     shown = pair.week(march(1 + 7 * index))
     expect shown.entries.map(entry => (entry.workout.details, outcome_of(entry.status)))
-      == week.runs.map(run => (details_for(run.title, run.is_hard), outcomes[(index, run.title)]))
+      == week.runs.map(run => (details_for(run.title, run.is_hard), outcomes[(index, run.id)]))
     for i, run in week.runs {
       age = run.first_logged_at.map(first => model.minute - first)
       expect match shown.entries[i].undo_time {
@@ -174,7 +181,8 @@ fn compare_weeks(pair: Pair, model: Model) {
 
     for i, day in shown.days {
       expect day.is_free == week.is_free[i]
-      expect day.missed?.workout.details.title == model.shown_miss(7 * index + i)
+      expect (day.missed?.workout.details).map(it => (it.title, it.kind, it.effort is :hard))
+        == model.shown_miss(7 * index + i).map(it => (it.title, kind_for(it.is_hard), it.is_hard))
     }
   }
 }
@@ -195,7 +203,7 @@ fn compare_trends(pair: Pair, model: Model) {
     for index, week in model.weeks {
       if not 0 <= model.today / 7 - index <= 11 { continue }
       for run in week.runs {
-        if run.is_hard == is_hard { counted.push(outcomes[(index, run.title)]) }
+        if run.is_hard == is_hard { counted.push(outcomes[(index, run.id)]) }
       }
     }
 
