@@ -1,7 +1,7 @@
 // A planned week, as the server sends it to the page.
 import time { Date }
 import ./calendar { FreeDays, Monday }
-import ./training { Report, Workout }
+import ./training { Miss, Report, Workout }
 
 pub table DropReason | text: Str {
   no_free_day        | "No free day is left for it."
@@ -24,7 +24,7 @@ pub data Entry {
   undo_time: UndoTime,
 }
 
-pub data ShownDay { key date: Date, is_free: Bool, entries: List<Entry>, missed: Entry? }
+pub data ShownDay { key date: Date, is_free: Bool, entries: List<Entry>, missed: Miss? }
 
 pub data ShownWeek {
   runner_id: Text,

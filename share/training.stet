@@ -31,6 +31,16 @@ pub data Workout { key id: Text, details: Details }
 
 pub fn Workout.is_hard(self) -> Bool { @details.effort == :hard }
 
+// A workout as it was when its day ended without it.
+pub data Miss { workout_id: Text, title: Title, kind: Kind, effort: Effort }
+
+pub fn Workout.as_miss(self) -> Miss {
+  claim result.workout_id == @id and result.title == @details.title
+  claim result.kind == @details.kind and result.effort == @details.effort
+
+  Miss { workout_id: @id, title: @details.title, kind: @details.kind, effort: @details.effort }
+}
+
 pub table Feeling | label: Str {
   great           | "Great"
   fine            | "Fine"

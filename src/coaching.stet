@@ -9,6 +9,7 @@ import ./account
 import ./state { State }
 import ./week { Week }
 import ./week_rules { have_distinct_ids }
+import ./weeks { miss_to_show }
 
 // This leaves room for spares, though at most seven can be suggested.
 const max_workouts = 14
@@ -57,6 +58,16 @@ export mutation update(
   id: Text,
   change: Edit<Details>,
 ) -> Details {
+  // No edit changes what a day shows as missed.
+  claim if succeeds
+      and access.diary(user, runner_id) returns diary
+      and diary.schedule(old db, monday, tx.now) returns before
+      and diary.schedule(db, monday, tx.now) returns after {
+    every day in 0..7 {
+      miss_to_show(after.week, day) == miss_to_show(before.week, day)
+    }
+  }
+
   var week = access.week_to_plan(db, user, tx, runner_id, monday)
   index = find_unfinished(week, id)
   details = change.over(week.workouts[index].details)

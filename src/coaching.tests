@@ -51,7 +51,9 @@ pub fn Pair.workout(self, kind: Kind, monday: Date = march(1)) -> Workout {
 // The coach edits their workout of this kind in the week of March 1.
 pub fn Pair.rewrite(self, kind: Kind, details: Details) {
   workout = @workout(kind)
-  _ = @coach.send(Server.coaching.update(@id, march(1), workout.id, Edit.of(workout.details, details)))
+  _ = @coach.send(
+    Server.coaching.update(@id, march(1), workout.id, Edit.of(workout.details, details))
+  )
 }
 
 test "a workout is added once, even if it's sent again after the server is killed" {

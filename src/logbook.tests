@@ -139,7 +139,7 @@ test "a late log of a hard Sunday doesn't change what was missed on the Monday a
     tick(ann, [8])
     move_clock(8 * 24h)
     log(ann, :long_run, 7)
-    expect ann.week(march(8)).days[0].missed?.workout.details.kind == :tempo
+    expect ann.week(march(8)).days[0].missed?.kind == :tempo
   })
 }
 
@@ -152,7 +152,7 @@ test "nor does undoing that log just after the Monday has ended" {
     log(ann, :long_run, 7)
     wait(8m)
     ann.runner.send(undoing(ann.week().entries[0]))
-    expect ann.week(march(8)).days[0].missed?.workout.details.kind == :recovery
+    expect ann.week(march(8)).days[0].missed?.kind == :recovery
   })
 }
 

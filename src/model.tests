@@ -8,7 +8,13 @@ pub type WeekIndex = Int where 0 <= it <= 2
 pub type Outcome = done(Int) | planned(Int) | dropped(DropReason) | waiting
 
 // `id` is the title that it was added with.
-pub data Run { id: Text, title: Text, is_hard: Bool, done_on: Int? = none, first_logged_at: Int? = none }
+pub data Run {
+  id: Text,
+  title: Text,
+  is_hard: Bool,
+  done_on: Int? = none,
+  first_logged_at: Int? = none,
+}
 
 pub data ModelWeek {
   runs: List<Run> = [],
@@ -127,7 +133,8 @@ pub fn Model.put_first(edit self, week: WeekIndex, at: Size) -> Bool {
 
 pub fn Model.copy_week(edit self, from: WeekIndex, to: WeekIndex) -> Bool {
   if @is_over(to) or @weeks[from].runs.is_empty() or not @weeks[to].runs.is_empty() { return false }
-  @weeks[to].runs = @weeks[from].runs.map(run => Run { id: run.id, title: run.title, is_hard: run.is_hard })
+  @weeks[to].runs =
+    @weeks[from].runs.map(run => Run { id: run.id, title: run.title, is_hard: run.is_hard })
   true
 }
 

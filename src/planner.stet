@@ -70,17 +70,17 @@ pub fn plan(week: Week, setting: Setting) -> List<Slot> {
   slots
 }
 
-// The id of the workout that the plan suggests for a day, once that day has come.
-pub fn suggestion_on(week: Week, day: Day, is_day_before_hard: Bool) -> Text? {
+// The workout that the plan suggests for a day, once that day has come.
+pub fn suggestion_on(week: Week, day: Day, is_day_before_hard: Bool) -> Workout? {
   spec planned = plan(week, Setting { days_gone: day, is_day_before_hard })
   claim every slot in planned {
-    if slot.place == :planned(day) { result == slot.workout.id }
+    if slot.place == :planned(day) { result == slot.workout }
   }
 
   claim result is none or any slot in planned { slot.place == :planned(day) }
 
   slots = plan(week, Setting { days_gone: day, is_day_before_hard })
-  slots.first_where(slot => slot.place == :planned(day))?.workout.id
+  slots.first_where(slot => slot.place == :planned(day))?.workout
 }
 
 fn logged_place(week: Week, workout: Workout) -> Place {

@@ -38,7 +38,7 @@ test "a runner can't erase yesterday's miss by way of a time zone where it's sti
     ann.runner.send(Server.profile.set_time_zone("Pacific/Honolulu"))
     _ = ann.runner.post_call(Server.free_days.set(march(1), false))
     ann.runner.send(Server.profile.set_time_zone("Europe/London"))
-    expect ann.week().days[0].missed?.workout.details.kind == :tempo
+    expect ann.week().days[0].missed?.kind == :tempo
   })
 }
 

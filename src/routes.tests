@@ -181,7 +181,7 @@ fn compare_weeks(pair: Pair, model: Model) {
 
     for i, day in shown.days {
       expect day.is_free == week.is_free[i]
-      expect (day.missed?.workout.details).map(it => (it.title, it.kind, it.effort is :hard))
+      expect day.missed.map(it => (it.title, it.kind, it.effort is :hard))
         == model.shown_miss(7 * index + i).map(it => (it.title, kind_for(it.is_hard), it.is_hard))
     }
   }

@@ -58,7 +58,7 @@ fn with_misses_recorded(week: Week, setting: Setting) -> Week {
   var missed = copy week.missed
   missed.truncate(days_gone)  // A first time zone or a corrected clock can bring a day back.
   for day in missed.size..days_gone {
-    missed.push(planner.suggestion_on(week, day, setting.is_day_before_hard))
+    missed.push(planner.suggestion_on(week, day, setting.is_day_before_hard)?.as_miss())
   }
 
   Week { ..week, missed }

@@ -1,5 +1,5 @@
 import ../share/calendar { Day, FreeDays, date, march }
-import ./week { finish_on, week_of, workout }
+import ./week { finish_on, miss, week_of, workout }
 
 // The weeks are those of March 1, March 8 and so on.
 fn schedule_of(weeks: [Week], index: Int, today: Date) -> Schedule {
@@ -33,9 +33,9 @@ test "an easy Sunday leaves the next Monday open" {
 
 test "a day that ends with its suggestion undone is recorded, whatever changes later" {
   var week = schedule_of([week_of("Ab", free: "M.WT...")], 0, march(3)).week
-  expect week.missed == [some("A"), none]
+  expect week.missed == [miss("A"), none]
   week.workouts.swap(0, 1)
-  expect schedule_of([week], 0, march(4)).week.missed == [some("A"), none, some("b")]
+  expect schedule_of([week], 0, march(4)).week.missed == [miss("A"), none, miss("b")]
   expect schedule_of([week], 0, march(1)).week.missed.is_empty()
 }
 

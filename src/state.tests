@@ -1,8 +1,9 @@
 // These tests break each rule in `State.rules` on purpose. The mutations never do, so nothing else
 // would notice if a rule were weakened or removed.
 import ../share/calendar { Day, march }
+import ../share/training { Miss }
 import ./schedule
-import ./week { Finish, finish_on, week_of, workout }
+import ./week { Finish, finish_on, miss, week_of, workout }
 
 data Caller { id: Text, role: Role = :runner }
 
@@ -17,7 +18,7 @@ const logged_at = march(3).start_of_day()
 fn is_allowed(caller: Caller, later: Duration = 1h, make_edit: fn(edit State)) -> Bool {
   var before = State {}, anns_week = week_of("AbC")
   anns_week.finished["A"] = new_log(1, 0s)
-  anns_week.missed = [some("A"), none]
+  anns_week.missed = [miss("A"), none]
   before.weeks.put(("ann", march(1)), Private("ann", anns_week))
 
   var after = copy before
@@ -181,17 +182,34 @@ test "a day that has passed keeps its tick" {
 
 test "nobody can make up, erase or alter a miss" {
   caller = each(ann, coach)
-  expect may_edit(caller, 24h, it => { it.missed = [some("A"), none, some("b")] })
-  forged: List<Text?> = each(
-    [none, none, some("b")],
-    [some("b"), none, some("b")],
-    [some("A"), some("C"), some("b")],
-    [some("A"), none, some("C")],
-    [some("A"), none, none],
-    [some("A")],
-    [some("A"), none, some("b"), some("b")],
+  expect may_edit(caller, 24h, it => { it.missed = [miss("A"), none, miss("b")] })
+  forged: List<Miss?> = each(
+    [none, none, miss("b")],
+    [miss("b"), none, miss("b")],
+    [miss("A"), miss("C"), miss("b")],
+    [miss("A"), none, miss("C")],
+    [miss("A"), none, none],
+    [miss("A")],
+    [miss("A"), none, miss("b"), miss("b")],
   )
   expect not may_edit(caller, 24h, it => { it.missed = forged })
+}
+
+test "a miss doesn't follow an edit to its workout, even if it's only now being recorded" {
+  var edited = workout("b")
+  match each(0..3) {
+    0 => edited.details.title = "Jog"
+    1 => edited.details.kind = :hills
+    else => edited.details.effort = :hard
+  }
+
+  follows = each(false, true)
+  allowed = may_edit(coach, 24h, it => {
+    it.workouts[1] = edited
+    if follows { it.missed[2] = edited.as_miss() }
+  })
+
+  expect allowed != follows
 }
 
 test "a change can't leave a day that has ended out of the record" {

@@ -1,8 +1,9 @@
 // One runner's week, as it's saved. Which day an unfinished workout falls on isn't saved, but is
 // worked out from this whenever someone looks.
 import time { Date }
+import server/store
 import ../share/calendar { Day, FreeDays }
-import ../share/training { Report, Workout }
+import ../share/training { Miss, Report, Workout }
 import ./routine { Routine }
 
 // How long a runner has to take back a slip, from the time of the workout's first log.
@@ -19,8 +20,8 @@ pub data Week {
   // When each workout that has had a log undone was first logged, by its id.
   undone: Map<Text, Moment> = Map(),
 
-  // For each day that has ended, the id of the workout that was still suggested for it, if any.
-  missed: List<Text?> = [],
+  // For each day that has ended, the workout that was still suggested for it, if any.
+  missed: List<Miss?> = [],
 }
 
 pub fn Week.ran_hard_on(self, day: Day) -> Bool {
@@ -35,4 +36,32 @@ pub fn Week.is_unticked(self) -> Bool { not @has_own_days and not @free_days.has
 
 pub fn Week.blank(routine: Routine, monday: Date) -> Week {
   Week { free_days: routine.days_in(monday) }
+}
+
+// ## Weeks that an earlier release saved
+
+// Its misses were only workout ids.
+data WeekV1 {
+  workouts: List<Workout> = [],
+  free_days: FreeDays = [false; 7],
+  has_own_days: Bool = false,
+  finished: Map<Text, Finish> = Map(),
+  missed: List<Text?> = [],
+}
+
+pub WeekV1 is store.Row
+
+pub Week is store.Row {
+  version = 2
+
+  // Each miss takes its workout as it stands. If that's been removed, the miss was hidden for good.
+  fn upgrade(take old: WeekV1) -> Week {
+    Week {
+      missed: old.missed.map(id => old.workouts.first_where(it => it.id == id)?.as_miss()),
+      workouts: old.workouts,
+      free_days: old.free_days,
+      has_own_days: old.has_own_days,
+      finished: old.finished,
+    }
+  }
 }

@@ -20,3 +20,25 @@ pub fn week_of(workouts: Str, free: Str = "MTWTFSS") -> Week {
   for day in 0..7 { week.free_days[day] = free[day] != '.' }
   week
 }
+
+// A miss of one of those workouts.
+pub fn miss(letter: Str) -> Miss? {
+  effort: Effort = if letter[0] is 'A'..='Z' { :hard } else { :easy }
+  Miss { workout_id: letter, title: letter, kind: :tempo, effort }
+}
+
+test "an earlier release's misses take their workouts as they stand, and its logs count as first" {
+  var earlier = WeekV1 {
+    workouts: [workout("A", :hard), workout("b")],
+    free_days: [true; 7],
+    has_own_days: true,
+    missed: [some("b"), none, some("removed"), some("A")],
+  }
+
+  earlier.finished["A"] = finish_on(4)
+  week = Week.upgrade(earlier)
+  expect week.missed == [miss("b"), none, none, miss("A")]
+  expect week.first_logged_at("A") == Moment.epoch() and week.first_logged_at("b") is none
+  expect (week.workouts, week.free_days, week.has_own_days, week.finished)
+    == (earlier.workouts, earlier.free_days, true, earlier.finished)
+}

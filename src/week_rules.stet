@@ -1,6 +1,6 @@
 // How a saved week may change, whoever changes it. The limits are written out here, and not taken
 // from the code that these rules judge.
-import ../share/training { Workout }
+import ../share/training { Miss, Workout }
 import ./planner
 import ./roles
 import ./week { Week }
@@ -110,13 +110,13 @@ pub fn are_misses_of(
   week: Week,
   days_gone: Int,
   ran_hard_day_before: Bool,
-  missed: [Text?],
+  missed: [Miss?],
 ) -> Bool {
-  missed.size == days_gone.clamp(0, 7) and every day, id in missed {
+  missed.size == days_gone.clamp(0, 7) and every day, miss in missed {
     if day < week.missed.size {
-      id == week.missed[day]
+      miss == week.missed[day]
     } else {
-      id == planner.suggestion_on(week, day, ran_hard_day_before)
+      miss == planner.suggestion_on(week, day, ran_hard_day_before)?.as_miss()
     }
   }
 }

@@ -4,11 +4,12 @@ import time { Date }
 import server/backend { Now, User }
 import ../share/calendar { Day, Monday, date_of }
 import ../share/shown_week { Entry, Logged, ShownDay, ShownWeek, Status, UndoTime }
+import ../share/training { Miss }
 import ./access { Diary }
 import ./planner { Place }
 import ./schedule { Schedule }
 import ./state { State }
-import ./week { undo_time }
+import ./week { Week, undo_time }
 
 export query mine(user: User, db: State, now: Now, date: Date?) -> ShownWeek {
   show(db, access.own_diary(user), monday_of(date else db.today_for(user.id, now)), now)
@@ -32,6 +33,10 @@ pub fn show(db: State, diary: Diary, monday: Monday, now: Moment) -> ShownWeek {
       and result.today == db.today_for(diary.runner_id(), now)
       and are_entries_of(the_plan, monday, result.entries)
       and are_days_of(the_plan, result.entries, monday, result.days)
+  }
+
+  claim if succeeds {
+    every i, day in result.days { day.missed == miss_to_show(the_plan.week, i) }
   }
 
   runner_id = diary.runner_id()
@@ -100,10 +105,10 @@ fn show_day(planned: Schedule, entries: [Entry], monday: Monday, day: Day) -> Sh
 }
 
 // A late log can show that a workout had been run by then after all.
-fn missed_on(planned: Schedule, entries: [Entry], day: Day, date: Date) -> Entry? {
-  some(some(id)) = planned.week.missed.get(day) else return none
-  entry = try entries.first_where(it => it.workout.id == id)
-  if entry.status is :done(log) and log.date <= date { none } else { entry }
+fn missed_on(planned: Schedule, entries: [Entry], day: Day, date: Date) -> Miss? {
+  some(some(miss)) = planned.week.missed.get(day) else return none
+  entry = try entries.first_where(it => it.workout.id == miss.workout_id)
+  if entry.status is :done(log) and log.date <= date { none } else { entry.workout.as_miss() }
 }
 
 // ## What the claims mean
@@ -145,4 +150,17 @@ pub spec fn are_days_of(
 
 pub spec fn is_on(entry: Entry, date: Date) -> Bool {
   entry.status == :planned(date) or (entry.status is :done(log) and log.date == date)
+}
+
+// A day shows the miss that was recorded for it, unless a removal or a late log hides that. No
+// workout's details come into it.
+pub spec fn miss_to_show(week: Week, day: Int) -> Miss? {
+  some(some(miss)) = week.missed.get(day) else return none
+  is_removed = every workout in week.workouts { workout.id != miss.workout_id }
+  was_run_by_then = week.finished.get(miss.workout_id) is some(log) and log.day <= day
+  has_log = any workout in week.workouts {
+    week.finished.get(workout.id) is some(log) and log.day == day
+  }
+
+  if is_removed or was_run_by_then or has_log { none } else { miss }
 }

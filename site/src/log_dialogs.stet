@@ -84,7 +84,7 @@ fn undo_terms(undo_time: UndoTime) -> Text {
 // That's today, or in a week that's over, the day that the workout was first suggested for.
 fn likeliest_date(week: ShownWeek, workout: Workout) -> Date {
   if not calendar.is_over(week.monday, week.today) { return week.today }
-  week.days.first_where(day => day.missed?.workout.id == workout.id)?.date
+  week.days.first_where(day => day.missed?.workout_id == workout.id)?.date
     else calendar.date_of(week.monday, 6)
 }
 

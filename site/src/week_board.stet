@@ -25,10 +25,10 @@ pub view WeekBoard(week: ShownWeek, availability: view(ShownDay)) {
 
 view DayContents(day: ShownDay) {
   for entry in day.entries key entry.workout.id { <Tile entry={entry}/> }
-  if day.missed is some(entry) {
+  if day.missed is some(miss) {
     <div class="tile missed">
       <small>"Missed"</small>
-      <s>{entry.workout.details.title}</s>
+      <s>{miss.title}</s>
     </div>
   } else if day.entries.is_empty() and day.is_free {
     <p class="rest">"Rest"</p>
@@ -51,7 +51,7 @@ view Tile(entry: Entry) {
 // Says what was missed, and what has become of it.
 pub view Misses(week: ShownWeek) {
   for entry in week.entries key entry.workout.id {
-    days = week.days.filter(day => day.missed?.workout.id == entry.workout.id)
+    days = week.days.filter(day => day.missed?.workout_id == entry.workout.id)
     if days.is_empty() or entry.is_done() { continue }
     when = locale.list(days.map(day => words.weekday(day.date)))
     <p class="miss">
