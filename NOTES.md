@@ -1,9 +1,6 @@
 # Notes
 
 ## Open questions
-- **May a coach rewrite a workout that was missed or dropped?** Today they can until its week ends.
-  If Monday's missed Tempo is edited into a Recovery, Monday shows a missed Recovery, and a dropped
-  workout that's removed leaves "Falling out". The alternative is to keep a copy of what it was.
 - **May two runners have the same name?** Today anyone can join and take a client's name, and only
   People shows the addresses, so a coach could write that client's plan and notes for a stranger.
   The alternatives are to join only by invitation, or to show the address beside each name.
@@ -40,6 +37,7 @@ What has happened stays as it happened:
 - The workouts of a week that's over can't be changed.
 - A day that has passed can't be ticked or unticked, even by saving new usual days.
 - Which workout was missed on a day that has ended isn't altered by a later change, to any week.
+- No edit to a workout changes what an ended day shows as missed.
 
 ## Other rules
 - A week runs from Monday to Sunday, in the runner's own time zone. That's UTC until their first
@@ -59,6 +57,12 @@ What has happened stays as it happened:
 - Until a runner has ticked anything in a week, its workouts wait, and don't count as dropped.
 - A workout is missed if its suggested day ends with nothing logged on it. The miss isn't shown
   once a late log covers that day or puts the workout before it, or if the coach removes the workout.
+- A miss keeps the title, kind and effort that its workout had when the day ended, and that title is
+  shown on the day and in the coach's table. One that an earlier release saved takes its workout as it
+  stood at the upgrade. The plan and "Falling out" use the workout as it is now.
+- Until a missed workout is finished, there's a sentence under the days for each title that it was
+  missed under, which gives its new title if that differs.
+- The coach's table names a planned, finished or dropped workout by its kind, and a miss by its title.
 - A log says what happened, so it may be on a busy day, beside another, or next to a hard day. It can
   be made at any later time, but only for a day in the workout's own week. Its minutes, feeling and
   comment can always be changed.

@@ -10,7 +10,13 @@ pub type Schedule {
   pub readonly setting: Setting,
   pub readonly slots: List<Slot>,
 }
+  claim @slots.size == @week.workouts.size
+  claim every i, slot in @slots { slot.workout == @week.workouts[i] }
   claim every slot in @slots { planner.is_as_logged(@week, slot) }
+  // Nothing is suggested for a day that has ended.
+  claim every slot in @slots {
+    if slot.place is :planned(day) { day >= @week.missed.size }
+  }
 
 // `week_at` gives any of the runner's weeks, which is blank if nothing has been saved for it.
 pub fn make(monday: Monday, today: Date, week_at: fn(Monday) -> Week) -> Schedule {

@@ -27,7 +27,7 @@ test "a coach lands on every runner's reshaped week, which follows their changes
       == ["ann", "1 of 5 done", "bo", "No days ticked", "cy", "No workouts"]
     expect tab.texts(css("th"))[1..5] == ["Mon 1", "Tue 2", "Today", "Thu 4"]
     expect tab.texts(css("td.day-cell"))[..7]
-      == ["Tempo (hard, done)", "Missed", "", "Easy run (easy)", "", "", ""]
+      == ["Tempo (hard, done)", "Missed Easy run", "", "Easy run (easy)", "", "", ""]
     expect tab.texts(css(".lost")) == ["Long run", "Recovery", "Strength"]
     expect tab.texts(css(".stats dd")) == ["1", "1", "3", "1"]
 

@@ -65,7 +65,9 @@ fn entries_of(planned: Schedule, monday: Monday, now: Moment) -> List<Entry> {
 }
 
 fn days_of(planned: Schedule, entries: [Entry], monday: Monday) -> List<ShownDay> {
+  proved require are_entries_of(planned, monday, entries)
   claim are_days_of(planned, entries, monday, result)
+  claim every i, day in result { day.missed == miss_to_show(planned.week, i) }
 
   List.filled_by(7, day => show_day(planned, entries, monday, day))
 }
@@ -94,6 +96,9 @@ fn undo_time_at(now: Moment, first_logged_at: Moment?) -> UndoTime {
 }
 
 fn show_day(planned: Schedule, entries: [Entry], monday: Monday, day: Day) -> ShownDay {
+  proved require are_entries_of(planned, monday, entries)
+  claim result.missed == miss_to_show(planned.week, day)
+
   date = date_of(monday, day)
   on_day = entries.filter(entry => entry.date() == date)
   ShownDay {
@@ -108,7 +113,7 @@ fn show_day(planned: Schedule, entries: [Entry], monday: Monday, day: Day) -> Sh
 fn missed_on(planned: Schedule, entries: [Entry], day: Day, date: Date) -> Miss? {
   some(some(miss)) = planned.week.missed.get(day) else return none
   entry = try entries.first_where(it => it.workout.id == miss.workout_id)
-  if entry.status is :done(log) and log.date <= date { none } else { entry.workout.as_miss() }
+  if entry.status is :done(log) and log.date <= date { none } else { miss }
 }
 
 // ## What the claims mean

@@ -240,3 +240,22 @@ test "a late log of an edited workout hides only that day's miss" with test_tabs
     expect tab.texts(css(".tile.done strong")) == ["Recovery"]
   })
 }
+
+test "a miss with a long title fits a desk and a phone" with test_tabs {
+  set_time_limit(2m)
+  play(() => {
+    ann = coached("ann", [:tempo])
+    ann.rewrite(:tempo, Details { ..details_of(:tempo), title: "W".repeat(60) })
+    tick(ann, [1, 2, 3])
+    move_clock(48h)
+    tab = ann.coach.open_tab("/runners")
+    for width in [1280, 360] {
+      tab.resize(width, 800)
+      expect not tab.overflows_horizontally(css(".squad"))
+      expect tab.bounding_boxes(css("td")).all(cell => cell.x + cell.width <= F64(width))
+    }
+
+    tab.click("ann")
+    expect tab.count(css(".miss")) == 1 and not tab.overflows_horizontally(css("html"))
+  })
+}

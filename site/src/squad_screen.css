@@ -8,7 +8,8 @@
 .pill:is(.effort-hard, .effort-easy) { background: var(--effort-tint); color: var(--effort-text); font-weight: 600 }
 .pill :global(svg) { width: 0.75rem; height: 0.75rem }
 .pill.done { background: var(--effort-solid); color: white }
-.pill.missed { outline: 1px dashed var(--input); outline-offset: -1px; color: var(--muted-foreground) }
+.pill.missed { display: block; outline: 1px dashed var(--input); outline-offset: -1px; color: var(--muted-foreground) }
+.pill.missed s { display: block; white-space: normal; overflow-wrap: anywhere }
 .squad .pill + .pill { margin-top: 0.125rem }
 .legend .pill { padding-block: 0.1875rem }
 

@@ -140,8 +140,8 @@ view DayCell(day: ShownDay) {
       </span>
     </span>
   }
-  if day.missed is not none {
-    <span class="pill missed">"Missed"</span>
+  if day.missed is some(miss) {
+    <span class="pill missed">"Missed " <s>{miss.title}</s></span>
   } else if day.entries.is_empty() and day.is_free {
     <span class="pill muted">"Rest"</span>
   }

@@ -18,7 +18,7 @@
 .tile.missed { border: 1px dashed var(--input); background: none; color: var(--muted-foreground) }
 
 .miss { display: flex; margin: 0; align-items: center; gap: 0.5rem; color: var(--muted-foreground) }
-.miss b { color: var(--foreground) }
+.miss b { color: var(--foreground); overflow-wrap: anywhere }
 
 /* On a narrow screen, each day is a row. */
 @media (width < 56rem) {

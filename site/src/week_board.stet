@@ -51,16 +51,32 @@ view Tile(entry: Entry) {
 // Says what was missed, and what has become of it.
 pub view Misses(week: ShownWeek) {
   for entry in week.entries key entry.workout.id {
-    days = week.days.filter(day => day.missed?.workout_id == entry.workout.id)
-    if days.is_empty() or entry.is_done() { continue }
-    when = locale.list(days.map(day => words.weekday(day.date)))
-    <p class="miss">
-      <Icon name={icons.shuffle}/>
-      <span>
-        <b>{entry.workout.details.title}</b> " was missed on {when}, {outcome(entry, week.today)}."
-      </span>
-    </p>
+    if entry.is_done() { continue }
+    for title, weekdays in missed_weekdays(week, entry.workout.id) {
+      <p class="miss">
+        <Icon name={icons.shuffle}/>
+        <span>
+          <b>{title}</b> " was missed on {locale.list(weekdays)}, "
+          if title != entry.workout.details.title {
+            "is now " <b>{entry.workout.details.title}</b> ", "
+          }
+          "{outcome(entry, week.today)}."
+        </span>
+      </p>
+    }
   }
+}
+
+// The days on which a workout was missed, by the title that it had then.
+fn missed_weekdays(week: ShownWeek, workout_id: Str) -> Map<Text, List<Text>> {
+  var by_title = Map<Text, List<Text>>()
+  for day in week.days {
+    if day.missed is some(miss) and miss.workout_id == workout_id {
+      by_title.get_or_insert(miss.title, []).push(words.weekday(day.date))
+    }
+  }
+
+  by_title
 }
 
 fn outcome(entry: Entry, today: Date) -> Text {
