@@ -1,3 +1,4 @@
+import calls { Edit }
 import test_tabs { css }
 import server/scenarios { becomes_true, move_clock, wait }
 import ../share/calendar { march }
@@ -106,5 +107,40 @@ test "the table sorts by how many workouts were dropped, and finds a runner by n
     expect tab.texts(css("tbody a")) == ["bo", "ann"]
     tab.type("Find a runner", "an")
     expect becomes_true(2s, () => tab.texts(css("tbody a")) == ["ann"])
+  })
+}
+
+// ## Telling runners apart
+
+test "two runners of one name are told apart by their addresses, but only by a coach"
+    with test_tabs {
+  play(() => {
+    (ann, eve) = (coached("ann", [:tempo]), coached("eve"))
+    _ = eve.runner.send(Server.profile.rename(Edit.of("eve", "ann")))
+    tab = ann.coach.open_tab("/runners")
+    expect tab.texts(css("tbody :is(a, .email)"))
+      == ["ann", "ann@example.com", "ann", "eve@example.com"]
+    tab.type("Find a runner", "eve@")
+    expect becomes_true(2s, () => tab.texts(css("tbody .email")) == ["eve@example.com"])
+    tab.click("ann")
+    expect tab.texts(css("hgroup :is(h1, .email)")) == ["ann", "eve@example.com"]
+
+    tab.visit("/runners/{ann.id}")
+    expect tab.texts(css("hgroup :is(h1, .email)")) == ["ann", "ann@example.com"]
+    tab.click("Copy to…")
+    expect tab.texts(css("dialog .email")) == ["ann@example.com"]
+    tab.press_in("To whom", "backspace")
+    tab.type("To whom", "ann")
+    expect tab.texts(css("[role=option] .email")) == ["ann@example.com", "eve@example.com"]
+    tab.type("To whom", "eve@")
+    tab.click(css("[role=option]"))
+    tab.focus("For which week")
+    expect tab.texts(css("dialog .email")) == ["eve@example.com"]
+    tab.click("Copy")
+    expect eve.kinds(march(8)) == [:tempo] and ann.kinds(march(8)).is_empty()
+
+    for path in [Text("/"), "/account", "/runners", "/runners/{ann.id}", "/people"] {
+      expect not eve.runner.open_tab(path).received_text().contains("ann@example.com")
+    }
   })
 }
