@@ -1,6 +1,6 @@
 import calls { Edit }
-import test_tabs { css }
-import server/scenarios { becomes_true, move_clock, wait }
+import test_tabs { BrowserTab, css }
+import server/scenarios { becomes_true, consistently, move_clock, wait }
 import ../share/calendar { march }
 import ./account { joined, signed_in }
 import ./coaching { coached }
@@ -143,4 +143,66 @@ test "two runners of one name are told apart by their addresses, but only by a c
       expect not eve.runner.open_tab(path).received_text().contains("ann@example.com")
     }
   })
+}
+
+test "however someone becomes a runner, a coach's open screens show and find their address"
+    with test_tabs {
+  set_time_limit(2m)
+  play(() => {
+    (ann, (hal, _)) = (coached("ann", [:tempo]), invited("hal", :head_coach))
+    (table, form) = (hal.open_tab("/runners"), hal.open_tab("/runners/{ann.id}"))
+    form.click("Copy to…")
+    form.press_in("To whom", "backspace")
+
+    _ = joined("bo")
+    hal.send(Server.people.invite("ann@example.com", "cy@example.com", :runner))
+    _ = hal.send(Server.people.set_role(hal.send(Server.people.list())[0].id, :runner))
+    expect consistently(3s, () => table.count(css("tbody a")) == table.count(css("tbody .email")))
+
+    runners = hal.send(Server.people.list()).filter(person => person.role is :runner)
+    expect runners.size == 4 and table.count(css("tbody a")) == 4
+    for runner in runners {
+      table.type("Find a runner", runner.email.upper_ascii())
+      form.type("To whom", runner.email.upper_ascii())
+      wait(1s)
+      expect table.texts(css("tr:has(a[href*='{runner.id}']) .email")) == [runner.email]
+      expect form.texts(css("[role=option] .email")).has(runner.email)
+      expect hal.open_tab("/runners/{runner.id}").texts(css("hgroup .email")) == [runner.email]
+    }
+  })
+}
+
+test "the longest address is shown whole, and takes no room from the days" with test_tabs {
+  set_time_limit(2m)
+  play(() => {
+    (ann, width) = (coached("ann", [:tempo, :easy_run]), each(1280, 360))
+    tick(ann, [1, 2, 3])
+    tab = ann.coach.open_tab("/runners")
+    tab.resize(width, 800)
+    widths = tab.bounding_boxes(css("td.day-cell")).map(cell => cell.width)
+
+    email = "{"w".repeat(64)}@{"w".repeat(60)}.{"w".repeat(61)}.{"w".repeat(62)}.com"
+    ann.coach.send(Server.people.invite("bo", email, :runner))
+    expect becomes_true(5s, () => tab.is_visible(email))
+    for i, cell in tab.bounding_boxes(css("td.day-cell"))[..widths.size] {
+      expect cell.width >= widths[i] and cell.x + cell.width <= F64(width)
+    }
+
+    expect_addresses_fit(tab, css("main"))
+    tab.click("bo")
+    expect_addresses_fit(tab, css("main"))
+    tab.visit("/runners/{ann.id}")
+    tab.click("Copy to…")
+    tab.type("To whom", "www")
+    expect_addresses_fit(tab, css("[role=listbox]"))
+    tab.click(css("[role=option]"))
+    expect_addresses_fit(tab, css("dialog"))
+    expect not tab.overflows_horizontally(css("dialog .email", text: email))
+  })
+}
+
+fn expect_addresses_fit(tab: BrowserTab, container: Str) {
+  expect not tab.overflows_horizontally(css("html")) and not tab.overflows_horizontally(container)
+  page = tab.bounding_box(css("html"))
+  expect tab.bounding_boxes(css(".email")).all(it => it.x >= 0.0 and it.x + it.width <= page.width)
 }
