@@ -1,13 +1,11 @@
 # Notes
 
 ## Open questions
-- **May two runners have the same name?** Today anyone can join and take a client's name, and only
-  People shows the addresses, so a coach could write that client's plan and notes for a stranger.
-  The alternatives are to join only by invitation, or to show the address beside each name.
 
 ## Rules that always hold
 Who may see and do what:
-- A **runner** sees their own weeks, and nothing of anyone else's.
+- A **runner** sees their own weeks, and nothing of anyone else's. They're never sent anyone else's
+  email address.
 - Only the runner ticks their free days, and only they log their workouts.
 - A runner can't add, change, remove or reorder workouts.
 - Every **coach** sees every runner's weeks, sets their workouts and the order of importance, and
@@ -81,3 +79,6 @@ What has happened stays as it happened:
   coach, even a lapsed or disabled one. People names the addresses until that notice is dismissed.
   Runners' invitations and accepted accounts stay. A change that's refused, or that changes nothing,
   withdraws nothing.
+- Anyone may join, under any name. A coach always sees a runner's email address with their name in the
+  table, on their page and in the copy form, and the searches there match it too. A long address wraps,
+  and is never cut short, since two may differ only at the end.

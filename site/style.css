@@ -25,6 +25,7 @@ main > header > hgroup { flex: 1 1 12rem }
 .workouts { padding: 0; list-style: none }
 .workouts > li { margin: 0; padding-block: 0.25rem }
 .workouts > li + li { border-top: 1px solid var(--border) }
+.email { display: block; color: var(--muted-foreground); font-size: 0.8125rem; font-weight: 400; line-height: 1.25; white-space: normal; overflow-wrap: anywhere }
 .prompt > * { margin-block: 0 }
 .prompt { justify-content: space-between; min-height: 2rem; color: var(--muted-foreground) }
 
@@ -40,7 +41,7 @@ main > header > hgroup { flex: 1 1 12rem }
 .banner button.primary { background: white; color: var(--track) }
 
 dialog:has(> form) { width: 30rem }
-dialog h2 { overflow-wrap: anywhere }
+dialog :is(h2, [aria-live], [role=status]) { overflow-wrap: anywhere }
 .field-pair { display: grid; grid-template-columns: 3fr 2fr; gap: 0.75rem }
 
 /* Radio buttons that look like a row of tiles. */

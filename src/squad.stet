@@ -1,4 +1,5 @@
 // What a coach sees of all the runners at once.
+import calls
 import time { Date }
 import unicode
 import server/backend { Now, User }
@@ -6,7 +7,8 @@ import ../share/calendar { Monday }
 import ../share/shown_week { ShownWeek }
 import ./access
 import ./account
-import ./state { State }
+import ./roles { Role }
+import ./state { database, State }
 import ./weeks
 
 // `today` is the coach's. Each runner's week is planned by their own.
@@ -26,4 +28,22 @@ export query runners(user: User, db: State) -> List<Runner> {
   ids
     .map(id => Runner { id, name: account.name_of(db, id) })
     .sorted_by(it => unicode.name_key(it.name))
+}
+
+// ## Email addresses
+// These are in the accounts, which a query that takes `db` can't read. So no week ever has one.
+
+// By user id.
+export query emails(user: User) -> Map<Text, Text> {
+  claim if succeeds { user.role > Role.runner.rank() }
+
+  access.check_is_coach(user)
+  Map.of(database.members().list().items, member => (member.id, member.name))
+}
+
+export query email_of(user: User, runner_id: Text) -> Text {
+  claim if succeeds { user.role > Role.runner.rank() }
+
+  access.check_is_coach(user)
+  database.members().get(runner_id)?.name else fail calls.not_found("There's no such runner.")
 }

@@ -38,7 +38,8 @@ test "a coach lands on every runner's reshaped week, which follows their changes
     tab.click("Following week")
     expect tab.texts(css(".stats dd")) == ["0", "0", "0", "3"]
     tab.click("bo")
-    expect tab.texts(css("hgroup > *")) == ["bo", "Next week · Mar 8 – Mar 14, 2027"]
+    expect tab.texts(css("hgroup > *"))
+      == ["bo", "bo@example.com", "Next week · Mar 8 – Mar 14, 2027"]
   })
 }
 

@@ -20,7 +20,7 @@ pub type UserName = Text
 pub data ZoneChange { at: Moment, date: Date }
 
 pub type State {
-  // By user id. Show these to others, and not email addresses.
+  // By user id. Two people may have the same one.
   pub names: store.Table<Text, UserName> = store.Table(),
   pub time_zones: store.Table<Text, Text> = store.Table(),          // by user id
   pub zone_changes: store.Table<Text, ZoneChange> = store.Table(),  // by user id

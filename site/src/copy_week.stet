@@ -7,7 +7,7 @@ import widgets/toasts
 import ../../share/calendar { Monday }
 import ../../share/shown_week { ShownWeek }
 import ../../src/coaching
-import ../../src/squad
+import ../../src/squad { Runner }
 import ../../src/weeks
 import ./words
 
@@ -26,16 +26,12 @@ pub view CopyFromWeekBefore(week: ShownWeek, previous: Monday) {
   }
 }
 
-pub view CopyDialog(week: ShownWeek, on.close) {
-  var chosen: List<combobox.Option> = [
-    combobox.Option { value: week.runner_id, label: week.runner_name },
-  ]
+pub view CopyDialog(week: ShownWeek, email: Str, on.close) {
+  var chosen: List<combobox.Option> = [option_for(week.runner_id, week.runner_name, email)]
   var search = ""
   live runners = Server.squad.runners()
-  live options = @runners.map(all => {
-    matching = all.filter(runner => text_search.contains(runner.name, @search))
-    matching.map(runner => combobox.Option { value: runner.id, label: runner.name })
-  })
+  live emails = Server.squad.emails()
+  live options = options_matching(@search, @runners, @emails)
 
   <dialog.AlertDialog aria-label="Copy these workouts" on.close={on.close()}>
     <form
@@ -56,7 +52,10 @@ pub view CopyDialog(week: ShownWeek, on.close) {
           options={@options}
           on.search={@search = value}
           on.change={@chosen = value}
-        />
+        >
+          view row(option) { <NameAndEmail option={option}/> }
+          view chip(option) { <NameAndEmail option={option}/> }
+        </combobox.MultiSelect>
       </div>
       <div><label>"For which week" <WeekSelect week={week}/></label></div>
       <footer>
@@ -65,6 +64,29 @@ pub view CopyDialog(week: ShownWeek, on.close) {
       </footer>
     </form>
   </dialog.AlertDialog>
+}
+
+fn option_for(id: Str, name: Str, email: Str) -> combobox.Option {
+  combobox.Option { value: id, label: "{name} {email}" }
+}
+
+// Returns none until both lists have come.
+fn options_matching(
+  search: Str,
+  runners: List<Runner>?,
+  emails: Map<Text, Text>?,
+) -> List<combobox.Option>? {
+  known = try emails
+  (try runners)
+    .filter_map(it => known.get(it.id).map(email => option_for(it.id, it.name, email)))
+    .filter(option => text_search.contains(option.label, search))
+}
+
+// The address has a line of its own, so that a name can't pass for one.
+view NameAndEmail(option: combobox.Option) {
+  (name, some(email)) = option.label.cut_last(' ') else panic("a label ends with an address")
+
+  <span class="recipient">{name} " " <span class="email">{email}</span></span>
 }
 
 // Starts at the week after this one, unless that's over.

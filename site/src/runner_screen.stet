@@ -3,6 +3,7 @@ import icons { Icon }
 import time { Date }
 import ../../share/calendar
 import ../../share/shown_week { ShownWeek }
+import ../../src/squad
 import ../../src/weeks
 import ./copy_week { CopyDialog, CopyFromWeekBefore }
 import ./layout { Shell }
@@ -16,12 +17,14 @@ import ./workout_order { WorkoutOrder }
 
 view RunnerScreen(id: Text, week: Date? = none) at "/runners/{id}" in Shell {
   live shown = await Server.weeks.of_runner(id, week)
+  live email = await Server.squad.email_of(id)
 
   <title>{@shown.runner_name}</title>
   <main class="flow">
     <header>
       <hgroup>
         <h1>{@shown.runner_name}</h1>
+        <p class="email">{@email}</p>
         <p>"{words.week_name(@shown.monday, @shown.today)} · {words.week_dates(@shown.monday)}"</p>
       </hgroup>
       <WeekNav path="/runners/{id}" monday={@shown.monday} today={@shown.today}/>
@@ -40,7 +43,7 @@ view RunnerScreen(id: Text, week: Date? = none) at "/runners/{id}" in Shell {
       <Misses week={@shown}/>
     </div>
     <div class="with-aside">
-      <Workouts week={@shown} key={@shown.monday}/>
+      <Workouts week={@shown} email={@email} key={@shown.monday}/>
       <section>
         <h2>"How the week stands"</h2>
         <Progress week={@shown}/>
@@ -51,7 +54,7 @@ view RunnerScreen(id: Text, week: Date? = none) at "/runners/{id}" in Shell {
   </main>
 }
 
-view Workouts(week: ShownWeek) {
+view Workouts(week: ShownWeek, email: Str) {
   var is_adding = false
   var is_copying = false
   var editing_id: Text? = none
@@ -88,7 +91,9 @@ view Workouts(week: ShownWeek) {
       </ol>
     }
   </section>
-  if @is_copying { <CopyDialog week={week} on.close={@is_copying = false}/> }
+  if @is_copying {
+    <CopyDialog week={week} email={email} on.close={@is_copying = false}/>
+  }
   if @is_adding {
     <NewWorkoutDialog week={week} on.close={@is_adding = false}/>
   }

@@ -1,6 +1,8 @@
 .prompt { margin-top: 1rem }
 
 .runner { display: flex; align-items: center; gap: 0.625rem; min-width: 10rem; overflow-wrap: anywhere }
+.runner > :last-child { flex: 1 }
+.runner .email { contain: inline-size } /* It wraps, and never widens its column. */
 .runner a { font-weight: 600 }
 .runner small { display: block; font-weight: 400 }
 

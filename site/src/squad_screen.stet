@@ -13,6 +13,7 @@ import ./words
 
 view SquadScreen(week: Date? = none) at "/runners" in Shell {
   live everyone = await Server.squad.week(week)
+  live emails = await Server.squad.emails()
 
   <title>"Runners"</title>
   <main class="flow">
@@ -32,7 +33,7 @@ view SquadScreen(week: Date? = none) at "/runners" in Shell {
       </div>
     } else {
       <Totals runners={@everyone.runners}/>
-      <SquadTable everyone={@everyone} key={@everyone.monday}/>
+      <SquadTable everyone={@everyone} emails={@emails} key={@everyone.monday}/>
     }
   </main>
 }
@@ -55,17 +56,20 @@ view Totals(runners: [ShownWeek]) {
 const usual_page_size = data_table.Query {}.page_size
 
 // What the table sorts and searches by.
-data Row { id: Text, name: Text, dropped: Int }
+data Row { id: Text, name: Text, email: Text, dropped: Int }
 
 Row is fields.Fields
 
-view SquadTable(everyone: SquadWeek) {
+view SquadTable(everyone: SquadWeek, emails: Map<Text, Text>) {
   live weeks = Map.of(everyone.runners, week => (week.runner_id, week))
-  live rows = everyone.runners.map(week => Row {
+
+  // A new runner's week can come a moment before their address, and their row waits for that.
+  live rows = everyone.runners.filter_map(week => emails.get(week.runner_id).map(email => Row {
     id: week.runner_id,
     name: week.runner_name,
+    email,
     dropped: week.dropped().size,
-  })
+  }))
 
   live table = data_table.table(@rows, row => row.id, columns(everyone), default_sort: "name")
 
@@ -73,7 +77,7 @@ view SquadTable(everyone: SquadWeek) {
     <div class="row prompt"><data_table.Search table={@table} label="Find a runner"/><Legend/></div>
     <data_table.Table table={@table} label="Runners" class="squad">
       view cell(row, field) {
-        if @weeks.get(row.id) is some(week) { <Cell week={week} field={field}/> }
+        if @weeks.get(row.id) is some(week) { <Cell week={week} email={row.email} field={field}/> }
       }
     </data_table.Table>
     if @rows.size > usual_page_size { <data_table.Footer table={@table}/> }
@@ -82,7 +86,9 @@ view SquadTable(everyone: SquadWeek) {
 
 // A day's field is its date.
 fn columns(everyone: SquadWeek) -> List<data_table.Column> {
-  var all: List<data_table.Column> = [data_table.column("name", "Runner", cell_class: "wrap")]
+  var all: List<data_table.Column> = [
+    data_table.column("name", "Runner", cell_class: "wrap", also_shows: ["email"]),
+  ]
   for day in 0..7 {
     date = date_of(everyone.monday, day)
     label = if date == everyone.today { "Today" } else { "{words.short_weekday(date)} {date.day}" }
@@ -95,9 +101,9 @@ fn columns(everyone: SquadWeek) -> List<data_table.Column> {
   all
 }
 
-view Cell(week: ShownWeek, field: Str) {
+view Cell(week: ShownWeek, email: Str, field: Str) {
   match field {
-    "name" => <RunnerLink week={week}/>
+    "name" => <RunnerLink week={week} email={email}/>
     "dropped" => {
       for entry in week.dropped() key entry.workout.id {
         <span class="lost">{entry.workout.details.kind.label}</span>
@@ -111,11 +117,12 @@ view Cell(week: ShownWeek, field: Str) {
   }
 }
 
-view RunnerLink(week: ShownWeek) {
+view RunnerLink(week: ShownWeek, email: Str) {
   <div class="runner">
     <Avatar name={week.runner_name}/>
     <div>
       <a class="row-link" href="/runners/{week.runner_id}?week={week.monday}">{week.runner_name}</a>
+      <span class="email">{email}</span>
       if week.entries.is_empty() {
         <small class="warning">"No workouts"</small>
       } else if week.is_waiting() {
