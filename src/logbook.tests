@@ -348,6 +348,27 @@ test "an Undo that arrives late spares a corrected log of the same day" with tes
   })
 }
 
+test "a log that's begun on the home page on Sunday can be sent after midnight" with test_tabs {
+  play(() => {
+    ann = coached("ann", [:long_run])
+    tick(ann, [7])
+    move_clock(6 * 24h + 14h + 58m)
+    tab = ann.runner.open_tab("/")
+    tab.click(each("Log Long run", "I've done it"))
+    tab.type("Minutes", "95")
+    tab.type("Comment for your coach", "Sore calf")
+    move_clock(4m)
+    wait(1m)
+    tab.click("Log workout")
+    expect ann.week().entries[0].status is :done(saved)
+      and saved.date == march(7)
+      and saved.report == Report { minutes: 95, feeling: :fine, comment: "Sore calf" }
+    expect ann.week().days[6].missed is none
+    expect tab.texts(css("hgroup > *")) == ["This week", "Mar 8 – Mar 14, 2027"]
+    expect not tab.is_visible("Log workout")
+  })
+}
+
 // ## A workout's ten minutes
 
 test "logging again doesn't restart the ten minutes, and nor does restarting the server"
