@@ -1,7 +1,7 @@
 import test_tabs { BrowserTab, css, open_tab }
 import server/scenarios { anonymous, move_clock, wait }
 import ../share/calendar { date, march }
-import ../share/training { Details }
+import ../share/training { Details, Report }
 import ./account { join_by_form, joined }
 import ./coaching { Pair, coached, details_of }
 import ./free_days { tick }
@@ -189,6 +189,64 @@ test "a click that misses a form doesn't throw away what's typed in it" with tes
     expect tab.is_visible(field) and tab.value(field) == "2027-03-15"
     tab.press("escape")
     expect not tab.is_visible(field)
+  })
+}
+
+test "every form outlasts the turn of the week, and stays with the week that it was opened for"
+    with test_tabs {
+  set_time_limit(3m)
+  play(() => {
+    ann = coached("ann", [:tempo, :hills])
+    ann.give(march(8), [:recovery])
+    log(ann, :tempo, 1)
+    move_clock(6 * 24h + 14h + 58m)
+    (button, field, send) = each(
+      ("Log Hills", "Comment for your coach", "Log workout"),
+      ("Edit your log of Tempo", "Comment for your coach", "Save"),
+      ("Add a workout", "Notes", "Add to the week"),
+      ("Edit Hills", "Notes", "Save"),
+      ("Copy to…", "For which week", "Copy"),
+    )
+    is_a_log = field == "Comment for your coach"
+    tab = if is_a_log { ann.runner.open_tab("/") } else { ann.coach.open_tab("/runners/{ann.id}") }
+    tab.click(button)
+    tab.type(field, "2027-03-15")
+    if send != "Copy" { tab.type("Minutes", "95") }
+    move_clock(4m)
+    wait(1m)
+    expect tab.is_visible(field) and tab.value(field) == "2027-03-15"
+
+    tab.click(send)
+    if is_a_log {
+      typed = Report { minutes: 95, feeling: :fine, comment: "2027-03-15" }
+      expect ann.week().entries.any(it => it.status is :done(saved) and saved.report == typed)
+    } else if send == "Copy" {
+      expect ann.kinds(march(15)) == [:tempo, :hills]
+    } else {
+      expect tab.has_text(css("dialog"), "That week is over")
+      tab.click("Cancel")
+    }
+
+    expect not tab.is_visible(field) and tab.has_text(css("hgroup"), "Mar 8 – Mar 14")
+    expect ann.kinds(march(8)) == [:recovery]
+  })
+}
+
+test "a form that outlasts its week still follows changes to that week" with test_tabs {
+  play(() => {
+    ann = coached("ann", [:tempo])
+    move_clock(6 * 24h + 14h + 58m)
+    tab = ann.runner.open_tab("/")
+    tab.set_network(:offline)
+    tab.click("Log Tempo")
+    tab.type("Minutes", "95")
+    ann.rewrite(:tempo, details_of(:hills))
+    move_clock(4m)
+    tab.set_network(:ok)
+    wait(1m)
+    expect tab.texts(css("dialog h2")) == ["Log Hills"]
+    tab.click("Log workout")
+    expect ann.week().entries[0].minutes() == 95
   })
 }
 
