@@ -45,6 +45,9 @@ What has happened stays as it happened:
 - Choosing a workout's kind fills in its title and its usual effort, unless the coach has given their
   own. A saved effort counts as their own if it isn't the usual one for its kind.
 - Cancel and Escape close a form, and a click outside it doesn't.
+- An open form stays through Sunday midnight with all that's typed, and belongs to the week that it was
+  opened for, while the page behind it turns to the new week. A log or a copy can still be sent. A
+  coach's new or edited workout is refused, since that week is over.
 - After a move west, a runner's date waits for the new zone to catch up. A move east can end a day
   early, and moving back doesn't undo that.
 - A runner's first time zone can bring a day back, and so can setting back the server's clock. That

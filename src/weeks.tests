@@ -250,6 +250,16 @@ test "a form that outlasts its week still follows changes to that week" with tes
   })
 }
 
+test "going back to another week still closes a form" with test_tabs {
+  play(() => {
+    tab = coached("ann", [:tempo]).runner.open_tab("/?week=2027-03-08")
+    tab.click("Back to this week")
+    tab.click("Log Tempo")
+    tab.back()
+    expect tab.texts(css("h1")) == ["Next week"] and not tab.is_visible("Log workout")
+  })
+}
+
 // ## A miss stays as it was
 
 // It's Thursday. Ann missed Tempo on Monday, and the Recovery that it was eased into on Wednesday.

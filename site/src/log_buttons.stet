@@ -4,13 +4,12 @@ import icons { Icon }
 import ../../share/shown_week { Entry, Logged, ShownWeek }
 import ../../share/training { Workout }
 import ../../src/logbook { WorkoutLog }
-import ./log_dialogs { ReportDialog }
+import ./log_dialogs { LogPurpose }
 import ./undo_clock { undo_clock }
 
-pub view LogButtons(week: ShownWeek, entry: Entry, on.log) {
+pub view LogButtons(week: ShownWeek, entry: Entry, on.open: LogPurpose) {
   live title = entry.workout.details.title
   live clock = undo_clock(entry.undo_time)
-  var is_editing = false
 
   if entry.status is :done(log) {
     if @clock.time is not :over { <UndoButton workout={entry.workout} log={log}/> }
@@ -18,20 +17,12 @@ pub view LogButtons(week: ShownWeek, entry: Entry, on.log) {
       class="ghost icon small"
       aria-label="Edit your log of {@title}"
       data-tip="Edit your log"
-      on.click={@is_editing = true}
+      on.click={on.open(:revision)}
     >
       <Icon name={icons.pencil}/>
     </button>
-    if @is_editing {
-      <ReportDialog
-        monday={week.monday}
-        workout={entry.workout}
-        log={log}
-        on.close={@is_editing = false}
-      />
-    }
   } else if week.monday <= week.today {
-    <button class="small" aria-label="Log {@title}" on.click={on.log()}>"Log"</button>
+    <button class="small" aria-label="Log {@title}" on.click={on.open(:new_log)}>"Log"</button>
   }
 }
 

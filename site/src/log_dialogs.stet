@@ -9,11 +9,36 @@ import ../../share/calendar { Monday }
 import ../../share/shown_week { Logged, ShownWeek, UndoTime }
 import ../../share/training { Feeling, Workout }
 import ../../src/logbook
+import ../../src/weeks
 import ./layout { Field }
 import ./undo_clock { undo_clock }
 import ./words
 
-pub view LogDialog(week: ShownWeek, workout: Workout, undo_time: UndoTime, on.close) {
+pub type LogPurpose = new_log | revision
+
+pub data OpenLogForm { week: ShownWeek, workout_id: Text, purpose: LogPurpose }
+
+// This follows the week that it was opened for, since the screen's may turn at Sunday midnight.
+pub view LogForm(opened: OpenLogForm, on.close) {
+  live latest = Server.weeks.mine(opened.week.monday)
+  live week = @latest else opened.week
+
+  entry = @week.entries.first_where(it => it.workout.id == opened.workout_id) else return
+
+  if opened.purpose is :new_log {
+    <LogDialog
+      week={@week}
+      workout={entry.workout}
+      undo_time={entry.undo_time}
+      key={entry.workout.id}
+      on.close={on.close()}
+    />
+  } else if entry.status is :done(log) {
+    <ReportDialog monday={@week.monday} workout={entry.workout} log={log} on.close={on.close()}/>
+  }
+}
+
+view LogDialog(week: ShownWeek, workout: Workout, undo_time: UndoTime, on.close) {
   live clock = undo_clock(undo_time)
   live decision = calls.deciding_on(workout)
   live dates = week.days.map(day => day.date).filter(date => date <= week.today).reversed()
@@ -88,7 +113,7 @@ fn likeliest_date(week: ShownWeek, workout: Workout) -> Date {
     else calendar.date_of(week.monday, 6)
 }
 
-pub view ReportDialog(monday: Monday, workout: Workout, log: Logged, on.close) {
+view ReportDialog(monday: Monday, workout: Workout, log: Logged, on.close) {
   var draft = Draft.of(log.report)
 
   <dialog.AlertDialog aria-label="Edit a log" on.close={on.close()}>

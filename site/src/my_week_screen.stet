@@ -7,7 +7,7 @@ import ../../src/weeks
 import ./free_day_controls { FreeDayBox, UsualDays }
 import ./layout { Shell }
 import ./log_buttons { LogButtons }
-import ./log_dialogs { LogDialog }
+import ./log_dialogs { LogForm, LogPurpose, OpenLogForm }
 import ./today_card { TodayCard }
 import ./week_board { Misses, WeekBoard }
 import ./week_nav { WeekNav }
@@ -25,11 +25,16 @@ view MyWeekScreen(week: Date? = none) at "/" in Shell {
     router.replace("/runners")
   }
 
-  if @me.role is :runner { <MyWeek week={@shown} key={@shown.monday}/> }
+  // The key is the week in the address, so going to another closes a form, and midnight doesn't.
+  if @me.role is :runner { <MyWeek week={@shown} key={week}/> }
 }
 
 view MyWeek(week: ShownWeek) {
-  var logging_id: Text? = none
+  var opened: OpenLogForm? = none
+
+  fn open_form(workout_id: Str, purpose: LogPurpose) {
+    @opened = OpenLogForm { week, workout_id, purpose }
+  }
 
   <main class="flow">
     <header>
@@ -40,7 +45,7 @@ view MyWeek(week: ShownWeek) {
       <WeekNav path="/" monday={week.monday} today={week.today}/>
     </header>
     if week.monday == week.today.monday() and not week.entries.is_empty() {
-      <TodayCard week={week} on.log={@logging_id = value}/>
+      <TodayCard week={week} on.log={open_form(value, :new_log)}/>
     }
     <div class="stack">
       if week.can_be_planned() {
@@ -64,7 +69,11 @@ view MyWeek(week: ShownWeek) {
             for entry in week.entries key entry.workout.id {
               <li>
                 <WorkoutRow entry={entry}>
-                  <LogButtons week={week} entry={entry} on.log={@logging_id = entry.workout.id}/>
+                  <LogButtons
+                    week={week}
+                    entry={entry}
+                    on.open={open_form(entry.workout.id, value)}
+                  />
                 </WorkoutRow>
               </li>
             }
@@ -78,13 +87,7 @@ view MyWeek(week: ShownWeek) {
       </div>
     }
   </main>
-  if week.entries.first_where(entry => entry.workout.id == @logging_id) is some(entry) {
-    <LogDialog
-      week={week}
-      workout={entry.workout}
-      undo_time={entry.undo_time}
-      key={entry.workout.id}
-      on.close={@logging_id = none}
-    />
+  if @opened is some(opened) {
+    <LogForm opened={opened} on.close={@opened = none}/>
   }
 }

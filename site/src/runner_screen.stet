@@ -43,7 +43,7 @@ view RunnerScreen(id: Text, week: Date? = none) at "/runners/{id}" in Shell {
       <Misses week={@shown}/>
     </div>
     <div class="with-aside">
-      <Workouts week={@shown} email={@email} key={@shown.monday}/>
+      <Workouts week={@shown} email={@email} key={week}/>
       <section>
         <h2>"How the week stands"</h2>
         <Progress week={@shown}/>
@@ -54,21 +54,21 @@ view RunnerScreen(id: Text, week: Date? = none) at "/runners/{id}" in Shell {
   </main>
 }
 
+type PlanForm = adding | copying | editing(workout_id: Text)
+
 view Workouts(week: ShownWeek, email: Str) {
-  var is_adding = false
-  var is_copying = false
-  var editing_id: Text? = none
+  var opened: (ShownWeek, PlanForm)? = none
 
   <section>
     <header>
       <h2>"In order of importance"</h2>
       if not week.entries.is_empty() {
-        <button class="ghost" on.click={@is_copying = true}>
+        <button class="ghost" on.click={@opened = (week, :copying)}>
           <Icon name={icons.copy_icon}/>"Copy to…"
         </button>
       }
       if week.can_be_planned() {
-        <button class="primary" on.click={@is_adding = true}>
+        <button class="primary" on.click={@opened = (week, :adding)}>
           <Icon name={icons.plus}/>"Add a workout"
         </button>
       }
@@ -81,7 +81,11 @@ view Workouts(week: ShownWeek, email: Str) {
         }
       </div>
     } else if week.can_be_planned() {
-      <WorkoutOrder week={week} on.change_workout={@editing_id = value}/>
+      <WorkoutOrder
+        week={week}
+        key={week.monday}
+        on.change_workout={@opened = (week, :editing(value))}
+      />
       <small class="muted">
         "Drag to reorder. Those at the top get the first pick of the free days."
       </small>
@@ -91,13 +95,23 @@ view Workouts(week: ShownWeek, email: Str) {
       </ol>
     }
   </section>
-  if @is_copying {
-    <CopyDialog week={week} email={email} on.close={@is_copying = false}/>
+  if @opened is some((opened_for, which)) {
+    <PlanDialog opened_for={opened_for} which={which} email={email} on.close={@opened = none}/>
   }
-  if @is_adding {
-    <NewWorkoutDialog week={week} on.close={@is_adding = false}/>
-  }
-  if week.entries.first_where(entry => entry.workout.id == @editing_id) is some(entry) {
-    <EditWorkoutDialog week={week} workout={entry.workout} on.close={@editing_id = none}/>
+}
+
+// This follows the week that it was opened for, since the screen's may turn at Sunday midnight.
+view PlanDialog(opened_for: ShownWeek, which: PlanForm, email: Str, on.close) {
+  live latest = Server.weeks.of_runner(opened_for.runner_id, opened_for.monday)
+  live week = @latest else opened_for
+
+  match which {
+    :adding => <NewWorkoutDialog week={@week} on.close={on.close()}/>
+    :copying => <CopyDialog week={@week} email={email} on.close={on.close()}/>
+    :editing(id) => {
+      if @week.entries.first_where(entry => entry.workout.id == id) is some(entry) {
+        <EditWorkoutDialog week={@week} workout={entry.workout} on.close={on.close()}/>
+      }
+    }
   }
 }
