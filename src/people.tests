@@ -1,5 +1,5 @@
 import tasks
-import test_tabs { open_tab }
+import test_tabs { css, open_tab }
 import server/scenarios { TestClient, anonymous, checkpoint, wait }
 import ./account { mailed_code, signed_in }
 import ./main { play }
@@ -187,5 +187,23 @@ test "an invitation that's sent or accepted just as a head coach is sent away is
       expect succeeded[0] and not everyone.any(it => it.is_invited)
       expect everyone.any(it => it.name == "cy") == succeeded[2]
     })
+  })
+}
+
+test "the notice fits a phone, even with many long addresses" with scenarios, test_tabs {
+  set_time_limit(2m)
+  play(() => {
+    (hal, _) = invited("hal", :head_coach)
+    for i in 0..40 {
+      hal.send(Server.people.invite("w", "{"w".repeat(60)}{i}@example.com", :coach))
+    }
+
+    phone = signed_in("admin").open_tab("/people")
+    phone.resize(360, 700)
+    phone.click("Change hal@example.com")
+    phone.click("Disable")
+    notice = phone.bounding_box(css(".toast"))
+    expect notice.y >= 0.0 and not phone.overflows_horizontally(css(".toast"))
+    expect phone.bounding_boxes(css(".toast > *")).all(part => part.y >= notice.y)
   })
 }
