@@ -1,6 +1,10 @@
 # Notes
 
 ## Open questions
+- **Should "Falling out" and a refused copy give addresses too?** They name a runner without one, so
+  two of one name look alike there. Neither can send a plan to the wrong person.
+- **Should the coach's table show every workout's title?** It names a miss by its title, and any other
+  workout by its kind. So a Recovery that's renamed "Jog" is "Recovery" there until it's missed.
 
 ## Rules that always hold
 Who may see and do what:
@@ -63,7 +67,6 @@ What has happened stays as it happened:
   stood at the upgrade. The plan and "Falling out" use the workout as it is now.
 - Until a missed workout is finished, there's a sentence under the days for each title that it was
   missed under, which gives its new title if that differs.
-- The coach's table names a planned, finished or dropped workout by its kind, and a miss by its title.
 - A log says what happened, so it may be on a busy day, beside another, or next to a hard day. It can
   be made at any later time, but only for a day in the workout's own week. Its minutes, feeling and
   comment can always be changed.

@@ -21,32 +21,34 @@ Every proof is about the server, and about calls that don't panic. They all take
 - Only free days that haven't passed are suggested, and a finished workout is on the day that was logged.
 - Each other workout gets the earliest day that the finished and more important ones leave it, with a Sunday planned before the Monday after it. If there's none it's dropped, or it waits while nothing is ticked and the week isn't over.
 - Every workout is listed, in the coach's order, and each of the seven days has just those that fall on it.
+- A day has the miss that was recorded for it, unless a removal or a late log hides that, and no edit to a workout changes which misses its week shows, or their titles (the claims on `weeks.show` and `coaching.update`).
 - A coach is sent the same week as its runner, both alone and in the table, which leaves out nobody in the squad.
 
-These stop at the reply, and don't say that a runner gets one. That's only tested, and so are drawing it, the reason for a drop, which misses are shown, the report that's shown with a log, and who is in the squad.
+These stop at the reply, and don't say that a runner gets one. That's only tested, and so are drawing it, the reason for a drop, the report that's shown with a log, the time that's said to be left for an undo, and who is in the squad.
 
 **Proved of every change to a week** (src/week_rules.stet), and checked again as it's saved:
 - Only a coach changes the workouts or their order, and never their own.
 - Only the runner changes their free days and logs.
-- A new log has the time at which it was made. It keeps that and its day, and can only be taken back in its first ten minutes. A logged workout isn't changed or removed.
+- A new log has the time at which it was made. It keeps that and its day, and can only be taken back within ten minutes of its workout's first log. No change forgets or alters the time of that one. A logged workout isn't changed or removed.
 - No change gives two of a week's workouts one id, or leaves a log without its workout. That a new id is unused is checked on every call, and a new release checks the weeks that it starts with.
 - Nothing is logged for a day that hasn't come. A day that has passed keeps its tick, and a week that's over keeps its workouts.
-- No change makes up, erases or alters the miss of a day that has ended. A miss is only a workout's id, so what it shows follows the coach's edits. A new miss is the workout that the plan had on that day before the change, leaving aside any log on the next Monday. Once a Monday has ended, its miss is saved before any change to whether the Sunday before it was hard.
+- No change makes up, erases or alters the miss of a day that has ended. A new miss has the title, kind and effort of the workout that the plan had on that day before the change, leaving aside any log on the next Monday. Once a Monday has ended, its miss is saved before any change to whether the Sunday before it was hard.
 
 These are proved of each caller of `State.save_week`. Only src/state.stet could write a week in another way, and the checks would still cover that. It's also proved that new usual days leave alone every week that has begun, and that nobody sets another's usual days or time zone.
 
-**Proved to work** (the claims on `free_days.set`, `logbook.finish`, `logbook.undo` and `coaching.add`): a fair tick, log or new workout is accepted and saved as it was asked for, and an undo that's accepted takes back just the log that it names, and only if that still has the day, time and report that the runner saw. That the other changes do what was asked is only tested, which includes the order of importance that a move or a copy saves.
+**Proved to work** (the claims on `free_days.set`, `logbook.finish`, `logbook.undo` and `coaching.add`): a fair tick, log or new workout is accepted and saved as it was asked for, and a fair undo is accepted within its workout's ten minutes. An undo that's accepted takes back just the log that it names, and only if that still has the day, time and report that the runner saw. That the other changes do what was asked is only tested, which includes the order of importance that a move or a copy saves.
 
-**Proved of privacy** (src/access.stet, src/main.stet and src/privacy.stet):
+**Proved of privacy** (src/access.stet, src/main.stet, src/privacy.stet and src/squad.stet):
 - Outside the store's own checks, a saved week can only be opened for its runner or a coach.
 - Nobody else's data makes a difference to a runner's own week or account, or to a refusal of those.
 - The coach's four queries about runners refuse a runner in the same way, whatever has been saved.
+- The two queries in src/squad.stet that give email addresses never succeed for a runner.
 
-That covers only the queries that src/privacy.stet names, and says nothing of timing. That the mutations and the list of people give nothing away is only tested.
+That covers only those two queries and the ones that src/privacy.stet names, and says nothing of timing. That the mutations and the list of people give nothing away is only tested.
 
 **Only checked at run time:** that a week's row belongs to its runner, and that only a coach changes someone else's name or place in the squad.
 
-**Only tested:** the coach's totals, accounts and roles, and all of the page. The tests include stale screens, races, lost replies and restarts. src/routes.tests plays generated histories on the server, and compares what it allows and shows with the plain model in src/model.tests.
+**Only tested:** the coach's totals, accounts and roles, withdrawing invitations when a head coach is sent away, the upgrade of an earlier release's weeks, and all of the page. The tests include stale screens, races, lost replies and restarts. src/routes.tests plays generated histories on the server, and compares what it allows and shows with the plain model in src/model.tests.
 
 ## Reading the code
 
@@ -63,6 +65,6 @@ The page uses Stet's look, data tables, sortable list, dialogs, menus, tabs, toa
 For a hosting service, run `stet release --verify --target x86_64-linux-gnu` and then `stet deploy docker`, which adds a Dockerfile and out/backup. Ship everything in out/, and give it these settings. `stet doc DEPLOY BACKUPS` has the rest.
 - HOST=0.0.0.0 serves other machines, and PORT is 8080 by default. HOSTS lists the names that people call it by, separated by commas, such as coach.example.com or a router's nas.lan or nas.fritz.box. The server refuses any other, apart from an address or a local name such as localhost.
 - STET_BEHIND_PROXY=https says that a proxy in front of it handles TLS. With no proxy, as on a local network, set it to `none`. Passwords and cookies then travel unencrypted.
-- DATA is the folder that it saves in, which has to be on a disk that lasts. After the first start, set DATA_THERE=1, so that it won't start empty if that disk is missing. Back it up with `out/backup --from FOLDER --to NEW_FOLDER`, and never with cp.
+- DATA is the folder that it saves in, which has to be on a disk that lasts. After the first start, set DATA_THERE=1, so that it won't start empty if that disk is missing. Back it up with `out/backup --from FOLDER --to NEW_FOLDER`, and never with cp. Do that before you deploy, since an earlier release may refuse the data afterward.
 - ADMIN_EMAIL and ADMIN_PASSWORD add a head coach. Use an address that's yours, since its mail can reset the password. Head coaches give out roles, and can demote or disable each other. If none can sign in, a new address adds another.
 - SMTP is the mail relay's HOST:PORT, and SMTP_LOGIN is user:password@HOST if it needs a login. MAIL_FROM is the sender's address, and SITE_URL is where a mail's links lead.

@@ -1,5 +1,5 @@
 // Proves that no query about training tells a runner anything about anyone else. Nothing calls this
-// code. Add each new query to it.
+// code. Add each new query that takes `db` to it.
 import time { Date }
 import server/backend { Now, User }
 import ../share/calendar { Monday }
