@@ -1,16 +1,13 @@
 # Notes
 
 ## Open questions
-- **Should "Falling out" and a refused copy give addresses too?** They name a runner without one, so
-  two of one name look alike there. Neither can send a plan to the wrong person.
-- **Should the coach's table show every workout's title?** It names a miss by its title, and any other
-  workout by its kind. So a Recovery that's renamed "Jog" is "Recovery" there until it's missed.
+None.
 
 ## Rules that always hold
 Who may see and do what:
 - A **runner** sees their own weeks, and nothing of anyone else's. They're never sent anyone else's
   email address.
-- Only the runner ticks their free days, and only they log their workouts.
+- Only the runner ticks their free days, says how long they have on them, and logs their workouts.
 - A runner can't add, change, remove or reorder workouts.
 - Every **coach** sees every runner's weeks, sets their workouts and the order of importance, and
   invites or disables runners. No coach has runners of their own, and nobody sets their own workouts.
@@ -24,7 +21,10 @@ The plan:
 - It doesn't look ahead, even from a Sunday to the next week. So a minor hard workout on a Sunday can
   cost the next week's most important its only day.
 - It only suggests a day that the runner has ticked, and that hasn't passed.
-- It never suggests a workout on a day that has another, whether that's finished or suggested.
+- It never suggests a workout on a day that isn't one of its days, or that has less time than it
+  needs. It never shortens a workout.
+- It never suggests a workout on a day that has another, whether that's finished or suggested,
+  however much time is spare.
 - It never suggests a hard workout next to a hard day, even from a Sunday to the next Monday.
 - A workout is dropped only if the finished and more important ones leave it no suitable day, and
   every dropped workout is listed.
@@ -37,15 +37,21 @@ What has happened stays as it happened:
 - Nobody logs a workout on a day that hasn't come yet.
 - A log has the time at which it was made, and belongs to exactly one of its week's workouts.
 - The workouts of a week that's over can't be changed.
-- A day that has passed can't be ticked or unticked, even by saving new usual days.
+- A day that has passed can't be ticked or unticked, and its time can't be changed, even by saving new
+  usual days.
 - Which workout was missed on a day that has ended isn't altered by a later change, to any week.
-- No edit to a workout changes what an ended day shows as missed.
+- No edit to a workout, and no change of days or times, alters what an ended day shows as missed.
 
 ## Other rules
 - A week runs from Monday to Sunday, in the runner's own time zone. That's UTC until their first
   visit, when it's taken from their device. If the device later moves, the page offers to follow.
 - Weeks can be planned and ticked up to 26 weeks ahead. A week has at most 14 workouts, and a new one
   goes last in the order.
+- A workout has the weekdays that it may fall on, which are all seven at first and never none. They're
+  changed like its other details, and a copy keeps them. Where there are fewer than seven, both lists
+  of workouts say so, as in "Sat or Sun only".
+- The line under a workout's title leaves out its kind if the title is just that, whatever its capitals
+  or the spaces around it.
 - Choosing a workout's kind fills in its title and its usual effort, unless the coach has given their
   own. A saved effort counts as their own if it isn't the usual one for its kind.
 - Cancel and Escape close a form, and a click outside it doesn't.
@@ -57,8 +63,14 @@ What has happened stays as it happened:
 - A runner's first time zone can bring a day back, and so can setting back the server's clock. That
   day can then be ticked again, and has no miss until it ends. If it's a Sunday, its miss takes no
   account of a log on the Monday after it.
-- A runner can save their usual days. Those fill each coming week that they haven't ticked by hand.
-  A week that has begun keeps the days that it had.
+- A ticked day may have a time, in whole minutes from 1 to 1,440, and blank means no limit. It can only
+  be set or cleared while the day is ticked and could still be unticked. Unticking a day forgets its
+  time, and ticking one that's already ticked keeps it. The runner's week and the coach's page for them
+  show it.
+- A runner can save their usual days, with their times, and is offered that even if only a time
+  differs. Those fill each coming week that they haven't ticked by hand, and setting or clearing a time
+  counts as ticking. A week that has begun keeps the days and times that it had.
+- What an earlier release saved has all seven days for each workout, and no limit on any day.
 - Until a runner has ticked anything in a week, its workouts wait, and don't count as dropped.
 - A workout is missed if its suggested day ends with nothing logged on it. The miss isn't shown
   once a late log covers that day or puts the workout before it, or if the coach removes the workout.
@@ -67,17 +79,28 @@ What has happened stays as it happened:
   stood at the upgrade. The plan and "Falling out" use the workout as it is now.
 - Until a missed workout is finished, there's a sentence under the days for each title that it was
   missed under, which gives its new title if that differs.
-- A log says what happened, so it may be on a busy day, beside another, or next to a hard day. It can
-  be made at any later time, but only for a day in the workout's own week. Its minutes, feeling and
-  comment can always be changed.
+- A log says what happened, so it may be on a busy day, beside another, next to a hard day or on a day
+  that isn't the workout's, and may run over the day's time. It can be made at any later time, but only
+  for a day in the workout's own week. Its minutes, feeling and comment can always be changed.
 - Within a workout's ten minutes, its runner may undo and log it freely. If it's unlogged after them
   it can still be logged, and that log is final at once. The log's form says which applies. A copy has
   its own ten minutes, and a coach's edit gives no more. A log that an earlier release saved counts as
   its workout's first.
- or dropped workout until its week ends.
+- A coach may remove a missed or dropped workout until its week ends.
+- Until its week ends, a dropped workout's reason starts from the free days that haven't passed, and
+  that no finished or more important workout has. It's the first of these that applies:
+  1. There are none: "No free day is left for it."
+  2. None is one of its days: "None of its days is still free."
+  3. Each that is one of its days is ruled out by a hard neighbor: "Each day that it could have had is
+     next to a hard day."
+  4. Those that remain are too short: "It needs 60 minutes, and the most it could have had is 45." The
+     second number is the longest of them.
 - When a week ends, everything unfinished in it is dropped, even if no day was ever ticked.
-- "Falling out" counts this week and up to eleven before it. It leaves out workouts that the coach
-  removed, and runners who are disabled or have become coaches.
+- "Falling out" counts every drop, whatever its reason, in this week and up to eleven before it. It
+  leaves out workouts that the coach removed, and runners who are disabled or have become coaches.
+- The coach's table names every workout by its title, dropped ones too. A long title wraps, and takes
+  no room from the days. One total counts the rows that say "No workouts", and another those that say
+  "No days ticked".
 - Workouts are only copied to weeks that have none. If one chosen runner's has any, nothing is copied.
 - Someone who is disabled or made a coach keeps their weeks, and gets them back as a runner.
   Withdrawing an invitation hides what was planned for that person, but doesn't erase it.
@@ -87,4 +110,5 @@ What has happened stays as it happened:
   withdraws nothing.
 - Anyone may join, under any name. A coach always sees a runner's email address with their name in the
   table, on their page and in the copy form, and the searches there match it too. A long address wraps,
-  and is never cut short, since two may differ only at the end.
+  and is never cut short, since two may differ only at the end. "Falling out" and a refused copy give
+  no address.
