@@ -180,7 +180,7 @@ test "the runner's screen follows as the coach adds, reorders, edits and removes
     tick(ann, [1, 2])
     (desk, phone) = (ann.coach.open_tab("/runners/{ann.id}"), ann.runner.open_tab("/"))
     for kind in [Kind.long_run, Kind.hills] { add_by_form(desk, kind) }
-    expect desk.texts(css(".about small")) == ["Hard · Long run · 50 min", "Hard · Hills · 50 min"]
+    expect desk.texts(css(".about small")) == ["Hard · 50 min", "Hard · 50 min"]
     expect becomes_true(5s, () => phone.texts(css(".dropped strong")) == ["Hills"])
 
     desk.click("Move Hills")
@@ -199,6 +199,27 @@ test "the runner's screen follows as the coach adds, reorders, edits and removes
     desk.click("Remove Hills")
     desk.click("Remove")
     expect becomes_true(5s, () => board(phone) == ["Slow 10", "Rest", "", "", "", "", ""])
+  })
+}
+
+test "a workout's kind is left out where it only repeats the title" with test_tabs {
+  play(() => {
+    ann = coached("ann")
+    for title in ["Long run", " long RUN ", "Long run 2", "Tempo"] {
+      ann.coach.send(Server.coaching.add(ann.id, march(1), Details {
+        ..details_of(:long_run),
+        title,
+      }))
+    }
+
+    for tab in [ann.runner.open_tab("/"), ann.coach.open_tab("/runners/{ann.id}")] {
+      expect tab.texts(css(".about small")) == [
+        "Hard · 40 min",
+        "Hard · 40 min",
+        "Hard · Long run · 40 min",
+        "Hard · Long run · 40 min",
+      ]
+    }
   })
 }
 

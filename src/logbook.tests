@@ -204,8 +204,7 @@ test "a runner logs today's workout after a mistake, and then adds a comment" wi
     ann = coached("ann", [:tempo, :long_run])
     tick(ann, [1, 2, 3])
     tab = ann.runner.open_tab("/")
-    expect tab.texts(css(".banner > :is(p, h2)"))
-      == ["Today · Monday", "Tempo", "Hard · Tempo · 40 min"]
+    expect tab.texts(css(".banner > :is(p, h2)")) == ["Today · Monday", "Tempo", "Hard · 40 min"]
     tab.click("I've done it")
     tab.type("Minutes", "0")
     tab.click("Log workout")

@@ -1,6 +1,7 @@
 // How the screens word dates, times and what has become of a workout.
 import locale
 import time { Date }
+import unicode
 import ../../share/calendar { Monday, date_of }
 import ../../share/shown_week { Entry }
 import ../../share/training { Details }
@@ -32,8 +33,11 @@ pub fn duration(minutes: Int) -> Text {
 
 expect [0, 59, 60, 95].map(duration) == ["0 min", "59 min", "1 h", "1 h 35 min"]
 
+// This follows the title, so it leaves out a kind that only repeats that.
 pub fn summary(details: Details) -> Text {
-  "{details.effort.label} · {details.kind.label} · {duration(details.minutes)}"
+  is_repeat = unicode.trim(details.title).equals_no_case_ascii(details.kind.label)
+  kind = if is_repeat { "" } else { " · {details.kind.label}" }
+  "{details.effort.label}{kind} · {duration(details.minutes)}"
 }
 
 pub fn status(entry: Entry) -> Text {
