@@ -30,16 +30,30 @@ test "a coach lands on every runner's reshaped week, which follows their changes
     expect tab.texts(css("td.day-cell"))[..7]
       == ["Tempo (hard, done)", "Missed Easy run", "", "Easy run (easy)", "", "", ""]
     expect tab.texts(css(".lost")) == ["Long run", "Recovery", "Strength"]
-    expect tab.texts(css(".stats dd")) == ["1", "1", "3", "1"]
+    expect tab.texts(css(".stats dd")) == ["1", "1", "3", "1", "1"]
 
     tick(ann, [6])
     tick(bo, [3])
-    expect becomes_true(5s, () => tab.texts(css(".stats dd")) == ["1", "3", "2", "1"])
+    expect becomes_true(5s, () => tab.texts(css(".stats dd")) == ["1", "3", "2", "1", "0"])
     tab.click("Following week")
-    expect tab.texts(css(".stats dd")) == ["0", "0", "0", "3"]
+    expect tab.texts(css(".stats dd")) == ["0", "0", "0", "3", "0"]
     tab.click("bo")
     expect tab.texts(css("hgroup > *"))
       == ["bo", "bo@example.com", "Next week · Mar 8 – Mar 14, 2027"]
+  })
+}
+
+test "the totals count the rows that have no workouts, and those that have no days ticked"
+    with test_tabs {
+  play(() => {
+    (ann, di) = (coached("ann", [:tempo, :hills]), coached("di", [:tempo]))
+    _ = (coached("bo", [:tempo]), coached("cy"))
+    di.runner.send(Server.free_days.set(march(2), false))
+    tab = ann.coach.open_tab("/runners")
+    expect tab.texts(css("tbody small"))
+      == ["No days ticked", "No days ticked", "No workouts", "0 of 1 done"]
+    expect tab.texts(css(".stats :is(dt, dd)"))[6..]
+      == ["Runners with no plan", "1", "Runners with no days ticked", "2"]
   })
 }
 

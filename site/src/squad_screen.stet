@@ -50,6 +50,9 @@ view Totals(runners: [ShownWeek]) {
     <div>
       <dt>"Runners with no plan"</dt><dd>"{runners.count(week => week.entries.is_empty())}"</dd>
     </div>
+    <div>
+      <dt>"Runners with no days ticked"</dt><dd>"{runners.count(week => week.is_waiting())}"</dd>
+    </div>
   </dl>
 }
 
