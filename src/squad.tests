@@ -2,8 +2,9 @@ import calls { Edit }
 import test_tabs { BrowserTab, css }
 import server/scenarios { becomes_true, consistently, move_clock, wait }
 import ../share/calendar { march }
+import ../share/training { Details, Kind }
 import ./account { joined, signed_in }
-import ./coaching { coached }
+import ./coaching { coached, details_of }
 import ./free_days { tick }
 import ./logbook { log }
 import ./main { play }
@@ -122,6 +123,30 @@ test "the table sorts by how many workouts were dropped, and finds a runner by n
     expect tab.texts(css("tbody a")) == ["bo", "ann"]
     tab.type("Find a runner", "an")
     expect becomes_true(2s, () => tab.texts(css("tbody a")) == ["ann"])
+  })
+}
+
+test "the table gives each workout's whole title, which takes no room from the days"
+    with test_tabs {
+  set_time_limit(2m)
+  play(() => {
+    (ann, width) = (coached("ann", [:tempo, :easy_run, :hills]), each(1280, 800, 360))
+    tick(ann, [1, 2])
+    tab = ann.coach.open_tab("/runners")
+    tab.resize(width, 800)
+    widths = tab.bounding_boxes(css("td.day-cell")).map(cell => cell.width)
+
+    titles = ["W".repeat(60), "Jog ".repeat(14) + "home", "M".repeat(60)]
+    for i, kind in [Kind.tempo, Kind.easy_run, Kind.hills] {
+      ann.rewrite(kind, Details { ..details_of(kind), title: titles[i] })
+    }
+
+    expect becomes_true(5s, () => tab.texts(css("tbody :is(.title, .lost)")) == titles)
+    expect not tab.overflows_horizontally(css("html"))
+      and not tab.overflows_horizontally(css(".squad"))
+    for i, cell in tab.bounding_boxes(css("td.day-cell")) {
+      expect cell.width >= widths[i] and cell.x + cell.width <= F64(width)
+    }
   })
 }
 

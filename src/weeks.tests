@@ -294,7 +294,7 @@ test "a coach's edit changes the plan, and not what was missed" with test_tabs {
     }
 
     expect ann.coach.open_tab("/runners").texts(css("td.day-cell"))
-      == ["Missed Tempo", "", "Missed Recovery", "", "Recovery (easy)", "", ""]
+      == ["Missed Tempo", "", "Missed Recovery", "", "{title} (easy)", "", ""]
     expect ann.coach.send(Server.trends.by_kind(1, none)).map(it => it.kind) == [:recovery]
   })
 }

@@ -100,7 +100,7 @@ fn columns(everyone: SquadWeek) -> List<data_table.Column> {
     all.push(data_table.column("{date}", label, cell_class: cell_class, has_data: false))
   }
 
-  all.push(data_table.column("dropped", "Dropped", searchable: false))
+  all.push(data_table.column("dropped", "Dropped", cell_class: "dropped-cell", searchable: false))
   all
 }
 
@@ -109,7 +109,7 @@ view Cell(week: ShownWeek, email: Str, field: Str) {
     "name" => <RunnerLink week={week} email={email}/>
     "dropped" => {
       for entry in week.dropped() key entry.workout.id {
-        <span class="lost">{entry.workout.details.kind.label}</span>
+        <span class="lost">{entry.workout.details.title}</span>
       }
     }
     else => {
@@ -144,7 +144,7 @@ view DayCell(day: ShownDay) {
     details = entry.workout.details
     <span class="pill effort-{details.effort.name}" class.done={entry.is_done()}>
       if entry.workout.is_hard() { <Icon name={icons.zap}/> }
-      {details.kind.label}
+      <span class="title">{details.title}</span>
       <span class="sr-only">
         " ({details.effort.name}{if entry.is_done() { ", done" } else { "" }})"
       </span>
