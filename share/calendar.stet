@@ -5,6 +5,7 @@ import time { Date }
 pub type Day = Int where 0 <= it <= 6
 
 pub const sunday: Day = 6
+pub const all_days: List<Day> = [0, 1, 2, 3, 4, 5, 6]
 
 // Whether a runner is free on each day, from Monday on.
 pub type FreeDays = [Bool; 7]

@@ -5,6 +5,7 @@ import ./training { Miss, Report, Workout }
 
 pub table DropReason | text: Str {
   no_free_day        | "No free day is left for it."
+  none_of_its_days   | "None of its days is still free."
   beside_hard_day    | "Each day that it could have had is next to a hard day."
   week_over          | "The week ended without it."
 }

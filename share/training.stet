@@ -1,5 +1,6 @@
 // What a coach asks for, and what a runner says about it afterward.
 import unicode
+import ./calendar { Day }
 
 pub table Effort | label: Str {
   easy           | "Easy"
@@ -26,7 +27,18 @@ pub type Title = Text
 pub type Note = Text where it.char_count() <= 500, "Keep this to 500 characters."
 pub type Minutes = Int where 1 <= it <= 1_440, "Enter from 1 to 1,440 minutes."
 
-pub data Details { kind: Kind, effort: Effort, title: Title, minutes: Minutes, notes: Note = "" }
+// The days that a workout may fall on, in any order.
+pub type Weekdays = List<Day> where 1 <= it.size <= 7, "Choose at least one day."
+
+pub data Details {
+  kind: Kind,
+  effort: Effort,
+  title: Title,
+  minutes: Minutes,
+  notes: Note = "",
+  days: Weekdays = [0, 1, 2, 3, 4, 5, 6],
+}
+
 pub data Workout { key id: Text, details: Details }
 
 pub fn Workout.is_hard(self) -> Bool { @details.effort == :hard }

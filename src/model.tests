@@ -3,6 +3,7 @@
 // the usual days as they're saved.
 import ../share/calendar { FreeDays }
 import ../share/shown_week { DropReason }
+import ../share/training { Weekdays }
 
 pub type WeekIndex = Int where 0 <= it <= 2
 pub type Outcome = done(Int) | planned(Int) | dropped(DropReason) | waiting
@@ -12,6 +13,7 @@ pub data Run {
   id: Text,
   title: Text,
   is_hard: Bool,
+  weekdays: Weekdays,
   done_on: Int? = none,
   first_logged_at: Int? = none,
 }
@@ -48,13 +50,22 @@ pub fn Model.outcomes(self) -> Map<(Int, Text), Outcome> {
     for run in week.runs.filter(it => it.done_on is none) {
       days = List.filled_by(7, day => 7 * index + day)
       open = days.filter(day => day >= @today and week.is_free[day % 7] and not taken.has(day))
-      suitable = open.filter(day => not (run.is_hard and (hard.has(day - 1) or hard.has(day + 1))))
+      own = open.filter(day => run.weekdays.has(day % 7))
+      suitable = own.filter(day => not (run.is_hard and (hard.has(day - 1) or hard.has(day + 1))))
       if suitable.first() is some(day) {
         outcomes[(index, run.id)] = :planned(day)
         taken.add(day)
         if run.is_hard { hard.add(day) }
       } else {
-        outcomes[(index, run.id)] = @left_out(index, not open.is_empty())
+        reason: DropReason = if open.is_empty() {
+          :no_free_day
+        } else if own.is_empty() {
+          :none_of_its_days
+        } else {
+          :beside_hard_day
+        }
+
+        outcomes[(index, run.id)] = @left_out(index, reason)
       }
     }
   }
@@ -62,10 +73,10 @@ pub fn Model.outcomes(self) -> Map<(Int, Text), Outcome> {
   outcomes
 }
 
-fn Model.left_out(self, week: WeekIndex, had_open_day: Bool) -> Outcome {
+fn Model.left_out(self, week: WeekIndex, reason: DropReason) -> Outcome {
   if @is_over(week) { return :dropped(:week_over) }
   if not @weeks[week].is_by_hand and not @weeks[week].is_free.has(true) { return :waiting }
-  :dropped(if had_open_day { :beside_hard_day } else { :no_free_day })
+  :dropped(reason)
 }
 
 pub fn Model.pass(edit self, minutes: Int) {
@@ -115,6 +126,12 @@ pub fn Model.rename(edit self, week: WeekIndex, at: Size, title: Str) -> Bool {
   true
 }
 
+pub fn Model.keep_to(edit self, week: WeekIndex, at: Size, weekdays: Weekdays) -> Bool {
+  if @is_over(week) or @weeks[week].runs[at].done_on is not none { return false }
+  @weeks[week].runs[at].weekdays = weekdays
+  true
+}
+
 pub fn Model.remove(edit self, week: WeekIndex, at: Size) -> Bool {
   if @is_over(week) or @weeks[week].runs[at].done_on is not none { return false }
   removed = @weeks[week].runs.remove(at)
@@ -134,7 +151,7 @@ pub fn Model.put_first(edit self, week: WeekIndex, at: Size) -> Bool {
 pub fn Model.copy_week(edit self, from: WeekIndex, to: WeekIndex) -> Bool {
   if @is_over(to) or @weeks[from].runs.is_empty() or not @weeks[to].runs.is_empty() { return false }
   @weeks[to].runs =
-    @weeks[from].runs.map(run => Run { id: run.id, title: run.title, is_hard: run.is_hard })
+    @weeks[from].runs.map(run => Run { ..run, done_on: none, first_logged_at: none })
   true
 }
 

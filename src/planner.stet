@@ -1,5 +1,6 @@
 // Decides which day each of a week's workouts falls on.
 import ../share/calendar { Day }
+import ../share/shown_week { DropReason }
 import ../share/training { Workout }
 import ./week { Week }
 
@@ -39,6 +40,11 @@ pub fn plan(week: Week, setting: Setting) -> List<Slot> {
         and day >= setting.days_gone
         and every j, other in result { i == j or not falls_on(other, day) }
     }
+  }
+
+  // A workout is only suggested on one of its days.
+  claim every slot in result {
+    if slot.place is :planned(day) { slot.workout.details.days.has(day) }
   }
 
   // A hard workout is never suggested next to a hard day, in this week or either side of it.
@@ -89,8 +95,9 @@ fn logged_place(week: Week, workout: Workout) -> Place {
 
 fn earliest_day(week: Week, setting: Setting, slots: [Slot], workout: Workout) -> Day? {
   for day in 0..7 {
-    is_beside_hard = is_hard_day(setting, slots, day - 1) or is_hard_day(setting, slots, day + 1)
-    if is_open(week, setting, slots, day) and not (workout.is_hard() and is_beside_hard) {
+    if is_open(week, setting, slots, day)
+        and workout.details.days.has(day)
+        and not has_hard_neighbor(setting, slots, workout, day) {
       return day
     }
   }
@@ -103,10 +110,19 @@ fn is_open(week: Week, setting: Setting, slots: [Slot], day: Day) -> Bool {
   day >= setting.days_gone and week.free_days[day] and not slots.any(slot => slot.is_on(day))
 }
 
-// Whether any day was still open when this workout's turn came.
-pub fn had_open_day(week: Week, setting: Setting, slots: [Slot], index: Size) -> Bool {
+// Only a hard workout minds what's on the days beside it.
+fn has_hard_neighbor(setting: Setting, slots: [Slot], workout: Workout, day: Day) -> Bool {
+  workout.is_hard()
+    and (is_hard_day(setting, slots, day - 1) or is_hard_day(setting, slots, day + 1))
+}
+
+// Why a dropped workout got no day, going by the week as it stood when its turn came.
+pub fn drop_reason(week: Week, setting: Setting, slots: [Slot], index: Size) -> DropReason {
+  workout = slots[index].workout
   settled = slots[..index] + slots[index..].filter(slot => slot.place is :done(_))
-  any day in 0..7 { is_open(week, setting, settled, day) }
+  open = calendar.all_days.filter(day => is_open(week, setting, settled, day))
+  if open.is_empty() { return :no_free_day }
+  if open.any(day => workout.details.days.has(day)) { :beside_hard_day } else { :none_of_its_days }
 }
 
 pub fn is_hard_day(setting: Setting, slots: [Slot], day: Int) -> Bool {
@@ -151,6 +167,7 @@ spec fn is_ruled_out(week: Week, setting: Setting, slots: [Slot], i: Size, day: 
   is_hard = slots[i].workout.details.effort == :hard
   day < setting.days_gone
     or not week.free_days[day]
+    or not slots[i].workout.details.days.has(day)
     or (is_hard and day == 0 and setting.is_day_before_hard)
     or (is_hard and day == 6 and setting.is_day_after_hard)
     or any j, other in slots {

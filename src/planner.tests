@@ -55,3 +55,36 @@ test "a week may have no workouts, or no free days" {
   expect sketch(week_of("")) == "......."
   expect sketch(week_of("Ab", free: ".......")) == "....... -A -b"
 }
+
+// ## A workout's days
+
+fn reason_for(week: Week, index: Size) -> DropReason {
+  setting = Setting { days_gone: 0 }
+  drop_reason(week, setting, plan(week, setting), index)
+}
+
+test "a workout waits for the earliest of its days, in whatever order they were given" {
+  var week = week_of("Ab")
+  week.workouts[0].details.days = [6, 5]
+  expect sketch(week) == "b....A."
+  expect sketch(week, Setting { days_gone: 6 }) == "......A -b"
+}
+
+test "the plan doesn't look ahead to a less important workout's only day" {
+  var week = week_of("AB")
+  week.workouts[1].details.days = [1]
+  expect sketch(week) == "A...... -B" and reason_for(week, 1) == :beside_hard_day
+  week.workouts.swap(0, 1)
+  expect sketch(week) == ".B.A..."
+}
+
+test "having no free day comes before having none of its own, and that before a hard neighbor" {
+  (free, reason) = each(
+    ("M......", DropReason.no_free_day),
+    ("M..T...", DropReason.none_of_its_days),
+    ("MT.T...", DropReason.beside_hard_day),
+  )
+  var week = week_of("AB", free: free)
+  week.workouts[1].details.days = [0, 1]
+  expect sketch(week) == "A...... -B" and reason_for(week, 1) == reason
+}

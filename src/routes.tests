@@ -2,9 +2,9 @@
 // allowed and on what's shown.
 import calls { Edit, ExportCall, Seen }
 import server/scenarios { TestClient, move_clock }
-import ../share/calendar { Day, FreeDays, march }
+import ../share/calendar { Day, FreeDays, Monday, march }
 import ../share/shown_week { Status }
-import ../share/training { Details, Kind, Workout }
+import ../share/training { Details, Kind, Weekdays, Workout }
 import ./account { signed_in }
 import ./coaching { Pair, coached, details_of }
 import ./logbook { finishing, undoing }
@@ -12,7 +12,8 @@ import ./main { play }
 import ./model { Model, Outcome, Run, WeekIndex }
 
 type Pick = Int where 0 <= it <= 5
-type WorkoutStep = flip_effort | rename | remove | put_first | undo | log(Day)
+type Days = any_day | one(Day) | two(Day, Day)
+type WorkoutStep = flip_effort | rename | keep_to(Days) | remove | put_first | undo | log(Day)
 
 table Pause   | minutes: Int {
   a_moment    | 3
@@ -29,7 +30,7 @@ table Place | zone: Str            | hours_ahead: Int {
 }
 
 type Step =
-  | add(week: WeekIndex, is_hard: Bool)
+  | add(week: WeekIndex, is_hard: Bool, days: Days)
   | copy_week(from: WeekIndex, to: WeekIndex)
   | tick(week: WeekIndex, day: Day, is_free: Bool)
   | set_usual(FreeDays)
@@ -62,7 +63,10 @@ test "the server agrees with the model about each workout's ten minutes" (
   set_time_limit(5m)
   play(() => {
     var ann = coached("ann"), model = Model { minute: 9 * 60, hours_ahead: 0, today: 0 }
-    for title in ["A", "B"] { take_step(edit ann, edit model, :add(0, true), title) }
+    for title in ["A", "B"] {
+      take_step(edit ann, edit model, :add(0, true, :any_day), title)
+    }
+
     for (begins_with_log, pick, second) in rounds {
       first: WorkoutStep = if begins_with_log { :log(0) } else { :undo }
       take_step(edit ann, edit model, :on_workout(0, pick, first, second), "")
@@ -75,10 +79,10 @@ test "the server agrees with the model about each workout's ten minutes" (
 fn take_step(edit pair: Pair, edit model: Model, step: Step, new_title: Str) {
   Pair { coach, runner, id } = copy pair
   match step {
-    :add(week, is_hard) => {
-      call = Server.coaching.add(id, march(1 + 7 * week), details_for(new_title, is_hard))
-      expect is_accepted(coach, call)
-        == model.add(week, Run { id: new_title, title: new_title, is_hard })
+    :add(week, is_hard, days) => {
+      run = Run { id: new_title, title: new_title, is_hard, weekdays: weekdays_of(days) }
+      call = Server.coaching.add(id, march(1 + 7 * week), details_for(run))
+      expect is_accepted(coach, call) == model.add(week, run)
     }
     :copy_week(from, to) => {
       call = Server.coaching.copy_week(id, march(1 + 7 * from), [id], march(1 + 7 * to))
@@ -118,18 +122,19 @@ fn take_workout_step(
   entries = pair.week(monday).entries
   if entries.is_empty() { return }
   at = pick % entries.size
-  workout = entries[at].workout
+  (workout, run) = (entries[at].workout, copy model.weeks[week].runs[at])
   match step {
     :flip_effort => {
-      change = Edit.of(workout.details, details_for(workout.details.title, not workout.is_hard()))
-      call = Server.coaching.update(id, monday, workout.id, change)
-      expect is_accepted(coach, call) == model.flip_effort(week, at)
+      changed = Run { ..run, is_hard: not run.is_hard }
+      expect is_edited(pair, monday, workout, changed) == model.flip_effort(week, at)
     }
     :rename => {
       title = "Renamed at {model.minute}"
-      change = Edit.of(workout.details, details_for(title, workout.is_hard()))
-      call = Server.coaching.update(id, monday, workout.id, change)
-      expect is_accepted(coach, call) == model.rename(week, at, title)
+      expect is_edited(pair, monday, workout, Run { ..run, title }) == model.rename(week, at, title)
+    }
+    :keep_to(days) => {
+      changed = Run { ..run, weekdays: weekdays_of(days) }
+      expect is_edited(pair, monday, workout, changed) == model.keep_to(week, at, changed.weekdays)
     }
     :remove => {
       call = Server.coaching.remove(id, monday, Seen.of(workout))
@@ -156,12 +161,25 @@ fn is_accepted<T: Owned>(client: TestClient, call: ExportCall<T>) -> Bool {
   status == 200
 }
 
+fn is_edited(pair: Pair, monday: Monday, workout: Workout, changed: Run) -> Bool {
+  change = Edit.of(workout.details, details_for(changed))
+  is_accepted(pair.coach, Server.coaching.update(pair.id, monday, workout.id, change))
+}
+
+fn weekdays_of(days: Days) -> Weekdays {
+  match days {
+    :any_day => [0, 1, 2, 3, 4, 5, 6]
+    :one(day) => [day]
+    :two(day, other) => [day, other]
+  }
+}
+
 fn kind_for(is_hard: Bool) -> Kind {
   if is_hard { :tempo } else { :recovery }
 }
 
-fn details_for(title: Str, is_hard: Bool) -> Details {
-  Details { ..details_of(kind_for(is_hard)), title }
+fn details_for(run: Run) -> Details {
+  Details { ..details_of(kind_for(run.is_hard)), title: run.title, days: run.weekdays }
 }
 
 fn compare_weeks(pair: Pair, model: Model) {
@@ -169,7 +187,7 @@ fn compare_weeks(pair: Pair, model: Model) {
   for index, week in model.weeks {
     shown = pair.week(march(1 + 7 * index))
     expect shown.entries.map(entry => (entry.workout.details, outcome_of(entry.status)))
-      == week.runs.map(run => (details_for(run.title, run.is_hard), outcomes[(index, run.id)]))
+      == week.runs.map(run => (details_for(run), outcomes[(index, run.id)]))
     for i, run in week.runs {
       age = run.first_logged_at.map(first => model.minute - first)
       expect match shown.entries[i].undo_time {

@@ -93,6 +93,7 @@ test "only a coach sets workouts and their order, and never their own" {
   expect may_edit(caller, it => it.workouts.push(workout("d"))) == (caller == coach)
   expect may_edit(caller, it => it.workouts.truncate(2)) == (caller == coach)
   expect may_edit(caller, it => { it.workouts[1].details.effort = :hard }) == (caller == coach)
+  expect may_edit(caller, it => { it.workouts[1].details.days = [4] }) == (caller == coach)
 }
 
 test "only the runner ticks days and logs workouts" {
@@ -107,6 +108,7 @@ test "a finished workout never moves or changes" {
   })
 
   expect not may_edit(coach, it => { it.workouts[0].details.effort = :easy })
+  expect not may_edit(coach, it => { it.workouts[0].details.days = [1] })
   expect not may_edit(coach, it => it.workouts.remove_range(0, 1))
   expect not is_allowed(each(ann, coach), db => db.weeks.remove(("ann", march(1))))
 }

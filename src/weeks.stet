@@ -86,8 +86,7 @@ fn status_of(planned: Schedule, index: Size, monday: Monday) -> Status {
   if slot.place is :planned(day) { return :planned(date_of(monday, day)) }
   if setting.days_gone >= 7 { return :dropped(:week_over) }
   if week.is_unticked() { return :waiting }
-  if planner.had_open_day(week, setting, slots, index) { return :dropped(:beside_hard_day) }
-  :dropped(:no_free_day)
+  :dropped(planner.drop_reason(week, setting, slots, index))
 }
 
 fn undo_time_at(now: Moment, first_logged_at: Moment?) -> UndoTime {
