@@ -45,10 +45,13 @@ dialog :is(h2, [aria-live], [role=status]) { overflow-wrap: anywhere }
 .toast { max-height: 60dvh; align-items: safe center; overflow-y: auto; overflow-wrap: anywhere }
 .field-pair { display: grid; grid-template-columns: 3fr 2fr; gap: 0.75rem }
 
-/* Radio buttons that look like a row of tiles. */
+/* Radio buttons or boxes that look like a row of tiles. */
 .choices { display: flex; flex-flow: row; gap: 0.5rem }
 .choices label { flex: 1; padding: 0.5rem 0.75rem; border: 1px solid var(--input); border-radius: var(--radius); cursor: pointer }
 .choices label:has(:checked) { border-color: var(--effort-text, var(--primary-text)); background: var(--effort-tint, var(--accent)) }
+.weekdays { display: grid; grid-template-columns: repeat(7, minmax(0, 1fr)); gap: 0.25rem }
+.weekdays > :not(label) { grid-column: 1 / -1 } /* such as a message */
+.weekdays label { display: flex; flex-direction: column; align-items: center; gap: 0.25rem; padding-inline: 0; font-size: 0.8125rem }
 
 .sign-in { width: 100%; max-width: 24rem; margin-inline: auto }
 .signed-out { visibility: hidden }

@@ -322,3 +322,56 @@ test "an effort that's the usual one follows when a saved workout's kind changes
     expect ann.workout(:hills).details == details_of(:hills)
   })
 }
+
+// ## A workout's days
+
+fn ticked_in_form(tab: BrowserTab) -> List<Text> {
+  names: List<Text> = ["Mon", "Tue", "Wed", "Thu", "Fri", "Sat", "Sun"]
+  names.filter(name => tab.is_checked(name))
+}
+
+test "a coach chooses a workout's days, and both lists say so while there are fewer than seven"
+    with test_tabs {
+  play(() => {
+    ann = coached("ann")
+    tick(ann, [1, 3, 7])
+    (desk, phone) = (ann.coach.open_tab("/runners/{ann.id}"), ann.runner.open_tab("/"))
+    desk.click("Add a workout")
+    expect ticked_in_form(desk).size == 7
+    for name in ["Mon", "Tue", "Wed", "Thu", "Fri"] { desk.click(name) }
+    desk.type("Kind", "long_run")
+    desk.type("Minutes", "120")
+    desk.click("Add to the week")
+    expect desk.texts(css(".about small")) == ["Hard · 2 h · Sat or Sun only"]
+    expect board(desk) == ["Rest", "", "Rest", "", "", "", "Long run"]
+
+    edits: List<(List<Text>, Text)> = [
+      (["Wed"], "Hard · 2 h · Wed, Sat or Sun only"),
+      (["Sat", "Sun"], "Hard · 2 h · Wed only"),
+      (["Sun", "Sat", "Fri", "Thu", "Tue", "Mon"], "Hard · 2 h"),
+    ]
+    for (clicks, line) in edits {
+      desk.click("Edit Long run")
+      for name in clicks { desk.click(name) }
+      desk.click("Save")
+      expect desk.texts(css(".about small")) == [line]
+      expect becomes_true(5s, () => phone.texts(css(".about small")) == [line])
+    }
+  })
+}
+
+test "neither form saves a workout with no days, and the message leaves room to choose one"
+    with test_tabs {
+  set_time_limit(2m)
+  play(() => {
+    ann = coached("ann", [:tempo])
+    (button, send) = each(("Add a workout", "Add to the week"), ("Edit Tempo", "Save"))
+    (as_it_was, tab) = (ann.week(), ann.coach.open_tab("/runners/{ann.id}"))
+    tab.click(button)
+    tab.type("Minutes", "50")
+    for name in ticked_in_form(tab) { tab.click(name) }
+    tab.click(send)
+    expect tab.is_visible("Choose at least one day.") and ann.week() == as_it_was
+    expect tab.bounding_boxes(css(".weekdays label")).all(box => box.width > 30.0)
+  })
+}

@@ -1,5 +1,4 @@
 // The controls with which a runner says when they're free.
-import locale
 import ../../share/calendar { FreeDays }
 import ../../share/shown_week { ShownDay, ShownWeek }
 import ../../src/free_days
@@ -46,7 +45,7 @@ fn ticked_days(week: ShownWeek) -> FreeDays {
 fn names_of(days: FreeDays) -> Text {
   var names = List<Text>()
   for day in 0..7 {
-    if days[day] { names.push(locale.weekday_name(day + 1, short: true)) }
+    if days[day] { names.push(words.short_name(day)) }
   }
 
   names.join(", ")

@@ -2,13 +2,15 @@
 import locale
 import time { Date }
 import unicode
-import ../../share/calendar { Monday, date_of }
+import ../../share/calendar { Day, Monday, date_of }
 import ../../share/shown_week { Entry }
-import ../../share/training { Details }
+import ../../share/training { Details, Weekdays }
 
 pub fn weekday(date: Date) -> Text { locale.weekday_name(date.weekday()) }
 
 pub fn short_weekday(date: Date) -> Text { locale.weekday_name(date.weekday(), short: true) }
+
+pub fn short_name(day: Day) -> Text { locale.weekday_name(day + 1, short: true) }
 
 pub fn week_name(monday: Monday, today: Date) -> Text {
   match time.days_between(today.monday(), monday) {
@@ -38,6 +40,16 @@ pub fn summary(details: Details) -> Text {
   is_repeat = unicode.trim(details.title).equals_no_case_ascii(details.kind.label)
   kind = if is_repeat { "" } else { " · {details.kind.label}" }
   "{details.effort.label}{kind} · {duration(details.minutes)}"
+}
+
+// As in "Sat or Sun only", or none if any day will do.
+pub fn only_days(days: Weekdays) -> Text? {
+  names = calendar.all_days.filter(day => days.has(day)).map(short_name)
+  match names.size {
+    7 => none
+    1 => "{names[0]} only"
+    else => "{names[..names.size - 1].join(", ")} or {names[names.size - 1]} only"
+  }
 }
 
 pub fn status(entry: Entry) -> Text {

@@ -1,10 +1,12 @@
 // The forms in which a coach adds a workout or edits one.
 import editing { Draft }
 import widgets/dialog
+import ../../share/calendar
 import ../../share/shown_week { ShownWeek }
 import ../../share/training { Details, Effort, Kind, Workout }
 import ../../src/coaching
 import ./layout { Field }
+import ./words
 
 pub view NewWorkoutDialog(week: ShownWeek, on.close) {
   var draft = Draft<Details>.blank().preset((edit new) => {
@@ -84,6 +86,15 @@ view WorkoutFields(edit draft: Draft<Details>) {
           on.click={@is_effort_chosen = true}
         />
         {effort.label}
+      </label>
+    }
+  </fieldset>
+  <fieldset class="choices weekdays" name="days">
+    <legend>"Days that it may fall on"</legend>
+    for day in calendar.all_days {
+      <label>
+        <input type="checkbox" name="days" value="{day}" checked={edit @draft.days}/>
+        {words.short_name(day)}
       </label>
     }
   </fieldset>

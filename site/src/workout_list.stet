@@ -10,7 +10,10 @@ pub view WorkoutRow(entry: Entry, children: view()) {
     <span class="rank">"{entry.rank}"</span>
     <div class="about">
       <strong>{@details.title}</strong>
-      <small>{words.summary(@details)}</small>
+      <small>
+        {words.summary(@details)}
+        if words.only_days(@details.days) is some(only) { " · {only}" }
+      </small>
       if not @details.notes.is_blank() { <p class="notes">{@details.notes}</p> }
       if entry.status is :done(log) {
         <p class="report">
