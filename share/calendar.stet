@@ -7,9 +7,6 @@ pub type Day = Int where 0 <= it <= 6
 pub const sunday: Day = 6
 pub const all_days: List<Day> = [0, 1, 2, 3, 4, 5, 6]
 
-// Whether a runner is free on each day, from Monday on.
-pub type FreeDays = [Bool; 7]
-
 // A week is known by its Monday. The limits keep its neighbors within the range of a Date.
 pub type Monday = Date
   where it.weekday() == 1 and 2000 <= it.year <= 2999, "A week has to start on a Monday."

@@ -1,6 +1,7 @@
 // A planned week, as the server sends it to the page.
 import time { Date }
-import ./calendar { FreeDays, Monday }
+import ./availability { Availability, FreeDays }
+import ./calendar { Monday }
 import ./training { Miss, Report, Workout }
 
 pub table DropReason | text: Str {
@@ -25,7 +26,12 @@ pub data Entry {
   undo_time: UndoTime,
 }
 
-pub data ShownDay { key date: Date, is_free: Bool, entries: List<Entry>, missed: Miss? }
+pub data ShownDay {
+  key date: Date,
+  availability: Availability,
+  entries: List<Entry>,
+  missed: Miss?,
+}
 
 pub data ShownWeek {
   runner_id: Text,

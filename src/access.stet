@@ -4,10 +4,11 @@ import calls
 import time { Date }
 import server/backend { Tx, User }
 import server/private_rows { Private, Reader }
-import ../share/calendar { FreeDays, Monday }
+import ../share/calendar { Monday }
 import ./planner
 import ./roles { Role }
 import ./routine { Routine }
+import ./saved_days { SavedDays }
 import ./schedule { Schedule }
 import ./state { State }
 import ./week { Week }
@@ -43,7 +44,9 @@ fn Diary.open<T: Copy + Owned>(self, stored: Private<T>) -> T {
   stored.read(@reader) else panic("a row's owner is the runner in its key")
 }
 
-pub fn Diary.usual_days(self, db: State) -> FreeDays? { @open(try db.usual_days.get(@runner_id())) }
+pub fn Diary.usual_days(self, db: State) -> SavedDays? {
+  @open(try db.usual_days.get(@runner_id()))
+}
 
 pub fn Diary.routine(self, db: State) -> Routine {
   former = db.former_days.get(@runner_id()).map(stored => @open(stored))

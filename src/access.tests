@@ -11,6 +11,7 @@ import ./logbook { log, undoing, usual_report }
 import ./main { play }
 import ./people { invited }
 import ./profile
+import ./week { free_on }
 import ./weeks
 
 // This fails if a runner can see or change what's another's, or use what's only for coaches. It
@@ -48,7 +49,7 @@ test "a runner can tell nothing about another's workouts, free days or logs" wit
       ann.give(march(1), [:tempo, :hills])
       log(ann, :tempo, 1)
       tick(ann, [3])
-      ann.runner.post_call(Server.free_days.set_usual([true; 7]))
+      ann.runner.post_call(Server.free_days.set_usual(free_on()))
     })
 
     bo.runner.send(Server.profile.set_time_zone("Europe/Oslo"))
@@ -94,7 +95,7 @@ fn train(coach: TestClient, runner: TestClient, name: Str) {
 
   pair = Pair { coach, runner, id }
   tick(pair, [1, 3])
-  runner.send(Server.free_days.set_usual([true; 7]))
+  runner.send(Server.free_days.set_usual(free_on()))
   for kind in [Kind.tempo, Kind.hills] { log(pair, kind, 1) }
   runner.send(undoing(pair.week().entries[1]))
   tough = Report { ..usual_report, feeling: :tough, comment: name }

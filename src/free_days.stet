@@ -2,18 +2,27 @@
 import calls
 import time { Date }
 import server/backend { Tx, User }
-import ../share/calendar { FreeDays, Monday }
+import ../share/availability { Availability, FreeDays }
+import ../share/calendar { Monday }
 import ./access
+import ./saved_days { SavedDays }
 import ./state { State }
 import ./weeks
 
 export mutation set(user: User, edit db: State, edit tx: Tx, date: Date, is_free: Bool) {
-  // A runner can tick any day from today to 26 weeks on, and just that day's tick changes.
+  // A runner can tick any day from today to 26 weeks on, and just that day changes. It keeps its
+  // time for as long as it stays ticked.
   spec days_ahead = time.days_between((old db).today_for(user.id, old tx.now), date)
   claim if access.is_runner(user, old tx) and calendar.monday_of(date) is some(its_monday) {
-    was = (old db).week_of(user.id, its_monday).free_days
+    (was, its_day) = ((old db).week_of(user.id, its_monday).free_days.on, calendar.day_of(date))
+    asked: Availability = match (is_free, was[its_day]) {
+      (false, _) => :busy
+      (true, :busy) => :free(none)
+      (true, :free(kept)) => :free(kept)
+    }
+
     if succeeds {
-      db.week_of(user.id, its_monday).free_days == was.with_item_at(calendar.day_of(date), is_free)
+      db.week_of(user.id, its_monday).free_days.on == was.with_item_at(its_day, asked)
     } else {
       days_ahead < 0 or days_ahead > 7 * 26
     }
@@ -25,7 +34,8 @@ export mutation set(user: User, edit db: State, edit tx: Tx, date: Date, is_free
   if date < today { fail calls.invalid("That day has already passed.") }
   access.check_is_in_reach(monday, today)
 
-  week.free_days[calendar.day_of(date)] = is_free
+  day = calendar.day_of(date)
+  week.free_days.on[day] = week.free_days.on[day].with_tick(is_free)
   week.has_own_days = true
   db.save_week(tx, tx.user_id, monday, week)
 }
@@ -33,15 +43,15 @@ export mutation set(user: User, edit db: State, edit tx: Tx, date: Date, is_free
 // Sets the days of each week that hasn't begun, unless the runner has ticked that one by hand.
 export mutation set_usual(user: User, edit db: State, edit tx: Tx, days: FreeDays) {
   access.check_is_runner(tx)
-  today = db.today_for(tx.user_id, tx.now)
+  (usual, today) = (SavedDays { on: days }, db.today_for(tx.user_id, tx.now))
   for key in db.weeks.all().under(tx.user_id).after((tx.user_id, today)).keys() {
-    fill_coming_week(user, edit db, tx, weeks.monday_of(key.1), days)
+    fill_coming_week(user, edit db, tx, weeks.monday_of(key.1), usual)
   }
 
-  db.save_routine(tx, access.diary(user, tx.user_id).routine(db).changed_to(days, today))
+  db.save_routine(tx, access.diary(user, tx.user_id).routine(db).changed_to(usual, today))
 }
 
-fn fill_coming_week(user: User, edit db: State, tx: Tx, monday: Monday, days: FreeDays) {
+fn fill_coming_week(user: User, edit db: State, tx: Tx, monday: Monday, days: SavedDays) {
   var week = access.own_week(db, user, tx, monday)
   if monday <= db.today_for(tx.user_id, tx.now) or week.has_own_days { return }
   week.free_days = days

@@ -4,7 +4,7 @@ import ../share/calendar { date, march }
 import ./coaching { Pair, coached }
 import ./main { play }
 import ./profile
-import ./week { week_of }
+import ./week { free_on }
 
 with scenarios
 
@@ -14,7 +14,9 @@ pub fn tick(pair: Pair, days: [time.Day]) {
 }
 
 fn free_in(pair: Pair, monday: time.Day) -> List<Int> {
-  pair.week(march(monday)).days.filter(day => day.is_free).map(day => Int(day.date.day))
+  pair.week(march(monday)).days
+    .filter(day => day.availability.is_free())
+    .map(day => Int(day.date.day))
 }
 
 test "ticks from several devices at once are all kept, beside the coach's changes" {
@@ -51,7 +53,7 @@ test "nobody ticks a day that's years away, and a coach has no days to tick" {
     expect ann.runner.send(Server.free_days.set(date("2030-01-01"), true)) fails e
       and e.message.contains("26 weeks ahead")
     expect ann.coach.send(Server.free_days.set(march(2), true)) fails e and e.kind is :forbidden
-    expect ann.coach.send(Server.free_days.set_usual([true; 7])) fails e and e.kind is :forbidden
+    expect ann.coach.send(Server.free_days.set_usual(free_on())) fails e and e.kind is :forbidden
   })
 }
 
@@ -60,7 +62,7 @@ test "usual days fill the runner's coming weeks, but not this one or one that th
     (ann, bo) = (coached("ann", [:tempo]), coached("bo"))
     for pair in [copy ann, copy bo] { pair.give(march(8), [:tempo]) }
     tick(ann, [15])
-    ann.runner.send(Server.free_days.set_usual(week_of("", free: ".T...S.").free_days))
+    ann.runner.send(Server.free_days.set_usual(free_on(".T...S.")))
     ann.give(march(22), [:tempo])
     expect [1, 8, 15, 22].map(monday => free_in(ann, monday)) == [[], [9, 13], [15], [23, 27]]
     expect free_in(bo, 8).is_empty()
@@ -70,10 +72,10 @@ test "usual days fill the runner's coming weeks, but not this one or one that th
 test "new usual days leave alone the weeks that have begun, even those with nothing saved" {
   play(() => {
     ann = coached("ann")
-    ann.runner.send(Server.free_days.set_usual(week_of("", free: "M...F..").free_days))
+    ann.runner.send(Server.free_days.set_usual(free_on("M...F..")))
     move_clock(16 * 24h)
     for free in ["..W....", ".T...S."] {
-      ann.runner.send(Server.free_days.set_usual(week_of("", free: free).free_days))
+      ann.runner.send(Server.free_days.set_usual(free_on(free)))
     }
 
     ann.give(march(15), [:tempo])

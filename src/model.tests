@@ -1,7 +1,6 @@
 // A plain model of one runner's first three weeks, written from NOTES.md. It has one long calendar,
 // whose day 0 is March 1. Unlike the server, it writes down each miss as its day ends, and fills in
 // the usual days as they're saved.
-import ../share/calendar { FreeDays }
 import ../share/shown_week { DropReason }
 import ../share/training { Weekdays }
 
@@ -20,7 +19,7 @@ pub data Run {
 
 pub data ModelWeek {
   runs: List<Run> = [],
-  is_free: FreeDays = [false; 7],
+  is_free: [Bool; 7] = [false; 7],
   is_by_hand: Bool = false,
 }
 
@@ -162,7 +161,7 @@ pub fn Model.tick(edit self, day: Int, is_free: Bool) -> Bool {
   true
 }
 
-pub fn Model.set_usual(edit self, days: FreeDays) -> Bool {
+pub fn Model.set_usual(edit self, days: [Bool; 7]) -> Bool {
   for week in 0..3 {
     if 7 * week > @today and not @weeks[week].is_by_hand { @weeks[week].is_free = days }
   }

@@ -36,7 +36,7 @@ pub fn plan(week: Week, setting: Setting) -> List<Slot> {
   // A suggestion is for a free day that hasn't passed, and has that day to itself.
   claim every i, slot in result {
     if slot.place is :planned(day) {
-      week.free_days[day]
+      week.free_days.on[day] != :busy
         and day >= setting.days_gone
         and every j, other in result { i == j or not falls_on(other, day) }
     }
@@ -107,7 +107,9 @@ fn earliest_day(week: Week, setting: Setting, slots: [Slot], workout: Workout) -
 
 // Whether the runner could still run on this day, and has nothing on it.
 fn is_open(week: Week, setting: Setting, slots: [Slot], day: Day) -> Bool {
-  day >= setting.days_gone and week.free_days[day] and not slots.any(slot => slot.is_on(day))
+  day >= setting.days_gone
+    and week.free_days.on[day].is_free()
+    and not slots.any(slot => slot.is_on(day))
 }
 
 // Only a hard workout minds what's on the days beside it.
@@ -166,7 +168,7 @@ spec fn is_ruled_out(week: Week, setting: Setting, slots: [Slot], i: Size, day: 
 
   is_hard = slots[i].workout.details.effort == :hard
   day < setting.days_gone
-    or not week.free_days[day]
+    or week.free_days.on[day] == :busy
     or not slots[i].workout.details.days.has(day)
     or (is_hard and day == 0 and setting.is_day_before_hard)
     or (is_hard and day == 6 and setting.is_day_after_hard)

@@ -156,7 +156,7 @@ spec fn suggests_only_free_days(
   every entry in entries {
     if entry.status is :planned(date) {
       day = time.days_between(monday, date)
-      0 <= day <= 6 and saved.free_days[day] and time.days_between(today, date) >= 0
+      0 <= day <= 6 and saved.free_days.on[day] != :busy and time.days_between(today, date) >= 0
     }
   }
 }

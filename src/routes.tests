@@ -2,7 +2,7 @@
 // allowed and on what's shown.
 import calls { Edit, ExportCall, Seen }
 import server/scenarios { TestClient, move_clock }
-import ../share/calendar { Day, FreeDays, Monday, march }
+import ../share/calendar { Day, Monday, march }
 import ../share/shown_week { Status }
 import ../share/training { Details, Kind, Weekdays, Workout }
 import ./account { signed_in }
@@ -10,6 +10,7 @@ import ./coaching { Pair, coached, details_of }
 import ./logbook { finishing, undoing }
 import ./main { play }
 import ./model { Model, Outcome, Run, WeekIndex }
+import ./saved_days { SavedDays }
 
 type Pick = Int where 0 <= it <= 5
 type Days = any_day | one(Day) | two(Day, Day)
@@ -33,7 +34,7 @@ type Step =
   | add(week: WeekIndex, is_hard: Bool, days: Days)
   | copy_week(from: WeekIndex, to: WeekIndex)
   | tick(week: WeekIndex, day: Day, is_free: Bool)
-  | set_usual(FreeDays)
+  | set_usual([Bool; 7])
   | on_workout(week: WeekIndex, pick: Pick, first: WorkoutStep, second: WorkoutStep)
   | pause(Pause)
   | fly(Place)
@@ -93,7 +94,8 @@ fn take_step(edit pair: Pair, edit model: Model, step: Step, new_title: Str) {
       expect is_accepted(runner, call) == model.tick(7 * week + day, is_free)
     }
     :set_usual(days) => {
-      expect is_accepted(runner, Server.free_days.set_usual(days)) == model.set_usual(days)
+      expect is_accepted(runner, Server.free_days.set_usual(SavedDays.upgrade(days).on))
+        == model.set_usual(days)
     }
     :on_workout(week, pick, first, second) => {
       for it in [first, second] { take_workout_step(pair, edit model, week, pick, it) }
@@ -198,7 +200,7 @@ fn compare_weeks(pair: Pair, model: Model) {
     }
 
     for i, day in shown.days {
-      expect day.is_free == week.is_free[i]
+      expect day.availability.is_free() == week.is_free[i]
       expect day.missed.map(it => (it.title, it.kind, it.effort is :hard))
         == model.shown_miss(7 * index + i).map(it => (it.title, kind_for(it.is_hard), it.is_hard))
     }

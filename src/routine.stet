@@ -1,21 +1,22 @@
-// A runner's usual days, now and in the past. A week takes its ticks from these until it's saved.
+// A runner's usual days, now and in the past. A week takes these, with their times, until it's
+// saved.
 import time { Date }
-import ../share/calendar { FreeDays }
+import ./saved_days { SavedDays }
 
-pub data FormerDays { last_monday: Date, days: FreeDays }
+pub data FormerDays { last_monday: Date, days: SavedDays }
 
 pub data Routine {
-  usual: FreeDays?,
+  usual: SavedDays?,
   former: List<FormerDays>,  // oldest first, with at most one for each week
 }
 
-pub fn Routine.days_in(self, monday: Date) -> FreeDays {
+pub fn Routine.days_in(self, monday: Date) -> SavedDays {
   if @former.first_where(it => monday <= it.last_monday) is some(former) { return former.days }
-  @usual else [false; 7]
+  @usual else SavedDays {}
 }
 
 // Returns the routine in which these are the usual days from next week on.
-pub fn Routine.changed_to(self, days: FreeDays, today: Date) -> Routine {
+pub fn Routine.changed_to(self, days: SavedDays, today: Date) -> Routine {
   claim result.usual == days
   claim every monday: Date {
     result.days_in(monday) == if monday <= today.monday() { @days_in(monday) } else { days }

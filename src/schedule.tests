@@ -1,4 +1,5 @@
-import ../share/calendar { Day, FreeDays, date, march }
+import ../share/calendar { Day, date, march }
+import ./saved_days { SavedDays }
 import ./week { finish_on, miss, week_of, workout }
 
 // The weeks are those of March 1, March 8 and so on.
@@ -42,7 +43,7 @@ test "a day that ends with its suggestion undone is recorded, whatever changes l
 // ## Three weeks in a row, against a plain model
 
 data DrawnWorkout { is_hard: Bool, finished_on: Day? }
-data DrawnWeek { workouts: List<DrawnWorkout>, free_days: FreeDays }
+data DrawnWeek { workouts: List<DrawnWorkout>, is_free: [Bool; 7] }
 type DayCount = Int where 0 <= it <= 21
 
 // Returns each workout's day, from 0 to 20. This has one long calendar, with no edges between
@@ -61,7 +62,7 @@ fn model_days(weeks: [DrawnWeek; 3], today: Int) -> List<Int?> {
     for drawn in week.workouts {
       var chosen: Int? = drawn.finished_on.map(day => 7 * index + day)
       for day in max(today, 7 * index)..7 * index + 7 {
-        if chosen is not none or taken.has(day) or not week.free_days[day % 7] { continue }
+        if chosen is not none or taken.has(day) or not week.is_free[day % 7] { continue }
         if drawn.is_hard and (hard.has(day - 1) or hard.has(day + 1)) { continue }
         chosen = day
         taken.add(day)
@@ -76,7 +77,7 @@ fn model_days(weeks: [DrawnWeek; 3], today: Int) -> List<Int?> {
 }
 
 fn saved(drawn: DrawnWeek) -> Week {
-  var week = Week { free_days: drawn.free_days }
+  var week = Week { free_days: SavedDays.upgrade(drawn.is_free) }
   for i, it in drawn.workouts {
     week.workouts.push(workout("{i}", if it.is_hard { :hard } else { :easy }))
     if it.finished_on is some(day) { week.finished["{i}"] = finish_on(day) }

@@ -6,9 +6,10 @@ import server/members
 import server/private_rows { Private }
 import server/saved_state { Tx }
 import server/store
-import ../share/calendar { FreeDays, Monday }
+import ../share/calendar { Monday }
 import ./roles { Role }
 import ./routine { FormerDays, Routine }
+import ./saved_days { SavedDays }
 import ./week { Week }
 import ./week_rules { WeekChange }
 
@@ -33,7 +34,7 @@ pub type State {
   pub readonly weeks: store.Table<(Text, Date), Private<Week>> = store.Table(),
 
   // The two parts of each runner's Routine, by their id.
-  pub readonly usual_days: store.Table<Text, Private<FreeDays>> = store.Table(),
+  pub readonly usual_days: store.Table<Text, Private<SavedDays>> = store.Table(),
   pub readonly former_days: store.Table<Text, Private<List<FormerDays>>> = store.Table(),
 }
 

@@ -74,11 +74,11 @@ test "only someone's first time zone can take their date back" {
 
 test "nobody sets someone else's usual days" {
   caller = each(ann, bo, coach)
-  expect is_allowed(caller, db => db.usual_days.put("ann", Private("ann", [true; 7])))
+  expect is_allowed(caller, db => db.usual_days.put("ann", Private("ann", SavedDays {})))
     == (caller == ann)
   expect is_allowed(caller, db => db.former_days.put("ann", Private("ann", List<FormerDays>())))
     == (caller == ann)
-  expect not is_allowed(ann, db => db.usual_days.put("ann", Private("bo", [true; 7])))
+  expect not is_allowed(ann, db => db.usual_days.put("ann", Private("bo", SavedDays {})))
 }
 
 test "a week is private to its runner" {
@@ -98,7 +98,7 @@ test "only a coach sets workouts and their order, and never their own" {
 
 test "only the runner ticks days and logs workouts" {
   caller = each(ann, bo, coach)
-  expect may_edit(caller, it => { it.free_days[5] = false }) == (caller == ann)
+  expect may_edit(caller, it => { it.free_days.on[5] = :busy }) == (caller == ann)
   expect may_edit(caller, it => { it.finished["b"] = new_log(2) }) == (caller == ann)
 }
 
@@ -178,8 +178,8 @@ test "a week that's over keeps its workouts" {
 
 test "a day that has passed keeps its tick" {
   day: Day = each(0, 1, 2, 6)
-  expect may_edit(ann, 23h, it => { it.free_days[day] = false }) == (day >= 2)
-  expect may_edit(ann, 24h, it => { it.free_days[day] = false }) == (day >= 3)
+  expect may_edit(ann, 23h, it => { it.free_days.on[day] = :busy }) == (day >= 2)
+  expect may_edit(ann, 24h, it => { it.free_days.on[day] = :busy }) == (day >= 3)
 }
 
 test "nobody can make up, erase or alter a miss" {

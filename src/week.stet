@@ -2,9 +2,10 @@
 // worked out from this whenever someone looks.
 import time { Date }
 import server/store
-import ../share/calendar { Day, FreeDays }
+import ../share/calendar { Day }
 import ../share/training { Miss, Report, Workout }
 import ./routine { Routine }
+import ./saved_days { SavedDays }
 
 // How long a runner has to take back a slip, from the time of the workout's first log.
 pub const undo_time = 10m
@@ -13,7 +14,7 @@ pub data Finish { day: Day, report: Report, logged_at: Moment }
 
 pub data Week {
   workouts: List<Workout> = [],  // The most important comes first.
-  free_days: FreeDays = [false; 7],
+  free_days: SavedDays = SavedDays {},
   has_own_days: Bool = false,           // whether the runner has ticked or unticked any of them
   finished: Map<Text, Finish> = Map(),  // by workout id
 
@@ -32,7 +33,9 @@ pub fn Week.first_logged_at(self, id: Str) -> Moment? {
   @undone.get(id) else @finished.get(id)?.logged_at
 }
 
-pub fn Week.is_unticked(self) -> Bool { not @has_own_days and not @free_days.has(true) }
+pub fn Week.is_unticked(self) -> Bool {
+  not @has_own_days and not @free_days.on.any(day => day.is_free())
+}
 
 pub fn Week.blank(routine: Routine, monday: Date) -> Week {
   Week { free_days: routine.days_in(monday) }
@@ -43,7 +46,7 @@ pub fn Week.blank(routine: Routine, monday: Date) -> Week {
 // Its misses were only workout ids.
 data WeekV1 {
   workouts: List<Workout> = [],
-  free_days: FreeDays = [false; 7],
+  free_days: SavedDays = SavedDays {},
   has_own_days: Bool = false,
   finished: Map<Text, Finish> = Map(),
   missed: List<Text?> = [],

@@ -90,7 +90,7 @@ pub fn WeekChange.keeps_past_workouts(self) -> Bool {
 
 pub fn WeekChange.keeps_past_ticks(self) -> Bool {
   every day in 0..7 {
-    day >= @days_gone or @after.free_days[day] == @before.free_days[day]
+    day >= @days_gone or @after.free_days.on[day] == @before.free_days.on[day]
   }
 }
 

@@ -49,7 +49,7 @@ pub fn show(db: State, diary: Diary, monday: Monday, now: Moment) -> ShownWeek {
     today: db.today_for(runner_id, now),
     days: days_of(planned, entries, monday),
     entries,
-    usual_days: diary.usual_days(db),
+    usual_days: diary.usual_days(db)?.on,
   }
 }
 
@@ -102,7 +102,7 @@ fn show_day(planned: Schedule, entries: [Entry], monday: Monday, day: Day) -> Sh
   on_day = entries.filter(entry => entry.date() == date)
   ShownDay {
     date,
-    is_free: planned.week.free_days[day],
+    availability: planned.week.free_days.on[day],
     missed: if on_day.is_empty() { missed_on(planned, entries, day, date) } else { none },
     entries: on_day,
   }
@@ -129,7 +129,7 @@ pub spec fn are_entries_of(planned: Schedule, monday: Monday, entries: [Entry]) 
 spec fn is_status_of(planned: Schedule, monday: Monday, place: Place, status: Status) -> Bool {
   may_wait = planned.setting.days_gone < 7
     and not planned.week.has_own_days
-    and not planned.week.free_days.has(true)
+    and planned.week.free_days.on.all(day => day == :busy)
   match status {
     :done(log) => place is :done(day) and day == time.days_between(monday, log.date)
     :planned(date) => place is :planned(day) and day == time.days_between(monday, date)
@@ -138,7 +138,7 @@ spec fn is_status_of(planned: Schedule, monday: Monday, place: Place, status: St
   }
 }
 
-// Each of the seven days has its date, its tick, and just the entries that fall on it.
+// Each of the seven days has its date, its tick and time, and just the entries that fall on it.
 pub spec fn are_days_of(
   planned: Schedule,
   entries: [Entry],
@@ -147,7 +147,7 @@ pub spec fn are_days_of(
 ) -> Bool {
   days.size == 7 and every i, day in days {
     time.days_between(monday, day.date) == i
-      and day.is_free == planned.week.free_days[i]
+      and day.availability == planned.week.free_days.on[i]
       and day.entries == entries.filter(entry => is_on(entry, day.date))
   }
 }

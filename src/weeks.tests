@@ -7,7 +7,7 @@ import ./coaching { Pair, coached, details_of }
 import ./free_days { tick }
 import ./logbook { log }
 import ./main { play }
-import ./week { week_of }
+import ./week { free_on }
 import ./trends
 
 with scenarios
@@ -161,7 +161,7 @@ test "each screen fits a phone, even with a title that's one long word" with tes
 test "changing the usual days in midweek keeps those that have passed" with test_tabs {
   play(() => {
     ann = coached("ann", [:tempo])
-    ann.runner.send(Server.free_days.set_usual(week_of("", free: "M...F..").free_days))
+    ann.runner.send(Server.free_days.set_usual(free_on("M...F..")))
     wait(24h)
     tick(ann, [6])
     expect ann.runner.open_tab("/").is_visible("Make Mon, Sat my usual days")

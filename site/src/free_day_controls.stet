@@ -1,12 +1,12 @@
 // The controls with which a runner says when they're free.
-import ../../share/calendar { FreeDays }
+import ../../share/availability { Availability, FreeDays }
 import ../../share/shown_week { ShownDay, ShownWeek }
 import ../../src/free_days
 import ./words
 
 pub view FreeDayBox(week: ShownWeek, day: ShownDay) {
   // The box shows what's being saved until the server replies, and goes back if it refuses.
-  live is_free = Server.free_days.set.pending_for(day.date)?.is_free else day.is_free
+  live is_free = Server.free_days.set.pending_for(day.date)?.is_free else day.availability.is_free()
 
   <label>
     <input
@@ -25,7 +25,7 @@ pub view UsualDays(week: ShownWeek) {
 
   if week.usual_days == @ticked {
     <small class="muted">"These are your usual days."</small>
-  } else if @ticked.has(true) {
+  } else if @ticked.any(day => day.is_free()) {
     <button class="small" on.click={await Server.free_days.set_usual(@ticked)}>
       "Make {names_of(@ticked)} my usual days"
     </button>
@@ -34,9 +34,9 @@ pub view UsualDays(week: ShownWeek) {
 
 // A day that has passed can't be ticked, so it stays as it usually is.
 fn ticked_days(week: ShownWeek) -> FreeDays {
-  var days = week.usual_days else [false; 7]
+  var days = week.usual_days else [Availability.busy; 7]
   for i, day in week.days {
-    if day.date >= week.today or week.usual_days is none { days[i] = day.is_free }
+    if day.date >= week.today or week.usual_days is none { days[i] = day.availability }
   }
 
   days
@@ -45,7 +45,7 @@ fn ticked_days(week: ShownWeek) -> FreeDays {
 fn names_of(days: FreeDays) -> Text {
   var names = List<Text>()
   for day in 0..7 {
-    if days[day] { names.push(words.short_name(day)) }
+    if days[day].is_free() { names.push(words.short_name(day)) }
   }
 
   names.join(", ")

@@ -37,7 +37,7 @@ view RunnerScreen(id: Text, week: Date? = none) at "/runners/{id}" in Shell {
       }
       <WeekBoard week={@shown}>
         view availability(day) {
-          if day.is_free { "Free" } else { "Not free" }
+          if day.availability.is_free() { "Free" } else { "Not free" }
         }
       </WeekBoard>
       <Misses week={@shown}/>

@@ -152,7 +152,7 @@ view DayCell(day: ShownDay) {
   }
   if day.missed is some(miss) {
     <span class="pill missed">"Missed " <s>{miss.title}</s></span>
-  } else if day.entries.is_empty() and day.is_free {
+  } else if day.entries.is_empty() and day.availability.is_free() {
     <span class="pill muted">"Rest"</span>
   }
 }

@@ -12,7 +12,7 @@ pub view WeekBoard(week: ShownWeek, availability: view(ShownDay)) {
       <li
         class="day"
         class.past={day.date < week.today}
-        class.busy={not day.is_free}
+        class.busy={not day.availability.is_free()}
         aria-current={if day.date == week.today { "date" }}
       >
         <h3>{words.short_weekday(day.date)} " " <span>"{day.date.day}"</span></h3>
@@ -30,7 +30,7 @@ view DayContents(day: ShownDay) {
       <small>"Missed"</small>
       <s>{miss.title}</s>
     </div>
-  } else if day.entries.is_empty() and day.is_free {
+  } else if day.entries.is_empty() and day.availability.is_free() {
     <p class="rest">"Rest"</p>
   }
 }

@@ -1,0 +1,19 @@
+// When a runner can run, and for how long.
+import ./training { Minutes }
+
+// A ticked day is `free`, and its time is none if there's no limit. A busy day can't have a time.
+pub type Availability = busy | free(time: Minutes?)
+
+pub fn Availability.is_free(self) -> Bool { self is :free(_) }
+
+pub fn Availability.time(self) -> Minutes? {
+  if self is :free(time) { time } else { none }
+}
+
+// A day that's already ticked keeps its time.
+pub fn Availability.with_tick(self, is_free: Bool) -> Availability {
+  if is_free { :free(@time()) } else { :busy }
+}
+
+// The days of one week, or of a usual one, from Monday on.
+pub type FreeDays = [Availability; 7]
