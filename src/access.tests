@@ -6,7 +6,7 @@ import ../share/calendar { march }
 import ../share/training { Details, Kind, Report }
 import ./account { joined, signed_in }
 import ./coaching { Pair, coached, details_of }
-import ./free_days { tick }
+import ./free_days { tick, tick_for }
 import ./logbook { log, undoing, usual_report }
 import ./main { play }
 import ./people { invited }
@@ -48,7 +48,7 @@ test "a runner can tell nothing about another's workouts, free days or logs" wit
     _ = worlds.secretly(owner: ann.runner, outsiders: [bo.runner, anonymous()], () => {
       ann.give(march(1), [:tempo, :hills])
       log(ann, :tempo, 1)
-      tick(ann, [3])
+      tick_for(ann, 3, 45)
       ann.runner.post_call(Server.free_days.set_usual(free_on()))
     })
 
@@ -95,6 +95,7 @@ fn train(coach: TestClient, runner: TestClient, name: Str) {
 
   pair = Pair { coach, runner, id }
   tick(pair, [1, 3])
+  tick_for(pair, 3, 45)
   runner.send(Server.free_days.set_usual(free_on()))
   for kind in [Kind.tempo, Kind.hills] { log(pair, kind, 1) }
   runner.send(undoing(pair.week().entries[1]))

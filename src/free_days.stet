@@ -1,9 +1,10 @@
-// A runner says when they can run.
+// A runner says when they can run, and for how long.
 import calls
 import time { Date }
 import server/backend { Tx, User }
 import ../share/availability { Availability, FreeDays }
 import ../share/calendar { Monday }
+import ../share/training { Minutes }
 import ./access
 import ./saved_days { SavedDays }
 import ./state { State }
@@ -30,9 +31,7 @@ export mutation set(user: User, edit db: State, edit tx: Tx, date: Date, is_free
 
   monday = weeks.monday_of(date)
   var week = access.own_week(db, user, tx, monday)
-  today = db.today_for(tx.user_id, tx.now)
-  if date < today { fail calls.invalid("That day has already passed.") }
-  access.check_is_in_reach(monday, today)
+  check_can_change(date, monday, db.today_for(tx.user_id, tx.now))
 
   day = calendar.day_of(date)
   week.free_days.on[day] = week.free_days.on[day].with_tick(is_free)
@@ -40,7 +39,45 @@ export mutation set(user: User, edit db: State, edit tx: Tx, date: Date, is_free
   db.save_week(tx, tx.user_id, monday, week)
 }
 
-// Sets the days of each week that hasn't begun, unless the runner has ticked that one by hand.
+// Says how long the runner has on a ticked day, or with none, that there's no limit.
+export mutation set_time(user: User, edit db: State, edit tx: Tx, date: Date, minutes: Minutes?) {
+  // It works on just the ticked days from today to 26 weeks on. Only that day changes, and its week
+  // then counts as ticked by hand.
+  spec days_ahead = time.days_between((old db).today_for(user.id, old tx.now), date)
+  claim if access.is_runner(user, old tx) and calendar.monday_of(date) is some(its_monday) {
+    (was, its_day) = ((old db).week_of(user.id, its_monday).free_days.on, calendar.day_of(date))
+    saved = db.week_of(user.id, its_monday)
+    if succeeds {
+      days_ahead >= 0
+        and was[its_day] != :busy
+        and saved.free_days.on == was.with_item_at(its_day, :free(minutes))
+        and saved.has_own_days
+    } else {
+      days_ahead < 0 or days_ahead > 7 * 26 or was[its_day] == :busy
+    }
+  }
+
+  monday = weeks.monday_of(date)
+  var week = access.own_week(db, user, tx, monday)
+  check_can_change(date, monday, db.today_for(tx.user_id, tx.now))
+
+  day = calendar.day_of(date)
+  if not week.free_days.on[day].is_free() {
+    fail calls.invalid("That day isn't ticked, so it can't have a time.")
+  }
+
+  week.free_days.on[day] = :free(minutes)
+  week.has_own_days = true
+  db.save_week(tx, tx.user_id, monday, week)
+}
+
+fn check_can_change(date: Date, monday: Monday, today: Date) {
+  if date < today { fail calls.invalid("That day has already passed.") }
+  access.check_is_in_reach(monday, today)
+}
+
+// Sets the days and times of each week that hasn't begun, unless the runner has ticked that one by
+// hand.
 export mutation set_usual(user: User, edit db: State, edit tx: Tx, days: FreeDays) {
   access.check_is_runner(tx)
   (usual, today) = (SavedDays { on: days }, db.today_for(tx.user_id, tx.now))

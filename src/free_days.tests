@@ -13,6 +13,16 @@ pub fn tick(pair: Pair, days: [time.Day]) {
   for day in days { pair.runner.send(Server.free_days.set(march(day), true)) }
 }
 
+// Ticks a day of March, and says how long they have on it.
+pub fn tick_for(pair: Pair, day: time.Day, minutes: Minutes?) {
+  tick(pair, [day])
+  pair.runner.send(Server.free_days.set_time(march(day), minutes))
+}
+
+pub fn availability_on(pair: Pair, day: time.Day) -> Availability {
+  pair.week(march(day)).days[calendar.day_of(march(day))].availability
+}
+
 fn free_in(pair: Pair, monday: time.Day) -> List<Int> {
   pair.week(march(monday)).days
     .filter(day => day.availability.is_free())
@@ -89,5 +99,75 @@ test "a runner who has unticked every day has their workouts dropped" {
     tick(ann, [2])
     ann.runner.send(Server.free_days.set(march(2), false))
     expect ann.week().entries[0].status == :dropped(:no_free_day)
+  })
+}
+
+// ## A day's time
+
+test "ticking a ticked day keeps its time, and unticking forgets it" {
+  play(() => {
+    ann = coached("ann")
+    tick_for(ann, 2, 45)
+    tick(ann, [2])
+    expect availability_on(ann, 2) == :free(45)
+    ann.runner.send(Server.free_days.set(march(2), false))
+    tick(ann, [2])
+    expect availability_on(ann, 2) == :free(none)
+  })
+}
+
+test "a time is from 1 to 1,440 whole minutes, or blank" {
+  play(() => {
+    ann = coached("ann")
+    times: List<Minutes?> = [1, 1_440, none, 45]
+    for minutes in times {
+      tick_for(ann, 2, minutes)
+      expect availability_on(ann, 2) == :free(minutes)
+    }
+
+    for text in ["0", "1441", "45.5", "-1", "60"] {
+      var call = ann.runner.new_call(Server.free_days.set_time(march(2), 777))
+      call.body = call.body.replace("777", text)
+      expect (call.send().status(), availability_on(ann, 2))
+        == if text == "60" { (200, Availability.free(60)) } else { (400, Availability.free(45)) }
+    }
+  })
+}
+
+test "only the runner sets or clears a time, and only on a ticked day that could be unticked" {
+  play(() => {
+    (ann, bo) = (coached("ann", [:tempo]), coached("bo"))
+    for day in [1, 2] { tick_for(ann, day, 45) }
+    ann.runner.send(Server.free_days.set_usual(free_on()))
+    move_clock(24h)
+    as_it_was = ann.week()
+    minutes: Minutes? = each(60, none)
+    for (caller, day, refusal) in [
+      (copy ann.runner, march(1), "That day has already passed."),
+      (copy ann.runner, march(3), "That day isn't ticked, so it can't have a time."),
+      (copy ann.runner, date("2027-09-06"), "You can plan up to 26 weeks ahead."),
+      (copy ann.coach, march(2), "Only runners tick days and log workouts."),
+      (copy bo.runner, march(2), "That day isn't ticked, so it can't have a time."),
+    ] {
+      expect caller.send(Server.free_days.set_time(day, minutes)) fails e and e.message == refusal
+    }
+
+    expect ann.week() == as_it_was
+  })
+}
+
+test "a time that races an untick never brings its day back, or loses another day's time" {
+  play(() => {
+    ann = coached("ann")
+    tick(ann, [2, 3])
+    simulate(only: [], () => {
+      _ = tasks.map_index(3, i => match i {
+        0 => ann.runner.send(Server.free_days.set(march(2), false))
+        1 => expect ann.runner.post_call(Server.free_days.set_time(march(2), 45)).status() < 500
+        else => ann.runner.send(Server.free_days.set_time(march(3), 60))
+      })
+    })
+
+    expect (availability_on(ann, 2), availability_on(ann, 3)) == (:busy, :free(60))
   })
 }

@@ -1,5 +1,6 @@
 // These tests break each rule in `State.rules` on purpose. The mutations never do, so nothing else
 // would notice if a rule were weakened or removed.
+import ../share/availability { Availability }
 import ../share/calendar { Day, march }
 import ../share/training { Miss }
 import ./schedule
@@ -96,9 +97,10 @@ test "only a coach sets workouts and their order, and never their own" {
   expect may_edit(caller, it => { it.workouts[1].details.days = [4] }) == (caller == coach)
 }
 
-test "only the runner ticks days and logs workouts" {
+test "only the runner ticks days, sets their times and logs workouts" {
   caller = each(ann, bo, coach)
   expect may_edit(caller, it => { it.free_days.on[5] = :busy }) == (caller == ann)
+  expect may_edit(caller, it => { it.free_days.on[5] = :free(45) }) == (caller == ann)
   expect may_edit(caller, it => { it.finished["b"] = new_log(2) }) == (caller == ann)
 }
 
@@ -176,10 +178,11 @@ test "a week that's over keeps its workouts" {
   expect not may_edit(coach, 120h, it => it.workouts.swap(1, 2))
 }
 
-test "a day that has passed keeps its tick" {
+test "a day that has passed keeps its tick and its time" {
   day: Day = each(0, 1, 2, 6)
-  expect may_edit(ann, 23h, it => { it.free_days.on[day] = :busy }) == (day >= 2)
-  expect may_edit(ann, 24h, it => { it.free_days.on[day] = :busy }) == (day >= 3)
+  changed = each(Availability.busy, Availability.free(45))
+  expect may_edit(ann, 23h, it => { it.free_days.on[day] = changed }) == (day >= 2)
+  expect may_edit(ann, 24h, it => { it.free_days.on[day] = changed }) == (day >= 3)
 }
 
 test "nobody can make up, erase or alter a miss" {

@@ -88,6 +88,7 @@ pub fn WeekChange.keeps_past_workouts(self) -> Bool {
   @days_gone < 7 or @after.workouts == @before.workouts
 }
 
+// A day's time is part of its tick.
 pub fn WeekChange.keeps_past_ticks(self) -> Bool {
   every day in 0..7 {
     day >= @days_gone or @after.free_days.on[day] == @before.free_days.on[day]
