@@ -10,6 +10,10 @@ pub fn Availability.time(self) -> Minutes? {
   if self is :free(time) { time } else { none }
 }
 
+pub fn Availability.has_time_for(self, minutes: Minutes) -> Bool {
+  self is :free(time) and not (time is some(limit) and limit < minutes)
+}
+
 // A day that's already ticked keeps its time.
 pub fn Availability.with_tick(self, is_free: Bool) -> Availability {
   if is_free { :free(@time()) } else { :busy }

@@ -2,13 +2,24 @@
 import time { Date }
 import ./availability { Availability, FreeDays }
 import ./calendar { Monday }
-import ./training { Miss, Report, Workout }
+import ./training { Minutes, Miss, Report, Workout }
 
-pub table DropReason | text: Str {
-  no_free_day        | "No free day is left for it."
-  none_of_its_days   | "None of its days is still free."
-  beside_hard_day    | "Each day that it could have had is next to a hard day."
-  week_over          | "The week ended without it."
+pub type DropReason =
+  | no_free_day
+  | none_of_its_days
+  | beside_hard_day
+  | too_short(needs: Minutes, longest: Minutes)
+  | week_over
+
+pub fn DropReason.text(self) -> Text {
+  match self {
+    :no_free_day => "No free day is left for it."
+    :none_of_its_days => "None of its days is still free."
+    :beside_hard_day => "Each day that it could have had is next to a hard day."
+    :too_short(needs, longest) =>
+      "It needs {needs.with_commas()} minutes, and the most it could have had is {longest.with_commas()}."
+    :week_over => "The week ended without it."
+  }
 }
 
 pub data Logged { date: Date, report: Report, logged_at: Moment }

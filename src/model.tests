@@ -2,7 +2,7 @@
 // whose day 0 is March 1. Unlike the server, it writes down each miss as its day ends, and fills in
 // the usual days as they're saved.
 import ../share/shown_week { DropReason }
-import ../share/training { Weekdays }
+import ../share/training { Minutes, Weekdays }
 
 pub type WeekIndex = Int where 0 <= it <= 2
 pub type Outcome = done(Int) | planned(Int) | dropped(DropReason) | waiting
@@ -12,6 +12,7 @@ pub data Run {
   id: Text,
   title: Text,
   is_hard: Bool,
+  minutes: Minutes,
   weekdays: Weekdays,
   done_on: Int? = none,
   first_logged_at: Int? = none,
@@ -20,6 +21,7 @@ pub data Run {
 pub data ModelWeek {
   runs: List<Run> = [],
   is_free: [Bool; 7] = [false; 7],
+  times: Map<Int, Minutes> = Map(),  // by weekday, for each day that has a limit
   is_by_hand: Bool = false,
 }
 
@@ -50,7 +52,8 @@ pub fn Model.outcomes(self) -> Map<(Int, Text), Outcome> {
       days = List.filled_by(7, day => 7 * index + day)
       open = days.filter(day => day >= @today and week.is_free[day % 7] and not taken.has(day))
       own = open.filter(day => run.weekdays.has(day % 7))
-      suitable = own.filter(day => not (run.is_hard and (hard.has(day - 1) or hard.has(day + 1))))
+      apart = own.filter(day => not (run.is_hard and (hard.has(day - 1) or hard.has(day + 1))))
+      suitable = apart.filter(day => (week.times.get(day % 7) else 1_440) >= run.minutes)
       if suitable.first() is some(day) {
         outcomes[(index, run.id)] = :planned(day)
         taken.add(day)
@@ -60,8 +63,10 @@ pub fn Model.outcomes(self) -> Map<(Int, Text), Outcome> {
           :no_free_day
         } else if own.is_empty() {
           :none_of_its_days
-        } else {
+        } else if apart.is_empty() {
           :beside_hard_day
+        } else {
+          :too_short(run.minutes, apart.map(day => week.times[day % 7]).sorted()[apart.size - 1])
         }
 
         outcomes[(index, run.id)] = @left_out(index, reason)
@@ -131,6 +136,12 @@ pub fn Model.keep_to(edit self, week: WeekIndex, at: Size, weekdays: Weekdays) -
   true
 }
 
+pub fn Model.resize(edit self, week: WeekIndex, at: Size, minutes: Minutes) -> Bool {
+  if @is_over(week) or @weeks[week].runs[at].done_on is not none { return false }
+  @weeks[week].runs[at].minutes = minutes
+  true
+}
+
 pub fn Model.remove(edit self, week: WeekIndex, at: Size) -> Bool {
   if @is_over(week) or @weeks[week].runs[at].done_on is not none { return false }
   removed = @weeks[week].runs.remove(at)
@@ -157,13 +168,26 @@ pub fn Model.copy_week(edit self, from: WeekIndex, to: WeekIndex) -> Bool {
 pub fn Model.tick(edit self, day: Int, is_free: Bool) -> Bool {
   if day < @today { return false }
   @weeks[day / 7].is_free[day % 7] = is_free
+  if not is_free { _ = @weeks[day / 7].times.swap_remove(day % 7) }
   @weeks[day / 7].is_by_hand = true
   true
 }
 
-pub fn Model.set_usual(edit self, days: [Bool; 7]) -> Bool {
+pub fn Model.set_time(edit self, day: Int, minutes: Minutes?) -> Bool {
+  edit week = @weeks[day / 7]
+  if day < @today or not week.is_free[day % 7] { return false }
+  _ = week.times.swap_remove(day % 7)
+  if minutes is some(time) { week.times[day % 7] = time }
+  week.is_by_hand = true
+  true
+}
+
+pub fn Model.set_usual(edit self, days: [Bool; 7], times: Map<Int, Minutes>) -> Bool {
   for week in 0..3 {
-    if 7 * week > @today and not @weeks[week].is_by_hand { @weeks[week].is_free = days }
+    if 7 * week > @today and not @weeks[week].is_by_hand {
+      @weeks[week].is_free = days
+      @weeks[week].times = times
+    }
   }
 
   true

@@ -42,9 +42,11 @@ pub fn plan(week: Week, setting: Setting) -> List<Slot> {
     }
   }
 
-  // A workout is only suggested on one of its days.
+  // A workout is only suggested on one of its days, and never for longer than the runner has.
   claim every slot in result {
-    if slot.place is :planned(day) { slot.workout.details.days.has(day) }
+    if slot.place is :planned(day) {
+      slot.workout.details.days.has(day) and not is_too_short(week, slot, day)
+    }
   }
 
   // A hard workout is never suggested next to a hard day, in this week or either side of it.
@@ -97,7 +99,8 @@ fn earliest_day(week: Week, setting: Setting, slots: [Slot], workout: Workout) -
   for day in 0..7 {
     if is_open(week, setting, slots, day)
         and workout.details.days.has(day)
-        and not has_hard_neighbor(setting, slots, workout, day) {
+        and not has_hard_neighbor(setting, slots, workout, day)
+        and week.free_days.on[day].has_time_for(workout.details.minutes) {
       return day
     }
   }
@@ -124,7 +127,12 @@ pub fn drop_reason(week: Week, setting: Setting, slots: [Slot], index: Size) -> 
   settled = slots[..index] + slots[index..].filter(slot => slot.place is :done(_))
   open = calendar.all_days.filter(day => is_open(week, setting, settled, day))
   if open.is_empty() { return :no_free_day }
-  if open.any(day => workout.details.days.has(day)) { :beside_hard_day } else { :none_of_its_days }
+  own = open.filter(day => workout.details.days.has(day))
+  if own.is_empty() { return :none_of_its_days }
+  clear = own.filter(day => not has_hard_neighbor(setting, settled, workout, day))
+  if clear.is_empty() { return :beside_hard_day }
+  longest = clear.filter_map(day => week.free_days.on[day].time()).max()
+  :too_short(workout.details.minutes, longest else panic("a day with no limit would have done"))
 }
 
 pub fn is_hard_day(setting: Setting, slots: [Slot], day: Int) -> Bool {
@@ -143,6 +151,10 @@ spec fn falls_on(slot: Slot, day: Int) -> Bool {
     :done(own) | :planned(own) => own == day
     :dropped => false
   }
+}
+
+spec fn is_too_short(week: Week, slot: Slot, day: Day) -> Bool {
+  week.free_days.on[day] is :free(some(time)) and time < slot.workout.details.minutes
 }
 
 pub spec fn is_as_logged(week: Week, slot: Slot) -> Bool {
@@ -170,6 +182,7 @@ spec fn is_ruled_out(week: Week, setting: Setting, slots: [Slot], i: Size, day: 
   day < setting.days_gone
     or week.free_days.on[day] == :busy
     or not slots[i].workout.details.days.has(day)
+    or is_too_short(week, slots[i], day)
     or (is_hard and day == 0 and setting.is_day_before_hard)
     or (is_hard and day == 6 and setting.is_day_after_hard)
     or any j, other in slots {

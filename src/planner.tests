@@ -1,3 +1,4 @@
+import ../share/training { Minutes }
 import ./week { finish_on, week_of }
 
 // Writes a plan as what's on each day, with a dot for nothing, and then what's dropped.
@@ -87,4 +88,33 @@ test "having no free day comes before having none of its own, and that before a 
   var week = week_of("AB", free: free)
   week.workouts[1].details.days = [0, 1]
   expect sketch(week) == "A...... -B" and reason_for(week, 1) == reason
+}
+
+// ## The runner's time
+
+test "a workout needs a day with all of its minutes, and a day has one however long it is" {
+  var week = week_of("abc", free: "MTW....")
+  week.free_days.on[0] = :free(29)
+  week.free_days.on[1] = :free(30)
+  week.free_days.on[2] = :free(1_440)
+  expect sketch(week) == ".ab.... -c" and reason_for(week, 2) == :too_short(30, 29)
+}
+
+test "the most that it could have had leaves out each day that something else rules out" {
+  var week = week_of("AB", free: "MTWTFS.")
+  week.workouts[1].details.minutes = 90
+  week.workouts[1].details.days = [0, 1, 2, 3, 5, 6]
+  times: List<Minutes> = [80, 70, 20, 45, 60, 10]
+  for day in 0..6 { week.free_days.on[day] = :free(times[day]) }
+  expect sketch(week) == "A...... -B" and reason_for(week, 1) == :too_short(90, 45)
+}
+
+test "a less important workout is no reason for a drop, unless it's finished" {
+  var week = week_of("AB", free: "MT.....")
+  week.workouts[0].details.minutes = 60
+  week.free_days.on[0] = :free(45)
+  week.free_days.on[1] = :free(40)
+  expect sketch(week) == "B...... -A" and reason_for(week, 0) == :too_short(60, 45)
+  week.finished["B"] = finish_on(0)
+  expect reason_for(week, 0) == :beside_hard_day
 }

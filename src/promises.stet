@@ -128,6 +128,7 @@ spec fn is_sound(entries: [Entry], saved: Week, monday: Monday, today: Date) -> 
   lists_each_workout(entries, saved)
     and leaves_logs_in_place(entries, saved, monday)
     and suggests_only_free_days(entries, saved, monday, today)
+    and suggests_only_what_fits(entries, saved, monday)
     and suggests_one_a_day(entries)
     and keeps_hard_days_apart(entries, entries)
 }
@@ -157,6 +158,20 @@ spec fn suggests_only_free_days(
     if entry.status is :planned(date) {
       day = time.days_between(monday, date)
       0 <= day <= 6 and saved.free_days.on[day] != :busy and time.days_between(today, date) >= 0
+    }
+  }
+}
+
+// Nobody is asked to run on a day that the coach ruled out, or for longer than they said they have.
+spec fn suggests_only_what_fits(entries: [Entry], saved: Week, monday: Monday) -> Bool {
+  every entry in entries {
+    if entry.status is :planned(date) {
+      day = time.days_between(monday, date)
+      0 <= day <= 6 and entry.workout.details.days.has(day) and match saved.free_days.on[day] {
+        :free(some(minutes)) => entry.workout.details.minutes <= minutes
+        :free(none) => true
+        :busy => false
+      }
     }
   }
 }
@@ -205,6 +220,7 @@ proof fn entries_are_sound(
   claim lists_each_workout(entries, saved)
   claim leaves_logs_in_place(entries, saved, monday)
   claim suggests_only_free_days(entries, saved, monday, today)
+  claim suggests_only_what_fits(entries, saved, monday)
   claim suggests_one_a_day(entries)
   claim keeps_hard_days_apart(entries, entries)
 }

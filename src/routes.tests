@@ -2,19 +2,36 @@
 // allowed and on what's shown.
 import calls { Edit, ExportCall, Seen }
 import server/scenarios { TestClient, move_clock }
+import ../share/availability { Availability }
 import ../share/calendar { Day, Monday, march }
 import ../share/shown_week { Status }
-import ../share/training { Details, Kind, Weekdays, Workout }
+import ../share/training { Details, Kind, Minutes, Weekdays, Workout }
 import ./account { signed_in }
 import ./coaching { Pair, coached, details_of }
 import ./logbook { finishing, undoing }
 import ./main { play }
 import ./model { Model, Outcome, Run, WeekIndex }
-import ./saved_days { SavedDays }
 
 type Pick = Int where 0 <= it <= 5
 type Days = any_day | one(Day) | two(Day, Day)
-type WorkoutStep = flip_effort | rename | keep_to(Days) | remove | put_first | undo | log(Day)
+
+type WorkoutStep =
+  | flip_effort
+  | rename
+  | keep_to(Days)
+  | resize(Length)
+  | remove
+  | put_first
+  | undo
+  | log(Day)
+
+// There are few, so that a workout is often just as long as a day.
+table Length | minutes: Minutes {
+  short      | 30
+  middling   | 45
+  long       | 60
+  longest    | 120
+}
 
 table Pause   | minutes: Int {
   a_moment    | 3
@@ -31,10 +48,11 @@ table Place | zone: Str            | hours_ahead: Int {
 }
 
 type Step =
-  | add(week: WeekIndex, is_hard: Bool, days: Days)
+  | add(week: WeekIndex, is_hard: Bool, length: Length, days: Days)
   | copy_week(from: WeekIndex, to: WeekIndex)
   | tick(week: WeekIndex, day: Day, is_free: Bool)
-  | set_usual([Bool; 7])
+  | set_time(week: WeekIndex, day: Day, length: Length?, ticks_first: Bool)
+  | set_usual([(Bool, Length?); 7])
   | on_workout(week: WeekIndex, pick: Pick, first: WorkoutStep, second: WorkoutStep)
   | pause(Pause)
   | fly(Place)
@@ -65,7 +83,7 @@ test "the server agrees with the model about each workout's ten minutes" (
   play(() => {
     var ann = coached("ann"), model = Model { minute: 9 * 60, hours_ahead: 0, today: 0 }
     for title in ["A", "B"] {
-      take_step(edit ann, edit model, :add(0, true, :any_day), title)
+      take_step(edit ann, edit model, :add(0, true, :short, :any_day), title)
     }
 
     for (begins_with_log, pick, second) in rounds {
@@ -80,8 +98,15 @@ test "the server agrees with the model about each workout's ten minutes" (
 fn take_step(edit pair: Pair, edit model: Model, step: Step, new_title: Str) {
   Pair { coach, runner, id } = copy pair
   match step {
-    :add(week, is_hard, days) => {
-      run = Run { id: new_title, title: new_title, is_hard, weekdays: weekdays_of(days) }
+    :add(week, is_hard, length, days) => {
+      run = Run {
+        id: new_title,
+        title: new_title,
+        is_hard,
+        minutes: length.minutes,
+        weekdays: weekdays_of(days),
+      }
+
       call = Server.coaching.add(id, march(1 + 7 * week), details_for(run))
       expect is_accepted(coach, call) == model.add(week, run)
     }
@@ -93,9 +118,21 @@ fn take_step(edit pair: Pair, edit model: Model, step: Step, new_title: Str) {
       call = Server.free_days.set(march(1 + 7 * week + day), is_free)
       expect is_accepted(runner, call) == model.tick(7 * week + day, is_free)
     }
-    :set_usual(days) => {
-      expect is_accepted(runner, Server.free_days.set_usual(SavedDays.upgrade(days).on))
-        == model.set_usual(days)
+    :set_time(week, day, length, ticks_first) => {
+      if ticks_first { take_step(edit pair, edit model, :tick(week, day, true), "") }
+      call = Server.free_days.set_time(march(1 + 7 * week + day), length?.minutes)
+      expect is_accepted(runner, call) == model.set_time(7 * week + day, length?.minutes)
+    }
+    :set_usual(drawn) => {
+      var days = [Availability.busy; 7], ticks = [false; 7], times = Map<Int, Minutes>()
+      for day, (is_free, length) in drawn {
+        if not is_free { continue }
+        days[day] = :free(length?.minutes)
+        ticks[day] = true
+        if length is some(it) { times[day] = it.minutes }
+      }
+
+      expect is_accepted(runner, Server.free_days.set_usual(days)) == model.set_usual(ticks, times)
     }
     :on_workout(week, pick, first, second) => {
       for it in [first, second] { take_workout_step(pair, edit model, week, pick, it) }
@@ -137,6 +174,10 @@ fn take_workout_step(
     :keep_to(days) => {
       changed = Run { ..run, weekdays: weekdays_of(days) }
       expect is_edited(pair, monday, workout, changed) == model.keep_to(week, at, changed.weekdays)
+    }
+    :resize(length) => {
+      changed = Run { ..run, minutes: length.minutes }
+      expect is_edited(pair, monday, workout, changed) == model.resize(week, at, length.minutes)
     }
     :remove => {
       call = Server.coaching.remove(id, monday, Seen.of(workout))
@@ -181,7 +222,12 @@ fn kind_for(is_hard: Bool) -> Kind {
 }
 
 fn details_for(run: Run) -> Details {
-  Details { ..details_of(kind_for(run.is_hard)), title: run.title, days: run.weekdays }
+  Details {
+    ..details_of(kind_for(run.is_hard)),
+    title: run.title,
+    minutes: run.minutes,
+    days: run.weekdays,
+  }
 }
 
 fn compare_weeks(pair: Pair, model: Model) {
@@ -200,7 +246,7 @@ fn compare_weeks(pair: Pair, model: Model) {
     }
 
     for i, day in shown.days {
-      expect day.availability.is_free() == week.is_free[i]
+      expect day.availability == if week.is_free[i] { :free(week.times.get(i)) } else { :busy }
       expect day.missed.map(it => (it.title, it.kind, it.effort is :hard))
         == model.shown_miss(7 * index + i).map(it => (it.title, kind_for(it.is_hard), it.is_hard))
     }

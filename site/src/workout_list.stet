@@ -57,7 +57,7 @@ pub view DroppedList(week: ShownWeek) {
     <ul class="dropped" aria-label="Dropped workouts">
       for entry in week.entries key entry.workout.id {
         :dropped(reason) = entry.status else continue
-        <li><strong>{entry.workout.details.title}</strong><small>{reason.text}</small></li>
+        <li><strong>{entry.workout.details.title}</strong><small>{reason.text()}</small></li>
       }
     </ul>
   }
