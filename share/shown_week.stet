@@ -16,8 +16,7 @@ pub fn DropReason.text(self) -> Text {
     :no_free_day => "No free day is left for it."
     :none_of_its_days => "None of its days is still free."
     :beside_hard_day => "Each day that it could have had is next to a hard day."
-    :too_short(needs, longest) =>
-      "It needs {needs.with_commas()} minutes, and the most it could have had is {longest.with_commas()}."
+    :too_short(needs, longest) => "It needs {needs.with_commas()} minutes, and the most it could have had is {longest.with_commas()}."
     :week_over => "The week ended without it."
   }
 }

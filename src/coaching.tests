@@ -194,7 +194,7 @@ test "the runner's screen follows as the coach adds, reorders, edits and removes
     desk.click("Easy")
     desk.click("Save")
     expect board(desk) == ["Hills", "Slow 10", "", "", "", "", ""]
-    expect desk.texts(css(".availability"))[1..3] == ["Free", "Not free"]
+    expect desk.texts(css(".availability"))[1..3] == ["Free No limit", "Not free"]
 
     desk.click("Remove Hills")
     desk.click("Remove")

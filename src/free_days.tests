@@ -1,10 +1,12 @@
 import tasks
-import server/scenarios { move_clock, wait }
+import test_tabs { BrowserTab, css, open_blank_tab }
+import server/scenarios { becomes_true, move_clock, wait }
 import ../share/calendar { date, march }
 import ./coaching { Pair, coached }
 import ./main { play }
 import ./profile
 import ./week { free_on }
+import ./weeks { board }
 
 with scenarios
 
@@ -169,5 +171,112 @@ test "a time that races an untick never brings its day back, or loses another da
     })
 
     expect (availability_on(ann, 2), availability_on(ann, 3)) == (:busy, :free(60))
+  })
+}
+
+// ## Setting a time on the page
+
+pub fn enter_time(tab: BrowserTab, weekday: Str, text: Str) {
+  tab.type("Minutes on {weekday}", text)
+  tab.press("enter")
+}
+
+test "a ticked day has a field for its time until it ends, and the coach sees that time"
+    with test_tabs {
+  play(() => {
+    ann = coached("ann", [:tempo])
+    (phone, desk) = (ann.runner.open_tab("/"), ann.coach.open_tab("/runners/{ann.id}"))
+    expect not phone.is_visible("Minutes on Monday")
+    for day in ["Monday", "Tuesday", "Thursday"] { phone.click("Free on {day}") }
+    enter_time(phone, "Monday", "39")
+    enter_time(phone, "Tuesday", " 1440 ")
+    expect board(phone) == ["Rest", "Tempo", "", "Rest", "", "", ""]
+    expect becomes_true(5s, () => desk.texts(css(".time")) == ["39 min", "1,440 min", "No limit"])
+
+    move_clock(24h)
+    phone.reload()
+    expect phone.texts(css(".past .time")) == ["39 min"]
+      and not phone.is_visible("Minutes on Monday")
+    expect phone.value("Minutes on Tuesday") == "1440" and phone.value("Minutes on Thursday") == ""
+    enter_time(phone, "Tuesday", "")
+    expect availability_on(ann, 2) == :free(none)
+  })
+}
+
+test "a time that isn't one is turned down, and isn't taken for a blank" with test_tabs {
+  play(() => {
+    ann = coached("ann")
+    tick_for(ann, 2, 45)
+    tab = ann.runner.open_tab("/")
+    enter_time(tab, "Tuesday", each("0", "1441", "45.5", "an hour"))
+    expect tab.has_text(css("#notices"), "For Tuesday, enter whole minutes from 1 to 1440")
+    expect tab.value("Minutes on Tuesday") == "45" and availability_on(ann, 2) == :free(45)
+  })
+}
+
+test "a stale page can't give a time to a day that has been unticked" with test_tabs {
+  play(() => {
+    ann = coached("ann")
+    tick(ann, [2])
+    tab = ann.runner.open_tab("/")
+    tab.set_network(:offline)
+    ann.runner.send(Server.free_days.set(march(2), false))
+    expect tab.is_checked("Free on Tuesday")
+    enter_time(tab, "Tuesday", "45")
+    tab.set_network(:ok)
+    wait(10s)
+    expect tab.has_text(css("#notices"), "That day isn't ticked, so it can't have a time.")
+    expect not tab.is_checked("Free on Tuesday") and availability_on(ann, 2) == :busy
+  })
+}
+
+test "usual days take a time that's typed just before they're saved, even on a slow network"
+    with test_tabs {
+  play(() => {
+    ann = coached("ann")
+    tick_for(ann, 2, 45)
+    tab = ann.runner.open_tab("/")
+    tab.set_network(:late_request(1s))
+    tab.type("Minutes on Tuesday", "60")
+    tab.click("Make Tue my usual days and times")
+    wait(10s)
+    expect [2, 9].map(day => availability_on(ann, day)) == [:free(60), :free(60)]
+  })
+}
+
+test "a day that has passed keeps its usual time when the others are saved" with test_tabs {
+  play(() => {
+    ann = coached("ann")
+    var usual = free_on(".......")
+    usual[0] = :free(45)
+    ann.runner.send(Server.free_days.set_usual(usual))
+    tick_for(ann, 1, 20)
+    move_clock(24h)
+    tick_for(ann, 6, 90)
+    ann.runner.open_tab("/").click("Make Mon, Sat my usual days and times")
+    expect [1, 8, 13].map(day => availability_on(ann, day)) == [:free(20), :free(45), :free(90)]
+  })
+}
+
+test "on a phone, a time takes one tap and its digits, and all seven fit" with test_tabs {
+  set_time_limit(2m)
+  play(() => {
+    ann = coached("ann", [:cross_train])
+    for day in 1..=7 { tick_for(ann, day, 1_440) }
+    ann.runner.open_tab("/", browser: "phone").close()
+    tab = open_blank_tab(browser: "phone")
+    tab.add_touch_screen()
+    tab.resize(360, 800)
+    tab.visit("/")
+    expect not tab.overflows_horizontally(css("html"))
+    expect not tab.overflows_horizontally("Minutes on Monday")
+    expect tab.bounding_boxes(css(".time")).all(box => box.width >= 44.0 and box.height >= 44.0)
+    expect tab.attribute("Minutes on Monday", "inputmode") == "numeric"
+
+    enter_time(tab, "Monday", "")
+    tab.tap("Minutes on Monday")
+    for digit in ["4", "5"] { tab.press(digit) }
+    tab.tap("Minutes on Tuesday")
+    expect availability_on(ann, 1) == :free(45) and tab.is_focused("Minutes on Tuesday")
   })
 }

@@ -1,23 +1,73 @@
-// The controls with which a runner says when they're free.
+// The controls with which a runner says when they're free, and for how long.
+import calls
+import time { Date }
 import ../../share/availability { Availability, FreeDays }
 import ../../share/shown_week { ShownDay, ShownWeek }
+import ../../share/training { Minutes }
 import ../../src/free_days
 import ./words
 
-pub view FreeDayBox(week: ShownWeek, day: ShownDay) {
-  // The box shows what's being saved until the server replies, and goes back if it refuses.
-  live is_free = Server.free_days.set.pending_for(day.date)?.is_free else day.availability.is_free()
+pub view FreeDayControls(week: ShownWeek, day: ShownDay) {
+  live shown = as_being_saved(day)
+  live is_locked = day.date < week.today or not week.can_be_planned()
 
   <label>
     <input
       type="checkbox"
       aria-label="Free on {words.weekday(day.date)}"
-      checked={@is_free}
-      disabled={day.date < week.today or not week.can_be_planned()}
+      checked={@shown.is_free()}
+      disabled={@is_locked}
       on.change={Server.free_days.set(day.date, checked)}
     />
     "Free"
   </label>
+  if @shown is :free(minutes) {
+    if @is_locked {
+      <span class="time">{words.time_limit(minutes)}</span>
+    } else {
+      <TimeField date={day.date} minutes={minutes}/>
+    }
+  }
+}
+
+// This saves as it's left, or at Enter.
+view TimeField(date: Date, minutes: Minutes?) {
+  // The text is read here, since a field that's tied to a number would only say "This isn't valid".
+  fn save(text: Str) {
+    typed = minutes_in(text)
+    if typed is none and not text.is_blank() {
+      fail calls.invalid(
+        "For {words.weekday(date)}, enter whole minutes from 1 to 1440, or leave it blank."
+      )
+    }
+
+    Server.free_days.set_time(date, typed)
+  }
+
+  <label class="input time">
+    <input
+      aria-label="Minutes on {words.weekday(date)}"
+      inputmode="numeric"
+      enterkeyhint="done"
+      autocomplete="off"
+      placeholder="No limit"
+      value={minutes.map(it => "{it}") else ""}
+      on.change={save(value)}
+    />
+    <span>"min"</span>
+  </label>
+}
+
+fn minutes_in(text: Str) -> Minutes? { Minutes.of(try text.trim().to_int()) }
+
+// A day shows what's being saved until the server replies, and goes back if it refuses.
+fn as_being_saved(day: ShownDay) -> Availability {
+  is_free = Server.free_days.set.pending_for(day.date)?.is_free else day.availability.is_free()
+  if is_free and Server.free_days.set_time.pending_for(day.date) is some(call) {
+    return :free(call.minutes)
+  }
+
+  day.availability.with_tick(is_free)
 }
 
 pub view UsualDays(week: ShownWeek) {
@@ -26,17 +76,19 @@ pub view UsualDays(week: ShownWeek) {
   if week.usual_days == @ticked {
     <small class="muted">"These are your usual days."</small>
   } else if @ticked.any(day => day.is_free()) {
-    <button class="small" on.click={await Server.free_days.set_usual(@ticked)}>
+    <button class="small usual" on.click={await Server.free_days.set_usual(@ticked)}>
       "Make {names_of(@ticked)} my usual days"
+      if @ticked.any(day => day.time() is not none) { " and times" }
     </button>
   }
 }
 
-// A day that has passed can't be ticked, so it stays as it usually is.
+// A day that has passed can't be changed, so it stays as it usually is. A time that was typed just
+// before the button was pressed is still being saved.
 fn ticked_days(week: ShownWeek) -> FreeDays {
   var days = week.usual_days else [Availability.busy; 7]
   for i, day in week.days {
-    if day.date >= week.today or week.usual_days is none { days[i] = day.availability }
+    if day.date >= week.today or week.usual_days is none { days[i] = as_being_saved(day) }
   }
 
   days

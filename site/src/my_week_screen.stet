@@ -4,7 +4,7 @@ import time { Date }
 import ../../share/shown_week { ShownWeek }
 import ../../src/account
 import ../../src/weeks
-import ./free_day_controls { FreeDayBox, UsualDays }
+import ./free_day_controls { FreeDayControls, UsualDays }
 import ./layout { Shell }
 import ./log_buttons { LogButtons }
 import ./log_dialogs { LogForm, LogPurpose, OpenLogForm }
@@ -50,12 +50,14 @@ view MyWeek(week: ShownWeek) {
     <div class="stack">
       if week.can_be_planned() {
         <div class="row prompt">
-          <p>"Tick the days you're free, and your workouts find their places."</p>
+          <p>
+            "Tick the days you're free, and say if time is short. Your workouts find their places."
+          </p>
           <UsualDays week={week}/>
         </div>
       }
       <WeekBoard week={week}>
-        view availability(day) { <FreeDayBox week={week} day={day}/> }
+        view availability(day) { <FreeDayControls week={week} day={day}/> }
       </WeekBoard>
       <Misses week={week}/>
     </div>

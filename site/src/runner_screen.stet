@@ -37,7 +37,11 @@ view RunnerScreen(id: Text, week: Date? = none) at "/runners/{id}" in Shell {
       }
       <WeekBoard week={@shown}>
         view availability(day) {
-          if day.availability.is_free() { "Free" } else { "Not free" }
+          if day.availability is :free(minutes) {
+            <div>"Free " <div class="time">{words.time_limit(minutes)}</div></div>
+          } else {
+            "Not free"
+          }
         }
       </WeekBoard>
       <Misses week={@shown}/>

@@ -9,7 +9,9 @@
 
 .contents { display: grid; gap: 0.375rem }
 .rest { margin: 0; place-self: center; color: var(--muted-foreground) }
-.availability { padding-inline: 0.25rem; color: var(--muted-foreground); font-size: 0.8125rem }
+
+/* A day's time comes above its box, or before it on a phone, so that ticking doesn't move the box. */
+.availability { display: flex; flex-direction: column-reverse; gap: 0.25rem; padding-inline: 0.25rem; color: var(--muted-foreground); font-size: 0.8125rem }
 
 .tile { display: flex; flex-direction: column; gap: 0.125rem; padding: 0.5rem 0.625rem; border-radius: 0.5rem; background: var(--effort-tint); color: var(--effort-text); line-height: 1.25; overflow-wrap: anywhere }
 .tile small { display: flex; align-items: center; gap: 0.25rem; color: inherit; font-size: 0.6875rem; font-weight: 700; letter-spacing: 0.05em; text-transform: uppercase }
@@ -23,6 +25,7 @@
 /* On a narrow screen, each day is a row. */
 @media (width < 56rem) {
   .board { grid-template-columns: minmax(0, 1fr); gap: 0.375rem }
-  .day { grid-template: auto / 3.75rem minmax(0, 1fr) 3.75rem; align-items: center; min-height: 3rem; padding-block: 0.375rem }
+  .day { grid-template: auto / 3.5rem minmax(0, 1fr) auto; align-items: center; min-height: 3rem; padding-block: 0.375rem }
+  .availability { flex-direction: row-reverse; align-items: center; gap: 0.5rem; min-width: 3.75rem; text-align: end; padding-inline: 0; white-space: nowrap }
   .rest { justify-self: start; padding-inline: 0.625rem }
 }

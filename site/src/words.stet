@@ -4,7 +4,7 @@ import time { Date }
 import unicode
 import ../../share/calendar { Day, Monday, date_of }
 import ../../share/shown_week { Entry }
-import ../../share/training { Details, Weekdays }
+import ../../share/training { Details, Minutes, Weekdays }
 
 pub fn weekday(date: Date) -> Text { locale.weekday_name(date.weekday()) }
 
@@ -34,6 +34,11 @@ pub fn duration(minutes: Int) -> Text {
 }
 
 expect [0, 59, 60, 95].map(duration) == ["0 min", "59 min", "1 h", "1 h 35 min"]
+
+// In minutes, as the runner typed it.
+pub fn time_limit(minutes: Minutes?) -> Text {
+  if minutes is some(limit) { "{limit.with_commas()} min" } else { "No limit" }
+}
 
 // This follows the title, so it leaves out a kind that only repeats that.
 pub fn summary(details: Details) -> Text {
