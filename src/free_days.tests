@@ -121,6 +121,7 @@ test "ticking a ticked day keeps its time, and unticking forgets it" {
 test "a time is from 1 to 1,440 whole minutes, or blank" {
   play(() => {
     ann = coached("ann")
+    move_clock(24h)
     times: List<Minutes?> = [1, 1_440, none, 45]
     for minutes in times {
       tick_for(ann, 2, minutes)
