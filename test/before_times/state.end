@@ -1,0 +1,2 @@
+
+2207101834 18467 27 2 5316
