@@ -8,7 +8,8 @@ import ../share/training { Minutes }
 import ./access
 import ./saved_days { SavedDays }
 import ./state { State }
-import ./weeks
+import ./week { Week }
+import ./weeks { miss_to_show }
 
 export mutation set(user: User, edit db: State, edit tx: Tx, date: Date, is_free: Bool) {
   // A runner can tick any day from today to 26 weeks on, and just that day changes. It keeps its
@@ -29,6 +30,10 @@ export mutation set(user: User, edit db: State, edit tx: Tx, date: Date, is_free
     }
   }
 
+  claim if succeeds and user.id == tx.user_id and calendar.monday_of(date) is some(its_monday) {
+    shows_same_misses(user, old db, db, its_monday, tx.now)
+  }
+
   monday = weeks.monday_of(date)
   var week = access.own_week(db, user, tx, monday)
   check_can_change(date, monday, db.today_for(tx.user_id, tx.now))
@@ -37,6 +42,7 @@ export mutation set(user: User, edit db: State, edit tx: Tx, date: Date, is_free
   week.free_days.on[day] = week.free_days.on[day].with_tick(is_free)
   week.has_own_days = true
   db.save_week(tx, tx.user_id, monday, week)
+  proof misses_stay(user, old db, db, monday, tx.now)
 }
 
 // Says how long the runner has on a ticked day, or with none, that there's no limit.
@@ -57,6 +63,10 @@ export mutation set_time(user: User, edit db: State, edit tx: Tx, date: Date, mi
     }
   }
 
+  claim if succeeds and user.id == tx.user_id and calendar.monday_of(date) is some(its_monday) {
+    shows_same_misses(user, old db, db, its_monday, tx.now)
+  }
+
   monday = weeks.monday_of(date)
   var week = access.own_week(db, user, tx, monday)
   check_can_change(date, monday, db.today_for(tx.user_id, tx.now))
@@ -69,6 +79,7 @@ export mutation set_time(user: User, edit db: State, edit tx: Tx, date: Date, mi
   week.free_days.on[day] = :free(minutes)
   week.has_own_days = true
   db.save_week(tx, tx.user_id, monday, week)
+  proof misses_stay(user, old db, db, monday, tx.now)
 }
 
 fn check_can_change(date: Date, monday: Monday, today: Date) {
@@ -93,4 +104,31 @@ fn fill_coming_week(user: User, edit db: State, tx: Tx, monday: Monday, days: Sa
   if monday <= db.today_for(tx.user_id, tx.now) or week.has_own_days { return }
   week.free_days = days
   db.save_week(tx, tx.user_id, monday, week)
+}
+
+// ## What the claims mean
+
+// Each day of the runner's week shows the same miss in both.
+spec fn shows_same_misses(user: User, was: State, db: State, monday: Monday, now: Moment) -> Bool {
+  if access.own_diary(user) returns diary
+      and diary.schedule(was, monday, now) returns before
+      and diary.schedule(db, monday, now) returns after {
+    every day in 0..7 {
+      miss_to_show(after.week, day) == miss_to_show(before.week, day)
+    }
+  }
+}
+
+// Once its misses are saved, a week's days and times make no difference to them.
+proof fn misses_stay(user: User, was: State, db: State, monday: Monday, now: Moment) {
+  spec saved = db.week_of(user.id, monday)
+  claim if db.today_for(user.id, now) == was.today_for(user.id, now)
+      and identical(saved.workouts, was.week_of(user.id, monday).workouts)
+      and identical(saved.finished, was.week_of(user.id, monday).finished)
+      and was.has_week_at(now, user.id, monday, Week {
+        ..was.week_of(user.id, monday),
+        missed: saved.missed,
+      }) {
+    shows_same_misses(user, was, db, monday, now)
+  }
 }

@@ -1,7 +1,7 @@
 // Decides which day each of a week's workouts falls on.
 import ../share/calendar { Day }
 import ../share/shown_week { DropReason }
-import ../share/training { Workout }
+import ../share/training { Minutes, Workout }
 import ./week { Week }
 
 pub type Place = done(Day) | planned(Day) | dropped
@@ -123,16 +123,30 @@ fn has_hard_neighbor(setting: Setting, slots: [Slot], workout: Workout, day: Day
 
 // Why a dropped workout got no day, going by the week as it stood when its turn came.
 pub fn drop_reason(week: Week, setting: Setting, slots: [Slot], index: Size) -> DropReason {
+  require index < slots.size
+  claim is_reason_for(week, setting, slots, index, result)
+
   workout = slots[index].workout
   settled = slots[..index] + slots[index..].filter(slot => slot.place is :done(_))
+  prove every day in 0..7 {
+    is_open(week, setting, settled, day) == is_left_for(week, setting, slots, index, day)
+  }
+
+  prove every day in 0..7 {
+    has_hard_neighbor(setting, settled, workout, day) == is_next_to_hard(setting, slots, index, day)
+  }
+
   open = calendar.all_days.filter(day => is_open(week, setting, settled, day))
   if open.is_empty() { return :no_free_day }
   own = open.filter(day => workout.details.days.has(day))
   if own.is_empty() { return :none_of_its_days }
   clear = own.filter(day => not has_hard_neighbor(setting, settled, workout, day))
   if clear.is_empty() { return :beside_hard_day }
-  longest = clear.filter_map(day => week.free_days.on[day].time()).max()
-  :too_short(workout.details.minutes, longest else panic("a day with no limit would have done"))
+  prove every day in 0..7 { clear.has(day) == remains(week, setting, slots, index, day) }
+  times = clear.map(
+    day => week.free_days.on[day].time() else panic("a day with no limit would have done")
+  )
+  :too_short(workout.details.minutes, times.max() else panic("there's at least one"))
 }
 
 pub fn is_hard_day(setting: Setting, slots: [Slot], day: Int) -> Bool {
@@ -174,20 +188,89 @@ spec fn has_no_earlier_day(week: Week, setting: Setting, slots: [Slot], i: Size)
   }
 }
 
-// Only a workout that's finished or more important can keep another off a day.
 spec fn is_ruled_out(week: Week, setting: Setting, slots: [Slot], i: Size, day: Day) -> Bool {
   require i < slots.size
 
-  is_hard = slots[i].workout.details.effort == :hard
-  day < setting.days_gone
-    or week.free_days.on[day] == :busy
+  not is_left_for(week, setting, slots, i, day)
     or not slots[i].workout.details.days.has(day)
+    or is_next_to_hard(setting, slots, i, day)
     or is_too_short(week, slots[i], day)
-    or (is_hard and day == 0 and setting.is_day_before_hard)
-    or (is_hard and day == 6 and setting.is_day_after_hard)
-    or any j, other in slots {
-      are_both_hard = is_hard and other.workout.details.effort == :hard
-      is_beside = falls_on(other, day - 1) or falls_on(other, day + 1)
-      (j < i or other.place is :done(_)) and (falls_on(other, day) or (are_both_hard and is_beside))
-    }
+}
+
+// Here and below, only a workout that's finished or more important can keep another off a day.
+spec fn is_left_for(week: Week, setting: Setting, slots: [Slot], i: Size, day: Day) -> Bool {
+  day >= setting.days_gone
+    and week.free_days.on[day] != :busy
+    and not any j, other in slots { (j < i or other.place is :done(_)) and falls_on(other, day) }
+}
+
+spec fn is_next_to_hard(setting: Setting, slots: [Slot], i: Size, day: Day) -> Bool {
+  require i < slots.size
+
+  slots[i].workout.details.effort == :hard
+    and ((day == 0 and setting.is_day_before_hard)
+      or (day == 6 and setting.is_day_after_hard)
+      or any j, other in slots {
+        (j < i or other.place is :done(_))
+          and other.workout.details.effort == :hard
+          and (falls_on(other, day - 1) or falls_on(other, day + 1))
+      })
+}
+
+// The reason is the first that applies, and its figures are the true ones.
+pub spec fn is_reason_for(
+  week: Week,
+  setting: Setting,
+  slots: [Slot],
+  i: Size,
+  reason: DropReason,
+) -> Bool {
+  require i < slots.size
+
+  has_day = any day in 0..7 { is_left_for(week, setting, slots, i, day) }
+  has_own_day = any day in 0..7 {
+    is_left_for(week, setting, slots, i, day) and slots[i].workout.details.days.has(day)
+  }
+
+  match reason {
+    :no_free_day => not has_day
+    :none_of_its_days => has_day and not has_own_day
+    :beside_hard_day => has_own_day
+      and not any day in 0..7 { remains(week, setting, slots, i, day) }
+    :too_short(needs, longest) => needs == slots[i].workout.details.minutes
+      and (any day in 0..7 {
+        remains(week, setting, slots, i, day) and week.free_days.on[day] == :free(longest)
+      })
+      and every day in 0..7 {
+        if remains(week, setting, slots, i, day) {
+          week.free_days.on[day] is :free(some(time)) and time <= longest
+        }
+      }
+    :week_over => false
+  }
+}
+
+// Nothing but its length could keep the workout off this day.
+spec fn remains(week: Week, setting: Setting, slots: [Slot], i: Size, day: Day) -> Bool {
+  require i < slots.size
+
+  is_left_for(week, setting, slots, i, day)
+    and slots[i].workout.details.days.has(day)
+    and not is_next_to_hard(setting, slots, i, day)
+}
+
+// Nobody is told that a workout is too long for a day that had time for it.
+pub proof fn a_shortfall_is_real(
+  week: Week,
+  setting: Setting,
+  i: Size,
+  needs: Minutes,
+  longest: Minutes,
+) {
+  claim if plan(week, setting) returns slots
+      and i < slots.size
+      and slots[i].place is :dropped
+      and is_reason_for(week, setting, slots, i, :too_short(needs, longest)) {
+    longest < needs
+  }
 }

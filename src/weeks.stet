@@ -35,6 +35,7 @@ pub fn show(db: State, diary: Diary, monday: Monday, now: Moment) -> ShownWeek {
       and are_days_of(the_plan, result.entries, monday, result.days)
   }
 
+  claim if succeeds { have_true_reasons(the_plan, result.entries) }
   claim if succeeds {
     every i, day in result.days { day.missed == miss_to_show(the_plan.week, i) }
   }
@@ -55,6 +56,7 @@ pub fn show(db: State, diary: Diary, monday: Monday, now: Moment) -> ShownWeek {
 
 fn entries_of(planned: Schedule, monday: Monday, now: Moment) -> List<Entry> {
   claim are_entries_of(planned, monday, result)
+  claim have_true_reasons(planned, result)
 
   List.filled_by(planned.slots.size, i => Entry {
     workout: planned.slots[i].workout,
@@ -135,6 +137,18 @@ spec fn is_status_of(planned: Schedule, monday: Monday, place: Place, status: St
     :planned(date) => place is :planned(day) and day == time.days_between(monday, date)
     :waiting => place is :dropped and may_wait
     :dropped(_) => place is :dropped and not may_wait
+  }
+}
+
+spec fn have_true_reasons(planned: Schedule, entries: [Entry]) -> Bool {
+  entries.size == planned.slots.size and every i, entry in entries {
+    if entry.status is :dropped(reason) {
+      if planned.setting.days_gone >= 7 {
+        reason == :week_over
+      } else {
+        planner.is_reason_for(planned.week, planned.setting, planned.slots, i, reason)
+      }
+    }
   }
 }
 
