@@ -67,6 +67,8 @@ What has happened stays as it happened:
   be set or cleared while the day is ticked and could still be unticked. Unticking a day forgets its
   time, and ticking one that's already ticked keeps it. The runner's week and the coach's page for them
   show it.
+- A time is saved when its field is left, or at Enter. Anything else that's typed there is turned down
+  with a message, and the day keeps the time that it had.
 - A runner can save their usual days, with their times, and is offered that even if only a time
   differs. Those fill each coming week that they haven't ticked by hand, and setting or clearing a time
   counts as ticking. A week that has begun keeps the days and times that it had.
