@@ -8,6 +8,8 @@ Who may see and do what:
 - A **runner** sees their own weeks, and nothing of anyone else's. They're never sent anyone else's
   email address.
 - Only the runner ticks their free days, says how long they have on them, and logs their workouts.
+- Only the runner takes their week off, or puts it back on their usual days. Neither changes a workout,
+  the coach's order, a log, the usual days, or another week's ticks and times.
 - A runner can't add, change, remove or reorder workouts.
 - Every **coach** sees every runner's weeks, sets their workouts and the order of importance, and
   invites or disables runners. No coach has runners of their own, and nobody sets their own workouts.
@@ -38,7 +40,7 @@ What has happened stays as it happened:
 - A log has the time at which it was made, and belongs to exactly one of its week's workouts.
 - The workouts of a week that's over can't be changed.
 - A day that has passed can't be ticked or unticked, and its time can't be changed, even by saving new
-  usual days.
+  usual days, taking the week off or putting it back on the usual days.
 - Which workout was missed on a day that has ended isn't altered by a later change, to any week.
 - No edit to a workout, and no change of days or times, alters what an ended day shows as missed.
 
@@ -49,7 +51,7 @@ What has happened stays as it happened:
   goes last in the order.
 - A workout has the weekdays that it may fall on, which are all seven at first and never none. They're
   changed like its other details, and a copy keeps them. Where there are fewer than seven, both lists
-  of workouts say so, as in "Sat or Sun only".
+  of workouts say so, as in "Sat or Sun only", or for six, "Any day but Thu".
 - The line under a workout's title leaves out its kind if the title is just that, whatever its capitals
   or the spaces around it.
 - Choosing a workout's kind fills in its title and its usual effort, unless the coach has given their
@@ -70,10 +72,23 @@ What has happened stays as it happened:
 - A time is saved when its field is left, or at Enter. Anything else that's typed there is turned down
   with a message, and the day keeps the time that it had.
 - A runner can save their usual days, with their times, and is offered that even if only a time
-  differs. Those fill each coming week that they haven't ticked by hand, and setting or clearing a time
-  counts as ticking. A week that has begun keeps the days and times that it had.
+  differs. Those fill each coming week that doesn't count as ticked by hand, and setting or clearing a
+  time counts as ticking. A week that has begun keeps the days and times that it had.
+- "Take the week off" and "Use my usual days" work on any week whose days can be ticked, from today on.
+  Each asks first and names the week's dates, and the answer is for that week even after it has ended,
+  when it's refused.
+- "Take the week off" unticks the days, forgets their times, and counts as ticking by hand even if
+  nothing was ticked. The runner can still tick and log afterward.
+- "Use my usual days" gives the week the usual days and times as they're saved now, and it no longer
+  counts as ticked by hand. It's left out and refused if the runner has saved none, or an empty set.
+- Each of the two is left out if it would change no tick or time, and nothing that follows from being
+  ticked by hand. That makes no difference to a week that has begun and has a ticked day, so there only
+  the days that are left decide.
+- Those two buttons and the one that saves usual days are under the week's days, so that they never
+  push the days down a phone's screen.
 - What an earlier release saved has all seven days for each workout, and no limit on any day.
-- Until a runner has ticked anything in a week, its workouts wait, and don't count as dropped.
+- While a week has no ticked day and doesn't count as ticked by hand, its workouts wait, and don't count
+  as dropped. So they wait again if "Use my usual days" leaves it with no tick, as it can late in a week.
 - A workout is missed if its suggested day ends with nothing logged on it. The miss isn't shown
   once a late log covers that day or puts the workout before it, or if the coach removes the workout.
 - A miss keeps the title, kind and effort that its workout had when the day ended, and that title is
