@@ -349,6 +349,9 @@ test "a coach chooses a workout's days, and both lists say so while there are fe
       (["Wed"], "Hard · 2 h · Wed, Sat or Sun only"),
       (["Sat", "Sun"], "Hard · 2 h · Wed only"),
       (["Sun", "Sat", "Fri", "Thu", "Tue", "Mon"], "Hard · 2 h"),
+      (["Thu"], "Hard · 2 h · Any day but Thu"),
+      (["Thu", "Sun"], "Hard · 2 h · Any day but Sun"),
+      (["Sat"], "Hard · 2 h · Mon, Tue, Wed, Thu or Fri only"),
     ]
     for (clicks, line) in edits {
       desk.click("Edit Long run")

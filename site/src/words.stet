@@ -47,11 +47,13 @@ pub fn summary(details: Details) -> Text {
   "{details.effort.label}{kind} · {duration(details.minutes)}"
 }
 
-// As in "Sat or Sun only", or none if any day will do.
+// As in "Sat or Sun only" or "Any day but Thu", or none if any day will do.
 pub fn only_days(days: Weekdays) -> Text? {
   names = calendar.all_days.filter(day => days.has(day)).map(short_name)
+  left_out = calendar.all_days.filter(day => not days.has(day))
   match names.size {
     7 => none
+    6 => "Any day but {short_name(left_out[0])}"
     1 => "{names[0]} only"
     else => "{names[..names.size - 1].join(", ")} or {names[names.size - 1]} only"
   }
