@@ -97,6 +97,7 @@ fn train(coach: TestClient, runner: TestClient, name: Str) {
   tick(pair, [1, 3])
   tick_for(pair, 3, 45)
   runner.send(Server.free_days.set_usual(free_on()))
+  runner.send(Server.free_days.take_week_off(march(15)))
   for kind in [Kind.tempo, Kind.hills] { log(pair, kind, 1) }
   runner.send(undoing(pair.week().entries[1]))
   tough = Report { ..usual_report, feeling: :tough, comment: name }

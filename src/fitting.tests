@@ -17,11 +17,11 @@ with scenarios
 
 const beside_hard = "Each day that it could have had is next to a hard day."
 
-fn sized(kind: Kind, minutes: Minutes, days: Weekdays = all_days) -> Details {
+pub fn sized(kind: Kind, minutes: Minutes, days: Weekdays = all_days) -> Details {
   Details { ..details_of(kind), minutes, days }
 }
 
-fn add(pair: Pair, monday: time.Day, details: Details) {
+pub fn add(pair: Pair, monday: time.Day, details: Details) {
   pair.coach.send(Server.coaching.add(pair.id, march(monday), details))
 }
 

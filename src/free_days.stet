@@ -106,6 +106,34 @@ fn fill_coming_week(user: User, edit db: State, tx: Tx, monday: Monday, days: Sa
   db.save_week(tx, tx.user_id, monday, week)
 }
 
+// ## A whole week at once
+
+export mutation take_week_off(user: User, edit db: State, edit tx: Tx, monday: Monday) {
+  replace_days(user, edit db, tx, monday, [Availability.busy; 7], is_by_hand: true)
+}
+
+// A day that has passed keeps its tick and its time.
+fn replace_days(
+  user: User,
+  edit db: State,
+  tx: Tx,
+  monday: Monday,
+  days: FreeDays,
+  is_by_hand: Bool,
+) {
+  var week = access.own_week(db, user, tx, monday)
+  today = db.today_for(tx.user_id, tx.now)
+  if calendar.is_over(monday, today) {
+    fail calls.invalid("That week is over, so its days can't be changed.")
+  }
+
+  access.check_is_in_reach(monday, today)
+
+  for day in max(0, time.days_between(monday, today))..7 { week.free_days.on[day] = days[day] }
+  week.has_own_days = is_by_hand
+  db.save_week(tx, tx.user_id, monday, week)
+}
+
 // ## What the claims mean
 
 // Each day of the runner's week shows the same miss in both.

@@ -193,6 +193,12 @@ pub fn Model.set_usual(edit self, days: [Bool; 7], times: Map<Int, Minutes>) -> 
   true
 }
 
+pub fn Model.take_off(edit self, week: WeekIndex) -> Bool {
+  if @is_over(week) { return false }
+  for day in 7 * week..7 * week + 7 { _ = @tick(day, false) }
+  true
+}
+
 pub fn Model.log(edit self, at: Size, day: Int) -> Bool {
   edit run = @weeks[day / 7].runs[at]
   if day > @today or run.done_on is not none { return false }

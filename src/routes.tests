@@ -53,6 +53,7 @@ type Step =
   | tick(week: WeekIndex, day: Day, is_free: Bool)
   | set_time(week: WeekIndex, day: Day, length: Length?, ticks_first: Bool)
   | set_usual([(Bool, Length?); 7])
+  | take_off(WeekIndex)
   | on_workout(week: WeekIndex, pick: Pick, first: WorkoutStep, second: WorkoutStep)
   | pause(Pause)
   | fly(Place)
@@ -133,6 +134,10 @@ fn take_step(edit pair: Pair, edit model: Model, step: Step, new_title: Str) {
       }
 
       expect is_accepted(runner, Server.free_days.set_usual(days)) == model.set_usual(ticks, times)
+    }
+    :take_off(week) => {
+      call = Server.free_days.take_week_off(march(1 + 7 * week))
+      expect is_accepted(runner, call) == model.take_off(week)
     }
     :on_workout(week, pick, first, second) => {
       for it in [first, second] { take_workout_step(pair, edit model, week, pick, it) }
