@@ -37,6 +37,8 @@ test "only coaches can tell what a member's email address is" with scenarios {
       () => admin.post_call(Server.people.invite("Ann", "amy@example.com", :runner)),
     )
     bo.send(Server.profile.set_time_zone("Europe/Oslo"))
+    bo.send(Server.free_days.set_usual(free_on()))
+    bo.send(Server.free_days.use_usual(march(1)))
     _ = bo.post_call(Server.coaching.copy_week(bo_id, march(1), [bo_id], march(8)))
   })
 }
@@ -54,6 +56,9 @@ test "a runner can tell nothing about another's workouts, free days or logs" wit
 
     bo.runner.send(Server.profile.set_time_zone("Europe/Oslo"))
     log(bo, :tempo, 1)
+    _ = bo.runner.post_call(Server.free_days.use_usual(march(8)))
+    bo.runner.send(Server.free_days.set_usual(free_on("..W....")))
+    bo.runner.send(Server.free_days.use_usual(march(8)))
     _ = bo.runner.post_call(Server.weeks.of_runner(ann.id, none))
     _ = bo.runner.post_call(Server.coaching.copy_week(ann.id, march(1), [bo.id], march(8)))
   })
@@ -98,6 +103,7 @@ fn train(coach: TestClient, runner: TestClient, name: Str) {
   tick_for(pair, 3, 45)
   runner.send(Server.free_days.set_usual(free_on()))
   runner.send(Server.free_days.take_week_off(march(15)))
+  runner.send(Server.free_days.use_usual(march(15)))
   for kind in [Kind.tempo, Kind.hills] { log(pair, kind, 1) }
   runner.send(undoing(pair.week().entries[1]))
   tough = Report { ..usual_report, feeling: :tough, comment: name }

@@ -87,7 +87,7 @@ fn check_can_change(date: Date, monday: Monday, today: Date) {
   access.check_is_in_reach(monday, today)
 }
 
-// Sets the days and times of each week that hasn't begun, unless the runner has ticked that one by
+// Sets the days and times of each week that hasn't begun, unless that one counts as ticked by
 // hand.
 export mutation set_usual(user: User, edit db: State, edit tx: Tx, days: FreeDays) {
   access.check_is_runner(tx)
@@ -110,6 +110,14 @@ fn fill_coming_week(user: User, edit db: State, tx: Tx, monday: Monday, days: Sa
 
 export mutation take_week_off(user: User, edit db: State, edit tx: Tx, monday: Monday) {
   replace_days(user, edit db, tx, monday, [Availability.busy; 7], is_by_hand: true)
+}
+
+// These are the usual days as they're saved now, and not those that the week began with.
+export mutation use_usual(user: User, edit db: State, edit tx: Tx, monday: Monday) {
+  access.check_is_runner(tx)
+  usual = access.diary(user, tx.user_id).usual_days(db) else SavedDays {}
+  if not usual.on.any(day => day.is_free()) { fail calls.invalid("You have no usual days yet.") }
+  replace_days(user, edit db, tx, monday, usual.on, is_by_hand: false)
 }
 
 // A day that has passed keeps its tick and its time.

@@ -30,7 +30,8 @@ pub data Model {
   hours_ahead: Int,  // of UTC, where the runner is
   today: Int,
   weeks: List<ModelWeek> = List.filled(3, ModelWeek {}),
-  missed: Map<Int, Run> = Map(),  // as it was when the day ended, by day
+  missed: Map<Int, Run> = Map(),    // as it was when the day ended, by day
+  usual: ModelWeek = ModelWeek {},  // It has only ticks and times.
 }
 
 pub fn Model.is_over(self, week: WeekIndex) -> Bool { @today >= 7 * week + 7 }
@@ -183,6 +184,7 @@ pub fn Model.set_time(edit self, day: Int, minutes: Minutes?) -> Bool {
 }
 
 pub fn Model.set_usual(edit self, days: [Bool; 7], times: Map<Int, Minutes>) -> Bool {
+  @usual = ModelWeek { is_free: days, times }
   for week in 0..3 {
     if 7 * week > @today and not @weeks[week].is_by_hand {
       @weeks[week].is_free = days
@@ -196,6 +198,17 @@ pub fn Model.set_usual(edit self, days: [Bool; 7], times: Map<Int, Minutes>) -> 
 pub fn Model.take_off(edit self, week: WeekIndex) -> Bool {
   if @is_over(week) { return false }
   for day in 7 * week..7 * week + 7 { _ = @tick(day, false) }
+  true
+}
+
+pub fn Model.use_usual(edit self, week: WeekIndex) -> Bool {
+  if @is_over(week) or not @usual.is_free.has(true) { return false }
+  for weekday in 0..7 {
+    _ = @tick(7 * week + weekday, @usual.is_free[weekday])
+    _ = @set_time(7 * week + weekday, @usual.times.get(weekday))
+  }
+
+  @weeks[week].is_by_hand = false
   true
 }
 

@@ -54,6 +54,7 @@ type Step =
   | set_time(week: WeekIndex, day: Day, length: Length?, ticks_first: Bool)
   | set_usual([(Bool, Length?); 7])
   | take_off(WeekIndex)
+  | use_usual(WeekIndex)
   | on_workout(week: WeekIndex, pick: Pick, first: WorkoutStep, second: WorkoutStep)
   | pause(Pause)
   | fly(Place)
@@ -138,6 +139,10 @@ fn take_step(edit pair: Pair, edit model: Model, step: Step, new_title: Str) {
     :take_off(week) => {
       call = Server.free_days.take_week_off(march(1 + 7 * week))
       expect is_accepted(runner, call) == model.take_off(week)
+    }
+    :use_usual(week) => {
+      call = Server.free_days.use_usual(march(1 + 7 * week))
+      expect is_accepted(runner, call) == model.use_usual(week)
     }
     :on_workout(week, pick, first, second) => {
       for it in [first, second] { take_workout_step(pair, edit model, week, pick, it) }

@@ -15,7 +15,7 @@ pub data Finish { day: Day, report: Report, logged_at: Moment }
 pub data Week {
   workouts: List<Workout> = [],  // The most important comes first.
   free_days: SavedDays = SavedDays {},
-  has_own_days: Bool = false,           // whether the runner has set any tick or time by hand
+  has_own_days: Bool = false,           // whether it counts as ticked by hand
   finished: Map<Text, Finish> = Map(),  // by workout id
 
   // When each workout that has had a log undone was first logged, by its id.
