@@ -50,6 +50,7 @@ pub data ShownWeek {
   today: Date,           // where the runner is
   entries: List<Entry>,  // in order of importance
   days: List<ShownDay>,
+  has_own_days: Bool,  // whether it counts as ticked by hand
   usual_days: FreeDays?,
 }
 
@@ -77,3 +78,25 @@ pub fn ShownWeek.can_be_planned(self) -> Bool {
 }
 
 pub fn ShownWeek.is_waiting(self) -> Bool { @entries.any(entry => entry.status is :waiting) }
+
+pub fn ShownWeek.offers_week_off(self) -> Bool {
+  @would_change([Availability.busy; 7], is_by_hand: true)
+}
+
+pub fn ShownWeek.offers_usual_days(self) -> Bool {
+  @usual_days is some(usual)
+    and usual.any(day => day.is_free())
+    and @would_change(usual, is_by_hand: false)
+}
+
+// Whether the runner could give the week these days from today on, and would notice a difference.
+fn ShownWeek.would_change(self, days: FreeDays, is_by_hand: Bool) -> Bool {
+  changes_a_day = @days.any(
+    day => day.date >= @today and day.availability != days[calendar.day_of(day.date)]
+  )
+
+  // Being ticked by hand only keeps new usual days out of a coming week, and keeps the workouts of
+  // a week with no ticks from waiting.
+  hand_matters = @monday > @today or not @days.any(day => day.availability.is_free())
+  @can_be_planned() and (changes_a_day or (hand_matters and @has_own_days != is_by_hand))
+}

@@ -110,6 +110,26 @@ pub fn Model.shown_miss(self, day: Int) -> Run? {
   if was_run_by_then or runs.any(it => it.done_on == day) { none } else { miss }
 }
 
+// Whether the runner could tell the two apart: by a tick or a time, by whether a new workout would
+// wait, or by what new usual days would do.
+pub fn Model.differs_from(self, other: Model) -> Bool {
+  @probe() != other.probe()
+}
+
+fn Model.probe(self) -> List<(Bool, Minutes?, Outcome)> {
+  var with_new_usual = copy self, seen = List<(Bool, Minutes?, Outcome)>()
+  _ = with_new_usual.set_usual([true; 7], Map.of([0, 1, 2, 3, 4, 5, 6], day => (day, Minutes(1))))
+  for model in [copy self, with_new_usual] {
+    for day in 0..21 {
+      week = model.weeks[day / 7]
+      left_out = model.left_out(day / 7, :no_free_day)
+      seen.push((week.is_free[day % 7], week.times.get(day % 7), left_out))
+    }
+  }
+
+  seen
+}
+
 // ## Changes
 // Each returns whether it was allowed.
 

@@ -255,6 +255,10 @@ fn compare_weeks(pair: Pair, model: Model) {
       }
     }
 
+    var off = copy model, put_back = copy model
+    expect shown.offers_week_off() == (off.take_off(index) and off.differs_from(model))
+    expect shown.offers_usual_days() == (put_back.use_usual(index) and put_back.differs_from(model))
+
     for i, day in shown.days {
       expect day.availability == if week.is_free[i] { :free(week.times.get(i)) } else { :busy }
       expect day.missed.map(it => (it.title, it.kind, it.effort is :hard))

@@ -50,6 +50,7 @@ pub fn show(db: State, diary: Diary, monday: Monday, now: Moment) -> ShownWeek {
     today: db.today_for(runner_id, now),
     days: days_of(planned, entries, monday),
     entries,
+    has_own_days: planned.week.has_own_days,
     usual_days: diary.usual_days(db)?.on,
   }
 }
