@@ -75,8 +75,8 @@ What has happened stays as it happened:
   differs. Those fill each coming week that doesn't count as ticked by hand, and setting or clearing a
   time counts as ticking. A week that has begun keeps the days and times that it had.
 - "Take the week off" and "Use my usual days" work on any week whose days can be ticked, from today on.
-  Each asks first and names the week's dates, and the answer is for that week even after it has ended,
-  when it's refused.
+  Each asks first and names the week's dates. If the page turns to a new week at midnight, the question
+  closes with a notice, and nothing changes.
 - "Take the week off" unticks the days, forgets their times, and counts as ticking by hand even if
   nothing was ticked. The runner can still tick and log afterward.
 - "Use my usual days" gives the week the usual days and times as they're saved now, and it no longer

@@ -91,9 +91,8 @@ pub fn ShownWeek.offers_usual_days(self) -> Bool {
 
 // Whether the runner could give the week these days from today on, and would notice a difference.
 fn ShownWeek.would_change(self, days: FreeDays, is_by_hand: Bool) -> Bool {
-  changes_a_day = @days.any(
-    day => day.date >= @today and day.availability != days[calendar.day_of(day.date)]
-  )
+  changes_a_day =
+    @days.any(day => day.date >= @today and day.availability != days[calendar.day_of(day.date)])
 
   // Being ticked by hand only keeps new usual days out of a coming week, and keeps the workouts of
   // a week with no ticks from waiting.

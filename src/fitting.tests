@@ -51,7 +51,12 @@ fn anns_wednesday() -> Pair {
 }
 
 // `dropped` has each dropped workout's title, and then its reason.
-fn expect_both_see(pair: Pair, days: List<Text>, dropped: List<Text> = [], monday: time.Day = 1) {
+pub fn expect_both_see(
+  pair: Pair,
+  days: List<Text>,
+  dropped: List<Text> = [],
+  monday: time.Day = 1,
+) {
   query = "?week={march(monday)}"
   for tab in [pair.runner.open_tab("/{query}"), pair.coach.open_tab("/runners/{pair.id}{query}")] {
     expect board(tab) == days

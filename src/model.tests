@@ -112,9 +112,7 @@ pub fn Model.shown_miss(self, day: Int) -> Run? {
 
 // Whether the runner could tell the two apart: by a tick or a time, by whether a new workout would
 // wait, or by what new usual days would do.
-pub fn Model.differs_from(self, other: Model) -> Bool {
-  @probe() != other.probe()
-}
+pub fn Model.differs_from(self, other: Model) -> Bool { @probe() != other.probe() }
 
 fn Model.probe(self) -> List<(Bool, Minutes?, Outcome)> {
   var with_new_usual = copy self, seen = List<(Bool, Minutes?, Outcome)>()

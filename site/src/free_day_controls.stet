@@ -1,6 +1,7 @@
 // The controls with which a runner says when they're free, and for how long.
 import calls
 import time { Date }
+import widgets/dialog
 import ../../share/availability { Availability, FreeDays }
 import ../../share/shown_week { ShownDay, ShownWeek }
 import ../../share/training { Minutes }
@@ -70,7 +71,50 @@ fn as_being_saved(day: ShownDay) -> Availability {
   day.availability.with_tick(is_free)
 }
 
-pub view UsualDays(week: ShownWeek) {
+// These come and go as days are ticked, so they belong under the days, which then stay put.
+pub view WeekButtons(week: ShownWeek) {
+  <div class="row prompt week-buttons">
+    <div class="row">
+      if week.offers_week_off() {
+        <button class="small" on.click={await ask_to_take_off(week)}>"Take the week off"</button>
+      }
+      if week.offers_usual_days() {
+        <button class="small" on.click={await ask_to_use_usual(week)}>"Use my usual days"</button>
+      }
+    </div>
+    <UsualDays week={week}/>
+  </div>
+}
+
+fn ask_to_take_off(take week: ShownWeek) {
+  is_agreed = await dialog.confirm(
+    "Take {words.week_dates(week.monday)} off?",
+    detail: "This unticks {days_left(week)} and forgets their times. Unfinished workouts are dropped.",
+    accept: "Take week off",
+    is_destructive: true,
+  )
+  if is_agreed { await Server.free_days.take_week_off(week.monday) }
+}
+
+fn ask_to_use_usual(take week: ShownWeek) {
+  var detail = "Your usual days and times replace {days_left(week)}."
+  if week.monday > week.today {
+    detail += " It will follow them if they change before it begins."
+  }
+
+  is_agreed = await dialog.confirm(
+    "Use your usual days for {words.week_dates(week.monday)}?",
+    detail: detail,
+    accept: "Use usual days",
+  )
+  if is_agreed { await Server.free_days.use_usual(week.monday) }
+}
+
+fn days_left(week: ShownWeek) -> Text {
+  if week.monday < week.today { "the week's days from today on" } else { "the week's days" }
+}
+
+view UsualDays(week: ShownWeek) {
   live ticked = ticked_days(week)
 
   if week.usual_days == @ticked {

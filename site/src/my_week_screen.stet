@@ -4,7 +4,7 @@ import time { Date }
 import ../../share/shown_week { ShownWeek }
 import ../../src/account
 import ../../src/weeks
-import ./free_day_controls { FreeDayControls, UsualDays }
+import ./free_day_controls { FreeDayControls, WeekButtons }
 import ./layout { Shell }
 import ./log_buttons { LogButtons }
 import ./log_dialogs { LogForm, LogPurpose, OpenLogForm }
@@ -53,12 +53,13 @@ view MyWeek(week: ShownWeek) {
           <p>
             "Tick the days you're free, and say if time is short. Your workouts find their places."
           </p>
-          <UsualDays week={week}/>
         </div>
       }
       <WeekBoard week={week}>
         view availability(day) { <FreeDayControls week={week} day={day}/> }
       </WeekBoard>
+      // The key closes an open question when the week turns at midnight.
+      if week.can_be_planned() { <WeekButtons week={week} key={week.monday}/> }
       <Misses week={week}/>
     </div>
     if week.entries.is_empty() {
