@@ -6,6 +6,7 @@ import ../share/availability { Availability, FreeDays }
 import ../share/calendar { Monday }
 import ../share/training { Minutes }
 import ./access
+import ./roles { Role }
 import ./saved_days { SavedDays }
 import ./state { State }
 import ./week { Week }
@@ -109,11 +110,50 @@ fn fill_coming_week(user: User, edit db: State, tx: Tx, monday: Monday, days: Sa
 // ## A whole week at once
 
 export mutation take_week_off(user: User, edit db: State, edit tx: Tx, monday: Monday) {
+  // It works for just a runner, on this week and the next 26. No day that's left stays ticked.
+  spec days_gone = time.days_between(monday, (old db).today_for(user.id, old tx.now))
+  claim if succeeds { old tx.role < Role.coach.rank() }
+  claim if access.is_runner(user, old tx) {
+    saved = db.week_of(user.id, monday)
+    succeeds == (-7 * 26 <= days_gone < 7)
+      and if succeeds {
+        saved.has_own_days
+          and every day in 0..7 { day < days_gone or saved.free_days.on[day] == :busy }
+      }
+  }
+
+  claim differs_only_in_days(old db, db, tx.user_id, monday)
+  claim if succeeds and user.id == tx.user_id {
+    shows_same_misses(user, old db, db, monday, tx.now)
+  }
+
   replace_days(user, edit db, tx, monday, [Availability.busy; 7], is_by_hand: true)
 }
 
 // These are the usual days as they're saved now, and not those that the week began with.
 export mutation use_usual(user: User, edit db: State, edit tx: Tx, monday: Monday) {
+  // It works for just a runner who has usual days, on this week and the next 26. Each day that's
+  // left becomes as it usually is.
+  spec days_gone = time.days_between(monday, (old db).today_for(user.id, old tx.now))
+  claim if succeeds { old tx.role < Role.coach.rank() }
+  claim if access.is_runner(user, old tx) {
+    saved = db.week_of(user.id, monday)
+    if (old db).usual_days_of(user.id) is some(theirs) and theirs.on.any(day => day != :busy) {
+      succeeds == (-7 * 26 <= days_gone < 7)
+        and if succeeds {
+          not saved.has_own_days
+            and every day in 0..7 { day < days_gone or saved.free_days.on[day] == theirs.on[day] }
+        }
+    } else {
+      fails
+    }
+  }
+
+  claim differs_only_in_days(old db, db, tx.user_id, monday)
+  claim if succeeds and user.id == tx.user_id {
+    shows_same_misses(user, old db, db, monday, tx.now)
+  }
+
   access.check_is_runner(tx)
   usual = access.diary(user, tx.user_id).usual_days(db) else SavedDays {}
   if not usual.on.any(day => day.is_free()) { fail calls.invalid("You have no usual days yet.") }
@@ -129,6 +169,20 @@ fn replace_days(
   days: FreeDays,
   is_by_hand: Bool,
 ) {
+  spec days_gone = time.days_between(monday, (old db).today_for(user.id, tx.now))
+  claim if succeeds { tx.role < Role.coach.rank() }
+  claim if access.is_runner(user, tx) { succeeds == (-7 * 26 <= days_gone < 7) }
+  claim if succeeds and user.id == tx.user_id {
+    saved = db.week_of(user.id, monday)
+    saved.has_own_days == is_by_hand
+      and every day in 0..7 { day < days_gone or saved.free_days.on[day] == days[day] }
+  }
+
+  claim differs_only_in_days(old db, db, tx.user_id, monday)
+  claim if succeeds and user.id == tx.user_id {
+    shows_same_misses(user, old db, db, monday, tx.now)
+  }
+
   var week = access.own_week(db, user, tx, monday)
   today = db.today_for(tx.user_id, tx.now)
   if calendar.is_over(monday, today) {
@@ -140,9 +194,27 @@ fn replace_days(
   for day in max(0, time.days_between(monday, today))..7 { week.free_days.on[day] = days[day] }
   week.has_own_days = is_by_hand
   db.save_week(tx, tx.user_id, monday, week)
+  proof misses_stay(user, old db, db, monday, tx.now)
 }
 
 // ## What the claims mean
+
+// The week has the same workouts, order and logs. Everyone's usual days are the same, and so is
+// every other week, whoever's it is.
+spec fn differs_only_in_days(was: State, db: State, runner_id: Str, monday: Monday) -> Bool {
+  (before, after) = (was.week_of(runner_id, monday), db.week_of(runner_id, monday))
+  identical(after.workouts, before.workouts)
+    and identical(after.finished, before.finished)
+    and identical(after.undone, before.undone)
+    and identical(db.usual_days, was.usual_days)
+    and identical(db.former_days, was.former_days)
+    and every id: Text {
+      every other: Monday {
+        (id == runner_id and other == monday)
+          or identical(db.week_of(id, other), was.week_of(id, other))
+      }
+    }
+}
 
 // Each day of the runner's week shows the same miss in both.
 spec fn shows_same_misses(user: User, was: State, db: State, monday: Monday, now: Moment) -> Bool {

@@ -238,6 +238,10 @@ pub spec fn State.week_of(self, runner_id: Str, monday: Monday) -> Week {
   @saved_week(runner_id, monday)
 }
 
+pub spec fn State.usual_days_of(self, runner_id: Str) -> SavedDays? {
+  @saved_routine(runner_id).usual
+}
+
 // Whether this is the runner's week as it's saved, with what they've missed brought up to date.
 pub spec fn State.has_week_at(
   self,
