@@ -1,6 +1,6 @@
 # The Week That's Left
 
-A running coach's plan that rearranges itself after a missed workout. The coach gives each runner a week of hard and easy workouts, in order of importance, and may keep any of them to certain days. Runners tick the days they're free, say how long they have and log what they finish, and whatever is left goes on the earliest suitable day, or is listed as dropped. The coach sees every runner's week side by side, and which kinds of workout keep falling out.
+A running coach's plan that rearranges itself after a missed workout. The coach gives each runner a week of hard and easy workouts, in order of importance, and may keep any of them to certain days. Runners tick the days they're free, say how long they have and log what they finish, and whatever is left goes on the earliest suitable day, or is listed as dropped. They can also take a week off, or put it back on their usual days. The coach sees every runner's week side by side, and which kinds of workout keep falling out.
 
 It's a web page and its server, written in Stet. NOTES.md has its rules and the open questions.
 
@@ -23,10 +23,10 @@ Every proof is about the server, and about calls that don't panic. They all take
 - Each unfinished workout gets the earliest such day that the finished and more important ones leave it, with a Sunday planned before the Monday after it. If there's none it's dropped, or it waits while nothing is ticked and the week isn't over.
 - Until its week ends, a dropped workout has the first of the four reasons that applies. If that's time, the figures are its own minutes and the longest day that remained, which is shorter (the claims on `weeks.show` and in src/planner.stet).
 - Every workout is listed, in the coach's order, and each of the seven days has its tick, its time and just the workouts that fall on it.
-- A day has the miss that was recorded for it, unless a removal or a late log hides that, and no edit to a workout, tick or time changes which misses its week shows, or their titles (the claims on `weeks.show`, `coaching.update`, `free_days.set` and `free_days.set_time`).
+- A day has the miss that was recorded for it, unless a removal or a late log hides that, and no edit to a workout, tick or time changes which misses its week shows, or their titles (the claims on `weeks.show`, `coaching.update`, `free_days.set`, `free_days.set_time`, `free_days.take_week_off` and `free_days.use_usual`).
 - A coach is sent the same week as its runner, both alone and in the table, which leaves out nobody in the squad.
 
-These stop at the reply, and don't say that a runner gets one. That's only tested, and so are drawing it, the sentence for each reason, the usual days that are sent with it, the report that's shown with a log, the time that's said to be left for an undo, and who is in the squad.
+These stop at the reply, and don't say that a runner gets one. That's only tested, and so are drawing it, the sentence for each reason, the usual days that are sent with it, which of the two buttons for a whole week are offered, the report that's shown with a log, the time that's said to be left for an undo, and who is in the squad.
 
 **Proved of every change to a week** (src/week_rules.stet), and checked again as it's saved:
 - Only a coach changes the workouts, their days or their order, and never their own.
@@ -39,6 +39,13 @@ These stop at the reply, and don't say that a runner gets one. That's only teste
 These are proved of each caller of `State.save_week`. Only src/state.stet could write a week in another way, and the checks would still cover that. It's also proved that new usual days leave alone the ticks and times of every week that has begun, and that nobody sets another's usual days or time zone.
 
 **Proved to work** (the claims on `free_days.set`, `free_days.set_time`, `logbook.finish`, `logbook.undo` and `coaching.add`): a fair tick, time, log or new workout is accepted and saved as it was asked for, and a fair undo is accepted within its workout's ten minutes. A tick keeps a day's time and an untick forgets it. A time is refused for a day that isn't ticked, and makes its week count as ticked by hand. An undo that's accepted takes back just the log that it names, and only if that still has the day, time and report that the runner saw. That the other changes do what was asked is only tested, which includes the order of importance that a move or a copy saves, the days that an edit or a copy saves, and which coming weeks the usual days fill.
+
+**Proved of "Take the week off" and "Use my usual days"** (the claims on `free_days.take_week_off` and `free_days.use_usual`):
+- A coach is refused. A runner is accepted for just this week and the next 26, though one with no usual days can't use them.
+- From today on, the first leaves no day ticked, and the second gives each day the usual tick and time that are saved now. The week then counts as ticked by hand after the first, and not after the second.
+- Neither changes a workout, the coach's order, a log, anyone's usual days, or what's saved for any other week, whoever's it is.
+
+That new usual days then fill a week that was put back, and not a week off, is only tested.
 
 **Proved of privacy** (src/access.stet, src/main.stet, src/privacy.stet and src/squad.stet):
 - Outside the store's own checks, a saved week can only be opened for its runner or a coach.
