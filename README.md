@@ -14,50 +14,62 @@ To check a change, run `stet prove --thorough` and `stet test --thorough --scrip
 
 ## What's proved, and what's only tested
 
-Every proof is about the server, and about calls that don't panic. They all take the runner's date from `State.today_for`, and trust Stet's libraries to sign people in and to store rows. It's proved that no change to someone's time zone takes their date back, apart from their first. That the date is the right one, and goes forward with the clock, is only tested.
+Every proof is about the server, and about calls that don't panic. They trust Stet's libraries to sign people in and to store rows. They also trust `State.today_for` for the runner's date: that it's the right date, and goes forward with the clock, is only tested. It's proved that no change of time zone takes someone's date back, apart from setting their first.
 
-**Proved of the weeks that the server sends** (src/promises.stet, which rests on src/planner.stet):
-- No workout is suggested on a day that has another, and no hard one next to a hard day, even across a Sunday and the next Monday.
-- Only free days that haven't passed are suggested, and a finished workout is on the day that was logged.
-- No workout is suggested on a day that isn't one of its days, or that has less time than it needs.
-- Each unfinished workout gets the earliest such day that the finished and more important ones leave it, with a Sunday planned before the Monday after it. If there's none it's dropped, or it waits while nothing is ticked and the week isn't over.
-- Until its week ends, a dropped workout has the first of the four reasons that applies. If that's time, the figures are its own minutes and the longest day that remained, which is shorter (the claims on `weeks.show` and in src/planner.stet).
-- Every workout is listed, in the coach's order, and each of the seven days has its tick, its time and just the workouts that fall on it.
-- A day has the miss that was recorded for it, unless a removal or a late log hides that, and no edit to a workout, tick or time changes which misses its week shows, or their titles (the claims on `weeks.show`, `coaching.update`, `free_days.set`, `free_days.set_time`, `free_days.take_week_off` and `free_days.use_usual`).
-- A coach is sent the same week as its runner, both alone and in the table, which leaves out nobody in the squad.
+**Proved of the weeks that the server sends** (src/promises.stet, src/planner.stet and src/weeks.stet):
+- No workout is suggested on a day that has another. No hard one is suggested next to a day with a hard workout, logged or suggested, even across a Sunday and the next Monday.
+- A workout is only suggested on a ticked day that hasn't passed, that's one of the coach's days for it, and that has enough time for it.
+- A finished workout is on the day that was logged.
+- Each unfinished workout gets the earliest suitable day that the finished and more important ones leave it. A Sunday is planned before the Monday after it.
+- A workout that gets no day is dropped. It waits instead if its week isn't over, has no ticks and doesn't count as ticked by hand. A week off counts as ticked by hand, so its workouts are dropped.
+- Until its week ends, a dropped workout has the first reason that applies, of the four in NOTES.md. If it's too long, the reason gives its own minutes and the most time on any day that it could have had.
+- Every workout is listed, in the coach's order. Each day has its tick, its time and just the workouts that fall on it.
+- A day shows the miss that was saved for it, unless the coach has removed that workout or a late log explains it. Editing a workout, a tick or a time doesn't change which misses its week shows, or their titles (the claims in src/coaching.stet and src/free_days.stet).
+- A coach is sent the same week as its runner, both alone and in the table, which has everyone in the squad.
 
-These stop at the reply, and don't say that a runner gets one. That's only tested, and so are drawing it, the sentence for each reason, the usual days that are sent with it, which of the two buttons for a whole week are offered, the report that's shown with a log, the time that's said to be left for an undo, and who is in the squad.
+These say what's in a reply. That the runner gets a reply, and that the page draws it correctly, is only tested. So are the usual days, a log's minutes, feeling and comment, and the time left for an undo, as they're sent with the week.
 
-**Proved of every change to a week** (src/week_rules.stet), and checked again as it's saved:
+**Proved of every change to a week** (src/week_rules.stet):
 - Only a coach changes the workouts, their days or their order, and never their own.
 - Only the runner changes their free days, their times and their logs.
-- A new log has the time at which it was made. It keeps that and its day, and can only be taken back within ten minutes of its workout's first log. No change forgets or alters the time of that one. A logged workout isn't changed or removed.
+- A log keeps its day, and the time at which it was made. It can only be taken back within ten minutes of its workout's first log, and nothing restarts those minutes.
+- A logged workout isn't changed or removed, and nothing is logged for a day that hasn't come.
+- A day that has passed keeps its tick and its time, and a week that's over keeps its workouts.
+- No change makes up, erases or alters the miss that's saved for a day that has ended. It's the workout that the plan had on that day, with the title, kind and effort that it had then. Logging or undoing a Sunday late doesn't alter the next Monday's miss either.
 - No change gives two of a week's workouts one id, or leaves a log without its workout. That a new id is unused is checked on every call, and a new release checks the weeks that it starts with.
-- Nothing is logged for a day that hasn't come. A day that has passed keeps its tick and its time, and a week that's over keeps its workouts.
-- No change makes up, erases or alters the miss of a day that has ended. A new miss has the title, kind and effort of the workout that the plan had on that day before the change, leaving aside any log on the next Monday. Once a Monday has ended, its miss is saved before any change to whether the Sunday before it was hard.
 
-These are proved of each caller of `State.save_week`. Only src/state.stet could write a week in another way, and the checks would still cover that. It's also proved that new usual days leave alone the ticks and times of every week that has begun, and that nobody sets another's usual days or time zone.
+These are proved of each caller of `State.save_week`, and checked again whenever a week is saved.
 
-**Proved to work** (the claims on `free_days.set`, `free_days.set_time`, `logbook.finish`, `logbook.undo` and `coaching.add`): a fair tick, time, log or new workout is accepted and saved as it was asked for, and a fair undo is accepted within its workout's ten minutes. A tick keeps a day's time and an untick forgets it. A time is refused for a day that isn't ticked, and makes its week count as ticked by hand. An undo that's accepted takes back just the log that it names, and only if that still has the day, time and report that the runner saw. That the other changes do what was asked is only tested, which includes the order of importance that a move or a copy saves, the days that an edit or a copy saves, and which coming weeks the usual days fill.
+**Proved to do what was asked** (the claims on `free_days.set`, `free_days.set_time`, `logbook.finish`, `logbook.undo` and `coaching.add`):
+- A runner can tick or untick any day from today to 26 weeks on, and the week's other days stay as they were. Ticking a ticked day keeps its time, and unticking forgets it.
+- They can set or clear the time of such a day only if it's ticked. Its week then counts as ticked by hand. That a tick alone has the same effect is only tested.
+- They can log an unfinished workout on any day of its week that has come, unless the coach has changed it since they saw it. The log is saved as they gave it.
+- They can undo a log within its workout's ten minutes, and only if it's still as they saw it. That takes back no other log.
+- A coach can add a workout to any runner's week that isn't over, full or too far ahead. It's saved as they gave it, last in the order.
+
+That the other changes do what was asked is only tested. Those include moving, editing, removing and copying workouts, and editing a log.
 
 **Proved of "Take the week off" and "Use my usual days"** (the claims on `free_days.take_week_off` and `free_days.use_usual`):
-- A coach is refused. A runner is accepted for just this week and the next 26, though one with no usual days can't use them.
-- From today on, the first leaves no day ticked, and the second gives each day the usual tick and time that are saved now. The week then counts as ticked by hand after the first, and not after the second.
-- Neither changes a workout, the coach's order, a log, anyone's usual days, or what's saved for any other week, whoever's it is.
+- A runner can use them on just this week and the next 26, and a coach never can. "Use my usual days" is refused for a runner who has none.
+- A week off has no day ticked from today on, and counts as ticked by hand.
+- "Use my usual days" gives each day from today on the usual tick and time, as those are saved now. The week then doesn't count as ticked by hand.
+- Neither changes a workout, the coach's order, a log, anyone's usual days, or what's saved for any other week.
 
-That new usual days then fill a week that was put back, and not a week off, is only tested.
+**Saving new usual days is only partly proved.** They change no day that has passed, and nobody sets another's usual days or time zone. The rest is only tested: that they fill the coming weeks, and leave alone what's left of this week, a week off and any other that was ticked by hand.
 
 **Proved of privacy** (src/access.stet, src/main.stet, src/privacy.stet and src/squad.stet):
-- Outside the store's own checks, a saved week can only be opened for its runner or a coach.
-- Nobody else's data makes a difference to a runner's own week or account, or to a refusal of those.
-- The coach's four queries about runners refuse a runner in the same way, whatever has been saved.
-- The two queries in src/squad.stet that give email addresses never succeed for a runner.
+- A saved week can only be opened for its runner or a coach, apart from the store's own checks.
+- When a runner asks for their own week or account, nobody else's data makes a difference to the answer, even if it's a refusal.
+- A runner who asks for the coach's view of a week, the table, the list of runners or "Falling out" is refused, in the same way whatever has been saved.
+- A runner is refused the email addresses that the coach sees with runners' names.
 
-That covers only those two queries and the ones that src/privacy.stet names, and says nothing of timing. That the mutations and the list of people give nothing away is only tested.
+That covers only those queries, and says nothing of timing. That the list of people, and the calls that change something, give nothing away is only tested.
 
 **Only checked at run time:** that a time is from 1 to 1,440 minutes, that a workout has at least one day, that a week's row belongs to its runner, and that only a coach changes someone else's name or place in the squad.
 
-**Only tested:** the coach's totals, accounts and roles, withdrawing invitations when a head coach is sent away, the upgrade of an earlier release's weeks and usual days, and all of the page. The tests include stale screens, races, lost replies and restarts. src/routes.tests plays generated histories on the server, and compares what it allows and shows with the plain model in src/model.tests. src/saved_days.tests starts the server on the files in test/before_times/, which the release before times saved.
+**Only tested:** the counts in "Falling out" and the coach's totals, accounts and roles, who is in the squad, withdrawing invitations when a head coach is sent away, and the upgrade of an earlier release's weeks and usual days. So is all of the page, including which buttons it offers and how it words a drop's reason.
+
+The tests include stale screens, races, lost replies and restarts. src/routes.tests plays generated histories on the server, and compares what it allows and shows with the plain model in src/model.tests. src/saved_days.tests starts the server on the files in test/before_times/, which the release before times saved.
 
 ## Reading the code
 
