@@ -1,6 +1,6 @@
 import tasks
 import test_tabs { BrowserTab, css, open_blank_tab }
-import server/scenarios { becomes_true, move_clock, wait }
+import server/scenarios { TestClient, becomes_true, move_clock, wait }
 import ../share/calendar { date, march }
 import ./coaching { Pair, coached }
 import ./main { play }
@@ -19,6 +19,11 @@ pub fn tick(pair: Pair, days: [time.Day]) {
 pub fn tick_for(pair: Pair, day: time.Day, minutes: Minutes?) {
   tick(pair, [day])
   pair.runner.send(Server.free_days.set_time(march(day), minutes))
+}
+
+// Saves usual days from a screen that's up to date.
+pub fn save_usual(runner: TestClient, days: FreeDays) {
+  runner.send(Server.free_days.set_usual(days))
 }
 
 pub fn availability_on(pair: Pair, day: time.Day) -> Availability {

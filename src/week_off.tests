@@ -16,12 +16,12 @@ import ./weeks { board }
 
 with scenarios
 
-const anns_usual: FreeDays = [:free(45), :free(60), :busy, :free(45), :busy, :free(none), :busy]
+pub const anns_usual: FreeDays = [:free(45), :free(60), :busy, :free(45), :busy, :free(none), :busy]
 const no_days: FreeDays = [Availability.busy; 7]
 
 // The owner's example. Ann has ticked this week and saved it as usual, and the weeks of March 1 and
 // 8 have the same three workouts.
-fn ann_with_two_weeks() -> Pair {
+pub fn ann_with_two_weeks() -> Pair {
   ann = coached("ann")
   for (day, minutes) in [(1, 45), (2, 60), (4, 45)] { tick_for(ann, day, minutes) }
   tick(ann, [6])
@@ -35,7 +35,7 @@ fn ann_with_two_weeks() -> Pair {
   ann
 }
 
-fn days_in(pair: Pair, monday: Monday) -> List<Availability> {
+pub fn days_in(pair: Pair, monday: Monday) -> List<Availability> {
   pair.week(monday).days.map(day => day.availability)
 }
 

@@ -1,0 +1,142 @@
+// What the page says of a runner's usual days, and how it saves them.
+import test_tabs { BrowserTab, css }
+import server/scenarios { move_clock, wait }
+import ../share/availability { Availability, FreeDays }
+import ../share/calendar { march }
+import ./coaching { coached }
+import ./free_days { availability_on, save_usual, tick }
+import ./main { play }
+import ./week { free_on }
+import ./week_off { ann_with_two_weeks, anns_usual, days_in }
+import ./weeks { board }
+
+with scenarios, test_tabs
+
+const sentence = "These are your usual days."
+const anns_usual_in_words = "Mon (45 min), Tue (60 min), Thu (45 min), Sat (no limit)"
+
+// The sentence, or the button that saves usual days.
+fn under_the_days(tab: BrowserTab) -> List<Text> { tab.texts(css(".week-buttons > :not(.row)")) }
+
+fn asks_to_replace(tab: BrowserTab, was: Str, will_be: Str) -> Bool {
+  tab.has_text(css("dialog"), "Old: {was}.") and tab.has_text(css("dialog"), "New: {will_be}.")
+}
+
+test "a day that was swapped still counts once it has passed, and saving it asks first" {
+  play(() => {
+    (ann, button) = (ann_with_two_weeks(), "Make Mon, Wed, Thu, Sat my usual days and times")
+    tab = ann.runner.open_tab("/")
+    for day in ["Tuesday", "Wednesday"] { tab.click("Free on {day}") }
+    for hours in [48h, 24h] {
+      move_clock(hours)
+      tab.reload()
+      expect under_the_days(tab) == [button]
+    }
+
+    as_it_was = ann.week()
+    tab.click(button)
+    new_days = "Mon (45 min), Wed (no limit), Thu (45 min), Sat (no limit)"
+    expect asks_to_replace(tab, anns_usual_in_words, new_days)
+    tab.click("Cancel")
+    expect ann.week() == as_it_was
+    expect ann.week(march(8)).entries[1].status == :planned(march(9))
+
+    tab.click(button)
+    tab.click("Replace")
+    expect under_the_days(tab) == [sentence]
+    expect (ann.week().days, ann.week().entries) == (as_it_was.days, as_it_was.entries)
+    tab.click("Following week")
+    expect board(tab) == ["Easy run", "", "Intervals", "Rest", "", "Long run", ""]
+  })
+}
+
+test "a week with no ticks isn't called usual, and can't be saved as usual" {
+  play(() => {
+    ann = ann_with_two_weeks()
+    ann.runner.send(Server.free_days.take_week_off(march(1)))
+    move_clock(each(1, 6) * 24h)
+    tab = ann.runner.open_tab("/")
+    expect under_the_days(tab).is_empty() and tab.is_visible("Use my usual days")
+  })
+}
+
+test "a week that's taken off on Wednesday offers just the days before that, and asks first" {
+  play(() => {
+    ann = ann_with_two_weeks()
+    move_clock(48h)
+    ann.runner.send(Server.free_days.take_week_off(march(1)))
+    tab = ann.runner.open_tab("/")
+    tab.click("Make Mon, Tue my usual days and times")
+    expect asks_to_replace(tab, anns_usual_in_words, "Mon (45 min), Tue (60 min)")
+    tab.click("Cancel")
+    expect ann.week(march(8)).entries[0].status == :planned(march(13))
+  })
+}
+
+test "a runner's first usual days are saved with no question" {
+  play(() => {
+    bo = coached("bo")
+    if each(false, true) { save_usual(bo.runner, free_on(".......")) }
+    tab = bo.runner.open_tab("/")
+    expect under_the_days(tab).is_empty()
+    tab.click("Free on Tuesday")
+    tab.click("Make Tue my usual days")
+    expect tab.count(css("dialog")) == 0 and days_in(bo, march(8)) == free_on(".T.....")
+  })
+}
+
+test "a time that has only just been typed brings the button, and is in the question" {
+  play(() => {
+    ann = ann_with_two_weeks()
+    tab = ann.runner.open_tab("/?week=2027-03-08")
+    tab.set_network(:late_request(5s))
+    tab.type("Minutes on Tuesday", "30")
+    if each(false, true) { tab.press("enter") }
+    tab.click("Make Mon, Tue, Thu, Sat my usual days and times")
+    new_days = "Mon (45 min), Tue (30 min), Thu (45 min), Sat (no limit)"
+    expect asks_to_replace(tab, anns_usual_in_words, new_days)
+    tab.click("Replace")
+    wait(20s)
+    expect [2, 9, 16].map(day => availability_on(ann, day)) == [:free(60), :free(30), :free(30)]
+  })
+}
+
+test "a page that's behind doesn't replace usual days that it never asked about" {
+  play(() => {
+    bo = coached("bo")
+    tick(bo, [2])
+    had_some = each(false, true)
+    if had_some { save_usual(bo.runner, free_on("M......")) }
+    tab = bo.runner.open_tab("/")
+    tab.set_network(:offline)
+    save_usual(bo.runner, anns_usual)
+    tab.click("Make Tue my usual days")
+    if had_some { tab.click("Replace") }
+    tab.set_network(:ok)
+    wait(20s)
+    expect bo.week().usual_days == anns_usual
+    expect tab.has_text(css("#notices"), "Your usual days have just changed")
+
+    tab.click("Make Tue my usual days")
+    expect asks_to_replace(tab, anns_usual_in_words, "Tue (no limit)")
+    tab.click("Replace")
+    expect bo.week().usual_days == free_on(".T.....")
+  })
+}
+
+test "the question closes at Sunday midnight and says so, and the usual days stay" {
+  play(() => {
+    ann = ann_with_two_weeks()
+    tick(ann, [7])
+    if each(false, true) { tick(ann, [14]) }  // The new week may or may not have the same button.
+    move_clock(6 * 24h + 14h + 58m)
+    tab = ann.runner.open_tab("/")
+    tab.click("Make Mon, Tue, Thu, Sat, Sun my usual days and times")
+    expect tab.is_visible("Replace your usual days?")
+    move_clock(4m)
+    wait(1m)
+    expect tab.count(css("dialog")) == 0
+    expect tab.has_text(css("#notices"), "This page changed before you could answer")
+    expect ann.week().usual_days == anns_usual
+  })
+}
