@@ -2,8 +2,9 @@
 import test_tabs { BrowserTab, css }
 import server/scenarios { move_clock, wait }
 import ../share/availability { Availability, FreeDays }
-import ../share/calendar { march }
-import ./coaching { coached }
+import ../share/calendar { Day, all_days, march }
+import ../share/training { Minutes }
+import ./coaching { Pair, coached }
 import ./free_days { availability_on, save_usual, tick }
 import ./main { play }
 import ./week { free_on }
@@ -139,4 +140,113 @@ test "the question closes at Sunday midnight and says so, and the usual days sta
     expect tab.has_text(css("#notices"), "This page changed before you could answer")
     expect ann.week().usual_days == anns_usual
   })
+}
+
+// ## Whatever the runner has done
+
+const weekdays: List<Text> = [
+  "Monday", "Tuesday", "Wednesday", "Thursday", "Friday", "Saturday", "Sunday",
+]
+
+table Limit | typed: Str {
+  no_limit  | ""
+  short     | "45"
+  long      | "60"
+}
+
+type Step =
+  | tick(Day)
+  | type_time(Day, Limit, presses_enter: Bool)
+  | take_week_off
+  | two_days_later
+  | other_week
+  | save(agrees: Bool)
+
+test "the page only calls the days that it shows usual if they are, and replaces none unasked" (
+  starts_with_usual: Bool,
+  steps: [Step; 16],
+) {
+  set_time_limit(5m)
+  play(() => {
+    pair = if starts_with_usual { ann_with_two_weeks() } else { coached("bo") }
+    tab = pair.runner.open_tab("/")
+    var usual = if starts_with_usual { anns_usual } else { free_on(".......") }
+    for step in steps {
+      take_step(pair, tab, step, edit usual)
+      expect (pair.week().usual_days else free_on(".......")) == usual
+      expect under_the_days(tab) == right_words(days_shown(tab), usual)
+    }
+  })
+}
+
+fn take_step(pair: Pair, tab: BrowserTab, step: Step, edit usual: FreeDays) {
+  match step {
+    :tick(day) => if tab.is_enabled("Free on {weekdays[day]}") {
+      tab.click("Free on {weekdays[day]}")
+    }
+    :type_time(day, limit, presses_enter) => if tab.is_visible("Minutes on {weekdays[day]}") {
+      tab.type("Minutes on {weekdays[day]}", limit.typed)
+      if presses_enter { tab.press("enter") }
+    }
+    :take_week_off => if tab.is_visible("Take the week off") {
+      tab.click("Take the week off")
+      tab.click("Take week off")
+    }
+    :two_days_later => {
+      move_clock(48h)
+      wait(2m)
+    }
+    :other_week => tab.click(
+      if tab.is_visible("Back to this week") { "Back to this week" } else { "Following week" }
+    )
+    :save(agrees) => if tab.count(css("button.usual")) > 0 {
+      (shown, has_usual) = (days_shown(tab), usual.any(day => day != :busy))
+      tab.click(css("button.usual"))
+      if has_usual {
+        expect asks_to_replace(tab, in_words(usual), in_words(shown))
+        expect pair.week().usual_days == usual
+        tab.click(if agrees { "Replace" } else { "Cancel" })
+      }
+
+      if agrees or not has_usual { usual = shown }
+    }
+  }
+}
+
+// Reads the seven boxes and their times, as the runner would.
+fn days_shown(tab: BrowserTab) -> FreeDays {
+  var days = free_on(".......")
+  for day, name in weekdays {
+    if not tab.is_checked("Free on {name}") { continue }
+    time = if tab.is_visible("Minutes on {name}") {
+      tab.value("Minutes on {name}")
+    } else {
+      tab.texts(css(".day:nth-child({day + 1}) .time"))[0].replace(" min", "")
+    }
+
+    days[day] = :free(time.to_int().map(minutes => Minutes(minutes)))
+  }
+
+  days
+}
+
+fn right_words(shown: FreeDays, usual: FreeDays) -> List<Text> {
+  names = all_days.filter(day => shown[day] != :busy).map(day => Text(weekdays[day][..3]))
+  if names.is_empty() { return [] }
+  if shown == usual { return [sentence] }
+  and_times = if shown.any(day => day is :free(some(_))) { " and times" } else { "" }
+  ["Make {names.join(", ")} my usual days{and_times}"]
+}
+
+fn in_words(days: FreeDays) -> Text {
+  var parts = List<Text>()
+  for day, name in weekdays {
+    match days[day] {
+      :busy => {}
+      :free(none) => parts.push("{name[..3]} (no limit)")
+      :free(some(minutes)) => parts.push("{name[..3]} ({minutes} min)")
+    }
+  }
+
+  parts.join(", ")
 }
