@@ -18,6 +18,9 @@ Who may see and do what:
   in, whoever sent it. "Sent away" means disabled or demoted, after they had joined.
 - A visitor sees nothing but the forms for signing in and joining.
 
+What the page says and asks:
+- It only calls days a runner's usual days if they are, and never replaces those without asking.
+
 The plan:
 - It takes the unfinished workouts in the coach's order, and puts each on the earliest suitable day.
 - It doesn't look ahead, even from a Sunday to the next week. So a minor hard workout on a Sunday can
@@ -74,6 +77,12 @@ What has happened stays as it happened:
 - A runner can save their usual days, with their times, and is offered that even if only a time
   differs. Those fill each coming week that doesn't count as ticked by hand, and setting or clearing a
   time counts as ticking. A week that has begun keeps the days and times that it had.
+- "These are your usual days." and the button that saves them go by the seven days and times that the
+  week shows, passed days too, and a time counts as soon as it's typed. The sentence is shown if all
+  seven match, and otherwise the button, which names and saves just those. With no tick there's neither.
+- If the runner has usual days, that button asks first, and names the old and the new with their times.
+  The question closes at midnight as the two below do. If the usual days have changed since the page
+  showed them, nothing is saved, and the page says so.
 - "Take the week off" and "Use my usual days" work on any week whose days can be ticked, from today on.
   Each asks first and names the week's dates. If the page turns to a new week at midnight, the question
   closes with a notice, and nothing changes.

@@ -42,6 +42,7 @@ main > header > hgroup { flex: 1 1 12rem }
 
 dialog:has(> form) { width: 30rem }
 dialog :is(h2, [aria-live], [role=status]) { overflow-wrap: anywhere }
+dialog p { white-space: pre-line; overflow-wrap: anywhere } /* A question's details may have lines. */
 .toast { max-height: 60dvh; align-items: safe center; overflow-y: auto; overflow-wrap: anywhere }
 .field-pair { display: grid; grid-template-columns: 3fr 2fr; gap: 0.75rem }
 

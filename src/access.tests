@@ -6,7 +6,7 @@ import ../share/calendar { march }
 import ../share/training { Details, Kind, Report }
 import ./account { joined, signed_in }
 import ./coaching { Pair, coached, details_of }
-import ./free_days { tick, tick_for }
+import ./free_days { save_usual, tick, tick_for }
 import ./logbook { log, undoing, usual_report }
 import ./main { play }
 import ./people { invited }
@@ -37,7 +37,7 @@ test "only coaches can tell what a member's email address is" with scenarios {
       () => admin.post_call(Server.people.invite("Ann", "amy@example.com", :runner)),
     )
     bo.send(Server.profile.set_time_zone("Europe/Oslo"))
-    bo.send(Server.free_days.set_usual(free_on()))
+    save_usual(bo, free_on())
     bo.send(Server.free_days.use_usual(march(1)))
     _ = bo.post_call(Server.coaching.copy_week(bo_id, march(1), [bo_id], march(8)))
   })
@@ -51,13 +51,13 @@ test "a runner can tell nothing about another's workouts, free days or logs" wit
       ann.give(march(1), [:tempo, :hills])
       log(ann, :tempo, 1)
       tick_for(ann, 3, 45)
-      ann.runner.post_call(Server.free_days.set_usual(free_on()))
+      ann.runner.post_call(Server.free_days.set_usual(free_on(), Seen.of(none)))
     })
 
     bo.runner.send(Server.profile.set_time_zone("Europe/Oslo"))
     log(bo, :tempo, 1)
     _ = bo.runner.post_call(Server.free_days.use_usual(march(8)))
-    bo.runner.send(Server.free_days.set_usual(free_on("..W....")))
+    save_usual(bo.runner, free_on("..W...."))
     bo.runner.send(Server.free_days.use_usual(march(8)))
     _ = bo.runner.post_call(Server.weeks.of_runner(ann.id, none))
     _ = bo.runner.post_call(Server.coaching.copy_week(ann.id, march(1), [bo.id], march(8)))
@@ -101,7 +101,7 @@ fn train(coach: TestClient, runner: TestClient, name: Str) {
   pair = Pair { coach, runner, id }
   tick(pair, [1, 3])
   tick_for(pair, 3, 45)
-  runner.send(Server.free_days.set_usual(free_on()))
+  save_usual(runner, free_on())
   runner.send(Server.free_days.take_week_off(march(15)))
   runner.send(Server.free_days.use_usual(march(15)))
   for kind in [Kind.tempo, Kind.hills] { log(pair, kind, 1) }

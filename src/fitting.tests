@@ -177,12 +177,14 @@ test "usual times fill the coming weeks, apart from one whose time was set by ha
     expect tab.is_visible("These are your usual days.")
     enter_time(tab, "Monday", "60")
     tab.click(save_as_usual)
+    tab.click("Replace")
     expect mondays_of(ann) == [:free(60), :free(30), :free(60), :free(60)]
 
     move_clock(168h)
     visit_week(tab, 22)
     enter_time(tab, "Monday", "75")
     tab.click(save_as_usual)
+    tab.click("Replace")
     expect mondays_of(ann) == [:free(60), :free(30), :free(75), :free(75)]
 
     visit_week(tab, 15)

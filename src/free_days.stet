@@ -1,5 +1,5 @@
 // A runner says when they can run, and for how long.
-import calls
+import calls { Seen }
 import time { Date }
 import server/backend { Tx, User }
 import ../share/availability { Availability, FreeDays }
@@ -89,9 +89,22 @@ fn check_can_change(date: Date, monday: Monday, today: Date) {
 }
 
 // Sets the days and times of each week that hasn't begun, unless that one counts as ticked by
-// hand.
-export mutation set_usual(user: User, edit db: State, edit tx: Tx, days: FreeDays) {
+// hand. `replaced` is the usual days that the page knew of, and so could ask about.
+export mutation set_usual(
+  user: User,
+  edit db: State,
+  edit tx: Tx,
+  days: FreeDays,
+  replaced: Seen<FreeDays?>,
+) {
+  claim if succeeds { (old db).usual_days_of(old tx.user_id)?.on == replaced.value }
+
   access.check_is_runner(tx)
+  replaced.check_unchanged(
+    access.diary(user, tx.user_id).usual_days(db)?.on,
+    message: "Your usual days have just changed, so these weren't saved. Try again.",
+  )
+
   (usual, today) = (SavedDays { on: days }, db.today_for(tx.user_id, tx.now))
   for key in db.weeks.all().under(tx.user_id).after((tx.user_id, today)).keys() {
     fill_coming_week(user, edit db, tx, weeks.monday_of(key.1), usual)

@@ -1,3 +1,4 @@
+import calls { ExportCall }
 import tasks
 import test_tabs { BrowserTab, css, open_blank_tab }
 import server/scenarios { TestClient, becomes_true, move_clock, wait }
@@ -21,10 +22,12 @@ pub fn tick_for(pair: Pair, day: time.Day, minutes: Minutes?) {
   pair.runner.send(Server.free_days.set_time(march(day), minutes))
 }
 
-// Saves usual days from a screen that's up to date.
-pub fn save_usual(runner: TestClient, days: FreeDays) {
-  runner.send(Server.free_days.set_usual(days))
+// The call that saves usual days, from a screen that's up to date.
+pub fn saving_usual(runner: TestClient, days: FreeDays) -> ExportCall<()> {
+  Server.free_days.set_usual(days, Seen.of(runner.send(Server.weeks.mine(none)).usual_days))
 }
+
+pub fn save_usual(runner: TestClient, days: FreeDays) { runner.send(saving_usual(runner, days)) }
 
 pub fn availability_on(pair: Pair, day: time.Day) -> Availability {
   pair.week(march(day)).days[calendar.day_of(march(day))].availability
@@ -70,7 +73,7 @@ test "nobody ticks a day that's years away, and a coach has no days to tick" {
     expect ann.runner.send(Server.free_days.set(date("2030-01-01"), true)) fails e
       and e.message.contains("26 weeks ahead")
     expect ann.coach.send(Server.free_days.set(march(2), true)) fails e and e.kind is :forbidden
-    expect ann.coach.send(Server.free_days.set_usual(free_on())) fails e and e.kind is :forbidden
+    expect save_usual(ann.coach, free_on()) fails e and e.kind is :forbidden
   })
 }
 
@@ -79,7 +82,7 @@ test "usual days fill the runner's coming weeks, but not this one or one that th
     (ann, bo) = (coached("ann", [:tempo]), coached("bo"))
     for pair in [copy ann, copy bo] { pair.give(march(8), [:tempo]) }
     tick(ann, [15])
-    ann.runner.send(Server.free_days.set_usual(free_on(".T...S.")))
+    save_usual(ann.runner, free_on(".T...S."))
     ann.give(march(22), [:tempo])
     expect [1, 8, 15, 22].map(monday => free_in(ann, monday)) == [[], [9, 13], [15], [23, 27]]
     expect free_in(bo, 8).is_empty()
@@ -89,11 +92,9 @@ test "usual days fill the runner's coming weeks, but not this one or one that th
 test "new usual days leave alone the weeks that have begun, even those with nothing saved" {
   play(() => {
     ann = coached("ann")
-    ann.runner.send(Server.free_days.set_usual(free_on("M...F..")))
+    save_usual(ann.runner, free_on("M...F.."))
     move_clock(16 * 24h)
-    for free in ["..W....", ".T...S."] {
-      ann.runner.send(Server.free_days.set_usual(free_on(free)))
-    }
+    for free in ["..W....", ".T...S."] { save_usual(ann.runner, free_on(free)) }
 
     ann.give(march(15), [:tempo])
     expect [1, 8, 15, 22].map(monday => free_in(ann, monday)) == [[], [8, 12], [15, 19], [23, 27]]
@@ -146,7 +147,7 @@ test "only the runner sets or clears a time, and only on a ticked day that could
   play(() => {
     (ann, bo) = (coached("ann", [:tempo]), coached("bo"))
     for day in [1, 2] { tick_for(ann, day, 45) }
-    ann.runner.send(Server.free_days.set_usual(free_on()))
+    save_usual(ann.runner, free_on())
     move_clock(24h)
     as_it_was = ann.week()
     minutes: Minutes? = each(60, none)
@@ -250,17 +251,19 @@ test "usual days take a time that's typed just before they're saved, even on a s
   })
 }
 
-test "a day that has passed keeps its usual time when the others are saved" with test_tabs {
+test "a day that has passed is saved as usual with the time that it shows" with test_tabs {
   play(() => {
     ann = coached("ann")
     var usual = free_on(".......")
     usual[0] = :free(45)
-    ann.runner.send(Server.free_days.set_usual(usual))
+    save_usual(ann.runner, usual)
     tick_for(ann, 1, 20)
     move_clock(24h)
     tick_for(ann, 6, 90)
-    ann.runner.open_tab("/").click("Make Mon, Sat my usual days and times")
-    expect [1, 8, 13].map(day => availability_on(ann, day)) == [:free(20), :free(45), :free(90)]
+    tab = ann.runner.open_tab("/")
+    tab.click("Make Mon, Sat my usual days and times")
+    tab.click("Replace")
+    expect [1, 8, 13].map(day => availability_on(ann, day)) == [:free(20), :free(20), :free(90)]
   })
 }
 

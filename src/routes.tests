@@ -8,6 +8,7 @@ import ../share/shown_week { Status }
 import ../share/training { Details, Kind, Minutes, Weekdays, Workout }
 import ./account { signed_in }
 import ./coaching { Pair, coached, details_of }
+import ./free_days { saving_usual }
 import ./logbook { finishing, undoing }
 import ./main { play }
 import ./model { Model, Outcome, Run, WeekIndex }
@@ -134,7 +135,7 @@ fn take_step(edit pair: Pair, edit model: Model, step: Step, new_title: Str) {
         if length is some(it) { times[day] = it.minutes }
       }
 
-      expect is_accepted(runner, Server.free_days.set_usual(days)) == model.set_usual(ticks, times)
+      expect is_accepted(runner, saving_usual(runner, days)) == model.set_usual(ticks, times)
     }
     :take_off(week) => {
       call = Server.free_days.take_week_off(march(1 + 7 * week))

@@ -1,11 +1,12 @@
 // What the page says of a runner's usual days, and how it saves them.
+import tasks
 import test_tabs { BrowserTab, css }
 import server/scenarios { move_clock, wait }
 import ../share/availability { Availability, FreeDays }
 import ../share/calendar { Day, all_days, march }
 import ../share/training { Minutes }
 import ./coaching { Pair, coached }
-import ./free_days { availability_on, save_usual, tick }
+import ./free_days { availability_on, save_usual, saving_usual, tick }
 import ./main { play }
 import ./week { free_on }
 import ./week_off { ann_with_two_weeks, anns_usual, days_in }
@@ -125,6 +126,30 @@ test "a page that's behind doesn't replace usual days that it never asked about"
   })
 }
 
+test "of three devices that replace the same usual days at once, just one does" {
+  play(() => {
+    ann = ann_with_two_weeks()
+    choices = ["M......", ".T.....", "..W...."].map(free => free_on(free))
+    racers = choices.map(days => ann.runner.new_call(saving_usual(ann.runner, days)))
+    simulate(only: [], () => {
+      saved = tasks.map_index(3, i => racers[i].send().status() == 200)
+      expect saved.count(it => it) == 1
+      expect ann.week().usual_days == saved.find(true).map(winner => choices[winner])
+    })
+  })
+}
+
+test "a time that's typed and never saved stops counting once its field has gone" {
+  play(() => {
+    tab = ann_with_two_weeks().runner.open_tab("/")
+    tab.click("Following week")
+    tab.type("Minutes on Tuesday", "30")
+    tab.back()
+    tab.forward()
+    expect under_the_days(tab) == right_words(days_shown(tab), anns_usual)
+  })
+}
+
 test "the question closes at Sunday midnight and says so, and the usual days stay" {
   play(() => {
     ann = ann_with_two_weeks()
@@ -193,7 +218,7 @@ fn take_step(pair: Pair, tab: BrowserTab, step: Step, edit usual: FreeDays) {
       tab.click("Take week off")
     }
     :two_days_later => {
-      move_clock(48h)
+      move_clock(44h)  // Sixteen of these fit in a session's 30 days.
       wait(2m)
     }
     :other_week => tab.click(

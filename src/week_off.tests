@@ -7,7 +7,7 @@ import ../share/calendar { Monday, date, march }
 import ../share/shown_week { Status }
 import ./coaching { Pair, coached }
 import ./fitting { add, expect_both_see, sized }
-import ./free_days { enter_time, tick, tick_for }
+import ./free_days { enter_time, save_usual, tick, tick_for }
 import ./logbook { log }
 import ./main { play }
 import ./trends
@@ -25,7 +25,7 @@ pub fn ann_with_two_weeks() -> Pair {
   ann = coached("ann")
   for (day, minutes) in [(1, 45), (2, 60), (4, 45)] { tick_for(ann, day, minutes) }
   tick(ann, [6])
-  ann.runner.send(Server.free_days.set_usual(anns_usual))
+  save_usual(ann.runner, anns_usual)
   for monday in [1, 8] {
     add(ann, monday, sized(:long_run, 120, days: [5, 6]))
     add(ann, monday, sized(:intervals, 60))
@@ -71,14 +71,14 @@ test "usual days in midweek are those saved now, and leave the days that have pa
   play(() => {
     ann = ann_with_two_weeks()
     move_clock(9 * 24h)
-    ann.runner.send(Server.free_days.set_usual(free_on("..W...S")))
+    save_usual(ann.runner, free_on("..W...S"))
     as_it_was = ann.week(march(8))
     ann.runner.send(Server.free_days.use_usual(march(8)))
     expect ann.week(march(8)).days[..2] == as_it_was.days[..2]
     expect ann.week(march(8)).days[1].missed?.title == "Intervals"
 
     // It has begun, so it doesn't follow a later change.
-    ann.runner.send(Server.free_days.set_usual(free_on()))
+    save_usual(ann.runner, free_on())
     expect days_in(ann, march(8))
       == [:free(45), :free(60), :free(none), :busy, :busy, :busy, :free(none)]
   })
@@ -119,7 +119,7 @@ test "a runner with no usual days can't use them" {
   play(() => {
     bo = coached("bo", [:tempo])
     tick(bo, [2])
-    if each(false, true) { bo.runner.send(Server.free_days.set_usual(no_days)) }
+    if each(false, true) { save_usual(bo.runner, no_days) }
     as_it_was = bo.week()
     expect bo.runner.send(Server.free_days.use_usual(march(1))) fails e
       and e.message == "You have no usual days yet."
@@ -135,7 +135,7 @@ test "new usual days that race both buttons fill the week that's put back, and n
       _ = tasks.map_index(4, i => match i {
         0 => ann.runner.send(Server.free_days.take_week_off(march(8)))
         1 => ann.runner.send(Server.free_days.use_usual(march(15)))
-        2 => ann.runner.send(Server.free_days.set_usual(free_on("..W...S")))
+        2 => save_usual(ann.runner, free_on("..W...S"))
         else => ann.give(march(8), [:tempo])
       })
     })
@@ -194,7 +194,7 @@ test "a week off stays off until it's put back, and then follows the usual days"
     (ann, tab) = with_march_8_off()
     var days = free_on("......S")
     days[2] = :free(60)
-    ann.runner.send(Server.free_days.set_usual(days))
+    save_usual(ann.runner, days)
     tab.click(usual)
     expect tab.is_visible("Use your usual days for Mar 8 – Mar 14, 2027?")
     tab.click("Cancel")
@@ -206,6 +206,7 @@ test "a week off stays off until it's put back, and then follows the usual days"
     tab.click("Following week")
     tab.click("Free on Friday")
     tab.click("Make Wed, Fri, Sun my usual days and times")
+    tab.click("Replace")
 
     // Its days are the usual ones, but it wouldn't follow them.
     expect offered(tab) == [off, usual]

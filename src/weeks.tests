@@ -4,7 +4,7 @@ import ../share/calendar { date, march }
 import ../share/training { Details, Report }
 import ./account { join_by_form, joined }
 import ./coaching { Pair, coached, details_of }
-import ./free_days { tick }
+import ./free_days { save_usual, tick }
 import ./logbook { log }
 import ./main { play }
 import ./week { free_on }
@@ -158,13 +158,13 @@ test "each screen fits a phone, even with a title that's one long word" with tes
   })
 }
 
-test "changing the usual days in midweek keeps those that have passed" with test_tabs {
+test "a usual day that passed with no tick isn't among those offered in midweek" with test_tabs {
   play(() => {
     ann = coached("ann", [:tempo])
-    ann.runner.send(Server.free_days.set_usual(free_on("M...F..")))
+    save_usual(ann.runner, free_on("M...F.."))
     wait(24h)
     tick(ann, [6])
-    expect ann.runner.open_tab("/").is_visible("Make Mon, Sat my usual days")
+    expect ann.runner.open_tab("/").is_visible("Make Sat my usual days")
   })
 }
 

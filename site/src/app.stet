@@ -2,6 +2,8 @@
 // import that file here.
 import calls { CallError }
 import site
+import widgets/dialog
+import ../../src/free_days
 import ./layout { Layout }
 import ./account_screen
 import ./my_week_screen
@@ -11,6 +13,12 @@ import ./runner_screen
 import ./squad_screen
 import ./trends_screen
 import ./welcome { Welcome }
+
+// No screen replaces a runner's usual days without asking.
+claim before Server.free_days.set_usual(_, replaced) {
+  not (replaced.value is some(usual) and usual.any(day => day != :busy))
+    or dialog.confirm returned true
+}
 
 // The page's settings, which an ordinary app leaves as they are.
 const config = site.Config {}

@@ -1,8 +1,9 @@
 // The controls with which a runner says when they're free, and for how long.
-import calls
+import calls { Seen }
 import time { Date }
 import widgets/dialog
 import ../../share/availability { Availability, FreeDays }
+import ../../share/calendar { Day }
 import ../../share/shown_week { ShownDay, ShownWeek }
 import ../../share/training { Minutes }
 import ../../src/free_days
@@ -31,18 +32,28 @@ pub view FreeDayControls(week: ShownWeek, day: ShownDay) {
   }
 }
 
+// What's in the time field that's being typed in, until that's saved or turned down.
+var typing: (Date, Text)? = none
+
+fn typed_for(date: Date) -> Text? {
+  if @typing is some((its_date, text)) and its_date == date { text } else { none }
+}
+
 // This saves as it's left, or at Enter.
 view TimeField(date: Date, minutes: Minutes?) {
+  // A field that's removed while it has the focus gets no event.
+  task forget_typing_on_removal {
+    on_exit(() => if typed_for(date) is not none { @typing = none })
+    await until false
+  }
+
   // The text is read here, since a field that's tied to a number would only say "This isn't valid".
   fn save(text: Str) {
-    typed = minutes_in(text)
-    if typed is none and not text.is_blank() {
-      fail calls.invalid(
-        "For {words.weekday(date)}, enter whole minutes from 1 to 1440, or leave it blank."
-      )
-    }
+    typed = free_for(text) else fail calls.invalid(
+      "For {words.weekday(date)}, enter whole minutes from 1 to 1440, or leave it blank."
+    )
 
-    Server.free_days.set_time(date, typed)
+    Server.free_days.set_time(date, typed.time())
   }
 
   <label class="input time">
@@ -52,14 +63,20 @@ view TimeField(date: Date, minutes: Minutes?) {
       enterkeyhint="done"
       autocomplete="off"
       placeholder="No limit"
-      value={minutes.map(it => "{it}") else ""}
-      on.change={save(value)}
+      value={typed_for(date) else minutes.map(it => "{it}") else ""}
+      on.input={@typing = (date, value)}
+      on.change={@typing = none; save(value)}
+      on.blur={@typing = none}
     />
     <span>"min"</span>
   </label>
 }
 
-fn minutes_in(text: Str) -> Minutes? { Minutes.of(try text.trim().to_int()) }
+// Reads a time field, and returns none if its text isn't a time or a blank.
+fn free_for(text: Str) -> Availability? {
+  if text.is_blank() { return :free(none) }
+  :free(try Minutes.of(try text.trim().to_int()))
+}
 
 // A day shows what's being saved until the server replies, and goes back if it refuses.
 fn as_being_saved(day: ShownDay) -> Availability {
@@ -115,34 +132,53 @@ fn days_left(week: ShownWeek) -> Text {
 }
 
 view UsualDays(week: ShownWeek) {
-  live ticked = ticked_days(week)
+  live shown = days_shown(week)
 
-  if week.usual_days == @ticked {
-    <small class="muted">"These are your usual days."</small>
-  } else if @ticked.any(day => day.is_free()) {
-    <button class="small usual" on.click={await Server.free_days.set_usual(@ticked)}>
-      "Make {names_of(@ticked)} my usual days"
-      if @ticked.any(day => day.time() is not none) { " and times" }
-    </button>
+  if @shown.any(day => day.is_free()) {
+    if week.usual_days == @shown {
+      <small class="muted">"These are your usual days."</small>
+    } else {
+      <button class="small usual" on.click={await make_usual(@shown, week.usual_days)}>
+        "Make {names_of(@shown)} my usual days"
+        if @shown.any(day => day.time() is not none) { " and times" }
+      </button>
+    }
   }
 }
 
-// A day that has passed can't be changed, so it stays as it usually is. A time that was typed just
-// before the button was pressed is still being saved.
-fn ticked_days(week: ShownWeek) -> FreeDays {
-  var days = week.usual_days else [Availability.busy; 7]
+// All seven days as they are on the screen, even a time that's still being typed.
+fn days_shown(week: ShownWeek) -> FreeDays {
+  var days = [Availability.busy; 7]
   for i, day in week.days {
-    if day.date >= week.today or week.usual_days is none { days[i] = as_being_saved(day) }
+    days[i] = as_being_saved(day)
+    if typed_for(day.date) is some(text) and free_for(text) is some(typed) { days[i] = typed }
   }
 
   days
 }
 
-fn names_of(days: FreeDays) -> Text {
-  var names = List<Text>()
-  for day in 0..7 {
-    if days[day].is_free() { names.push(words.short_name(day)) }
+fn make_usual(take days: FreeDays, take usual: FreeDays?) {
+  if usual is some(old_days) and old_days.any(day => day.is_free()) {
+    is_agreed = await dialog.confirm(
+      "Replace your usual days?",
+      detail: "Old: {with_times(old_days)}.\n\nNew: {with_times(days)}.",
+      accept: "Replace",
+      is_destructive: true,
+    )
+    if not is_agreed { return }
   }
 
-  names.join(", ")
+  // allow(unchecked-edit): These are the days that the question named, or there were none.
+  await Server.free_days.set_usual(days, Seen.of(usual))
 }
+
+fn names_of(days: FreeDays) -> Text { ticked_in(days).map(words.short_name).join(", ") }
+
+// As in "Mon (45 min), Sat (no limit)".
+fn with_times(days: FreeDays) -> Text {
+  ticked_in(days)
+    .map(day => "{words.short_name(day)} ({words.time_limit(days[day].time()).lower_ascii()})")
+    .join(", ")
+}
+
+fn ticked_in(days: FreeDays) -> List<Day> { calendar.all_days.filter(day => days[day].is_free()) }
