@@ -1,0 +1,98 @@
+// People asks before it raises anyone's role.
+import test_tabs { BrowserTab, css }
+import server/scenarios { TestClient, checkpoint, wait }
+import ./account { signed_in }
+import ./coaching { coached }
+import ./main { play }
+import ./people { invited }
+import ./roles { Role }
+
+with scenarios, test_tabs
+
+fn role_of(staff: TestClient, name: Str) -> Role? {
+  staff.send(Server.people.list()).first_where(it => it.email == "{name}@example.com")?.role
+}
+
+fn choose(tab: BrowserTab, name: Str, choice: Str) {
+  tab.click("Change {name}@example.com")
+  tab.click(choice)
+}
+
+fn invite_by_form(tab: BrowserTab, email: Str, role: Role) {
+  tab.type("Their name", "Bo")
+  tab.type("Their email", email)
+  tab.type("Their role", role.name)
+  tab.click("Invite")
+}
+
+fn expect_question(tab: BrowserTab, name: Str, email: Str, new_role: Str) {
+  expect tab.is_visible("Make {name} a {new_role}?") and tab.has_text(css("dialog"), email)
+  expect tab.has_text(css("dialog"), "will see every runner's weeks")
+  expect tab.has_text(css("dialog"), "A head coach can demote or disable you.")
+}
+
+test "each step up asks first, and a step down takes one press" {
+  play(() => {
+    ann = coached("ann", [:tempo])
+    tab = ann.coach.open_tab("/people")
+    choose(tab, "ann", "Make a head coach")
+    expect_question(tab, "ann", "ann@example.com", "head coach")
+    tab.click("Cancel")
+    expect role_of(ann.coach, "ann") == :runner
+
+    choose(tab, "ann", "Make a coach")
+    expect_question(tab, "ann", "ann@example.com", "coach")
+    tab.click("Raise role")
+    expect role_of(ann.coach, "ann") == :coach
+
+    choose(tab, "ann", "Make a head coach")
+    tab.click("Cancel")
+    expect role_of(ann.coach, "ann") == :coach
+
+    choose(tab, "ann", "Make a runner")
+    expect role_of(ann.coach, "ann") == :runner and ann.kinds() == [:tempo]
+  })
+}
+
+test "it asks for someone who is only invited, whether by the menu or by inviting them again" {
+  play(() => {
+    admin = signed_in("admin")
+    admin.send(Server.people.invite("Bo", "bo@example.com", :runner))
+    (tab, is_by_menu) = (admin.open_tab("/people"), each(true, false))
+    wait(1m)
+    since = checkpoint()
+    for answer in ["Cancel", "Raise role"] {
+      expect role_of(admin, "bo") == :runner
+      expect since.outgoing_calls("MAIL bo@example.com").is_empty()
+      expect not tab.is_visible("The invitation is on its way.")
+      if is_by_menu {
+        choose(tab, "bo", "Make a coach")
+      } else {
+        invite_by_form(tab, "BO@example.com", :coach)
+      }
+
+      expect_question(tab, "Bo", "bo@example.com", "coach")
+      tab.click(answer)
+      wait(2s)
+    }
+
+    expect role_of(admin, "bo") == :coach
+  })
+}
+
+test "a page that's behind can't raise a role by what it takes for a step down" {
+  play(() => {
+    ((_, id), admin) = (invited("hal", :head_coach), signed_in("admin"))
+    tab = admin.open_tab("/people")
+    tab.set_network(:offline)
+    _ = admin.send(Server.people.set_role(id, :runner))
+    choose(tab, "hal", "Make a coach")
+    tab.set_network(:ok)
+    wait(20s)
+    expect role_of(admin, "hal") == :runner
+    expect tab.has_text(css("#notices"), "That would raise their role")
+
+    choose(tab, "hal", "Make a coach")
+    expect_question(tab, "hal", "hal@example.com", "coach")
+  })
+}
