@@ -96,3 +96,57 @@ test "a page that's behind can't raise a role by what it takes for a step down" 
     expect_question(tab, "hal", "hal@example.com", "coach")
   })
 }
+
+// ## Every way to give a role
+
+type Way = menu | invitation
+
+table choice_for(role: Role) -> Str {
+  :runner     => "Make a runner"
+  :coach      => "Make a coach"
+  :head_coach => "Make a head coach"
+}
+
+// The page lists Bo as `listed`, he's really `was`, and the head coach chooses `chosen` for him.
+test "however far behind People is, it raises a role only after a yes, and asks for nothing else" {
+  set_time_limit(5m)
+  play(() => {
+    (has_joined, is_disabled, way) =
+      (each(true, false), each(false, true), each(Way.menu, :invitation))
+    (listed, agrees, admin) = (Role.all[each(0..3)], each(true, false), signed_in("admin"))
+    if has_joined {
+      _ = invited("bo")
+    } else {
+      admin.send(Server.people.invite("Bo", "bo@example.com", :runner))
+    }
+
+    id = copy admin.send(Server.people.list())[1].id
+    _ = admin.send(Server.people.set_disabled(id, is_disabled))
+    tab = admin.open_tab("/people")
+    for was in Role.all {
+      for chosen in Role.all.filter(it => way is :invitation or it != listed) {
+        _ = admin.send(Server.people.set_role(id, listed))
+        tab.reload()
+        tab.set_network(:offline)
+        _ = admin.send(Server.people.set_role(id, was))
+        match way {
+          :menu => choose(tab, "bo", choice_for(chosen))
+          :invitation => invite_by_form(tab, "Bo@Example.com", chosen)
+        }
+
+        is_asked = tab.count(css("dialog")) > 0
+        if is_asked {
+          tab.click(if agrees { "Raise role" } else { "Cancel" })
+        }
+
+        tab.set_network(:ok)
+        wait(10s)
+
+        can_work = way is :menu or not (has_joined or is_disabled)
+        is_allowed = if is_asked { agrees } else { Int(chosen) <= Int(was) }
+        expect role_of(admin, "bo") == if can_work and is_allowed { chosen } else { was }
+        expect is_asked == (can_work and Int(chosen) > Int(listed))
+      }
+    }
+  })
+}
