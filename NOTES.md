@@ -20,6 +20,7 @@ Who may see and do what:
 
 What the page says and asks:
 - It only calls days a runner's usual days if they are, and never replaces those without asking.
+- Nobody's role is raised on People without a question first.
 
 The plan:
 - It takes the unfinished workouts in the coach's order, and puts each on the earliest suitable day.
@@ -130,6 +131,11 @@ What has happened stays as it happened:
 - Workouts are only copied to weeks that have none. If one chosen runner's has any, nothing is copied.
 - Someone who is disabled or made a coach keeps their weeks, and gets them back as a runner.
   Withdrawing an invitation hides what was planned for that person, but doesn't erase it.
+- Raising a role asks first, even for someone who is only invited, and even if it's done by inviting
+  them again. The question gives their name, their address and the new role, and says that they'll see
+  every runner's weeks and that a head coach can demote or disable whoever is asked. A first invitation
+  doesn't ask, and nor does any other choice in the menu. If the page was too far behind to know that it
+  should ask, nothing changes, and it says so.
 - Sending a head coach away withdraws each unaccepted invitation whose role is then coach or head
   coach, even a lapsed or disabled one. People names the addresses until that notice is dismissed.
   Runners' invitations and accepted accounts stay. A change that's refused, or that changes nothing,

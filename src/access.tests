@@ -11,6 +11,7 @@ import ./logbook { log, undoing, usual_report }
 import ./main { play }
 import ./people { invited }
 import ./profile
+import ./roles { Role }
 import ./week { free_on }
 import ./weeks
 
@@ -77,6 +78,11 @@ fn set_up_users(name: Str) -> Customer {
   expect signed_out.post("/_calls/sign_out", "").status() == 204
   ((clerk, _), (leaver, leaver_id)) =
     (invited("clerk-{name}", :coach), invited("left-{name}", :coach))
+  (_, riser_id) = invited("riser-{name}")
+  for role in [Role.coach, Role.head_coach] {
+    _ = admin.send(Server.people.set_role(riser_id, role, may_raise: true))
+  }
+
   train(admin, user, name)
   Customer {
     people: [user],

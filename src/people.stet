@@ -4,6 +4,7 @@
 //
 // Nothing here sets a password or an address, since whoever can do that can sign in as anyone, and
 // read what's private to them. People choose their own passwords, by a link that's mailed to them.
+import calls
 import server/backend { After, Staff, Tx }
 import server/members { Member }
 import server/password_reset
@@ -54,18 +55,25 @@ export query list(staff: Staff) -> List<Person> {
 // Adds a member, and mails them a link. Until they've used it, inviting them again sends a new one.
 // Checking the mail settings needs a port, which a transaction can't use. So this returns `After`,
 // and Invitation's `save` is the transaction.
-export mutation invite(_: Staff, name: UserName, email: Text, role: Role) -> After<Invitation, ()> {
+export mutation invite(
+  _: Staff,
+  name: UserName,
+  email: Text,
+  role: Role,
+  may_raise: Bool = false,
+) -> After<Invitation, ()> {
   account_mail.check_can_send()
-  After(Invitation { name, email, role })
+  After(Invitation { name, email, role, may_raise })
 }
 
-data Invitation { name: UserName, email: Text, role: Role }
+data Invitation { name: UserName, email: Text, role: Role, may_raise: Bool }
 
 Invitation is backend.Change {
   fn save(self, staff: Staff, edit db: State, edit tx: Tx) {
     if @role is not :runner { roles.check_may_give_roles(staff.role) }
+    is_new = tx.members.by_name(@email) is none
     member = password_reset.invite(edit tx, @email, members.as_staff(staff), database)
-    members.set_role(edit tx, member.id, @role.rank(), members.as_staff(staff), database)
+    give_role(staff, edit tx, member.id, @role, may_raise: @may_raise or is_new)
     db.names.put(member.id, @name)
     update_squad(edit db, tx, member.id)
   }
@@ -89,12 +97,26 @@ export mutation set_role(
   edit tx: Tx,
   id: Text,
   role: Role,
+  may_raise: Bool = false,
 ) -> List<Text> {
   roles.check_may_give_roles(staff.role)
   before = tx.members.get(id)
-  members.set_role(edit tx, id, role.rank(), members.as_staff(staff), database)
+  give_role(staff, edit tx, id, role, may_raise)
   update_squad(edit db, tx, id)
   withdraw_if_sent_away(staff, edit db, edit tx, before)
+}
+
+// `may_raise` says that the page has asked. One that's behind can take a step up for a step down.
+pub fn give_role(staff: Staff, edit tx: Tx, id: Str, role: Role, may_raise: Bool) {
+  claim if succeeds and (old tx).members.get(id) is some(was) {
+    may_raise or role.rank() <= was.role
+  }
+
+  if not may_raise and tx.members.get(id) is some(member) and member.role < role.rank() {
+    fail calls.invalid("That would raise their role, so nothing was changed. Try again.")
+  }
+
+  members.set_role(edit tx, id, role.rank(), members.as_staff(staff), database)
 }
 
 // For someone who has left. They're signed out and can't sign in, and their rows stay.

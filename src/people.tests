@@ -81,7 +81,7 @@ fn lets_in(code: Str) -> Bool {
 fn invite_three(hal: TestClient) -> List<Text> {
   spare = send_invitation(hal, "spare", :head_coach)
   cy = send_invitation(hal, "cy", :runner)
-  _ = hal.send(Server.people.set_role(id_of(hal, "cy"), :coach))
+  _ = hal.send(Server.people.set_role(id_of(hal, "cy"), :coach, may_raise: true))
   [spare, cy, send_invitation(hal, "di", :runner)]
 }
 
@@ -154,8 +154,8 @@ test "only sending a head coach away touches other accounts, and just invitation
       (Server.people.set_disabled(id, true), not hal.is_disabled),
       (Server.people.set_disabled(id, false), false),
       (Server.people.set_role(id, :runner), true),
-      (Server.people.set_role(id, :coach), true),
-      (Server.people.set_role(id, :head_coach), false),
+      (Server.people.set_role(id, :coach, may_raise: true), true),
+      (Server.people.set_role(id, :head_coach, may_raise: true), false),
     )
     named = admin.send(change)
 

@@ -125,10 +125,10 @@ test "however far behind People is, it raises a role only after a yes, and asks 
     tab = admin.open_tab("/people")
     for was in Role.all {
       for chosen in Role.all.filter(it => way is :invitation or it != listed) {
-        _ = admin.send(Server.people.set_role(id, listed))
+        _ = admin.send(Server.people.set_role(id, listed, may_raise: true))
         tab.reload()
         tab.set_network(:offline)
-        _ = admin.send(Server.people.set_role(id, was))
+        _ = admin.send(Server.people.set_role(id, was, may_raise: true))
         match way {
           :menu => choose(tab, "bo", choice_for(chosen))
           :invitation => invite_by_form(tab, "Bo@Example.com", chosen)

@@ -70,7 +70,10 @@ test "a runner leaves the squad while they're disabled or a coach, and comes bac
     ann = coached("ann", [:tempo])
     (leaving, returning) = each(
       (Server.people.set_disabled(ann.id, true), Server.people.set_disabled(ann.id, false)),
-      (Server.people.set_role(ann.id, :coach), Server.people.set_role(ann.id, :runner)),
+      (
+        Server.people.set_role(ann.id, :coach, may_raise: true),
+        Server.people.set_role(ann.id, :runner),
+      ),
     )
     _ = ann.coach.send(leaving)
     expect ann.coach.send(Server.squad.week(none)).runners.is_empty()

@@ -4,6 +4,7 @@ import calls { CallError }
 import site
 import widgets/dialog
 import ../../src/free_days
+import ../../src/people
 import ./layout { Layout }
 import ./account_screen
 import ./my_week_screen
@@ -18,6 +19,14 @@ import ./welcome { Welcome }
 claim before Server.free_days.set_usual(_, replaced) {
   not (replaced.value is some(usual) and usual.any(day => day != :busy))
     or dialog.confirm returned true
+}
+
+// No screen lets the server raise a role without asking.
+claim before Server.people.set_role(may_raise: may_raise) {
+  not may_raise or dialog.confirm returned true
+}
+claim before Server.people.invite(may_raise: may_raise) {
+  not may_raise or dialog.confirm returned true
 }
 
 // The page's settings, which an ordinary app leaves as they are.

@@ -2,9 +2,11 @@
 import avatar { Avatar }
 import icons { Icon }
 import locale
+import unicode
+import widgets/dialog
 import widgets/menus
 import widgets/toasts
-import ../../src/account
+import ../../src/account { UserName }
 import ../../src/people { Person }
 import ../../src/roles { Role }
 import ./layout { Field, Shell }
@@ -35,18 +37,35 @@ view PeopleScreen() at "/people" in Shell {
       </section>
       <section>
         <h2>"Invite someone"</h2>
-        <InviteForm gives_roles={@gives_roles}/>
+        <InviteForm everyone={@everyone} gives_roles={@gives_roles}/>
       </section>
     </div>
   </main>
 }
 
-view InviteForm(gives_roles: Bool) {
+view InviteForm(everyone: [Person], gives_roles: Bool) {
+  // Inviting someone again gives them the role that's chosen. Returns false if that's cancelled.
+  fn invite(take name: UserName, take email: Text, role: Role) -> Bool {
+    invitee = copy everyone.first_where(it => {
+      it.is_invited and not it.is_disabled and unicode.lower(it.email) == unicode.lower(email)
+    })
+
+    if invitee is some(person) and is_raise(person, role) {
+      if not await confirm_raise(person, role) { return false }
+      await Server.people.invite(name, email, role, may_raise: true)
+    } else {
+      await Server.people.invite(name, email, role)
+    }
+
+    true
+  }
+
   <form
     on.submit={
-      await Server.people.invite(form)
-      form.reset()
-      toasts.show("The invitation is on its way.", kind: :success)
+      if await invite(form) {
+        form.reset()
+        toasts.show("The invitation is on its way.", kind: :success)
+      }
     }
   >
     <Field label="Their name" name="name" required autocomplete="off"/>
@@ -85,7 +104,7 @@ view PersonMenu(person: Person, gives_roles: Bool) {
   <menus.Menu aria-label="Change {person.email}" class="ghost icon">
     view label() { <Icon name={icons.ellipsis}/> }
     for role in Role.all.filter(it => gives_roles and it != person.role) key role {
-      <menus.MenuItem on.click={show_withdrawn(await Server.people.set_role(person.id, role))}>
+      <menus.MenuItem on.click={await change_role(person, role)}>
         "Make a {role_name(role).lower_ascii()}"
       </menus.MenuItem>
     }
@@ -100,6 +119,23 @@ view PersonMenu(person: Person, gives_roles: Bool) {
       </menus.MenuItem>
     }
   </menus.Menu>
+}
+
+fn change_role(take person: Person, role: Role) {
+  may_raise = is_raise(person, role)
+  if may_raise and not await confirm_raise(person, role) { return }
+  show_withdrawn(await Server.people.set_role(person.id, role, may_raise: may_raise))
+}
+
+fn is_raise(person: Person, role: Role) -> Bool { Int(role) > Int(person.role) }
+
+fn confirm_raise(take person: Person, role: Role) -> Bool {
+  await dialog.confirm(
+    "Make {person.name} a {role_name(role).lower_ascii()}?",
+    detail: "{person.name} ({person.email}) will see every runner's weeks. A head coach can demote or disable you.",
+    accept: "Raise role",
+    is_destructive: true,
+  )
 }
 
 // This stays until it's dismissed, since some of them may need inviting again.
