@@ -1,0 +1,54 @@
+// Who gets a copy of a week, for what the form shows.
+import test_tabs { BrowserTab, css }
+import time
+import server/scenarios
+import ../share/calendar { march }
+import ./coaching { Pair, coached }
+import ./main { play }
+import ./week_off { ann_with_two_weeks }
+
+with scenarios, test_tabs
+
+const pick_or_clear = "Pick the runner from the list, or clear the text."
+
+fn open_form(pair: Pair, monday: time.Day) -> BrowserTab {
+  tab = pair.coach.open_tab("/runners/{pair.id}?week={march(monday)}")
+  tab.click("Copy to…")
+  tab
+}
+
+test "nothing is copied while a runner is typed and not picked" {
+  play(() => {
+    (ann, bo) = (ann_with_two_weeks(), coached("bo"))
+    (tab, (text, key)) = (
+      open_form(ann, 8),
+      each((Text("bo@example.com"), ""), ("bo@example.com", "tab"), ("zed", "enter")),
+    )
+    tab.type("To whom", text)
+    if key != "" { tab.press(key) }
+    if key != "enter" { tab.click("Copy") }
+    expect ann.kinds(march(15)).is_empty() and bo.kinds(march(15)).is_empty()
+    expect tab.is_visible(pick_or_clear) and tab.value("To whom") == text
+    expect tab.is_visible("Remove: ann ann@example.com")
+
+    tab.type("To whom", "bo@example.com")
+    tab.click(css("[role=option]"))
+    tab.click("Remove: ann ann@example.com")
+    tab.click("Copy")
+    expect bo.kinds(march(15)) == [:long_run, :intervals, :easy_run]
+    expect ann.kinds(march(15)).is_empty() and tab.is_visible("Copied to 1 runner.")
+  })
+}
+
+test "Enter picks the highlighted runner, and spaces don't hold up a copy" {
+  play(() => {
+    (ann, bo) = (coached("ann", [:tempo]), coached("bo"))
+    tab = open_form(ann, 1)
+    tab.type("To whom", "bo@")
+    tab.press("enter")
+    expect ann.kinds(march(8)).is_empty()
+    tab.type("To whom", each("", "  ", "\u{a0}\u{3000}"))
+    tab.click("Copy")
+    expect ann.kinds(march(8)) == [:tempo] and bo.kinds(march(8)) == [:tempo]
+  })
+}
