@@ -52,3 +52,52 @@ test "Enter picks the highlighted runner, and spaces don't hold up a copy" {
     expect ann.kinds(march(8)) == [:tempo] and bo.kinds(march(8)) == [:tempo]
   })
 }
+
+// ## Whatever is done in "To whom"
+
+table Entry | text: Str {
+  address   | "bo@example.com"
+  part      | "an"
+  nobody    | "zed"
+  spaces    | "  "
+  cleared   | ""
+}
+
+type Key = tab | down | backspace
+type Step = type_in(Entry) | press(Key) | pick | take_out
+
+test "a copy goes to all whom the form shows, or to nobody" (steps: [Step; 5], by_enter: Bool) {
+  set_time_limit(2m)
+  play(() => {
+    (ann, bo) = (coached("ann", [:tempo]), coached("bo"))
+    tab = open_form(ann, 1)
+    for step in steps { take_step(tab, step) }
+
+    // Enter picks a runner if one is highlighted.
+    is_sent_by_enter = by_enter and tab.count(css("[role=option]")) == 0
+    (shown, typed) =
+      (tab.texts(css(".recipient:not([role=option] *) .email")), tab.value("To whom"))
+    if is_sent_by_enter { tab.focus("To whom") } else { tab.focus("Copy") }
+    tab.press("enter")
+
+    for (pair, email) in [(ann, "ann@example.com"), (bo, "bo@example.com")] {
+      expect pair.kinds(march(8)).is_empty() != (typed.is_blank() and shown.has(email))
+    }
+
+    if not typed.is_blank() {
+      expect tab.is_visible(pick_or_clear) and tab.value("To whom") == typed
+      expect tab.texts(css(".recipient:not([role=option] *) .email")) == shown
+    }
+  })
+}
+
+fn take_step(tab: BrowserTab, step: Step) {
+  match step {
+    :type_in(entry) => tab.type("To whom", entry.text)
+    :press(key) => tab.press_in("To whom", key.name)
+    :pick => if tab.count(css("[role=option]")) > 0 { tab.click(css("[role=option]:first-child")) }
+    :take_out => if tab.is_visible("Remove: ann ann@example.com") {
+      tab.click("Remove: ann ann@example.com")
+    }
+  }
+}
