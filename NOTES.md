@@ -21,6 +21,7 @@ Who may see and do what:
 What the page says and asks:
 - It only calls days a runner's usual days if they are, and never replaces those without asking.
 - Nobody's role is raised on People without a question first.
+- A copy goes to all whom its form shows, or to nobody.
 
 The plan:
 - It takes the unfinished workouts in the coach's order, and puts each on the earliest suitable day.
@@ -129,6 +130,9 @@ What has happened stays as it happened:
   no room from the days. One total counts the rows that say "No workouts", and another those that say
   "No days ticked".
 - Workouts are only copied to weeks that have none. If one chosen runner's has any, nothing is copied.
+- The copy form starts with the runner whose page it's on, and Enter picks the highlighted runner. While
+  "To whom" shows text other than spaces, nothing is copied. The form stays as it is, and says to pick
+  the runner from the list or clear the text.
 - Someone who is disabled or made a coach keeps their weeks, and gets them back as a runner.
   Withdrawing an invitation hides what was planned for that person, but doesn't erase it.
 - Raising a role asks first, even for someone who is only invited, and even if it's done by inviting

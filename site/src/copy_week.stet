@@ -1,6 +1,8 @@
 // Copying a week's workouts to a week that has none, so that a coach needn't type them again.
+import calls
 import icons { Icon }
 import text_search
+import unicode
 import widgets/combobox
 import widgets/dialog
 import widgets/toasts
@@ -36,6 +38,10 @@ pub view CopyDialog(week: ShownWeek, email: Str, on.close) {
   <dialog.AlertDialog aria-label="Copy these workouts" on.close={on.close()}>
     <form
       on.submit={
+        if not unicode.trim(@search).is_empty() {
+          fail calls.invalid("Pick the runner from the list, or clear the text.")
+        }
+
         // allow(unchecked-edit): A copy only fills an empty week, so it replaces nothing.
         await Server.coaching.copy_week(week.runner_id, week.monday, form)
         toasts.show("Copied to {@chosen.size.with_noun("runner", "runners")}.", kind: :success)
