@@ -66,3 +66,55 @@ test "a title that's saved elsewhere while the form is open counts as it's saved
     expect tab.value("Title") == expected
   })
 }
+
+// ## Whatever is typed and chosen
+
+// There are few, so that a title often names the kind that's chosen, or one that was.
+table Choice | kind: Kind {
+  easy       | :easy_run
+  hills      | :hills
+  tempo      | :tempo
+}
+
+type Words = name_of(Choice) | other | blank | spaces
+type Step = choose(Choice) | type_title(Words)
+
+table text_of(words: Words) -> Text {
+  :name_of(choice) => choice.kind.label
+  :other           => "hills"
+  :blank           => ""
+  :spaces          => " \u{a0}"
+}
+
+test "no choice of kind replaces the coach's own title, and any other follows it" (
+  edited: (Choice, Words)?,
+  steps: [Step; 12],
+) {
+  set_time_limit(2m)
+  play(() => {
+    bo = coached("bo")
+    var title = "Easy run", is_own = false, button = "Add a workout"
+    if edited is some((choice, words)) and words is :name_of(_) | :other {
+      title = text_of(words)
+      (is_own, button) = (words != :name_of(choice), "Edit {title}")
+      add(bo, 1, Details { ..details_of(choice.kind), title })
+    }
+
+    tab = bo.coach.open_tab("/runners/{bo.id}")
+    tab.click(button)
+    for step in steps {
+      match step {
+        :choose(choice) => if tab.value("Kind") != choice.kind.name {
+          choose(tab, [choice.kind])
+          if not is_own { title = choice.kind.label }
+        }
+        :type_title(words) => {
+          (title, is_own) = (text_of(words), words is :name_of(_) | :other)
+          tab.type("Title", title)
+        }
+      }
+
+      expect tab.value("Title") == title
+    }
+  })
+}
