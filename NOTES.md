@@ -60,7 +60,9 @@ What has happened stays as it happened:
 - The line under a workout's title leaves out its kind if the title is just that, whatever its capitals
   or the spaces around it.
 - Choosing a workout's kind fills in its title and its usual effort, unless the coach has given their
-  own. A saved effort counts as their own if it isn't the usual one for its kind.
+  own. A saved effort counts as their own if it isn't the usual one for its kind. A title
+  that they've typed in the form is their own, whatever it says, and so is a saved one unless it's
+  exactly the name of its saved kind. A blank title never is.
 - Cancel and Escape close a form, and a click outside it doesn't.
 - An open form stays through Sunday midnight with all that's typed, and belongs to the week that it was
   opened for, while the page behind it turns to the new week. A log or a copy can still be sent. A
