@@ -1,6 +1,6 @@
 // The coach can reach every runner in the table, however the squad changes.
 import test_tabs { BrowserTab, css }
-import server/scenarios { TestClient, becomes_true }
+import server/scenarios { TestClient, becomes_true, wait }
 import ./account { signed_in }
 import ./main { play }
 import ./people
@@ -49,6 +49,33 @@ test "with ten rows to a page, every runner stays in reach as 26 become 10" {
       _ = coach.send(Server.people.set_disabled(squad[left].1, true))
       expect_heading(tab, left)
       expect reachable(tab) == squad[..left].map(runner => runner.0)
+    }
+  })
+}
+
+// The squad shrinks and grows across the edges of the pages, and the coach is on the last one.
+test "whatever the page size and the search, each runner who matches is shown or can be reached" {
+  set_time_limit(3m)
+  play(() => {
+    coach = signed_in("admin")
+    (squad, tab) = (invite_squad(coach, 52), coach.open_tab("/runners"))
+    sizes = tab.texts(css("main select option"))
+    expect sizes.size == 4
+    (page_size, search) = (copy sizes[each(0..4)], each("", "r1", "1@"))
+    tab.type("Rows per page", page_size)
+    tab.type("Find a runner", search)
+    var count = 52
+    for next in [51, 50, 26, 25, 21, 20, 11, 10, 1, 11, 26, 3, 52] {
+      while turn(tab, "Next page") {}
+      for (_, id) in squad[min(count, next)..max(count, next)] {
+        _ = coach.send(Server.people.set_disabled(id, next < count))
+      }
+
+      count = next
+      expect_heading(tab, count)
+      wait(2s)
+      names = squad[..count].map(runner => runner.0)
+      expect reachable(tab) == names.filter(name => "{name}@example.com".contains(search))
     }
   })
 }
