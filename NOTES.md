@@ -131,6 +131,8 @@ What has happened stays as it happened:
 - The coach's table names every workout by its title, dropped ones too. A long title wraps, and takes
   no room from the days. One total counts the rows that say "No workouts", and another those that say
   "No days ticked".
+- However the squad changes, each runner who matches the table's search is shown, or can be reached by
+  its page buttons, without a reload.
 - Workouts are only copied to weeks that have none. If one chosen runner's has any, nothing is copied.
 - The copy form starts with the runner whose page it's on, and Enter picks the highlighted runner. While
   "To whom" shows text other than spaces, nothing is copied. The form stays as it is, and says to pick

@@ -83,7 +83,8 @@ view SquadTable(everyone: SquadWeek, emails: Map<Text, Text>) {
         if @weeks.get(row.id) is some(week) { <Cell week={week} email={row.email} field={field}/> }
       }
     </data_table.Table>
-    if @rows.size > usual_page_size { <data_table.Footer table={@table}/> }
+    // A squad that fits the usual page may still need several of the size that the coach chose.
+    if @rows.size > min(usual_page_size, @table.shown_query.page_size) { <data_table.Footer table={@table}/> }
   </div>
 }
 
