@@ -128,6 +128,7 @@ What has happened stays as it happened:
 - When a week ends, everything unfinished in it is dropped, even if no day was ever ticked.
 - "Falling out" counts every drop, whatever its reason, in this week and up to eleven before it. It
   leaves out workouts that the coach removed, and runners who are disabled or have become coaches.
+  The whole squad's goes by the coach's week, and counts runners who are only invited.
 - The coach's table names every workout by its title, dropped ones too. A long title wraps, and takes
   no room from the days. One total counts the rows that say "No workouts", and another those that say
   "No days ticked".
@@ -139,6 +140,8 @@ What has happened stays as it happened:
   the runner from the list or clear the text.
 - Someone who is disabled or made a coach keeps their weeks, and gets them back as a runner.
   Withdrawing an invitation hides what was planned for that person, but doesn't erase it.
+- An invitation lapses after a week. That person then has to be invited again, and can't join or reset
+  a password by themselves.
 - Raising a role asks first, even for someone who is only invited, and even if it's done by inviting
   them again. The question gives their name, their address and the new role, and says that they'll see
   every runner's weeks and that a head coach can demote or disable whoever is asked. A first invitation

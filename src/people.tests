@@ -1,7 +1,7 @@
 import tasks
 import test_tabs { css, open_tab }
-import server/scenarios { TestClient, anonymous, checkpoint, wait }
-import ./account { mailed_code, signed_in }
+import server/scenarios { TestClient, anonymous, checkpoint, move_clock, wait }
+import ./account { mailed_code, post_join, signed_in }
 import ./main { play }
 import ./people
 import ./reset
@@ -75,6 +75,20 @@ fn lets_in(code: Str) -> Bool {
   status = anonymous().post_call(Server.reset.set_password(code, "a-password")).status()
   expect status == 200 or status == 400
   status == 200
+}
+
+test "someone whose invitation has lapsed has to be invited again" with scenarios {
+  play(() => {
+    code = send_invitation(signed_in("admin"), "bo", :runner)
+    move_clock(7 * 24h + 1m)
+    since = checkpoint()
+    anonymous().send(Server.reset.send_link("bo@example.com"))
+    wait(1m)
+    expect since.outgoing_calls("MAIL bo@example.com").is_empty() and not lets_in(code)
+    _ = post_join("bo", none)
+    expect post_join("bo", mailed_code("bo", since)).contains("ask to be invited again")
+    expect lets_in(send_invitation(signed_in("admin"), "bo", :runner))
+  })
 }
 
 // Returns the codes of a head coach, of a runner who is then made a coach, and of a runner.

@@ -1,10 +1,13 @@
 import test_tabs { css }
-import server/scenarios { move_clock, wait }
+import server/scenarios { TestClient, move_clock, wait }
 import ../share/calendar { march }
-import ./coaching { Pair, coached }
+import ./coaching { Pair, coached, details_of }
 import ./free_days { tick }
 import ./logbook { log }
 import ./main { play }
+import ./profile
+import ./people
+import ./squad
 
 with scenarios
 
@@ -65,6 +68,28 @@ test "one runner's screen counts only what fell out of their own weeks" with tes
     tab = ann.coach.open_tab("/runners/{ann.id}")
     expect tab.texts(css(".runner-trend > *")) == ["Tempo", "1 of 1", "Hills", "1 of 1"]
   })
+}
+
+test "the whole squad's count goes by the coach's week, and has runners who are only invited" {
+  play(() => {
+    ann = coached("ann", [:tempo])
+    ann.runner.send(Server.profile.set_time_zone("America/Los_Angeles"))
+    ann.give(march(8), [:hills])
+    ann.runner.send(Server.free_days.take_week_off(march(8)))
+    ann.coach.send(Server.people.invite("bo", "bo@example.com", :runner))
+    bo_id = copy ann.coach.send(Server.squad.runners())[1].id
+    ann.coach.send(Server.coaching.add(bo_id, march(1), details_of(:strength)))
+
+    move_clock(6 * 24h + 16h)  // It's Monday for the coach, and still Sunday for Ann.
+    expect dropped_kinds(ann.coach, weeks: 1) == [:hills]
+    expect dropped_kinds(ann.coach, weeks: 2) == [:hills, :strength]
+  })
+}
+
+fn dropped_kinds(coach: TestClient, weeks: WeekCount = 1) -> List<Kind> {
+  coach.send(Server.trends.by_kind(weeks, none))
+    .filter(it => it.tally.dropped > 0)
+    .map(it => it.kind)
 }
 
 test "the screen says when there's nothing to count or nothing dropped, and is only for coaches"
