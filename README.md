@@ -14,7 +14,7 @@ To check a change, run `stet prove --thorough` and `stet test --thorough --scrip
 
 ## What's proved, and what's only tested
 
-Every proof is about the server, and about calls that don't panic. They trust Stet's libraries to sign people in and to store rows. They also trust `State.today_for` for the runner's date: that it's the right date, and goes forward with the clock, is only tested. It's proved that no change of time zone takes someone's date back, apart from setting their first.
+Every proof is about the server, apart from those of the page's two questions, and about calls that don't panic. They trust Stet's libraries to sign people in and to store rows. They also trust `State.today_for` for the runner's date: that it's the right date, and goes forward with the clock, is only tested. It's proved that no change of time zone takes someone's date back, apart from setting their first.
 
 **Proved of the weeks that the server sends** (src/promises.stet, src/planner.stet and src/weeks.stet):
 - No workout is suggested on a day that has another. No hard one is suggested next to a day with a hard workout, logged or suggested, even across a Sunday and the next Monday.
@@ -57,6 +57,12 @@ That the other changes do what was asked is only tested. Those include moving, e
 
 **Saving new usual days is only partly proved.** They change no day that has passed, and nobody sets another's usual days or time zone. The rest is only tested: that they fill the coming weeks, and leave alone what's left of this week, a week off and any other that was ticked by hand.
 
+**Proved of the two questions** (site/src/app.stet, src/main.stet, `free_days.set_usual` and `people.give_role`):
+- The server only replaces the usual days that the page says it knew of. If those have a ticked day, the page only makes that call after a yes to a question.
+- The page only tells the server that it may raise a role after a yes to a question. Every change of role goes through one function, which raises none unless it's told that it may.
+
+What the questions say is only tested. So is that the exports pass the page's word on to that function, which they also let give a first invitation its role.
+
 **Proved of privacy** (src/access.stet, src/main.stet, src/privacy.stet and src/squad.stet):
 - A saved week can only be opened for its runner or a coach, apart from the store's own checks.
 - When a runner asks for their own week or account, nobody else's data makes a difference to the answer, even if it's a refusal.
@@ -67,9 +73,9 @@ That covers only those queries, and says nothing of timing. That the list of peo
 
 **Only checked at run time:** that a time is from 1 to 1,440 minutes, that a workout has at least one day, that a week's row belongs to its runner, and that only a coach changes someone else's name or place in the squad.
 
-**Only tested:** the counts in "Falling out" and the coach's totals, accounts and roles, who is in the squad, withdrawing invitations when a head coach is sent away, and the upgrade of an earlier release's weeks and usual days. So is all of the page, including which buttons it offers and how it words a drop's reason.
+**Only tested:** the counts in "Falling out" and the coach's totals, accounts and roles, who is in the squad, withdrawing invitations when a head coach is sent away, and the upgrade of an earlier release's weeks and usual days. So is the rest of the page, including which buttons it offers, when it calls days the usual ones, who gets a copy from its form, which titles follow a kind, the table's pages and how it words a drop's reason.
 
-The tests include stale screens, races, lost replies and restarts. src/routes.tests plays generated histories on the server, and compares what it allows and shows with the plain model in src/model.tests. src/saved_days.tests starts the server on the files in test/before_times/, which the release before times saved.
+The tests include stale screens, races, lost replies and restarts. src/routes.tests plays generated histories on the server, and compares what it allows and shows with the plain model in src/model.tests. src/usual_days.tests, src/copy_form.tests and src/titles.tests play generated steps on the page. src/saved_days.tests starts the server on the files in test/before_times/, which the release before times saved.
 
 ## Reading the code
 
