@@ -59,7 +59,7 @@ That the other changes do what was asked is only tested. Those include moving, e
 
 **Proved of the two questions** (site/src/app.stet, src/main.stet, `free_days.set_usual` and `people.give_role`):
 - The server only replaces the usual days that the page says it knew of. If those have a ticked day, the page only makes that call after a yes to a question.
-- The page only tells the server that it may raise a role after a yes to a question. Every change of role goes through one function, which raises none unless it's told that it may.
+- The page only tells the server that it may raise a role after a yes to a question. Every role but ADMIN_EMAIL's is changed by one function, which raises none unless it's told that it may.
 
 What the questions say is only tested. So is that the exports pass the page's word on to that function, which they also let give a first invitation its role.
 

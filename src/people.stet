@@ -112,6 +112,8 @@ pub fn give_role(staff: Staff, edit tx: Tx, id: Str, role: Role, may_raise: Bool
     may_raise or role.rank() <= was.role
   }
 
+  claim before members.set_role(_, given_to, rank, _, _) { given_to == id and rank == role.rank() }
+
   if not may_raise and tx.members.get(id) is some(member) and member.role < role.rank() {
     fail calls.invalid("That would raise their role, so nothing was changed. Try again.")
   }

@@ -12,7 +12,9 @@ pub table Role.rank(self) -> Int {
 }
 
 // The page has no ranks, and tells a step up from the order of the cases.
-claim every a: Role { every b: Role { (Int(a) < Int(b)) == (a.rank() < b.rank()) } }
+claim every a: Role {
+  every b: Role { (Int(a) < Int(b)) == (a.rank() < b.rank()) }
+}
 
 pub fn with_rank(rank: Int) -> Role {
   Role.all.filter(role => role.rank() <= rank).max_by(role => role.rank()) else :runner

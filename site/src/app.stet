@@ -25,6 +25,7 @@ claim before Server.free_days.set_usual(_, replaced) {
 claim before Server.people.set_role(may_raise: may_raise) {
   not may_raise or dialog.confirm returned true
 }
+
 claim before Server.people.invite(may_raise: may_raise) {
   not may_raise or dialog.confirm returned true
 }

@@ -65,7 +65,10 @@ view TimeField(date: Date, minutes: Minutes?) {
       placeholder="No limit"
       value={typed_for(date) else minutes.map(it => "{it}") else ""}
       on.input={@typing = (date, value)}
-      on.change={@typing = none; save(value)}
+      on.change={
+        @typing = none
+        save(value)
+      }
       on.blur={@typing = none}
     />
     <span>"min"</span>

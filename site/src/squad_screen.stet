@@ -84,7 +84,9 @@ view SquadTable(everyone: SquadWeek, emails: Map<Text, Text>) {
       }
     </data_table.Table>
     // A squad that fits the usual page may still need several of the size that the coach chose.
-    if @rows.size > min(usual_page_size, @table.shown_query.page_size) { <data_table.Footer table={@table}/> }
+    if @rows.size > min(usual_page_size, @table.shown_query.page_size) {
+      <data_table.Footer table={@table}/>
+    }
   </div>
 }
 

@@ -59,7 +59,7 @@ pub view EditWorkoutDialog(week: ShownWeek, workout: Workout, on.close) {
   </dialog.AlertDialog>
 }
 
-view WorkoutFields(edit draft: Draft<Details>, saved: Details? = none) {
+view WorkoutFields(edit draft: Draft<Details>, saved: read Details? = none) {
   // A saved effort was chosen if it isn't the usual one for its kind.
   var is_effort_chosen = @draft.effort.value() != @draft.kind.value()?.usual_effort
   var is_title_typed = false
@@ -98,7 +98,10 @@ view WorkoutFields(edit draft: Draft<Details>, saved: Details? = none) {
     label="Title"
     value={edit @draft.title}
     required
-    on.input={@is_title_typed = true; @filled_title = none}
+    on.input={
+      @is_title_typed = true
+      @filled_title = none
+    }
   />
   <fieldset class="choices">
     <legend>"Effort"</legend>
