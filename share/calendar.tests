@@ -1,14 +1,11 @@
-pub fn date(text: Str) -> Date { Date.parse(text) else panic("that isn't a date") }
-
-// A scene starts on Monday, March 1.
-pub fn march(day: time.Day) -> Date { Date { year: 2027, month: 3, day } }
+fn date(text: Str) -> Date { Date.parse(text) else panic("that isn't a date") }
 
 test "a Sunday belongs to the week that it ends, even in a new year" {
   expect monday_of(date("2027-01-03")) == some(date("2026-12-28"))
   expect monday_of(date("2027-01-04")) == some(date("2027-01-04"))
   expect day_of(date("2027-01-03")) == 6
   expect date_of(date("2026-12-28"), 6) == date("2027-01-03")
-  expect weeks_after(march(1), -1) == some(date("2027-02-22"))
+  expect weeks_after(date("2027-03-01"), -1) == some(date("2027-02-22"))
 }
 
 test "a date at either end of the calendar has no week" {

@@ -2,17 +2,16 @@ import calls { Edit, Seen }
 import server/access_test { Customer }
 import server/scenarios { TestClient, anonymous }
 import server/two_worlds
-import ../share/calendar { march }
 import ../share/training { Details, Kind, Report }
 import ./account { joined, signed_in }
-import ./coaching { Pair, coached, details_of }
+import ./coaching { Pair, coached }
 import ./free_days { save_usual, tick, tick_for }
-import ./logbook { log, undoing, usual_report }
+import ./logbook { log, undoing }
 import ./main { play }
 import ./people { invited }
 import ./profile
 import ./roles { Role }
-import ./week { free_on }
+import ./samples { details_of, free_on, march, usual_report }
 import ./weeks
 
 // This fails if a runner can see or change what's another's, or use what's only for coaches. It

@@ -1,7 +1,6 @@
 import test_tabs { BrowserTab, css }
 import time { Date }
 import server/scenarios { TestClient, becomes_true, kill, start }
-import ../share/calendar { date, march }
 import ../share/shown_week { ShownWeek }
 import ../share/training { Effort, Kind }
 import ./account { signed_in }
@@ -9,6 +8,7 @@ import ./free_days { tick }
 import ./logbook { log }
 import ./main { play }
 import ./people { invited }
+import ./samples { date, details_of, march, workout }
 import ./weeks { board }
 
 with scenarios
@@ -22,11 +22,6 @@ pub fn coached(name: Str, kinds: [Kind] = []) -> Pair {
   pair = Pair { coach: signed_in("admin"), runner, id }
   pair.give(march(1), kinds)
   pair
-}
-
-// A workout's title is its kind's label.
-pub fn details_of(kind: Kind) -> Details {
-  Details { kind, effort: kind.usual_effort, title: kind.label, minutes: 40 }
 }
 
 pub fn Pair.give(self, monday: Monday, kinds: [Kind]) {

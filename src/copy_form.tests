@@ -2,9 +2,9 @@
 import test_tabs { BrowserTab, css }
 import time
 import server/scenarios
-import ../share/calendar { march }
 import ./coaching { Pair, coached }
 import ./main { play }
+import ./samples { march }
 import ./week_off { ann_with_two_weeks }
 
 with scenarios, test_tabs

@@ -4,22 +4,18 @@ import test_tabs { BrowserTab, css }
 import time
 import server/scenarios { move_clock }
 import ../share/availability { Availability }
-import ../share/calendar { all_days, march }
 import ../share/training { Details, Kind, Minutes, Report, Weekdays }
-import ./coaching { Pair, coached, details_of }
+import ./coaching { Pair, coached }
 import ./free_days { availability_on, enter_time, tick, tick_for }
 import ./logbook { log }
 import ./main { play }
+import ./samples { details_of, march }
 import ./trends
 import ./weeks { board }
 
 with scenarios
 
 const beside_hard = "Each day that it could have had is next to a hard day."
-
-pub fn sized(kind: Kind, minutes: Minutes, days: Weekdays = all_days) -> Details {
-  Details { ..details_of(kind), minutes, days }
-}
 
 pub fn add(pair: Pair, monday: time.Day, details: Details) {
   pair.coach.send(Server.coaching.add(pair.id, march(monday), details))
@@ -28,11 +24,11 @@ pub fn add(pair: Pair, monday: time.Day, details: Details) {
 fn anns_week() -> Pair {
   ann = coached("ann")
   for details in [
-    sized(:long_run, 120, days: [5, 6]),
-    sized(:intervals, 60, days: [1, 3]),
-    sized(:tempo, 45),
-    sized(:easy_run, 40),
-    sized(:recovery, 30),
+    details_of(:long_run, minutes: 120, days: [5, 6]),
+    details_of(:intervals, minutes: 60, days: [1, 3]),
+    details_of(:tempo, minutes: 45),
+    details_of(:easy_run, minutes: 40),
+    details_of(:recovery, minutes: 30),
   ] {
     add(ann, 1, details)
   }
@@ -92,7 +88,7 @@ test "a missed workout that's too long for its other day comes back if either gi
     if each(true, false) {
       enter_time(ann.runner.open_tab("/"), "Thursday", "60")
     } else {
-      ann.rewrite(:intervals, sized(:intervals, 45, days: [1, 3]))
+      ann.rewrite(:intervals, details_of(:intervals, minutes: 45, days: [1, 3]))
     }
 
     expect_both_see(
@@ -107,7 +103,7 @@ test "new days leave a miss as it was, and a log may be on any day and of any le
     with test_tabs {
   play(() => {
     ann = anns_wednesday()
-    ann.rewrite(:intervals, sized(:intervals, 60, days: [4]))
+    ann.rewrite(:intervals, details_of(:intervals, minutes: 60, days: [4]))
     expect_both_see(
       ann,
       ["Easy run", "missed Intervals", "", "Tempo", "", "Recovery", "Long run"],
@@ -129,7 +125,7 @@ test "new days leave a miss as it was, and a log may be on any day and of any le
 test "a workout's only day is safe once the coach ranks it first" with test_tabs {
   play(() => {
     ann = coached("ann", [:tempo])
-    add(ann, 1, sized(:intervals, 40, days: [1]))
+    add(ann, 1, details_of(:intervals, minutes: 40, days: [1]))
     tick(ann, [1, 2, 3, 4, 5, 6, 7])
     expect_both_see(ann, ["Tempo", "Rest", "Rest", "Rest", "Rest", "Rest", "Rest"], dropped: [
       "Intervals",
@@ -146,8 +142,8 @@ test "a Sunday that's too short for its hard workout frees the Monday after it" 
   play(() => {
     ann = coached("ann")
     for day in 1..=14 { tick(ann, [day]) }
-    add(ann, 1, sized(:long_run, 120, days: [6]))
-    add(ann, 8, sized(:tempo, 40, days: [0]))
+    add(ann, 1, details_of(:long_run, minutes: 120, days: [6]))
+    add(ann, 8, details_of(:tempo, minutes: 40, days: [0]))
     rests = List.filled(7, Text("Rest"))
     expect_both_see(ann, rests, dropped: ["Tempo", beside_hard], monday: 8)
 
@@ -201,7 +197,7 @@ test "a runner can't change a workout's days, and a coach can't empty them or ch
     moving = Server.coaching.update(ann.id, march(1), tempo.id, on_friday)
     expect ann.runner.send(moving) fails e and e.kind is :forbidden
 
-    adding = Server.coaching.add(ann.id, march(1), sized(:hills, 40, days: [4]))
+    adding = Server.coaching.add(ann.id, march(1), details_of(:hills, minutes: 40, days: [4]))
     for call in [ann.coach.new_call(moving), ann.coach.new_call(adding)] {
       var emptied = copy call
       emptied.body = call.body.replace("[4]", "[]")

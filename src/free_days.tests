@@ -2,11 +2,10 @@ import calls { ExportCall }
 import tasks
 import test_tabs { BrowserTab, css, open_blank_tab }
 import server/scenarios { TestClient, becomes_true, move_clock, wait }
-import ../share/calendar { date, march }
 import ./coaching { Pair, coached }
 import ./main { play }
 import ./profile
-import ./week { free_on }
+import ./samples { date, free_on, march }
 import ./weeks { board }
 
 with scenarios

@@ -2,19 +2,17 @@ import calls { ExportCall }
 import tasks
 import test_tabs { css }
 import server/scenarios { kill, move_clock, start, wait }
-import ../share/calendar { march }
 import ../share/shown_week { Entry }
 import ../share/training { Kind }
 import ./account { signed_in }
-import ./coaching { Pair, coached, details_of }
+import ./coaching { Pair, coached }
 import ./free_days { tick }
 import ./main { play }
+import ./samples { details_of, march, usual_report }
 import ./weeks { board }
 import ./profile
 
 with scenarios
-
-pub const usual_report = Report { minutes: 45, feeling: :fine }
 
 pub fn finishing(workout: Workout, day: time.Day) -> ExportCall<()> {
   Server.logbook.finish(Seen.of(workout), march(day), usual_report)

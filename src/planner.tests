@@ -1,5 +1,5 @@
 import ../share/training { Minutes }
-import ./week { finish_on, week_of }
+import ./samples { finish_on, week_of }
 
 // Writes a plan as what's on each day, with a dot for nothing, and then what's dropped.
 fn sketch(week: Week, setting: Setting = Setting { days_gone: 0 }) -> Text {

@@ -1,10 +1,10 @@
 import test_tabs { BrowserTab, css, open_blank_tab }
 import server/scenarios { move_clock }
-import ../share/calendar { date, march }
 import ./account { joined, sign_in_by_form }
 import ./coaching { coached }
 import ./free_days { tick }
 import ./main { play }
+import ./samples { date, march }
 
 with scenarios
 

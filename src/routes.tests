@@ -3,15 +3,16 @@
 import calls { Edit, ExportCall, Seen }
 import server/scenarios { TestClient, move_clock }
 import ../share/availability { Availability }
-import ../share/calendar { Day, Monday, march }
+import ../share/calendar { Day, Monday }
 import ../share/shown_week { Status }
 import ../share/training { Details, Kind, Minutes, Weekdays, Workout }
 import ./account { signed_in }
-import ./coaching { Pair, coached, details_of }
+import ./coaching { Pair, coached }
 import ./free_days { saving_usual }
 import ./logbook { finishing, undoing }
 import ./main { play }
 import ./model { Model, Outcome, Run, WeekIndex }
+import ./samples { details_of, march }
 
 type Pick = Int where 0 <= it <= 5
 type Days = any_day | one(Day) | two(Day, Day)

@@ -1,6 +1,6 @@
-import ../share/calendar { Day, date, march }
+import ../share/calendar { Day }
+import ./samples { date, finish_on, march, miss, week_of, workout }
 import ./saved_days { SavedDays }
-import ./week { finish_on, miss, week_of, workout }
 
 // The weeks are those of March 1, March 8 and so on.
 fn schedule_of(weeks: [Week], index: Int, today: Date) -> Schedule {

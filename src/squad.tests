@@ -1,15 +1,15 @@
 import calls { Edit }
 import test_tabs { BrowserTab, css }
 import server/scenarios { becomes_true, consistently, move_clock, wait }
-import ../share/calendar { march }
 import ../share/training { Details, Kind }
 import ./account { joined, signed_in }
-import ./coaching { coached, details_of }
+import ./coaching { coached }
 import ./free_days { tick }
 import ./logbook { log }
 import ./main { play }
 import ./people { invited }
 import ./profile
+import ./samples { details_of, march }
 
 with scenarios
 

@@ -1,10 +1,11 @@
 // These tests break each rule in `State.rules` on purpose. The mutations never do, so nothing else
 // would notice if a rule were weakened or removed.
 import ../share/availability { Availability }
-import ../share/calendar { Day, march }
+import ../share/calendar { Day }
 import ../share/training { Miss }
+import ./samples { finish_on, march, miss, week_of, workout }
 import ./schedule
-import ./week { Finish, finish_on, miss, week_of, workout }
+import ./week { Finish }
 
 data Caller { id: Text, role: Role = :runner }
 

@@ -2,9 +2,10 @@
 import test_tabs { BrowserTab }
 import server/scenarios { wait }
 import ../share/training { Details, Kind }
-import ./coaching { Pair, coached, details_of }
+import ./coaching { Pair, coached }
 import ./fitting { add }
 import ./main { play }
+import ./samples { details_of }
 
 with scenarios, test_tabs
 

@@ -1,12 +1,12 @@
 import test_tabs { css }
 import server/scenarios { TestClient, move_clock, wait }
-import ../share/calendar { march }
-import ./coaching { Pair, coached, details_of }
+import ./coaching { Pair, coached }
 import ./free_days { tick }
 import ./logbook { log }
 import ./main { play }
 import ./profile
 import ./people
+import ./samples { details_of, march }
 import ./squad
 
 with scenarios

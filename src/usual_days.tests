@@ -3,12 +3,12 @@ import tasks
 import test_tabs { BrowserTab, css }
 import server/scenarios { move_clock, wait }
 import ../share/availability { Availability, FreeDays }
-import ../share/calendar { Day, all_days, march }
+import ../share/calendar { Day, all_days }
 import ../share/training { Minutes }
 import ./coaching { Pair, coached }
 import ./free_days { availability_on, save_usual, saving_usual, tick }
 import ./main { play }
-import ./week { free_on }
+import ./samples { free_on, march }
 import ./week_off { ann_with_two_weeks, anns_usual, days_in }
 import ./weeks { board }
 

@@ -3,15 +3,15 @@ import tasks
 import test_tabs { BrowserTab, css, open_blank_tab }
 import server/scenarios { move_clock, wait }
 import ../share/availability { Availability, FreeDays }
-import ../share/calendar { Monday, date, march }
+import ../share/calendar { Monday }
 import ../share/shown_week { Status }
 import ./coaching { Pair, coached }
-import ./fitting { add, expect_both_see, sized }
+import ./fitting { add, expect_both_see }
 import ./free_days { enter_time, save_usual, tick, tick_for }
 import ./logbook { log }
 import ./main { play }
+import ./samples { date, details_of, free_on, march }
 import ./trends
-import ./week { free_on }
 import ./weeks { board }
 
 with scenarios
@@ -27,9 +27,9 @@ pub fn ann_with_two_weeks() -> Pair {
   tick(ann, [6])
   save_usual(ann.runner, anns_usual)
   for monday in [1, 8] {
-    add(ann, monday, sized(:long_run, 120, days: [5, 6]))
-    add(ann, monday, sized(:intervals, 60))
-    add(ann, monday, sized(:easy_run, 40))
+    add(ann, monday, details_of(:long_run, minutes: 120, days: [5, 6]))
+    add(ann, monday, details_of(:intervals, minutes: 60))
+    add(ann, monday, details_of(:easy_run, minutes: 40))
   }
 
   ann
