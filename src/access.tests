@@ -3,15 +3,15 @@ import server/access_test { Customer }
 import server/scenarios { TestClient, anonymous }
 import server/two_worlds
 import ../share/training { Details, Kind, Report }
-import ./account { joined, signed_in }
 import ./coaching { Pair, coached }
 import ./free_days { save_usual, tick, tick_for }
 import ./logbook { log, undoing }
 import ./main { play }
-import ./people { invited }
+import ./people
 import ./profile
 import ./roles { Role }
 import ./samples { details_of, free_on, march, usual_report }
+import ./scenes { invited, joined, signed_in }
 import ./weeks
 
 // This fails if a runner can see or change what's another's, or use what's only for coaches. It

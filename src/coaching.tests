@@ -3,12 +3,12 @@ import time { Date }
 import server/scenarios { TestClient, becomes_true, kill, start }
 import ../share/shown_week { ShownWeek }
 import ../share/training { Effort, Kind }
-import ./account { signed_in }
 import ./free_days { tick }
 import ./logbook { log }
 import ./main { play }
-import ./people { invited }
+import ./people
 import ./samples { date, details_of, march, workout }
+import ./scenes { invited, signed_in }
 import ./weeks { board }
 
 with scenarios

@@ -4,13 +4,13 @@ import test_tabs { css }
 import server/scenarios { kill, move_clock, start, wait }
 import ../share/shown_week { Entry }
 import ../share/training { Kind }
-import ./account { signed_in }
 import ./coaching { Pair, coached }
 import ./free_days { tick }
 import ./main { play }
-import ./samples { details_of, march, usual_report }
-import ./weeks { board }
 import ./profile
+import ./samples { details_of, march, usual_report }
+import ./scenes { signed_in }
+import ./weeks { board }
 
 with scenarios
 

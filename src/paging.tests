@@ -1,9 +1,9 @@
 // The coach can reach every runner in the table, however the squad changes.
 import test_tabs { BrowserTab, css }
 import server/scenarios { TestClient, becomes_true, wait }
-import ./account { signed_in }
 import ./main { play }
 import ./people
+import ./scenes { signed_in }
 import ./squad
 
 with scenarios, test_tabs

@@ -1,10 +1,10 @@
 import test_tabs { BrowserTab, css, open_blank_tab }
 import server/scenarios { move_clock }
-import ./account { joined, sign_in_by_form }
 import ./coaching { coached }
 import ./free_days { tick }
 import ./main { play }
 import ./samples { date, march }
+import ./scenes { joined, sign_in_by_form }
 
 with scenarios
 

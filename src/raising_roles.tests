@@ -1,11 +1,11 @@
 // People asks before it raises anyone's role.
 import test_tabs { BrowserTab, css }
 import server/scenarios { TestClient, checkpoint, wait }
-import ./account { signed_in }
 import ./coaching { coached }
 import ./main { play }
-import ./people { invited }
+import ./people
 import ./roles { Role }
+import ./scenes { invited, signed_in }
 
 with scenarios, test_tabs
 

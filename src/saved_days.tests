@@ -1,9 +1,9 @@
 import server/scenarios { move_clock, start }
 import ../share/calendar { all_days }
 import ../share/shown_week { ShownDay }
-import ./account { signed_in }
 import ./main
 import ./samples { march }
+import ./scenes { signed_in }
 import ./weeks
 
 // The last release before times saved these files in a scene, on March 16. Ann had a week of four

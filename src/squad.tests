@@ -2,14 +2,14 @@ import calls { Edit }
 import test_tabs { BrowserTab, css }
 import server/scenarios { becomes_true, consistently, move_clock, wait }
 import ../share/training { Details, Kind }
-import ./account { joined, signed_in }
 import ./coaching { coached }
 import ./free_days { tick }
 import ./logbook { log }
 import ./main { play }
-import ./people { invited }
+import ./people
 import ./profile
 import ./samples { details_of, march }
+import ./scenes { invited, joined, signed_in }
 
 with scenarios
 

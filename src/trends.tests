@@ -4,8 +4,8 @@ import ./coaching { Pair, coached }
 import ./free_days { tick }
 import ./logbook { log }
 import ./main { play }
-import ./profile
 import ./people
+import ./profile
 import ./samples { details_of, march }
 import ./squad
 

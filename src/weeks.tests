@@ -1,12 +1,12 @@
 import test_tabs { BrowserTab, css, open_tab }
 import server/scenarios { anonymous, move_clock, wait }
 import ../share/training { Details, Report }
-import ./account { join_by_form, joined }
 import ./coaching { Pair, coached }
 import ./free_days { save_usual, tick }
 import ./logbook { log }
 import ./main { play }
 import ./samples { date, details_of, free_on, march }
+import ./scenes { join_by_form, joined }
 import ./trends
 
 with scenarios
