@@ -3,15 +3,15 @@ import server/access_test { Customer }
 import server/scenarios { TestClient, anonymous }
 import server/two_worlds
 import ../share/training { Details, Kind, Report }
-import ./coaching { Pair, coached }
-import ./free_days { save_usual, tick, tick_for }
-import ./logbook { log, undoing }
+import ./coaching
+import ./free_days
+import ./logbook
 import ./main { play }
 import ./people
 import ./profile
 import ./roles { Role }
 import ./samples { details_of, free_on, march, usual_report }
-import ./scenes { invited, joined, signed_in }
+import ./scenes { Pair, coached, invited, joined, save_usual, signed_in, undoing }
 import ./weeks
 
 // This fails if a runner can see or change what's another's, or use what's only for coaches. It
@@ -49,13 +49,13 @@ test "a runner can tell nothing about another's workouts, free days or logs" wit
     (ann, bo) = (coached("ann"), coached("bo", [:tempo, :hills]))
     _ = worlds.secretly(owner: ann.runner, outsiders: [bo.runner, anonymous()], () => {
       ann.give(march(1), [:tempo, :hills])
-      log(ann, :tempo, 1)
-      tick_for(ann, 3, 45)
+      ann.log(:tempo, 1)
+      ann.tick_for(3, 45)
       ann.runner.post_call(Server.free_days.set_usual(free_on(), Seen.of(none)))
     })
 
     bo.runner.send(Server.profile.set_time_zone("Europe/Oslo"))
-    log(bo, :tempo, 1)
+    bo.log(:tempo, 1)
     _ = bo.runner.post_call(Server.free_days.use_usual(march(8)))
     save_usual(bo.runner, free_on("..W...."))
     bo.runner.send(Server.free_days.use_usual(march(8)))
@@ -104,12 +104,12 @@ fn train(coach: TestClient, runner: TestClient, name: Str) {
   }
 
   pair = Pair { coach, runner, id }
-  tick(pair, [1, 3])
-  tick_for(pair, 3, 45)
+  pair.tick([1, 3])
+  pair.tick_for(3, 45)
   save_usual(runner, free_on())
   runner.send(Server.free_days.take_week_off(march(15)))
   runner.send(Server.free_days.use_usual(march(15)))
-  for kind in [Kind.tempo, Kind.hills] { log(pair, kind, 1) }
+  for kind in [Kind.tempo, Kind.hills] { pair.log(kind, 1) }
   runner.send(undoing(pair.week().entries[1]))
   tough = Report { ..usual_report, feeling: :tough, comment: name }
   runner.send(Server.logbook.finish(Seen.of(pair.workout(:hills)), march(1), tough))

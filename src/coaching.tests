@@ -1,55 +1,12 @@
 import test_tabs { BrowserTab, css }
-import time { Date }
-import server/scenarios { TestClient, becomes_true, kill, start }
-import ../share/shown_week { ShownWeek }
+import server/scenarios { becomes_true, kill, start }
 import ../share/training { Effort, Kind }
-import ./free_days { tick }
-import ./logbook { log }
 import ./main { play }
 import ./people
-import ./samples { date, details_of, march, workout }
-import ./scenes { invited, signed_in }
-import ./weeks { board }
+import ./samples { date, details_of, march }
+import ./scenes { board, coached, invited }
 
 with scenarios
-
-// A runner, and the head coach who plans for them.
-pub data Pair { coach: TestClient, runner: TestClient, id: Text }
-
-// Invites a runner, and gives them a workout of each of these kinds in the week of March 1.
-pub fn coached(name: Str, kinds: [Kind] = []) -> Pair {
-  (runner, id) = invited(name)
-  pair = Pair { coach: signed_in("admin"), runner, id }
-  pair.give(march(1), kinds)
-  pair
-}
-
-pub fn Pair.give(self, monday: Monday, kinds: [Kind]) {
-  for kind in kinds {
-    @coach.send(Server.coaching.add(@id, monday, details_of(kind)))
-  }
-}
-
-pub fn Pair.week(self, monday: Date = march(1)) -> ShownWeek {
-  @runner.send(Server.weeks.mine(monday))
-}
-
-pub fn Pair.kinds(self, monday: Date = march(1)) -> List<Kind> {
-  @week(monday).entries.map(entry => entry.workout.details.kind)
-}
-
-pub fn Pair.workout(self, kind: Kind, monday: Date = march(1)) -> Workout {
-  entry = @week(monday).entries.first_where(it => it.workout.details.kind == kind)
-  copy (entry else panic("they have none of that kind")).workout
-}
-
-// The coach edits their workout of this kind in the week of March 1.
-pub fn Pair.rewrite(self, kind: Kind, details: Details) {
-  workout = @workout(kind)
-  _ = @coach.send(
-    Server.coaching.update(@id, march(1), workout.id, Edit.of(workout.details, details))
-  )
-}
 
 test "a workout is added once, even if it's sent again after the server is killed" {
   play(() => {
@@ -172,7 +129,7 @@ fn add_by_form(tab: BrowserTab, kind: Kind) {
 test "the runner's screen follows as the coach adds, reorders, edits and removes" with test_tabs {
   play(() => {
     ann = coached("ann")
-    tick(ann, [1, 2])
+    ann.tick([1, 2])
     (desk, phone) = (ann.coach.open_tab("/runners/{ann.id}"), ann.runner.open_tab("/"))
     for kind in [Kind.long_run, Kind.hills] { add_by_form(desk, kind) }
     expect desk.texts(css(".about small")) == ["Hard · 50 min", "Hard · 50 min"]
@@ -201,10 +158,7 @@ test "a workout's kind is left out where it only repeats the title" with test_ta
   play(() => {
     ann = coached("ann")
     for title in ["Long run", " long RUN ", "Long run 2", "Tempo"] {
-      ann.coach.send(Server.coaching.add(ann.id, march(1), Details {
-        ..details_of(:long_run),
-        title,
-      }))
+      ann.give_one(march(1), Details { ..details_of(:long_run), title })
     }
 
     for tab in [ann.runner.open_tab("/"), ann.coach.open_tab("/runners/{ann.id}")] {
@@ -228,7 +182,7 @@ test "a coach who is editing a workout when it's logged is told why it can't be 
     tab.click("Save")
     expect tab.is_visible("Enter a title of up to 60 characters.")
     tab.type("Title", "Faster")
-    log(ann, :tempo, 1)
+    ann.log(:tempo, 1)
     tab.click("Save")
     expect tab.has_text(css("dialog"), "The runner has finished that workout")
   })
@@ -251,7 +205,7 @@ test "a coach copies a week to two runners, and then on to the week after, witho
     with test_tabs {
   play(() => {
     (ann, bo) = (coached("ann", [:long_run, :tempo]), coached("bo"))
-    log(ann, :tempo, 1)
+    ann.log(:tempo, 1)
     tab = ann.coach.open_tab("/runners/{ann.id}")
     tab.click("Copy to…")
     tab.type("To whom", "b")
@@ -329,7 +283,7 @@ test "a coach chooses a workout's days, and both lists say so while there are fe
     with test_tabs {
   play(() => {
     ann = coached("ann")
-    tick(ann, [1, 3, 7])
+    ann.tick([1, 3, 7])
     (desk, phone) = (ann.coach.open_tab("/runners/{ann.id}"), ann.runner.open_tab("/"))
     desk.click("Add a workout")
     expect ticked_in_form(desk).size == 7

@@ -1,18 +1,17 @@
 // Who gets a copy of a week, for what the form shows.
 import test_tabs { BrowserTab, css }
-import time
 import server/scenarios
-import ./coaching { Pair, coached }
+import ../share/calendar { Monday }
 import ./main { play }
 import ./samples { march }
-import ./week_off { ann_with_two_weeks }
+import ./scenes { Pair, ann_with_two_weeks, coached }
 
 with scenarios, test_tabs
 
 const pick_or_clear = "Pick the runner from the list, or clear the text."
 
-fn open_form(pair: Pair, monday: time.Day) -> BrowserTab {
-  tab = pair.coach.open_tab("/runners/{pair.id}?week={march(monday)}")
+fn open_form(pair: Pair, monday: Monday) -> BrowserTab {
+  tab = pair.coach.open_tab("/runners/{pair.id}?week={monday}")
   tab.click("Copy to…")
   tab
 }
@@ -21,7 +20,7 @@ test "nothing is copied while a runner is typed and not picked" {
   play(() => {
     (ann, bo) = (ann_with_two_weeks(), coached("bo"))
     (tab, (text, key)) = (
-      open_form(ann, 8),
+      open_form(ann, march(8)),
       each((Text("bo@example.com"), ""), ("bo@example.com", "tab"), ("zed", "enter")),
     )
     tab.type("To whom", text)
@@ -43,7 +42,7 @@ test "nothing is copied while a runner is typed and not picked" {
 test "Enter picks the highlighted runner, and spaces don't hold up a copy" {
   play(() => {
     (ann, bo) = (coached("ann", [:tempo]), coached("bo"))
-    tab = open_form(ann, 1)
+    tab = open_form(ann, march(1))
     tab.type("To whom", "bo@")
     tab.press("enter")
     expect ann.kinds(march(8)).is_empty()
@@ -70,7 +69,7 @@ test "a copy goes to all whom the form shows, or to nobody" (steps: [Step; 5], b
   set_time_limit(2m)
   play(() => {
     (ann, bo) = (coached("ann", [:tempo]), coached("bo"))
-    tab = open_form(ann, 1)
+    tab = open_form(ann, march(1))
     for step in steps { take_step(tab, step) }
 
     // Enter picks a runner if one is highlighted.

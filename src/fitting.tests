@@ -1,25 +1,19 @@
 // The owner's examples of fitting workouts to the coach's days and the runner's time.
 import calls { Edit, Seen }
-import test_tabs { BrowserTab, css }
+import test_tabs { css }
 import time
 import server/scenarios { move_clock }
-import ../share/availability { Availability }
-import ../share/training { Details, Kind, Minutes, Report, Weekdays }
-import ./coaching { Pair, coached }
-import ./free_days { availability_on, enter_time, tick, tick_for }
-import ./logbook { log }
+import ../share/training { Details, Minutes, Report }
+import ./coaching
+import ./logbook
 import ./main { play }
 import ./samples { details_of, march }
+import ./scenes { Pair, coached, enter_time }
 import ./trends
-import ./weeks { board }
 
 with scenarios
 
 const beside_hard = "Each day that it could have had is next to a hard day."
-
-pub fn add(pair: Pair, monday: time.Day, details: Details) {
-  pair.coach.send(Server.coaching.add(pair.id, march(monday), details))
-}
 
 fn anns_week() -> Pair {
   ann = coached("ann")
@@ -30,47 +24,32 @@ fn anns_week() -> Pair {
     details_of(:easy_run, minutes: 40),
     details_of(:recovery, minutes: 30),
   ] {
-    add(ann, 1, details)
+    ann.give_one(march(1), details)
   }
 
-  for (day, minutes) in [(1, 45), (2, 60), (4, 45), (6, 90)] { tick_for(ann, day, minutes) }
-  tick(ann, [7])
+  for (day, minutes) in [(1, 45), (2, 60), (4, 45), (6, 90)] { ann.tick_for(day, minutes) }
+  ann.tick([7])
   ann
 }
 
 // She ran on Monday, and missed Tuesday's intervals.
 fn anns_wednesday() -> Pair {
   ann = anns_week()
-  log(ann, :easy_run, 1)
+  ann.log(:easy_run, 1)
   move_clock(48h)
   ann
-}
-
-// `dropped` has each dropped workout's title, and then its reason.
-pub fn expect_both_see(
-  pair: Pair,
-  days: List<Text>,
-  dropped: List<Text> = [],
-  monday: time.Day = 1,
-) {
-  query = "?week={march(monday)}"
-  for tab in [pair.runner.open_tab("/{query}"), pair.coach.open_tab("/runners/{pair.id}{query}")] {
-    expect board(tab) == days
-    expect tab.texts(css(".dropped li > *")) == dropped
-    tab.close()
-  }
 }
 
 test "each workout goes on the earliest of its days that's long enough" with test_tabs {
   play(() => {
     ann = anns_week()
     for minutes in [90, 119] {
-      tick_for(ann, 6, minutes)
-      expect_both_see(ann, ["Easy run", "Intervals", "", "Tempo", "", "Recovery", "Long run"])
+      ann.tick_for(6, minutes)
+      ann.expect_both_see(["Easy run", "Intervals", "", "Tempo", "", "Recovery", "Long run"])
     }
 
-    tick_for(ann, 6, 120)
-    expect_both_see(ann, ["Easy run", "Intervals", "", "Tempo", "", "Long run", "Recovery"])
+    ann.tick_for(6, 120)
+    ann.expect_both_see(["Easy run", "Intervals", "", "Tempo", "", "Long run", "Recovery"])
   })
 }
 
@@ -78,8 +57,7 @@ test "a missed workout that's too long for its other day comes back if either gi
     with test_tabs {
   play(() => {
     ann = anns_wednesday()
-    expect_both_see(
-      ann,
+    ann.expect_both_see(
       ["Easy run", "missed Intervals", "", "Tempo", "", "Recovery", "Long run"],
       dropped: ["Intervals", "It needs 60 minutes, and the most it could have had is 45."],
     )
@@ -91,8 +69,7 @@ test "a missed workout that's too long for its other day comes back if either gi
       ann.rewrite(:intervals, details_of(:intervals, minutes: 45, days: [1, 3]))
     }
 
-    expect_both_see(
-      ann,
+    ann.expect_both_see(
       ["Easy run", "missed Intervals", "", "Intervals", "", "Recovery", "Long run"],
       dropped: ["Tempo", beside_hard],
     )
@@ -104,18 +81,16 @@ test "new days leave a miss as it was, and a log may be on any day and of any le
   play(() => {
     ann = anns_wednesday()
     ann.rewrite(:intervals, details_of(:intervals, minutes: 60, days: [4]))
-    expect_both_see(
-      ann,
+    ann.expect_both_see(
       ["Easy run", "missed Intervals", "", "Tempo", "", "Recovery", "Long run"],
       dropped: ["Intervals", "None of its days is still free."],
     )
     expect ann.coach.send(Server.trends.by_kind(1, none))[0].tally.dropped == 1
 
-    if each(false, true) { tick_for(ann, 3, 20) }
+    if each(false, true) { ann.tick_for(3, 20) }
     report = Report { minutes: 75, feeling: :fine }
     ann.runner.send(Server.logbook.finish(Seen.of(ann.workout(:intervals)), march(3), report))
-    expect_both_see(
-      ann,
+    ann.expect_both_see(
       ["Easy run", "missed Intervals", "Intervals", "Recovery", "", "Rest", "Long run"],
       dropped: ["Tempo", beside_hard],
     )
@@ -125,40 +100,34 @@ test "new days leave a miss as it was, and a log may be on any day and of any le
 test "a workout's only day is safe once the coach ranks it first" with test_tabs {
   play(() => {
     ann = coached("ann", [:tempo])
-    add(ann, 1, details_of(:intervals, minutes: 40, days: [1]))
-    tick(ann, [1, 2, 3, 4, 5, 6, 7])
-    expect_both_see(ann, ["Tempo", "Rest", "Rest", "Rest", "Rest", "Rest", "Rest"], dropped: [
+    ann.give_one(march(1), details_of(:intervals, minutes: 40, days: [1]))
+    ann.tick([1, 2, 3, 4, 5, 6, 7])
+    ann.expect_both_see(["Tempo", "Rest", "Rest", "Rest", "Rest", "Rest", "Rest"], dropped: [
       "Intervals",
       beside_hard,
     ])
 
     (intervals, tempo) = (ann.workout(:intervals), ann.workout(:tempo))
     ann.coach.send(Server.coaching.move(ann.id, march(1), intervals.id, tempo.id))
-    expect_both_see(ann, ["Rest", "Intervals", "Rest", "Tempo", "Rest", "Rest", "Rest"])
+    ann.expect_both_see(["Rest", "Intervals", "Rest", "Tempo", "Rest", "Rest", "Rest"])
   })
 }
 
 test "a Sunday that's too short for its hard workout frees the Monday after it" with test_tabs {
   play(() => {
     ann = coached("ann")
-    for day in 1..=14 { tick(ann, [day]) }
-    add(ann, 1, details_of(:long_run, minutes: 120, days: [6]))
-    add(ann, 8, details_of(:tempo, minutes: 40, days: [0]))
+    for day in 1..=14 { ann.tick([day]) }
+    ann.give_one(march(1), details_of(:long_run, minutes: 120, days: [6]))
+    ann.give_one(march(8), details_of(:tempo, minutes: 40, days: [0]))
     rests = List.filled(7, Text("Rest"))
-    expect_both_see(ann, rests, dropped: ["Tempo", beside_hard], monday: 8)
+    ann.expect_both_see(rests, dropped: ["Tempo", beside_hard], monday: march(8))
 
-    tick_for(ann, 7, 60)
+    ann.tick_for(7, 60)
     too_short = "It needs 120 minutes, and the most it could have had is 60."
-    expect_both_see(ann, rests, dropped: ["Long run", too_short])
-    expect_both_see(ann, [Text("Tempo")] + rests[1..], monday: 8)
+    ann.expect_both_see(rests, dropped: ["Long run", too_short])
+    ann.expect_both_see([Text("Tempo")] + rests[1..], monday: march(8))
   })
 }
-
-fn mondays_of(pair: Pair) -> List<Availability> {
-  [8, 15, 22, 29].map(day => availability_on(pair, day))
-}
-
-fn visit_week(tab: BrowserTab, monday: time.Day) { tab.visit("/?week={march(monday)}") }
 
 test "usual times fill the coming weeks, apart from one whose time was set by hand" with test_tabs {
   play(() => {
@@ -167,25 +136,26 @@ test "usual times fill the coming weeks, apart from one whose time was set by ha
     for day in ["Monday", "Saturday"] { tab.click("Free on {day}") }
     enter_time(tab, "Monday", "45")
     tab.click(save_as_usual)
-    visit_week(tab, 15)
+    tab.visit("/?week=2027-03-15")
     enter_time(tab, "Monday", "30")
-    visit_week(tab, 1)
+    tab.visit("/?week=2027-03-01")
     expect tab.is_visible("These are your usual days.")
     enter_time(tab, "Monday", "60")
     tab.click(save_as_usual)
     tab.click("Replace")
-    expect mondays_of(ann) == [:free(60), :free(30), :free(60), :free(60)]
+    mondays: List<time.Day> = [8, 15, 22, 29]
+    expect mondays.map(day => ann.day(day)) == [:free(60), :free(30), :free(60), :free(60)]
 
     move_clock(168h)
-    visit_week(tab, 22)
+    tab.visit("/?week=2027-03-22")
     enter_time(tab, "Monday", "75")
     tab.click(save_as_usual)
     tab.click("Replace")
-    expect mondays_of(ann) == [:free(60), :free(30), :free(75), :free(75)]
+    expect mondays.map(day => ann.day(day)) == [:free(60), :free(30), :free(75), :free(75)]
 
-    visit_week(tab, 15)
+    tab.visit("/?week=2027-03-15")
     for _ in 0..2 { tab.click("Free on Monday") }
-    expect availability_on(ann, 15) == :free(none) and tab.value("Minutes on Monday") == ""
+    expect ann.day(15) == :free(none) and tab.value("Minutes on Monday") == ""
   })
 }
 
@@ -214,7 +184,7 @@ test "a runner can't change a workout's days, and a coach can't empty them or ch
 test "a copy keeps each workout's days, and brings none of the runner's times" with test_tabs {
   play(() => {
     (ann, bo) = (anns_week(), coached("bo"))
-    for day in 8..=14 { tick(bo, [day]) }
+    for day in 8..=14 { bo.tick([day]) }
     ann.rewrite(:intervals, Details { ..ann.workout(:intervals).details, title: "Track 6 x 800" })
     ann.coach.send(Server.coaching.copy_week(ann.id, march(1), [bo.id], march(8)))
     expect bo.week(march(8)).days.all(day => day.availability == :free(none))

@@ -1,55 +1,25 @@
-import calls { ExportCall }
 import tasks
-import test_tabs { BrowserTab, css, open_blank_tab }
-import server/scenarios { TestClient, becomes_true, move_clock, wait }
-import ./coaching { Pair, coached }
+import test_tabs { css, open_blank_tab }
+import server/scenarios { becomes_true, move_clock, wait }
 import ./main { play }
 import ./profile
 import ./samples { date, free_on, march }
-import ./weeks { board }
+import ./scenes { board, coached, enter_time, save_usual }
 
 with scenarios
-
-// Ticks these days of March.
-pub fn tick(pair: Pair, days: [time.Day]) {
-  for day in days { pair.runner.send(Server.free_days.set(march(day), true)) }
-}
-
-// Ticks a day of March, and says how long they have on it.
-pub fn tick_for(pair: Pair, day: time.Day, minutes: Minutes?) {
-  tick(pair, [day])
-  pair.runner.send(Server.free_days.set_time(march(day), minutes))
-}
-
-// The call that saves usual days, from a screen that's up to date.
-pub fn saving_usual(runner: TestClient, days: FreeDays) -> ExportCall<()> {
-  Server.free_days.set_usual(days, Seen.of(runner.send(Server.weeks.mine(none)).usual_days))
-}
-
-pub fn save_usual(runner: TestClient, days: FreeDays) { runner.send(saving_usual(runner, days)) }
-
-pub fn availability_on(pair: Pair, day: time.Day) -> Availability {
-  pair.week(march(day)).days[calendar.day_of(march(day))].availability
-}
-
-fn free_in(pair: Pair, monday: time.Day) -> List<Int> {
-  pair.week(march(monday)).days
-    .filter(day => day.availability.is_free())
-    .map(day => Int(day.date.day))
-}
 
 test "ticks from several devices at once are all kept, beside the coach's changes" {
   play(() => {
     ann = coached("ann")
     simulate(only: [], () => {
       _ = tasks.map_index(6, i => if i < 4 {
-        tick(ann, [1 + 2 * i])
+        ann.tick([1 + 2 * i])
       } else {
         ann.give(march(1), [:tempo])
       })
     })
 
-    expect free_in(ann, 1) == [1, 3, 5, 7]
+    expect ann.days() == free_on("M.W.F.S")
     expect ann.week().entries.map(entry => entry.date()) == [some(march(1)), some(march(3))]
   })
 }
@@ -59,7 +29,7 @@ test "a day can be ticked until it ends where the runner is" {
     ann = coached("ann")
     ann.runner.send(Server.profile.set_time_zone("Asia/Tokyo"))
     wait(5h)
-    tick(ann, [1])
+    ann.tick([1])
     wait(1h)
     expect ann.runner.send(Server.free_days.set(march(1), false)) fails e
       and e.message == "That day has already passed."
@@ -80,11 +50,12 @@ test "usual days fill the runner's coming weeks, but not this one or one that th
   play(() => {
     (ann, bo) = (coached("ann", [:tempo]), coached("bo"))
     for pair in [copy ann, copy bo] { pair.give(march(8), [:tempo]) }
-    tick(ann, [15])
+    ann.tick([15])
     save_usual(ann.runner, free_on(".T...S."))
     ann.give(march(22), [:tempo])
-    expect [1, 8, 15, 22].map(monday => free_in(ann, monday)) == [[], [9, 13], [15], [23, 27]]
-    expect free_in(bo, 8).is_empty()
+    expect [1, 8, 15, 22].map(day => ann.days(march(day)))
+      == [".......", ".T...S.", "M......", ".T...S."].map(free => free_on(free))
+    expect bo.days(march(8)) == free_on(".......")
   })
 }
 
@@ -96,14 +67,15 @@ test "new usual days leave alone the weeks that have begun, even those with noth
     for free in ["..W....", ".T...S."] { save_usual(ann.runner, free_on(free)) }
 
     ann.give(march(15), [:tempo])
-    expect [1, 8, 15, 22].map(monday => free_in(ann, monday)) == [[], [8, 12], [15, 19], [23, 27]]
+    expect [1, 8, 15, 22].map(day => ann.days(march(day)))
+      == [".......", "M...F..", "M...F..", ".T...S."].map(free => free_on(free))
   })
 }
 
 test "a runner who has unticked every day has their workouts dropped" {
   play(() => {
     ann = coached("ann", [:tempo])
-    tick(ann, [2])
+    ann.tick([2])
     ann.runner.send(Server.free_days.set(march(2), false))
     expect ann.week().entries[0].status == :dropped(:no_free_day)
   })
@@ -114,12 +86,12 @@ test "a runner who has unticked every day has their workouts dropped" {
 test "ticking a ticked day keeps its time, and unticking forgets it" {
   play(() => {
     ann = coached("ann")
-    tick_for(ann, 2, 45)
-    tick(ann, [2])
-    expect availability_on(ann, 2) == :free(45)
+    ann.tick_for(2, 45)
+    ann.tick([2])
+    expect ann.day(2) == :free(45)
     ann.runner.send(Server.free_days.set(march(2), false))
-    tick(ann, [2])
-    expect availability_on(ann, 2) == :free(none)
+    ann.tick([2])
+    expect ann.day(2) == :free(none)
   })
 }
 
@@ -129,14 +101,14 @@ test "a time is from 1 to 1,440 whole minutes, or blank" {
     move_clock(24h)
     times: List<Minutes?> = [1, 1_440, none, 45]
     for minutes in times {
-      tick_for(ann, 2, minutes)
-      expect availability_on(ann, 2) == :free(minutes)
+      ann.tick_for(2, minutes)
+      expect ann.day(2) == :free(minutes)
     }
 
     for text in ["0", "1441", "45.5", "-1", "60"] {
       var call = ann.runner.new_call(Server.free_days.set_time(march(2), 777))
       call.body = call.body.replace("777", text)
-      expect (call.send().status(), availability_on(ann, 2))
+      expect (call.send().status(), ann.day(2))
         == if text == "60" { (200, Availability.free(60)) } else { (400, Availability.free(45)) }
     }
   })
@@ -145,7 +117,7 @@ test "a time is from 1 to 1,440 whole minutes, or blank" {
 test "only the runner sets or clears a time, and only on a ticked day that could be unticked" {
   play(() => {
     (ann, bo) = (coached("ann", [:tempo]), coached("bo"))
-    for day in [1, 2] { tick_for(ann, day, 45) }
+    for day in [1, 2] { ann.tick_for(day, 45) }
     save_usual(ann.runner, free_on())
     move_clock(24h)
     as_it_was = ann.week()
@@ -167,7 +139,7 @@ test "only the runner sets or clears a time, and only on a ticked day that could
 test "a time that races an untick never brings its day back, or loses another day's time" {
   play(() => {
     ann = coached("ann")
-    tick(ann, [2, 3])
+    ann.tick([2, 3])
     simulate(only: [], () => {
       _ = tasks.map_index(3, i => match i {
         0 => ann.runner.send(Server.free_days.set(march(2), false))
@@ -176,16 +148,11 @@ test "a time that races an untick never brings its day back, or loses another da
       })
     })
 
-    expect (availability_on(ann, 2), availability_on(ann, 3)) == (:busy, :free(60))
+    expect (ann.day(2), ann.day(3)) == (:busy, :free(60))
   })
 }
 
 // ## Setting a time on the page
-
-pub fn enter_time(tab: BrowserTab, weekday: Str, text: Str) {
-  tab.type("Minutes on {weekday}", text)
-  tab.press("enter")
-}
 
 test "a ticked day has a field for its time until it ends, and the coach sees that time"
     with test_tabs {
@@ -205,25 +172,25 @@ test "a ticked day has a field for its time until it ends, and the coach sees th
       and not phone.is_visible("Minutes on Monday")
     expect phone.value("Minutes on Tuesday") == "1440" and phone.value("Minutes on Thursday") == ""
     enter_time(phone, "Tuesday", "")
-    expect availability_on(ann, 2) == :free(none)
+    expect ann.day(2) == :free(none)
   })
 }
 
 test "a time that isn't one is turned down, and isn't taken for a blank" with test_tabs {
   play(() => {
     ann = coached("ann")
-    tick_for(ann, 2, 45)
+    ann.tick_for(2, 45)
     tab = ann.runner.open_tab("/")
     enter_time(tab, "Tuesday", each("0", "1441", "45.5", "an hour"))
     expect tab.has_text(css("#notices"), "For Tuesday, enter whole minutes from 1 to 1440")
-    expect tab.value("Minutes on Tuesday") == "45" and availability_on(ann, 2) == :free(45)
+    expect tab.value("Minutes on Tuesday") == "45" and ann.day(2) == :free(45)
   })
 }
 
 test "a stale page can't give a time to a day that has been unticked" with test_tabs {
   play(() => {
     ann = coached("ann")
-    tick(ann, [2])
+    ann.tick([2])
     tab = ann.runner.open_tab("/")
     tab.set_network(:offline)
     ann.runner.send(Server.free_days.set(march(2), false))
@@ -232,7 +199,7 @@ test "a stale page can't give a time to a day that has been unticked" with test_
     tab.set_network(:ok)
     wait(10s)
     expect tab.has_text(css("#notices"), "That day isn't ticked, so it can't have a time.")
-    expect not tab.is_checked("Free on Tuesday") and availability_on(ann, 2) == :busy
+    expect not tab.is_checked("Free on Tuesday") and ann.day(2) == :busy
   })
 }
 
@@ -240,13 +207,13 @@ test "usual days take a time that's typed just before they're saved, even on a s
     with test_tabs {
   play(() => {
     ann = coached("ann")
-    tick_for(ann, 2, 45)
+    ann.tick_for(2, 45)
     tab = ann.runner.open_tab("/")
     tab.set_network(:late_request(1s))
     tab.type("Minutes on Tuesday", "60")
     tab.click("Make Tue my usual days and times")
     wait(10s)
-    expect [2, 9].map(day => availability_on(ann, day)) == [:free(60), :free(60)]
+    expect [2, 9].map(day => ann.day(day)) == [:free(60), :free(60)]
   })
 }
 
@@ -256,13 +223,13 @@ test "a day that has passed is saved as usual with the time that it shows" with 
     var usual = free_on(".......")
     usual[0] = :free(45)
     save_usual(ann.runner, usual)
-    tick_for(ann, 1, 20)
+    ann.tick_for(1, 20)
     move_clock(24h)
-    tick_for(ann, 6, 90)
+    ann.tick_for(6, 90)
     tab = ann.runner.open_tab("/")
     tab.click("Make Mon, Sat my usual days and times")
     tab.click("Replace")
-    expect [1, 8, 13].map(day => availability_on(ann, day)) == [:free(20), :free(20), :free(90)]
+    expect [1, 8, 13].map(day => ann.day(day)) == [:free(20), :free(20), :free(90)]
   })
 }
 
@@ -270,7 +237,7 @@ test "on a phone, a time takes one tap and its digits, and all seven fit" with t
   set_time_limit(2m)
   play(() => {
     ann = coached("ann", [:cross_train])
-    for day in 1..=7 { tick_for(ann, day, 1_440) }
+    for day in 1..=7 { ann.tick_for(day, 1_440) }
     ann.runner.open_tab("/", browser: "phone").close()
     tab = open_blank_tab(browser: "phone")
     tab.add_touch_screen()
@@ -285,6 +252,6 @@ test "on a phone, a time takes one tap and its digits, and all seven fit" with t
     tab.tap("Minutes on Monday")
     for digit in ["4", "5"] { tab.press(digit) }
     tab.tap("Minutes on Tuesday")
-    expect availability_on(ann, 1) == :free(45) and tab.is_focused("Minutes on Tuesday")
+    expect ann.day(1) == :free(45) and tab.is_focused("Minutes on Tuesday")
   })
 }

@@ -1,37 +1,18 @@
-import calls { ExportCall }
 import tasks
 import test_tabs { css }
 import server/scenarios { kill, move_clock, start, wait }
-import ../share/shown_week { Entry }
 import ../share/training { Kind }
-import ./coaching { Pair, coached }
-import ./free_days { tick }
+import ./coaching
+import ./free_days
 import ./main { play }
 import ./profile
 import ./samples { details_of, march, usual_report }
-import ./scenes { signed_in }
-import ./weeks { board }
+import ./scenes {
+  Pair, board, coached, finishing, move_to_just_before_sunday_midnight, pass_midnight, signed_in,
+  undoing,
+}
 
 with scenarios
-
-pub fn finishing(workout: Workout, day: time.Day) -> ExportCall<()> {
-  Server.logbook.finish(Seen.of(workout), march(day), usual_report)
-}
-
-// If the workout isn't finished, this names a log that was never made.
-pub fn undoing(entry: Entry, monday: Monday = march(1)) -> ExportCall<()> {
-  (date, report, logged_at) = match entry.status {
-    :done(shown) => (shown.date, copy shown.report, shown.logged_at)
-    else => (monday, copy usual_report, Moment.epoch())
-  }
-
-  Server.logbook.undo(Seen.of(WorkoutLog { workout_id: entry.workout.id, date, report, logged_at }))
-}
-
-// Logs their workout of this kind on a day of March.
-pub fn log(pair: Pair, kind: Kind, day: time.Day) {
-  pair.runner.send(finishing(pair.workout(kind, march(day)), day))
-}
 
 fn days_of(pair: Pair) -> List<Int?> {
   pair.week().entries.map(entry => entry.date().map(date => Int(date.day)))
@@ -40,8 +21,8 @@ fn days_of(pair: Pair) -> List<Int?> {
 test "a finished workout stays put through new ticks, a new order, a missed day and a restart" {
   play(() => {
     ann = coached("ann", [:tempo, :long_run])
-    tick(ann, [1, 2, 3, 4])
-    log(ann, :tempo, 1)
+    ann.tick([1, 2, 3, 4])
+    ann.log(:tempo, 1)
     ann.runner.send(Server.free_days.set(march(1), false))
     ann.coach.send(Server.coaching.move(ann.id, march(1), ann.workout(:tempo).id, none))
     expect days_of(ann) == [3, 1]
@@ -56,7 +37,7 @@ test "a coach can't change or remove a finished workout" {
   play(() => {
     ann = coached("ann", [:tempo])
     tempo = ann.workout(:tempo)
-    log(ann, :tempo, 1)
+    ann.log(:tempo, 1)
     change = Edit.of(tempo.details, details_of(:recovery))
     expect ann.coach.send(Server.coaching.update(ann.id, march(1), tempo.id, change)) fails e
       and e.message.contains("has finished that workout")
@@ -73,9 +54,9 @@ test "a workout can't be logged early, twice, in another week or by anyone else"
     expect ann.runner.send(finishing(tempo, 8)) fails e and e.kind is :not_found
     expect bo.runner.send(finishing(tempo, 1)) fails e and e.kind is :not_found
     expect ann.coach.send(finishing(tempo, 1)) fails e and e.kind is :forbidden
-    log(ann, :tempo, 1)
+    ann.log(:tempo, 1)
     wait(24h)
-    expect log(ann, :tempo, 2) fails e and e.message == "You've already logged that workout."
+    expect ann.log(:tempo, 2) fails e and e.message == "You've already logged that workout."
   })
 }
 
@@ -93,11 +74,11 @@ test "a slip can be undone for ten minutes, and a late undo spares the corrected
   play(() => {
     ann = coached("ann", [:tempo])
     wait(24h)
-    log(ann, :tempo, 2)
+    ann.log(:tempo, 2)
     first_undo = undoing(ann.week().entries[0])
     wait(9m)
     ann.runner.send(first_undo)
-    log(ann, :tempo, 1)
+    ann.log(:tempo, 1)
     expect ann.runner.send(first_undo) fails e and e.kind is :not_found
     wait(11m)
     expect ann.runner.send(undoing(ann.week().entries[0])) fails e
@@ -109,7 +90,7 @@ test "a slip can be undone for ten minutes, and a late undo spares the corrected
 test "only its runner can undo a log, or change what it says" {
   play(() => {
     (ann, bo) = (coached("ann", [:tempo]), coached("bo"))
-    log(ann, :tempo, 1)
+    ann.log(:tempo, 1)
     (id, change) =
       (ann.workout(:tempo).id, Edit.of(usual_report, Report { minutes: 1, feeling: :tough }))
     (caller, status) = each((copy bo.runner, 404), (copy ann.coach, 403))
@@ -122,10 +103,10 @@ test "only its runner can undo a log, or change what it says" {
 test "a late log clears the misses that it explains" {
   play(() => {
     ann = coached("ann", [:tempo])
-    tick(ann, [1, 2, 3, 4])
+    ann.tick([1, 2, 3, 4])
     wait(72h)
     expect ann.week().days.count(day => day.missed is not none) == 3
-    log(ann, :tempo, 2)
+    ann.log(:tempo, 2)
     expect ann.week().days.filter(day => day.missed is not none).map(day => day.date) == [march(1)]
   })
 }
@@ -134,9 +115,9 @@ test "a late log of a hard Sunday doesn't change what was missed on the Monday a
   play(() => {
     ann = coached("ann", [:long_run])
     ann.give(march(8), [:tempo, :recovery])
-    tick(ann, [8])
+    ann.tick([8])
     move_clock(8 * 24h)
-    log(ann, :long_run, 7)
+    ann.log(:long_run, 7)
     expect ann.week(march(8)).days[0].missed?.kind == :tempo
   })
 }
@@ -145,9 +126,9 @@ test "nor does undoing that log just after the Monday has ended" {
   play(() => {
     ann = coached("ann", [:long_run])
     ann.give(march(8), [:tempo, :recovery])
-    tick(ann, [8])
+    ann.tick([8])
     move_clock(7 * 24h + 14h + 55m)
-    log(ann, :long_run, 7)
+    ann.log(:long_run, 7)
     wait(8m)
     ann.runner.send(undoing(ann.week().entries[0]))
     expect ann.week(march(8)).days[0].missed?.kind == :recovery
@@ -158,12 +139,12 @@ test "a first time zone brings Sunday back, but not for a hard workout if Monday
   play(() => {
     ann = coached("ann", [:long_run, :recovery])
     ann.give(march(8), [:tempo])
-    tick(ann, [7])
+    ann.tick([7])
     move_clock(6 * 24h + 15h)
-    log(ann, :tempo, 8)
+    ann.log(:tempo, 8)
     ann.runner.send(Server.profile.set_time_zone("Pacific/Honolulu"))
     expect days_of(ann) == [none, 7]
-    log(ann, :recovery, 7)
+    ann.log(:recovery, 7)
     expect ann.week(march(8)).entries[0].date() == march(8)
   })
 }
@@ -200,7 +181,7 @@ test "a log is saved once, even if the server crashes or its disk fails" {
 test "a runner logs today's workout after a mistake, and then adds a comment" with test_tabs {
   play(() => {
     ann = coached("ann", [:tempo, :long_run])
-    tick(ann, [1, 2, 3])
+    ann.tick([1, 2, 3])
     tab = ann.runner.open_tab("/")
     expect tab.texts(css(".banner > :is(p, h2)")) == ["Today · Monday", "Tempo", "Hard · 40 min"]
     tab.click("I've done it")
@@ -226,7 +207,7 @@ test "a runner logs today's workout after a mistake, and then adds a comment" wi
 test "a runner who can't run today sees the rest of the week move" with test_tabs {
   play(() => {
     ann = coached("ann", [:tempo, :long_run])
-    tick(ann, [1, 2, 3])
+    ann.tick([1, 2, 3])
     tab = ann.runner.open_tab("/")
     tab.click("I can't run today")
     expect board(tab) == ["", "Tempo", "Rest", "", "", "", ""]
@@ -237,8 +218,8 @@ test "a runner who can't run today sees the rest of the week move" with test_tab
 test "Undo puts a workout back in the plan, and is only offered for ten minutes" with test_tabs {
   play(() => {
     ann = coached("ann", [:tempo, :recovery])
-    tick(ann, [1, 2])
-    for kind in [Kind.tempo, Kind.recovery] { log(ann, kind, 1) }
+    ann.tick([1, 2])
+    for kind in [Kind.tempo, Kind.recovery] { ann.log(kind, 1) }
     tab = ann.runner.open_tab("/")
     expect board(tab)[0] == "Tempo, Recovery" and tab.is_visible("Week complete")
     tab.click("Undo Tempo")
@@ -253,7 +234,7 @@ test "the weekend's run is logged on Monday, and a hard Sunday clears the new we
   play(() => {
     ann = coached("ann", [:long_run])
     ann.give(march(8), [:tempo])
-    tick(ann, [7, 8, 9])
+    ann.tick([7, 8, 9])
     wait(168h)
     tab = ann.runner.open_tab("/")
     tab.click("Previous week")
@@ -273,7 +254,7 @@ test "a workout that's made up is logged for today, and one in a later week can'
   play(() => {
     ann = coached("ann", [:tempo])
     ann.give(march(8), [:tempo])
-    tick(ann, [1, 2, 3])
+    ann.tick([1, 2, 3])
     wait(48h)
     tab = ann.runner.open_tab("/")
     expect tab.texts(css(".miss"))
@@ -290,7 +271,7 @@ test "a log for last week starts on the day that the workout was first suggested
     with test_tabs {
   play(() => {
     ann = coached("ann", [:tempo])
-    tick(ann, [5, 6])
+    ann.tick([5, 6])
     wait(168h)
     tab = ann.runner.open_tab("/?week=2027-03-01")
     tab.click("Log Tempo")
@@ -315,7 +296,7 @@ test "a log is for the day that its form had, however long that stays open" with
   set_time_limit(2m)
   play(() => {
     ann = coached("ann", [:tempo])
-    tick(ann, [2])
+    ann.tick([2])
     move_clock(each(2, 6, 7) * 24h)  // in the week, on its last day, or after it
     tab = ann.runner.open_tab("/?week=2027-03-01")
     tab.click("Log Tempo")
@@ -331,7 +312,7 @@ test "a log is for the day that its form had, however long that stays open" with
 test "an Undo that arrives late spares a corrected log of the same day" with test_tabs {
   play(() => {
     ann = coached("ann", [:tempo])
-    log(ann, :tempo, 1)
+    ann.log(:tempo, 1)
     (phone, laptop) = (ann.runner.open_tab("/"), signed_in("ann").open_tab("/"))
     phone.set_network(:late_request(20s))
     phone.click("Undo Tempo")
@@ -348,14 +329,13 @@ test "an Undo that arrives late spares a corrected log of the same day" with tes
 test "a log that's begun on the home page on Sunday can be sent after midnight" with test_tabs {
   play(() => {
     ann = coached("ann", [:long_run])
-    tick(ann, [7])
-    move_clock(6 * 24h + 14h + 58m)
+    ann.tick([7])
+    move_to_just_before_sunday_midnight()
     tab = ann.runner.open_tab("/")
     tab.click(each("Log Long run", "I've done it"))
     tab.type("Minutes", "95")
     tab.type("Comment for your coach", "Sore calf")
-    move_clock(4m)
-    wait(1m)
+    pass_midnight()
     tab.click("Log workout")
     expect ann.week().entries[0].status is :done(saved)
       and saved.date == march(7)
@@ -373,11 +353,11 @@ test "logging again doesn't restart the ten minutes, and nor does restarting the
   play(() => {
     ann = coached("ann", [:tempo])
     move_clock(49h)
-    log(ann, :tempo, 1)
+    ann.log(:tempo, 1)
     move_clock(4m)
     ann.runner.send(undoing(ann.week().entries[0]))
     move_clock(1m)
-    log(ann, :tempo, 2)
+    ann.log(:tempo, 2)
     (pause, is_in_time) = each((4m, true), (6m, false))
     move_clock(pause)
     kill()
@@ -399,7 +379,7 @@ test "a log that's made after its workout's ten minutes is final, as its form sa
   play(() => {
     ann = coached("ann", [:tempo, :easy_run])
     move_clock(49h)
-    log(ann, :tempo, 3)
+    ann.log(:tempo, 3)
     move_clock(1m)
     ann.runner.send(undoing(ann.week().entries[0]))
     move_clock(24h)
@@ -427,12 +407,12 @@ test "the form's words and the Undo button keep to those minutes, even with no n
   play(() => {
     ann = coached("ann", [:tempo, :hills])
     for i, kind in [Kind.tempo, Kind.hills] {
-      log(ann, kind, 1)
+      ann.log(kind, 1)
       ann.runner.send(undoing(ann.week().entries[i]))
     }
 
     move_clock(9m)
-    log(ann, :hills, 1)
+    ann.log(:hills, 1)
     (list, form) = (ann.runner.open_tab("/"), ann.runner.open_tab("/"))
     form.click("Log Tempo")
     form.set_network(each(:ok, :offline), optional: true)
@@ -448,13 +428,13 @@ test "the form's words and the Undo button keep to those minutes, even with no n
 test "a copy has its own ten minutes, and a coach's edit gives no more" {
   play(() => {
     (ann, bo) = (coached("ann", [:tempo]), coached("bo"))
-    log(ann, :tempo, 1)
+    ann.log(:tempo, 1)
     ann.runner.send(undoing(ann.week().entries[0]))
     move_clock(11m)
     ann.rewrite(:tempo, details_of(:hills))
     ann.coach.send(Server.coaching.copy_week(ann.id, march(1), [bo.id], march(1)))
-    log(ann, :hills, 1)
-    log(bo, :hills, 1)
+    ann.log(:hills, 1)
+    bo.log(:hills, 1)
     expect ann.runner.post_call(undoing(ann.week().entries[0])).status() == 400
     expect bo.runner.post_call(undoing(bo.week().entries[0])).status() == 200
   })

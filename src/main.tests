@@ -1,5 +1,5 @@
-// Scenes run the real main on a simulated network, disk and clock. `stet eval` looks for `play`
-// here.
+// Scenes run the real main on a simulated network, disk and clock. `play` is here, and not in
+// scenes.tests, because this is where stet eval looks for it.
 import server/scenarios
 import ./scenes { joined }  // so that stet eval has it
 

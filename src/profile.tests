@@ -1,10 +1,9 @@
 import test_tabs { BrowserTab, css, open_blank_tab }
 import server/scenarios { move_clock }
-import ./coaching { coached }
-import ./free_days { tick }
+import ./free_days
 import ./main { play }
 import ./samples { date, march }
-import ./scenes { joined, sign_in_by_form }
+import ./scenes { coached, joined, sign_in_by_form }
 
 with scenarios
 
@@ -33,7 +32,7 @@ test "a runner can't erase yesterday's miss by way of a time zone where it's sti
   play(() => {
     ann = coached("ann", [:tempo])
     ann.runner.send(Server.profile.set_time_zone("Europe/London"))
-    tick(ann, [1, 3])
+    ann.tick([1, 3])
     move_clock(23h)
     ann.runner.send(Server.profile.set_time_zone("Pacific/Honolulu"))
     _ = ann.runner.post_call(Server.free_days.set(march(1), false))

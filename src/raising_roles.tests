@@ -1,11 +1,10 @@
 // People asks before it raises anyone's role.
 import test_tabs { BrowserTab, css }
 import server/scenarios { TestClient, checkpoint, wait }
-import ./coaching { coached }
 import ./main { play }
 import ./people
 import ./roles { Role }
-import ./scenes { invited, signed_in }
+import ./scenes { coached, invited, signed_in }
 
 with scenarios, test_tabs
 

@@ -6,13 +6,12 @@ import ../share/availability { Availability }
 import ../share/calendar { Day, Monday }
 import ../share/shown_week { Status }
 import ../share/training { Details, Kind, Minutes, Weekdays, Workout }
-import ./coaching { Pair, coached }
-import ./free_days { saving_usual }
-import ./logbook { finishing, undoing }
+import ./coaching
+import ./free_days
 import ./main { play }
 import ./model { Model, Outcome, Run, WeekIndex }
 import ./samples { details_of, march }
-import ./scenes { signed_in }
+import ./scenes { Pair, coached, finishing, saving_usual, signed_in, undoing }
 
 type Pick = Int where 0 <= it <= 5
 type Days = any_day | one(Day) | two(Day, Day)

@@ -2,14 +2,12 @@ import calls { Edit }
 import test_tabs { BrowserTab, css }
 import server/scenarios { becomes_true, consistently, move_clock, wait }
 import ../share/training { Details, Kind }
-import ./coaching { coached }
-import ./free_days { tick }
-import ./logbook { log }
+import ./free_days
 import ./main { play }
 import ./people
 import ./profile
 import ./samples { details_of, march }
-import ./scenes { invited, joined, signed_in }
+import ./scenes { coached, invited, joined, signed_in }
 
 with scenarios
 
@@ -20,8 +18,8 @@ test "a coach lands on every runner's reshaped week, which follows their changes
       coached("ann", [:tempo, :easy_run, :long_run, :recovery, :strength]),
     )
     _ = (joined("cy"), invited("di", :coach))
-    tick(ann, [1, 2, 4])
-    log(ann, :tempo, 1)
+    ann.tick([1, 2, 4])
+    ann.log(:tempo, 1)
     wait(48h)
 
     tab = ann.coach.open_tab("/")
@@ -33,8 +31,8 @@ test "a coach lands on every runner's reshaped week, which follows their changes
     expect tab.texts(css(".lost")) == ["Long run", "Recovery", "Strength"]
     expect tab.texts(css(".stats dd")) == ["1", "1", "3", "1", "1"]
 
-    tick(ann, [6])
-    tick(bo, [3])
+    ann.tick([6])
+    bo.tick([3])
     expect becomes_true(5s, () => tab.texts(css(".stats dd")) == ["1", "3", "2", "1", "0"])
     tab.click("Following week")
     expect tab.texts(css(".stats dd")) == ["0", "0", "0", "3", "0"]
@@ -95,7 +93,7 @@ test "a coach's open screen follows midnight where the runner is" with test_tabs
   play(() => {
     ann = coached("ann", [:tempo])
     ann.runner.send(Server.profile.set_time_zone("Asia/Tokyo"))
-    tick(ann, [1])
+    ann.tick([1])
     tab = ann.coach.open_tab("/runners")
     expect tab.texts(css(".lost")).is_empty()
     move_clock(6h)
@@ -119,8 +117,8 @@ test "the table sorts by how many workouts were dropped, and finds a runner by n
     with test_tabs {
   play(() => {
     (ann, bo) = (coached("ann", [:tempo, :hills]), coached("bo", [:tempo, :easy_run, :recovery]))
-    tick(ann, [1])
-    tick(bo, [1, 2, 3])
+    ann.tick([1])
+    bo.tick([1, 2, 3])
     tab = ann.coach.open_tab("/runners")
     tab.click(css("th:last-child button"))
     expect tab.texts(css("tbody a")) == ["bo", "ann"]
@@ -134,7 +132,7 @@ test "the table gives each workout's whole title, which takes no room from the d
   set_time_limit(2m)
   play(() => {
     (ann, width) = (coached("ann", [:tempo, :easy_run, :hills]), each(1280, 800, 360))
-    tick(ann, [1, 2])
+    ann.tick([1, 2])
     tab = ann.coach.open_tab("/runners")
     tab.resize(width, 800)
     widths = tab.bounding_boxes(css("td.day-cell")).map(cell => cell.width)
@@ -219,7 +217,7 @@ test "the longest address is shown whole, and takes no room from the days" with 
   set_time_limit(2m)
   play(() => {
     (ann, width) = (coached("ann", [:tempo, :easy_run]), each(1280, 360))
-    tick(ann, [1, 2, 3])
+    ann.tick([1, 2, 3])
     tab = ann.coach.open_tab("/runners")
     tab.resize(width, 800)
     widths = tab.bounding_boxes(css("td.day-cell")).map(cell => cell.width)

@@ -2,10 +2,9 @@
 import test_tabs { BrowserTab }
 import server/scenarios { wait }
 import ../share/training { Details, Kind }
-import ./coaching { Pair, coached }
-import ./fitting { add }
 import ./main { play }
-import ./samples { details_of }
+import ./samples { details_of, march }
+import ./scenes { Pair, coached }
 
 with scenarios, test_tabs
 
@@ -41,7 +40,7 @@ test "a typed title is kept even if it names a kind, and a blank one follows the
 test "a saved title is kept unless it's the name of its own kind" {
   play(() => {
     bo = coached("bo", [:intervals])
-    add(bo, 1, Details { ..details_of(:cross_train), title: "Recovery" })
+    bo.give_one(march(1), Details { ..details_of(:cross_train), title: "Recovery" })
     tab = bo.coach.open_tab("/runners/{bo.id}")
     tab.click("Edit Recovery")
     choose(tab, [:recovery, :easy_run])
@@ -57,7 +56,7 @@ test "a title that's saved elsewhere while the form is open counts as it's saved
   play(() => {
     (was, becomes, expected) = each(("Tempo", "Hills", "Hills"), ("Hills", "Tempo", "Long run"))
     bo = coached("bo")
-    add(bo, 1, Details { ..details_of(:tempo), title: was })
+    bo.give_one(march(1), Details { ..details_of(:tempo), title: was })
     tab = bo.coach.open_tab("/runners/{bo.id}")
     tab.click("Edit {was}")
     bo.rewrite(:tempo, Details { ..details_of(:tempo), title: becomes })
@@ -98,7 +97,7 @@ test "no choice of kind replaces the coach's own title, and any other follows it
     if edited is some((choice, words)) and words is :name_of(_) | :other {
       title = text_of(words)
       (is_own, button) = (words != :name_of(choice), "Edit {title}")
-      add(bo, 1, Details { ..details_of(choice.kind), title })
+      bo.give_one(march(1), Details { ..details_of(choice.kind), title })
     }
 
     tab = bo.coach.open_tab("/runners/{bo.id}")

@@ -1,12 +1,12 @@
 import test_tabs { css }
 import server/scenarios { TestClient, move_clock, wait }
-import ./coaching { Pair, coached }
-import ./free_days { tick }
-import ./logbook { log }
+import ./coaching
+import ./free_days
 import ./main { play }
 import ./people
 import ./profile
 import ./samples { details_of, march }
+import ./scenes { Pair, coached }
 import ./squad
 
 with scenarios
@@ -16,11 +16,11 @@ with scenarios
 fn two_weeks() -> (Pair, Pair) {
   (ann, bo) =
     (coached("ann", [:long_run, :tempo, :hills]), coached("bo", [:tempo, :hills, :strength]))
-  log(ann, :long_run, 1)
-  log(bo, :tempo, 1)
+  ann.log(:long_run, 1)
+  bo.log(:tempo, 1)
   ann.give(march(8), [:hills])
   bo.give(march(8), [:tempo, :hills])
-  tick(bo, [9])
+  bo.tick([9])
   move_clock(168h)
   (ann, bo)
 }
@@ -97,7 +97,7 @@ test "the screen says when there's nothing to count or nothing dropped, and is o
   play(() => {
     ann = coached("ann", [:tempo])
     expect ann.coach.open_tab("/falling-out").has_text(css(".empty"), "There's nothing to count")
-    tick(ann, [1])
+    ann.tick([1])
     expect ann.coach.open_tab("/falling-out").is_visible("Nothing has fallen out")
     expect ann.runner.send(Server.trends.by_kind(8, none)) fails e and e.kind is :forbidden
   })

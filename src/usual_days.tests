@@ -2,15 +2,16 @@
 import tasks
 import test_tabs { BrowserTab, css }
 import server/scenarios { move_clock, wait }
-import ../share/availability { Availability, FreeDays }
+import ../share/availability { FreeDays }
 import ../share/calendar { Day, all_days }
 import ../share/training { Minutes }
-import ./coaching { Pair, coached }
-import ./free_days { availability_on, save_usual, saving_usual, tick }
+import ./free_days
 import ./main { play }
 import ./samples { free_on, march }
-import ./week_off { ann_with_two_weeks, anns_usual, days_in }
-import ./weeks { board }
+import ./scenes {
+  Pair, ann_with_two_weeks, anns_usual, board, coached, move_to_just_before_sunday_midnight,
+  pass_midnight, save_usual, saving_usual,
+}
 
 with scenarios, test_tabs
 
@@ -83,7 +84,7 @@ test "a runner's first usual days are saved with no question" {
     expect under_the_days(tab).is_empty()
     tab.click("Free on Tuesday")
     tab.click("Make Tue my usual days")
-    expect tab.count(css("dialog")) == 0 and days_in(bo, march(8)) == free_on(".T.....")
+    expect tab.count(css("dialog")) == 0 and bo.days(march(8)) == free_on(".T.....")
   })
 }
 
@@ -99,14 +100,14 @@ test "a time that has only just been typed brings the button, and is in the ques
     expect asks_to_replace(tab, anns_usual_in_words, new_days)
     tab.click("Replace")
     wait(20s)
-    expect [2, 9, 16].map(day => availability_on(ann, day)) == [:free(60), :free(30), :free(30)]
+    expect [2, 9, 16].map(day => ann.day(day)) == [:free(60), :free(30), :free(30)]
   })
 }
 
 test "a page that's behind doesn't replace usual days that it never asked about" {
   play(() => {
     bo = coached("bo")
-    tick(bo, [2])
+    bo.tick([2])
     had_some = each(false, true)
     if had_some { save_usual(bo.runner, free_on("M......")) }
     tab = bo.runner.open_tab("/")
@@ -153,14 +154,13 @@ test "a time that's typed and never saved stops counting once its field has gone
 test "the question closes at Sunday midnight and says so, and the usual days stay" {
   play(() => {
     ann = ann_with_two_weeks()
-    tick(ann, [7])
-    if each(false, true) { tick(ann, [14]) }  // The new week may or may not have the same button.
-    move_clock(6 * 24h + 14h + 58m)
+    ann.tick([7])
+    if each(false, true) { ann.tick([14]) }  // The new week may or may not have the same button.
+    move_to_just_before_sunday_midnight()
     tab = ann.runner.open_tab("/")
     tab.click("Make Mon, Tue, Thu, Sat, Sun my usual days and times")
     expect tab.is_visible("Replace your usual days?")
-    move_clock(4m)
-    wait(1m)
+    pass_midnight()
     expect tab.count(css("dialog")) == 0
     expect tab.has_text(css("#notices"), "This page changed before you could answer")
     expect ann.week().usual_days == anns_usual

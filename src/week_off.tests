@@ -5,39 +5,18 @@ import server/scenarios { move_clock, wait }
 import ../share/availability { Availability, FreeDays }
 import ../share/calendar { Monday }
 import ../share/shown_week { Status }
-import ./coaching { Pair, coached }
-import ./fitting { add, expect_both_see }
-import ./free_days { enter_time, save_usual, tick, tick_for }
-import ./logbook { log }
+import ./free_days
 import ./main { play }
-import ./samples { date, details_of, free_on, march }
+import ./samples { date, free_on, march }
+import ./scenes {
+  Pair, ann_with_two_weeks, anns_usual, board, coached, enter_time,
+  move_to_just_before_sunday_midnight, pass_midnight, save_usual,
+}
 import ./trends
-import ./weeks { board }
 
 with scenarios
 
-pub const anns_usual: FreeDays = [:free(45), :free(60), :busy, :free(45), :busy, :free(none), :busy]
 const no_days: FreeDays = [Availability.busy; 7]
-
-// The owner's example. Ann has ticked this week and saved it as usual, and the weeks of March 1 and
-// 8 have the same three workouts.
-pub fn ann_with_two_weeks() -> Pair {
-  ann = coached("ann")
-  for (day, minutes) in [(1, 45), (2, 60), (4, 45)] { tick_for(ann, day, minutes) }
-  tick(ann, [6])
-  save_usual(ann.runner, anns_usual)
-  for monday in [1, 8] {
-    add(ann, monday, details_of(:long_run, minutes: 120, days: [5, 6]))
-    add(ann, monday, details_of(:intervals, minutes: 60))
-    add(ann, monday, details_of(:easy_run, minutes: 40))
-  }
-
-  ann
-}
-
-pub fn days_in(pair: Pair, monday: Monday) -> List<Availability> {
-  pair.week(monday).days.map(day => day.availability)
-}
 
 fn statuses_in(pair: Pair, monday: Monday) -> List<Status> {
   pair.week(monday).entries.map(entry => entry.status)
@@ -46,11 +25,11 @@ fn statuses_in(pair: Pair, monday: Monday) -> List<Status> {
 test "a week off in midweek leaves the days that have passed, and what was missed on them" {
   play(() => {
     ann = ann_with_two_weeks()
-    log(ann, :easy_run, 1)
+    ann.log(:easy_run, 1)
     move_clock(72h)
     as_it_was = ann.week()
     ann.runner.send(Server.free_days.take_week_off(march(1)))
-    expect days_in(ann, march(1)) == [:free(45), :free(60), :busy, :busy, :busy, :busy, :busy]
+    expect ann.days(march(1)) == [:free(45), :free(60), :busy, :busy, :busy, :busy, :busy]
     expect ann.week().days[..3] == as_it_was.days[..3]
     expect ann.week().days[1].missed?.title == "Intervals"
     expect statuses_in(ann, march(1))[..2] == [:dropped(:no_free_day), :dropped(:no_free_day)]
@@ -61,9 +40,9 @@ test "a runner can still log a workout in a week off" {
   play(() => {
     ann = ann_with_two_weeks()
     ann.runner.send(Server.free_days.take_week_off(march(1)))
-    log(ann, :intervals, 1)
+    ann.log(:intervals, 1)
     expect ann.week().entries.map(entry => entry.is_done()) == [false, true, false]
-    expect days_in(ann, march(1)) == no_days
+    expect ann.days(march(1)) == no_days
   })
 }
 
@@ -79,7 +58,7 @@ test "usual days in midweek are those saved now, and leave the days that have pa
 
     // It has begun, so it doesn't follow a later change.
     save_usual(ann.runner, free_on())
-    expect days_in(ann, march(8))
+    expect ann.days(march(8))
       == [:free(45), :free(60), :free(none), :busy, :busy, :busy, :free(none)]
   })
 }
@@ -109,16 +88,16 @@ test "only a runner takes a week off or puts it back, from this one to 26 weeks 
     }
 
     ann.runner.send(Server.free_days.take_week_off(date("2027-08-30")))
-    expect days_in(ann, date("2027-08-30")) == no_days
+    expect ann.days(date("2027-08-30")) == no_days
     ann.runner.send(Server.free_days.use_usual(date("2027-08-30")))
-    expect days_in(ann, date("2027-08-30")) == anns_usual
+    expect ann.days(date("2027-08-30")) == anns_usual
   })
 }
 
 test "a runner with no usual days can't use them" {
   play(() => {
     bo = coached("bo", [:tempo])
-    tick(bo, [2])
+    bo.tick([2])
     if each(false, true) { save_usual(bo.runner, no_days) }
     as_it_was = bo.week()
     expect bo.runner.send(Server.free_days.use_usual(march(1))) fails e
@@ -130,7 +109,7 @@ test "a runner with no usual days can't use them" {
 test "new usual days that race both buttons fill the week that's put back, and not the week off" {
   play(() => {
     ann = ann_with_two_weeks()
-    tick(ann, [17])
+    ann.tick([17])
     simulate(only: [], () => {
       _ = tasks.map_index(4, i => match i {
         0 => ann.runner.send(Server.free_days.take_week_off(march(8)))
@@ -140,7 +119,7 @@ test "new usual days that race both buttons fill the week that's put back, and n
       })
     })
 
-    expect days_in(ann, march(8)) == no_days and days_in(ann, march(15)) == free_on("..W...S")
+    expect ann.days(march(8)) == no_days and ann.days(march(15)) == free_on("..W...S")
     expect ann.kinds(march(8)) == [:long_run, :intervals, :easy_run, :tempo]
   })
 }
@@ -182,7 +161,7 @@ test "a week off asks first, and then drops that week's workouts and no other's"
     agree_to(tab, off)
     expect tab.count(css(".day :checked")) == 0 and offered(tab) == [usual]
     dropped: List<Text> = ["Long run", no_day, "Intervals", no_day, "Easy run", no_day]
-    expect_both_see(ann, ["", "", "", "", "", "", ""], dropped: dropped, monday: 8)
+    ann.expect_both_see(["", "", "", "", "", "", ""], dropped: dropped, monday: march(8))
     table = ann.coach.open_tab("/runners?week=2027-03-08")
     expect table.texts(css(".runner small")) == ["0 of 3 done"]
     expect ann.week(march(1)) == as_they_were[0] and ann.week(march(15)) == as_they_were[2]
@@ -198,7 +177,7 @@ test "a week off stays off until it's put back, and then follows the usual days"
     tab.click(usual)
     expect tab.is_visible("Use your usual days for Mar 8 – Mar 14, 2027?")
     tab.click("Cancel")
-    expect days_in(ann, march(8)) == no_days
+    expect ann.days(march(8)) == no_days
 
     agree_to(tab, usual)
     expect board(tab) == ["", "", "Intervals", "", "", "", "Long run"] and offered(tab) == [off]
@@ -210,7 +189,7 @@ test "a week off stays off until it's put back, and then follows the usual days"
 
     // Its days are the usual ones, but it wouldn't follow them.
     expect offered(tab) == [off, usual]
-    expect_both_see(ann, ["", "", "Intervals", "", "Easy run", "", "Long run"], monday: 8)
+    ann.expect_both_see(["", "", "Intervals", "", "Easy run", "", "Long run"], monday: march(8))
   })
 }
 
@@ -220,7 +199,7 @@ test "a day that's ticked in a week off has no limit, and brings both buttons" w
     tab.click("Free on Tuesday")
     expect tab.value("Minutes on Tuesday") == "" and offered(tab) == [off, usual]
     dropped: List<Text> = ["Long run", "None of its days is still free.", "Easy run", no_day]
-    expect_both_see(ann, ["", "Intervals", "", "", "", "", ""], dropped: dropped, monday: 8)
+    ann.expect_both_see(["", "Intervals", "", "", "", "", ""], dropped: dropped, monday: march(8))
   })
 }
 
@@ -231,17 +210,17 @@ fn falling_out(pair: Pair) -> Int {
 test "a log outlasts both buttons, and the drops only count while the week is off" with test_tabs {
   play(() => {
     ann = ann_with_two_weeks()
-    log(ann, :easy_run, 1)
+    ann.log(:easy_run, 1)
     (as_it_was, tab) = (ann.week().entries[2].status, ann.runner.open_tab("/"))
     expect offered(tab) == [off]
     agree_to(tab, off)
     dropped: List<Text> = ["Long run", no_day, "Intervals", no_day]
-    expect_both_see(ann, ["Easy run", "", "", "", "", "", ""], dropped: dropped)
+    ann.expect_both_see(["Easy run", "", "", "", "", "", ""], dropped: dropped)
     expect falling_out(ann) == 2
 
     agree_to(tab, usual)
     expect tab.value("Minutes on Monday") == "45" and falling_out(ann) == 0
-    expect_both_see(ann, ["Easy run", "Intervals", "", "Rest", "", "Long run", ""])
+    ann.expect_both_see(["Easy run", "Intervals", "", "Rest", "", "Long run", ""])
     expect ann.week().entries[2].status == as_it_was
   })
 }
@@ -268,7 +247,7 @@ test "the buttons are only on the runner's own screen, and on weeks that they ca
     ann = ann_with_two_weeks()
     tab = ann.runner.open_tab("/?week=2027-08-30")
     for button in [off, usual] { agree_to(tab, button) }
-    expect days_in(ann, date("2027-08-30")) == anns_usual
+    expect ann.days(date("2027-08-30")) == anns_usual
     for monday in ["2027-09-06", "2027-02-22"] {
       tab.visit("/?week={monday}")
       expect offered(tab).is_empty()
@@ -282,17 +261,16 @@ test "a question closes at Sunday midnight and says so, and the new week is left
     with test_tabs {
   play(() => {
     ann = ann_with_two_weeks()
-    tick(ann, [7])
-    if each(false, true) { tick(ann, [10]) }  // The new week may or may not have the same button.
-    move_clock(6 * 24h + 14h + 58m)
-    (as_it_was, tab) = (days_in(ann, march(8)), ann.runner.open_tab("/"))
+    ann.tick([7])
+    if each(false, true) { ann.tick([10]) }  // The new week may or may not have the same button.
+    move_to_just_before_sunday_midnight()
+    (as_it_was, tab) = (ann.days(march(8)), ann.runner.open_tab("/"))
     tab.click(each(off, usual))
     expect tab.has_text(css("dialog"), "the week's days from today on")
-    move_clock(4m)
-    wait(1m)
+    pass_midnight()
     expect tab.count(css("dialog")) == 0
     expect tab.has_text(css("#notices"), "This page changed before you could answer")
-    expect days_in(ann, march(8)) == as_it_was
+    expect ann.days(march(8)) == as_it_was
   })
 }
 
@@ -311,14 +289,14 @@ test "going back to another week closes the question, and changes neither" with 
 test "a time that's still being saved doesn't outlast either button" with test_tabs {
   play(() => {
     (ann, button) = (ann_with_two_weeks(), each(off, usual))
-    tick(ann, [10])
+    ann.tick([10])
     tab = ann.runner.open_tab("/?week=2027-03-08")
     tab.set_network(:late_request(5s))
     enter_time(tab, "Monday", "30")
     tab.set_network(:ok)
     agree_to(tab, button)
     wait(20s)
-    expect days_in(ann, march(8)) == if button == off { no_days } else { anns_usual }
+    expect ann.days(march(8)) == if button == off { no_days } else { anns_usual }
     expect ann.week(march(8)).has_own_days == (button == off)
   })
 }

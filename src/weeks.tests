@@ -1,12 +1,13 @@
-import test_tabs { BrowserTab, css, open_tab }
+import test_tabs { css, open_tab }
 import server/scenarios { anonymous, move_clock, wait }
 import ../share/training { Details, Report }
-import ./coaching { Pair, coached }
-import ./free_days { save_usual, tick }
-import ./logbook { log }
+import ./coaching
 import ./main { play }
 import ./samples { date, details_of, free_on, march }
-import ./scenes { join_by_form, joined }
+import ./scenes {
+  Pair, board, coached, join_by_form, joined, move_to_just_before_sunday_midnight, pass_midnight,
+  save_usual,
+}
 import ./trends
 
 with scenarios
@@ -46,15 +47,6 @@ test "a coach sees a runner's week, and another runner doesn't" {
 
 // ## What the runner's screen shows
 
-// What's on each of the seven days, as "Tempo", "missed Tempo", "Rest" or "" for a busy day.
-pub fn board(tab: BrowserTab) -> List<Text> {
-  List.filled_by(7, day => {
-    titles = tab.texts(css(".day:nth-child({day + 1}) :is(strong, .rest)"))
-    missed = tab.texts(css(".day:nth-child({day + 1}) s")).map(title => "missed {title}")
-    (titles + missed).join(", ")
-  })
-}
-
 test "ticking days places the workouts, and lists those that don't fit" with test_tabs {
   play(() => {
     tab = coached("ann", [:long_run, :tempo, :hills, :easy_run, :recovery]).runner.open_tab("/")
@@ -82,7 +74,7 @@ test "ticking days places the workouts, and lists those that don't fit" with tes
 test "a screen that's left open reshapes the week when a workout is missed" with test_tabs {
   play(() => {
     ann = coached("ann", [:tempo, :easy_run, :recovery])
-    tick(ann, [1, 3, 4])
+    ann.tick([1, 3, 4])
     tab = ann.runner.open_tab("/")
     expect board(tab) == ["Tempo", "", "Easy run", "Recovery", "", "", ""]
     move_clock(15h)
@@ -99,7 +91,7 @@ test "a screen that's left open reshapes the week when a workout is missed" with
 test "a day only counts as missed for the workout that it had at the time" with test_tabs {
   play(() => {
     ann = coached("ann")
-    tick(ann, [1, 2, 3, 4, 5])
+    ann.tick([1, 2, 3, 4, 5])
     wait(24h)
     ann.give(march(1), [:tempo, :easy_run])
     wait(24h)
@@ -113,7 +105,7 @@ test "next week starts from the usual days, and keeps clear of a hard Sunday" wi
   play(() => {
     ann = coached("ann", [:easy_run, :recovery, :long_run])
     ann.give(march(8), [:tempo, :strength])
-    tick(ann, [1, 2, 7])
+    ann.tick([1, 2, 7])
     tab = ann.runner.open_tab("/")
     tab.click("Make Mon, Tue, Sun my usual days")
     tab.click("Following week")
@@ -139,13 +131,9 @@ test "each screen fits a phone, even with a title that's one long word" with tes
   set_time_limit(2m)
   play(() => {
     ann = coached("ann", [:tempo])
-    ann.coach.send(Server.coaching.add(ann.id, march(1), Details {
-      ..details_of(:hills),
-      title: "W".repeat(60),
-    }))
-
-    tick(ann, [1, 3])
-    log(ann, :tempo, 1)
+    ann.give_one(march(1), Details { ..details_of(:hills), title: "W".repeat(60) })
+    ann.tick([1, 3])
+    ann.log(:tempo, 1)
     (phone, coach_phone) = (ann.runner.open_tab("/"), ann.coach.open_tab("/"))
     phone.resize(360, 800)
     expect not phone.overflows_horizontally(css("html"))
@@ -162,7 +150,7 @@ test "a usual day that passed with no tick isn't among those offered in midweek"
     ann = coached("ann", [:tempo])
     save_usual(ann.runner, free_on("M...F.."))
     wait(24h)
-    tick(ann, [6])
+    ann.tick([6])
     expect ann.runner.open_tab("/").is_visible("Make Sat my usual days")
   })
 }
@@ -171,7 +159,7 @@ test "a click that misses a form doesn't throw away what's typed in it" with tes
   set_time_limit(2m)
   play(() => {
     ann = coached("ann", [:tempo, :hills])
-    log(ann, :tempo, 1)
+    ann.log(:tempo, 1)
     (client, path, button, field) = each(
       (copy ann.runner, Text("/"), "Log Hills", "Comment for your coach"),
       (copy ann.runner, Text("/"), "Edit your log of Tempo", "Comment for your coach"),
@@ -197,8 +185,8 @@ test "every form outlasts the turn of the week, and stays with the week that it 
   play(() => {
     ann = coached("ann", [:tempo, :hills])
     ann.give(march(8), [:recovery])
-    log(ann, :tempo, 1)
-    move_clock(6 * 24h + 14h + 58m)
+    ann.log(:tempo, 1)
+    move_to_just_before_sunday_midnight()
     (button, field, send) = each(
       ("Log Hills", "Comment for your coach", "Log workout"),
       ("Edit your log of Tempo", "Comment for your coach", "Save"),
@@ -211,8 +199,7 @@ test "every form outlasts the turn of the week, and stays with the week that it 
     tab.click(button)
     tab.type(field, "2027-03-15")
     if send != "Copy" { tab.type("Minutes", "95") }
-    move_clock(4m)
-    wait(1m)
+    pass_midnight()
     expect tab.is_visible(field) and tab.value(field) == "2027-03-15"
 
     tab.click(send)
@@ -234,7 +221,7 @@ test "every form outlasts the turn of the week, and stays with the week that it 
 test "a form that outlasts its week still follows changes to that week" with test_tabs {
   play(() => {
     ann = coached("ann", [:tempo])
-    move_clock(6 * 24h + 14h + 58m)
+    move_to_just_before_sunday_midnight()
     tab = ann.runner.open_tab("/")
     tab.set_network(:offline)
     tab.click("Log Tempo")
@@ -264,7 +251,7 @@ test "going back to another week still closes a form" with test_tabs {
 // It's Thursday. Ann missed Tempo on Monday, and the Recovery that it was eased into on Wednesday.
 fn with_an_eased_tempo() -> Pair {
   ann = coached("ann", [:tempo])
-  tick(ann, [1, 3, 5])
+  ann.tick([1, 3, 5])
   move_clock(24h)
   ann.rewrite(:tempo, details_of(:recovery))
   move_clock(48h)
@@ -301,7 +288,7 @@ test "a coach's edit changes the plan, and not what was missed" with test_tabs {
 test "a late log of an edited workout hides only that day's miss" with test_tabs {
   play(() => {
     ann = with_an_eased_tempo()
-    log(ann, :recovery, 3)
+    ann.log(:recovery, 3)
     tab = ann.runner.open_tab("/")
     expect board(tab) == ["missed Tempo", "", "Recovery", "", "Rest", "", ""]
     expect tab.texts(css(".tile.done strong")) == ["Recovery"]
@@ -313,7 +300,7 @@ test "a miss with a long title fits a desk and a phone" with test_tabs {
   play(() => {
     ann = coached("ann", [:tempo])
     ann.rewrite(:tempo, Details { ..details_of(:tempo), title: "W".repeat(60) })
-    tick(ann, [1, 2, 3])
+    ann.tick([1, 2, 3])
     move_clock(48h)
     tab = ann.coach.open_tab("/runners")
     for width in [1280, 360] {
