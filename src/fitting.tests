@@ -3,7 +3,7 @@ import calls { Edit, Seen }
 import test_tabs { css }
 import time
 import server/scenarios { move_clock }
-import ../share/training { Details, Minutes, Report }
+import ../share/training { Details, Report }
 import ./coaching
 import ./logbook
 import ./main { play }
@@ -126,36 +126,6 @@ test "a Sunday that's too short for its hard workout frees the Monday after it" 
     too_short = "It needs 120 minutes, and the most it could have had is 60."
     ann.expect_both_see(rests, dropped: ["Long run", too_short])
     ann.expect_both_see([Text("Tempo")] + rests[1..], monday: march(8))
-  })
-}
-
-test "usual times fill the coming weeks, apart from one whose time was set by hand" with test_tabs {
-  play(() => {
-    ann = coached("ann")
-    (tab, save_as_usual) = (ann.runner.open_tab("/"), "Make Mon, Sat my usual days and times")
-    for day in ["Monday", "Saturday"] { tab.click("Free on {day}") }
-    enter_time(tab, "Monday", "45")
-    tab.click(save_as_usual)
-    tab.visit("/?week=2027-03-15")
-    enter_time(tab, "Monday", "30")
-    tab.visit("/?week=2027-03-01")
-    expect tab.is_visible("These are your usual days.")
-    enter_time(tab, "Monday", "60")
-    tab.click(save_as_usual)
-    tab.click("Replace")
-    mondays: List<time.Day> = [8, 15, 22, 29]
-    expect mondays.map(day => ann.day(day)) == [:free(60), :free(30), :free(60), :free(60)]
-
-    move_clock(168h)
-    tab.visit("/?week=2027-03-22")
-    enter_time(tab, "Monday", "75")
-    tab.click(save_as_usual)
-    tab.click("Replace")
-    expect mondays.map(day => ann.day(day)) == [:free(60), :free(30), :free(75), :free(75)]
-
-    tab.visit("/?week=2027-03-15")
-    for _ in 0..2 { tab.click("Free on Monday") }
-    expect ann.day(15) == :free(none) and tab.value("Minutes on Monday") == ""
   })
 }
 

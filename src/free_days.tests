@@ -46,32 +46,6 @@ test "nobody ticks a day that's years away, and a coach has no days to tick" {
   })
 }
 
-test "usual days fill the runner's coming weeks, but not this one or one that they've ticked" {
-  play(() => {
-    (ann, bo) = (coached("ann", [:tempo]), coached("bo"))
-    for pair in [copy ann, copy bo] { pair.give(march(8), [:tempo]) }
-    ann.tick([15])
-    save_usual(ann.runner, free_on(".T...S."))
-    ann.give(march(22), [:tempo])
-    expect [1, 8, 15, 22].map(day => ann.days(march(day)))
-      == [".......", ".T...S.", "M......", ".T...S."].map(free => free_on(free))
-    expect bo.days(march(8)) == free_on(".......")
-  })
-}
-
-test "new usual days leave alone the weeks that have begun, even those with nothing saved" {
-  play(() => {
-    ann = coached("ann")
-    save_usual(ann.runner, free_on("M...F.."))
-    move_clock(16 * 24h)
-    for free in ["..W....", ".T...S."] { save_usual(ann.runner, free_on(free)) }
-
-    ann.give(march(15), [:tempo])
-    expect [1, 8, 15, 22].map(day => ann.days(march(day)))
-      == [".......", "M...F..", "M...F..", ".T...S."].map(free => free_on(free))
-  })
-}
-
 test "a runner who has unticked every day has their workouts dropped" {
   play(() => {
     ann = coached("ann", [:tempo])
@@ -200,36 +174,6 @@ test "a stale page can't give a time to a day that has been unticked" with test_
     wait(10s)
     expect tab.has_text(css("#notices"), "That day isn't ticked, so it can't have a time.")
     expect not tab.is_checked("Free on Tuesday") and ann.day(2) == :busy
-  })
-}
-
-test "usual days take a time that's typed just before they're saved, even on a slow network"
-    with test_tabs {
-  play(() => {
-    ann = coached("ann")
-    ann.tick_for(2, 45)
-    tab = ann.runner.open_tab("/")
-    tab.set_network(:late_request(1s))
-    tab.type("Minutes on Tuesday", "60")
-    tab.click("Make Tue my usual days and times")
-    wait(10s)
-    expect [2, 9].map(day => ann.day(day)) == [:free(60), :free(60)]
-  })
-}
-
-test "a day that has passed is saved as usual with the time that it shows" with test_tabs {
-  play(() => {
-    ann = coached("ann")
-    var usual = free_on(".......")
-    usual[0] = :free(45)
-    save_usual(ann.runner, usual)
-    ann.tick_for(1, 20)
-    move_clock(24h)
-    ann.tick_for(6, 90)
-    tab = ann.runner.open_tab("/")
-    tab.click("Make Mon, Sat my usual days and times")
-    tab.click("Replace")
-    expect [1, 8, 13].map(day => ann.day(day)) == [:free(20), :free(20), :free(90)]
   })
 }
 

@@ -1,6 +1,8 @@
-// What the page says of a runner's usual days, and how it saves them.
+// Saving a runner's usual days, and what the page says of them. week_off.tests puts a week back on
+// them.
 import tasks
 import test_tabs { BrowserTab, css }
+import time
 import server/scenarios { move_clock, wait }
 import ../share/availability { FreeDays }
 import ../share/calendar { Day, all_days }
@@ -9,8 +11,8 @@ import ./free_days
 import ./main { play }
 import ./samples { free_on, march }
 import ./scenes {
-  Pair, ann_with_two_weeks, anns_usual, board, coached, move_to_just_before_sunday_midnight,
-  pass_midnight, save_usual, saving_usual,
+  Pair, ann_with_two_weeks, anns_usual, board, coached, enter_time,
+  move_to_just_before_sunday_midnight, pass_midnight, save_usual, saving_usual,
 }
 
 with scenarios, test_tabs
@@ -23,6 +25,106 @@ fn under_the_days(tab: BrowserTab) -> List<Text> { tab.texts(css(".week-buttons 
 
 fn asks_to_replace(tab: BrowserTab, was: Str, will_be: Str) -> Bool {
   tab.has_text(css("dialog"), "Old: {was}.") and tab.has_text(css("dialog"), "New: {will_be}.")
+}
+
+// ## Which weeks they fill
+
+test "usual days fill the runner's coming weeks, but not this one or one that they've ticked" {
+  play(() => {
+    (ann, bo) = (coached("ann", [:tempo]), coached("bo"))
+    for pair in [copy ann, copy bo] { pair.give(march(8), [:tempo]) }
+    ann.tick([15])
+    save_usual(ann.runner, free_on(".T...S."))
+    ann.give(march(22), [:tempo])
+    expect [1, 8, 15, 22].map(day => ann.days(march(day)))
+      == [".......", ".T...S.", "M......", ".T...S."].map(free => free_on(free))
+    expect bo.days(march(8)) == free_on(".......")
+  })
+}
+
+test "new usual days leave alone the weeks that have begun, even those with nothing saved" {
+  play(() => {
+    ann = coached("ann")
+    save_usual(ann.runner, free_on("M...F.."))
+    move_clock(16 * 24h)
+    for free in ["..W....", ".T...S."] { save_usual(ann.runner, free_on(free)) }
+
+    ann.give(march(15), [:tempo])
+    expect [1, 8, 15, 22].map(day => ann.days(march(day)))
+      == [".......", "M...F..", "M...F..", ".T...S."].map(free => free_on(free))
+  })
+}
+
+test "next week starts from the usual days, and keeps clear of a hard Sunday" {
+  play(() => {
+    ann = coached("ann", [:easy_run, :recovery, :long_run])
+    ann.give(march(8), [:tempo, :strength])
+    ann.tick([1, 2, 7])
+    tab = ann.runner.open_tab("/")
+    tab.click("Make Mon, Tue, Sun my usual days")
+    tab.click("Following week")
+    expect tab.texts(css("hgroup > *")) == ["Next week", "Mar 8 – Mar 14, 2027"]
+    expect board(tab) == ["Strength", "Tempo", "", "", "", "", "Rest"]
+    expect tab.is_visible("These are your usual days.")
+  })
+}
+
+test "usual times fill the coming weeks, apart from one whose time was set by hand" {
+  play(() => {
+    ann = coached("ann")
+    (tab, save_as_usual) = (ann.runner.open_tab("/"), "Make Mon, Sat my usual days and times")
+    for day in ["Monday", "Saturday"] { tab.click("Free on {day}") }
+    enter_time(tab, "Monday", "45")
+    tab.click(save_as_usual)
+    tab.visit("/?week=2027-03-15")
+    enter_time(tab, "Monday", "30")
+    tab.visit("/?week=2027-03-01")
+    expect tab.is_visible("These are your usual days.")
+    enter_time(tab, "Monday", "60")
+    tab.click(save_as_usual)
+    tab.click("Replace")
+    mondays: List<time.Day> = [8, 15, 22, 29]
+    expect mondays.map(day => ann.day(day)) == [:free(60), :free(30), :free(60), :free(60)]
+
+    move_clock(168h)
+    tab.visit("/?week=2027-03-22")
+    enter_time(tab, "Monday", "75")
+    tab.click(save_as_usual)
+    tab.click("Replace")
+    expect mondays.map(day => ann.day(day)) == [:free(60), :free(30), :free(75), :free(75)]
+
+    tab.visit("/?week=2027-03-15")
+    for _ in 0..2 { tab.click("Free on Monday") }
+    expect ann.day(15) == :free(none) and tab.value("Minutes on Monday") == ""
+  })
+}
+
+// ## What the page offers to save, and when it asks
+
+test "a usual day that passed with no tick isn't among those offered in midweek" {
+  play(() => {
+    ann = coached("ann", [:tempo])
+    save_usual(ann.runner, free_on("M...F.."))
+    wait(24h)
+    ann.tick([6])
+    expect ann.runner.open_tab("/").is_visible("Make Sat my usual days")
+  })
+}
+
+test "a day that has passed is saved as usual with the time that it shows" {
+  play(() => {
+    ann = coached("ann")
+    var usual = free_on(".......")
+    usual[0] = :free(45)
+    save_usual(ann.runner, usual)
+    ann.tick_for(1, 20)
+    move_clock(24h)
+    ann.tick_for(6, 90)
+    tab = ann.runner.open_tab("/")
+    tab.click("Make Mon, Sat my usual days and times")
+    tab.click("Replace")
+    expect [1, 8, 13].map(day => ann.day(day)) == [:free(20), :free(20), :free(90)]
+  })
 }
 
 test "a day that was swapped still counts once it has passed, and saving it asks first" {
@@ -88,22 +190,6 @@ test "a runner's first usual days are saved with no question" {
   })
 }
 
-test "a time that has only just been typed brings the button, and is in the question" {
-  play(() => {
-    ann = ann_with_two_weeks()
-    tab = ann.runner.open_tab("/?week=2027-03-08")
-    tab.set_network(:late_request(5s))
-    tab.type("Minutes on Tuesday", "30")
-    if each(false, true) { tab.press("enter") }
-    tab.click("Make Mon, Tue, Thu, Sat my usual days and times")
-    new_days = "Mon (45 min), Tue (30 min), Thu (45 min), Sat (no limit)"
-    expect asks_to_replace(tab, anns_usual_in_words, new_days)
-    tab.click("Replace")
-    wait(20s)
-    expect [2, 9, 16].map(day => ann.day(day)) == [:free(60), :free(30), :free(30)]
-  })
-}
-
 test "a page that's behind doesn't replace usual days that it never asked about" {
   play(() => {
     bo = coached("bo")
@@ -127,30 +213,6 @@ test "a page that's behind doesn't replace usual days that it never asked about"
   })
 }
 
-test "of three devices that replace the same usual days at once, just one does" {
-  play(() => {
-    ann = ann_with_two_weeks()
-    choices = ["M......", ".T.....", "..W...."].map(free => free_on(free))
-    racers = choices.map(days => ann.runner.new_call(saving_usual(ann.runner, days)))
-    simulate(only: [], () => {
-      saved = tasks.map_index(3, i => racers[i].send().status() == 200)
-      expect saved.count(it => it) == 1
-      expect ann.week().usual_days == saved.find(true).map(winner => choices[winner])
-    })
-  })
-}
-
-test "a time that's typed and never saved stops counting once its field has gone" {
-  play(() => {
-    tab = ann_with_two_weeks().runner.open_tab("/")
-    tab.click("Following week")
-    tab.type("Minutes on Tuesday", "30")
-    tab.back()
-    tab.forward()
-    expect under_the_days(tab) == right_words(days_shown(tab), anns_usual)
-  })
-}
-
 test "the question closes at Sunday midnight and says so, and the usual days stay" {
   play(() => {
     ann = ann_with_two_weeks()
@@ -164,6 +226,61 @@ test "the question closes at Sunday midnight and says so, and the usual days sta
     expect tab.count(css("dialog")) == 0
     expect tab.has_text(css("#notices"), "This page changed before you could answer")
     expect ann.week().usual_days == anns_usual
+  })
+}
+
+test "of three devices that replace the same usual days at once, just one does" {
+  play(() => {
+    ann = ann_with_two_weeks()
+    choices = ["M......", ".T.....", "..W...."].map(free => free_on(free))
+    racers = choices.map(days => ann.runner.new_call(saving_usual(ann.runner, days)))
+    simulate(only: [], () => {
+      saved = tasks.map_index(3, i => racers[i].send().status() == 200)
+      expect saved.count(it => it) == 1
+      expect ann.week().usual_days == saved.find(true).map(winner => choices[winner])
+    })
+  })
+}
+
+// ## A time that's still being typed
+
+test "usual days take a time that's typed just before they're saved, even on a slow network" {
+  play(() => {
+    ann = coached("ann")
+    ann.tick_for(2, 45)
+    tab = ann.runner.open_tab("/")
+    tab.set_network(:late_request(1s))
+    tab.type("Minutes on Tuesday", "60")
+    tab.click("Make Tue my usual days and times")
+    wait(10s)
+    expect [2, 9].map(day => ann.day(day)) == [:free(60), :free(60)]
+  })
+}
+
+test "a time that has only just been typed brings the button, and is in the question" {
+  play(() => {
+    ann = ann_with_two_weeks()
+    tab = ann.runner.open_tab("/?week=2027-03-08")
+    tab.set_network(:late_request(5s))
+    tab.type("Minutes on Tuesday", "30")
+    if each(false, true) { tab.press("enter") }
+    tab.click("Make Mon, Tue, Thu, Sat my usual days and times")
+    new_days = "Mon (45 min), Tue (30 min), Thu (45 min), Sat (no limit)"
+    expect asks_to_replace(tab, anns_usual_in_words, new_days)
+    tab.click("Replace")
+    wait(20s)
+    expect [2, 9, 16].map(day => ann.day(day)) == [:free(60), :free(30), :free(30)]
+  })
+}
+
+test "a time that's typed and never saved stops counting once its field has gone" {
+  play(() => {
+    tab = ann_with_two_weeks().runner.open_tab("/")
+    tab.click("Following week")
+    tab.type("Minutes on Tuesday", "30")
+    tab.back()
+    tab.forward()
+    expect under_the_days(tab) == right_words(days_shown(tab), anns_usual)
   })
 }
 

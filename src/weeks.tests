@@ -3,10 +3,9 @@ import server/scenarios { anonymous, move_clock, wait }
 import ../share/training { Details, Report }
 import ./coaching
 import ./main { play }
-import ./samples { date, details_of, free_on, march }
+import ./samples { date, details_of, march }
 import ./scenes {
   Pair, board, coached, join_by_form, joined, move_to_just_before_sunday_midnight, pass_midnight,
-  save_usual,
 }
 import ./trends
 
@@ -101,20 +100,6 @@ test "a day only counts as missed for the workout that it had at the time" with 
   })
 }
 
-test "next week starts from the usual days, and keeps clear of a hard Sunday" with test_tabs {
-  play(() => {
-    ann = coached("ann", [:easy_run, :recovery, :long_run])
-    ann.give(march(8), [:tempo, :strength])
-    ann.tick([1, 2, 7])
-    tab = ann.runner.open_tab("/")
-    tab.click("Make Mon, Tue, Sun my usual days")
-    tab.click("Following week")
-    expect tab.texts(css("hgroup > *")) == ["Next week", "Mar 8 – Mar 14, 2027"]
-    expect board(tab) == ["Strength", "Tempo", "", "", "", "", "Rest"]
-    expect tab.is_visible("These are your usual days.")
-  })
-}
-
 test "a tick shows at once, and goes back if it can't be saved" with test_tabs {
   play(() => {
     tab = coached("ann", [:tempo]).runner.open_tab("/")
@@ -142,16 +127,6 @@ test "each screen fits a phone, even with a title that's one long word" with tes
       coach_phone.visit(path)
       expect not coach_phone.overflows_horizontally(css("html"))
     }
-  })
-}
-
-test "a usual day that passed with no tick isn't among those offered in midweek" with test_tabs {
-  play(() => {
-    ann = coached("ann", [:tempo])
-    save_usual(ann.runner, free_on("M...F.."))
-    wait(24h)
-    ann.tick([6])
-    expect ann.runner.open_tab("/").is_visible("Make Sat my usual days")
   })
 }
 
