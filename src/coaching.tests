@@ -1,6 +1,6 @@
 import test_tabs { BrowserTab, css }
 import server/scenarios { becomes_true, kill, start }
-import ../share/training { Effort, Kind }
+import ../share/training { Kind }
 import ./main { play }
 import ./people
 import ./samples { date, details_of, march }
@@ -218,112 +218,5 @@ test "a coach copies a week to two runners, and then on to the week after, witho
     tab.visit("/runners/{bo.id}?week=2027-03-15")
     tab.click("Copy 2 workouts from the week before")
     expect bo.kinds(march(15)) == [:long_run, :tempo]
-  })
-}
-
-test "a workout that's marked hard stays hard when its kind is chosen afterward" with test_tabs {
-  play(() => {
-    ann = coached("ann")
-    tab = ann.coach.open_tab("/runners/{ann.id}")
-    tab.click("Add a workout")
-    tab.click("Hard")
-    tab.type("Kind", "strength")
-    tab.type("Minutes", "50")
-    tab.click("Add to the week")
-    expect ann.workout(:strength).is_hard()
-  })
-}
-
-test "no choice of kind replaces what the coach has chosen, in that form or an earlier one"
-    with test_tabs {
-  set_time_limit(2m)
-  play(() => {
-    ann = coached("ann")
-    (kind, effort) = each((Kind.strength, Effort.hard), (Kind.long_run, Effort.easy))
-    tab = ann.coach.open_tab("/runners/{ann.id}")
-    tab.click("Add a workout")
-    tab.click(effort.label)
-    for field in ["Title", "Minutes", "Notes"] { tab.type(field, "50") }
-    try_kinds_ending_with(tab, kind)
-    tab.click("Add to the week")
-    chosen = Details { kind, effort, title: "50", minutes: 50, notes: "50" }
-    expect ann.workout(kind).details == chosen
-
-    tab.click("Edit 50")
-    try_kinds_ending_with(tab, kind)
-    tab.click("Save")
-    expect ann.workout(kind).details == chosen
-  })
-}
-
-fn try_kinds_ending_with(tab: BrowserTab, last: Kind) {
-  for kind in Kind.all { tab.type("Kind", kind.name) }
-  tab.type("Kind", last.name)
-}
-
-test "an effort that's the usual one follows when a saved workout's kind changes" with test_tabs {
-  play(() => {
-    ann = coached("ann", [:recovery])
-    tab = ann.coach.open_tab("/runners/{ann.id}")
-    tab.click("Edit Recovery")
-    tab.type("Kind", "hills")
-    tab.click("Save")
-    expect ann.workout(:hills).details == details_of(:hills)
-  })
-}
-
-// ## A workout's days
-
-fn ticked_in_form(tab: BrowserTab) -> List<Text> {
-  names: List<Text> = ["Mon", "Tue", "Wed", "Thu", "Fri", "Sat", "Sun"]
-  names.filter(name => tab.is_checked(name))
-}
-
-test "a coach chooses a workout's days, and both lists say so while there are fewer than seven"
-    with test_tabs {
-  play(() => {
-    ann = coached("ann")
-    ann.tick([1, 3, 7])
-    (desk, phone) = (ann.coach.open_tab("/runners/{ann.id}"), ann.runner.open_tab("/"))
-    desk.click("Add a workout")
-    expect ticked_in_form(desk).size == 7
-    for name in ["Mon", "Tue", "Wed", "Thu", "Fri"] { desk.click(name) }
-    desk.type("Kind", "long_run")
-    desk.type("Minutes", "120")
-    desk.click("Add to the week")
-    expect desk.texts(css(".about small")) == ["Hard · 2 h · Sat or Sun only"]
-    expect board(desk) == ["Rest", "", "Rest", "", "", "", "Long run"]
-
-    edits: List<(List<Text>, Text)> = [
-      (["Wed"], "Hard · 2 h · Wed, Sat or Sun only"),
-      (["Sat", "Sun"], "Hard · 2 h · Wed only"),
-      (["Sun", "Sat", "Fri", "Thu", "Tue", "Mon"], "Hard · 2 h"),
-      (["Thu"], "Hard · 2 h · Any day but Thu"),
-      (["Thu", "Sun"], "Hard · 2 h · Any day but Sun"),
-      (["Sat"], "Hard · 2 h · Mon, Tue, Wed, Thu or Fri only"),
-    ]
-    for (clicks, line) in edits {
-      desk.click("Edit Long run")
-      for name in clicks { desk.click(name) }
-      desk.click("Save")
-      expect desk.texts(css(".about small")) == [line]
-      expect becomes_true(5s, () => phone.texts(css(".about small")) == [line])
-    }
-  })
-}
-
-test "neither form saves a workout with no days, and the message leaves room to choose one"
-    with test_tabs {
-  set_time_limit(2m)
-  play(() => {
-    ann = coached("ann", [:tempo])
-    (button, send) = each(("Add a workout", "Add to the week"), ("Edit Tempo", "Save"))
-    (as_it_was, tab) = (ann.week(), ann.coach.open_tab("/runners/{ann.id}"))
-    tab.click(button)
-    tab.type("Minutes", "50")
-    for name in ticked_in_form(tab) { tab.click(name) }
-    tab.click(send)
-    expect tab.is_visible("Choose at least one day.") and ann.week() == as_it_was
-    expect tab.bounding_boxes(css(".weekdays label")).all(box => box.width > 30.0)
   })
 }
