@@ -1,10 +1,10 @@
 import test_tabs { BrowserTab, css }
-import server/scenarios { becomes_true, kill, start }
+import server/scenarios { becomes_true, kill, move_clock, start }
 import ../share/training { Kind }
 import ./main { play }
 import ./people
 import ./samples { date, details_of, march }
-import ./scenes { board, coached, invited }
+import ./scenes { ann_with_a_tight_week, board, coached, invited }
 
 with scenarios
 
@@ -84,6 +84,30 @@ test "a runner can't add, change, remove or reorder workouts, whoever's they are
   })
 }
 
+test "a runner can't change a workout's days, and a coach can't empty them or change a finished one's" {
+  play(() => {
+    ann = ann_with_a_tight_week()
+    ann.log(:easy_run, 1)
+    move_clock(48h)
+    (as_it_was, easy_run, tempo) = (ann.week(), ann.workout(:easy_run), ann.workout(:tempo))
+    on_friday = Edit.of(tempo.details, Details { ..tempo.details, days: [4] })
+    moving = Server.coaching.update(ann.id, march(1), tempo.id, on_friday)
+    expect ann.runner.send(moving) fails e and e.kind is :forbidden
+
+    adding = Server.coaching.add(ann.id, march(1), details_of(:hills, minutes: 40, days: [4]))
+    for call in [ann.coach.new_call(moving), ann.coach.new_call(adding)] {
+      var emptied = copy call
+      emptied.body = call.body.replace("[4]", "[]")
+      reply = emptied.send()
+      expect reply.status() == 400 and reply.contains("Choose at least one day.")
+    }
+
+    expect ann.rewrite(:easy_run, Details { ..easy_run.details, days: [4] }) fails e
+      and e.message.contains("The runner has finished that workout")
+    expect ann.week() == as_it_was
+  })
+}
+
 test "a screen that's behind can't edit, remove or move past someone else's change" {
   play(() => {
     ann = coached("ann", [:long_run, :tempo])
@@ -101,19 +125,6 @@ test "a screen that's behind can't edit, remove or move past someone else's chan
     expect coach.send(Server.coaching.move(ann.id, march(1), tempo.id, long_run.id)) fails e
       and e.message == "That workout has been removed."
     expect ann.kinds() == [:hills]
-  })
-}
-
-test "a copy is all or nothing, and a runner can't make one" {
-  play(() => {
-    (ann, bo) = (coached("ann", [:tempo]), coached("bo"))
-    bo.give(march(8), [:hills])
-    expect ann.coach.send(
-      Server.coaching.copy_week(ann.id, march(1), [ann.id, bo.id], march(8))
-    ) fails e and e.message == "bo already has workouts that week, so nothing was copied."
-    expect ann.runner.send(Server.coaching.copy_week(ann.id, march(1), [ann.id], march(8))) fails e
-      and e.kind is :forbidden
-    expect ann.kinds(march(8)).is_empty() and bo.kinds(march(8)) == [:hills]
   })
 }
 
@@ -194,29 +205,9 @@ test "the coach's screen is closed to runners, and a week that's over can only b
     ann = coached("ann", [:tempo])
     address = "/runners/{ann.id}?week=2027-03-01"
     expect ann.runner.open_tab(address).has_text(css("h1"), "That's only for coaches.")
-    scenarios.move_clock(168h)
+    move_clock(168h)
     tab = ann.coach.open_tab(address)
     expect tab.texts(css(".workout .badge")) == ["Dropped"]
     expect tab.texts(css("main button")) == ["Copy to…"]
-  })
-}
-
-test "a coach copies a week to two runners, and then on to the week after, without its logs"
-    with test_tabs {
-  play(() => {
-    (ann, bo) = (coached("ann", [:long_run, :tempo]), coached("bo"))
-    ann.log(:tempo, 1)
-    tab = ann.coach.open_tab("/runners/{ann.id}")
-    tab.click("Copy to…")
-    tab.type("To whom", "b")
-    tab.click(css("[role=option]"))
-    tab.click("Copy")
-    expect tab.is_visible("Copied to 2 runners.")
-    expect ann.kinds(march(8)) == [:long_run, :tempo]
-    expect ann.week(march(8)).entries.all(entry => entry.status is :waiting)
-
-    tab.visit("/runners/{bo.id}?week=2027-03-15")
-    tab.click("Copy 2 workouts from the week before")
-    expect bo.kinds(march(15)) == [:long_run, :tempo]
   })
 }

@@ -119,6 +119,24 @@ pub fn ann_with_two_weeks() -> Pair {
   ann
 }
 
+// Ann has five workouts this week, two of them kept to certain days, and four of her days have times.
+pub fn ann_with_a_tight_week() -> Pair {
+  ann = coached("ann")
+  for details in [
+    details_of(:long_run, minutes: 120, days: [5, 6]),
+    details_of(:intervals, minutes: 60, days: [1, 3]),
+    details_of(:tempo, minutes: 45),
+    details_of(:easy_run, minutes: 40),
+    details_of(:recovery, minutes: 30),
+  ] {
+    ann.give_one(march(1), details)
+  }
+
+  for (day, minutes) in [(1, 45), (2, 60), (4, 45), (6, 90)] { ann.tick_for(day, minutes) }
+  ann.tick([7])
+  ann
+}
+
 // ## What the coach does
 
 pub fn Pair.give(self, monday: Monday, kinds: [Kind]) {

@@ -1,10 +1,12 @@
-// Who gets a copy of a week, for what the form shows.
+// Copying a week's workouts to other weeks and runners.
 import test_tabs { BrowserTab, css }
 import server/scenarios
 import ../share/calendar { Monday }
+import ../share/training { Details }
+import ./coaching
 import ./main { play }
 import ./samples { march }
-import ./scenes { Pair, ann_with_two_weeks, coached }
+import ./scenes { Pair, ann_with_a_tight_week, ann_with_two_weeks, coached }
 
 with scenarios, test_tabs
 
@@ -15,6 +17,56 @@ fn open_form(pair: Pair, monday: Monday) -> BrowserTab {
   tab.click("Copy to…")
   tab
 }
+
+// ## What a copy does
+
+test "a copy is all or nothing, and a runner can't make one" {
+  play(() => {
+    (ann, bo) = (coached("ann", [:tempo]), coached("bo"))
+    bo.give(march(8), [:hills])
+    expect ann.coach.send(
+      Server.coaching.copy_week(ann.id, march(1), [ann.id, bo.id], march(8))
+    ) fails e and e.message == "bo already has workouts that week, so nothing was copied."
+    expect ann.runner.send(Server.coaching.copy_week(ann.id, march(1), [ann.id], march(8))) fails e
+      and e.kind is :forbidden
+    expect ann.kinds(march(8)).is_empty() and bo.kinds(march(8)) == [:hills]
+  })
+}
+
+test "a coach copies a week to two runners, and then on to the week after, without its logs" {
+  play(() => {
+    (ann, bo) = (coached("ann", [:long_run, :tempo]), coached("bo"))
+    ann.log(:tempo, 1)
+    tab = ann.coach.open_tab("/runners/{ann.id}")
+    tab.click("Copy to…")
+    tab.type("To whom", "b")
+    tab.click(css("[role=option]"))
+    tab.click("Copy")
+    expect tab.is_visible("Copied to 2 runners.")
+    expect ann.kinds(march(8)) == [:long_run, :tempo]
+    expect ann.week(march(8)).entries.all(entry => entry.status is :waiting)
+
+    tab.visit("/runners/{bo.id}?week=2027-03-15")
+    tab.click("Copy 2 workouts from the week before")
+    expect bo.kinds(march(15)) == [:long_run, :tempo]
+  })
+}
+
+test "a copy keeps each workout's days, and brings none of the runner's times" {
+  play(() => {
+    (ann, bo) = (ann_with_a_tight_week(), coached("bo"))
+    for day in 8..=14 { bo.tick([day]) }
+    ann.rewrite(:intervals, Details { ..ann.workout(:intervals).details, title: "Track 6 x 800" })
+    ann.coach.send(Server.coaching.copy_week(ann.id, march(1), [bo.id], march(8)))
+    expect bo.week(march(8)).days.all(day => day.availability == :free(none))
+    expect ann.coach.open_tab("/runners?week=2027-03-08").texts(css("td.day-cell"))[7..] == [
+      "Easy run (easy)", "Track 6 x 800 (hard)", "Recovery (easy)", "Tempo (hard)", "Rest",
+      "Long run (hard)", "Rest",
+    ]
+  })
+}
+
+// ## Who gets it
 
 test "nothing is copied while a runner is typed and not picked" {
   play(() => {
