@@ -1,7 +1,6 @@
 // How the runner and the coach see workouts fitted to the coach's days and the runner's time.
 import calls { Seen }
 import test_tabs
-import time
 import server/scenarios { move_clock }
 import ../share/training { Report }
 import ./coaching

@@ -55,6 +55,18 @@ test "a runner who has unticked every day has their workouts dropped" {
   })
 }
 
+test "a tick shows at once, and goes back if it can't be saved" with test_tabs {
+  play(() => {
+    tab = coached("ann", [:tempo]).runner.open_tab("/")
+    tab.set_network(:offline)
+    tab.click("Free on Friday")
+    expect tab.is_checked("Free on Friday")
+    wait(1m)
+    expect not tab.is_checked("Free on Friday")
+    expect tab.has_text(css("body"), "The server can't be reached")
+  })
+}
+
 // ## A day's time
 
 test "ticking a ticked day keeps its time, and unticking forgets it" {

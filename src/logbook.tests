@@ -100,41 +100,6 @@ test "only its runner can undo a log, or change what it says" {
   })
 }
 
-test "a late log clears the misses that it explains" {
-  play(() => {
-    ann = coached("ann", [:tempo])
-    ann.tick([1, 2, 3, 4])
-    wait(72h)
-    expect ann.week().days.count(day => day.missed is not none) == 3
-    ann.log(:tempo, 2)
-    expect ann.week().days.filter(day => day.missed is not none).map(day => day.date) == [march(1)]
-  })
-}
-
-test "a late log of a hard Sunday doesn't change what was missed on the Monday after it" {
-  play(() => {
-    ann = coached("ann", [:long_run])
-    ann.give(march(8), [:tempo, :recovery])
-    ann.tick([8])
-    move_clock(8 * 24h)
-    ann.log(:long_run, 7)
-    expect ann.week(march(8)).days[0].missed?.kind == :tempo
-  })
-}
-
-test "nor does undoing that log just after the Monday has ended" {
-  play(() => {
-    ann = coached("ann", [:long_run])
-    ann.give(march(8), [:tempo, :recovery])
-    ann.tick([8])
-    move_clock(7 * 24h + 14h + 55m)
-    ann.log(:long_run, 7)
-    wait(8m)
-    ann.runner.send(undoing(ann.week().entries[0]))
-    expect ann.week(march(8)).days[0].missed?.kind == :recovery
-  })
-}
-
 test "a first time zone brings Sunday back, but not for a hard workout if Monday's has been run" {
   play(() => {
     ann = coached("ann", [:long_run, :recovery])

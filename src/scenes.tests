@@ -119,7 +119,8 @@ pub fn ann_with_two_weeks() -> Pair {
   ann
 }
 
-// Ann has five workouts this week, two of them kept to certain days, and four of her days have times.
+// Ann has five workouts this week, two of them kept to certain days, and four of her days have
+// times.
 pub fn ann_with_a_tight_week() -> Pair {
   ann = coached("ann")
   for details in [
