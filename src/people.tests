@@ -7,39 +7,6 @@ import ./reset
 import ./roles { Role }
 import ./scenes { id_of, invited, mailed_code, post_join, signed_in }
 
-test "a head coach invites someone as a coach, demotes them, and disables them"
-    with scenarios, test_tabs {
-  play(() => {
-    (office, since) = (signed_in("admin").open_tab("/account"), checkpoint())
-    office.click("People")
-    office.type("Their name", "ann")
-    office.type("Their email", "ann@example.com")
-    office.type("Their role", "coach")
-    office.click("Invite")
-    anonymous().send(Server.reset.set_password(mailed_code("ann", since), "a-password"))
-
-    ann = signed_in("ann")
-    expect ann.send(Server.people.list()).size == 2
-    office.click("Change ann@example.com")
-    office.click("Make a runner")
-    expect ann.send(Server.people.list()) fails e and e.kind is :forbidden
-    office.click("Change ann@example.com")
-    office.click("Disable")
-    expect ann.send(Server.people.list()) fails e and e.kind is :signed_out
-  })
-}
-
-test "a coach can't give a role, or change their equals or a head coach" with scenarios {
-  play(() => {
-    ((ann, _), _) = (invited("ann", :coach), invited("bo", :coach))
-    inviting = Server.people.invite("cy", "cy@example.com", :coach)
-    expect ann.send(inviting) fails e and e.kind is :forbidden
-    for person in ann.send(Server.people.list()) {
-      expect ann.send(Server.people.set_disabled(person.id, true)) fails e and e.kind is :forbidden
-    }
-  })
-}
-
 test "a head coach can disable another, even the first, but not themselves" with scenarios {
   play(() => {
     ((ann, ann_id), first) = (invited("ann", :head_coach), signed_in("admin"))

@@ -1,10 +1,10 @@
-// People asks before it raises anyone's role.
+// Giving out roles, and the question that People asks before it raises one.
 import test_tabs { BrowserTab, css }
-import server/scenarios { TestClient, checkpoint, wait }
+import server/scenarios { TestClient, anonymous, checkpoint, wait }
 import ./main { play }
 import ./people
-import ./roles { Role }
-import ./scenes { coached, invited, signed_in }
+import ./reset
+import ./scenes { coached, invited, mailed_code, signed_in }
 
 with scenarios, test_tabs
 
@@ -29,6 +29,40 @@ fn expect_question(tab: BrowserTab, name: Str, email: Str, new_role: Str) {
   expect tab.has_text(css("dialog"), "will see every runner's weeks")
   expect tab.has_text(css("dialog"), "A head coach can demote or disable you.")
 }
+
+test "a head coach invites someone as a coach, demotes them, and disables them" {
+  play(() => {
+    (office, since) = (signed_in("admin").open_tab("/account"), checkpoint())
+    office.click("People")
+    office.type("Their name", "ann")
+    office.type("Their email", "ann@example.com")
+    office.type("Their role", "coach")
+    office.click("Invite")
+    anonymous().send(Server.reset.set_password(mailed_code("ann", since), "a-password"))
+
+    ann = signed_in("ann")
+    expect ann.send(Server.people.list()).size == 2
+    office.click("Change ann@example.com")
+    office.click("Make a runner")
+    expect ann.send(Server.people.list()) fails e and e.kind is :forbidden
+    office.click("Change ann@example.com")
+    office.click("Disable")
+    expect ann.send(Server.people.list()) fails e and e.kind is :signed_out
+  })
+}
+
+test "a coach can't give a role, or change their equals or a head coach" {
+  play(() => {
+    ((ann, _), _) = (invited("ann", :coach), invited("bo", :coach))
+    inviting = Server.people.invite("cy", "cy@example.com", :coach)
+    expect ann.send(inviting) fails e and e.kind is :forbidden
+    for person in ann.send(Server.people.list()) {
+      expect ann.send(Server.people.set_disabled(person.id, true)) fails e and e.kind is :forbidden
+    }
+  })
+}
+
+// ## Asking before a raise
 
 test "each step up asks first, and a step down takes one press" {
   play(() => {
