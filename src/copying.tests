@@ -1,10 +1,12 @@
 // Copying a week's workouts to other weeks and runners.
+import calls { Edit }
 import test_tabs { BrowserTab, css }
-import server/scenarios
+import server/scenarios { move_clock }
 import ../share/calendar { Monday }
 import ../share/training { Details }
 import ./coaching
 import ./main { play }
+import ./profile
 import ./samples { march }
 import ./scenes { Pair, ann_with_a_tight_week, ann_with_two_weeks, coached }
 
@@ -101,6 +103,30 @@ test "Enter picks the highlighted runner, and spaces don't hold up a copy" {
     tab.type("To whom", each("", "  ", "\u{a0}\u{3000}"))
     tab.click("Copy")
     expect ann.kinds(march(8)) == [:tempo] and bo.kinds(march(8)) == [:tempo]
+  })
+}
+
+test "a past week is copied to this one at first, and a name with spaces is kept from its address" {
+  play(() => {
+    (ann, bo) = (ann_with_two_weeks(), coached("bo"))
+    _ = bo.runner.send(Server.profile.rename(Edit.of("bo", "Bo van der Berg")))
+    move_clock(14 * 24h)
+    tab = open_form(ann, march(1))
+    choices = tab.texts(css("dialog select option"))
+    expect tab.value("For which week") == "2027-03-15" and choices[0] == "This week"
+    expect choices.size == 27 and choices[26] == "Week of Sep 13"
+
+    tab.click("Remove: ann ann@example.com")
+    tab.click("Copy")
+    expect tab.is_visible("Choose at least one runner.")
+
+    tab.type("To whom", "van der")
+    expect tab.texts(css("[role=option] .recipient")) == ["Bo van der Berg bo@example.com"]
+    expect tab.texts(css("[role=option] .email")) == ["bo@example.com"]
+    tab.click(css("[role=option]"))
+    tab.click("Copy")
+    expect bo.kinds(march(15)) == [:long_run, :intervals, :easy_run]
+    expect ann.kinds(march(15)).is_empty()
   })
 }
 

@@ -1,11 +1,44 @@
 import tasks
-import test_tabs { css }
+import test_tabs { BrowserTab, css }
 import server/scenarios { TestClient, anonymous, checkpoint, move_clock, wait }
 import ./main { play }
 import ./people
 import ./reset
 import ./roles { Role }
 import ./scenes { id_of, invited, mailed_code, post_join, signed_in }
+import ./squad
+
+// Opens someone's menu on People, checks what it offers, and presses the last of those.
+fn press_last_of(tab: BrowserTab, name: Str, choices: [Str]) {
+  tab.click("Change {name}@example.com")
+  expect tab.texts(css("[role=menuitem]")) == choices.map(choice => Text(choice))
+  tab.click(choices[choices.size - 1])
+}
+
+test "a coach can only invite, disable, enable and withdraw runners, each with one press"
+    with scenarios, test_tabs {
+  play(() => {
+    (_, (cy, _)) = (invited("ann"), invited("cy", :coach))
+    tab = cy.open_tab("/people")
+    expect tab.texts(css("main select option")) == ["Runner"]
+    for name in ["cy", "admin"] { expect not tab.is_visible("Change {name}@example.com") }
+
+    press_last_of(tab, "ann", ["Disable"])
+    expect tab.has_text(css("li", showing: "ann@example.com"), "Disabled")
+    press_last_of(tab, "ann", ["Enable"])
+    expect not tab.is_visible("Disabled")
+
+    tab.type("Their name", "Di")
+    tab.type("Their email", "di@example.com")
+    tab.click("Invite")
+    expect tab.has_text(css("li", showing: "di@example.com"), "Invited")
+    expect cy.send(Server.squad.runners()).size == 2
+
+    press_last_of(tab, "di", ["Disable", "Withdraw the invitation"])
+    expect not tab.has_text(css(".list"), "di@example.com")
+    expect cy.send(Server.squad.runners()).size == 1
+  })
+}
 
 test "a head coach can disable another, even the first, but not themselves" with scenarios {
   play(() => {

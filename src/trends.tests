@@ -43,6 +43,19 @@ test "each kind shows how often it fell out, in which weeks and for whom" with t
   })
 }
 
+test "a kind names the three runners who lost it most, and the rest on request" with test_tabs {
+  play(() => {
+    for name in ["ann", "bo", "cy", "di"] { _ = coached(name, [:hills]) }
+    eve = coached("eve", [:hills, :hills])
+    move_clock(168h)
+    tab = eve.coach.open_tab("/falling-out")
+    expect tab.texts(css(".banner > *"))[1..] == ["Hills", "6 of 6 fell out, for 5 runners."]
+    expect tab.texts(css(".whose > *")) == ["eve × 2", "ann × 1", "bo × 1", "2 more"]
+    tab.click("2 more")
+    expect tab.texts(css(".whose > *")) == ["eve × 2", "ann × 1", "bo × 1", "cy × 1", "di × 1"]
+  })
+}
+
 test "a coach can read each week's figures with only a keyboard" with test_tabs {
   play(() => {
     tab = two_weeks().0.coach.open_tab("/falling-out")

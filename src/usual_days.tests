@@ -99,6 +99,18 @@ test "usual times fill the coming weeks, apart from one whose time was set by ha
   })
 }
 
+test "they fill the last week that can be ticked, and are only shown in the one after it" {
+  play(() => {
+    tab = ann_with_two_weeks().runner.open_tab("/?week=2027-08-30")
+    expect not tab.is_visible("Following week") and under_the_days(tab) == [sentence]
+
+    tab.visit("/?week=2027-09-06")
+    expect days_shown(tab) == anns_usual and weekdays.all(day => tab.is_disabled("Free on {day}"))
+    expect tab.texts(css(".time")) == ["45 min", "60 min", "45 min", "No limit"]
+    expect not tab.is_visible(sentence) and tab.count(css("main .stack button")) == 0
+  })
+}
+
 // ## What the page offers to save, and when it asks
 
 test "a usual day that passed with no tick isn't among those offered in midweek" {
@@ -281,6 +293,55 @@ test "a time that's typed and never saved stops counting once its field has gone
     tab.back()
     tab.forward()
     expect under_the_days(tab) == right_words(days_shown(tab), anns_usual)
+  })
+}
+
+test "a typed time counts while it's a time, and one that's turned down changes nothing" {
+  play(() => {
+    ann = ann_with_two_weeks()
+    tab = ann.runner.open_tab("/?week=2027-03-08")
+    tab.type("Minutes on Tuesday", "30")
+    expect under_the_days(tab) == ["Make Mon, Tue, Thu, Sat my usual days and times"]
+    for text in ["60", "abc"] {
+      tab.type("Minutes on Tuesday", text)
+      expect under_the_days(tab) == [sentence] and tab.value("Minutes on Tuesday") == text
+    }
+
+    tab.press("tab")
+    expect tab.has_text(css("#notices"), "For Tuesday, enter whole minutes")
+    expect tab.value("Minutes on Tuesday") == "60" and not ann.week(march(8)).has_own_days
+  })
+}
+
+test "a time that's typed just before its day is unticked is forgotten, with no error" {
+  play(() => {
+    ann = ann_with_two_weeks()
+    tab = ann.runner.open_tab("/?week=2027-03-08")
+    tab.type("Minutes on Tuesday", "30")
+    tab.click("Free on Tuesday")
+    expect tab.texts(css("#notices > *")).is_empty()
+    expect under_the_days(tab) == ["Make Mon, Thu, Sat my usual days and times"]
+    expect tab.texts(css(".dropped li > *"))
+      == ["Intervals", "It needs 60 minutes, and the most it could have had is 45."]
+
+    tab.click("Free on Tuesday")
+    expect tab.value("Minutes on Tuesday") == ""
+    expect ann.week(march(8)).entries[1].status == :planned(march(9))
+  })
+}
+
+test "a typed time is forgotten if another device unticks its day" {
+  play(() => {
+    ann = ann_with_two_weeks()
+    tab = ann.runner.open_tab("/?week=2027-03-08")
+    tab.type("Minutes on Tuesday", "30")
+    ann.runner.send(Server.free_days.set(march(9), false))
+    wait(5s)
+    expect under_the_days(tab) == ["Make Mon, Thu, Sat my usual days and times"]
+
+    ann.tick_for(9, 60)
+    wait(5s)
+    expect tab.value("Minutes on Tuesday") == "60" and under_the_days(tab) == [sentence]
   })
 }
 

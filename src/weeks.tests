@@ -1,5 +1,5 @@
 import test_tabs { css, open_tab }
-import server/scenarios { anonymous }
+import server/scenarios { anonymous, becomes_true }
 import ../share/training { Details }
 import ./main { play }
 import ./samples { date, details_of, march }
@@ -63,6 +63,26 @@ test "ticking days places the workouts, and lists those that don't fit" with tes
 
     tab.click("Free on Thursday")
     expect board(tab) == ["", "Long run", "Easy run", "Tempo", "", "Hills", ""]
+  })
+}
+
+test "today's card and the coach's page only wait for days until the runner has ticked one"
+    with test_tabs {
+  play(() => {
+    bo = coached("bo", [:tempo])
+    (phone, desk) = (bo.runner.open_tab("/"), bo.coach.open_tab("/runners/{bo.id}"))
+    notice = "bo hasn't ticked any free days yet, so nothing has been placed."
+    expect phone.texts(css(".banner h2")) == ["When can you run?"] and desk.is_visible(notice)
+
+    phone.click("Free on Wednesday")
+    expect phone.texts(css(".banner > *"))[1..] == ["Rest day", "Next up: Tempo on Wednesday."]
+
+    phone.click("Free on Wednesday")
+    expect phone.texts(css(".banner > *"))[1..]
+      == ["Rest day", "There's nothing more planned this week."]
+    expect phone.texts(css(".dropped li > *")) == ["Tempo", "No free day is left for it."]
+    expect becomes_true(5s, () => desk.is_visible("No free day is left for it."))
+    expect not desk.is_visible(notice)
   })
 }
 

@@ -104,6 +104,48 @@ test "a saved title is kept unless it's the name of its own kind" {
   })
 }
 
+test "a title that's typed over the same words is the coach's own, in that form and later ones" {
+  play(() => {
+    bo = coached("bo")
+    tab = bo.coach.open_tab("/runners/{bo.id}")
+    tab.click("Add a workout")
+    tab.type("Title", "Easy run")
+    choose(tab, [:tempo])
+    tab.type("Minutes", "50")
+    tab.click("Add to the week")
+    added = Details { kind: :tempo, effort: :hard, title: "Easy run", minutes: 50 }
+    expect bo.workout(:tempo).details == added
+
+    tab.click("Edit Easy run")
+    tab.type("Title", "")
+    choose(tab, [:recovery])
+    expect tab.value("Title") == "Recovery"
+    tab.click("Cancel")
+
+    tab.click("Edit Easy run")
+    choose(tab, [:strength])
+    tab.click("Save")
+    expect bo.workout(:strength).details == Details { ..added, kind: :strength, effort: :easy }
+  })
+}
+
+test "an effort that's saved elsewhere while the form is open counts as it was at opening" {
+  play(() => {
+    (was, becomes) = each((Effort.hard, Effort.easy), (Effort.easy, Effort.hard))
+    bo = coached("bo")
+    bo.give_one(march(1), Details { ..details_of(:tempo), effort: was })
+    tab = bo.coach.open_tab("/runners/{bo.id}")
+    tab.click("Edit Tempo")
+    bo.rewrite(:tempo, Details { ..details_of(:tempo), effort: becomes })
+    wait(5s)
+    expect tab.is_checked(becomes.label)
+
+    // A Tempo that opened hard follows the kind, and one that opened easy stays as it is now.
+    choose(tab, [if was is :hard { :hills } else { :recovery }])
+    expect tab.is_checked("Hard")
+  })
+}
+
 test "a title that's saved elsewhere while the form is open counts as it's saved now" {
   play(() => {
     (was, becomes, expected) = each(("Tempo", "Hills", "Hills"), ("Hills", "Tempo", "Long run"))
