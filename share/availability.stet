@@ -21,3 +21,12 @@ pub fn Availability.with_tick(self, is_free: Bool) -> Availability {
 
 // The days of one week, or of a usual one, from Monday on.
 pub type FreeDays = [Availability; 7]
+
+pub const no_days: FreeDays = [Availability.busy; 7]
+
+pub fn has_ticks(days: FreeDays) -> Bool { days.any(day => day.is_free()) }
+
+// A runner who has saved seven busy days has no usual days, just like one who has never saved any.
+pub fn usual_days_from(saved: FreeDays?) -> FreeDays? {
+  if has_ticks(try saved) { saved } else { none }
+}

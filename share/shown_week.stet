@@ -1,6 +1,6 @@
 // A planned week, as the server sends it to the page.
 import time { Date }
-import ./availability { Availability, FreeDays }
+import ./availability { Availability, FreeDays, has_ticks, no_days, usual_days_from }
 import ./calendar { Monday }
 import ./training { Minutes, Miss, Report, Workout }
 
@@ -51,7 +51,7 @@ pub data ShownWeek {
   entries: List<Entry>,  // in order of importance
   days: List<ShownDay>,
   has_own_days: Bool,  // whether it counts as ticked by hand
-  usual_days: FreeDays?,
+  usual_days: FreeDays?,  // as they're saved, which may be seven busy days
 }
 
 pub fn Entry.date(self) -> Date? {
@@ -79,23 +79,25 @@ pub fn ShownWeek.can_be_planned(self) -> Bool {
 
 pub fn ShownWeek.is_waiting(self) -> Bool { @entries.any(entry => entry.status is :waiting) }
 
-pub fn ShownWeek.offers_week_off(self) -> Bool {
-  @would_change([Availability.busy; 7], is_by_hand: true)
+pub fn ShownWeek.free_days(self) -> FreeDays {
+  var days = no_days
+  for i, day in @days { days[i] = day.availability }
+  days
 }
 
+pub fn ShownWeek.offers_week_off(self) -> Bool { @would_change(no_days, has_own_days: true) }
+
 pub fn ShownWeek.offers_usual_days(self) -> Bool {
-  @usual_days is some(usual)
-    and usual.any(day => day.is_free())
-    and @would_change(usual, is_by_hand: false)
+  usual_days_from(@usual_days) is some(usual) and @would_change(usual, has_own_days: false)
 }
 
 // Whether the runner could give the week these days from today on, and would notice a difference.
-fn ShownWeek.would_change(self, days: FreeDays, is_by_hand: Bool) -> Bool {
+fn ShownWeek.would_change(self, days: FreeDays, has_own_days: Bool) -> Bool {
   changes_a_day =
     @days.any(day => day.date >= @today and day.availability != days[calendar.day_of(day.date)])
 
-  // Being ticked by hand only keeps new usual days out of a coming week, and keeps the workouts of
-  // a week with no ticks from waiting.
-  hand_matters = @monday > @today or not @days.any(day => day.availability.is_free())
-  @can_be_planned() and (changes_a_day or (hand_matters and @has_own_days != is_by_hand))
+  // Having its own days only keeps new usual days out of a coming week, and keeps the workouts of a
+  // week with no ticks from waiting.
+  own_days_matter = @monday > @today or not has_ticks(@free_days())
+  @can_be_planned() and (changes_a_day or (own_days_matter and @has_own_days != has_own_days))
 }

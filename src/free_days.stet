@@ -2,7 +2,7 @@
 import calls { Seen }
 import time { Date }
 import server/backend { Tx, User }
-import ../share/availability { Availability, FreeDays }
+import ../share/availability { Availability, FreeDays, no_days, usual_days_from }
 import ../share/calendar { Monday }
 import ../share/training { Minutes }
 import ./access
@@ -140,7 +140,7 @@ export mutation take_week_off(user: User, edit db: State, edit tx: Tx, monday: M
     shows_same_misses(user, old db, db, monday, tx.now)
   }
 
-  replace_days(user, edit db, tx, monday, [Availability.busy; 7], is_by_hand: true)
+  replace_days(user, edit db, tx, monday, no_days, has_own_days: true)
 }
 
 // These are the usual days as they're saved now, and not those that the week began with.
@@ -168,9 +168,9 @@ export mutation use_usual(user: User, edit db: State, edit tx: Tx, monday: Monda
   }
 
   access.check_is_runner(tx)
-  usual = access.diary(user, tx.user_id).usual_days(db) else SavedDays {}
-  if not usual.on.any(day => day.is_free()) { fail calls.invalid("You have no usual days yet.") }
-  replace_days(user, edit db, tx, monday, usual.on, is_by_hand: false)
+  usual = usual_days_from(access.diary(user, tx.user_id).usual_days(db)?.on)
+    else fail calls.invalid("You have no usual days yet.")
+  replace_days(user, edit db, tx, monday, usual, has_own_days: false)
 }
 
 // A day that has passed keeps its tick and its time.
@@ -180,14 +180,14 @@ fn replace_days(
   tx: Tx,
   monday: Monday,
   days: FreeDays,
-  is_by_hand: Bool,
+  has_own_days: Bool,
 ) {
   spec days_gone = time.days_between(monday, (old db).today_for(user.id, tx.now))
   claim if succeeds { tx.role < Role.coach.rank() }
   claim if access.is_runner(user, tx) { succeeds == (-7 * 26 <= days_gone < 7) }
   claim if succeeds and user.id == tx.user_id {
     saved = db.week_of(user.id, monday)
-    saved.has_own_days == is_by_hand
+    saved.has_own_days == has_own_days
       and every day in 0..7 { day < days_gone or saved.free_days.on[day] == days[day] }
   }
 
@@ -205,7 +205,7 @@ fn replace_days(
   access.check_is_in_reach(monday, today)
 
   for day in max(0, time.days_between(monday, today))..7 { week.free_days.on[day] = days[day] }
-  week.has_own_days = is_by_hand
+  week.has_own_days = has_own_days
   db.save_week(tx, tx.user_id, monday, week)
   proof misses_stay(user, old db, db, monday, tx.now)
 }

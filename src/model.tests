@@ -22,7 +22,7 @@ pub data ModelWeek {
   runs: List<Run> = [],
   is_free: [Bool; 7] = [false; 7],
   times: Map<Int, Minutes> = Map(),  // by weekday, for each day that has a limit
-  is_by_hand: Bool = false,
+  has_own_days: Bool = false,
 }
 
 pub data Model {
@@ -80,7 +80,7 @@ pub fn Model.outcomes(self) -> Map<(Int, Text), Outcome> {
 
 fn Model.left_out(self, week: WeekIndex, reason: DropReason) -> Outcome {
   if @is_over(week) { return :dropped(:week_over) }
-  if not @weeks[week].is_by_hand and not @weeks[week].is_free.has(true) { return :waiting }
+  if not @weeks[week].has_own_days and not @weeks[week].is_free.has(true) { return :waiting }
   :dropped(reason)
 }
 
@@ -188,7 +188,7 @@ pub fn Model.tick(edit self, day: Int, is_free: Bool) -> Bool {
   if day < @today { return false }
   @weeks[day / 7].is_free[day % 7] = is_free
   if not is_free { _ = @weeks[day / 7].times.swap_remove(day % 7) }
-  @weeks[day / 7].is_by_hand = true
+  @weeks[day / 7].has_own_days = true
   true
 }
 
@@ -197,14 +197,14 @@ pub fn Model.set_time(edit self, day: Int, minutes: Minutes?) -> Bool {
   if day < @today or not week.is_free[day % 7] { return false }
   _ = week.times.swap_remove(day % 7)
   if minutes is some(time) { week.times[day % 7] = time }
-  week.is_by_hand = true
+  week.has_own_days = true
   true
 }
 
 pub fn Model.set_usual(edit self, days: [Bool; 7], times: Map<Int, Minutes>) -> Bool {
   @usual = ModelWeek { is_free: days, times }
   for week in 0..3 {
-    if 7 * week > @today and not @weeks[week].is_by_hand {
+    if 7 * week > @today and not @weeks[week].has_own_days {
       @weeks[week].is_free = days
       @weeks[week].times = times
     }
@@ -226,7 +226,7 @@ pub fn Model.use_usual(edit self, week: WeekIndex) -> Bool {
     _ = @set_time(7 * week + weekday, @usual.times.get(weekday))
   }
 
-  @weeks[week].is_by_hand = false
+  @weeks[week].has_own_days = false
   true
 }
 

@@ -2,6 +2,7 @@
 // worked out from this whenever someone looks.
 import time { Date }
 import server/store
+import ../share/availability { has_ticks }
 import ../share/calendar { Day }
 import ../share/training { Miss, Report, Workout }
 import ./routine { Routine }
@@ -33,9 +34,7 @@ pub fn Week.first_logged_at(self, id: Str) -> Moment? {
   @undone.get(id) else @finished.get(id)?.logged_at
 }
 
-pub fn Week.is_unticked(self) -> Bool {
-  not @has_own_days and not @free_days.on.any(day => day.is_free())
-}
+pub fn Week.is_unticked(self) -> Bool { not @has_own_days and not has_ticks(@free_days.on) }
 
 pub fn Week.blank(routine: Routine, monday: Date) -> Week {
   Week { free_days: routine.days_in(monday) }

@@ -2,7 +2,7 @@
 import calls { Seen }
 import time { Date }
 import widgets/dialog
-import ../../share/availability { Availability, FreeDays }
+import ../../share/availability { Availability, FreeDays, has_ticks, no_days, usual_days_from }
 import ../../share/calendar { Day }
 import ../../share/shown_week { ShownDay, ShownWeek }
 import ../../share/training { Minutes }
@@ -137,7 +137,7 @@ fn days_left(week: ShownWeek) -> Text {
 view UsualDays(week: ShownWeek) {
   live shown = days_shown(week)
 
-  if @shown.any(day => day.is_free()) {
+  if has_ticks(@shown) {
     if week.usual_days == @shown {
       <small class="muted">"These are your usual days."</small>
     } else {
@@ -151,7 +151,7 @@ view UsualDays(week: ShownWeek) {
 
 // All seven days as they are on the screen, even a time that's still being typed.
 fn days_shown(week: ShownWeek) -> FreeDays {
-  var days = [Availability.busy; 7]
+  var days = no_days
   for i, day in week.days {
     days[i] = as_being_saved(day)
     if typed_for(day.date) is some(text) and free_for(text) is some(typed) { days[i] = typed }
@@ -161,7 +161,7 @@ fn days_shown(week: ShownWeek) -> FreeDays {
 }
 
 fn make_usual(take days: FreeDays, take usual: FreeDays?) {
-  if usual is some(old_days) and old_days.any(day => day.is_free()) {
+  if usual_days_from(usual) is some(old_days) {
     is_agreed = await dialog.confirm(
       "Replace your usual days?",
       detail: "Old: {with_times(old_days)}.\n\nNew: {with_times(days)}.",
