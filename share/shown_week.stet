@@ -50,7 +50,7 @@ pub data ShownWeek {
   today: Date,           // where the runner is
   entries: List<Entry>,  // in order of importance
   days: List<ShownDay>,
-  has_own_days: Bool,  // whether it counts as ticked by hand
+  has_own_days: Bool,     // whether it counts as ticked by hand
   usual_days: FreeDays?,  // as they're saved, which may be seven busy days
 }
 
