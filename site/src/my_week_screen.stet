@@ -4,12 +4,14 @@ import time { Date }
 import ../../share/shown_week { ShownWeek }
 import ../../src/account
 import ../../src/weeks
-import ./free_day_controls { FreeDayControls, WeekButtons }
+import ./day_controls { DayControls }
+import ./days_on_screen { days_on_screen }
 import ./layout { Shell }
 import ./log_buttons { LogButtons }
 import ./log_dialogs { LogForm, LogPurpose, OpenLogForm }
 import ./today_card { TodayCard }
 import ./week_board { Misses, WeekBoard }
+import ./week_buttons { WeekButtons }
 import ./week_nav { WeekNav }
 import ./words
 import ./workout_list { DroppedList, Progress, WorkoutRow }
@@ -31,6 +33,7 @@ view MyWeekScreen(week: Date? = none) at "/" in Shell {
 
 view MyWeek(week: ShownWeek) {
   var opened: OpenLogForm? = none
+  live on_screen = days_on_screen(week)
 
   fn open_form(workout_id: Str, purpose: LogPurpose) {
     @opened = OpenLogForm { week, workout_id, purpose }
@@ -56,10 +59,14 @@ view MyWeek(week: ShownWeek) {
         </div>
       }
       <WeekBoard week={week}>
-        view availability(day) { <FreeDayControls week={week} day={day}/> }
+        view availability(day) {
+          <DayControls week={week} date={day.date} on_screen={@on_screen}/>
+        }
       </WeekBoard>
       // The key closes an open question when the week turns at midnight.
-      if week.can_be_planned() { <WeekButtons week={week} key={week.monday}/> }
+      if week.can_be_planned() {
+        <WeekButtons week={week} shown={@on_screen.days} key={week.monday}/>
+      }
       <Misses week={week}/>
     </div>
     if week.entries.is_empty() {

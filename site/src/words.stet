@@ -2,8 +2,9 @@
 import locale
 import time { Date }
 import unicode
+import ../../share/availability { FreeDays }
 import ../../share/calendar { Day, Monday, date_of }
-import ../../share/shown_week { Entry }
+import ../../share/shown_week { Entry, ShownWeek }
 import ../../share/training { Details, Minutes, Weekdays }
 
 pub fn weekday(date: Date) -> Text { locale.weekday_name(date.weekday()) }
@@ -38,6 +39,23 @@ expect [0, 59, 60, 95].map(duration) == ["0 min", "59 min", "1 h", "1 h 35 min"]
 // In minutes, as the runner typed it.
 pub fn time_limit(minutes: Minutes?) -> Text {
   if minutes is some(limit) { "{limit.with_commas()} min" } else { "No limit" }
+}
+
+// As in "Mon, Sat".
+pub fn ticked_days(days: FreeDays) -> Text { ticked_in(days).map(short_name).join(", ") }
+
+// As in "Mon (45 min), Sat (no limit)".
+pub fn days_and_times(days: FreeDays) -> Text {
+  ticked_in(days)
+    .map(day => "{short_name(day)} ({time_limit(days[day].time()).lower_ascii()})")
+    .join(", ")
+}
+
+fn ticked_in(days: FreeDays) -> List<Day> { calendar.all_days.filter(day => days[day].is_free()) }
+
+// Names the days that a change to the whole week reaches.
+pub fn days_from_today(week: ShownWeek) -> Text {
+  if week.monday < week.today { "the week's days from today on" } else { "the week's days" }
 }
 
 // This follows the title, so it leaves out a kind that only repeats that.

@@ -4,8 +4,3 @@
 .time:has(:placeholder-shown) span { display: none }
 
 @media (width < 56rem) { .time { width: 5rem; text-align: end } }
-
-/* With seven days in it, this is wider than a phone. */
-.usual { max-width: 100%; height: auto; padding-block: 0.25rem; white-space: normal; text-align: start }
-
-@media (pointer: coarse) { .week-buttons button { min-height: 44px } }

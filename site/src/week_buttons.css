@@ -1,0 +1,1 @@
+@media (pointer: coarse) { .week-buttons button { min-height: 44px } }
