@@ -129,6 +129,22 @@ test "a title that's typed over the same words is the coach's own, in that form 
   })
 }
 
+test "once the coach has typed in the title's field, any title that's saved elsewhere is kept" {
+  play(() => {
+    (bo, has_typed) = (coached("bo", [:tempo]), each(true, false))
+    tab = bo.coach.open_tab("/runners/{bo.id}")
+    tab.click("Edit Tempo")
+    if has_typed { tab.type("Title", "") }
+
+    // The form is then as it opened, so it takes the other coach's change.
+    choose(tab, [:hills, :tempo])
+    bo.rewrite(:tempo, details_of(:recovery))
+    wait(5s)
+    choose(tab, [:long_run])
+    expect tab.value("Title") == if has_typed { "Recovery" } else { "Long run" }
+  })
+}
+
 test "an effort that's saved elsewhere while the form is open counts as it was at opening" {
   play(() => {
     (was, becomes) = each((Effort.hard, Effort.easy), (Effort.easy, Effort.hard))

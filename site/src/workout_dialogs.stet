@@ -1,21 +1,19 @@
 // The forms in which a coach adds a workout or edits one.
 import editing { Draft }
-import unicode
 import widgets/dialog
 import ../../share/calendar
 import ../../share/shown_week { ShownWeek }
 import ../../share/training { Details, Effort, Kind, Workout }
 import ../../src/coaching
+import ./autofill { Autofill }
 import ./layout { Field }
 import ./words
 
-const first_kind = Kind.easy_run
-
 pub view NewWorkoutDialog(week: ShownWeek, on.close) {
   var draft = Draft<Details>.blank().preset((edit new) => {
-    new.kind.set(first_kind)
-    new.effort.set(first_kind.usual_effort)
-    new.title.set(first_kind.label)
+    var autofill = Autofill.at_opening(none)
+    new.kind.set(:easy_run)
+    autofill.follow_kind(edit new, none)
   })
 
   <dialog.AlertDialog aria-label="New workout" on.close={on.close()}>
@@ -60,49 +58,20 @@ pub view EditWorkoutDialog(week: ShownWeek, workout: Workout, on.close) {
 }
 
 view WorkoutFields(edit draft: Draft<Details>, saved: read Details? = none) {
-  // A saved effort was chosen if it isn't the usual one for its kind.
-  var is_effort_chosen = @draft.effort.value() != @draft.kind.value()?.usual_effort
-  var is_title_typed = false
-
-  // The title that a kind gave, until the coach types over it.
-  var filled_title: Text? = if saved is none { first_kind.label } else { none }
-
-  // Someone else may save a new title while the form is open, and the draft then takes that.
-  fn is_title_own() -> Bool {
-    title = Text(@draft.title.text())
-    if unicode.trim(title).is_empty() or title == @filled_title { return false }
-    @is_title_typed or not (title == saved?.title and title == saved?.kind.label)
-  }
-
-  // Fills in what's usual for the chosen kind, but keeps the coach's own effort and title.
-  fn follow_kind() {
-    kind = @draft.kind.value() else return
-    if not @is_effort_chosen { @draft.effort.set(kind.usual_effort) }
-    if is_title_own() { return }
-    @draft.title.set(kind.label)
-    @filled_title = kind.label
-  }
+  var autofill = Autofill.at_opening(saved)
 
   <div class="field-pair">
     <div>
       <label>
         "Kind"
-        <select value={edit @draft.kind} on.change={follow_kind()}>
+        <select value={edit @draft.kind} on.change={@autofill.follow_kind(edit @draft, saved)}>
           for kind in Kind.all { <option value={kind.name}>{kind.label}</option> }
         </select>
       </label>
     </div>
     <Field label="Minutes" inputmode="numeric" value={edit @draft.minutes} required/>
   </div>
-  <Field
-    label="Title"
-    value={edit @draft.title}
-    required
-    on.input={
-      @is_title_typed = true
-      @filled_title = none
-    }
-  />
+  <Field label="Title" value={edit @draft.title} required on.input={@autofill.note_typed_title()}/>
   <fieldset class="choices">
     <legend>"Effort"</legend>
     for effort in Effort.all {
@@ -112,7 +81,7 @@ view WorkoutFields(edit draft: Draft<Details>, saved: read Details? = none) {
           name="effort"
           value={effort.name}
           checked={edit @draft.effort}
-          on.click={@is_effort_chosen = true}
+          on.click={@autofill.note_chosen_effort()}
         />
         {effort.label}
       </label>
