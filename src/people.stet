@@ -73,6 +73,9 @@ Invitation is backend.Change {
     if @role is not :runner { roles.check_may_give_roles(staff.role) }
     is_new = tx.members.by_name(@email) is none
     member = password_reset.invite(edit tx, @email, members.as_staff(staff), database)
+
+    // A new account starts as a runner's, so its first role can look like a raise. Nobody is asked
+    // about that, since the person had no role before.
     give_role(staff, edit tx, member.id, @role, may_raise: @may_raise or is_new)
     db.names.put(member.id, @name)
     update_squad(edit db, tx, member.id)
@@ -106,7 +109,8 @@ export mutation set_role(
   withdraw_if_sent_away(staff, edit db, edit tx, before)
 }
 
-// `may_raise` says that the page has asked. One that's behind can take a step up for a step down.
+// Refuses a step up, which a page that's behind can take for a step down, unless `may_raise` says
+// that it's meant. It is if the page has asked, or if this is a new account's first role.
 pub fn give_role(staff: Staff, edit tx: Tx, id: Str, role: Role, may_raise: Bool) {
   claim if succeeds and (old tx).members.get(id) is some(was) {
     may_raise or role.rank() <= was.role

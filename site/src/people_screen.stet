@@ -50,13 +50,9 @@ view InviteForm(everyone: [Person], gives_roles: Bool) {
       it.is_invited and not it.is_disabled and unicode.lower(it.email) == unicode.lower(email)
     })
 
-    if invitee is some(person) and is_raise(person, role) {
-      if not await confirm_raise(person, role) { return false }
-      await Server.people.invite(name, email, role, may_raise: true)
-    } else {
-      await Server.people.invite(name, email, role)
-    }
-
+    answer = await ask_if_raising(invitee, role)
+    if answer is :cancelled { return false }
+    await Server.people.invite(name, email, role, may_raise: answer is :agreed)
     true
   }
 
@@ -122,20 +118,26 @@ view PersonMenu(person: Person, gives_roles: Bool) {
 }
 
 fn change_role(take person: Person, role: Role) {
-  may_raise = is_raise(person, role)
-  if may_raise and not await confirm_raise(person, role) { return }
-  show_withdrawn(await Server.people.set_role(person.id, role, may_raise: may_raise))
+  answer = await ask_if_raising(person, role)
+  if answer is :cancelled { return }
+  show_withdrawn(await Server.people.set_role(person.id, role, may_raise: answer is :agreed))
 }
 
-fn is_raise(person: Person, role: Role) -> Bool { Int(role) > Int(person.role) }
+type Answer = not_asked | agreed | cancelled
 
-fn confirm_raise(take person: Person, role: Role) -> Bool {
-  await dialog.confirm(
+// Asks only if this role is above the one that People lists for them. `listed` is none for an
+// invitation that doesn't repeat a waiting one.
+fn ask_if_raising(take listed: Person?, role: Role) -> Answer {
+  person = listed else return :not_asked
+  if Int(role) <= Int(person.role) { return :not_asked }
+
+  is_agreed = await dialog.confirm(
     "Make {person.name} a {role_name(role).lower_ascii()}?",
     detail: "{person.name} ({person.email}) will see every runner's weeks. A head coach can demote or disable you.",
     accept: "Raise role",
     is_destructive: true,
   )
+  if is_agreed { :agreed } else { :cancelled }
 }
 
 // This stays until it's dismissed, since some of them may need inviting again.
