@@ -7,7 +7,7 @@ import ../share/calendar { Monday, sunday }
 import ../share/training { Report, Workout }
 import ./access
 import ./state { State }
-import ./week { Finish, undo_time }
+import ./week { Finish, undo_window }
 import ./weeks
 
 export mutation finish(
@@ -119,7 +119,7 @@ export mutation undo(user: User, edit db: State, edit tx: Tx, seen: Seen<Workout
     "That log has changed since you saw it, so it wasn't undone.",
   )
   first_logged_at = week.first_logged_at(id) else panic("it has a log")
-  if tx.now > first_logged_at + undo_time {
+  if tx.now > first_logged_at + undo_window {
     fail calls.invalid(
       "It's over ten minutes since that workout was first logged, so this log is final."
     )

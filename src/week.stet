@@ -9,7 +9,7 @@ import ./routine { Routine }
 import ./saved_days { SavedDays }
 
 // How long a runner has to take back a slip, from the time of the workout's first log.
-pub const undo_time = 10m
+pub const undo_window = 10m
 
 pub data Finish { day: Day, report: Report, logged_at: Moment }
 

@@ -9,7 +9,7 @@ import ./access { Diary }
 import ./planner { Place }
 import ./schedule { Schedule }
 import ./state { State }
-import ./week { Week, undo_time }
+import ./week { Week, undo_window }
 
 export query mine(user: User, db: State, now: Now, date: Date?) -> ShownWeek {
   show(db, access.own_diary(user), monday_of(date else db.today_for(user.id, now)), now)
@@ -93,7 +93,7 @@ fn status_of(planned: Schedule, index: Size, monday: Monday) -> Status {
 }
 
 fn undo_time_at(now: Moment, first_logged_at: Moment?) -> UndoTime {
-  until = (first_logged_at else return :not_begun) + undo_time
+  until = (first_logged_at else return :not_begun) + undo_window
   if now <= until { :running(until, Duration.from_ms((until - now).ms())) } else { :over }
 }
 

@@ -72,9 +72,20 @@ pub view CopyDialog(week: ShownWeek, email: Str, on.close) {
   </dialog.AlertDialog>
 }
 
+// An Option has only its label to be searched for, read aloud and drawn by. Two runners may share a
+// name, so the label has the address too.
 fn option_for(id: Str, name: Str, email: Str) -> combobox.Option {
   combobox.Option { value: id, label: "{name} {email}" }
 }
+
+// Undoes `option_for`. A name may have spaces, but an address can't, so the last one parts them.
+fn name_and_email_in(option: combobox.Option) -> (Text, Text) {
+  (name, some(email)) = option.label.cut_last(' ') else panic("option_for makes every label")
+  (name, email)
+}
+
+expect name_and_email_in(option_for("1", "Bo van der Berg", "bo@example.com"))
+  == ("Bo van der Berg", "bo@example.com")
 
 // Returns none until both lists have come.
 fn options_matching(
@@ -90,7 +101,7 @@ fn options_matching(
 
 // The address has a line of its own, so that a name can't pass for one.
 view NameAndEmail(option: combobox.Option) {
-  (name, some(email)) = option.label.cut_last(' ') else panic("a label ends with an address")
+  (name, email) = name_and_email_in(option)
 
   <span class="recipient">{name} " " <span class="email">{email}</span></span>
 }

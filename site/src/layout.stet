@@ -31,6 +31,15 @@ pub view Shell(children: view()) in Layout {
 
   task live { await Server.follow_changes() }
 
+  // A week is reshaped at its runner's midnight, though nobody has saved anything. On a coach's
+  // screen that can be at any hour.
+  task follow_the_clock {
+    loop {
+      await sleep(1m)
+      Server.refresh()
+    }
+  }
+
   <TimeZoneNotice me={@me}/>
   <div class="shell">
     <header>

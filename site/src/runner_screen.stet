@@ -58,21 +58,25 @@ view RunnerScreen(id: Text, week: Date? = none) at "/runners/{id}" in Shell {
   </main>
 }
 
-type PlanForm = adding | copying | editing(workout_id: Text)
+type PlanPurpose = adding | copying | editing(workout_id: Text)
+
+data OpenPlanForm { week: ShownWeek, purpose: PlanPurpose }
 
 view Workouts(week: ShownWeek, email: Str) {
-  var opened: (ShownWeek, PlanForm)? = none
+  var opened: OpenPlanForm? = none
+
+  fn open_form(purpose: PlanPurpose) { @opened = OpenPlanForm { week, purpose } }
 
   <section>
     <header>
       <h2>"In order of importance"</h2>
       if not week.entries.is_empty() {
-        <button class="ghost" on.click={@opened = (week, :copying)}>
+        <button class="ghost" on.click={open_form(:copying)}>
           <Icon name={icons.copy_icon}/>"Copy to…"
         </button>
       }
       if week.can_be_planned() {
-        <button class="primary" on.click={@opened = (week, :adding)}>
+        <button class="primary" on.click={open_form(:adding)}>
           <Icon name={icons.plus}/>"Add a workout"
         </button>
       }
@@ -85,11 +89,7 @@ view Workouts(week: ShownWeek, email: Str) {
         }
       </div>
     } else if week.can_be_planned() {
-      <WorkoutOrder
-        week={week}
-        key={week.monday}
-        on.change_workout={@opened = (week, :editing(value))}
-      />
+      <WorkoutOrder week={week} key={week.monday} on.change_workout={open_form(:editing(value))}/>
       <small class="muted">
         "Drag to reorder. Those at the top get the first pick of the free days."
       </small>
@@ -99,17 +99,17 @@ view Workouts(week: ShownWeek, email: Str) {
       </ol>
     }
   </section>
-  if @opened is some((opened_for, which)) {
-    <PlanDialog opened_for={opened_for} which={which} email={email} on.close={@opened = none}/>
+  if @opened is some(opened) {
+    <PlanForm opened={opened} email={email} on.close={@opened = none}/>
   }
 }
 
 // This follows the week that it was opened for, since the screen's may turn at Sunday midnight.
-view PlanDialog(opened_for: ShownWeek, which: PlanForm, email: Str, on.close) {
-  live latest = Server.weeks.of_runner(opened_for.runner_id, opened_for.monday)
-  live week = @latest else opened_for
+view PlanForm(opened: OpenPlanForm, email: Str, on.close) {
+  live latest = Server.weeks.of_runner(opened.week.runner_id, opened.week.monday)
+  live week = @latest else opened.week
 
-  match which {
+  match opened.purpose {
     :adding => <NewWorkoutDialog week={@week} on.close={on.close()}/>
     :copying => <CopyDialog week={@week} email={email} on.close={on.close()}/>
     :editing(id) => {

@@ -1,4 +1,4 @@
-// Keeps the page and the server agreed on what day it is.
+// Takes someone's first time zone from their device, and offers to follow it after a move.
 import locale
 import ../../src/account { Me }
 import ../../src/profile
@@ -12,15 +12,6 @@ pub view TimeZoneNotice(me: Me) {
     // A device whose zone the server doesn't know goes on with UTC.
     if @device_zone is some(zone) {
       await Server.profile.set_time_zone(zone) catch _ {}
-    }
-  }
-
-  // A week is reshaped at its runner's midnight, though nobody has saved anything. On a coach's
-  // screen that can be at any hour.
-  task follow_the_clock {
-    loop {
-      await sleep(1m)
-      Server.refresh()
     }
   }
 
