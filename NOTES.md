@@ -65,7 +65,8 @@ Workouts:
 - Choosing a kind fills in its name as the title, and its usual effort, unless the coach has given their
   own. An effort is their own if they've chosen it in the form, or if it wasn't the usual one for its
   kind when the form opened. A title is their own if they've typed it in the form, whatever it says, or
-  if it's the one that's saved now and isn't exactly the name of the saved kind. A blank one never is.
+  if it's the one that's saved now and isn't exactly the name of the saved kind. Once they've
+  typed in its field, even that name is their own if someone else saves it. A blank title never is.
 - Cancel and Escape close any form, and a click outside it doesn't.
 - A copy keeps its workouts' days, and only fills weeks that have no workouts. If one chosen runner's
   has any, nobody gets it. The form starts with the runner whose page it's on, and Enter picks the
@@ -89,7 +90,7 @@ A runner's days:
 - "Take the week off" unticks a week's days from today on, and "Use my usual days" gives those days the
   usual ticks and times as they're saved now. Each asks first and names the week's dates. Each is left
   out if it would change no tick or time, and nothing that follows from being ticked by hand. The second
-  is also left out for a runner with no usual days.
+  is also left out, and refused, for a runner with no usual days.
 - Those three buttons are under the days, so that they never push the days down a phone's screen.
 
 Logs, misses and drops:
@@ -99,11 +100,11 @@ Logs, misses and drops:
 - Within a workout's ten minutes, its runner may undo and log it freely. A log that's made after them is
   final at once, and the log's form says which applies. A copy has its own ten minutes, and a coach's
   edit gives no more.
-- A workout is **missed** if its suggested day ends with nothing logged on it. The day and the coach's
-  table show the title that it had then, though the plan and "Falling out" use it as it is now. The miss
-  is hidden if the coach removes the workout, or a late log covers that day or puts the workout before
-  it. Until the workout is finished, there's a sentence under the days for each title that it was missed
-  under, which gives its new title if that differs.
+- A workout is **missed** if its suggested day ends with nothing logged on it. The miss keeps the
+  title, kind and effort that it had then, and the day and the coach's table show that title. The plan
+  and "Falling out" use the workout as it is now. The miss is hidden if the coach removes the workout,
+  or a late log covers that day or puts the workout before it. Until the workout is finished, there's a
+  sentence under the days for each title that it was missed under, with its new title if that differs.
 - When a week ends, everything unfinished in it is dropped, even if no day was ever ticked. Until then,
   a drop's reason starts from the free days that haven't passed, and that no finished or more important
   workout has. It's the first of these that applies:

@@ -6,8 +6,9 @@ import ./samples { march }
 import ./scenes { signed_in }
 import ./weeks
 
-// The last release before times saved these files in a scene, on March 16. Ann had a week of four
-// workouts, with misses and a log. She had changed her usual days, and had workouts for March 22.
+// The last release whose days had no times saved these files in a scene, on March 16. Ann had a
+// week of four workouts, with misses and a log. She had changed her usual days, and had workouts
+// for March 22.
 const state_0: [u8] = embed "../test/before_times/state.0"
 const state_1: [u8] = embed "../test/before_times/state.1"
 const state_end: [u8] = embed "../test/before_times/state.end"
